@@ -1,0 +1,15 @@
+# Notes
+
+## Open questions
+- **Does a known ordering beat the data?** SPEC.md says that a link with conflicting evidence stays undirected, and doesn't say whether an ordering counts as evidence. Here it does. If the tests point a link against an ordering, the link stays undirected and both sides are reported, since that often means a hidden common cause. Most other PC packages let the ordering win silently.
+- **How small is a "small set"?** Up to three columns, unless the caller says otherwise. With no limit, one column that drives forty others would take 2^39 tests for each link.
+- **Does a forbidden link have a direction?** No: it rules out both. To rule out one direction, give an ordering.
+
+## Rules that must always hold
+1. Every link removed by testing comes with the exact set of columns that explained it away, and running that test again gives the same answer.
+2. No link vanishes without a reason: each pair of columns is linked, forbidden or explained away.
+3. Reordering the columns never changes which links remain.
+4. Arrows never form a cycle.
+5. A link with conflicting evidence about its direction stays undirected.
+6. What I know is respected: a forbidden link never appears, and no chain of arrows leads from a later column to an earlier one.
+7. An arrow is drawn only where the pattern or my orderings imply it, and it says what it rests on.
