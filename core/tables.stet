@@ -1,0 +1,110 @@
+// A table of measurements, checked and reduced to what the tests need.
+import math
+
+// A test has `rows - 3` degrees of freedom, less one for each column that it accounts for.
+pub const min_rows = 4
+
+pub data Column { name: Text, values: List<F64> }
+
+// Why a table was refused. Rows are counted from 0.
+pub type TableError =
+  | duplicate_name(Text)
+  | too_few_rows(Size)
+  | uneven_columns(Text, Text)
+  | not_finite(Text, Size)
+  | constant(Text)
+
+TableError is Shown {
+  fn text(self) -> Text {
+    match self {
+      :duplicate_name(name) => "two columns are named \"{name}\""
+      :too_few_rows(count) => "a table needs at least {min_rows} rows, and this has {count}"
+      :uneven_columns(a, b) => "columns \"{a}\" and \"{b}\" have different lengths"
+      :not_finite(name, row) => "column \"{name}\" has no finite number at index {row}"
+      :constant(name) => "column \"{name}\" never varies, so nothing can be learned about it"
+    }
+  }
+}
+
+// The names are sorted, and a column's number is its position among them. So nothing that's worked
+// out from a Table, not even a rounding error, can depend on the order that the columns came in.
+pub type Table {
+  pub readonly names: List<Text>,
+  pub readonly row_count: Size,
+  correlations: List<List<F64>>,
+}
+
+// Makes a table from columns of equal length, each with a name of its own.
+pub fn Table.new(take columns: List<Column>) -> Table fails TableError {
+  columns.sort_by(column => column.name[..])
+  summarize(columns)
+}
+
+fn summarize(columns: [Column]) -> Table fails TableError {
+  first = columns.first() else fail :too_few_rows(0)
+  for at, column in columns {
+    if at > 0 and column.name == columns[at - 1].name { fail :duplicate_name(column.name) }
+    if column.values.size != first.values.size { fail :uneven_columns(first.name, column.name) }
+  }
+
+  row_count = first.values.size
+  if row_count < min_rows { fail :too_few_rows(row_count) }
+  standardized = columns.map(column => standardize(column))
+  Table {
+    names: columns.map(column => column.name),
+    row_count,
+    correlations: correlate(standardized),
+  }
+}
+
+// Shifts and scales a column to a mean of 0 and a length of 1.
+fn standardize(column: Column) -> List<F64> fails TableError {
+  var largest = 0.0
+  for row, value in column.values {
+    if not value.is_finite() { fail :not_finite(column.name, row) }
+    largest = max(largest, value.abs())
+  }
+
+  if column.values.all(value => value == column.values[0]) { fail :constant(column.name) }
+
+  // Scaling by a power of two is exact, and keeps the squares from overflowing or vanishing.
+  (_, exponent) = largest.frexp()
+  var values = column.values.map(value => value.ldexp(-exponent))
+
+  // The second pass removes the first mean's rounding error, which matters under a large offset.
+  for _ in 0..2 {
+    mean = math.sum(values) / F64(values.size)
+    for edit value in values { value -= mean }
+  }
+
+  length = dot(values, values).sqrt()
+  for edit value in values { value /= length }
+  values
+}
+
+fn correlate(standardized: [List<F64>]) -> List<List<F64>> {
+  var matrix = List.filled(standardized.size, List.filled(standardized.size, 1.0))
+  for a in 0..standardized.size {
+    for b in 0..a {
+      correlation = dot(standardized[a], standardized[b])
+      matrix[a][b] = correlation
+      matrix[b][a] = correlation
+    }
+  }
+
+  matrix
+}
+
+// Adds up in blocks, so that a long table's rounding errors don't pile up in one total.
+fn dot(a: [F64], b: [F64]) -> F64 {
+  block = 1024
+  var total = 0.0
+  for start in 0..a.size by block {
+    end = min(start + block, a.size)
+    total += math.dot(a[start..end], b[start..end])
+  }
+
+  total
+}
+
+pub fn Table.correlation(self, a: Size, b: Size) -> F64 { @correlations[a][b] }

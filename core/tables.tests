@@ -1,0 +1,37 @@
+const xs: List<F64> = [1.0, 2.0, 3.0, 4.0, 5.0]
+const ys: List<F64> = [2.0, 1.0, 4.0, 3.0, 5.0]
+
+fn of(x: [F64], y: [F64]) -> Table {
+  Table([Column { name: "y", values: y }, Column { name: "x", values: x }])
+}
+
+test "a table has sorted names and Pearson's correlations" {
+  table = of(xs, ys)
+  expect table.names == ["x", "y"] and table.row_count == 5
+  expect table.correlation(0, 1).is_near(0.8, 1e-15)
+  expect table.correlation(1, 0) == table.correlation(0, 1) and table.correlation(1, 1) == 1.0
+}
+
+test "units and offsets don't change a correlation" {
+  (scale, offset) = each((3e307, 0.0), (5e-324, 0.0), (1.0, 9e15), (0.25, -1e9))
+  expect of(xs.map(x => x * scale + offset), ys).correlation(0, 1).is_near(0.8, 1e-15)
+}
+
+test "a table that can't be tested is refused" {
+  expect Table([]) fails :too_few_rows(0)
+  expect of(xs[..3], ys[..3]) fails :too_few_rows(3)
+  expect of(xs[..4], ys[..4]) succeeds
+  expect of(xs, ys[..4]) fails :uneven_columns("x", "y")
+  expect of(xs, [0.1; 5]) fails :constant("y")
+  expect of([1.0, 2.0, each(F64.nan(), F64.infinity()), 4.0, 5.0], ys) fails :not_finite("x", 2)
+}
+
+test "a name can't be used twice" {
+  columns = ["a", "b", "a"].map(name => Column { name, values: xs })
+  expect Table(columns) fails :duplicate_name("a")
+}
+
+test "any table that's accepted has a correlation from -1 to 1" (rows: List<(F64, F64)>) {
+  table = of(rows.map(row => row.0), rows.map(row => row.1)) catch _ { return }
+  expect table.correlation(0, 1).abs() <= 1.0 + 1e-14
+}
