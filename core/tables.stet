@@ -1,5 +1,6 @@
 // A table of measurements, checked and reduced to what the tests need.
 import math
+import ./problems { Problem }
 
 // A test has `rows - 3` degrees of freedom, less one for each column that it accounts for.
 pub const min_rows = 4
@@ -108,3 +109,11 @@ fn dot(a: [F64], b: [F64]) -> F64 {
 }
 
 pub fn Table.correlation(self, a: Size, b: Size) -> F64 { @correlations[a][b] }
+
+pub fn Table.names_of(self, columns: [Size]) -> List<Text> { columns.map(column => @names[column]) }
+
+pub fn Table.number_of(self, name: Str) -> Size fails Problem {
+  at = @names.partition_point(other => other < name)
+  if at == @names.size or @names[at] != name { fail :unknown_column(name) }
+  at
+}

@@ -1,0 +1,22 @@
+// What the caller is told about each pair of columns. Columns go by name here, and not by number.
+import ./independence
+import ./tables { Table }
+
+// A test of whether two columns are still related once those in `given` are accounted for.
+pub data Test {
+  first: Text,  // This sorts before `second`.
+  second: Text,
+  given: List<Text>,  // Sorted. It's empty if the two were compared alone.
+  correlation: F64,   // The partial correlation that's left.
+  p_value: F64,       // The chance of one at least that strong, if the two are really independent.
+}
+
+pub fn name_test(table: Table, test: independence.Test) -> Test {
+  Test {
+    first: table.names[test.first],
+    second: table.names[test.second],
+    given: table.names_of(test.given),
+    correlation: test.correlation,
+    p_value: test.p_value,
+  }
+}

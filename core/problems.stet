@@ -1,0 +1,20 @@
+// Why a question about a table has no answer.
+pub type Problem =
+  | unknown_column(Text)
+  | repeated_column(Text)
+  | too_few_rows_for_set(Size)
+  | redundant_columns(List<Text>)
+
+Problem is Shown {
+  fn text(self) -> Text {
+    match self {
+      :unknown_column(name) => "the table has no column named \"{name}\""
+      :repeated_column(name) =>
+        "column \"{name}\" is named twice where different columns are needed"
+      :too_few_rows_for_set(size) =>
+        "the table has too few rows to account for {size.with_noun("column", "columns")}"
+      :redundant_columns(names) =>
+        "each of the columns {names} can be computed from the rest of them, so leave one out"
+    }
+  }
+}
