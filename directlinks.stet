@@ -6,6 +6,7 @@ pub module
 import ./core/evidence
 import ./core/independence
 import ./core/problems
+import ./core/skeleton
 import ./core/tables
 
 pub type Column = tables.Column
@@ -13,6 +14,41 @@ pub type Table = tables.Table
 pub type TableError = tables.TableError
 pub type Problem = problems.Problem
 pub type Test = evidence.Test
+pub type Link = evidence.Link
+
+pub data Options {
+  // The most columns that are accounted for at once. Each one more can take many times as long.
+  max_set_size: Size = 3,
+}
+
+pub type Graph {
+  pub readonly columns: List<Text>,   // Sorted.
+  pub readonly links: List<Link>,     // Sorted by their names.
+  pub readonly removals: List<Test>,  // The test that removed each link, smallest sets first.
+}
+
+// Learns the graph. A link is removed if some test of it has a p-value above `significance`, so a
+// lower level leaves fewer links.
+pub fn learn(table: Table, significance: F64, options: Options = Options {}) -> Graph
+    fails Problem {
+  if not 0.0 < significance < 1.0 { fail :bad_significance(significance) }
+  found = skeleton.find(table, significance, options.max_set_size)
+  Graph {
+    columns: table.names,
+    links: found.links.map(((a, b)) => Link { first: table.names[a], second: table.names[b] }),
+    removals: found.removals.map(test => evidence.name_test(table, test)),
+  }
+}
+
+// The link between two columns, which can be named in either order.
+pub fn Graph.link(self, a: Str, b: Str) -> Link? {
+  @links.first_where(link => link.first == min(a, b) and link.second == max(a, b))
+}
+
+// The test that removed the link between two columns, which can be named in either order.
+pub fn Graph.removal(self, a: Str, b: Str) -> Test? {
+  @removals.first_where(test => test.first == min(a, b) and test.second == max(a, b))
+}
 
 // Tests whether columns `a` and `b` are still related once those in `given` are accounted for.
 pub fn test_independence(table: Table, a: Str, b: Str, given: [Text] = []) -> Test fails Problem {

@@ -11,6 +11,12 @@ pub data Test {
   p_value: F64,       // The chance of one at least that strong, if the two are really independent.
 }
 
+// Two columns that nothing explained away.
+pub data Link {
+  first: Text,  // This sorts before `second`.
+  second: Text,
+}
+
 pub fn name_test(table: Table, test: independence.Test) -> Test {
   Test {
     first: table.names[test.first],

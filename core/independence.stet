@@ -8,6 +8,9 @@ const least_unexplained = 1e-12
 
 pub data Test { first: Size, second: Size, given: List<Size>, correlation: F64, p_value: F64 }
 
+// Whether the test found no sign of a relation. A p-value right at the level counts as a sign.
+pub fn Test.separates(self, significance: F64) -> Bool { @p_value > significance }
+
 // The most columns that a test on this table can account for.
 pub fn largest_set(table: Table) -> Int { table.row_count - min_rows }
 

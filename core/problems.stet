@@ -1,5 +1,6 @@
 // Why a question about a table has no answer.
 pub type Problem =
+  | bad_significance(F64)
   | unknown_column(Text)
   | repeated_column(Text)
   | too_few_rows_for_set(Size)
@@ -8,6 +9,7 @@ pub type Problem =
 Problem is Shown {
   fn text(self) -> Text {
     match self {
+      :bad_significance(level) => "the significance level has to be between 0 and 1, not {level}"
       :unknown_column(name) => "the table has no column named \"{name}\""
       :repeated_column(name) =>
         "column \"{name}\" is named twice where different columns are needed"

@@ -1,0 +1,72 @@
+// The first half of the algorithm, which finds the links and leaves their directions for later.
+import ./independence { Test }
+import ./problems { Problem }
+import ./subsets
+import ./tables { Table }
+
+// Two columns, with the lower number first.
+pub type Pair = (Size, Size)
+
+pub data Skeleton { links: List<Pair>, removals: List<Test> }
+
+// Starts with every pair linked, and removes those that sets of 0, 1, 2 and more columns explain.
+pub fn find(table: Table, significance: F64, max_set_size: Size) -> Skeleton fails Problem {
+  var links = all_pairs(table.names.size), removals = List<Test>()
+  for size in 0..=min(max_set_size, independence.largest_set(table)) {
+    // The neighbors stay fixed until the next size. That's what makes the algorithm independent of
+    // order: one removal can't take away a set that another link was about to be tested with.
+    neighbors = neighbors_of(table.names.size, links)
+    if neighbors.all(near => near.size <= size) { break }
+
+    var kept = List<Pair>()
+    for (a, b) in links {
+      if best_explanation(table, neighbors, a, b, size) is some(test)
+          and test.separates(significance) {
+        removals.push(test)
+      } else {
+        kept.push((a, b))
+      }
+    }
+
+    links = kept
+  }
+
+  Skeleton { links, removals }
+}
+
+// The test with the set of this size that leaves the least correlation, and so has the highest
+// p-value. Stopping at the first set that's good enough would make the evidence depend on the
+// names.
+fn best_explanation(table: Table, neighbors: [List<Size>], a: Size, b: Size, size: Size) -> Test?
+    fails Problem {
+  var best: List<Size>? = none, least = F64.infinity()
+  subsets.each_candidate(neighbors, a, b, size, set => {
+    strength = independence.partial_correlation(table, a, b, set).abs()
+    if strength < least {
+      least = strength
+      best = set
+    }
+  })
+
+  independence.run(table, a, b, try best)
+}
+
+fn all_pairs(column_count: Size) -> List<Pair> {
+  var pairs = List<Pair>()
+  for a in 0..column_count {
+    for b in a + 1..column_count { pairs.push((a, b)) }
+  }
+
+  pairs
+}
+
+// For each column, those that it's linked to. If the links are sorted, so is each list.
+pub fn neighbors_of(column_count: Size, links: [Pair]) -> List<List<Size>> {
+  var neighbors = List.filled(column_count, List<Size>())
+  for (a, b) in links {
+    neighbors[a].push(b)
+    neighbors[b].push(a)
+  }
+
+  neighbors
+}

@@ -1,0 +1,78 @@
+// Which links remain, and the evidence for those that don't.
+import directlinks { Column, Graph, Options, Table, learn, test_independence }
+import random
+import ./samples { exact, exact_level, noisy_columns }
+
+fn pairs(graph: Graph) -> Text { graph.links.map(link => link.first + link.second).join(" ") }
+
+test "a common cause explains away the link between its effects" {
+  graph = learn(exact("c>a c>b"), exact_level)
+  expect pairs(graph) == "ac bc" and graph.columns == ["a", "b", "c"]
+  expect graph.removals.size == 1 and graph.removal("b", "a")?.given == ["c"]
+  expect graph.link("c", "a") is not none and graph.link("a", "b") is none
+  expect graph.removal("a", "c") is none
+}
+
+test "unrelated columns need nothing to explain them" {
+  expect learn(exact("a>c b>c"), exact_level).removal("a", "b")?.given == []
+}
+
+test "sets grow to three columns, unless the caller says otherwise" {
+  three = exact("c>a c>b d>a d>b e>a e>b")
+  expect learn(three, exact_level).removal("a", "b")?.given == ["c", "d", "e"]
+  expect learn(three, exact_level, Options { max_set_size: 2 }).link("a", "b") is not none
+
+  four = exact("c>a c>b d>a d>b e>a e>b f>a f>b")
+  expect learn(four, exact_level).link("a", "b") is not none
+  unlimited = learn(four, exact_level, Options { max_set_size: 1 << 56 })
+  expect unlimited.removal("a", "b")?.given == ["c", "d", "e", "f"]
+}
+
+test "a p-value right at the level keeps the link" {
+  table = exact("a>b")
+  p_value = test_independence(table, "a", "b").p_value
+  expect pairs(learn(table, p_value)) == "ab"
+  expect pairs(learn(table, p_value.nextafter(0.0))) == ""
+}
+
+test "one column has no links" {
+  graph = learn(exact(""), 0.05)
+  expect graph.columns == ["a"] and graph.links.is_empty() and graph.removals.is_empty()
+}
+
+test "the level has to be between 0 and 1" {
+  expect learn(exact("a>b"), each(0.0, 1.0, -0.05, 5.0, F64.nan())) fails :bad_significance(_)
+}
+
+test "one measurement in two units is refused" {
+  celsius = [3.0, 18.0, 11.0, 25.0, 7.0]
+  table = Table([
+    Column { name: "celsius", values: celsius },
+    Column { name: "fahrenheit", values: celsius.map(degrees => degrees * 1.8 + 32.0) },
+  ])
+
+  expect learn(table, 0.05) fails :redundant_columns(["celsius", "fahrenheit"])
+}
+
+test "reordering the columns changes nothing" (seed: u32) {
+  var rng = random.new(seed), columns = noisy_columns(edit rng)
+  graph = learn(Table(columns), 0.2)
+  rng.shuffle(edit columns)
+  expect learn(Table(columns), 0.2) == graph
+}
+
+test "each pair is linked, or has a test that can be run again" (seed: u32) {
+  var rng = random.new(seed)
+  table = Table(noisy_columns(edit rng))
+  graph = learn(table, 0.2)
+  for at, a in graph.columns {
+    for b in graph.columns[..at] {
+      expect (graph.link(a, b) is none) != (graph.removal(a, b) is none)
+    }
+  }
+
+  for removal in graph.removals {
+    expect removal.p_value > 0.2
+    expect test_independence(table, removal.first, removal.second, removal.given) == removal
+  }
+}

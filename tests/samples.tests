@@ -1,0 +1,71 @@
+// Tables that are made from known causes.
+import directlinks { Column, Table }
+import random
+
+// On an exact table, this level removes a link only if no correlation at all is left.
+pub const exact_level = 0.999_999
+
+// A cause and its effect, by number.
+pub type Cause = (Int, Int)
+
+pub fn name_of(column: Int) -> Text { "{Char(u8(Int('a') + column))}" }
+
+// Reads "a>b c>b" as two causes.
+pub fn parse_causes(text: Str) -> List<Cause> {
+  text.words().map(word => (Int(word[0] - 'a'), Int(word[2] - 'a')))
+}
+
+// A table whose columns a, b, c and so on have exactly the correlations that the causes imply. Each
+// column's noise is a different Walsh function, and those are uncorrelated with no sampling error.
+pub fn exact_table(column_count: Size, causes: [Cause]) -> Table {
+  noise = List.filled_by(column_count, column => {
+    List.filled_by(32, row => if u8(row & (column + 1)).count_ones() % 2 == 0 { 1.0 } else { -1.0 })
+  })
+
+  Table(with_effects(noise, causes))
+}
+
+// Exactly as above, for causes written as in `parse_causes`.
+pub fn exact(text: Str) -> Table {
+  causes = parse_causes(text)
+  exact_table((causes.map(((from, to)) => max(from, to)).max() else 0) + 1, causes)
+}
+
+// Causes with no loop among them, where each pair of columns has this chance of being linked.
+pub fn random_causes(edit rng: random.Rng, column_count: Size, chance: F64) -> List<Cause> {
+  var order = List.filled_by(column_count, column => column), causes = List<Cause>()
+  rng.shuffle(edit order)
+  for at, effect in order {
+    for cause in order[..at] {
+      if rng.chance(chance) { causes.push((cause, effect)) }
+    }
+  }
+
+  causes
+}
+
+// Few rows from many causes, some of them hidden, so that tests often err and disagree.
+pub fn noisy_columns(edit rng: random.Rng) -> List<Column> {
+  (shown, hidden, row_count) = (rng.between(3, 7), rng.below(3), rng.between(5, 200))
+  causes = random_causes(edit rng, shown + hidden, 0.4)
+  noise = List.filled_by(shown + hidden, _ => List.filled_by(row_count, _ => rng.normal()))
+  with_effects(noise, causes)[..shown]
+}
+
+// Adds each cause's values to its effect's. The weights all differ, so no two paths cancel.
+fn with_effects(noise: [List<F64>], causes: [Cause]) -> List<Column> {
+  var values = copy noise
+
+  // Each pass settles at least one more generation.
+  for _ in noise {
+    var next = copy noise
+    for at, (from, to) in causes {
+      weight = 0.5 + (F64(at + 1) * 0.618_034).floor_mod(1.0) / 2.0
+      for row, value in values[from] { next[to][row] += weight * value }
+    }
+
+    values = next
+  }
+
+  List.filled_by(values.size, column => Column { name: name_of(column), values: values[column] })
+}
