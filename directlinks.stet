@@ -5,6 +5,7 @@ pub module
 
 import ./core/evidence
 import ./core/independence
+import ./core/knowledge
 import ./core/problems
 import ./core/skeleton
 import ./core/tables
@@ -17,14 +18,17 @@ pub type Test = evidence.Test
 pub type Link = evidence.Link
 
 pub data Options {
+  // Pairs of columns that are known to have no direct link, in either direction.
+  forbidden: List<(Text, Text)> = [],
   // The most columns that are accounted for at once. Each one more can take many times as long.
   max_set_size: Size = 3,
 }
 
 pub type Graph {
-  pub readonly columns: List<Text>,   // Sorted.
-  pub readonly links: List<Link>,     // Sorted by their names.
+  pub readonly columns: List<Text>,  // Sorted.
+  pub readonly links: List<Link>,  // Sorted by their names.
   pub readonly removals: List<Test>,  // The test that removed each link, smallest sets first.
+  pub readonly forbidden: List<(Text, Text)>,  // The pairs that were left out untested, sorted.
 }
 
 // Learns the graph. A link is removed if some test of it has a p-value above `significance`, so a
@@ -32,11 +36,14 @@ pub type Graph {
 pub fn learn(table: Table, significance: F64, options: Options = Options {}) -> Graph
     fails Problem {
   if not 0.0 < significance < 1.0 { fail :bad_significance(significance) }
-  found = skeleton.find(table, significance, options.max_set_size)
+  forbidden = knowledge.forbidden_pairs(table, options.forbidden)
+  max_set_size = min(options.max_set_size, independence.largest_set(table))
+  found = skeleton.find(table, significance, max_set_size, forbidden)
   Graph {
     columns: table.names,
     links: found.links.map(((a, b)) => Link { first: table.names[a], second: table.names[b] }),
     removals: found.removals.map(test => evidence.name_test(table, test)),
+    forbidden: forbidden.keys().sorted().map(((a, b)) => (table.names[a], table.names[b])),
   }
 }
 

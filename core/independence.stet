@@ -12,7 +12,7 @@ pub data Test { first: Size, second: Size, given: List<Size>, correlation: F64, 
 pub fn Test.separates(self, significance: F64) -> Bool { @p_value > significance }
 
 // The most columns that a test on this table can account for.
-pub fn largest_set(table: Table) -> Int { table.row_count - min_rows }
+pub fn largest_set(table: Table) -> Size { table.row_count - min_rows }
 
 pub fn run(table: Table, first: Size, second: Size, given: [Size]) -> Test fails Problem {
   if given.size > largest_set(table) { fail :too_few_rows_for_set(given.size) }

@@ -9,10 +9,12 @@ pub type Pair = (Size, Size)
 
 pub data Skeleton { links: List<Pair>, removals: List<Test> }
 
-// Starts with every pair linked, and removes those that sets of 0, 1, 2 and more columns explain.
-pub fn find(table: Table, significance: F64, max_set_size: Size) -> Skeleton fails Problem {
-  var links = all_pairs(table.names.size), removals = List<Test>()
-  for size in 0..=min(max_set_size, independence.largest_set(table)) {
+// Starts with every allowed pair linked, and removes the links that sets of 0, 1, 2 and more
+// columns explain.
+pub fn find(table: Table, significance: F64, max_set_size: Size, forbidden: Set<Pair>) -> Skeleton
+    fails Problem {
+  var links = allowed_pairs(table.names.size, forbidden), removals = List<Test>()
+  for size in 0..=max_set_size {
     // The neighbors stay fixed until the next size. That's what makes the algorithm independent of
     // order: one removal can't take away a set that another link was about to be tested with.
     neighbors = neighbors_of(table.names.size, links)
@@ -51,10 +53,12 @@ fn best_explanation(table: Table, neighbors: [List<Size>], a: Size, b: Size, siz
   independence.run(table, a, b, try best)
 }
 
-fn all_pairs(column_count: Size) -> List<Pair> {
+fn allowed_pairs(column_count: Size, forbidden: Set<Pair>) -> List<Pair> {
   var pairs = List<Pair>()
   for a in 0..column_count {
-    for b in a + 1..column_count { pairs.push((a, b)) }
+    for b in a + 1..column_count {
+      if not forbidden.has((a, b)) { pairs.push((a, b)) }
+    }
   }
 
   pairs

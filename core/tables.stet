@@ -33,7 +33,7 @@ pub type Table {
   pub readonly names: List<Text>,
   pub readonly row_count: Size,
   correlations: List<List<F64>>,
-}
+} where row_count >= min_rows
 
 // Makes a table from columns of equal length, each with a name of its own.
 pub fn Table.new(take columns: List<Column>) -> Table fails TableError {

@@ -76,3 +76,15 @@ test "each pair is linked, or has a test that can be run again" (seed: u32) {
     expect test_independence(table, removal.first, removal.second, removal.given) == removal
   }
 }
+
+test "a forbidden link is left out without a test, however it's written" {
+  options = Options { forbidden: [("c", "b"), ("b", "a"), ("a", "b")] }
+  graph = learn(exact("a>b a>c b>c"), exact_level, options)
+  expect pairs(graph) == "ac" and graph.removals.is_empty()
+  expect graph.forbidden == [("a", "b"), ("b", "c")]
+}
+
+test "a forbidden link needs two columns that exist" {
+  expect learn(exact("a>b"), 0.05, Options { forbidden: [("a", "z")] }) fails :unknown_column("z")
+  expect learn(exact("a>b"), 0.05, Options { forbidden: [("a", "a")] }) fails :repeated_column("a")
+}
