@@ -1,7 +1,7 @@
 // Which links remain, and the evidence for those that don't.
 import directlinks { Column, Graph, Options, Table, learn, test_independence }
 import random
-import ./samples { exact, exact_level, noisy_columns }
+import ./samples { exact, exact_level, exact_table, name_of, noisy_columns, random_causes }
 
 fn pairs(graph: Graph) -> Text { graph.links.map(link => link.first + link.second).join(" ") }
 
@@ -87,4 +87,12 @@ test "a forbidden link is left out without a test, however it's written" {
 test "a forbidden link needs two columns that exist" {
   expect learn(exact("a>b"), 0.05, Options { forbidden: [("a", "z")] }) fails :unknown_column("z")
   expect learn(exact("a>b"), 0.05, Options { forbidden: [("a", "a")] }) fails :repeated_column("a")
+}
+
+test "with no sampling error, the links are exactly the true ones" (seed: u32) {
+  var rng = random.new(seed)
+  causes = random_causes(edit rng, 7, 0.4)
+  graph = learn(exact_table(7, causes), exact_level, Options { max_set_size: 5 })
+  expected = causes.map(((from, to)) => name_of(min(from, to)) + name_of(max(from, to)))
+  expect pairs(graph) == expected.sorted().join(" ")
 }

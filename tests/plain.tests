@@ -1,0 +1,75 @@
+// A slow, plain version of the search for links. It shares no code with the package, and gets its
+// partial correlations from the raw values, by regression.
+import directlinks { Column, Options, Table, learn }
+import random
+import ./samples { name_of, noisy_columns }
+
+fn dot(a: [F64], b: [F64]) -> F64 { List.filled_by(a.size, row => a[row] * b[row]).sum() }
+
+// What's left of `values` after regressing it on vectors that are at right angles to each other.
+fn residual(values: [F64], basis: [List<F64>]) -> List<F64> {
+  var left = copy values
+  for vector in basis {
+    slope = dot(left, vector) / dot(vector, vector)
+    for row, edit value in left { value -= slope * vector[row] }
+  }
+
+  left
+}
+
+fn p_value(columns: [Column], a: Int, b: Int, given: [Int]) -> F64 {
+  row_count = columns[a].values.size
+  var basis: List<List<F64>> = [List.filled(row_count, 1.0)]
+  for column in given { basis.push(residual(columns[column].values, basis)) }
+  (x, y) = (residual(columns[a].values, basis), residual(columns[b].values, basis))
+  r = dot(x, y) / (dot(x, x) * dot(y, y)).sqrt()
+  z = 0.5 * ((1.0 + r) / (1.0 - r)).ln() * F64(row_count - given.size - 3).sqrt()
+  1.0 - (z.abs() / 2.0.sqrt()).erf()
+}
+
+// For each pair that's explained away, the best of the smallest sets that do it.
+fn plain_removals(
+  columns: [Column],
+  level: F64,
+  max_set_size: Int,
+  forbidden: (Int, Int),
+) -> Map<(Text, Text), List<Text>> {
+  numbers = List.filled_by(columns.size, column => column)
+  every_set = List.filled_by(1 << columns.size, bits => numbers.filter(c => ((bits >> c) & 1) == 1))
+  var links = Set<(Int, Int)>(), removals = Map<(Text, Text), List<Text>>()
+  for b in numbers {
+    for a in 0..b {
+      if (a, b) != forbidden { links.add((a, b)) }
+    }
+  }
+
+  for size in 0..=min(max_set_size, columns[0].values.size - 4) {
+    before = copy links
+    for (a, b) in before {
+      sets = every_set.filter(set => {
+        set.size == size
+          and not set.has(a)
+          and not set.has(b)
+          and [a, b].any(end => set.all(c => before.has((min(c, end), max(c, end)))))
+      })
+
+      if sets.max_by(set => p_value(columns, a, b, set)) is some(best)
+          and p_value(columns, a, b, best) > level {
+        _ = links.swap_remove((a, b))
+        removals[(name_of(a), name_of(b))] = best.map(name_of)
+      }
+    }
+  }
+
+  removals
+}
+
+test "the removals and their sets are those of the plain version" (seed: u32) {
+  var rng = random.new(seed)
+  columns = noisy_columns(edit rng)
+  (level, max_set_size) = (0.01 + rng.float() / 2.0, rng.below(5))
+  graph = learn(Table(columns), level, Options { max_set_size, forbidden: [("a", "c")] })
+  found = Map.of(graph.removals, removal => ((removal.first, removal.second), removal.given))
+  expect found == plain_removals(columns, level, max_set_size, (0, 2))
+  expect graph.links.size + graph.removals.size + 1 == columns.size * (columns.size - 1) / 2
+}
