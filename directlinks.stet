@@ -9,6 +9,7 @@ import ./core/knowledge
 import ./core/problems
 import ./core/skeleton
 import ./core/tables
+import ./core/triples
 
 pub type Column = tables.Column
 pub type Table = tables.Table
@@ -16,6 +17,7 @@ pub type TableError = tables.TableError
 pub type Problem = problems.Problem
 pub type Test = evidence.Test
 pub type Link = evidence.Link
+pub type UnclearTriple = evidence.UnclearTriple
 
 pub data Options {
   // Pairs of columns that are known to have no direct link, in either direction.
@@ -29,6 +31,7 @@ pub type Graph {
   pub readonly links: List<Link>,  // Sorted by their names.
   pub readonly removals: List<Test>,  // The test that removed each link, smallest sets first.
   pub readonly forbidden: List<(Text, Text)>,  // The pairs that were left out untested, sorted.
+  pub readonly unclear_triples: List<UnclearTriple>,
 }
 
 // Learns the graph. A link is removed if some test of it has a p-value above `significance`, so a
@@ -39,11 +42,13 @@ pub fn learn(table: Table, significance: F64, options: Options = Options {}) -> 
   forbidden = knowledge.forbidden_pairs(table, options.forbidden)
   max_set_size = min(options.max_set_size, independence.largest_set(table))
   found = skeleton.find(table, significance, max_set_size, forbidden)
+  judged = triples.find(table, found, significance, max_set_size)
   Graph {
     columns: table.names,
     links: found.links.map(((a, b)) => Link { first: table.names[a], second: table.names[b] }),
     removals: found.removals.map(test => evidence.name_test(table, test)),
-    forbidden: forbidden.keys().sorted().map(((a, b)) => (table.names[a], table.names[b])),
+    forbidden: found.forbidden.map(((a, b)) => (table.names[a], table.names[b])),
+    unclear_triples: judged.filter_map(triple => evidence.name_if_unclear(table, triple)),
   }
 }
 

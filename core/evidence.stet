@@ -1,6 +1,7 @@
 // What the caller is told about each pair of columns. Columns go by name here, and not by number.
 import ./independence
 import ./tables { Table }
+import ./triples { Triple }
 
 // A test of whether two columns are still related once those in `given` are accounted for.
 pub data Test {
@@ -17,6 +18,11 @@ pub data Link {
   second: Text,
 }
 
+// Two unlinked columns that are both linked to `middle`, and that were separated both with it and
+// without it. The tests disagree on whether both point at it, so no arrow is drawn from this
+// triple.
+pub data UnclearTriple { middle: Text, with_middle: Test, without_middle: Test }
+
 pub fn name_test(table: Table, test: independence.Test) -> Test {
   Test {
     first: table.names[test.first],
@@ -24,5 +30,14 @@ pub fn name_test(table: Table, test: independence.Test) -> Test {
     given: table.names_of(test.given),
     correlation: test.correlation,
     p_value: test.p_value,
+  }
+}
+
+pub fn name_if_unclear(table: Table, triple: Triple) -> UnclearTriple? {
+  :unclear(with_middle, without_middle) = triple.verdict else return none
+  UnclearTriple {
+    middle: table.names[triple.middle],
+    with_middle: name_test(table, with_middle),
+    without_middle: name_test(table, without_middle),
   }
 }

@@ -7,7 +7,7 @@ import ./tables { Table }
 // Two columns, with the lower number first.
 pub type Pair = (Size, Size)
 
-pub data Skeleton { links: List<Pair>, removals: List<Test> }
+pub data Skeleton { links: List<Pair>, removals: List<Test>, forbidden: List<Pair> }
 
 // Starts with every allowed pair linked, and removes the links that sets of 0, 1, 2 and more
 // columns explain.
@@ -33,7 +33,7 @@ pub fn find(table: Table, significance: F64, max_set_size: Size, forbidden: Set<
     links = kept
   }
 
-  Skeleton { links, removals }
+  Skeleton { links, removals, forbidden: forbidden.keys().sorted() }
 }
 
 // The test with the set of this size that leaves the least correlation, and so has the highest

@@ -1,7 +1,9 @@
 // Which links remain, and the evidence for those that don't.
 import directlinks { Column, Graph, Options, Table, learn, test_independence }
 import random
-import ./samples { exact, exact_level, exact_table, name_of, noisy_columns, random_causes }
+import ./samples {
+  exact, exact_level, exact_table, name_of, noisy_columns, random_causes, weak_chain,
+}
 
 fn pairs(graph: Graph) -> Text { graph.links.map(link => link.first + link.second).join(" ") }
 
@@ -95,4 +97,11 @@ test "with no sampling error, the links are exactly the true ones" (seed: u32) {
   graph = learn(exact_table(7, causes), exact_level, Options { max_set_size: 5 })
   expected = causes.map(((from, to)) => name_of(min(from, to)) + name_of(max(from, to)))
   expect pairs(graph) == expected.sorted().join(" ")
+}
+
+test "tests that disagree about a triple are both reported" {
+  graph = learn(weak_chain(), 0.05)
+  [triple] = graph.unclear_triples else panic("there is one triple")
+  expect triple.middle == "b" and triple.with_middle.given == ["b"]
+  expect triple.without_middle == graph.removal("a", "c")
 }

@@ -18,14 +18,26 @@ pub fn parse_causes(text: Str) -> List<Cause> {
 // A table whose columns a, b, c and so on have exactly the correlations that the causes imply. Each
 // column's noise is a different Walsh function, and those are uncorrelated with no sampling error.
 pub fn exact_table(column_count: Size, causes: [Cause]) -> Table {
-  noise = List.filled_by(column_count, column => {
-    List.filled_by(32, row => if u8(row & (column + 1)).count_ones() % 2 == 0 { 1.0 } else { -1.0 })
-  })
-
-  Table(with_effects(noise, causes))
+  Table(with_effects(List.filled_by(column_count, walsh), causes))
 }
 
-// Exactly as above, for causes written as in `parse_causes`.
+fn walsh(column: Int) -> List<F64> {
+  List.filled_by(32, row => if u8(row & (column + 1)).count_ones() % 2 == 0 { 1.0 } else { -1.0 })
+}
+
+// a causes b, which causes c, so weakly that at a level of 0.05, a and c seem unrelated.
+pub fn weak_chain() -> Table {
+  a = walsh(0)
+  b = List.filled_by(32, row => 0.5 * a[row] + walsh(1)[row])
+  c = List.filled_by(32, row => 0.5 * b[row] + walsh(2)[row])
+  Table([
+    Column { name: "a", values: a },
+    Column { name: "b", values: b },
+    Column { name: "c", values: c },
+  ])
+}
+
+// An exact table for causes that are written as `parse_causes` reads them.
 pub fn exact(text: Str) -> Table {
   causes = parse_causes(text)
   exact_table((causes.map(((from, to)) => max(from, to)).max() else 0) + 1, causes)
