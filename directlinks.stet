@@ -6,6 +6,8 @@ pub module
 import ./core/evidence
 import ./core/independence
 import ./core/knowledge
+import ./core/orientation
+import ./core/precedence { Precedence }
 import ./core/problems
 import ./core/skeleton
 import ./core/tables
@@ -17,6 +19,10 @@ pub type TableError = tables.TableError
 pub type Problem = problems.Problem
 pub type Test = evidence.Test
 pub type Link = evidence.Link
+pub type Direction = evidence.Direction
+pub type Arrow = evidence.Arrow
+pub type Rule = evidence.Rule
+pub type Premise = evidence.Premise
 pub type UnclearTriple = evidence.UnclearTriple
 
 pub data Options {
@@ -43,9 +49,17 @@ pub fn learn(table: Table, significance: F64, options: Options = Options {}) -> 
   max_set_size = min(options.max_set_size, independence.largest_set(table))
   found = skeleton.find(table, significance, max_set_size, forbidden)
   judged = triples.find(table, found, significance, max_set_size)
+  known = Precedence(table.names.size)
+  directions = orientation.orient(found.links, judged, known)
+  links = List.filled_by(found.links.size, at => {
+    (a, b) = found.links[at]
+    direction = evidence.name_direction(table, known, directions[at])
+    Link { first: table.names[a], second: table.names[b], direction }
+  })
+
   Graph {
     columns: table.names,
-    links: found.links.map(((a, b)) => Link { first: table.names[a], second: table.names[b] }),
+    links,
     removals: found.removals.map(test => evidence.name_test(table, test)),
     forbidden: found.forbidden.map(((a, b)) => (table.names[a], table.names[b])),
     unclear_triples: judged.filter_map(triple => evidence.name_if_unclear(table, triple)),
@@ -55,6 +69,12 @@ pub fn learn(table: Table, significance: F64, options: Options = Options {}) -> 
 // The link between two columns, which can be named in either order.
 pub fn Graph.link(self, a: Str, b: Str) -> Link? {
   @links.first_where(link => link.first == min(a, b) and link.second == max(a, b))
+}
+
+// The arrow from one column to the other, if one is drawn that way.
+pub fn Graph.arrow(self, from: Str, to: Str) -> Arrow? {
+  :arrow(arrow) = (try @link(from, to)).direction else return none
+  if arrow.from == from { arrow } else { none }
 }
 
 // The test that removed the link between two columns, which can be named in either order.

@@ -1,5 +1,7 @@
 // What the caller is told about each pair of columns. Columns go by name here, and not by number.
 import ./independence
+import ./orientation
+import ./precedence { Precedence }
 import ./tables { Table }
 import ./triples { Triple }
 
@@ -16,7 +18,31 @@ pub data Test {
 pub data Link {
   first: Text,  // This sorts before `second`.
   second: Text,
+  direction: Direction,
 }
+
+pub type Direction =
+  | undecided  // Nothing favors either direction.
+  | arrow(Arrow)
+  // There's a case for each direction, so neither is drawn. Their premises may have been withdrawn.
+  | conflict(Arrow, Arrow)
+
+// A direction for a link, and the case for it.
+pub data Arrow { from: Text, to: Text, rule: Rule, premises: List<Premise> }
+
+pub type Rule =
+  // The caller's orderings put `from` before `to`.
+  | known_order
+  // The test separated `from` and another neighbor of `to` without `to`, so both point at it.
+  | collider(Test)
+  // The premises lead from `from` to `to`, so the opposite arrow would close a cycle.
+  | avoids_cycle
+  // The test needed `from` to separate two of its neighbors, so they don't both point at it. With
+  // the premises, the opposite arrow would force them to.
+  | avoids_collider(Test)
+
+// Something that a rule built on: another arrow, or one of the caller's orderings.
+pub type Premise = arrow(Text, Text) | ordering(Text, Text)
 
 // Two unlinked columns that are both linked to `middle`, and that were separated both with it and
 // without it. The tests disagree on whether both point at it, so no arrow is drawn from this
@@ -40,4 +66,36 @@ pub fn name_if_unclear(table: Table, triple: Triple) -> UnclearTriple? {
     with_middle: name_test(table, with_middle),
     without_middle: name_test(table, without_middle),
   }
+}
+
+pub fn name_direction(
+  table: Table,
+  known: Precedence,
+  direction: orientation.Direction,
+) -> Direction {
+  match direction {
+    :undecided => :undecided
+    :arrow(arrow) => :arrow(name_arrow(table, known, arrow))
+    :conflict(one, other) =>
+      :conflict(name_arrow(table, known, one), name_arrow(table, known, other))
+  }
+}
+
+fn name_arrow(table: Table, known: Precedence, arrow: orientation.Arrow) -> Arrow {
+  rule: Rule = match arrow.rule {
+    :known_order => :known_order
+    :collider(test) => :collider(name_test(table, test))
+    :avoids_cycle => :avoids_cycle
+    :avoids_collider(test) => :avoids_collider(name_test(table, test))
+  }
+
+  var premises = List<Premise>()
+  for (a, b) in arrow.premises {
+    (earlier, later) = (table.names[a], table.names[b])
+    premises.push_unique(
+      if known.leads(a, b) { :ordering(earlier, later) } else { :arrow(earlier, later) }
+    )
+  }
+
+  Arrow { from: table.names[arrow.from], to: table.names[arrow.to], rule, premises }
 }

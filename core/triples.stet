@@ -16,6 +16,11 @@ pub type Verdict =
 
 pub data Triple { first: Size, middle: Size, second: Size, verdict: Verdict }
 
+// The end that's opposite this one, or none if the column isn't an end.
+pub fn Triple.other_end(self, end: Size) -> Size? {
+  if end == @first { @second } else if end == @second { @first } else { none }
+}
+
 // Judges every triple whose ends some set separates. The ends of the others are a forbidden pair,
 // about which the tests say nothing.
 pub fn find(table: Table, found: Skeleton, significance: F64, max_set_size: Size) -> List<Triple>

@@ -1,5 +1,5 @@
 // Tables that are made from known causes.
-import directlinks { Column, Table }
+import directlinks { Column, Graph, Table }
 import random
 
 // On an exact table, this level removes a link only if no correlation at all is left.
@@ -18,7 +18,11 @@ pub fn parse_causes(text: Str) -> List<Cause> {
 // A table whose columns a, b, c and so on have exactly the correlations that the causes imply. Each
 // column's noise is a different Walsh function, and those are uncorrelated with no sampling error.
 pub fn exact_table(column_count: Size, causes: [Cause]) -> Table {
-  Table(with_effects(List.filled_by(column_count, walsh), causes))
+  Table(exact_columns(column_count, causes))
+}
+
+pub fn exact_columns(column_count: Size, causes: [Cause]) -> List<Column> {
+  with_effects(List.filled_by(column_count, walsh), causes)
 }
 
 fn walsh(column: Int) -> List<F64> {
@@ -80,4 +84,15 @@ fn with_effects(noise: [List<F64>], causes: [Cause]) -> List<Column> {
   }
 
   List.filled_by(values.size, column => Column { name: name_of(column), values: values[column] })
+}
+
+// Writes an arrow as a>b, an undecided link as a-b and a conflict as a!b.
+pub fn sketch(graph: Graph) -> Text {
+  words = graph.links.map(link => match link.direction {
+    :arrow(arrow) => "{arrow.from}>{arrow.to}"
+    :undecided => "{link.first}-{link.second}"
+    :conflict(_, _) => "{link.first}!{link.second}"
+  })
+
+  words.join(" ")
 }
