@@ -7,7 +7,6 @@ import ./core/evidence
 import ./core/independence
 import ./core/knowledge
 import ./core/orientation
-import ./core/precedence { Precedence }
 import ./core/problems
 import ./core/skeleton
 import ./core/tables
@@ -17,6 +16,7 @@ pub type Column = tables.Column
 pub type Table = tables.Table
 pub type TableError = tables.TableError
 pub type Problem = problems.Problem
+pub type Ordering = knowledge.Ordering
 pub type Test = evidence.Test
 pub type Link = evidence.Link
 pub type Direction = evidence.Direction
@@ -26,6 +26,8 @@ pub type Premise = evidence.Premise
 pub type UnclearTriple = evidence.UnclearTriple
 
 pub data Options {
+  // Orderings chain: if a is before b and b is before c, then a is before c.
+  orderings: List<Ordering> = [],
   // Pairs of columns that are known to have no direct link, in either direction.
   forbidden: List<(Text, Text)> = [],
   // The most columns that are accounted for at once. Each one more can take many times as long.
@@ -45,11 +47,11 @@ pub type Graph {
 pub fn learn(table: Table, significance: F64, options: Options = Options {}) -> Graph
     fails Problem {
   if not 0.0 < significance < 1.0 { fail :bad_significance(significance) }
+  known = knowledge.known_order(table, options.orderings)
   forbidden = knowledge.forbidden_pairs(table, options.forbidden)
   max_set_size = min(options.max_set_size, independence.largest_set(table))
   found = skeleton.find(table, significance, max_set_size, forbidden)
   judged = triples.find(table, found, significance, max_set_size)
-  known = Precedence(table.names.size)
   directions = orientation.orient(found.links, judged, known)
   links = List.filled_by(found.links.size, at => {
     (a, b) = found.links[at]

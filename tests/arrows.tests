@@ -1,8 +1,13 @@
 // Which way the links point, and why.
-import directlinks { Graph, Table, learn }
-import ./samples { exact, exact_columns, exact_level, parse_causes, sketch, weak_chain }
+import directlinks { Graph, Options, Ordering, Table, learn }
+import ./samples {
+  as_orderings, exact, exact_columns, exact_level, parse_causes, sketch, weak_chain,
+}
 
-fn learned(causes: Str) -> Graph { learn(exact(causes), exact_level) }
+// In the orderings, a>b says that a comes before b.
+fn learned(causes: Str, orderings: Str = "") -> Graph {
+  learn(exact(causes), exact_level, Options { orderings: as_orderings(parse_causes(orderings)) })
+}
 
 // Learns from the first `shown` columns, while the rest act unseen.
 fn with_hidden(shown: Size, causes: Str) -> Graph {
@@ -48,4 +53,50 @@ test "a link that two colliders claim stays undirected, with both cases" {
   :conflict(one, other) = graph.link("b", "c")?.direction else panic("it's a conflict")
   expect one.to == "c" and one.rule is :collider(test) and test == graph.removal("b", "d")
   expect other.to == "b" and other.rule is :collider(against) and against == graph.removal("a", "c")
+}
+
+test "an ordering points a link, and the rules build on it" {
+  graph = learned("a>b b>c", "a>b")
+  expect sketch(graph) == "a>b b>c"
+  expect graph.arrow("a", "b")?.rule == :known_order
+  expect graph.arrow("b", "c")?.premises == [:ordering("a", "b")]
+  expect sketch(learned("a>b b>c", "b>c")) == "a-b b>c"
+}
+
+test "orderings hold between groups, and chain through a column that's linked to neither" {
+  orderings = [
+    Ordering { earlier: ["a", "b"], later: ["c"] },
+    Ordering { earlier: ["c"], later: ["d"] },
+  ]
+  graph = learn(exact("a>b a>d b>d"), exact_level, Options { orderings })
+  expect sketch(graph) == "a-b a>d b>d"
+  expect graph.arrow("b", "d")?.premises == [:ordering("b", "c"), :ordering("c", "d")]
+}
+
+test "Meek's fourth rule" {
+  expect sketch(learned("a>b a>c a>d b>c c>d", "b>c")) == "a-b a-c a>d b>c c>d"
+}
+
+test "a link that the tests point against an ordering stays undirected" {
+  graph = learned("a>b c>b", "b>a")
+  expect sketch(graph) == "a!b c>b"
+  :conflict(one, other) = graph.link("a", "b")?.direction else panic("it's a conflict")
+  expect one.rule is :collider(_) and other.rule == :known_order
+}
+
+test "orderings that would make a collider where the tests found none are a conflict" {
+  expect sketch(learned("a>b b>c", "a>b c>b")) == "a!b b!c"
+}
+
+test "no chain of arrows runs against an ordering" {
+  expect sketch(learned("a>c b>c c>e d>e")) == "a>c b>c c>e d>e"
+
+  // If e is before a, then a>c would make c a collider between them, which the tests deny.
+  expect sketch(learned("a>c b>c c>e d>e", "e>a")) == "a!c b>c c>e d>e"
+}
+
+test "orderings can't be circular, or name a column that isn't there" {
+  expect learned("a>b b>c", "a>b b>c c>a") fails :circular_orderings(["c", "a", "b"])
+  expect learned("a>b", "a>a") fails :circular_orderings(["a"])
+  expect learned("a>b", each("a>z", "z>a")) fails :unknown_column("z")
 }

@@ -1,5 +1,5 @@
 // Tables that are made from known causes.
-import directlinks { Column, Graph, Table }
+import directlinks { Column, Graph, Ordering, Table }
 import random
 
 // On an exact table, this level removes a link only if no correlation at all is left.
@@ -13,6 +13,10 @@ pub fn name_of(column: Int) -> Text { "{Char(u8(Int('a') + column))}" }
 // Reads "a>b c>b" as two causes.
 pub fn parse_causes(text: Str) -> List<Cause> {
   text.words().map(word => (Int(word[0] - 'a'), Int(word[2] - 'a')))
+}
+
+pub fn as_orderings(steps: [Cause]) -> List<Ordering> {
+  steps.map(((a, b)) => Ordering { earlier: [name_of(a)], later: [name_of(b)] })
 }
 
 // A table whose columns a, b, c and so on have exactly the correlations that the causes imply. Each

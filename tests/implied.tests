@@ -1,0 +1,121 @@
+// Checks the arrows against their meaning, with no use of Meek's rules.
+import directlinks { Column, Graph, Options, Table, learn }
+import random
+import ./samples {
+  Cause, as_orderings, exact_level, exact_table, name_of, noisy_columns, random_causes, sketch,
+}
+
+fn every_order(column_count: Int) -> List<List<Int>> {
+  var orders: List<List<Int>> = [[]]
+  for column in 0..column_count {
+    orders = orders.flat_map(
+      order => List.filled_by(order.size + 1, at => order[..at] + [column] + order[at..])
+    )
+  }
+
+  orders
+}
+
+fn colliders(causes: [Cause]) -> Set<(Int, Int, Int)> {
+  var found = Set<(Int, Int, Int)>()
+  for (a, middle) in causes {
+    for (b, effect) in causes {
+      if effect == middle and a < b and not causes.has((a, b)) and not causes.has((b, a)) {
+        found.add((a, middle, b))
+      }
+    }
+  }
+
+  found
+}
+
+// Two sets of causes give the same independences just if they have the same links and colliders.
+// Returns every direction that a link has in some such set that respects the orderings.
+fn possible_directions(column_count: Int, causes: [Cause], orderings: [Cause]) -> Set<Cause> {
+  true_colliders = colliders(causes)
+  var possible = Set<Cause>()
+  for rank in every_order(column_count) {
+    if orderings.any(((a, b)) => rank[a] > rank[b]) { continue }
+    pointed = causes.map(((a, b)) => if rank[a] < rank[b] { (a, b) } else { (b, a) })
+    if colliders(pointed) == true_colliders { possible.extend(pointed) }
+  }
+
+  possible
+}
+
+test "with no sampling error, an arrow is drawn just where every explanation has it" (seed: u32) {
+  var rng = random.new(seed)
+  causes = random_causes(edit rng, 6, 0.3 + rng.float() / 2.0)
+  share_known = each(0.0, 0.2)
+  orderings = causes.filter(_ => rng.chance(share_known))
+  graph = learn(exact_table(6, causes), exact_level, Options {
+    orderings: as_orderings(orderings),
+    max_set_size: 4,
+  })
+
+  possible = possible_directions(6, causes, orderings)
+  for (from, to) in causes {
+    direction = graph.link(name_of(from), name_of(to))?.direction
+    if possible.has((to, from)) {
+      expect direction == :undecided
+    } else {
+      expect direction is some(:arrow(arrow)) and arrow.from == name_of(from)
+    }
+  }
+}
+
+fn arrows_of(graph: Graph) -> List<(Text, Text)> {
+  graph.links.filter_map(link => if link.direction is :arrow(arrow) {
+    (arrow.from, arrow.to)
+  } else {
+    none
+  })
+}
+
+test "whatever the data, arrows and orderings make no cycle, and premises are drawn" (seed: u32) {
+  var rng = random.new(seed)
+  columns = noisy_columns(edit rng)
+  orderings = random_causes(edit rng, columns.size, 0.15)
+  graph = learn(Table(columns), 0.3, Options { orderings: as_orderings(orderings) })
+  known = orderings.map(((a, b)) => (name_of(a), name_of(b)))
+
+  // If there's no cycle, taking away the steps that nothing leads to leaves none in the end.
+  var steps = arrows_of(graph) + known
+  for _ in columns {
+    steps = steps.filter(step => steps.any(other => other.1 == step.0))
+  }
+
+  expect steps.is_empty()
+
+  for link in graph.links {
+    :arrow(arrow) = link.direction else continue
+    for premise in arrow.premises {
+      match premise {
+        :arrow(from, to) => expect graph.arrow(from, to) is not none
+        :ordering(earlier, later) => expect known.has((earlier, later))
+      }
+    }
+  }
+}
+
+// Sorting the columns by name hides any dependence on their order, so this changes the names.
+test "renaming the columns changes no link and no direction" (seed: u32) {
+  var rng = random.new(seed)
+  columns = noisy_columns(edit rng)
+  var names = columns.map(column => column.name)
+  rng.shuffle(edit names)
+  new_name = Map.of_pairs(List.filled_by(names.size, at => (columns[at].name, names[at])))
+  graph = learn(Table(columns), 0.3)
+  renamed =
+    learn(Table(columns.map(column => Column { ..column, name: new_name[column.name] })), 0.3)
+
+  expect renamed.links.size == graph.links.size
+  for link in graph.links {
+    direction = renamed.link(new_name[link.first], new_name[link.second])?.direction
+    match link.direction {
+      :undecided => expect direction == :undecided
+      :arrow(arrow) => expect direction is some(:arrow(same)) and same.from == new_name[arrow.from]
+      :conflict(_, _) => expect direction is some(:conflict(_, _))
+    }
+  }
+}
