@@ -3,6 +3,8 @@
 
 pub module
 
+import graph
+import ./core/assumptions
 import ./core/evidence
 import ./core/independence
 import ./core/knowledge
@@ -24,6 +26,7 @@ pub type Arrow = evidence.Arrow
 pub type Rule = evidence.Rule
 pub type Premise = evidence.Premise
 pub type UnclearTriple = evidence.UnclearTriple
+pub type Assumption = assumptions.Assumption
 
 pub data Options {
   // Orderings chain: if a is before b and b is before c, then a is before c.
@@ -40,6 +43,8 @@ pub type Graph {
   pub readonly removals: List<Test>,  // The test that removed each link, smallest sets first.
   pub readonly forbidden: List<(Text, Text)>,  // The pairs that were left out untested, sorted.
   pub readonly unclear_triples: List<UnclearTriple>,
+  // The largest sets that could be tried: the caller's limit, or less if the table is short.
+  pub readonly max_set_size: Size,
 }
 
 // Learns the graph. A link is removed if some test of it has a p-value above `significance`, so a
@@ -53,10 +58,12 @@ pub fn learn(table: Table, significance: F64, options: Options = Options {}) -> 
   found = skeleton.find(table, significance, max_set_size, forbidden)
   judged = triples.find(table, found, significance, max_set_size)
   directions = orientation.orient(found.links, judged, known)
+  neighbors = skeleton.neighbors_of(table.names.size, found.links)
   links = List.filled_by(found.links.size, at => {
     (a, b) = found.links[at]
     direction = evidence.name_direction(table, known, directions[at])
-    Link { first: table.names[a], second: table.names[b], direction }
+    has_untried_sets = max(neighbors[a].size, neighbors[b].size) - 1 > max_set_size
+    Link { first: table.names[a], second: table.names[b], direction, has_untried_sets }
   })
 
   Graph {
@@ -65,6 +72,7 @@ pub fn learn(table: Table, significance: F64, options: Options = Options {}) -> 
     removals: found.removals.map(test => evidence.name_test(table, test)),
     forbidden: found.forbidden.map(((a, b)) => (table.names[a], table.names[b])),
     unclear_triples: judged.filter_map(triple => evidence.name_if_unclear(table, triple)),
+    max_set_size,
   }
 }
 
@@ -82,6 +90,37 @@ pub fn Graph.arrow(self, from: Str, to: Str) -> Arrow? {
 // The test that removed the link between two columns, which can be named in either order.
 pub fn Graph.removal(self, a: Str, b: Str) -> Test? {
   @removals.first_where(test => test.first == min(a, b) and test.second == max(a, b))
+}
+
+// All that the graph rests on. Of the caller's orderings, it has those that some arrow was built
+// on.
+pub fn Graph.assumptions(self) -> List<Assumption> {
+  arrows = @links.filter_map(link => if link.direction is :arrow(arrow) { arrow } else { none })
+  @assumptions_of(arrows.flat_map(arrow => arrow.premises))
+}
+
+// What one arrow rests on, or none if it isn't drawn. Of the caller's orderings, it has those that
+// this arrow was built on, directly or through other arrows.
+pub fn Graph.assumptions_behind(self, from: Str, to: Str) -> List<Assumption>? {
+  @assumptions_of((try @arrow(from, to)).premises)
+}
+
+fn Graph.assumptions_of(self, premises: [Premise]) -> List<Assumption> {
+  var found = copy assumptions.standing
+  if @links.any(link => link.has_untried_sets) { found.push(:sets_large_enough(@max_set_size)) }
+  for (a, b) in @forbidden { found.push(:forbidden(a, b)) }
+  for premise in graph.reachable(premises, premise => @premises_of(premise)) {
+    if premise is :ordering(earlier, later) { found.push(:ordering(earlier, later)) }
+  }
+
+  found
+}
+
+fn Graph.premises_of(self, premise: Premise) -> List<Premise> {
+  match premise {
+    :arrow(from, to) => @arrow(from, to)?.premises else panic("an arrow's premises are drawn")
+    :ordering(_, _) => []
+  }
 }
 
 // Tests whether columns `a` and `b` are still related once those in `given` are accounted for.

@@ -19,6 +19,8 @@ pub data Link {
   first: Text,  // This sorts before `second`.
   second: Text,
   direction: Direction,
+  // Whether there are sets of neighbors that were too large to try, and might explain it away.
+  has_untried_sets: Bool,
 }
 
 pub type Direction =

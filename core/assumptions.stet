@@ -1,0 +1,37 @@
+// What has to be true of the world for a graph to be read as causes and effects.
+
+pub type Assumption =
+  | independent_rows
+  | linear_and_normal
+  | no_hidden_causes
+  | no_feedback
+  | faithful
+  // The search stopped at sets of this size, though some link had larger ones to try.
+  | sets_large_enough(Size)
+  | forbidden(Text, Text)
+  | ordering(Text, Text)
+
+// The method always makes these.
+pub const standing: List<Assumption> = [
+  :independent_rows,
+  :linear_and_normal,
+  :no_hidden_causes,
+  :no_feedback,
+  :faithful,
+]
+
+Assumption is Shown {
+  fn text(self) -> Text {
+    match self {
+      :independent_rows => "the rows are independent samples, and weren't picked by their values"
+      :linear_and_normal => "effects are linear, and noise is normally distributed"
+      :no_hidden_causes => "nothing outside the table drives two of its columns"
+      :no_feedback => "no column feeds back into its own causes"
+      :faithful => "no effect cancels out, or is too weak for the tests to see"
+      :sets_large_enough(size) =>
+        "no link needs more than {size.with_noun("column", "columns")} to explain it away"
+      :forbidden(a, b) => "{a} and {b} have no direct link"
+      :ordering(earlier, later) => "{earlier} comes before {later}"
+    }
+  }
+}

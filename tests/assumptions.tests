@@ -1,0 +1,48 @@
+// What the graph and its arrows say that they rest on.
+import directlinks { Assumption, Column, Options, Table, learn }
+import ./samples { as_orderings, exact, exact_level, parse_causes }
+
+const standing: List<Assumption> = [
+  :independent_rows,
+  :linear_and_normal,
+  :no_hidden_causes,
+  :no_feedback,
+  :faithful,
+]
+
+test "an arrow from the tests alone rests on the method's assumptions" {
+  graph = learn(exact("a>b c>b"), exact_level)
+  expect graph.assumptions() == standing and graph.assumptions_behind("a", "b") == standing
+  expect graph.assumptions_behind("b", "a") is none and graph.assumptions_behind("a", "c") is none
+}
+
+test "an arrow names the orderings that it was built on, however indirectly, and no others" {
+  orderings = as_orderings(parse_causes("a>b e>f a>h"))
+  graph = learn(exact("a>b b>c c>d e>f g>h"), exact_level, Options { orderings })
+  expect graph.assumptions_behind("c", "d") == standing + [:ordering("a", "b")]
+  expect graph.assumptions() == standing + [:ordering("a", "b"), :ordering("e", "f")]
+}
+
+test "a forbidden link is an assumption" {
+  graph = learn(exact("a>b c>b"), exact_level, Options { forbidden: [("c", "a")] })
+  expect graph.assumptions_behind("a", "b") == standing + [:forbidden("a", "c")]
+}
+
+test "a search that was cut short says so, and for which links" {
+  table = exact("a>b a>c a>d e>f")
+  graph = learn(table, exact_level, Options { max_set_size: 1 })
+  expect graph.links.map(link => link.has_untried_sets) == [true, true, true, false]
+  expect graph.assumptions() == standing + [:sets_large_enough(1)]
+  expect learn(table, exact_level, Options { max_set_size: 2 }).assumptions() == standing
+}
+
+test "a short table cuts the search short too" {
+  table = Table([
+    Column { name: "a", values: [1.0, 2.0, 3.0, 4.0] },
+    Column { name: "b", values: [1.0, 2.1, 3.0, 4.0] },
+    Column { name: "c", values: [1.0, 2.0, 3.1, 4.0] },
+  ])
+
+  graph = learn(table, 0.05)
+  expect graph.links.size == 3 and graph.assumptions() == standing + [:sets_large_enough(0)]
+}
