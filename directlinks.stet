@@ -123,6 +123,24 @@ fn Graph.premises_of(self, premise: Premise) -> List<Premise> {
   }
 }
 
+// A report for a person to read.
+Graph is Shown {
+  fn text(self) -> Text {
+    var report = ""
+    add_section(edit report, "Links", @links)
+    add_section(edit report, "Explained away", @removals)
+    add_section(edit report, "Unclear triples", @unclear_triples)
+    add_section(edit report, "Assuming that", @assumptions())
+    report.trim_end()
+  }
+}
+
+fn add_section<T: Shown>(edit report: Text, title: Str, items: [T]) {
+  if items.is_empty() { return }
+  report.add("{title}:\n")
+  for item in items { report.add("  {item}\n") }
+}
+
 // Tests whether columns `a` and `b` are still related once those in `given` are accounted for.
 pub fn test_independence(table: Table, a: Str, b: Str, given: [Text] = []) -> Test fails Problem {
   (x, y) = (table.number_of(a), table.number_of(b))

@@ -1,4 +1,6 @@
 // What the caller is told about each pair of columns. Columns go by name here, and not by number.
+part wording
+
 import ./independence
 import ./orientation
 import ./precedence { Precedence }

@@ -1,0 +1,48 @@
+// How the evidence reads as text.
+part of evidence
+
+import printf
+
+Test is Shown {
+  fn text(self) -> Text {
+    given = if @given.is_empty() { "alone" } else { "given {@given.join(", ")}" }
+    "{@first} and {@second} {given} (p = {printf.format_double(@p_value, 'g', 3)})"
+  }
+}
+
+Link is Shown {
+  fn text(self) -> Text {
+    match @direction {
+      :undecided => "{@first} -- {@second}: nothing decides the direction"
+      :arrow(arrow) => arrow.text()
+      :conflict(one, other) => "{@first} -- {@second}: the evidence conflicts [{one}] [{other}]"
+    }
+  }
+}
+
+Arrow is Shown {
+  fn text(self) -> Text {
+    premises = @premises.map(premise => premise.text()).join(", ")
+    reason = match @rule {
+      :known_order => "it's known that {premises}"
+      :collider(test) => "{@to} isn't needed to separate {test}"
+      :avoids_cycle => "the reverse would close a cycle with {premises}"
+      :avoids_collider(test) => "{premises}, and {@from} is needed to separate {test}"
+    }
+
+    "{@from} -> {@to}: {reason}"
+  }
+}
+
+Premise is Shown {
+  fn text(self) -> Text {
+    match self {
+      :arrow(from, to) => "{from} -> {to}"
+      :ordering(earlier, later) => "{earlier} comes before {later}"
+    }
+  }
+}
+
+UnclearTriple is Shown {
+  fn text(self) -> Text { "at {@middle}: {@with_middle}, but also {@without_middle}" }
+}

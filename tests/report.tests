@@ -1,0 +1,46 @@
+// How a graph and a refusal read as text.
+import directlinks { Options, Problem, TableError, learn }
+import ./samples { as_orderings, exact, exact_level, parse_causes, weak_chain }
+
+test "a report has the links, the removals and the assumptions" {
+  expect "{learn(exact("a>c b>c c>d a>d"), exact_level)}" == """
+    Links:
+      a -> c: c isn't needed to separate a and b alone (p = 1)
+      a -> d: the reverse would close a cycle with a -> c, c -> d
+      b -> c: c isn't needed to separate a and b alone (p = 1)
+      c -> d: b -> c, and c is needed to separate b and d given a, c (p = 1)
+    Explained away:
+      a and b alone (p = 1)
+      b and d given a, c (p = 1)
+    Assuming that:
+      the rows are independent samples, and weren't picked by their values
+      effects are linear, and noise is normally distributed
+      nothing outside the table drives two of its columns
+      no column feeds back into its own causes
+      no effect cancels out, or is too weak for the tests to see
+    """
+}
+
+test "a conflict gives both sides" {
+  graph =
+    learn(exact("a>b c>b"), exact_level, Options { orderings: as_orderings(parse_causes("b>a")) })
+  expect "{graph.links[0]}"
+    == "a -- b: the evidence conflicts "
+      + "[a -> b: b isn't needed to separate a and c alone (p = 1)] "
+      + "[b -> a: it's known that b comes before a]"
+}
+
+test "an unclear triple gives both tests" {
+  report = "{learn(weak_chain(), 0.05)}"
+  expect report.contains("  a -- b: nothing decides the direction\n")
+  expect report.contains(
+    "triples:\n  at b: a and c given b (p = 1), but also a and c alone (p = 0.232)\n"
+  )
+}
+
+test "a refusal names the columns at fault" {
+  expect "{TableError.constant("dose")}"
+    == `column "dose" never varies, so nothing can be learned about it`
+  expect "{Problem.circular_orderings(["a", "b"])}"
+    == `the orderings go round in a circle, through ["a", "b"]`
+}
