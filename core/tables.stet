@@ -1,4 +1,5 @@
 // A table of measurements, checked and reduced to what the tests need.
+import csv
 import math
 import ./problems { Problem }
 
@@ -7,13 +8,15 @@ pub const min_rows = 4
 
 pub data Column { name: Text, values: List<F64> }
 
-// Why a table was refused. Rows are counted from 0.
+// Why a table was refused.
 pub type TableError =
   | duplicate_name(Text)
   | too_few_rows(Size)
   | uneven_columns(Text, Text)
-  | not_finite(Text, Size)
+  | not_finite(Text, Size)  // A column, and an index into its values.
   | constant(Text)
+  | bad_csv(csv.ParseError)
+  | not_a_number(Text, Size)  // A column, and a line of the CSV text, counted from 1.
 
 TableError is Shown {
   fn text(self) -> Text {
@@ -23,6 +26,8 @@ TableError is Shown {
       :uneven_columns(a, b) => "columns \"{a}\" and \"{b}\" have different lengths"
       :not_finite(name, row) => "column \"{name}\" has no finite number at index {row}"
       :constant(name) => "column \"{name}\" never varies, so nothing can be learned about it"
+      :bad_csv(error) => "{error}"
+      :not_a_number(name, line) => "column \"{name}\" has no number on line {line}"
     }
   }
 }
@@ -39,6 +44,28 @@ pub type Table {
 pub fn Table.new(take columns: List<Column>) -> Table fails TableError {
   columns.sort_by(column => column.name[..])
   summarize(columns)
+}
+
+// Reads a header of names and then rows of numbers, ignoring spaces around each. A missing value is
+// refused, since dropping its row or filling it in can create links, and is the caller's to choose.
+pub fn Table.from_csv(text: Str, separator: csv.Separator = ',') -> Table fails TableError {
+  Table(read_columns(text, separator) catch csv.ParseError(error) {
+    fail TableError.bad_csv(error)
+  })
+}
+
+fn read_columns(text: Str, separator: csv.Separator) -> List<Column> {
+  var reader = csv.named_reader(text, separator)
+  var columns = reader.names.map(name => Column { name: name.trim(), values: [] })
+  while reader.next() {
+    for at, edit column in columns {
+      value =
+        reader.row[at].trim().to_float() else fail TableError.not_a_number(column.name, reader.line)
+      column.values.push(value)
+    }
+  }
+
+  columns
 }
 
 fn summarize(columns: [Column]) -> Table fails TableError {

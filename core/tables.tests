@@ -35,3 +35,19 @@ test "any table that's accepted has a correlation from -1 to 1" (rows: List<(F64
   table = of(rows.map(row => row.0), rows.map(row => row.1)) catch _ { return }
   expect table.correlation(0, 1).abs() <= 1.0 + 1e-14
 }
+
+test "CSV gives the same table as its columns do" {
+  expect Table.from_csv("y, x\r\n2, 1\r\n1,2.0\r\n\"4\",+3\r\n3,4e0\r\n\r\n5,5\r\n") == of(xs, ys)
+  expect Table.from_csv("x\ty\n1\t2\n2\t1\n3\t4\n4\t3\n5\t5", '\t') == of(xs, ys)
+}
+
+test "CSV with a gap or a word in it is refused, with the place" {
+  cell = each("", "NA", "nan", "1e999")
+  expect Table.from_csv("x,y\n1,2\n2,{cell}\n") fails :not_a_number("y", 3)
+  expect Table.from_csv("x,y\n1,2\n2\n") fails :bad_csv(csv.ParseError {
+    line: 3,
+    kind: :wrong_cell_count,
+  })
+
+  expect Table.from_csv(each("", "x,y\n")) fails :too_few_rows(0)
+}
