@@ -38,9 +38,9 @@ pub data Options {
 }
 
 pub type Graph {
-  pub readonly columns: List<Text>,  // Sorted.
-  pub readonly links: List<Link>,  // Sorted by their names.
-  pub readonly removals: List<Test>,  // The test that removed each link, smallest sets first.
+  pub readonly columns: List<Text>,            // Sorted.
+  pub readonly links: List<Link>,              // Sorted by their names.
+  pub readonly removals: List<Test>,           // The test that removed each link, sorted likewise.
   pub readonly forbidden: List<(Text, Text)>,  // The pairs that were left out untested, sorted.
   pub readonly unclear_triples: List<UnclearTriple>,
   // The largest sets that could be tried: the caller's limit, or less if the table is short.
@@ -78,7 +78,7 @@ pub fn learn(table: Table, significance: F64, options: Options = Options {}) -> 
 
 // The link between two columns, which can be named in either order.
 pub fn Graph.link(self, a: Str, b: Str) -> Link? {
-  @links.first_where(link => link.first == min(a, b) and link.second == max(a, b))
+  find_pair(@links, a, b, link => (link.first, link.second))
 }
 
 // The arrow from one column to the other, if one is drawn that way.
@@ -89,7 +89,14 @@ pub fn Graph.arrow(self, from: Str, to: Str) -> Arrow? {
 
 // The test that removed the link between two columns, which can be named in either order.
 pub fn Graph.removal(self, a: Str, b: Str) -> Test? {
-  @removals.first_where(test => test.first == min(a, b) and test.second == max(a, b))
+  find_pair(@removals, a, b, test => (test.first, test.second))
+}
+
+// Searches a list that's sorted by pairs of names, since it can have an item for every pair.
+fn find_pair<T: Copy>(items: [T], a: Str, b: Str, names_of: fn(T) -> (Str, Str)) -> T? {
+  wanted = (min(a, b), max(a, b))
+  item = try items.get(items.partition_point(other => names_of(other) < wanted))
+  if names_of(item) == wanted { item } else { none }
 }
 
 // All that the graph rests on. Of the caller's orderings, it has those that some arrow was built

@@ -7,6 +7,7 @@ import ./tables { Table }
 // Two columns, with the lower number first.
 pub type Pair = (Size, Size)
 
+// Each list is sorted by its pairs of columns.
 pub data Skeleton { links: List<Pair>, removals: List<Test>, forbidden: List<Pair> }
 
 // Starts with every allowed pair linked, and removes the links that sets of 0, 1, 2 and more
@@ -33,6 +34,7 @@ pub fn find(table: Table, significance: F64, max_set_size: Size, forbidden: Set<
     links = kept
   }
 
+  removals.sort_by(test => (test.first, test.second))
   Skeleton { links, removals, forbidden: forbidden.keys().sorted() }
 }
 
