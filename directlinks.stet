@@ -57,11 +57,11 @@ pub fn learn(table: Table, significance: F64, options: Options = Options {}) -> 
   max_set_size = min(options.max_set_size, independence.largest_set(table))
   found = skeleton.find(table, significance, max_set_size, forbidden)
   judged = triples.find(table, found, significance, max_set_size)
-  directions = orientation.orient(found.links, judged, known)
+  oriented = orientation.orient(found.links, judged, known)
   neighbors = skeleton.neighbors_of(table.names.size, found.links)
   links = List.filled_by(found.links.size, at => {
     (a, b) = found.links[at]
-    direction = evidence.name_direction(table, known, directions[at])
+    direction = evidence.name_direction(table, known, oriented.directions[at])
     has_untried_sets = max(neighbors[a].size, neighbors[b].size) - 1 > max_set_size
     Link { first: table.names[a], second: table.names[b], direction, has_untried_sets }
   })

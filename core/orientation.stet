@@ -11,39 +11,140 @@ pub data Arrow { from: Size, to: Size, rule: Rule, premises: List<Step> }
 
 pub type Direction = undecided | arrow(Arrow) | conflict(Arrow, Arrow)
 
+pub data Orientation {
+  directions: List<Direction>,
+  order: ProofOnly<Precedence>,  // The known orderings and the arrows together.
+}
+
 // Returns a direction for each link. `known` holds the caller's orderings.
 //
 // Each round judges every link against the arrows of the rounds before, so no link wins a dispute
 // by coming first. A link with a case for both directions is a conflict for good. Other arrows may
 // have been built on it, so they're all withdrawn and derived again without it. That also deals
 // with a cycle, since the rest of it makes a case against each of its arrows.
-pub fn orient(links: [Pair], triples: [Triple], known: Precedence) -> List<Direction> {
-  var triples_at = List.filled(known.column_count(), List<Triple>())
-  for triple in triples { triples_at[triple.middle].push(triple) }
+pub fn orient(links: [Pair], triples: [Triple], known: Precedence) -> Orientation {
+  require every (a, b) in links { a != b and max(a, b) < known.column_count() }
+  require every triple in triples {
+    max(triple.first, max(triple.middle, triple.second)) < known.column_count()
+  }
 
-  var directions = List.filled(links.size, Direction.undecided), drawn = copy known
-  loop {
-    var has_new_arrow = false, has_new_conflict = false
-    for at, (a, b) in links {
-      next = revise(directions[at], a, b, Grounds { triples_at, known, drawn }) else continue
-      if next is :arrow(_) { has_new_arrow = true } else { has_new_conflict = true }
-      directions[at] = next
-    }
+  claim result.directions.size == links.size and result.order.extends(known)
+  claim every at, link in links { fits(result.directions[at], link) }
 
-    if has_new_conflict {
-      for edit direction in directions {
-        if direction is :arrow(_) { direction = :undecided }
-      }
-
-      drawn = known
-    } else if has_new_arrow {
-      for direction in directions {
-        if direction is :arrow(arrow) { drawn.add(arrow.from, arrow.to) }
-      }
-    } else {
-      return directions
+  // Every arrow goes forward in one order, and nothing leads back, so there's no cycle.
+  claim every direction in result.directions {
+    if direction is :arrow(arrow) {
+      result.order.has_path(arrow.from, arrow.to)
+        and not result.order.has_path(arrow.to, arrow.from)
     }
   }
+
+  // No triple is against an arrow.
+  claim every direction in result.directions {
+    every triple in triples {
+      if direction is :arrow(arrow) { not calls_for(triple, result.order, arrow.to, arrow.from) }
+    }
+  }
+
+  // No link is called undecided if an ordering, a chain of arrows or a triple calls for a
+  // direction.
+  claim every at, (a, b) in links {
+    if result.directions[at] is :undecided {
+      not result.order.has_path(a, b)
+        and not result.order.has_path(b, a)
+        and every triple in triples {
+          not calls_for(triple, result.order, a, b) and not calls_for(triple, result.order, b, a)
+        }
+    }
+  }
+
+  triples_at = by_middle(triples, known.column_count())
+  var directions = List.filled(links.size, Direction.undecided), drawn = copy known
+  loop {
+    invariant directions.size == links.size and drawn.extends(known)
+    invariant every at, link in links { fits(directions[at], link) }
+    invariant every direction in directions {
+      if direction is :arrow(arrow) { drawn.has_path(arrow.from, arrow.to) }
+    }
+
+    grounds = Grounds { triples_at, known, drawn }
+    match revise_all(edit directions, links, grounds) {
+      :nothing => return Orientation { directions, order: proof_only(drawn) }
+      :arrows => draw(edit drawn, directions)
+      :conflicts => {
+        directions = directions.map(direction => if direction is :arrow(_) {
+          Direction.undecided
+        } else {
+          direction
+        })
+
+        drawn = known
+      }
+    }
+  }
+}
+
+fn by_middle(triples: [Triple], column_count: Size) -> List<List<Triple>> {
+  claim result.size == column_count
+  claim every triple in triples {
+    triple.middle < column_count and any other in result[triple.middle] { identical(other, triple) }
+  }
+
+  var triples_at = List.filled(column_count, List<Triple>())
+  for triple in triples { triples_at[triple.middle].push(triple) }
+  triples_at
+}
+
+fn draw(edit drawn: Precedence, directions: [Direction]) {
+  claim drawn.extends(old drawn)
+  claim every direction in directions {
+    if direction is :arrow(arrow) { drawn.has_path(arrow.from, arrow.to) }
+  }
+
+  for at, direction in directions {
+    invariant drawn.extends(old drawn)
+    invariant every done in directions[..at] {
+      if done is :arrow(arrow) { drawn.has_path(arrow.from, arrow.to) }
+    }
+
+    if direction is :arrow(arrow) { drawn.add(arrow.from, arrow.to) }
+  }
+}
+
+// The most disruptive kind of change that a round made.
+type News = nothing | arrows | conflicts
+
+fn revise_all(edit directions: [Direction], links: [Pair], grounds: Grounds) -> News {
+  require directions.size == links.size
+  claim every at, link in links {
+    if fits((old directions)[at], link) { fits(directions[at], link) }
+  }
+
+  claim if result == :nothing {
+    identical(directions, old directions)
+      and every at, link in links { grounds.is_settled(directions[at], link) }
+  }
+
+  var news = News.nothing
+  for at, (a, b) in links {
+    invariant every i, link in links {
+      if fits((old directions)[i], link) { fits(directions[i], link) }
+    }
+
+    invariant if news == :nothing {
+      identical(directions, old directions)
+        and every i in 0..at { grounds.is_settled(directions[i], links[i]) }
+    }
+
+    directions[at] = revise(directions[at], a, b, grounds) else continue
+    if directions[at] is :conflict(_, _) {
+      news = :conflicts
+    } else if news == :nothing {
+      news = :arrows
+    }
+  }
+
+  news
 }
 
 // All that a case for an arrow can draw on.
@@ -55,6 +156,11 @@ type Grounds {
 
 // A link's new direction, or none if there's no reason to change it.
 fn revise(current: Direction, a: Size, b: Size, grounds: Grounds) -> Direction? {
+  claim match result {
+    some(next) => if fits(current, (a, b)) { fits(next, (a, b)) } else { true }
+    none => grounds.is_settled(current, (a, b))
+  }
+
   match current {
     :conflict(_, _) => none
     :arrow(arrow) => :conflict(arrow, try grounds.case_for(arrow.to, arrow.from))
@@ -68,6 +174,11 @@ fn revise(current: Direction, a: Size, b: Size, grounds: Grounds) -> Direction? 
 
 // The most direct case for pointing a link this way, if there is one.
 fn Grounds.case_for(self, from: Size, to: Size) -> Arrow? {
+  claim match result {
+    some(arrow) => arrow.from == from and arrow.to == to
+    none => @has_no_case(from, to)
+  }
+
   if @known.leads(from, to) {
     return Arrow { from, to, rule: :known_order, premises: @known.path(from, to) }
   }
@@ -106,4 +217,48 @@ fn Grounds.would_collide(self, triple: Triple, neighbor: Size) -> List<Step>? {
   }
 
   none
+}
+
+// The claims above are written in terms of these definitions.
+
+// Whether a direction is about this link, and a conflict has one case for each way.
+pub spec fn fits(direction: Direction, link: Pair) -> Bool {
+  match direction {
+    :undecided => true
+    :arrow(arrow) => link == (arrow.from, arrow.to) or link == (arrow.to, arrow.from)
+    :conflict(one, other) => (link == (one.from, one.to) or link == (one.to, one.from))
+      and other.from == one.to
+      and other.to == one.from
+  }
+}
+
+// Whether a triple is evidence for an arrow. Both ends of a collider point at its middle. If one
+// end of any other triple comes before the middle, the middle points at the other end.
+pub spec fn calls_for(triple: Triple, order: Precedence, from: Size, to: Size) -> Bool {
+  match triple.verdict {
+    :collider(_) => to == triple.middle and (from == triple.first or from == triple.second)
+    :not_collider(_) => from == triple.middle
+      and ((to == triple.first and order.has_path(triple.second, from))
+        or (to == triple.second and order.has_path(triple.first, from)))
+    :unclear(_, _) => false
+  }
+}
+
+spec fn Grounds.has_no_case(self, from: Size, to: Size) -> Bool {
+  max(from, to) < @triples_at.size
+    and not @drawn.has_path(from, to)
+    and (every triple in @triples_at[to] {
+      if triple.middle == to { not calls_for(triple, @drawn, from, to) }
+    })
+    and every triple in @triples_at[from] {
+      if triple.middle == from { not calls_for(triple, @drawn, from, to) }
+    }
+}
+
+spec fn Grounds.is_settled(self, direction: Direction, link: Pair) -> Bool {
+  match direction {
+    :undecided => @has_no_case(link.0, link.1) and @has_no_case(link.1, link.0)
+    :arrow(arrow) => @has_no_case(arrow.to, arrow.from)
+    :conflict(_, _) => true
+  }
 }

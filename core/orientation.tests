@@ -6,7 +6,7 @@ fn number(letter: u8) -> Size { Size(letter - 'a') }
 
 // Each link and triple is a word, such as "ab" or "abc". In the answer, a>b is an arrow, a-b is
 // undecided and a!b is a conflict.
-fn oriented(links: Text, colliders: Text, not_colliders: Text) -> Text {
+fn sketch(links: Text, colliders: Text, not_colliders: Text) -> Text {
   var triples = List<Triple>()
   for (words, verdict) in [
     (colliders, Verdict.collider(some_test)),
@@ -23,11 +23,10 @@ fn oriented(links: Text, colliders: Text, not_colliders: Text) -> Text {
   }
 
   words = links.words().list()
-  directions =
-    orient(words.map(word => (number(word[0]), number(word[1]))), triples, Precedence(26))
+  oriented = orient(words.map(word => (number(word[0]), number(word[1]))), triples, Precedence(26))
   sketches = List.filled_by(words.size, at => {
     (a, b) = (words[at][..1], words[at][1..])
-    match directions[at] {
+    match oriented.directions[at] {
       :arrow(arrow) => if arrow.from == number(a[0]) { "{a}>{b}" } else { "{b}>{a}" }
       :undecided => "{a}-{b}"
       :conflict(_, _) => "{a}!{b}"
@@ -38,12 +37,12 @@ fn oriented(links: Text, colliders: Text, not_colliders: Text) -> Text {
 }
 
 test "colliders that would make a cycle leave all of its links undirected" {
-  expect oriented("ab bc ac bx cy az", "abx bcy caz", "") == "a!b b!c a!c x>b y>c z>a"
+  expect sketch("ab bc ac bx cy az", "abx bcy caz", "") == "a!b b!c a!c x>b y>c z>a"
 }
 
 test "an arrow that was built on a conflict is withdrawn" {
   // The collider at a calls for a>w, and w>x follows. The one at u then calls for u>w and w>a.
   links = "ay az aw uw uv tu wx"
-  expect oriented(links, "yaz", "yaw awx") == "y>a z>a a>w u-w u-v t-u w>x"
-  expect oriented(links, "yaz vut", "yaw awx vuw uwa") == "y>a z>a a!w u!w v>u t>u w-x"
+  expect sketch(links, "yaz", "yaw awx") == "y>a z>a a>w u-w u-v t-u w>x"
+  expect sketch(links, "yaz vut", "yaw awx vuw uwa") == "y>a z>a a!w u!w v>u t>u w-x"
 }

@@ -10,8 +10,19 @@ pub type Precedence {
   // Each column's steps, apart from those that were already implied when they were added.
   successors: List<List<Int>>,
 }
+  claim every row in @reaches { row.size == @reaches.size }
+  claim every a in 0..@reaches.size { @reaches[a][a] }
+  claim every a in 0..@reaches.size {
+    every b in 0..@reaches.size {
+      every c in 0..@reaches.size {
+        if @reaches[a][b] and @reaches[b][c] { @reaches[a][c] }
+      }
+    }
+  }
 
 pub fn Precedence.new(column_count: Size) -> Precedence {
+  claim result.column_count() == column_count
+
   Precedence {
     reaches: List.filled_by(column_count, a => List.filled_by(column_count, b => a == b)),
     successors: List.filled(column_count, List<Int>()),
@@ -20,20 +31,59 @@ pub fn Precedence.new(column_count: Size) -> Precedence {
 
 pub fn Precedence.column_count(self) -> Size { @reaches.size }
 
-pub fn Precedence.leads(self, from: Size, to: Size) -> Bool { @reaches[from][to] }
+pub fn Precedence.leads(self, from: Size, to: Size) -> Bool {
+  claim result == @has_path(from, to)
+
+  @reaches[from][to]
+}
+
+// The same for claims, with an answer even for a number that isn't a column's.
+pub spec fn Precedence.has_path(self, from: Int, to: Int) -> Bool {
+  0 <= from < @reaches.size and 0 <= to < @reaches.size and @reaches[from][to]
+}
+
+// Whether this has every path that `other` has.
+pub spec fn Precedence.extends(self, other: Precedence) -> Bool {
+  @reaches.size == other.reaches.size and every a in 0..@reaches.size {
+    every b in 0..@reaches.size {
+      if other.has_path(a, b) { @has_path(a, b) }
+    }
+  }
+}
 
 // Adds a step, even one that closes a loop.
 pub fn Precedence.add(edit self, earlier: Size, later: Size) {
+  claim @extends(old self) and @has_path(earlier, later)
+
+  // The only new paths are those through the step.
+  claim every a in 0..@column_count() {
+    every b in 0..@column_count() {
+      @has_path(a, b)
+        == ((old self).has_path(a, b)
+          or ((old self).has_path(a, earlier) and (old self).has_path(later, b)))
+    }
+  }
+
   if @leads(earlier, later) { return }
   @successors[earlier].push(later)
   onward = copy @reaches[later]
-  for edit row in @reaches {
+  for at, edit row in @reaches {
+    invariant @reaches.size == (old @reaches).size
+    invariant every a in 0..@reaches.size { @reaches[a].size == @reaches.size }
+    invariant every a in 0..@reaches.size {
+      every b in 0..@reaches.size {
+        @reaches[a][b]
+          == ((old @reaches)[a][b] or (a < at and (old @reaches)[a][earlier] and onward[b]))
+      }
+    }
+
     if row[earlier] and not row[later] { include(edit row, onward) }
   }
 }
 
 fn include(edit row: [Bool], others: [Bool]) {
   require row.size == others.size
+  claim every column in 0..row.size { row[column] == ((old row)[column] or others[column]) }
 
   for column in 0..row.size { row[column] = row[column] | others[column] }
 }
