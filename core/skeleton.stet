@@ -14,15 +14,35 @@ pub data Skeleton { links: List<Pair>, removals: List<Test>, forbidden: List<Pai
 // columns explain.
 pub fn find(table: Table, significance: F64, max_set_size: Size, forbidden: Set<Pair>) -> Skeleton
     fails Problem {
+  claim if succeeds {
+    every test in result.removals { is_evidence(table, significance, test) }
+  }
+
+  claim if succeeds {
+    every pair in result.links { is_allowed(pair, table.names.size, forbidden) }
+  }
+
+  claim if succeeds {
+    accounts_for_all(result.links, result.removals, table.names.size, forbidden)
+  }
+
   var links = allowed_pairs(table.names.size, forbidden), removals = List<Test>()
   for size in 0..=max_set_size {
+    invariant every test in removals { is_evidence(table, significance, test) }
+    invariant every pair in links { is_allowed(pair, table.names.size, forbidden) }
+    invariant accounts_for_all(links, removals, table.names.size, forbidden)
+
     // The neighbors stay fixed until the next size. That's what makes the algorithm independent of
     // order: one removal can't take away a set that another link was about to be tested with.
     neighbors = neighbors_of(table.names.size, links)
     if neighbors.all(near => near.size <= size) { break }
 
     var kept = List<Pair>()
-    for (a, b) in links {
+    for at, (a, b) in links {
+      invariant every test in removals { is_evidence(table, significance, test) }
+      invariant every pair in kept { is_allowed(pair, table.names.size, forbidden) }
+      invariant accounts_for_all(kept + links[at..], removals, table.names.size, forbidden)
+
       if best_explanation(table, neighbors, a, b, size) is some(test)
           and test.separates(significance) {
         removals.push(test)
@@ -43,6 +63,12 @@ pub fn find(table: Table, significance: F64, max_set_size: Size, forbidden: Set<
 // names.
 fn best_explanation(table: Table, neighbors: [List<Size>], a: Size, b: Size, size: Size) -> Test?
     fails Problem {
+  claim if succeeds and result is some(test) {
+    test.first == a
+      and test.second == b
+      and identical(independence.run(table, a, b, test.given), test)
+  }
+
   var best: List<Size>? = none, least = F64.infinity()
   subsets.each_candidate(neighbors, a, b, size, set => {
     strength = independence.partial_correlation(table, a, b, set).abs()
@@ -56,9 +82,21 @@ fn best_explanation(table: Table, neighbors: [List<Size>], a: Size, b: Size, siz
 }
 
 fn allowed_pairs(column_count: Size, forbidden: Set<Pair>) -> List<Pair> {
+  claim every pair: Pair {
+    result.has(pair) == is_allowed(pair, column_count, forbidden)
+  }
+
   var pairs = List<Pair>()
   for a in 0..column_count {
+    invariant every pair: Pair {
+      pairs.has(pair) == (pair.0 < a and is_allowed(pair, column_count, forbidden))
+    }
+
     for b in a + 1..column_count {
+      invariant every pair: Pair {
+        pairs.has(pair) == (pair < (a, b) and is_allowed(pair, column_count, forbidden))
+      }
+
       if not forbidden.has((a, b)) { pairs.push((a, b)) }
     }
   }
@@ -75,4 +113,32 @@ pub fn neighbors_of(column_count: Size, links: [Pair]) -> List<List<Size>> {
   }
 
   neighbors
+}
+
+// The claims above are written in terms of these definitions.
+
+pub spec fn is_allowed(pair: Pair, column_count: Int, forbidden: Set<Pair>) -> Bool {
+  pair.0 < pair.1 < column_count and not forbidden.has(pair)
+}
+
+// Whether a test passes the level, and is just what running it on its set gives.
+pub spec fn is_evidence(table: Table, significance: F64, test: Test) -> Bool {
+  test.p_value > significance
+    and test.first < test.second < table.names.size
+    and independence.run(table, test.first, test.second, test.given) returns again
+    and identical(again, test)
+}
+
+// Whether each allowed pair is still linked or has a test that removed it.
+pub spec fn accounts_for_all(
+  links: [Pair],
+  removals: [Test],
+  column_count: Int,
+  forbidden: Set<Pair>,
+) -> Bool {
+  every pair: Pair {
+    if is_allowed(pair, column_count, forbidden) {
+      links.has(pair) or any test in removals { (test.first, test.second) == pair }
+    }
+  }
 }

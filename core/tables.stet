@@ -39,6 +39,9 @@ pub type Table {
   pub readonly row_count: Size,
   correlations: List<List<F64>>,
 } where row_count >= min_rows
+  claim every i in 0..@names.size {
+    every j in 0..i { @names[j] < @names[i] }
+  }
 
 // Makes a table from columns of equal length, each with a name of its own.
 pub fn Table.new(take columns: List<Column>) -> Table fails TableError {
@@ -69,6 +72,12 @@ fn read_columns(text: Str, separator: csv.Separator) -> List<Column> {
 }
 
 fn summarize(columns: [Column]) -> Table fails TableError {
+  proved require every i in 0..columns.size {
+    every j in 0..i { columns[j].name <= columns[i].name }
+  }
+
+  claim if succeeds { result.names == columns.map(column => column.name) }
+
   first = columns.first() else fail :too_few_rows(0)
   for at, column in columns {
     if at > 0 and column.name == columns[at - 1].name { fail :duplicate_name(column.name) }
@@ -140,7 +149,25 @@ pub fn Table.correlation(self, a: Size, b: Size) -> F64 { @correlations[a][b] }
 pub fn Table.names_of(self, columns: [Size]) -> List<Text> { columns.map(column => @names[column]) }
 
 pub fn Table.number_of(self, name: Str) -> Size fails Problem {
+  claim fails == not @names.has(name)
+  claim if succeeds {
+    result == @position(name) and result < @names.size and @names[result] == name
+  }
+
   at = @names.partition_point(other => other < name)
   if at == @names.size or @names[at] != name { fail :unknown_column(name) }
   at
+}
+
+// A column's number, for claims, or -1 if there's no such column.
+pub spec fn Table.position(self, name: Str) -> Int { @names.find(name) else -1 }
+
+pub proof fn names_are_distinct(table: Table) {
+  claim every at, name in table.names { table.position(name) == at }
+}
+
+// Everything is learned from a Table, so this is why reordering the columns changes nothing.
+pub proof fn column_order_is_ignored(columns: List<Column>, reordered: List<Column>) {
+  require is_permutation(columns, reordered)
+  claim if Table(columns) returns table { identical(Table(reordered), table) }
 }
