@@ -10,6 +10,7 @@ import ./core/independence
 import ./core/knowledge
 import ./core/orientation
 import ./core/problems
+import ./core/promises
 import ./core/skeleton
 import ./core/tables
 import ./core/triples
@@ -51,6 +52,41 @@ pub type Graph {
 // lower level leaves fewer links.
 pub fn learn(table: Table, significance: F64, options: Options = Options {}) -> Graph
     fails Problem {
+  // Each removal is a real test of just the columns that it names, which passed the level.
+  claim if succeeds {
+    every test in result.removals {
+      test.p_value > significance and promises.is_reproducible(table, test)
+    }
+  }
+
+  // No link vanishes without a reason.
+  claim if succeeds {
+    every a in table.names {
+      every b in table.names {
+        if a < b and not knowledge.is_forbidden(options.forbidden, a, b) {
+          (any link in result.links { link.first == a and link.second == b })
+            or any test in result.removals { test.first == a and test.second == b }
+        }
+      }
+    }
+  }
+
+  // A forbidden link never appears.
+  claim if succeeds {
+    every link in result.links {
+      not knowledge.is_forbidden(options.forbidden, link.first, link.second)
+    }
+  }
+
+  // Arrows never form a cycle, whether alone or with the orderings.
+  claim if succeeds {
+    every route: List<Text> {
+      if promises.is_route(result.links, options.orderings, route) {
+        route[route.size - 1] != route[0]
+      }
+    }
+  }
+
   if not 0.0 < significance < 1.0 { fail :bad_significance(significance) }
   known = knowledge.known_order(table, options.orderings)
   forbidden = knowledge.forbidden_pairs(table, options.forbidden)
@@ -58,13 +94,13 @@ pub fn learn(table: Table, significance: F64, options: Options = Options {}) -> 
   found = skeleton.find(table, significance, max_set_size, forbidden)
   judged = triples.find(table, found, significance, max_set_size)
   oriented = orientation.orient(found.links, judged, known)
-  neighbors = skeleton.neighbors_of(table.names.size, found.links)
-  links = List.filled_by(found.links.size, at => {
-    (a, b) = found.links[at]
-    direction = evidence.name_direction(table, known, oriented.directions[at])
-    has_untried_sets = max(neighbors[a].size, neighbors[b].size) - 1 > max_set_size
-    Link { first: table.names[a], second: table.names[b], direction, has_untried_sets }
-  })
+  links = evidence.name_links(table, found.links, oriented.directions, known, max_set_size)
+  proof tables.names_are_distinct(table)
+  prove every route: List<Text> {
+    if promises.is_route(links, options.orderings, route) { route[route.size - 1] != route[0] }
+  } by {
+    promises.no_route_returns(table, oriented.order, links, options.orderings, route)
+  }
 
   Graph {
     columns: table.names,

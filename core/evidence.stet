@@ -4,6 +4,7 @@ part wording
 import ./independence
 import ./orientation
 import ./precedence { Precedence }
+import ./skeleton { Pair, neighbors_of }
 import ./tables { Table }
 import ./triples { Triple }
 
@@ -72,11 +73,47 @@ pub fn name_if_unclear(table: Table, triple: Triple) -> UnclearTriple? {
   }
 }
 
-pub fn name_direction(
+pub fn name_links(
   table: Table,
+  pairs: [Pair],
+  directions: [orientation.Direction],
   known: Precedence,
+  max_set_size: Size,
+) -> List<Link> {
+  claim result.size == pairs.size
+  claim every at, link in result { is_named(table, pairs[at], directions[at], link) }
+
+  neighbors = neighbors_of(table.names.size, pairs)
+  List.filled_by(pairs.size, at => {
+    (a, b) = pairs[at]
+    Link {
+      first: table.names[a],
+      second: table.names[b],
+      direction: name_direction(table, known, directions[at]),
+      has_untried_sets: max(neighbors[a].size, neighbors[b].size) - 1 > max_set_size,
+    }
+  })
+}
+
+// Whether a link has this pair's names and this direction.
+pub spec fn is_named(
+  table: Table,
+  pair: Pair,
   direction: orientation.Direction,
-) -> Direction {
+  link: Link,
+) -> Bool {
+  table.position(link.first) == pair.0
+    and table.position(link.second) == pair.1
+    and match direction {
+      :undecided => link.direction is :undecided
+      :arrow(arrow) => link.direction is :arrow(named)
+        and table.position(named.from) == arrow.from
+        and table.position(named.to) == arrow.to
+      :conflict(_, _) => link.direction is :conflict(_, _)
+    }
+}
+
+fn name_direction(table: Table, known: Precedence, direction: orientation.Direction) -> Direction {
   match direction {
     :undecided => :undecided
     :arrow(arrow) => :arrow(name_arrow(table, known, arrow))

@@ -9,31 +9,79 @@ import ./tables { Table }
 pub data Ordering { earlier: List<Text>, later: List<Text> }
 
 pub fn known_order(table: Table, orderings: [Ordering]) -> Precedence fails Problem {
-  var known = Precedence(table.names.size)
-  for ordering in orderings {
-    earlier = ordering.earlier.map(name => table.number_of(name))
-    later = ordering.later.map(name => table.number_of(name))
-    for a in earlier {
-      for b in later {
-        if known.leads(b, a) {
-          fail :circular_orderings(table.names_of([a] + known.path(b, a).map(step => step.0)))
-        }
+  claim if succeeds { holds_orderings(table, result, orderings) }
 
-        known.add(a, b)
+  var known = Precedence(table.names.size)
+  for at, ordering in orderings {
+    invariant holds_orderings(table, known, orderings[..at])
+
+    later = ordering.later.map(name => table.number_of(name))
+    spec before = known
+    for i, name in ordering.earlier {
+      invariant known.extends(before)
+      invariant every done in ordering.earlier[..i] {
+        every column in later { known.has_path(table.position(done), column) }
       }
+
+      put_before(edit known, table, table.number_of(name), later)
     }
   }
 
   known
 }
 
+fn put_before(edit known: Precedence, table: Table, earlier: Size, later: [Size]) fails Problem {
+  claim known.extends(old known)
+  claim if succeeds {
+    every column in later { known.has_path(earlier, column) }
+  }
+
+  for at, column in later {
+    invariant known.extends(old known)
+    invariant every done in later[..at] { known.has_path(earlier, done) }
+
+    if known.leads(column, earlier) {
+      circle = [earlier] + known.path(column, earlier).map(step => step.0)
+      fail :circular_orderings(table.names_of(circle))
+    }
+
+    known.add(earlier, column)
+  }
+}
+
+pub spec fn holds_orderings(table: Table, order: Precedence, orderings: [Ordering]) -> Bool {
+  every ordering in orderings {
+    every earlier in ordering.earlier {
+      every later in ordering.later {
+        order.has_path(table.position(earlier), table.position(later))
+      }
+    }
+  }
+}
+
 pub fn forbidden_pairs(table: Table, forbidden: [(Text, Text)]) -> Set<Pair> fails Problem {
+  claim if succeeds { holds_forbidden(table, result, forbidden) }
+
   var pairs = Set<Pair>()
-  for (one, other) in forbidden {
+  for at, (one, other) in forbidden {
+    invariant holds_forbidden(table, pairs, forbidden[..at])
+
     (a, b) = (table.number_of(one), table.number_of(other))
     if a == b { fail :repeated_column(one) }
     pairs.add((min(a, b), max(a, b)))
   }
 
   pairs
+}
+
+pub spec fn holds_forbidden(table: Table, pairs: Set<Pair>, forbidden: [(Text, Text)]) -> Bool {
+  every b in 0..table.names.size {
+    every a in 0..b {
+      pairs.has((a, b)) == is_forbidden(forbidden, table.names[a], table.names[b])
+    }
+  }
+}
+
+pub spec fn is_forbidden(forbidden: [(Text, Text)], a: Text, b: Text) -> Bool {
+  forbidden.has((a, b)) or forbidden.has((b, a))
 }
