@@ -61,6 +61,7 @@ pub fn orient(links: [Pair], triples: [Triple], known: Precedence) -> Orientatio
   triples_at = by_middle(triples, known.column_count())
   var directions = List.filled(links.size, Direction.undecided), drawn = copy known
   loop {
+    decreases (directions.count(is_open), directions.count(is_undecided))
     invariant directions.size == links.size and drawn.extends(known)
     invariant every at, link in links { fits(directions[at], link) }
     invariant every direction in directions {
@@ -125,8 +126,11 @@ fn revise_all(edit directions: [Direction], links: [Pair], grounds: Grounds) -> 
       and every at, link in links { grounds.is_settled(directions[at], link) }
   }
 
+  claim has_progressed(old directions, directions, result)
+
   var news = News.nothing
   for at, (a, b) in links {
+    invariant has_progressed(old directions, directions, news)
     invariant every i, link in links {
       if fits((old directions)[i], link) { fits(directions[i], link) }
     }
@@ -156,6 +160,10 @@ type Grounds {
 
 // A link's new direction, or none if there's no reason to change it.
 fn revise(current: Direction, a: Size, b: Size, grounds: Grounds) -> Direction? {
+  claim if result is some(next) {
+    is_open(current) and (is_undecided(current) or not is_open(next)) and not is_undecided(next)
+  }
+
   claim match result {
     some(next) => if fits(current, (a, b)) { fits(next, (a, b)) } else { true }
     none => grounds.is_settled(current, (a, b))
@@ -260,5 +268,18 @@ spec fn Grounds.is_settled(self, direction: Direction, link: Pair) -> Bool {
     :undecided => @has_no_case(link.0, link.1) and @has_no_case(link.1, link.0)
     :arrow(arrow) => @has_no_case(arrow.to, arrow.from)
     :conflict(_, _) => true
+  }
+}
+
+spec fn is_undecided(direction: Direction) -> Bool { direction is :undecided }
+spec fn is_open(direction: Direction) -> Bool { direction is not :conflict(_, _) }
+
+// Why the rounds end: each one adds a conflict, or else an arrow.
+spec fn has_progressed(before: [Direction], after: [Direction], news: News) -> Bool {
+  match news {
+    :nothing => identical(after, before)
+    :arrows => after.count(is_open) == before.count(is_open)
+      and after.count(is_undecided) < before.count(is_undecided)
+    :conflicts => after.count(is_open) < before.count(is_open)
   }
 }
