@@ -54,3 +54,10 @@ test "a small difference between two large columns is found to be redundant" {
     "end", "start", "time",
   ])
 }
+
+test "rounding errors in a long table don't hide that three indicators add up to 1" {
+  indicator =
+    List.filled_by(3, which => List.filled_by(100_003, row => Int(row * row % 7 % 3 == which)))
+  table = table_of([("a", indicator[0]), ("b", indicator[1]), ("c", indicator[2])])
+  expect learn(table, 0.05) fails :redundant_columns(["a", "b", "c"])
+}

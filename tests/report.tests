@@ -1,5 +1,5 @@
 // How a graph and a refusal read as text.
-import directlinks { Options, Problem, TableError, learn }
+import directlinks { Assumption, Options, Problem, TableError, learn }
 import ./samples { as_orderings, exact, exact_level, parse_causes, weak_chain }
 
 test "a report has the links, the removals and the assumptions" {
@@ -43,4 +43,11 @@ test "a refusal names the columns at fault" {
     == `column "dose" never varies, so nothing can be learned about it`
   expect "{Problem.circular_orderings(["a", "b"])}"
     == `the orderings go round in a circle, through ["a", "b"]`
+}
+
+test "a caller's own assumptions read as sentences" {
+  expect "{Assumption.ordering("a", "b")}" == "a comes before b"
+  expect "{Assumption.forbidden("a", "b")}" == "a and b have no direct link"
+  expect "{Assumption.sets_large_enough(1)}"
+    == "no link needs more than 1 column to explain it away"
 }
