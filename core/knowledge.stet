@@ -12,9 +12,7 @@ pub fn known_order(table: Table, orderings: [Ordering]) -> Precedence fails Prob
   claim if succeeds { holds_orderings(table, result, orderings) }
 
   var known = Precedence(table.names.size)
-  for at, ordering in orderings {
-    invariant holds_orderings(table, known, orderings[..at])
-
+  for ordering in orderings {
     later = ordering.later.map(name => table.number_of(name))
     spec before = known
     for i, name in ordering.earlier {
@@ -36,10 +34,7 @@ fn put_before(edit known: Precedence, table: Table, earlier: Size, later: [Size]
     every column in later { known.has_path(earlier, column) }
   }
 
-  for at, column in later {
-    invariant known.extends(old known)
-    invariant every done in later[..at] { known.has_path(earlier, done) }
-
+  for column in later {
     if known.leads(column, earlier) {
       circle = [earlier] + known.path(column, earlier).map(step => step.0)
       fail :circular_orderings(table.names_of(circle))

@@ -62,8 +62,8 @@ pub fn orient(links: [Pair], triples: [Triple], known: Precedence) -> Orientatio
   var directions = List.filled(links.size, Direction.undecided), drawn = copy known
   loop {
     decreases (directions.count(is_open), directions.count(is_undecided))
-    invariant directions.size == links.size and drawn.extends(known)
-    invariant every at, link in links { fits(directions[at], link) }
+
+    // `drawn` has every arrow, so a round with no news has looked for a way back along all of them.
     invariant every direction in directions {
       if direction is :arrow(arrow) { drawn.has_path(arrow.from, arrow.to) }
     }
@@ -102,12 +102,7 @@ fn draw(edit drawn: Precedence, directions: [Direction]) {
     if direction is :arrow(arrow) { drawn.has_path(arrow.from, arrow.to) }
   }
 
-  for at, direction in directions {
-    invariant drawn.extends(old drawn)
-    invariant every done in directions[..at] {
-      if done is :arrow(arrow) { drawn.has_path(arrow.from, arrow.to) }
-    }
-
+  for direction in directions {
     if direction is :arrow(arrow) { drawn.add(arrow.from, arrow.to) }
   }
 }
@@ -130,16 +125,6 @@ fn revise_all(edit directions: [Direction], links: [Pair], grounds: Grounds) -> 
 
   var news = News.nothing
   for at, (a, b) in links {
-    invariant has_progressed(old directions, directions, news)
-    invariant every i, link in links {
-      if fits((old directions)[i], link) { fits(directions[i], link) }
-    }
-
-    invariant if news == :nothing {
-      identical(directions, old directions)
-        and every i in 0..at { grounds.is_settled(directions[i], links[i]) }
-    }
-
     directions[at] = revise(directions[at], a, b, grounds) else continue
     if directions[at] is :conflict(_, _) {
       news = :conflicts

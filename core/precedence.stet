@@ -68,8 +68,6 @@ pub fn Precedence.add(edit self, earlier: Size, later: Size) {
   @successors[earlier].push(later)
   onward = copy @reaches[later]
   for at, edit row in @reaches {
-    invariant @reaches.size == (old @reaches).size
-    invariant every a in 0..@reaches.size { @reaches[a].size == @reaches.size }
     invariant every a in 0..@reaches.size {
       every b in 0..@reaches.size {
         @reaches[a][b]

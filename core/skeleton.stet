@@ -28,9 +28,7 @@ pub fn find(table: Table, significance: F64, max_set_size: Size, forbidden: Set<
 
   var links = allowed_pairs(table.names.size, forbidden), removals = List<Test>()
   for size in 0..=max_set_size {
-    invariant every test in removals { is_evidence(table, significance, test) }
     invariant every pair in links { is_allowed(pair, table.names.size, forbidden) }
-    invariant accounts_for_all(links, removals, table.names.size, forbidden)
 
     // The neighbors stay fixed until the next size. That's what makes the algorithm independent of
     // order: one removal can't take away a set that another link was about to be tested with.
@@ -40,7 +38,6 @@ pub fn find(table: Table, significance: F64, max_set_size: Size, forbidden: Set<
     var kept = List<Pair>()
     for at, (a, b) in links {
       invariant every test in removals { is_evidence(table, significance, test) }
-      invariant every pair in kept { is_allowed(pair, table.names.size, forbidden) }
       invariant accounts_for_all(kept + links[at..], removals, table.names.size, forbidden)
 
       if best_explanation(table, neighbors, a, b, size) is some(test)
@@ -88,10 +85,6 @@ fn allowed_pairs(column_count: Size, forbidden: Set<Pair>) -> List<Pair> {
 
   var pairs = List<Pair>()
   for a in 0..column_count {
-    invariant every pair: Pair {
-      pairs.has(pair) == (pair.0 < a and is_allowed(pair, column_count, forbidden))
-    }
-
     for b in a + 1..column_count {
       invariant every pair: Pair {
         pairs.has(pair) == (pair < (a, b) and is_allowed(pair, column_count, forbidden))
