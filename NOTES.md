@@ -13,3 +13,14 @@
 5. A link with conflicting evidence about its direction stays undirected.
 6. What I know is respected: a forbidden link never appears, and no chain of arrows leads from a later column to an earlier one.
 7. An arrow is drawn only where the pattern or my orderings imply it, and it says what it rests on.
+
+## Other rules
+- A p-value exactly at the level keeps the link.
+- A removal's set is one of the smallest that the search found to work, and of those the one with the highest p-value. A tie is settled by the columns' names.
+- A table of n rows allows sets of at most n - 4 columns, whatever `max_set_size` says. `graph.max_set_size` is the limit that applied.
+- Columns determine each other "exactly" if less than 10^-12 of one's variance is left unexplained.
+- Orderings only affect directions, never which links remain. Orderings that go round in a circle are refused, as is any name that the table doesn't have.
+- An unclear triple is evidence for neither direction, so its links can still be pointed by other evidence.
+- A forbidden pair can be the ends of a collider, but only if some test separates the two.
+- If one link of a collider is a conflict, the other keeps its arrow. Arrows that were built on a conflict are withdrawn, and a link that was once found to be a conflict stays one.
+- Names are compared byte for byte. In CSV, spaces around names and numbers are ignored.
