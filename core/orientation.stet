@@ -61,7 +61,7 @@ pub fn orient(links: [Pair], triples: [Triple], known: Precedence) -> Orientatio
   triples_at = by_middle(triples, known.column_count())
   var directions = List.filled(links.size, Direction.undecided), drawn = copy known
   loop {
-    decreases (directions.count(is_open), directions.count(is_undecided))
+    decreases (directions.count(is_uncontested), directions.count(is_undecided))
 
     // `drawn` has every arrow, so a round with no news has looked for a way back along all of them.
     invariant every direction in directions {
@@ -146,7 +146,9 @@ type Grounds {
 // A link's new direction, or none if there's no reason to change it.
 fn revise(current: Direction, a: Size, b: Size, grounds: Grounds) -> Direction? {
   claim if result is some(next) {
-    is_open(current) and (is_undecided(current) or not is_open(next)) and not is_undecided(next)
+    is_uncontested(current)
+      and (is_undecided(current) or not is_uncontested(next))
+      and not is_undecided(next)
   }
 
   claim match result {
@@ -257,14 +259,14 @@ spec fn Grounds.is_settled(self, direction: Direction, link: Pair) -> Bool {
 }
 
 spec fn is_undecided(direction: Direction) -> Bool { direction is :undecided }
-spec fn is_open(direction: Direction) -> Bool { direction is not :conflict(_, _) }
+spec fn is_uncontested(direction: Direction) -> Bool { direction is not :conflict(_, _) }
 
 // Why the rounds end: each one adds a conflict, or else an arrow.
 spec fn has_progressed(before: [Direction], after: [Direction], news: News) -> Bool {
   match news {
     :nothing => identical(after, before)
-    :arrows => after.count(is_open) == before.count(is_open)
+    :arrows => after.count(is_uncontested) == before.count(is_uncontested)
       and after.count(is_undecided) < before.count(is_undecided)
-    :conflicts => after.count(is_open) < before.count(is_open)
+    :conflicts => after.count(is_uncontested) < before.count(is_uncontested)
   }
 }

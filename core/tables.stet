@@ -144,9 +144,11 @@ fn dot(a: [F64], b: [F64]) -> F64 {
   total
 }
 
-pub fn Table.correlation(self, a: Size, b: Size) -> F64 { @correlations[a][b] }
+internal fn Table.correlation(self, a: Size, b: Size) -> F64 { @correlations[a][b] }
 
-pub fn Table.names_of(self, columns: [Size]) -> List<Text> { columns.map(column => @names[column]) }
+internal fn Table.names_of(self, columns: [Size]) -> List<Text> {
+  columns.map(column => @names[column])
+}
 
 pub fn Table.number_of(self, name: Str) -> Size fails Problem {
   claim fails == not @names.has(name)
