@@ -1,8 +1,9 @@
 // Checks the arrows against their meaning, with no use of Meek's rules.
-import directlinks { Column, Graph, Options, Table, learn }
+import directlinks { Column, Options, Ordering, Table, learn }
 import random
 import ./samples {
-  Cause, as_orderings, exact_level, exact_table, name_of, noisy_columns, random_causes, sketch,
+  Cause, Study, arrows_of, as_orderings, exact_level, exact_table, name_of, noisy_columns,
+  noisy_studies, random_causes,
 }
 
 fn every_order(column_count: Int) -> List<List<Int>> {
@@ -64,14 +65,6 @@ test "with no sampling error, an arrow is drawn just where every explanation has
   }
 }
 
-fn arrows_of(graph: Graph) -> List<(Text, Text)> {
-  graph.links.filter_map(link => if link.direction is :arrow(arrow) {
-    (arrow.from, arrow.to)
-  } else {
-    none
-  })
-}
-
 test "whatever the data, arrows and orderings make no cycle, and premises are drawn" (seed: u32) {
   var rng = random.new(seed)
   columns = noisy_columns(edit rng)
@@ -101,21 +94,35 @@ test "whatever the data, arrows and orderings make no cycle, and premises are dr
 // Sorting the columns by name hides any dependence on their order, so this changes the names.
 test "renaming the columns changes no link and no direction" (seed: u32) {
   var rng = random.new(seed)
-  columns = noisy_columns(edit rng)
-  var names = columns.map(column => column.name)
-  rng.shuffle(edit names)
-  new_name = Map.of_pairs(List.filled_by(names.size, at => (columns[at].name, names[at])))
-  graph = learn(Table(columns), 0.3)
-  renamed =
-    learn(Table(columns.map(column => Column { ..column, name: new_name[column.name] })), 0.3)
+  for Study { columns, level, options, graph, .. } in noisy_studies(seed) {
+    var names = columns.map(column => column.name)
+    rng.shuffle(edit names)
+    new_name = Map.of_pairs(List.filled_by(names.size, at => (columns[at].name, names[at])))
+    table = Table(columns.map(column => Column { ..column, name: new_name[column.name] }))
+    renamed = learn(table, level, Options {
+      ..options,
+      orderings: options.orderings.map(ordering => Ordering {
+        earlier: ordering.earlier.map(name => new_name[name]),
+        later: ordering.later.map(name => new_name[name]),
+      }),
+      forbidden: options.forbidden.map(((a, b)) => (new_name[a], new_name[b])),
+    })
 
-  expect renamed.links.size == graph.links.size
-  for link in graph.links {
-    direction = renamed.link(new_name[link.first], new_name[link.second])?.direction
-    match link.direction {
-      :undecided => expect direction == :undecided
-      :arrow(arrow) => expect direction is some(:arrow(same)) and same.from == new_name[arrow.from]
-      :conflict(_, _) => expect direction is some(:conflict(_, _))
+    expect renamed.links.size == graph.links.size
+    expect renamed.unclear_triples.size == graph.unclear_triples.size
+    for link in graph.links {
+      direction = renamed.link(new_name[link.first], new_name[link.second])?.direction
+      match link.direction {
+        :undecided => expect direction == :undecided
+        :arrow(arrow) =>
+          expect direction is some(:arrow(same)) and same.from == new_name[arrow.from]
+        :conflict(_, _) => expect direction is some(:conflict(_, _))
+      }
+    }
+
+    for removal in graph.removals {
+      expect renamed.removal(new_name[removal.first], new_name[removal.second])?.given
+        == removal.given.map(name => new_name[name]).sorted()
     }
   }
 }

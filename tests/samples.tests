@@ -1,5 +1,5 @@
 // Tables that are made from known causes.
-import directlinks { Column, Graph, Ordering, Table }
+import directlinks { Column, Graph, Options, Ordering, Table, learn }
 import random
 
 // On an exact table, this level removes a link only if no correlation at all is left.
@@ -70,6 +70,61 @@ pub fn noisy_columns(edit rng: random.Rng) -> List<Column> {
   causes = random_causes(edit rng, shown + hidden, 0.4)
   noise = List.filled_by(shown + hidden, _ => List.filled_by(row_count, _ => rng.normal()))
   with_effects(noise, causes)[..shown]
+}
+
+// A noisy table, all that it was learned with, and the graph.
+pub data Study { columns: List<Column>, table: Table, level: F64, options: Options, graph: Graph }
+
+// The orderings and forbidden pairs are drawn with no regard to the causes, so the data often
+// contradicts them. Each of the options is sometimes left at its default.
+fn noisy_study(edit rng: random.Rng) -> Study {
+  columns = noisy_columns(edit rng)
+  (table, level) = (Table(columns), if rng.chance(0.5) { 0.3 } else { 0.01 + rng.float() / 2.0 })
+  var options = Options {}
+  if rng.chance(0.7) { options.orderings = random_orderings(edit rng, table.names) }
+  if rng.chance(0.5) { options.max_set_size = rng.below(6) }
+  if rng.chance(0.5) {
+    for _ in 0..=rng.below(4) {
+      pair = rng.sample(table.names, 2)
+      options.forbidden.push((pair[0], pair[1]))
+    }
+  }
+
+  Study { columns, table, level, options, graph: learn(table, level, options) }
+}
+
+// Orderings between small groups, which may be empty, overlap or chain, but make no circle.
+fn random_orderings(edit rng: random.Rng, names: [Text]) -> List<Ordering> {
+  var order = copy names
+  rng.shuffle(edit order)
+  List.filled_by(1 + rng.below(5), _ => {
+    cut = 1 + rng.below(order.size - 1)
+    Ordering {
+      earlier: order[..cut].filter(_ => rng.chance(1.0 / F64(cut))),
+      later: order[cut..].filter(_ => rng.chance(1.0 / F64(order.size - cut))),
+    }
+  })
+}
+
+// A generated test gets few seeds, and most tables miss the rarer rules, so each seed makes many.
+pub fn noisy_studies(seed: u32) -> List<Study> {
+  var rng = random.new(seed)
+  List.filled_by(10, _ => noisy_study(edit rng))
+}
+
+// Each earlier and later column of the orderings.
+pub fn ordered_pairs(orderings: [Ordering]) -> List<(Text, Text)> {
+  orderings.flat_map(
+    ordering => ordering.earlier.flat_map(earlier => ordering.later.map(later => (earlier, later)))
+  )
+}
+
+pub fn arrows_of(graph: Graph) -> List<(Text, Text)> {
+  graph.links.filter_map(link => if link.direction is :arrow(arrow) {
+    (arrow.from, arrow.to)
+  } else {
+    none
+  })
 }
 
 // Adds each cause's values to its effect's. The weights all differ, so no two paths cancel.
