@@ -1,6 +1,9 @@
 // What the graph and its arrows say that they rest on.
-import directlinks { Assumption, Column, Options, Table, learn }
-import ./samples { as_orderings, exact, exact_level, parse_causes }
+import directlinks { Assumption, Column, Options, Ordering, Table, learn }
+import random
+import ./samples {
+  arrows_of, as_orderings, exact, exact_level, exact_table, parse_causes, random_causes,
+}
 
 const standing: List<Assumption> = [
   :independent_rows,
@@ -21,6 +24,27 @@ test "an arrow names the orderings that it was built on, however indirectly, and
   graph = learn(exact("a>b b>c c>d e>f g>h"), exact_level, Options { orderings })
   expect graph.assumptions_behind("c", "d") == standing + [:ordering("a", "b")]
   expect graph.assumptions() == standing + [:ordering("a", "b"), :ordering("e", "f")]
+}
+
+test "with no sampling error, an arrow stays if only the orderings behind it are given" (
+  seed: u32,
+) {
+  var rng = random.new(seed)
+  steps = random_causes(edit rng, 7, 1.0)
+  table = exact_table(7, steps.filter(_ => rng.chance(0.35)))
+  orderings = as_orderings(steps.filter(_ => rng.chance(0.25)))
+  graph = learn(table, exact_level, Options { orderings, max_set_size: 5 })
+  for (from, to) in arrows_of(graph) {
+    behind = graph.assumptions_behind(from, to) else panic("it's drawn")
+    named = behind.filter_map(assumption => if assumption is :ordering(earlier, later) {
+      Ordering { earlier: [earlier], later: [later] }
+    } else {
+      none
+    })
+
+    again = learn(table, exact_level, Options { orderings: named, max_set_size: 5 })
+    expect again.arrow(from, to) is not none
+  }
 }
 
 test "a forbidden link is an assumption" {

@@ -65,6 +65,28 @@ test "with no sampling error, an arrow is drawn just where every explanation has
   }
 }
 
+test "with no sampling error, true knowledge of any columns makes no wrong arrow" (seed: u32) {
+  var rng = random.new(seed)
+
+  // These all fit one order. Some are the causes, and the caller knows about some of the others.
+  var causes = List<Cause>(), orderings = List<Cause>(), forbidden = List<(Text, Text)>()
+  for (from, to) in random_causes(edit rng, 6, 1.0) {
+    if rng.chance(0.15) { orderings.push((from, to)) }
+    if rng.chance(0.5) {
+      causes.push((from, to))
+    } else if rng.chance(0.3) {
+      forbidden.push((name_of(to), name_of(from)))
+    }
+  }
+
+  options = Options { orderings: as_orderings(orderings), forbidden, max_set_size: 4 }
+  graph = learn(exact_table(6, causes), exact_level, options)
+  possible = possible_directions(6, causes, orderings)
+  expect graph.links.size == causes.size
+  expect graph.links.all(link => link.direction is not :conflict(_, _))
+  for (from, to) in possible { expect graph.arrow(name_of(to), name_of(from)) is none }
+}
+
 test "whatever the data, arrows and orderings make no cycle, and premises are drawn" (seed: u32) {
   var rng = random.new(seed)
   columns = noisy_columns(edit rng)
