@@ -99,6 +99,13 @@ test "with no sampling error, the links are exactly the true ones" (seed: u32) {
   expect pairs(graph) == expected.sorted().join(" ")
 }
 
+// With weights that were multiples of the golden ratio, b and d all but cancelled given a and f.
+test "a true link isn't lost to a coincidence among the sample's weights" {
+  table = exact("c>d d>b c>f d>f b>e d>a g>a b>a f>a e>a")
+  expect pairs(learn(table, exact_level, Options { max_set_size: 5 }))
+    == "ab ad ae af ag bd be cd cf df"
+}
+
 test "tests that disagree about a triple are both reported" {
   graph = learn(weak_chain(), 0.05)
   [triple] = graph.unclear_triples else panic("there is one triple")

@@ -2,8 +2,8 @@
 import directlinks { Column, Graph, Options, Ordering, Table, learn }
 import random
 
-// On an exact table, this level removes a link only if no correlation at all is left.
-pub const exact_level = 0.999_999
+// On an exact table, this level removes a link only if no more than a rounding error is left.
+pub const exact_level = 0.999_999_999_9
 
 // A cause and its effect, by number.
 pub type Cause = (Int, Int)
@@ -127,16 +127,16 @@ pub fn arrows_of(graph: Graph) -> List<(Text, Text)> {
   })
 }
 
-// Adds each cause's values to its effect's. The weights all differ, so no two paths cancel.
+// Adds each cause's values to its effect's. The weights follow no pattern, so no paths cancel.
 fn with_effects(noise: [List<F64>], causes: [Cause]) -> List<Column> {
-  var values = copy noise
+  var values = copy noise, rng = random.new(0)
+  weights = causes.map(_ => 0.5 + rng.float() / 2.0)
 
   // Each pass settles at least one more generation.
   for _ in noise {
     var next = copy noise
     for at, (from, to) in causes {
-      weight = 0.5 + (F64(at + 1) * 0.618_034).floor_mod(1.0) / 2.0
-      for row, value in values[from] { next[to][row] += weight * value }
+      for row, value in values[from] { next[to][row] += weights[at] * value }
     }
 
     values = next
