@@ -5,6 +5,7 @@ pub module
 
 import graph
 import ./core/assumptions
+import ./core/by_name
 import ./core/evidence
 import ./core/independence
 import ./core/knowledge
@@ -12,6 +13,7 @@ import ./core/orientation
 import ./core/problems
 import ./core/promises
 import ./core/skeleton
+import ./core/subsets
 import ./core/tables
 import ./core/triples
 
@@ -47,6 +49,10 @@ pub type Graph {
   // The largest sets that could be tried: the caller's limit, or less if the table is short.
   pub readonly max_set_size: Size,
 }
+  // The lookups by name depend on these.
+  claim promises.are_links_sorted(@links)
+  claim promises.are_tests_sorted(@removals)
+  claim every link in @links { promises.is_pointed_along(link) }
 
 // Learns the graph. A link is removed if some test of it has a p-value above `significance`, so a
 // lower level leaves fewer links.
@@ -78,6 +84,28 @@ pub fn learn(table: Table, significance: F64, options: Options = Options {}) -> 
     }
   }
 
+  // A pair that was removed isn't also linked or forbidden.
+  claim if succeeds {
+    every test in result.removals {
+      not promises.is_linked(result.links, test.first, test.second)
+        and not knowledge.is_forbidden(options.forbidden, test.first, test.second)
+    }
+  }
+
+  // The graph has just the table's columns and the caller's forbidden pairs, sorted and once each.
+  claim if succeeds {
+    result.columns == table.names and every link in result.links {
+      table.names.has(link.first) and table.names.has(link.second)
+    }
+  }
+
+  claim if succeeds {
+    subsets.is_rising(result.forbidden) and every pair: (Text, Text) {
+      result.forbidden.has(pair)
+        == (pair.0 < pair.1 and knowledge.is_forbidden(options.forbidden, pair.0, pair.1))
+    }
+  }
+
   // Arrows never form a cycle, whether alone or with the orderings.
   claim if succeeds {
     every route: List<Text> {
@@ -95,18 +123,27 @@ pub fn learn(table: Table, significance: F64, options: Options = Options {}) -> 
   judged = triples.find(table, found, significance, max_set_size)
   oriented = orientation.orient(found.links, judged, known)
   links = evidence.name_links(table, found.links, oriented.directions, known, max_set_size)
+  removals = found.removals.map(test => evidence.name_test(table, test))
+  named_forbidden = found.forbidden.map(((a, b)) => (table.names[a], table.names[b]))
+
   proof tables.names_are_distinct(table)
+  proof by_name.each_pair_is_listed_once(
+    table, found, links, removals, forbidden, options.forbidden,
+  )
+  proof by_name.forbidden_pairs_are_the_callers(
+    table, found, named_forbidden, forbidden, options.forbidden,
+  )
   prove every route: List<Text> {
     if promises.is_route(links, options.orderings, route) { route[route.size - 1] != route[0] }
   } by {
-    promises.no_route_returns(table, oriented.order, links, options.orderings, route)
+    by_name.no_route_returns(table, oriented.order, links, options.orderings, route)
   }
 
   Graph {
     columns: table.names,
     links,
-    removals: found.removals.map(test => evidence.name_test(table, test)),
-    forbidden: found.forbidden.map(((a, b)) => (table.names[a], table.names[b])),
+    removals,
+    forbidden: named_forbidden,
     unclear_triples: judged.filter_map(triple => evidence.name_if_unclear(table, triple)),
     max_set_size,
   }
@@ -114,17 +151,35 @@ pub fn learn(table: Table, significance: F64, options: Options = Options {}) -> 
 
 // The link between two columns, which can be named in either order.
 pub fn Graph.link(self, a: Str, b: Str) -> Link? {
+  claim match result {
+    some(found) => promises.joins(found, a, b) and any link in @links { identical(link, found) }
+    none => not promises.is_linked(@links, a, b)
+  }
+
   find_pair(@links, a, b, link => (link.first, link.second))
 }
 
 // The arrow from one column to the other, if one is drawn that way.
 pub fn Graph.arrow(self, from: Str, to: Str) -> Arrow? {
+  claim (result is not none) == promises.has_arrow(@links, from, to)
+  claim if result is some(found) {
+    found.from == from
+      and found.to == to
+      and any link in @links { link.direction is :arrow(arrow) and identical(arrow, found) }
+  }
+
   :arrow(arrow) = (try @link(from, to)).direction else return none
   if arrow.from == from { arrow } else { none }
 }
 
 // The test that removed the link between two columns, which can be named in either order.
 pub fn Graph.removal(self, a: Str, b: Str) -> Test? {
+  claim match result {
+    some(found) => promises.is_about(found, a, b)
+      and any test in @removals { identical(test, found) }
+    none => every test in @removals { not promises.is_about(test, a, b) }
+  }
+
   find_pair(@removals, a, b, test => (test.first, test.second))
 }
 

@@ -55,6 +55,8 @@ pub type Premise = arrow(Text, Text) | ordering(Text, Text)
 pub data UnclearTriple { middle: Text, with_middle: Test, without_middle: Test }
 
 pub fn name_test(table: Table, test: independence.Test) -> Test {
+  claim is_named_test(table, test, result)
+
   Test {
     first: table.names[test.first],
     second: table.names[test.second],
@@ -95,6 +97,15 @@ pub fn name_links(
   })
 }
 
+pub spec fn is_named_test(table: Table, test: independence.Test, named: Test) -> Bool {
+  table.is_name_of(named.first, test.first)
+    and table.is_name_of(named.second, test.second)
+    and named.given.size == test.given.size
+    and (every at, column in test.given { table.is_name_of(named.given[at], column) })
+    and identical(named.correlation, test.correlation)
+    and identical(named.p_value, test.p_value)
+}
+
 // Whether a link has this pair's names and this direction.
 pub spec fn is_named(
   table: Table,
@@ -102,15 +113,19 @@ pub spec fn is_named(
   direction: orientation.Direction,
   link: Link,
 ) -> Bool {
-  table.position(link.first) == pair.0
-    and table.position(link.second) == pair.1
+  table.is_name_of(link.first, pair.0)
+    and table.is_name_of(link.second, pair.1)
     and match direction {
       :undecided => link.direction is :undecided
-      :arrow(arrow) => link.direction is :arrow(named)
-        and table.position(named.from) == arrow.from
-        and table.position(named.to) == arrow.to
-      :conflict(_, _) => link.direction is :conflict(_, _)
+      :arrow(arrow) => link.direction is :arrow(named) and is_named_arrow(table, arrow, named)
+      :conflict(one, other) => link.direction is :conflict(named_one, named_other)
+        and is_named_arrow(table, one, named_one)
+        and is_named_arrow(table, other, named_other)
     }
+}
+
+pub spec fn is_named_arrow(table: Table, arrow: orientation.Arrow, named: Arrow) -> Bool {
+  table.is_name_of(named.from, arrow.from) and table.is_name_of(named.to, arrow.to)
 }
 
 fn name_direction(table: Table, known: Precedence, direction: orientation.Direction) -> Direction {

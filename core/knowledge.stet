@@ -70,11 +70,13 @@ pub fn forbidden_pairs(table: Table, forbidden: [(Text, Text)]) -> Set<Pair> fai
 }
 
 pub spec fn holds_forbidden(table: Table, pairs: Set<Pair>, forbidden: [(Text, Text)]) -> Bool {
-  every b in 0..table.names.size {
-    every a in 0..b {
-      pairs.has((a, b)) == is_forbidden(forbidden, table.names[a], table.names[b])
+  (every (a, b) in pairs { a < b < table.names.size })
+    and (every (a, b) in forbidden { a != b and table.names.has(a) and table.names.has(b) })
+    and every b in 0..table.names.size {
+      every a in 0..b {
+        pairs.has((a, b)) == is_forbidden(forbidden, table.names[a], table.names[b])
+      }
     }
-  }
 }
 
 pub spec fn is_forbidden(forbidden: [(Text, Text)], a: Text, b: Text) -> Bool {

@@ -2,8 +2,7 @@
 // compiled.
 import ./evidence { Link, Test, name_test }
 import ./independence
-import ./knowledge { Ordering, holds_orderings }
-import ./precedence { Precedence }
+import ./knowledge { Ordering }
 import ./tables { Table }
 
 // Whether running a test on just the columns that it names gives just what it says.
@@ -15,7 +14,46 @@ pub spec fn is_reproducible(table: Table, test: Test) -> Bool {
   }
 }
 
-pub spec fn has_arrow(links: [Link], from: Text, to: Text) -> Bool {
+// Whether each link has its names in order, and the list is sorted by them, with no repeats.
+pub spec fn are_links_sorted(links: [Link]) -> Bool {
+  every i, link in links {
+    link.first < link.second and every j in 0..i {
+      (links[j].first, links[j].second) < (link.first, link.second)
+    }
+  }
+}
+
+pub spec fn are_tests_sorted(tests: [Test]) -> Bool {
+  every i, test in tests {
+    test.first < test.second and every j in 0..i {
+      (tests[j].first, tests[j].second) < (test.first, test.second)
+    }
+  }
+}
+
+pub spec fn is_about(test: Test, a: Str, b: Str) -> Bool {
+  (test.first == a and test.second == b) or (test.first == b and test.second == a)
+}
+
+pub spec fn joins(link: Link, a: Str, b: Str) -> Bool {
+  (link.first == a and link.second == b) or (link.first == b and link.second == a)
+}
+
+pub spec fn is_linked(links: [Link], a: Str, b: Str) -> Bool {
+  any link in links { joins(link, a, b) }
+}
+
+// Whether a link's arrow is between its own two columns, and a conflict has a case for each way.
+pub spec fn is_pointed_along(link: Link) -> Bool {
+  match link.direction {
+    :undecided => true
+    :arrow(arrow) => joins(link, arrow.from, arrow.to)
+    :conflict(one, other) =>
+      joins(link, one.from, one.to) and other.from == one.to and other.to == one.from
+  }
+}
+
+pub spec fn has_arrow(links: [Link], from: Str, to: Str) -> Bool {
   any link in links {
     link.direction is :arrow(arrow) and arrow.from == from and arrow.to == to
   }
@@ -29,32 +67,5 @@ pub spec fn is_ordered(orderings: [Ordering], earlier: Text, later: Text) -> Boo
 pub spec fn is_route(links: [Link], orderings: [Ordering], route: [Text]) -> Bool {
   route.size >= 2 and has_arrow(links, route[0], route[1]) and every i in 1..route.size {
     has_arrow(links, route[i - 1], route[i]) or is_ordered(orderings, route[i - 1], route[i])
-  }
-}
-
-// If arrows and orderings all go forward in one order, and nothing leads back against an arrow,
-// then no route comes back to its start.
-pub proof fn no_route_returns(
-  table: Table,
-  order: Precedence,
-  links: [Link],
-  orderings: [Ordering],
-  route: [Text],
-) {
-  require every link in links {
-    if link.direction is :arrow(arrow) {
-      order.has_path(table.position(arrow.from), table.position(arrow.to))
-        and not order.has_path(table.position(arrow.to), table.position(arrow.from))
-    }
-  }
-
-  require holds_orderings(table, order, orderings)
-  require is_route(links, orderings, route)
-  claim order.has_path(table.position(route[1]), table.position(route[route.size - 1]))
-  claim route[route.size - 1] != route[0]
-  decreases route.size
-
-  if route.size > 2 {
-    no_route_returns(table, order, links, orderings, route[..route.size - 1])
   }
 }

@@ -1,7 +1,7 @@
 // The first half of the algorithm, which finds the links and leaves their directions for later.
 import ./independence { Test }
 import ./problems { Problem }
-import ./subsets
+import ./subsets { is_rising }
 import ./tables { Table }
 
 // Two columns, with the lower number first.
@@ -18,17 +18,13 @@ pub fn find(table: Table, significance: F64, max_set_size: Size, forbidden: Set<
     every test in result.removals { is_evidence(table, significance, test) }
   }
 
-  claim if succeeds {
-    every pair in result.links { is_allowed(pair, table.names.size, forbidden) }
-  }
-
-  claim if succeeds {
-    accounts_for_all(result.links, result.removals, table.names.size, forbidden)
-  }
+  claim if succeeds { is_partition(result, table.names.size, forbidden) }
 
   var links = allowed_pairs(table.names.size, forbidden), removals = List<Test>()
   for size in 0..=max_set_size {
     invariant every pair in links { is_allowed(pair, table.names.size, forbidden) }
+    invariant every test in removals { is_allowed(pair_of(test), table.names.size, forbidden) }
+    invariant is_rising(links) and are_apart(links, removals)
 
     // The neighbors stay fixed until the next size. That's what makes the algorithm independent of
     // order: one removal can't take away a set that another link was about to be tested with.
@@ -39,6 +35,9 @@ pub fn find(table: Table, significance: F64, max_set_size: Size, forbidden: Set<
     for at, (a, b) in links {
       invariant every test in removals { is_evidence(table, significance, test) }
       invariant accounts_for_all(kept + links[at..], removals, table.names.size, forbidden)
+      invariant every test in removals { is_allowed(pair_of(test), table.names.size, forbidden) }
+      invariant every pair in kept { links[..at].has(pair) }
+      invariant is_rising(kept) and are_apart(kept + links[at..], removals)
 
       if best_explanation(table, neighbors, a, b, size) is some(test)
           and test.separates(significance) {
@@ -83,9 +82,12 @@ fn allowed_pairs(column_count: Size, forbidden: Set<Pair>) -> List<Pair> {
     result.has(pair) == is_allowed(pair, column_count, forbidden)
   }
 
+  claim is_rising(result)
+
   var pairs = List<Pair>()
   for a in 0..column_count {
     for b in a + 1..column_count {
+      invariant is_rising(pairs)
       invariant every pair: Pair {
         pairs.has(pair) == (pair < (a, b) and is_allowed(pair, column_count, forbidden))
       }
@@ -110,6 +112,29 @@ pub fn neighbors_of(column_count: Size, links: [Pair]) -> List<List<Size>> {
 
 // The claims above are written in terms of these definitions.
 
+// Whether each pair of columns is in just one of the three lists, and those are sorted.
+pub spec fn is_partition(found: Skeleton, column_count: Int, forbidden: Set<Pair>) -> Bool {
+  accounts_for_all(found.links, found.removals, column_count, forbidden)
+    and are_apart(found.links, found.removals)
+    and (every pair in found.links { is_allowed(pair, column_count, forbidden) })
+    and (every test in found.removals { is_allowed(pair_of(test), column_count, forbidden) })
+    and (every pair: Pair { found.forbidden.has(pair) == forbidden.has(pair) })
+    and is_rising(found.links)
+    and is_rising(found.forbidden)
+    and every i in 0..found.removals.size {
+      every j in 0..i { pair_of(found.removals[j]) < pair_of(found.removals[i]) }
+    }
+}
+
+pub spec fn pair_of(test: Test) -> Pair { (test.first, test.second) }
+
+// Whether no pair is removed twice, or both linked and removed.
+pub spec fn are_apart(links: [Pair], removals: [Test]) -> Bool {
+  every i, test in removals {
+    not links.has(pair_of(test)) and every j in 0..i { pair_of(removals[j]) != pair_of(test) }
+  }
+}
+
 pub spec fn is_allowed(pair: Pair, column_count: Int, forbidden: Set<Pair>) -> Bool {
   pair.0 < pair.1 < column_count and not forbidden.has(pair)
 }
@@ -131,7 +156,7 @@ pub spec fn accounts_for_all(
 ) -> Bool {
   every pair: Pair {
     if is_allowed(pair, column_count, forbidden) {
-      links.has(pair) or any test in removals { (test.first, test.second) == pair }
+      links.has(pair) or any test in removals { pair_of(test) == pair }
     }
   }
 }

@@ -43,3 +43,10 @@ fn each_subset<E>(pool: [Size], size: Size, visit: fn([Size]) fails E) fails E {
     }
   }
 }
+
+// Whether a list is sorted, and has no repeats.
+pub spec fn is_rising<T: Exact + Ordered>(items: [T]) -> Bool {
+  every i in 0..items.size {
+    every j in 0..i { items[j] < items[i] }
+  }
+}

@@ -164,6 +164,10 @@ pub fn Table.number_of(self, name: Str) -> Size fails Problem {
 // A column's number, for claims, or -1 if there's no such column.
 pub spec fn Table.position(self, name: Str) -> Int { @names.find(name) else -1 }
 
+pub spec fn Table.is_name_of(self, name: Str, column: Int) -> Bool {
+  0 <= column < @names.size and @names[column] == name
+}
+
 pub proof fn names_are_distinct(table: Table) {
   claim every at, name in table.names { table.position(name) == at }
 }

@@ -2,7 +2,8 @@
 import directlinks { Column, Graph, Options, Table, learn, test_independence }
 import random
 import ./samples {
-  exact, exact_level, exact_table, name_of, noisy_columns, random_causes, weak_chain,
+  Study, exact, exact_level, exact_table, name_of, noisy_columns, noisy_studies, random_causes,
+  weak_chain,
 }
 
 fn pairs(graph: Graph) -> Text { graph.links.map(link => link.first + link.second).join(" ") }
@@ -76,6 +77,22 @@ test "each pair is linked, or has a test that can be run again" (seed: u32) {
   for removal in graph.removals {
     expect removal.p_value > 0.2
     expect test_independence(table, removal.first, removal.second, removal.given) == removal
+  }
+}
+
+test "whatever the options, the lookups find each pair in just one list" (seed: u32) {
+  for Study { options, graph, .. } in noisy_studies(seed) {
+    for at, b in graph.columns {
+      for a in graph.columns[..at] {
+        is_forbidden = options.forbidden.has((a, b)) or options.forbidden.has((b, a))
+        links = graph.links.filter(link => link.first == a and link.second == b)
+        removals = graph.removals.filter(test => test.first == a and test.second == b)
+        expect graph.forbidden.count(pair => pair == (a, b)) == Int(is_forbidden)
+        expect links.size + removals.size + Int(is_forbidden) == 1
+        expect graph.link(a, b) == links.first() and graph.link(b, a) == links.first()
+        expect graph.removal(a, b) == removals.first() and graph.removal(b, a) == removals.first()
+      }
+    }
   }
 }
 

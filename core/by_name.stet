@@ -1,0 +1,116 @@
+// The steps of the algorithm are proved of columns' numbers. These lemmas carry that over to the
+// names in the graph. None of this is compiled.
+import ./evidence { Link, Test, is_named_test }
+import ./knowledge { Ordering, holds_forbidden, holds_orderings, is_forbidden }
+import ./precedence { Precedence }
+import ./promises { are_links_sorted, are_tests_sorted, is_linked, is_route }
+import ./skeleton { Pair, Skeleton }
+import ./subsets { is_rising }
+import ./tables { Table }
+
+// Whether these are the skeleton's links and removals, by name.
+pub spec fn is_named_skeleton(
+  table: Table,
+  found: Skeleton,
+  links: [Link],
+  removals: [Test],
+) -> Bool {
+  links.size == found.links.size
+    and removals.size == found.removals.size
+    and (every at, (a, b) in found.links {
+      table.is_name_of(links[at].first, a) and table.is_name_of(links[at].second, b)
+    })
+    and every at, test in found.removals { is_named_test(table, test, removals[at]) }
+}
+
+pub proof fn each_pair_is_listed_once(
+  table: Table,
+  found: Skeleton,
+  links: [Link],
+  removals: [Test],
+  pairs: Set<Pair>,
+  forbidden: [(Text, Text)],
+) {
+  require is_named_skeleton(table, found, links, removals)
+  require holds_forbidden(table, pairs, forbidden)
+  require skeleton.is_partition(found, table.names.size, pairs)
+  claim are_links_sorted(links) and are_tests_sorted(removals)
+  claim every link in links { not is_forbidden(forbidden, link.first, link.second) }
+  claim every test in removals {
+    not is_linked(links, test.first, test.second)
+      and not is_forbidden(forbidden, test.first, test.second)
+  }
+
+  claim every a in table.names {
+    every b in table.names {
+      if a < b and not is_forbidden(forbidden, a, b) {
+        (any link in links { link.first == a and link.second == b })
+          or any test in removals { test.first == a and test.second == b }
+      }
+    }
+  }
+
+  prove every j in 0..table.names.size {
+    every i in 0..j {
+      if not is_forbidden(forbidden, table.names[i], table.names[j]) {
+        skeleton.is_allowed((i, j), table.names.size, pairs)
+      }
+    }
+  }
+}
+
+pub proof fn forbidden_pairs_are_the_callers(
+  table: Table,
+  found: Skeleton,
+  named: [(Text, Text)],
+  pairs: Set<Pair>,
+  forbidden: [(Text, Text)],
+) {
+  require named.size == found.forbidden.size
+  require every at, (a, b) in found.forbidden {
+    table.is_name_of(named[at].0, a) and table.is_name_of(named[at].1, b)
+  }
+
+  require holds_forbidden(table, pairs, forbidden)
+  require is_rising(found.forbidden)
+  require every pair: Pair { found.forbidden.has(pair) == pairs.has(pair) }
+  claim is_rising(named)
+  claim every pair: (Text, Text) {
+    named.has(pair) == (pair.0 < pair.1 and is_forbidden(forbidden, pair.0, pair.1))
+  }
+
+  prove every j in 0..table.names.size {
+    every i in 0..j {
+      if is_forbidden(forbidden, table.names[i], table.names[j]) {
+        found.forbidden.has((i, j)) and named.has((table.names[i], table.names[j]))
+      }
+    }
+  }
+}
+
+// If arrows and orderings all go forward in one order, and nothing leads back against an arrow,
+// then no route comes back to its start.
+pub proof fn no_route_returns(
+  table: Table,
+  order: Precedence,
+  links: [Link],
+  orderings: [Ordering],
+  route: [Text],
+) {
+  require every link in links {
+    if link.direction is :arrow(arrow) {
+      order.has_path(table.position(arrow.from), table.position(arrow.to))
+        and not order.has_path(table.position(arrow.to), table.position(arrow.from))
+    }
+  }
+
+  require holds_orderings(table, order, orderings)
+  require is_route(links, orderings, route)
+  claim order.has_path(table.position(route[1]), table.position(route[route.size - 1]))
+  claim route[route.size - 1] != route[0]
+  decreases route.size
+
+  if route.size > 2 {
+    no_route_returns(table, order, links, orderings, route[..route.size - 1])
+  }
+}
