@@ -1,7 +1,7 @@
 // The first half of the algorithm, which finds the links and leaves their directions for later.
 import ./independence { Test }
 import ./problems { Problem }
-import ./subsets { is_rising }
+import ./subsets { Candidates, is_rising }
 import ./tables { Table }
 
 // Two columns, with the lower number first.
@@ -59,6 +59,7 @@ pub fn find(table: Table, significance: F64, max_set_size: Size, forbidden: Set<
 // names.
 fn best_explanation(table: Table, neighbors: [List<Size>], a: Size, b: Size, size: Size) -> Test?
     fails Problem {
+  proved require every near in neighbors { is_rising(near) }
   claim if succeeds and result is some(test) {
     test.first == a
       and test.second == b
@@ -66,13 +67,14 @@ fn best_explanation(table: Table, neighbors: [List<Size>], a: Size, b: Size, siz
   }
 
   var best: List<Size>? = none, least = F64.infinity()
-  subsets.each_candidate(neighbors, a, b, size, set => {
-    strength = independence.partial_correlation(table, a, b, set).abs()
+  var candidates = Candidates(neighbors, a, b, size)
+  while candidates.advance() {
+    strength = independence.partial_correlation(table, a, b, candidates.set()).abs()
     if strength < least {
       least = strength
-      best = set
+      best = candidates.set()
     }
-  })
+  }
 
   independence.run(table, a, b, try best)
 }
@@ -101,8 +103,26 @@ fn allowed_pairs(column_count: Size, forbidden: Set<Pair>) -> List<Pair> {
 
 // For each column, those that it's linked to. If the links are sorted, so is each list.
 pub fn neighbors_of(column_count: Size, links: [Pair]) -> List<List<Size>> {
+  claim result.size == column_count
+  claim every (a, b) in links { max(a, b) < column_count }
+  claim every a, near in result {
+    every b: Size { near.has(b) == is_linked(links, a, b) }
+  }
+
+  claim if are_sorted_pairs(links) {
+    every near in result { is_rising(near) }
+  }
+
   var neighbors = List.filled(column_count, List<Size>())
-  for (a, b) in links {
+  for at, (a, b) in links {
+    invariant every one, near in neighbors {
+      every other: Size { near.has(other) == is_linked(links[..at], one, other) }
+    }
+
+    invariant if are_sorted_pairs(links) {
+      every near in neighbors { is_rising(near) }
+    }
+
     neighbors[a].push(b)
     neighbors[b].push(a)
   }
@@ -124,6 +144,16 @@ pub spec fn is_partition(found: Skeleton, column_count: Int, forbidden: Set<Pair
     and every i in 0..found.removals.size {
       every j in 0..i { pair_of(found.removals[j]) < pair_of(found.removals[i]) }
     }
+}
+
+pub spec fn are_sorted_pairs(links: [Pair]) -> Bool {
+  is_rising(links) and every (a, b) in links { a < b }
+}
+
+pub spec fn is_linked(links: [Pair], a: Int, b: Int) -> Bool {
+  any link in links {
+    (link.0 == a and link.1 == b) or (link.0 == b and link.1 == a)
+  }
 }
 
 pub spec fn pair_of(test: Test) -> Pair { (test.first, test.second) }

@@ -9,8 +9,8 @@ test "the candidates are the subsets of either column's other neighbors, once ea
   // Neither column is its own neighbor.
   neighbors = [members(near_0 & ~1), members(near_1 & ~2)]
   for size in 0..=7 {
-    var visited = List<List<Size>>()
-    each_candidate(neighbors, 0, 1, size, set => visited.push(set))
+    var visited = List<List<Size>>(), candidates = Candidates(neighbors, 0, 1, size)
+    while candidates.advance() { visited.push(candidates.set()) }
     expected = List.filled_by(64, bits => members(bits << 2)).filter(set => {
       set.size == size and neighbors.any(near => set.all(column => near.has(column)))
     })

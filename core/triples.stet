@@ -6,7 +6,7 @@
 import ./independence { Test }
 import ./problems { Problem }
 import ./skeleton { Skeleton, neighbors_of }
-import ./subsets
+import ./subsets { Candidates }
 import ./tables { Table }
 
 pub type Verdict =
@@ -25,6 +25,8 @@ pub fn Triple.other_end(self, end: Size) -> Size? {
 // about which the tests say nothing.
 pub fn find(table: Table, found: Skeleton, significance: F64, max_set_size: Size) -> List<Triple>
     fails Problem {
+  proved require skeleton.are_sorted_pairs(found.links)
+
   neighbors = neighbors_of(table.names.size, found.links)
   unlinked = found.removals.map(test => ((test.first, test.second), some(test)))
     + found.forbidden.map(pair => (pair, none))
@@ -37,10 +39,11 @@ pub fn find(table: Table, found: Skeleton, significance: F64, max_set_size: Size
     var witnesses = middles.map(middle => Witnesses { middle })
     if removal is some(test) { record(edit witnesses, test) }
     for size in 0..=min(max_set_size, max(neighbors[first].size, neighbors[second].size)) {
-      subsets.each_candidate(neighbors, first, second, size, set => {
-        test = independence.run(table, first, second, set)
+      var candidates = Candidates(neighbors, first, second, size)
+      while candidates.advance() {
+        test = independence.run(table, first, second, candidates.set())
         if test.separates(significance) { record(edit witnesses, test) }
-      })
+      }
     }
 
     for seen in witnesses {
