@@ -61,7 +61,25 @@ pub fn learn(table: Table, significance: F64, options: Options = Options {}) -> 
   // Each removal is a real test of just the columns that it names, which passed the level.
   claim if succeeds {
     every test in result.removals {
-      test.p_value > significance and promises.is_reproducible(table, test)
+      promises.separates(table, significance, test)
+        and promises.has_proper_set(test)
+        and test.given.size <= result.max_set_size
+        and promises.is_best(table, significance, result.links, test)
+    }
+  }
+
+  // No link remains that a small enough set of either column's neighbors explains away.
+  claim if succeeds {
+    result.max_set_size == min(options.max_set_size, table.row_count - 4)
+  }
+
+  claim if succeeds {
+    every test: Test {
+      if promises.is_candidate(result.links, test)
+          and test.given.size <= result.max_set_size
+          and promises.separates(table, significance, test) {
+        not promises.is_linked(result.links, test.first, test.second)
+      }
     }
   }
 
@@ -130,6 +148,8 @@ pub fn learn(table: Table, significance: F64, options: Options = Options {}) -> 
   proof by_name.each_pair_is_listed_once(
     table, found, links, removals, forbidden, options.forbidden,
   )
+  proof by_name.explained_links_are_gone(table, significance, max_set_size, found, links, removals)
+  proof by_name.removals_are_the_best(table, significance, found, links, removals)
   proof by_name.forbidden_pairs_are_the_callers(
     table, found, named_forbidden, forbidden, options.forbidden,
   )
@@ -241,10 +261,31 @@ fn add_section<T: Shown>(edit report: Text, title: Str, items: [T]) {
 
 // Tests whether columns `a` and `b` are still related once those in `given` are accounted for.
 pub fn test_independence(table: Table, a: Str, b: Str, given: [Text] = []) -> Test fails Problem {
+  // Asking again about a removal's columns gives that removal.
+  claim every test: Test {
+    if test.first == a
+        and test.second == b
+        and test.given == given
+        and promises.has_proper_set(test)
+        and promises.is_reproducible(table, test) {
+      succeeds and identical(result, test)
+    }
+  }
+
   (x, y) = (table.number_of(a), table.number_of(b))
-  others = given.map(name => table.number_of(name)).sorted()
+  var others = given.map(name => table.number_of(name))
+  spec unsorted = others
+  others.sort()
+  proof by_name.numbers_are_unique(table, a, b, given, unsorted, others)
+  columns = [x, y] + others
+  prove if x != y and subsets.is_rising(others) and not others.has(x) and not others.has(y) {
+    every i in 0..columns.size { not columns[..i].has(columns[i]) }
+  }
+
   var seen = Set<Size>()
-  for column in [x, y] + others {
+  for at, column in columns {
+    invariant every other in seen { columns[..at].has(other) }
+
     if not seen.add(column) { fail :repeated_column(table.names[column]) }
   }
 

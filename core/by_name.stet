@@ -1,9 +1,12 @@
 // The steps of the algorithm are proved of columns' numbers. These lemmas carry that over to the
 // names in the graph. None of this is compiled.
 import ./evidence { Link, Test, is_named_test }
+import ./independence
 import ./knowledge { Ordering, holds_forbidden, holds_orderings, is_forbidden }
 import ./precedence { Precedence }
-import ./promises { are_links_sorted, are_tests_sorted, is_linked, is_route }
+import ./promises {
+  are_links_sorted, are_tests_sorted, is_candidate, is_linked, is_route, separates,
+}
 import ./skeleton { Pair, Skeleton }
 import ./subsets { is_rising }
 import ./tables { Table }
@@ -85,6 +88,130 @@ pub proof fn forbidden_pairs_are_the_callers(
         found.forbidden.has((i, j)) and named.has((table.names[i], table.names[j]))
       }
     }
+  }
+}
+
+proof fn links_agree(table: Table, found: Skeleton, links: [Link], removals: [Test]) {
+  require is_named_skeleton(table, found, links, removals)
+  claim every a, one in table.names {
+    every b, other in table.names {
+      is_linked(links, one, other) == skeleton.is_linked(found.links, a, b)
+    }
+  }
+}
+
+proof fn sets_agree(table: Table, numbered: independence.Test, test: Test) {
+  require is_named_test(table, numbered, test)
+  claim promises.has_proper_set(test) == skeleton.has_proper_set(numbered)
+  claim every at, name in table.names { test.given.has(name) == numbered.given.has(at) }
+}
+
+proof fn candidates_agree(
+  table: Table,
+  found: Skeleton,
+  links: [Link],
+  removals: [Test],
+  numbered: independence.Test,
+  test: Test,
+) {
+  require is_named_skeleton(table, found, links, removals)
+  require is_named_test(table, numbered, test)
+  claim is_candidate(links, test) == skeleton.is_candidate(found.links, numbered)
+
+  links_agree(table, found, links, removals)
+  sets_agree(table, numbered, test)
+}
+
+pub proof fn explained_links_are_gone(
+  table: Table,
+  significance: F64,
+  max_set_size: Size,
+  found: Skeleton,
+  links: [Link],
+  removals: [Test],
+) {
+  require is_named_skeleton(table, found, links, removals)
+  require skeleton.are_sorted_pairs(found.links)
+  require skeleton.are_unexplained(table, significance, found.links, found.links, max_set_size)
+  claim every test: Test {
+    if is_candidate(links, test)
+        and test.given.size <= max_set_size
+        and separates(table, significance, test) {
+      not is_linked(links, test.first, test.second)
+    }
+  }
+
+  links_agree(table, found, links, removals)
+  prove every test: Test {
+    every numbered: independence.Test {
+      if is_named_test(table, numbered, test) {
+        is_candidate(links, test) == skeleton.is_candidate(found.links, numbered)
+      }
+    }
+  } by {
+    candidates_agree(table, found, links, removals, numbered, test)
+  }
+}
+
+pub proof fn removals_are_the_best(
+  table: Table,
+  significance: F64,
+  found: Skeleton,
+  links: [Link],
+  removals: [Test],
+) {
+  require is_named_skeleton(table, found, links, removals)
+  require every test in found.removals {
+    skeleton.is_evidence(table, significance, test)
+      and skeleton.is_best(table, significance, found.links, test)
+  }
+
+  claim every test in removals {
+    separates(table, significance, test)
+      and promises.has_proper_set(test)
+      and promises.is_best(table, significance, links, test)
+  }
+
+  prove every at, test in removals { promises.has_proper_set(test) } by {
+    sets_agree(table, found.removals[at], test)
+  }
+
+  prove every test: Test {
+    every numbered: independence.Test {
+      if is_named_test(table, numbered, test) {
+        is_candidate(links, test) == skeleton.is_candidate(found.links, numbered)
+      }
+    }
+  } by {
+    candidates_agree(table, found, links, removals, numbered, test)
+  }
+}
+
+// Looking up the names in a test finds the columns that it was run on.
+pub proof fn numbers_are_unique(
+  table: Table,
+  a: Str,
+  b: Str,
+  given: [Text],
+  numbers: [Size],
+  sorted: [Size],
+) {
+  require numbers.size == given.size
+    and every at, name in given { table.is_name_of(name, numbers[at]) }
+  require if is_rising(numbers) { sorted == numbers }
+  claim every test: Test {
+    every numbered: independence.Test {
+      if test.first == a
+          and test.second == b
+          and test.given == given
+          and promises.has_proper_set(test)
+          and is_named_test(table, numbered, test) {
+        numbered.given == sorted and skeleton.has_proper_set(numbered)
+      }
+    }
+  } by {
+    sets_agree(table, numbered, test)
+    prove numbered.given == numbers
   }
 }
 

@@ -1,16 +1,46 @@
 // The terms in which `learn` states its claims, by the names that the caller sees. None of this is
 // compiled.
-import ./evidence { Link, Test, name_test }
+import ./evidence { Link, Test, is_named_test }
 import ./independence
 import ./knowledge { Ordering }
+import ./skeleton
+import ./subsets { is_rising }
 import ./tables { Table }
 
 // Whether running a test on just the columns that it names gives just what it says.
 pub spec fn is_reproducible(table: Table, test: Test) -> Bool {
   any numbered: independence.Test {
-    identical(name_test(table, numbered), test)
-      and independence.run(table, numbered.first, numbered.second, numbered.given) returns again
-      and identical(again, numbered)
+    is_named_test(table, numbered, test) and skeleton.is_run(table, numbered)
+  }
+}
+
+// Whether this is a real test, which finds its two columns unrelated.
+pub spec fn separates(table: Table, significance: F64, test: Test) -> Bool {
+  test.p_value > significance and is_reproducible(table, test)
+}
+
+// Whether a test's set is sorted, with no repeats, and has neither of its two columns.
+pub spec fn has_proper_set(test: Test) -> Bool {
+  is_rising(test.given) and not test.given.has(test.first) and not test.given.has(test.second)
+}
+
+// Whether a test's set is all neighbors of one of its two columns.
+pub spec fn is_candidate(links: [Link], test: Test) -> Bool {
+  has_proper_set(test)
+    and ((every name in test.given { is_linked(links, test.first, name) })
+      or every name in test.given { is_linked(links, test.second, name) })
+}
+
+// Whether no smaller set of neighbors separates a test's columns, and none as small does it better.
+pub spec fn is_best(table: Table, significance: F64, links: [Link], test: Test) -> Bool {
+  every other: Test {
+    if other.first == test.first
+        and other.second == test.second
+        and is_candidate(links, other)
+        and separates(table, significance, other) {
+      other.given.size > test.given.size
+        or (other.given.size == test.given.size and other.p_value <= test.p_value)
+    }
   }
 }
 

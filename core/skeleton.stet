@@ -1,7 +1,9 @@
 // The first half of the algorithm, which finds the links and leaves their directions for later.
+part lemmas/skeleton
+
 import ./independence { Test }
 import ./problems { Problem }
-import ./subsets { Candidates, is_rising }
+import ./subsets { Candidates, is_near, is_rising }
 import ./tables { Table }
 
 // Two columns, with the lower number first.
@@ -14,30 +16,53 @@ pub data Skeleton { links: List<Pair>, removals: List<Test>, forbidden: List<Pai
 // columns explain.
 pub fn find(table: Table, significance: F64, max_set_size: Size, forbidden: Set<Pair>) -> Skeleton
     fails Problem {
+  proved require significance >= 0.0
   claim if succeeds {
     every test in result.removals { is_evidence(table, significance, test) }
   }
 
   claim if succeeds { is_partition(result, table.names.size, forbidden) }
 
+  // No set that's small enough explains away a link that remains.
+  claim if succeeds {
+    are_unexplained(table, significance, result.links, result.links, max_set_size)
+  }
+
+  claim if succeeds {
+    every test in result.removals {
+      test.given.size <= max_set_size and is_best(table, significance, result.links, test)
+    }
+  }
+
   var links = allowed_pairs(table.names.size, forbidden), removals = List<Test>()
-  for size in 0..=max_set_size {
-    invariant every pair in links { is_allowed(pair, table.names.size, forbidden) }
-    invariant every test in removals { is_allowed(pair_of(test), table.names.size, forbidden) }
-    invariant is_rising(links) and are_apart(links, removals)
+  for size in 0..max_set_size + 1 {
+    invariant is_split(links, removals, table.names.size, forbidden)
+    invariant are_unexplained(table, significance, links, links, size - 1)
+    invariant every test in removals {
+      is_evidence(table, significance, test)
+        and test.given.size < size
+        and is_best(table, significance, links, test)
+    }
 
     // The neighbors stay fixed until the next size. That's what makes the algorithm independent of
     // order: one removal can't take away a set that another link was about to be tested with.
     neighbors = neighbors_of(table.names.size, links)
-    if neighbors.all(near => near.size <= size) { break }
+    if neighbors.all(near => near.size <= size) {
+      proof no_sets_are_left(neighbors, links, size)
+      break
+    }
 
+    proof candidates_are_near(neighbors, links)
     var kept = List<Pair>()
     for at, (a, b) in links {
-      invariant every test in removals { is_evidence(table, significance, test) }
-      invariant accounts_for_all(kept + links[at..], removals, table.names.size, forbidden)
-      invariant every test in removals { is_allowed(pair_of(test), table.names.size, forbidden) }
+      invariant is_split(kept + links[at..], removals, table.names.size, forbidden)
       invariant every pair in kept { links[..at].has(pair) }
-      invariant is_rising(kept) and are_apart(kept + links[at..], removals)
+      invariant are_unexplained(table, significance, kept, links, size)
+      invariant every test in removals {
+        is_evidence(table, significance, test)
+          and test.given.size <= size
+          and is_best(table, significance, links, test)
+      }
 
       if best_explanation(table, neighbors, a, b, size) is some(test)
           and test.separates(significance) {
@@ -47,6 +72,7 @@ pub fn find(table: Table, significance: F64, max_set_size: Size, forbidden: Set<
       }
     }
 
+    proof fewer_links_have_fewer_candidates(kept, links)
     links = kept
   }
 
@@ -54,9 +80,8 @@ pub fn find(table: Table, significance: F64, max_set_size: Size, forbidden: Set<
   Skeleton { links, removals, forbidden: forbidden.keys().sorted() }
 }
 
-// The test with the set of this size that leaves the least correlation, and so has the highest
-// p-value. Stopping at the first set that's good enough would make the evidence depend on the
-// names.
+// The test with the highest p-value, among the sets of this size. Stopping at the first set that's
+// good enough would make the evidence depend on the names.
 fn best_explanation(table: Table, neighbors: [List<Size>], a: Size, b: Size, size: Size) -> Test?
     fails Problem {
   proved require every near in neighbors { is_rising(near) }
@@ -64,14 +89,57 @@ fn best_explanation(table: Table, neighbors: [List<Size>], a: Size, b: Size, siz
     test.first == a
       and test.second == b
       and identical(independence.run(table, a, b, test.given), test)
+      and test.given.size == size
+      and is_near(neighbors, a, b, test.given)
   }
 
-  var best: List<Size>? = none, least = F64.infinity()
+  claim if succeeds {
+    every other: Test {
+      if other.first == a
+          and other.second == b
+          and other.given.size == size
+          and is_near(neighbors, a, b, other.given)
+          and is_run(table, other)
+          and other.p_value >= 0.0 {
+        result is some(test) and test.p_value >= other.p_value
+      }
+    }
+  }
+
+  // Weak correlations can all round to a p-value of 1, and then the weakest wins.
+  var best: List<Size>? = none, highest = -1.0, least = F64.infinity()
   var candidates = Candidates(neighbors, a, b, size)
   while candidates.advance() {
-    strength = independence.partial_correlation(table, a, b, candidates.set()).abs()
-    if strength < least {
-      least = strength
+    invariant every set: List<Size> {
+      if candidates.is_ahead(set) { set.size == size and is_near(neighbors, a, b, set) }
+    }
+
+    invariant match best {
+      none => highest == -1.0
+      some(set) => set.size == size
+        and is_near(neighbors, a, b, set)
+        and not highest.is_nan()
+        and identical(
+          highest,
+          independence.p_value_of(table, independence.partial_correlation(table, a, b, set), size),
+        )
+    }
+
+    invariant every other: Test {
+      if other.first == a
+          and other.second == b
+          and other.given.size == size
+          and is_near(neighbors, a, b, other.given)
+          and is_run(table, other) {
+        candidates.is_ahead(other.given) or not other.p_value > highest
+      }
+    }
+
+    correlation = independence.partial_correlation(table, a, b, candidates.set())
+    p_value = independence.p_value_of(table, correlation, size)
+    if p_value > highest or (p_value == highest and correlation.abs() < least) {
+      highest = p_value
+      least = correlation.abs()
       best = candidates.set()
     }
   }
@@ -105,13 +173,7 @@ fn allowed_pairs(column_count: Size, forbidden: Set<Pair>) -> List<Pair> {
 pub fn neighbors_of(column_count: Size, links: [Pair]) -> List<List<Size>> {
   claim result.size == column_count
   claim every (a, b) in links { max(a, b) < column_count }
-  claim every a, near in result {
-    every b: Size { near.has(b) == is_linked(links, a, b) }
-  }
-
-  claim if are_sorted_pairs(links) {
-    every near in result { is_rising(near) }
-  }
+  claim if are_sorted_pairs(links) { are_neighbors(result, links) }
 
   var neighbors = List.filled(column_count, List<Size>())
   for at, (a, b) in links {
@@ -134,16 +196,74 @@ pub fn neighbors_of(column_count: Size, links: [Pair]) -> List<List<Size>> {
 
 // Whether each pair of columns is in just one of the three lists, and those are sorted.
 pub spec fn is_partition(found: Skeleton, column_count: Int, forbidden: Set<Pair>) -> Bool {
-  accounts_for_all(found.links, found.removals, column_count, forbidden)
-    and are_apart(found.links, found.removals)
-    and (every pair in found.links { is_allowed(pair, column_count, forbidden) })
-    and (every test in found.removals { is_allowed(pair_of(test), column_count, forbidden) })
+  is_split(found.links, found.removals, column_count, forbidden)
     and (every pair: Pair { found.forbidden.has(pair) == forbidden.has(pair) })
-    and is_rising(found.links)
     and is_rising(found.forbidden)
     and every i in 0..found.removals.size {
       every j in 0..i { pair_of(found.removals[j]) < pair_of(found.removals[i]) }
     }
+}
+
+// Whether each allowed pair is linked or removed, just once, and no other pair is either.
+pub spec fn is_split(
+  links: [Pair],
+  removals: [Test],
+  column_count: Int,
+  forbidden: Set<Pair>,
+) -> Bool {
+  accounts_for_all(links, removals, column_count, forbidden)
+    and are_apart(links, removals)
+    and (every pair in links { is_allowed(pair, column_count, forbidden) })
+    and (every test in removals { is_allowed(pair_of(test), column_count, forbidden) })
+    and is_rising(links)
+}
+
+// Whether a test's set is sorted, and has neither of its two columns.
+pub spec fn has_proper_set(test: Test) -> Bool {
+  is_rising(test.given) and not test.given.has(test.first) and not test.given.has(test.second)
+}
+
+// Whether a test's set is all neighbors of one of its two columns.
+pub spec fn is_candidate(links: [Pair], test: Test) -> Bool {
+  has_proper_set(test)
+    and ((every column in test.given { is_linked(links, test.first, column) })
+      or every column in test.given { is_linked(links, test.second, column) })
+}
+
+// Whether no candidate of up to this size separates any of these pairs.
+pub spec fn are_unexplained(
+  table: Table,
+  significance: F64,
+  pairs: [Pair],
+  links: [Pair],
+  size: Int,
+) -> Bool {
+  every test: Test {
+    if pairs.has(pair_of(test))
+        and is_candidate(links, test)
+        and is_evidence(table, significance, test) {
+      test.given.size > size
+    }
+  }
+}
+
+// Whether no smaller candidate separates a test's columns, and none as small does it better.
+pub spec fn is_best(table: Table, significance: F64, links: [Pair], test: Test) -> Bool {
+  has_proper_set(test) and every other: Test {
+    if pair_of(other) == pair_of(test)
+        and is_candidate(links, other)
+        and is_evidence(table, significance, other) {
+      other.given.size > test.given.size
+        or (other.given.size == test.given.size and other.p_value <= test.p_value)
+    }
+  }
+}
+
+// Whether these are each column's neighbors, sorted.
+pub spec fn are_neighbors(neighbors: [List<Size>], links: [Pair]) -> Bool {
+  every a, near in neighbors {
+    is_rising(near) and every b: Size { near.has(b) == is_linked(links, a, b) }
+  }
 }
 
 pub spec fn are_sorted_pairs(links: [Pair]) -> Bool {
@@ -171,8 +291,11 @@ pub spec fn is_allowed(pair: Pair, column_count: Int, forbidden: Set<Pair>) -> B
 
 // Whether a test passes the level, and is just what running it on its set gives.
 pub spec fn is_evidence(table: Table, significance: F64, test: Test) -> Bool {
-  test.p_value > significance
-    and test.first < test.second < table.names.size
+  test.p_value > significance and is_run(table, test)
+}
+
+pub spec fn is_run(table: Table, test: Test) -> Bool {
+  test.first < test.second < table.names.size
     and independence.run(table, test.first, test.second, test.given) returns again
     and identical(again, test)
 }

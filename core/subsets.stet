@@ -13,11 +13,7 @@ pub fn Candidates.new(neighbors: [List<Size>], a: Size, b: Size, size: Size) -> 
   require max(a, b) < neighbors.size
   proved require every near in neighbors { is_rising(near) }
   claim every set: List<Size> {
-    result.is_ahead(set)
-      == (set.size == size
-        and not set.has(a)
-        and not set.has(b)
-        and (is_subset(set, neighbors[a]) or is_subset(set, neighbors[b])))
+    result.is_ahead(set) == (set.size == size and is_near(neighbors, a, b, set))
   }
 
   // Every pair of columns is tried with the empty set, so don't copy their neighbors for that.
@@ -181,4 +177,12 @@ pub spec fn is_rising<T: Exact + Ordered>(items: [T]) -> Bool {
 // Whether these are some of the pool's columns, sorted and with no repeats.
 pub spec fn is_subset(set: [Size], pool: [Size]) -> Bool {
   is_rising(set) and every column in set { pool.has(column) }
+}
+
+// Whether a set is made of one column's neighbors or the other's, and has neither of the two.
+pub spec fn is_near(neighbors: [List<Size>], a: Size, b: Size, set: [Size]) -> Bool {
+  max(a, b) < neighbors.size
+    and not set.has(a)
+    and not set.has(b)
+    and (is_subset(set, neighbors[a]) or is_subset(set, neighbors[b]))
 }

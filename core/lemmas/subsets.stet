@@ -54,3 +54,13 @@ proof fn no_larger_is_no_later(a: [Size], b: [Size]) {
 
   if a.size > 0 { no_larger_is_no_later(a[..a.size - 1], b[..a.size - 1]) }
 }
+
+// A subset that leaves out one of the pool's columns is smaller than the pool.
+pub proof fn is_smaller(set: [Size], pool: [Size], left_out: Size) {
+  claim if is_rising(pool) and is_subset(set, pool) {
+    set.size <= pool.size and (set.size < pool.size or set.has(left_out) or not pool.has(left_out))
+  }
+
+  takes_room(set, pool, 0, 0)
+  if set.size == pool.size and pool.find(left_out) is some(at) { takes_room(set, pool, at, at + 1) }
+}
