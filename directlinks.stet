@@ -138,7 +138,8 @@ pub fn learn(table: Table, significance: F64, options: Options = Options {}) -> 
   forbidden = knowledge.forbidden_pairs(table, options.forbidden)
   max_set_size = min(options.max_set_size, independence.largest_set(table))
   found = skeleton.find(table, significance, max_set_size, forbidden)
-  judged = triples.find(table, found, significance, max_set_size)
+  search = triples.Search { table, found, significance, max_set_size }
+  judged = triples.find(search)
   oriented = orientation.orient(found.links, judged, known)
   links = evidence.name_links(table, found.links, oriented.directions, known, max_set_size)
   removals = found.removals.map(test => evidence.name_test(table, test))

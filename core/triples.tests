@@ -1,7 +1,8 @@
 import /tests/samples { exact, exact_level, weak_chain }
 
 fn triples_of(table: Table, level: F64, forbidden: [(Size, Size)] = []) -> List<Triple> {
-  find(table, skeleton.find(table, level, 3, Set.of(forbidden)), level, 3)
+  found = skeleton.find(table, level, 3, Set.of(forbidden))
+  find(Search { table, found, significance: level, max_set_size: 3 })
 }
 
 test "a common effect is a collider" {
