@@ -1,5 +1,5 @@
 // What the caller already knows about the columns, checked and turned from names into numbers.
-import ./precedence { Precedence }
+import ./precedence { Precedence, Step }
 import ./problems { Problem }
 import ./skeleton { Pair }
 import ./tables { Table }
@@ -10,13 +10,16 @@ pub data Ordering { earlier: List<Text>, later: List<Text> }
 
 pub fn known_order(table: Table, orderings: [Ordering]) -> Precedence fails Problem {
   claim if succeeds { holds_orderings(table, result, orderings) }
+  claim if succeeds {
+    has_only_orderings(table, result, orderings) and result.column_count() == table.names.size
+  }
 
   var known = Precedence(table.names.size)
   for ordering in orderings {
     later = ordering.later.map(name => table.number_of(name))
     spec before = known
     for i, name in ordering.earlier {
-      invariant known.extends(before)
+      invariant known.extends(before) and has_only_orderings(table, known, orderings)
       invariant every done in ordering.earlier[..i] {
         every column in later { known.has_path(table.position(done), column) }
       }
@@ -30,6 +33,12 @@ pub fn known_order(table: Table, orderings: [Ordering]) -> Precedence fails Prob
 
 fn put_before(edit known: Precedence, table: Table, earlier: Size, later: [Size]) fails Problem {
   claim known.extends(old known)
+  claim every step: Step {
+    if known.has_step(step) {
+      (old known).has_step(step) or (step.0 == earlier and later.has(step.1))
+    }
+  }
+
   claim if succeeds {
     every column in later { known.has_path(earlier, column) }
   }
@@ -52,6 +61,20 @@ pub spec fn holds_orderings(table: Table, order: Precedence, orderings: [Orderin
       }
     }
   }
+}
+
+// Whether each step is one that the caller gave.
+pub spec fn has_only_orderings(table: Table, known: Precedence, orderings: [Ordering]) -> Bool {
+  every step: Step {
+    if known.has_step(step) {
+      max(step.0, step.1) < table.names.size
+        and is_ordered(orderings, table.names[step.0], table.names[step.1])
+    }
+  }
+}
+
+pub spec fn is_ordered(orderings: [Ordering], earlier: Str, later: Str) -> Bool {
+  any ordering in orderings { ordering.earlier.has(earlier) and ordering.later.has(later) }
 }
 
 pub fn forbidden_pairs(table: Table, forbidden: [(Text, Text)]) -> Set<Pair> fails Problem {

@@ -1,5 +1,4 @@
 // Which columns have to come before which, given some steps from an earlier column to a later one.
-import graph
 
 // An earlier column and a later one.
 pub type Step = (Size, Size)
@@ -8,10 +7,14 @@ pub type Precedence {
   // Whether steps lead from the row's column to the other. Each column leads to itself.
   reaches: List<List<Bool>>,
   // Each column's steps, apart from those that were already implied when they were added.
-  successors: List<List<Int>>,
+  successors: List<List<Size>>,
 }
   claim every row in @reaches { row.size == @reaches.size }
+  claim @successors.size == @reaches.size
   claim every a in 0..@reaches.size { @reaches[a][a] }
+  claim every a, later in @successors {
+    every b in later { b < @reaches.size and @reaches[a][b] }
+  }
   claim every a in 0..@reaches.size {
     every b in 0..@reaches.size {
       every c in 0..@reaches.size {
@@ -22,10 +25,11 @@ pub type Precedence {
 
 pub fn Precedence.new(column_count: Size) -> Precedence {
   claim result.column_count() == column_count
+  claim every step: Step { not result.has_step(step) }
 
   Precedence {
     reaches: List.filled_by(column_count, a => List.filled_by(column_count, b => a == b)),
-    successors: List.filled(column_count, List<Int>()),
+    successors: List.filled(column_count, List<Size>()),
   }
 }
 
@@ -42,6 +46,11 @@ pub spec fn Precedence.has_path(self, from: Int, to: Int) -> Bool {
   0 <= from < @reaches.size and 0 <= to < @reaches.size and @reaches[from][to]
 }
 
+// Whether this step was added, and wasn't already implied.
+pub spec fn Precedence.has_step(self, step: Step) -> Bool {
+  step.0 < @successors.size and @successors[step.0].has(step.1)
+}
+
 // Whether this has every path that `other` has.
 pub spec fn Precedence.extends(self, other: Precedence) -> Bool {
   @reaches.size == other.reaches.size and every a in 0..@reaches.size {
@@ -54,6 +63,12 @@ pub spec fn Precedence.extends(self, other: Precedence) -> Bool {
 // Adds a step, even one that closes a loop.
 pub fn Precedence.add(edit self, earlier: Size, later: Size) {
   claim @extends(old self) and @has_path(earlier, later)
+
+  claim every step: Step {
+    @has_step(step)
+      == ((old self).has_step(step)
+        or (step == (earlier, later) and not (old self).has_path(earlier, later)))
+  }
 
   // The only new paths are those through the step.
   claim every a in 0..@column_count() {
@@ -86,10 +101,47 @@ fn include(edit row: [Bool], others: [Bool]) {
   for column in 0..row.size { row[column] = row[column] | others[column] }
 }
 
-// The steps that lead from one column to another, which it has to lead to.
+// The fewest steps that lead from one column to another, which it has to lead to.
 pub fn Precedence.path(self, from: Size, to: Size) -> List<Step> {
-  if from == to { return [] }
-  columns = graph.Graph.of_lists(@successors).shortest_path(from, column => column == to)
-    else panic("`from` leads to `to`")
-  List.filled_by(columns.size - 1, at => (columns[at], columns[at + 1]))
+  claim lead(result, from, to) and every step in result { @has_step(step) }
+
+  // A breadth-first search, among just the columns that lead on to `to`.
+  var trails: List<(Size, List<Step>)> = [(from, [])]
+  var is_seen = List.filled_by(@reaches.size, column => column == from)
+  for at in 0..@reaches.size {
+    invariant every (end, steps) in trails {
+      lead(steps, from, end) and every step in steps { @has_step(step) }
+    }
+
+    (column, steps) = copy trails[at]
+    if column == to { return steps }
+    for next in @successors[column] {
+      invariant every (end, taken) in trails {
+        lead(taken, from, end) and every step in taken { @has_step(step) }
+      }
+
+      if @leads(next, to) and not is_seen[next] {
+        is_seen[next] = true
+        trails.push((next, steps + [(column, next)]))
+      }
+    }
+  }
+
+  panic("`from` leads to `to`")
+}
+
+// A ranking gives each column a number, which is higher for later ones.
+pub spec fn is_forward(ranking: [Int], from: Int, to: Int) -> Bool {
+  0 <= from < ranking.size and 0 <= to < ranking.size and ranking[from] < ranking[to]
+}
+
+pub spec fn are_forward(ranking: [Int], steps: [Step]) -> Bool {
+  every (from, to) in steps { is_forward(ranking, from, to) }
+}
+
+// Whether these steps force one column to be the other, or to come before it.
+pub spec fn lead(steps: [Step], from: Int, to: Int) -> Bool {
+  every ranking: List<Int> {
+    if are_forward(ranking, steps) { from == to or is_forward(ranking, from, to) }
+  }
 }

@@ -25,3 +25,13 @@ test "one column leads to another just when steps do, and the path is made of th
     }
   }
 }
+
+test "a path takes the fewest steps, and ends even if they form a loop" {
+  var precedence = Precedence(6)
+  for (earlier, later) in [(0, 4), (0, 1), (1, 2), (2, 0), (4, 5), (2, 3), (5, 3)] {
+    precedence.add(earlier, later)
+  }
+
+  expect precedence.path(1, 5) == [(1, 2), (2, 0), (0, 4), (4, 5)]
+  expect precedence.path(1, 3) == [(1, 2), (2, 3)] and precedence.path(2, 2) == []
+}

@@ -2,7 +2,7 @@
 // compiled.
 import ./evidence { Link, Test, is_named_test }
 import ./independence
-import ./knowledge { Ordering }
+import ./knowledge { Ordering, is_ordered }
 import ./skeleton
 import ./subsets { is_rising }
 import ./tables { Table }
@@ -87,10 +87,6 @@ pub spec fn has_arrow(links: [Link], from: Str, to: Str) -> Bool {
   any link in links {
     link.direction is :arrow(arrow) and arrow.from == from and arrow.to == to
   }
-}
-
-pub spec fn is_ordered(orderings: [Ordering], earlier: Text, later: Text) -> Bool {
-  any ordering in orderings { ordering.earlier.has(earlier) and ordering.later.has(later) }
 }
 
 // Whether a route starts along an arrow, and goes on along arrows and the caller's orderings.
