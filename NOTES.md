@@ -16,7 +16,7 @@
 
 ## Other rules
 - A p-value exactly at the level keeps the link.
-- A removal's set is one of the smallest that the search found to work, and of those the one with the highest p-value. A tie is settled by the weaker correlation, and then by the columns' names.
+- A removal's set is one of the smallest that the search found to work, and of those the one with the highest p-value. A tie is settled by the columns' names.
 - A table of n rows allows sets of at most n - 4 columns, whatever `max_set_size` says. `graph.max_set_size` is the limit that applied.
 - Columns determine each other "exactly" if less than 10^-12 of one's variance is left unexplained.
 - Orderings only affect directions, never which links remain. Orderings that go round in a circle are refused, as is any name that the table doesn't have.

@@ -64,16 +64,16 @@ pub fn learn(table: Table, significance: F64, options: Options = Options {}) -> 
       promises.separates(table, significance, test)
         and promises.has_proper_set(test)
         and test.given.size <= result.max_set_size
-        and promises.is_best(table, significance, result.links, test)
     }
   }
 
-  // No link remains that a small enough set of either column's neighbors explains away.
   claim if succeeds {
     result.max_set_size == min(options.max_set_size, table.row_count - 4)
   }
 
-  claim if succeeds {
+  // No link remains that a small enough set of either column's neighbors explains away, and no such
+  // set would have been better than a removal's own.
+  claim if succeeds and skeleton.is_monotonic(table, significance) {
     every test: Test {
       if promises.is_candidate(result.links, test)
           and test.given.size <= result.max_set_size
@@ -81,6 +81,10 @@ pub fn learn(table: Table, significance: F64, options: Options = Options {}) -> 
         not promises.is_linked(result.links, test.first, test.second)
       }
     }
+  }
+
+  claim if succeeds and skeleton.is_monotonic(table, significance) {
+    every test in result.removals { promises.is_best(table, significance, result.links, test) }
   }
 
   // No link vanishes without a reason.

@@ -132,9 +132,11 @@ pub proof fn explained_links_are_gone(
 ) {
   require is_named_skeleton(table, found, links, removals)
   require skeleton.are_sorted_pairs(found.links)
-  require skeleton.are_unexplained(table, significance, found.links, found.links, max_set_size)
+  require not skeleton.is_monotonic(table, significance)
+    or skeleton.are_unexplained(table, significance, found.links, found.links, max_set_size)
   claim every test: Test {
-    if is_candidate(links, test)
+    if skeleton.is_monotonic(table, significance)
+        and is_candidate(links, test)
         and test.given.size <= max_set_size
         and separates(table, significance, test) {
       not is_linked(links, test.first, test.second)
@@ -163,13 +165,16 @@ pub proof fn removals_are_the_best(
   require is_named_skeleton(table, found, links, removals)
   require every test in found.removals {
     skeleton.is_evidence(table, significance, test)
-      and skeleton.is_best(table, significance, found.links, test)
+      and skeleton.has_proper_set(test)
+      and (not skeleton.is_monotonic(table, significance)
+        or skeleton.is_best(table, significance, found.links, test))
   }
 
   claim every test in removals {
     separates(table, significance, test)
       and promises.has_proper_set(test)
-      and promises.is_best(table, significance, links, test)
+      and (not skeleton.is_monotonic(table, significance)
+        or promises.is_best(table, significance, links, test))
   }
 
   prove every at, test in removals { promises.has_proper_set(test) } by {

@@ -17,44 +17,26 @@ pub fn largest_set(table: Table) -> Size { table.row_count - min_rows }
 pub fn run(table: Table, first: Size, second: Size, given: [Size]) -> Test fails Problem {
   if given.size > largest_set(table) { fail :too_few_rows_for_set(given.size) }
   correlation = partial_correlation(table, first, second, given)
-  Test { first, second, given, correlation, p_value: p_value_of(table, correlation, given.size) }
-}
-
-// The chance of a partial correlation at least this strong, if the columns are independent.
-pub fn p_value_of(table: Table, correlation: F64, set_size: Size) -> F64 {
-  z = correlation.abs().atanh() * F64(table.row_count - set_size - 3).sqrt()
-  (z / 2.0.sqrt()).erfc()
+  z = correlation.abs().atanh() * F64(table.row_count - given.size - 3).sqrt()
+  Test { first, second, given, correlation, p_value: (z / 2.0.sqrt()).erfc() }
 }
 
 // The correlation between what `given` leaves unexplained of `first` and of `second`.
 pub fn partial_correlation(table: Table, first: Size, second: Size, given: [Size]) -> F64
     fails Problem {
-  // Most of the time goes here. With arrays, the compiler unrolls the loops and allocates nothing.
-  correlation = match given {
-    [] => in_array(table, [first, second], [0.0; 4])
-    [a] => in_array(table, [first, second, a], [0.0; 9])
-    [a, b] => in_array(table, [first, second, a, b], [0.0; 16])
-    [a, b, c] => in_array(table, [first, second, a, b, c], [0.0; 25])
-    else => in_list(table, [first, second] + given)
-  }
+  columns = [first, second] + given
 
   // Two copies of one measurement would each explain away the other's real links.
-  correlation else fail :redundant_columns(redundant_names(table, [first, second] + given))
+  inverse = inverse_correlations(table, columns)
+    else fail :redundant_columns(redundant_names(table, columns))
+  -inverse[1] / (inverse[0] * inverse[columns.size + 1]).sqrt()
 }
 
-fn in_list(table: Table, columns: [Size]) -> F64? {
-  var matrix = List.filled(columns.size * columns.size, 0.0)
-  by_inverting(table, columns, edit matrix)
-}
-
-inline fn in_array<n>(table: Table, columns: [Size], take matrix: [F64; n]) -> F64? {
-  by_inverting(table, columns, edit matrix)
-}
-
-// Inverts these columns' correlation matrix by Gauss-Jordan elimination, with its rows end to end
-// in `matrix`. Returns the partial correlation of the first two, or none if a column is redundant.
-inline fn by_inverting(table: Table, columns: [Size], edit matrix: [F64]) -> F64? {
+// Inverts these columns' correlation matrix by Gauss-Jordan elimination, and returns its rows end
+// to end. Returns none if one of the columns is redundant.
+fn inverse_correlations(table: Table, columns: [Size]) -> List<F64>? {
   size = columns.size
+  var matrix = List.filled(size * size, 0.0)
   for i, a in columns {
     for j, b in columns { matrix[i * size + j] = table.correlation(a, b) }
   }
@@ -76,7 +58,7 @@ inline fn by_inverting(table: Table, columns: [Size], edit matrix: [F64]) -> F64
     if 1.0 / matrix[k * size + k] < least_unexplained { return none }
   }
 
-  -matrix[1] / (matrix[0] * matrix[size + 1]).sqrt()
+  matrix
 }
 
 // Narrows some columns with a redundancy down to those that take part in it.
@@ -84,7 +66,7 @@ fn redundant_names(table: Table, columns: [Size]) -> List<Text> {
   var involved = copy columns
   for column in columns {
     others = involved.filter(other => other != column)
-    if others.size >= 2 and in_list(table, others) is none { involved = others }
+    if inverse_correlations(table, others) is none { involved = others }
   }
 
   table.names_of(involved.sorted())

@@ -39,7 +39,8 @@ pub spec fn is_best(table: Table, significance: F64, links: [Link], test: Test) 
         and is_candidate(links, other)
         and separates(table, significance, other) {
       other.given.size > test.given.size
-        or (other.given.size == test.given.size and other.p_value <= test.p_value)
+        or (other.given.size == test.given.size
+          and test.correlation.abs() <= other.correlation.abs())
     }
   }
 }

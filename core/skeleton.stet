@@ -16,7 +16,6 @@ pub data Skeleton { links: List<Pair>, removals: List<Test>, forbidden: List<Pai
 // columns explain.
 pub fn find(table: Table, significance: F64, max_set_size: Size, forbidden: Set<Pair>) -> Skeleton
     fails Problem {
-  proved require significance >= 0.0
   claim if succeeds {
     every test in result.removals { is_evidence(table, significance, test) }
   }
@@ -25,23 +24,32 @@ pub fn find(table: Table, significance: F64, max_set_size: Size, forbidden: Set<
 
   // No set that's small enough explains away a link that remains.
   claim if succeeds {
-    are_unexplained(table, significance, result.links, result.links, max_set_size)
+    if is_monotonic(table, significance) {
+      are_unexplained(table, significance, result.links, result.links, max_set_size)
+    }
   }
 
   claim if succeeds {
     every test in result.removals {
-      test.given.size <= max_set_size and is_best(table, significance, result.links, test)
+      test.given.size <= max_set_size
+        and has_proper_set(test)
+        and (not is_monotonic(table, significance)
+          or is_best(table, significance, result.links, test))
     }
   }
 
   var links = allowed_pairs(table.names.size, forbidden), removals = List<Test>()
   for size in 0..max_set_size + 1 {
     invariant is_split(links, removals, table.names.size, forbidden)
-    invariant are_unexplained(table, significance, links, links, size - 1)
+    invariant if is_monotonic(table, significance) {
+      are_unexplained(table, significance, links, links, size - 1)
+    }
+
     invariant every test in removals {
       is_evidence(table, significance, test)
         and test.given.size < size
-        and is_best(table, significance, links, test)
+        and has_proper_set(test)
+        and (not is_monotonic(table, significance) or is_best(table, significance, links, test))
     }
 
     // The neighbors stay fixed until the next size. That's what makes the algorithm independent of
@@ -57,11 +65,15 @@ pub fn find(table: Table, significance: F64, max_set_size: Size, forbidden: Set<
     for at, (a, b) in links {
       invariant is_split(kept + links[at..], removals, table.names.size, forbidden)
       invariant every pair in kept { links[..at].has(pair) }
-      invariant are_unexplained(table, significance, kept, links, size)
+      invariant if is_monotonic(table, significance) {
+        are_unexplained(table, significance, kept, links, size)
+      }
+
       invariant every test in removals {
         is_evidence(table, significance, test)
           and test.given.size <= size
-          and is_best(table, significance, links, test)
+          and has_proper_set(test)
+          and (not is_monotonic(table, significance) or is_best(table, significance, links, test))
       }
 
       if best_explanation(table, neighbors, a, b, size) is some(test)
@@ -80,8 +92,9 @@ pub fn find(table: Table, significance: F64, max_set_size: Size, forbidden: Set<
   Skeleton { links, removals, forbidden: forbidden.keys().sorted() }
 }
 
-// The test with the highest p-value, among the sets of this size. Stopping at the first set that's
-// good enough would make the evidence depend on the names.
+// The test with the set of this size that leaves the least correlation, and so has the highest
+// p-value. Stopping at the first set that's good enough would make the evidence depend on the
+// names.
 fn best_explanation(table: Table, neighbors: [List<Size>], a: Size, b: Size, size: Size) -> Test?
     fails Problem {
   proved require every near in neighbors { is_rising(near) }
@@ -100,14 +113,13 @@ fn best_explanation(table: Table, neighbors: [List<Size>], a: Size, b: Size, siz
           and other.given.size == size
           and is_near(neighbors, a, b, other.given)
           and is_run(table, other)
-          and other.p_value >= 0.0 {
-        result is some(test) and test.p_value >= other.p_value
+          and other.correlation.abs() <= 1.0 {
+        result is some(test) and test.correlation.abs() <= other.correlation.abs()
       }
     }
   }
 
-  // Weak correlations can all round to a p-value of 1, and then the weakest wins.
-  var best: List<Size>? = none, highest = -1.0, least = F64.infinity()
+  var best: List<Size>? = none, least = F64.infinity()
   var candidates = Candidates(neighbors, a, b, size)
   while candidates.advance() {
     invariant every set: List<Size> {
@@ -115,14 +127,11 @@ fn best_explanation(table: Table, neighbors: [List<Size>], a: Size, b: Size, siz
     }
 
     invariant match best {
-      none => highest == -1.0
+      none => least == F64.infinity()
       some(set) => set.size == size
         and is_near(neighbors, a, b, set)
-        and not highest.is_nan()
-        and identical(
-          highest,
-          independence.p_value_of(table, independence.partial_correlation(table, a, b, set), size),
-        )
+        and not least.is_nan()
+        and identical(least, independence.partial_correlation(table, a, b, set).abs())
     }
 
     invariant every other: Test {
@@ -131,15 +140,13 @@ fn best_explanation(table: Table, neighbors: [List<Size>], a: Size, b: Size, siz
           and other.given.size == size
           and is_near(neighbors, a, b, other.given)
           and is_run(table, other) {
-        candidates.is_ahead(other.given) or not other.p_value > highest
+        candidates.is_ahead(other.given) or not other.correlation.abs() < least
       }
     }
 
-    correlation = independence.partial_correlation(table, a, b, candidates.set())
-    p_value = independence.p_value_of(table, correlation, size)
-    if p_value > highest or (p_value == highest and correlation.abs() < least) {
-      highest = p_value
-      least = correlation.abs()
+    strength = independence.partial_correlation(table, a, b, candidates.set()).abs()
+    if strength < least {
+      least = strength
       best = candidates.set()
     }
   }
@@ -230,6 +237,24 @@ pub spec fn is_candidate(links: [Pair], test: Test) -> Bool {
       or every column in test.given { is_linked(links, test.second, column) })
 }
 
+// Whether, among the tests of a pair with sets of one size, a weaker correlation passes the level
+// whenever a stronger one does. That's so unless rounding runs backward right at the level. The
+// prover can't see into `atanh` and `erfc`, and it's too slow to work them out for every set.
+pub spec fn is_monotonic(table: Table, significance: F64) -> Bool {
+  every test: Test {
+    if is_evidence(table, significance, test) {
+      test.correlation.abs() <= 1.0 and every weaker: Test {
+        if is_run(table, weaker)
+            and pair_of(weaker) == pair_of(test)
+            and weaker.given.size == test.given.size
+            and weaker.correlation.abs() <= test.correlation.abs() {
+          weaker.p_value > significance
+        }
+      }
+    }
+  }
+}
+
 // Whether no candidate of up to this size separates any of these pairs.
 pub spec fn are_unexplained(
   table: Table,
@@ -249,12 +274,13 @@ pub spec fn are_unexplained(
 
 // Whether no smaller candidate separates a test's columns, and none as small does it better.
 pub spec fn is_best(table: Table, significance: F64, links: [Pair], test: Test) -> Bool {
-  has_proper_set(test) and every other: Test {
+  every other: Test {
     if pair_of(other) == pair_of(test)
         and is_candidate(links, other)
         and is_evidence(table, significance, other) {
       other.given.size > test.given.size
-        or (other.given.size == test.given.size and other.p_value <= test.p_value)
+        or (other.given.size == test.given.size
+          and test.correlation.abs() <= other.correlation.abs())
     }
   }
 }

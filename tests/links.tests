@@ -96,6 +96,26 @@ test "whatever the options, the lookups find each pair in just one list" (seed: 
   }
 }
 
+// The proof that links are removed takes this for granted, as `skeleton.is_monotonic`.
+test "with sets of one size, a stronger correlation has a lower p-value" (seed: u32) {
+  var rng = random.new(seed)
+  table = Table(noisy_columns(edit rng))
+  size = rng.below(min(table.names.size - 1, table.row_count - 3))
+  tests = List.filled_by(30, _ => {
+    names = rng.sample(table.names, size + 2)
+    test_independence(table, names[0], names[1], names[2..])
+  })
+
+  for test in tests {
+    expect test.correlation.abs() <= 1.0
+    for weaker in tests {
+      if weaker.correlation.abs() <= test.correlation.abs() {
+        expect weaker.p_value >= test.p_value
+      }
+    }
+  }
+}
+
 test "a forbidden link is left out without a test, however it's written" {
   options = Options { forbidden: [("c", "b"), ("b", "a"), ("a", "b")] }
   graph = learn(exact("a>b a>c b>c"), exact_level, options)
