@@ -35,10 +35,21 @@ pub fn partial_correlation(table: Table, first: Size, second: Size, given: [Size
 // Inverts these columns' correlation matrix by Gauss-Jordan elimination, and returns its rows end
 // to end. Returns none if one of the columns is redundant.
 fn inverse_correlations(table: Table, columns: [Size]) -> List<F64>? {
-  size = columns.size
+  // Most of the time goes here, and a constant size lets the compiler unroll the loops.
+  match columns.size {
+    3 => invert(table, columns, 3)
+    4 => invert(table, columns, 4)
+    5 => invert(table, columns, 5)
+    else => invert(table, columns, columns.size)
+  }
+}
+
+inline fn invert(table: Table, columns: [Size], size: Size) -> List<F64>? {
   var matrix = List.filled(size * size, 0.0)
-  for i, a in columns {
-    for j, b in columns { matrix[i * size + j] = table.correlation(a, b) }
+  for i in 0..size {
+    for j in 0..size {
+      matrix[i * size + j] = table.correlation(columns[i], columns[j])
+    }
   }
 
   for k in 0..size {

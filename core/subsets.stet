@@ -4,9 +4,12 @@ part lemmas/subsets
 // Steps through the sets of one size whose columns are all neighbors of `a` or all neighbors of
 // `b`, leaving out those two, and stops at each once. If anything separates them, the direct causes
 // of one of them do, so no other set needs trying.
-pub type Candidates { near_a: List<Size>, near_b: List<Size>, subsets: Subsets, is_at_b: Bool }
-  claim is_rising(@near_a) and is_rising(@near_b)
-  claim @subsets.pool == if @is_at_b { @near_b } else { @near_a }
+pub type Candidates {
+  subsets: Subsets,        // Of the neighbors of `a`, and then those of `b`.
+  other_pool: List<Size>,  // The other column's neighbors.
+  is_at_b: Bool = false,
+}
+  claim is_rising(@other_pool)
 
 // Each list of neighbors has to be sorted, and then each set is.
 pub fn Candidates.new(neighbors: [List<Size>], a: Size, b: Size, size: Size) -> Candidates {
@@ -23,7 +26,7 @@ pub fn Candidates.new(neighbors: [List<Size>], a: Size, b: Size, size: Size) -> 
     near_b = neighbors[b].filter(column => column != a and column != b)
   }
 
-  Candidates { subsets: Subsets(near_a, size), near_a, near_b, is_at_b: false }
+  Candidates { subsets: Subsets(near_a, size), other_pool: near_b }
 }
 
 // The set that `advance` stopped at.
@@ -38,15 +41,15 @@ pub fn Candidates.advance(edit self) -> Bool {
 
   if not @is_at_b {
     if @subsets.advance() { return true }
-    @subsets = Subsets(@near_b, @subsets.size)
+    swap(edit @subsets.pool, edit @other_pool)
+    @subsets.has_started = false
     @is_at_b = true
   }
 
   while @subsets.advance() {
-    invariant @subsets.pool == @near_b
     invariant every set: List<Size> { (old self).is_ahead(set) == @is_ahead(set) }
 
-    if not @subsets.chosen.all(column => has_sorted(@near_a, column)) { return true }
+    if not @subsets.chosen.all(column => has_sorted(@other_pool, column)) { return true }
   }
 
   false
@@ -55,10 +58,12 @@ pub fn Candidates.advance(edit self) -> Bool {
 // Whether `advance` has yet to stop at this set.
 pub spec fn Candidates.is_ahead(self, set: [Size]) -> Bool {
   if @is_at_b {
-    @subsets.is_ahead(set) and not is_subset(set, @near_a)
+    @subsets.is_ahead(set) and not is_subset(set, @other_pool)
   } else {
     @subsets.is_ahead(set)
-      or (set.size == @subsets.size and is_subset(set, @near_b) and not is_subset(set, @near_a))
+      or (set.size == @subsets.size
+        and is_subset(set, @other_pool)
+        and not is_subset(set, @subsets.pool))
   }
 }
 
