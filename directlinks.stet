@@ -137,6 +137,15 @@ pub fn learn(table: Table, significance: F64, options: Options = Options {}) -> 
     }
   }
 
+  // No arrow is drawn against any evidence, so a link with evidence for both directions is a
+  // conflict. Nor is a link left undecided if there's evidence for either.
+  claim if succeeds {
+    study = study_of(table, significance, options, result)
+    every link in result.links {
+      study.heeds(link, link.first, link.second) and study.heeds(link, link.second, link.first)
+    }
+  }
+
   if not 0.0 < significance < 1.0 { fail :bad_significance(significance) }
   known = knowledge.known_order(table, options.orderings)
   forbidden = knowledge.forbidden_pairs(table, options.forbidden)
@@ -145,32 +154,47 @@ pub fn learn(table: Table, significance: F64, options: Options = Options {}) -> 
   search = triples.Search { table, found, significance, max_set_size }
   judged = triples.find(search)
   oriented = orientation.orient(found.links, judged, known)
-  links = evidence.name_links(table, found.links, oriented.directions, known, max_set_size)
-  removals = found.removals.map(test => evidence.name_test(table, test))
-  named_forbidden = found.forbidden.map(((a, b)) => (table.names[a], table.names[b]))
-
-  proof tables.names_are_distinct(table)
-  proof by_name.each_pair_is_listed_once(
-    table, found, links, removals, forbidden, options.forbidden,
-  )
-  proof by_name.explained_links_are_gone(table, significance, max_set_size, found, links, removals)
-  proof by_name.removals_are_the_best(table, significance, found, links, removals)
-  proof by_name.forbidden_pairs_are_the_callers(
-    table, found, named_forbidden, forbidden, options.forbidden,
-  )
-  prove every route: List<Text> {
-    if promises.is_route(links, options.orderings, route) { route[route.size - 1] != route[0] }
-  } by {
-    by_name.no_route_returns(table, oriented.order, links, options.orderings, route)
-  }
-
-  Graph {
+  learned = Graph {
     columns: table.names,
-    links,
-    removals,
-    forbidden: named_forbidden,
+    links: evidence.name_links(table, found.links, oriented.directions, known, max_set_size),
+    removals: found.removals.map(test => evidence.name_test(table, test)),
+    forbidden: found.forbidden.map(((a, b)) => (table.names[a], table.names[b])),
     unclear_triples: judged.filter_map(triple => evidence.name_if_unclear(table, triple)),
     max_set_size,
+  }
+
+  spec study = study_of(table, significance, options, learned)
+  spec links = learned.links
+  spec removals = learned.removals
+  proof {
+    tables.names_are_distinct(table)
+    by_name.each_pair_is_listed_once(table, found, links, removals, forbidden, options.forbidden)
+    by_name.forbidden_pairs_are_the_callers(
+      table, found, learned.forbidden, forbidden, options.forbidden,
+    )
+    by_name.explained_links_are_gone(table, significance, max_set_size, found, links, removals)
+    by_name.removals_are_the_best(table, significance, found, links, removals)
+    by_name.no_route_returns(table, oriented.order, links, options.orderings)
+    by_name.triples_agree(search, study, judged)
+    by_name.evidence_is_heeded(study, judged, found.links, oriented.directions, oriented.order)
+  }
+
+  learned
+}
+
+spec fn study_of(
+  table: Table,
+  significance: F64,
+  options: Options,
+  learned: Graph,
+) -> promises.Study {
+  promises.Study {
+    table,
+    significance,
+    orderings: options.orderings,
+    max_set_size: learned.max_set_size,
+    links: learned.links,
+    removals: learned.removals,
   }
 }
 

@@ -1,15 +1,19 @@
 // The steps of the algorithm are proved of columns' numbers. These lemmas carry that over to the
 // names in the graph. None of this is compiled.
+part lemmas/arrows_by_name, lemmas/triples_by_name
+
 import ./evidence { Link, Test, is_named_test }
 import ./independence
 import ./knowledge { Ordering, holds_forbidden, holds_orderings, is_forbidden }
+import ./orientation { Direction, calls_for }
 import ./precedence { Precedence }
 import ./promises {
-  are_links_sorted, are_tests_sorted, is_candidate, is_linked, is_route, separates,
+  Study, is_chain, are_links_sorted, are_tests_sorted, is_candidate, is_linked, is_route, separates,
 }
-import ./skeleton { Pair, Skeleton }
+import ./skeleton { Pair, Skeleton, pair_of }
 import ./subsets { is_rising }
 import ./tables { Table }
+import ./triples { Search, Triple }
 
 // Whether these are the skeleton's links and removals, by name.
 pub spec fn is_named_skeleton(
@@ -217,32 +221,5 @@ pub proof fn numbers_are_unique(
   } by {
     sets_agree(table, numbered, test)
     prove numbered.given == numbers
-  }
-}
-
-// If arrows and orderings all go forward in one order, and nothing leads back against an arrow,
-// then no route comes back to its start.
-pub proof fn no_route_returns(
-  table: Table,
-  order: Precedence,
-  links: [Link],
-  orderings: [Ordering],
-  route: [Text],
-) {
-  require every link in links {
-    if link.direction is :arrow(arrow) {
-      order.has_path(table.position(arrow.from), table.position(arrow.to))
-        and not order.has_path(table.position(arrow.to), table.position(arrow.from))
-    }
-  }
-
-  require holds_orderings(table, order, orderings)
-  require is_route(links, orderings, route)
-  claim order.has_path(table.position(route[1]), table.position(route[route.size - 1]))
-  claim route[route.size - 1] != route[0]
-  decreases route.size
-
-  if route.size > 2 {
-    no_route_returns(table, order, links, orderings, route[..route.size - 1])
   }
 }

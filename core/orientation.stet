@@ -39,23 +39,11 @@ pub fn orient(links: [Pair], triples: [Triple], known: Precedence) -> Orientatio
     }
   }
 
-  // No triple is against an arrow.
-  claim every direction in result.directions {
-    every triple in triples {
-      if direction is :arrow(arrow) { not calls_for(triple, result.order, arrow.to, arrow.from) }
-    }
-  }
-
-  // No link is called undecided if an ordering, a chain of arrows or a triple calls for a
-  // direction.
+  // Nothing is against an arrow, and no link is called undecided if an ordering, a chain of arrows
+  // or a triple calls for a direction.
   claim every at, (a, b) in links {
-    if result.directions[at] is :undecided {
-      not result.order.has_path(a, b)
-        and not result.order.has_path(b, a)
-        and every triple in triples {
-          not calls_for(triple, result.order, a, b) and not calls_for(triple, result.order, b, a)
-        }
-    }
+    heeds(result.directions[at], triples, result.order, a, b)
+      and heeds(result.directions[at], triples, result.order, b, a)
   }
 
   triples_at = by_middle(triples, known.column_count())
@@ -228,14 +216,33 @@ pub spec fn fits(direction: Direction, link: Pair) -> Bool {
 }
 
 // Whether a triple is evidence for an arrow. Both ends of a collider point at its middle. If one
-// end of any other triple comes before the middle, the middle points at the other end.
+// end of any other triple comes before the middle, the middle points at the other end. It also
+// points at any column that both ends lead to.
 pub spec fn calls_for(triple: Triple, order: Precedence, from: Size, to: Size) -> Bool {
   match triple.verdict {
     :collider(_) => to == triple.middle and (from == triple.first or from == triple.second)
     :not_collider(_) => from == triple.middle
       and ((to == triple.first and order.has_path(triple.second, from))
-        or (to == triple.second and order.has_path(triple.first, from)))
+        or (to == triple.second and order.has_path(triple.first, from))
+        or (order.has_path(triple.first, to) and order.has_path(triple.second, to)))
     :unclear(_, _) => false
+  }
+}
+
+// Whether a link points this way or is a conflict, if there's any evidence for this way.
+pub spec fn heeds(
+  direction: Direction,
+  triples: [Triple],
+  order: Precedence,
+  from: Size,
+  to: Size,
+) -> Bool {
+  has_evidence = order.has_path(from, to)
+    or any triple in triples { calls_for(triple, order, from, to) }
+  match direction {
+    :undecided => not has_evidence
+    :arrow(arrow) => not has_evidence or (arrow.from == from and arrow.to == to)
+    :conflict(_, _) => true
   }
 }
 

@@ -90,9 +90,88 @@ pub spec fn has_arrow(links: [Link], from: Str, to: Str) -> Bool {
   }
 }
 
-// Whether a route starts along an arrow, and goes on along arrows and the caller's orderings.
-pub spec fn is_route(links: [Link], orderings: [Ordering], route: [Text]) -> Bool {
-  route.size >= 2 and has_arrow(links, route[0], route[1]) and every i in 1..route.size {
+// Whether a route goes along arrows and the caller's orderings.
+pub spec fn is_chain(links: [Link], orderings: [Ordering], route: [Text]) -> Bool {
+  route.size >= 2 and every i in 1..route.size {
     has_arrow(links, route[i - 1], route[i]) or is_ordered(orderings, route[i - 1], route[i])
+  }
+}
+
+// The same, starting along an arrow.
+pub spec fn is_route(links: [Link], orderings: [Ordering], route: [Text]) -> Bool {
+  is_chain(links, orderings, route) and has_arrow(links, route[0], route[1])
+}
+
+// A graph's links and removals, and what they were learned from.
+pub spec data Study {
+  table: Table,
+  significance: F64,
+  orderings: List<Ordering>,
+  max_set_size: Int,
+  links: List<Link>,
+  removals: List<Test>,
+}
+
+// Whether a test separates two unlinked columns, and is their removal or has a set that's tried.
+pub spec fn Study.is_witness(self, test: Test, a: Str, b: Str) -> Bool {
+  is_about(test, a, b)
+    and not is_linked(@links, a, b)
+    and separates(@table, @significance, test)
+    and ((any removal in @removals { identical(removal, test) })
+      or (test.given.size <= @max_set_size and is_candidate(@links, test)))
+}
+
+// Whether two columns are both linked to a third, and something separates them.
+pub spec fn Study.is_triple(self, a: Str, middle: Text, b: Str) -> Bool {
+  is_linked(@links, a, middle)
+    and is_linked(@links, b, middle)
+    and any test: Test { @is_witness(test, a, b) }
+}
+
+// The tests say that both ends point at the middle.
+pub spec fn Study.is_collider(self, a: Str, middle: Text, b: Str) -> Bool {
+  opaque
+  @is_triple(a, middle, b) and every test: Test {
+    if @is_witness(test, a, b) { not test.given.has(middle) }
+  }
+}
+
+// The tests say that they don't both point at it.
+pub spec fn Study.needs_middle(self, a: Str, middle: Text, b: Str) -> Bool {
+  opaque
+  @is_triple(a, middle, b) and every test: Test {
+    if @is_witness(test, a, b) { test.given.has(middle) }
+  }
+}
+
+// Whether arrows and orderings lead from one column to the other, or they're the same one.
+pub spec fn Study.leads(self, from: Str, to: Str) -> Bool {
+  opaque
+  from == to or any route: List<Text> {
+    is_chain(@links, @orderings, route) and route[0] == from and route[route.size - 1] == to
+  }
+}
+
+// Whether there's evidence for pointing a link this way: a chain that already leads there, a
+// collider, or a triple that the opposite arrow would make into one against the tests.
+pub spec fn Study.has_evidence(self, from: Text, to: Text) -> Bool {
+  opaque
+  @leads(from, to)
+    or (any other in @table.names { @is_collider(from, to, other) })
+    or (any other in @table.names { @needs_middle(other, from, to) and @leads(other, from) })
+    or any a in @table.names {
+      any b in @table.names {
+        @needs_middle(a, from, b) and @leads(a, to) and @leads(b, to)
+      }
+    }
+}
+
+// Whether a link points the way that any evidence for that direction says, or is a conflict.
+pub spec fn Study.heeds(self, link: Link, from: Text, to: Text) -> Bool {
+  opaque
+  not @has_evidence(from, to) or match link.direction {
+    :undecided => false
+    :arrow(arrow) => arrow.from == from and arrow.to == to
+    :conflict(_, _) => true
   }
 }

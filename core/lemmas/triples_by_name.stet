@@ -1,0 +1,212 @@
+// The triples that were judged are the colliders, and the others, that the graph's names describe.
+part of by_name
+
+pub spec fn is_named_search(search: Search, study: Study) -> Bool {
+  identical(search.table, study.table)
+    and identical(search.significance, study.significance)
+    and search.max_set_size == study.max_set_size
+    and is_named_skeleton(study.table, search.found, study.links, study.removals)
+    and search.is_finished()
+}
+
+proof fn names_are_unique(table: Table, numbered: independence.Test, one: Test, other: Test) {
+  require is_named_test(table, numbered, one) and is_named_test(table, numbered, other)
+  claim identical(one, other)
+
+  prove one.given == other.given
+}
+
+proof fn witness_has_a_number(search: Search, study: Study, test: Test, a: Text, b: Text) {
+  require is_named_search(search, study) and study.is_witness(test, a, b)
+  claim any numbered: independence.Test {
+    is_named_test(study.table, numbered, test) and search.separates(numbered, pair_of(numbered))
+  }
+
+  links_agree(study.table, search.found, study.links, study.removals)
+  prove every numbered: independence.Test {
+    if is_named_test(study.table, numbered, test) {
+      is_candidate(study.links, test) == skeleton.is_candidate(search.found.links, numbered)
+    }
+  } by {
+    candidates_agree(study.table, search.found, study.links, study.removals, numbered, test)
+  }
+}
+
+proof fn named_test_is_a_witness(
+  search: Search,
+  study: Study,
+  numbered: independence.Test,
+  test: Test,
+) {
+  require is_named_search(search, study) and search.separates(numbered, pair_of(numbered))
+  require is_named_test(study.table, numbered, test)
+  claim study.is_witness(test, test.first, test.second)
+
+  links_agree(study.table, search.found, study.links, study.removals)
+  candidates_agree(study.table, search.found, study.links, study.removals, numbered, test)
+  if search.found.removals.find_where(removal => identical(removal, numbered)) is some(at) {
+    names_are_unique(study.table, numbered, test, study.removals[at])
+  }
+}
+
+proof fn witness_has_a_name(search: Search, study: Study, numbered: independence.Test) {
+  require is_named_search(search, study) and search.separates(numbered, pair_of(numbered))
+  claim any test: Test {
+    is_named_test(study.table, numbered, test) and study.is_witness(test, test.first, test.second)
+  }
+
+  names = study.table.names
+  prove every column in numbered.given { column < names.size }
+  named_test_is_a_witness(search, study, numbered, Test {
+    first: names[numbered.first],
+    second: names[numbered.second],
+    given: numbered.given.map(column => names[column]),
+    correlation: numbered.correlation,
+    p_value: numbered.p_value,
+  })
+}
+
+// Whether some witness for two columns has the middle one in its set, or lacks it, as `has` says.
+spec fn has_witness(search: Search, ends: Pair, middle: Size, has: Bool) -> Bool {
+  any test: independence.Test {
+    search.separates(test, ends) and test.given.has(middle) == has
+  }
+}
+
+proof fn witnesses_agree(search: Search, study: Study, a: Size, middle: Size, b: Size, has: Bool) {
+  require is_named_search(search, study)
+  require a <= b < study.table.names.size and middle < study.table.names.size
+
+  spec names = study.table.names
+  claim has_witness(search, (a, b), middle, has) == any test: Test {
+    study.is_witness(test, names[a], names[b]) and test.given.has(names[middle]) == has
+  }
+
+  prove every test: Test {
+    if study.is_witness(test, names[a], names[b]) and test.given.has(names[middle]) == has {
+      has_witness(search, (a, b), middle, has)
+    }
+  } by {
+    witness_has_a_number(search, study, test, names[a], names[b])
+  }
+
+  prove every numbered: independence.Test {
+    if search.separates(numbered, (a, b)) and numbered.given.has(middle) == has {
+      any test: Test {
+        study.is_witness(test, names[a], names[b]) and test.given.has(names[middle]) == has
+      }
+    }
+  } by {
+    witness_has_a_name(search, study, numbered)
+  }
+}
+
+pub spec fn has_ends(triple: Triple, a: Int, b: Int) -> Bool {
+  (triple.first == a and triple.second == b) or (triple.first == b and triple.second == a)
+}
+
+// Whether the colliders and the triples that need their middle are just those that are listed.
+pub spec fn are_named_triples(study: Study, judged: [Triple]) -> Bool {
+  every a, one in study.table.names {
+    every middle, name in study.table.names {
+      every b, other in study.table.names {
+        study.is_collider(one, name, other) == (any triple in judged {
+          triple.middle == middle and has_ends(triple, a, b) and triple.verdict is :collider(_)
+        })
+          and study.needs_middle(one, name, other) == any triple in judged {
+            triple.middle == middle
+              and has_ends(triple, a, b)
+              and triple.verdict is :not_collider(_)
+          }
+      }
+    }
+  }
+}
+
+proof fn listed_as_witnessed(search: Search, judged: [Triple], a: Size, middle: Size, b: Size) {
+  require search.has_triples(judged) and a <= b
+
+  spec is_between = search.is_between(middle, (a, b))
+  spec inside = has_witness(search, (a, b), middle, true)
+  spec outside = has_witness(search, (a, b), middle, false)
+  claim if is_between and (inside or outside) {
+    any triple in judged { triple.middle == middle and has_ends(triple, a, b) }
+  }
+
+  claim every triple in judged {
+    if triple.middle == middle and has_ends(triple, a, b) {
+      is_between and match triple.verdict {
+        :collider(_) => outside and not inside
+        :not_collider(_) => inside and not outside
+        :unclear(_, _) => inside and outside
+      }
+    }
+  }
+
+  prove search.is_covered(judged, (a, b))
+}
+
+proof fn verdicts_agree(
+  search: Search,
+  study: Study,
+  judged: [Triple],
+  a: Size,
+  middle: Size,
+  b: Size,
+) {
+  require is_named_search(search, study) and search.has_triples(judged)
+  require a <= b < study.table.names.size and middle < study.table.names.size
+
+  spec names = study.table.names
+  claim study.is_collider(names[a], names[middle], names[b]) == any triple in judged {
+    triple.middle == middle and has_ends(triple, a, b) and triple.verdict is :collider(_)
+  }
+
+  claim study.needs_middle(names[a], names[middle], names[b]) == any triple in judged {
+    triple.middle == middle and has_ends(triple, a, b) and triple.verdict is :not_collider(_)
+  }
+
+  links_agree(study.table, search.found, study.links, study.removals)
+  witnesses_agree(search, study, a, middle, b, true)
+  witnesses_agree(search, study, a, middle, b, false)
+  is_between = search.is_between(middle, (a, b))
+  (inside, outside) =
+    (has_witness(search, (a, b), middle, true), has_witness(search, (a, b), middle, false))
+  prove study.is_collider(names[a], names[middle], names[b])
+    == (is_between and outside and not inside)
+  prove study.needs_middle(names[a], names[middle], names[b])
+    == (is_between and inside and not outside)
+  listed_as_witnessed(search, judged, a, middle, b)
+}
+
+proof fn ends_can_swap(study: Study, a: Text, middle: Text, b: Text) {
+  claim study.is_collider(a, middle, b) == study.is_collider(b, middle, a)
+  claim study.needs_middle(a, middle, b) == study.needs_middle(b, middle, a)
+
+  prove every test: Test { study.is_witness(test, a, b) == study.is_witness(test, b, a) }
+}
+
+pub proof fn triples_agree(search: Search, study: Study, judged: [Triple]) {
+  require is_named_search(search, study) and search.has_triples(judged)
+
+  spec names = study.table.names
+  claim are_named_triples(study, judged)
+
+  prove every a in 0..names.size {
+    every middle in 0..names.size {
+      every b in 0..names.size {
+        study.is_collider(names[a], names[middle], names[b]) == (any triple in judged {
+          triple.middle == middle and has_ends(triple, a, b) and triple.verdict is :collider(_)
+        })
+          and study.needs_middle(names[a], names[middle], names[b]) == any triple in judged {
+            triple.middle == middle
+              and has_ends(triple, a, b)
+              and triple.verdict is :not_collider(_)
+          }
+      }
+    }
+  } by {
+    verdicts_agree(search, study, judged, min(a, b), middle, max(a, b))
+    ends_can_swap(study, names[a], names[middle], names[b])
+  }
+}
