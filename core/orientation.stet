@@ -1,6 +1,8 @@
 // The second half of the algorithm, which points the links.
+part reasons, lemmas/orientation
+
 import ./independence { Test }
-import ./precedence { Precedence, Step }
+import ./precedence { Precedence, Step, are_forward, is_forward }
 import ./skeleton { Pair }
 import ./triples { Triple }
 
@@ -46,6 +48,15 @@ pub fn orient(links: [Pair], triples: [Triple], known: Precedence) -> Orientatio
       and heeds(result.directions[at], triples, result.order, b, a)
   }
 
+  // Each arrow has a reason, as has each side of a conflict, and an arrow's premises are drawn.
+  spec facts = Facts { links, triples, known }
+  claim every direction in result.directions { facts.are_behind(direction) }
+  claim every direction in result.directions {
+    if direction is :arrow(arrow) {
+      every step in arrow.premises { is_in_force(step, known, result.directions) }
+    }
+  }
+
   triples_at = by_middle(triples, known.column_count())
   var directions = List.filled(links.size, Direction.undecided), drawn = copy known
   loop {
@@ -56,7 +67,20 @@ pub fn orient(links: [Pair], triples: [Triple], known: Precedence) -> Orientatio
       if direction is :arrow(arrow) { drawn.has_path(arrow.from, arrow.to) }
     }
 
-    grounds = Grounds { triples_at, known, drawn }
+    invariant every step: Step {
+      if known.has_step(step) { drawn.has_step(step) }
+    }
+
+    invariant every step: Step {
+      if drawn.has_step(step) { is_in_force(step, known, directions) }
+    }
+
+    invariant every direction in directions {
+      facts.are_behind(direction) and stands_on(direction, drawn)
+    }
+
+    proof steps_can_be_premises(facts, directions)
+    grounds = Grounds { triples_at, known, drawn, facts: proof_only(facts) }
     match revise_all(edit directions, links, grounds) {
       :nothing => return Orientation { directions, order: proof_only(drawn) }
       :arrows => draw(edit drawn, directions)
@@ -79,6 +103,12 @@ fn by_middle(triples: [Triple], column_count: Size) -> List<List<Triple>> {
     triple.middle < column_count and any other in result[triple.middle] { identical(other, triple) }
   }
 
+  claim every middle, near in result {
+    every triple in near {
+      triple.middle == middle and any other in triples { identical(other, triple) }
+    }
+  }
+
   var triples_at = List.filled(column_count, List<Triple>())
   for triple in triples { triples_at[triple.middle].push(triple) }
   triples_at
@@ -88,6 +118,15 @@ fn draw(edit drawn: Precedence, directions: [Direction]) {
   claim drawn.extends(old drawn)
   claim every direction in directions {
     if direction is :arrow(arrow) { drawn.has_path(arrow.from, arrow.to) }
+  }
+
+  claim every step: Step {
+    if (old drawn).has_step(step) {
+      drawn.has_step(step)
+    } else {
+      not drawn.has_step(step)
+        or (not (old drawn).has_path(step.0, step.1) and has_arrow(directions, step))
+    }
   }
 
   for direction in directions {
@@ -100,6 +139,8 @@ type News = nothing | arrows | conflicts
 
 fn revise_all(edit directions: [Direction], links: [Pair], grounds: Grounds) -> News {
   require directions.size == links.size
+  proved require grounds.are_valid() and every (a, b) in links { a != b }
+  proved require every at, link in links { fits(directions[at], link) }
   claim every at, link in links {
     if fits((old directions)[at], link) { fits(directions[at], link) }
   }
@@ -110,6 +151,13 @@ fn revise_all(edit directions: [Direction], links: [Pair], grounds: Grounds) -> 
   }
 
   claim has_progressed(old directions, directions, result)
+  claim every at, direction in old directions {
+    if grounds.are_behind(direction) { grounds.are_behind(directions[at]) }
+  }
+
+  claim every at, direction in old directions {
+    if direction is :arrow(_) and result != :conflicts { identical(directions[at], direction) }
+  }
 
   var news = News.nothing
   for at, (a, b) in links {
@@ -129,10 +177,13 @@ type Grounds {
   triples_at: [List<Triple>],  // By their middle column.
   known: read Precedence,
   drawn: read Precedence,  // The known orderings, and the arrows so far.
+  facts: ProofOnly<Facts>,
 }
 
 // A link's new direction, or none if there's no reason to change it.
 fn revise(current: Direction, a: Size, b: Size, grounds: Grounds) -> Direction? {
+  proved require grounds.are_valid() and a != b and fits(current, (a, b))
+  claim if result is some(next) and grounds.are_behind(current) { grounds.are_behind(next) }
   claim if result is some(next) {
     is_uncontested(current)
       and (is_undecided(current) or not is_uncontested(next))
@@ -157,6 +208,11 @@ fn revise(current: Direction, a: Size, b: Size, grounds: Grounds) -> Direction? 
 
 // The most direct case for pointing a link this way, if there is one.
 fn Grounds.case_for(self, from: Size, to: Size) -> Arrow? {
+  proved require @are_valid() and from != to
+  claim if result is some(arrow) {
+    @facts.are_behind_arrow(arrow) and every step in arrow.premises { @drawn.has_step(step) }
+  }
+
   claim match result {
     some(arrow) => arrow.from == from and arrow.to == to
     none => @has_no_case(from, to)
@@ -189,6 +245,14 @@ fn Grounds.case_for(self, from: Size, to: Size) -> Arrow? {
 // If an arrow from `neighbor` to the triple's middle would make both ends point at the middle,
 // returns the steps that show it.
 fn Grounds.would_collide(self, triple: Triple, neighbor: Size) -> List<Step>? {
+  claim if result is some(steps) {
+    (every step in steps { @drawn.has_step(step) }) and every ranking: List<Int> {
+      if are_forward(ranking, steps) and leaves_middle(ranking, triple) {
+        is_forward(ranking, triple.middle, neighbor)
+      }
+    }
+  }
+
   // Meek's rule 1: the neighbor is one end, and the other already comes before the middle.
   if triple.other_end(neighbor) is some(end) and @drawn.leads(end, triple.middle) {
     return @drawn.path(end, triple.middle)
