@@ -53,6 +53,9 @@ pub type Graph {
   claim promises.are_links_sorted(@links)
   claim promises.are_tests_sorted(@removals)
   claim every link in @links { promises.is_pointed_along(link) }
+  claim every link in @links {
+    if link.direction is :arrow(arrow) { promises.are_premises_drawn(@links, arrow) }
+  }
 
 // Learns the graph. A link is removed if some test of it has a p-value above `significance`, so a
 // lower level leaves fewer links.
@@ -146,6 +149,35 @@ pub fn learn(table: Table, significance: F64, options: Options = Options {}) -> 
     }
   }
 
+  // Each arrow has a reason that implies it, as has each side of a conflict.
+  claim if succeeds {
+    study = study_of(table, significance, options, result)
+    every link in result.links {
+      match link.direction {
+        :undecided => true
+        :arrow(arrow) => study.has_reason(arrow)
+        :conflict(one, other) => study.has_reason(one) and study.has_reason(other)
+      }
+    }
+  }
+
+  // Whatever order the causes really run in, if the tests and the orderings are right about it,
+  // then no arrow is wrong and no link is called a conflict.
+  claim if succeeds {
+    study = study_of(table, significance, options, result)
+    every ranking: List<Int> {
+      every link in result.links {
+        if study.is_explained_by(ranking) {
+          match link.direction {
+            :undecided => true
+            :arrow(arrow) => study.is_before(ranking, arrow.from, arrow.to)
+            :conflict(_, _) => false
+          }
+        }
+      }
+    }
+  }
+
   if not 0.0 < significance < 1.0 { fail :bad_significance(significance) }
   known = knowledge.known_order(table, options.orderings)
   forbidden = knowledge.forbidden_pairs(table, options.forbidden)
@@ -164,6 +196,7 @@ pub fn learn(table: Table, significance: F64, options: Options = Options {}) -> 
   }
 
   spec study = study_of(table, significance, options, learned)
+  spec facts = orientation.Facts { links: found.links, triples: judged, known }
   spec links = learned.links
   spec removals = learned.removals
   proof {
@@ -172,11 +205,16 @@ pub fn learn(table: Table, significance: F64, options: Options = Options {}) -> 
     by_name.forbidden_pairs_are_the_callers(
       table, found, learned.forbidden, forbidden, options.forbidden,
     )
+    by_name.premises_are_drawn(table, links, facts, oriented.directions)
     by_name.explained_links_are_gone(table, significance, max_set_size, found, links, removals)
     by_name.removals_are_the_best(table, significance, found, links, removals)
     by_name.no_route_returns(table, oriented.order, links, options.orderings)
     by_name.triples_agree(search, study, judged)
-    by_name.evidence_is_heeded(study, judged, found.links, oriented.directions, oriented.order)
+    by_name.evidence_is_heeded(
+      study, judged, found.links, oriented.directions, known, oriented.order,
+    )
+    by_name.directions_have_reasons(search, study, facts, oriented.directions)
+    by_name.explanations_have_every_arrow(search, study, facts, oriented.directions)
   }
 
   learned

@@ -1,12 +1,12 @@
 // The steps of the algorithm are proved of columns' numbers. These lemmas carry that over to the
 // names in the graph. None of this is compiled.
-part lemmas/arrows_by_name, lemmas/triples_by_name
+part lemmas/arrows_by_name, lemmas/reasons_by_name, lemmas/triples_by_name
 
-import ./evidence { Link, Test, is_named_test }
+import ./evidence { Arrow, Link, Test, is_named_arrow, is_named_test }
 import ./independence
 import ./knowledge { Ordering, holds_forbidden, holds_orderings, is_forbidden }
-import ./orientation { Direction, calls_for }
-import ./precedence { Precedence }
+import ./orientation { Direction, Facts, calls_for }
+import ./precedence { Precedence, Step }
 import ./promises {
   Study, is_chain, are_links_sorted, are_tests_sorted, is_candidate, is_linked, is_route, separates,
 }

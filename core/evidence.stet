@@ -3,7 +3,7 @@ part wording
 
 import ./independence
 import ./orientation
-import ./precedence { Precedence }
+import ./precedence { Precedence, Step }
 import ./skeleton { Pair, neighbors_of }
 import ./tables { Table }
 import ./triples { Triple }
@@ -83,7 +83,7 @@ pub fn name_links(
   max_set_size: Size,
 ) -> List<Link> {
   claim result.size == pairs.size
-  claim every at, link in result { is_named(table, pairs[at], directions[at], link) }
+  claim every at, link in result { is_named(table, known, pairs[at], directions[at], link) }
 
   neighbors = neighbors_of(table.names.size, pairs)
   List.filled_by(pairs.size, at => {
@@ -109,6 +109,7 @@ pub spec fn is_named_test(table: Table, test: independence.Test, named: Test) ->
 // Whether a link has this pair's names and this direction.
 pub spec fn is_named(
   table: Table,
+  known: Precedence,
   pair: Pair,
   direction: orientation.Direction,
   link: Link,
@@ -117,15 +118,47 @@ pub spec fn is_named(
     and table.is_name_of(link.second, pair.1)
     and match direction {
       :undecided => link.direction is :undecided
-      :arrow(arrow) => link.direction is :arrow(named) and is_named_arrow(table, arrow, named)
+      :arrow(arrow) =>
+        link.direction is :arrow(named) and is_named_arrow(table, known, arrow, named)
       :conflict(one, other) => link.direction is :conflict(named_one, named_other)
-        and is_named_arrow(table, one, named_one)
-        and is_named_arrow(table, other, named_other)
+        and is_named_arrow(table, known, one, named_one)
+        and is_named_arrow(table, known, other, named_other)
     }
 }
 
-pub spec fn is_named_arrow(table: Table, arrow: orientation.Arrow, named: Arrow) -> Bool {
-  table.is_name_of(named.from, arrow.from) and table.is_name_of(named.to, arrow.to)
+pub spec fn is_named_arrow(
+  table: Table,
+  known: Precedence,
+  arrow: orientation.Arrow,
+  named: Arrow,
+) -> Bool {
+  opaque
+  table.is_name_of(named.from, arrow.from)
+    and table.is_name_of(named.to, arrow.to)
+    and (every step in arrow.premises {
+      any premise in named.premises { is_named_premise(table, known, step, premise) }
+    })
+    and (every premise in named.premises {
+      any step in arrow.premises { is_named_premise(table, known, step, premise) }
+    })
+    and match arrow.rule {
+      :known_order => named.rule is :known_order
+      :collider(test) => named.rule is :collider(same) and is_named_test(table, test, same)
+      :avoids_cycle => named.rule is :avoids_cycle
+      :avoids_collider(test) =>
+        named.rule is :avoids_collider(same) and is_named_test(table, test, same)
+    }
+}
+
+pub spec fn is_named_premise(
+  table: Table,
+  known: Precedence,
+  step: Step,
+  premise: Premise,
+) -> Bool {
+  (premise is :ordering(_, _)) == known.has_path(step.0, step.1) and match premise {
+    :arrow(a, b) | :ordering(a, b) => table.is_name_of(a, step.0) and table.is_name_of(b, step.1)
+  }
 }
 
 fn name_direction(table: Table, known: Precedence, direction: orientation.Direction) -> Direction {
@@ -138,6 +171,8 @@ fn name_direction(table: Table, known: Precedence, direction: orientation.Direct
 }
 
 fn name_arrow(table: Table, known: Precedence, arrow: orientation.Arrow) -> Arrow {
+  claim is_named_arrow(table, known, arrow, result)
+
   rule: Rule = match arrow.rule {
     :known_order => :known_order
     :collider(test) => :collider(name_test(table, test))
@@ -146,7 +181,15 @@ fn name_arrow(table: Table, known: Precedence, arrow: orientation.Arrow) -> Arro
   }
 
   var premises = List<Premise>()
-  for (a, b) in arrow.premises {
+  for at, (a, b) in arrow.premises {
+    invariant every step in arrow.premises[..at] {
+      any premise in premises { is_named_premise(table, known, step, premise) }
+    }
+
+    invariant every premise in premises {
+      any step in arrow.premises { is_named_premise(table, known, step, premise) }
+    }
+
     (earlier, later) = (table.names[a], table.names[b])
     premises.push_unique(
       if known.leads(a, b) { :ordering(earlier, later) } else { :arrow(earlier, later) }

@@ -1,14 +1,16 @@
 // The terms in which `learn` states its claims, by the names that the caller sees. None of this is
 // compiled.
-import ./evidence { Link, Test, is_named_test }
+import ./evidence { Arrow, Link, Test, is_named_test }
 import ./independence
 import ./knowledge { Ordering, is_ordered }
+import ./precedence { is_forward }
 import ./skeleton
 import ./subsets { is_rising }
 import ./tables { Table }
 
 // Whether running a test on just the columns that it names gives just what it says.
 pub spec fn is_reproducible(table: Table, test: Test) -> Bool {
+  opaque
   any numbered: independence.Test {
     is_named_test(table, numbered, test) and skeleton.is_run(table, numbered)
   }
@@ -33,6 +35,7 @@ pub spec fn is_candidate(links: [Link], test: Test) -> Bool {
 
 // Whether no smaller set of neighbors separates a test's columns, and none as small does it better.
 pub spec fn is_best(table: Table, significance: F64, links: [Link], test: Test) -> Bool {
+  opaque
   every other: Test {
     if other.first == test.first
         and other.second == test.second
@@ -173,5 +176,79 @@ pub spec fn Study.heeds(self, link: Link, from: Text, to: Text) -> Bool {
     :undecided => false
     :arrow(arrow) => arrow.from == from and arrow.to == to
     :conflict(_, _) => true
+  }
+}
+
+// A ranking gives each of the table's columns a number. It stands for one way that the causes could
+// run, in which every link points from the lower number to the higher.
+pub spec fn Study.is_before(self, ranking: [Int], a: Str, b: Str) -> Bool {
+  is_forward(ranking, @table.position(a), @table.position(b))
+}
+
+pub spec fn Study.collides(self, ranking: [Int], a: Str, middle: Str, b: Str) -> Bool {
+  @is_before(ranking, a, middle) and @is_before(ranking, b, middle)
+}
+
+pub spec fn Study.passes_on(self, ranking: [Int], a: Str, middle: Str, b: Str) -> Bool {
+  @is_before(ranking, middle, a) or @is_before(ranking, middle, b)
+}
+
+// Whether a ranking agrees with the caller's orderings, and with what the tests say of each triple.
+pub spec fn Study.is_explained_by(self, ranking: [Int]) -> Bool {
+  opaque
+  every a in @table.names {
+    every b in @table.names {
+      (not is_ordered(@orderings, a, b) or @is_before(ranking, a, b))
+        and every middle in @table.names {
+          (not @is_collider(a, middle, b) or @collides(ranking, a, middle, b))
+            and (not @needs_middle(a, middle, b) or @passes_on(ranking, a, middle, b))
+        }
+    }
+  }
+}
+
+// Whether the test that an arrow's rule cites is what the rule says, and each premise is one of the
+// caller's orderings or is about a link.
+pub spec fn Study.has_true_citations(self, arrow: Arrow) -> Bool {
+  (every premise in arrow.premises {
+    match premise {
+      :ordering(earlier, later) => is_ordered(@orderings, earlier, later)
+      :arrow(from, to) => is_linked(@links, from, to) and arrow.rule is not :known_order
+    }
+  })
+    and match arrow.rule {
+      :known_order | :avoids_cycle => true
+      :collider(test) => @is_witness(test, test.first, test.second)
+        and @is_collider(test.first, arrow.to, test.second)
+      :avoids_collider(test) => @is_witness(test, test.first, test.second)
+        and @needs_middle(test.first, arrow.from, test.second)
+    }
+}
+
+// Whether a ranking agrees with an arrow's premises, and with the test that its rule cites.
+pub spec fn Study.grants(self, ranking: [Int], arrow: Arrow) -> Bool {
+  (every premise in arrow.premises {
+    match premise {
+      :arrow(a, b) | :ordering(a, b) => @is_before(ranking, a, b)
+    }
+  })
+    and match arrow.rule {
+      :known_order | :avoids_cycle => true
+      :collider(test) => @collides(ranking, test.first, arrow.to, test.second)
+      :avoids_collider(test) => @passes_on(ranking, test.first, arrow.from, test.second)
+    }
+}
+
+// Whether what an arrow cites is true, and leaves no way for it to point backward.
+pub spec fn Study.has_reason(self, arrow: Arrow) -> Bool {
+  opaque
+  @has_true_citations(arrow) and every ranking: List<Int> {
+    if @grants(ranking, arrow) { @is_before(ranking, arrow.from, arrow.to) }
+  }
+}
+
+pub spec fn are_premises_drawn(links: [Link], arrow: Arrow) -> Bool {
+  every premise in arrow.premises {
+    if premise is :arrow(from, to) { has_arrow(links, from, to) }
   }
 }

@@ -41,6 +41,7 @@ pub spec fn Facts.force(self, from: Int, to: Int) -> Bool {
 
 // Whether an arrow's rule cites a real triple, if it needs one, and with the premises implies it.
 pub spec fn Facts.are_behind_arrow(self, arrow: Arrow) -> Bool {
+  opaque
   (every step in arrow.premises { @can_build_on(step) }) and match arrow.rule {
     :known_order => is_implied(arrow) and every step in arrow.premises { @known.has_step(step) }
     :avoids_cycle => is_implied(arrow)

@@ -203,6 +203,7 @@ pub fn neighbors_of(column_count: Size, links: [Pair]) -> List<List<Size>> {
 
 // Whether each pair of columns is in just one of the three lists, and those are sorted.
 pub spec fn is_partition(found: Skeleton, column_count: Int, forbidden: Set<Pair>) -> Bool {
+  opaque
   is_split(found.links, found.removals, column_count, forbidden)
     and (every pair: Pair { found.forbidden.has(pair) == forbidden.has(pair) })
     and is_rising(found.forbidden)
@@ -241,6 +242,7 @@ pub spec fn is_candidate(links: [Pair], test: Test) -> Bool {
 // whenever a stronger one does. That's so unless rounding runs backward right at the level. The
 // prover can't see into `atanh` and `erfc`, and it's too slow to work them out for every set.
 pub spec fn is_monotonic(table: Table, significance: F64) -> Bool {
+  opaque
   every test: Test {
     if is_evidence(table, significance, test) {
       test.correlation.abs() <= 1.0 and every weaker: Test {
@@ -263,6 +265,7 @@ pub spec fn are_unexplained(
   links: [Pair],
   size: Int,
 ) -> Bool {
+  opaque
   every test: Test {
     if pairs.has(pair_of(test))
         and is_candidate(links, test)
@@ -274,6 +277,7 @@ pub spec fn are_unexplained(
 
 // Whether no smaller candidate separates a test's columns, and none as small does it better.
 pub spec fn is_best(table: Table, significance: F64, links: [Pair], test: Test) -> Bool {
+  opaque
   every other: Test {
     if pair_of(other) == pair_of(test)
         and is_candidate(links, other)

@@ -230,12 +230,14 @@ pub spec fn Search.is_covered(self, triples: [Triple], ends: Pair) -> Bool {
 }
 
 pub spec fn Search.has_triples(self, triples: [Triple]) -> Bool {
+  opaque
   (every triple in triples { @supports(triple) })
     and every ends: Pair { @is_covered(triples, ends) }
 }
 
 // Whether each pair is just one of linked, removed by a real test, and forbidden.
 pub spec fn Search.is_finished(self) -> Bool {
+  opaque
   (every test in @found.removals { skeleton.is_evidence(@table, @significance, test) })
     and any forbidden: Set<Pair> {
       skeleton.is_partition(@found, @table.names.size, forbidden)

@@ -107,6 +107,7 @@ pub spec fn has_ends(triple: Triple, a: Int, b: Int) -> Bool {
 
 // Whether the colliders and the triples that need their middle are just those that are listed.
 pub spec fn are_named_triples(study: Study, judged: [Triple]) -> Bool {
+  opaque
   every a, one in study.table.names {
     every middle, name in study.table.names {
       every b, other in study.table.names {
