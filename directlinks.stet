@@ -287,14 +287,38 @@ pub fn Graph.assumptions(self) -> List<Assumption> {
 // What one arrow rests on, or none if it isn't drawn. Of the caller's orderings, it has those that
 // this arrow was built on, directly or through other arrows.
 pub fn Graph.assumptions_behind(self, from: Str, to: Str) -> List<Assumption>? {
+  claim (result is not none) == promises.has_arrow(@links, from, to)
+  claim if result is some(found) and @arrow(from, to) is some(arrow) {
+    promises.names_orderings(found, @links, arrow.premises)
+  }
+
   @assumptions_of((try @arrow(from, to)).premises)
 }
 
 fn Graph.assumptions_of(self, premises: [Premise]) -> List<Assumption> {
+  claim promises.names_orderings(result, @links, premises)
+
   var found = copy assumptions.standing
   if @links.any(link => link.has_untried_sets) { found.push(:sets_large_enough(@max_set_size)) }
   for (a, b) in @forbidden { found.push(:forbidden(a, b)) }
-  for premise in graph.reachable(premises, premise => @premises_of(premise)) {
+  reached = graph.reachable(premises, premise => @premises_of(premise))
+  prove every trail: List<Premise> {
+    if promises.is_trail(@links, trail) and premises.has(trail[0]) {
+      reached.has(trail[trail.size - 1])
+    }
+  } by {
+    by_name.trail_stays_inside(@links, reached, trail)
+  }
+
+  for premise in reached {
+    invariant every done in reached {
+      if done is :ordering(earlier, later) and not _rest.has(done) {
+        any assumption in found {
+          assumption is :ordering(a, b) and a == earlier and b == later
+        }
+      }
+    }
+
     if premise is :ordering(earlier, later) { found.push(:ordering(earlier, later)) }
   }
 
@@ -302,6 +326,10 @@ fn Graph.assumptions_of(self, premises: [Premise]) -> List<Assumption> {
 }
 
 fn Graph.premises_of(self, premise: Premise) -> List<Premise> {
+  claim every base: Premise {
+    result.has(base) == promises.is_built_on(@links, premise, base)
+  }
+
   match premise {
     :arrow(from, to) => @arrow(from, to)?.premises else panic("an arrow's premises are drawn")
     :ordering(_, _) => []

@@ -2,7 +2,7 @@
 // names in the graph. None of this is compiled.
 part lemmas/arrows_by_name, lemmas/reasons_by_name, lemmas/triples_by_name
 
-import ./evidence { Arrow, Link, Test, is_named_arrow, is_named_test }
+import ./evidence { Arrow, Link, Premise, Test, is_named_arrow, is_named_test }
 import ./independence
 import ./knowledge { Ordering, holds_forbidden, holds_orderings, is_forbidden }
 import ./orientation { Direction, Facts, calls_for }

@@ -1,6 +1,7 @@
 // The terms in which `learn` states its claims, by the names that the caller sees. None of this is
 // compiled.
-import ./evidence { Arrow, Link, Test, is_named_test }
+import ./assumptions { Assumption }
+import ./evidence { Arrow, Link, Premise, Test, is_named_test }
 import ./independence
 import ./knowledge { Ordering, is_ordered }
 import ./precedence { is_forward }
@@ -250,5 +251,32 @@ pub spec fn Study.has_reason(self, arrow: Arrow) -> Bool {
 pub spec fn are_premises_drawn(links: [Link], arrow: Arrow) -> Bool {
   every premise in arrow.premises {
     if premise is :arrow(from, to) { has_arrow(links, from, to) }
+  }
+}
+
+// Whether each premise in a trail is an arrow that was built on the next one.
+pub spec fn is_trail(links: [Link], trail: [Premise]) -> Bool {
+  trail.size >= 1 and every i in 1..trail.size { is_built_on(links, trail[i - 1], trail[i]) }
+}
+
+pub spec fn is_built_on(links: [Link], built: Premise, base: Premise) -> Bool {
+  built is :arrow(from, to) and any link in links {
+    link.direction is :arrow(arrow)
+      and arrow.from == from
+      and arrow.to == to
+      and arrow.premises.has(base)
+  }
+}
+
+// Whether a list has every ordering that these premises rest on, however indirectly.
+pub spec fn names_orderings(found: [Assumption], links: [Link], premises: [Premise]) -> Bool {
+  every trail: List<Premise> {
+    if is_trail(links, trail)
+        and premises.has(trail[0])
+        and trail[trail.size - 1] is :ordering(earlier, later) {
+      any assumption in found {
+        assumption is :ordering(a, b) and a == earlier and b == later
+      }
+    }
   }
 }

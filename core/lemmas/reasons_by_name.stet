@@ -178,3 +178,18 @@ pub proof fn explanations_have_every_arrow(
     }
   }
 }
+
+// A set that has the premises of each of its arrows has the whole of any trail that starts in it.
+pub proof fn trail_stays_inside(links: [Link], reached: Set<Premise>, trail: [Premise]) {
+  require every built in reached {
+    every base: Premise {
+      if promises.is_built_on(links, built, base) { reached.has(base) }
+    }
+  }
+
+  require promises.is_trail(links, trail) and reached.has(trail[0])
+  claim reached.has(trail[trail.size - 1])
+  decreases trail.size
+
+  if trail.size > 1 { trail_stays_inside(links, reached, trail[..trail.size - 1]) }
+}
