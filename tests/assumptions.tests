@@ -2,7 +2,8 @@
 import directlinks { Assumption, Column, Options, Ordering, Table, learn }
 import random
 import ./samples {
-  arrows_of, as_orderings, exact, exact_level, exact_table, parse_causes, random_causes,
+  Study, arrows_of, as_orderings, exact, exact_level, exact_table, noisy_studies, parse_causes,
+  random_causes,
 }
 
 const standing: List<Assumption> = [
@@ -58,6 +59,18 @@ test "a search that was cut short says so, and for which links" {
   expect graph.links.map(link => link.has_untried_sets) == [true, true, true, false]
   expect graph.assumptions() == standing + [:sets_large_enough(1)]
   expect learn(table, exact_level, Options { max_set_size: 2 }).assumptions() == standing
+}
+
+test "larger sets only remove the links that said they had some untried" (seed: u32) {
+  for Study { table, level, options, graph, .. } in noisy_studies(seed) {
+    unlimited = learn(table, level, Options { ..options, max_set_size: table.names.size })
+    for link in graph.links {
+      expect link.has_untried_sets or unlimited.link(link.first, link.second) is not none
+    }
+
+    expect graph.assumptions().has(:sets_large_enough(graph.max_set_size))
+      == graph.links.any(link => link.has_untried_sets)
+  }
 }
 
 test "a short table cuts the search short too" {
