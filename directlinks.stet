@@ -200,7 +200,6 @@ pub fn learn(table: Table, significance: F64, options: Options = Options {}) -> 
   spec links = learned.links
   spec removals = learned.removals
   proof {
-    tables.names_are_distinct(table)
     by_name.each_pair_is_listed_once(table, found, links, removals, forbidden, options.forbidden)
     by_name.forbidden_pairs_are_the_callers(
       table, found, learned.forbidden, forbidden, options.forbidden,
@@ -373,9 +372,6 @@ pub fn test_independence(table: Table, a: Str, b: Str, given: [Text] = []) -> Te
   others.sort()
   proof by_name.numbers_are_unique(table, a, b, given, unsorted, others)
   columns = [x, y] + others
-  prove if x != y and subsets.is_rising(others) and not others.has(x) and not others.has(y) {
-    every i in 0..columns.size { not columns[..i].has(columns[i]) }
-  }
 
   var seen = Set<Size>()
   for at, column in columns {

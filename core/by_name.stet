@@ -56,14 +56,6 @@ pub proof fn each_pair_is_listed_once(
       }
     }
   }
-
-  prove every j in 0..table.names.size {
-    every i in 0..j {
-      if not is_forbidden(forbidden, table.names[i], table.names[j]) {
-        skeleton.is_allowed((i, j), table.names.size, pairs)
-      }
-    }
-  }
 }
 
 pub proof fn forbidden_pairs_are_the_callers(
@@ -147,7 +139,6 @@ pub proof fn explained_links_are_gone(
     }
   }
 
-  links_agree(table, found, links, removals)
   prove every test: Test {
     every numbered: independence.Test {
       if is_named_test(table, numbered, test) {
@@ -218,8 +209,5 @@ pub proof fn numbers_are_unique(
         numbered.given == sorted and skeleton.has_proper_set(numbered)
       }
     }
-  } by {
-    sets_agree(table, numbered, test)
-    prove numbered.given == numbers
   }
 }

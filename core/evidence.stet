@@ -181,15 +181,7 @@ fn name_arrow(table: Table, known: Precedence, arrow: orientation.Arrow) -> Arro
   }
 
   var premises = List<Premise>()
-  for at, (a, b) in arrow.premises {
-    invariant every step in arrow.premises[..at] {
-      any premise in premises { is_named_premise(table, known, step, premise) }
-    }
-
-    invariant every premise in premises {
-      any step in arrow.premises { is_named_premise(table, known, step, premise) }
-    }
-
+  for (a, b) in arrow.premises {
     (earlier, later) = (table.names[a], table.names[b])
     premises.push_unique(
       if known.leads(a, b) { :ordering(earlier, later) } else { :arrow(earlier, later) }

@@ -18,11 +18,8 @@ pub fn known_order(table: Table, orderings: [Ordering]) -> Precedence fails Prob
   for ordering in orderings {
     later = ordering.later.map(name => table.number_of(name))
     spec before = known
-    for i, name in ordering.earlier {
+    for name in ordering.earlier {
       invariant known.extends(before) and has_only_orderings(table, known, orderings)
-      invariant every done in ordering.earlier[..i] {
-        every column in later { known.has_path(table.position(done), column) }
-      }
 
       put_before(edit known, table, table.number_of(name), later)
     }

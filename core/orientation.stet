@@ -68,10 +68,6 @@ pub fn orient(links: [Pair], triples: [Triple], known: Precedence) -> Orientatio
     }
 
     invariant every step: Step {
-      if known.has_step(step) { drawn.has_step(step) }
-    }
-
-    invariant every step: Step {
       if drawn.has_step(step) { is_in_force(step, known, directions) }
     }
 

@@ -116,10 +116,6 @@ pub fn Precedence.path(self, from: Size, to: Size) -> List<Step> {
     (column, steps) = copy trails[at]
     if column == to { return steps }
     for next in @successors[column] {
-      invariant every (end, taken) in trails {
-        lead(taken, from, end) and every step in taken { @has_step(step) }
-      }
-
       if @leads(next, to) and not is_seen[next] {
         is_seen[next] = true
         trails.push((next, steps + [(column, next)]))

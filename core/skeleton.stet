@@ -164,7 +164,6 @@ fn allowed_pairs(column_count: Size, forbidden: Set<Pair>) -> List<Pair> {
   var pairs = List<Pair>()
   for a in 0..column_count {
     for b in a + 1..column_count {
-      invariant is_rising(pairs)
       invariant every pair: Pair {
         pairs.has(pair) == (pair < (a, b) and is_allowed(pair, column_count, forbidden))
       }

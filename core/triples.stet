@@ -66,7 +66,6 @@ fn judge(search: Search, neighbors: [List<Size>], ends: Pair, removal: read Test
   var triples = List<Triple>()
   witnesses = consult(search, neighbors, ends, removal, middles)
   for at, seen in witnesses {
-    invariant every triple in triples { search.supports(triple) }
     invariant every done in witnesses[..at] {
       (done.with_middle is none and done.without_middle is none) or any triple in triples {
         (triple.first, triple.second) == ends and triple.middle == done.middle

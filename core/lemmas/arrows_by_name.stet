@@ -71,12 +71,6 @@ proof fn evidence_has_a_number(
     chain_is_a_path(study.table, order, study.links, study.orderings, route)
   }
 
-  prove every a, one in study.table.names {
-    every b, other in study.table.names {
-      if study.leads(one, other) { order.has_path(a, b) }
-    }
-  }
-
   names = study.table.names
   is_called_for = any triple in judged { calls_for(triple, order, from, to) }
   prove every other in 0..names.size {
@@ -121,6 +115,8 @@ pub proof fn evidence_is_heeded(
     study.heeds(link, link.first, link.second) and study.heeds(link, link.second, link.first)
   } by {
     evidence_has_a_number(study, judged, order, pairs[at].0, pairs[at].1)
+
+    // The same goes for the other direction.
     evidence_has_a_number(study, judged, order, pairs[at].1, pairs[at].0)
   }
 }

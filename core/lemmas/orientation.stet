@@ -4,10 +4,6 @@ part of orientation
 pub proof fn reasons_are_sound(facts: Facts, arrow: Arrow) {
   require facts.are_behind_arrow(arrow)
   claim facts.force(arrow.from, arrow.to)
-
-  prove every ranking: List<Int> {
-    if facts.allow(ranking) { are_forward(ranking, arrow.premises) }
-  }
 }
 
 proof fn steps_can_be_premises(facts: Facts, directions: [Direction]) {
@@ -18,11 +14,5 @@ proof fn steps_can_be_premises(facts: Facts, directions: [Direction]) {
 
   claim every step: Step {
     if is_in_force(step, facts.known, directions) { facts.can_build_on(step) }
-  }
-
-  prove every direction in directions {
-    if direction is :arrow(arrow) { facts.force(arrow.from, arrow.to) }
-  } by {
-    if direction is :arrow(arrow) { reasons_are_sound(facts, arrow) }
   }
 }

@@ -61,7 +61,6 @@ proof fn citations_are_true(
 
   match (arrow.rule, named.rule) {
     (:collider(test), :collider(same)) | (:avoids_collider(test), :avoids_collider(same)) => {
-      prove search.separates(test, pair_of(test))
       named_test_is_a_witness(search, study, test, same)
     }
     else => {}
@@ -105,6 +104,7 @@ pub proof fn directions_have_reasons(
       reason_is_named(search, study, facts, arrow, named)
     }
 
+    // Each side of a conflict is named as an arrow is.
     if directions[at] is :conflict(one, other)
         and link.direction is :conflict(named_one, named_other) {
       reason_is_named(search, study, facts, one, named_one)
@@ -132,13 +132,6 @@ pub proof fn premises_are_drawn(
 
   prove every step: Step {
     if facts.known.has_step(step) { facts.known.has_path(step.0, step.1) }
-  }
-
-  prove every step: Step {
-    if orientation.has_arrow(directions, step) {
-      max(step.0, step.1) < table.names.size
-        and promises.has_arrow(links, table.names[step.0], table.names[step.1])
-    }
   }
 }
 
@@ -171,6 +164,8 @@ pub proof fn explanations_have_every_arrow(
   } by {
     tables.names_are_distinct(study.table)
     explanations_are_allowed(search, study, facts, ranking)
+
+    // Whatever has a reason goes forward, which both sides of a conflict can't do.
     if directions[at] is :arrow(arrow) { orientation.reasons_are_sound(facts, arrow) }
     if directions[at] is :conflict(one, other) {
       orientation.reasons_are_sound(facts, one)

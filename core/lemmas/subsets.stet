@@ -29,7 +29,6 @@ proof fn first_is_first(set: [Size], pool: [Size]) {
   claim set.size <= pool.size and (set == pool[..set.size] or is_before(pool[..set.size], set))
 
   takes_room(set, pool, 0, 0)
-  no_larger_is_no_later(pool[..set.size], set)
 }
 
 proof fn none_is_skipped(last: [Size], next: [Size], moved: Int, set: [Size]) {
@@ -41,18 +40,6 @@ proof fn none_is_skipped(last: [Size], next: [Size], moved: Int, set: [Size]) {
   }
 
   claim is_before(last, set) == (set == next or is_before(next, set))
-
-  if last[moved] < set[moved] and every i in 0..moved { last[i] == set[i] } {
-    no_larger_is_no_later(next, set)
-  }
-}
-
-proof fn no_larger_is_no_later(a: [Size], b: [Size]) {
-  require a.size == b.size and every i in 0..a.size { a[i] <= b[i] }
-  claim a == b or is_before(a, b)
-  decreases a.size
-
-  if a.size > 0 { no_larger_is_no_later(a[..a.size - 1], b[..a.size - 1]) }
 }
 
 // A subset that leaves out one of the pool's columns is smaller than the pool.

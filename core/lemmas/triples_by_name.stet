@@ -9,20 +9,12 @@ pub spec fn is_named_search(search: Search, study: Study) -> Bool {
     and search.is_finished()
 }
 
-proof fn names_are_unique(table: Table, numbered: independence.Test, one: Test, other: Test) {
-  require is_named_test(table, numbered, one) and is_named_test(table, numbered, other)
-  claim identical(one, other)
-
-  prove one.given == other.given
-}
-
 proof fn witness_has_a_number(search: Search, study: Study, test: Test, a: Text, b: Text) {
   require is_named_search(search, study) and study.is_witness(test, a, b)
   claim any numbered: independence.Test {
     is_named_test(study.table, numbered, test) and search.separates(numbered, pair_of(numbered))
   }
 
-  links_agree(study.table, search.found, study.links, study.removals)
   prove every numbered: independence.Test {
     if is_named_test(study.table, numbered, test) {
       is_candidate(study.links, test) == skeleton.is_candidate(search.found.links, numbered)
@@ -42,11 +34,7 @@ proof fn named_test_is_a_witness(
   require is_named_test(study.table, numbered, test)
   claim study.is_witness(test, test.first, test.second)
 
-  links_agree(study.table, search.found, study.links, study.removals)
   candidates_agree(study.table, search.found, study.links, study.removals, numbered, test)
-  if search.found.removals.find_where(removal => identical(removal, numbered)) is some(at) {
-    names_are_unique(study.table, numbered, test, study.removals[at])
-  }
 }
 
 proof fn witness_has_a_name(search: Search, study: Study, numbered: independence.Test) {
@@ -56,7 +44,6 @@ proof fn witness_has_a_name(search: Search, study: Study, numbered: independence
   }
 
   names = study.table.names
-  prove every column in numbered.given { column < names.size }
   named_test_is_a_witness(search, study, numbered, Test {
     first: names[numbered.first],
     second: names[numbered.second],
@@ -143,8 +130,6 @@ proof fn listed_as_witnessed(search: Search, judged: [Triple], a: Size, middle: 
       }
     }
   }
-
-  prove search.is_covered(judged, (a, b))
 }
 
 proof fn verdicts_agree(
@@ -170,21 +155,12 @@ proof fn verdicts_agree(
   links_agree(study.table, search.found, study.links, study.removals)
   witnesses_agree(search, study, a, middle, b, true)
   witnesses_agree(search, study, a, middle, b, false)
-  is_between = search.is_between(middle, (a, b))
-  (inside, outside) =
-    (has_witness(search, (a, b), middle, true), has_witness(search, (a, b), middle, false))
-  prove study.is_collider(names[a], names[middle], names[b])
-    == (is_between and outside and not inside)
-  prove study.needs_middle(names[a], names[middle], names[b])
-    == (is_between and inside and not outside)
   listed_as_witnessed(search, judged, a, middle, b)
 }
 
 proof fn ends_can_swap(study: Study, a: Text, middle: Text, b: Text) {
   claim study.is_collider(a, middle, b) == study.is_collider(b, middle, a)
   claim study.needs_middle(a, middle, b) == study.needs_middle(b, middle, a)
-
-  prove every test: Test { study.is_witness(test, a, b) == study.is_witness(test, b, a) }
 }
 
 pub proof fn triples_agree(search: Search, study: Study, judged: [Triple]) {
