@@ -2,6 +2,7 @@
 
 ## Open questions
 - **Does a known ordering beat the data?** SPEC.md says that a link with conflicting evidence stays undirected, and doesn't say whether an ordering counts as evidence. Here it does. If the tests point a link against an ordering, the link stays undirected and both sides are reported, since that often means a hidden common cause. Most other PC packages let the ordering win silently.
+- **Should an ordering of distant columns point a link?** With links a - b - c - d, no collider, and a before d, every explanation has c -> d. Meek's rules look at one triple at a time and don't find it, so the link stays undecided. Drawing it would take a new kind of `Rule`.
 - **How small is a "small set"?** Up to three columns, unless the caller says otherwise. With no limit, one column that drives forty others would take 2^39 tests for each link.
 - **Does a forbidden link have a direction?** No: it rules out both. To rule out one direction, give an ordering.
 

@@ -58,15 +58,29 @@ A removal means that the data showed no relation, which isn't proof of none. A c
 On one core, with two causes for each column, 100 columns of 10,000 rows take 0.1 s, and 1,000 columns of 5,000 rows take about 2 s and 100 MB (bench/main.stet). Time grows steeply with a column's neighbors: one column that drives 100 others takes 5 s. Lower `max_set_size` if that's too slow.
 
 ## What's proved
-Of every graph that `learn` returns:
-- Each removal has a p-value above the level, and is just what the test gives for the set of columns that it names. The test's own arithmetic is only tested.
-- Each pair of columns is linked, forbidden or has a removal, and no forbidden pair is linked.
+The claims are on `learn` and `Graph` in directlinks.stet, in terms that core/promises.stet defines. They hold of every graph that `learn` returns, whatever the table and options. They take each test's numbers as given, since that arithmetic is only tested.
+
+Links:
+- Each pair of columns is just one of linked, removed and forbidden, and is listed once. `graph.forbidden` has just your pairs.
+- Each removal has a p-value above the level, and is just what `test_independence` gives for the columns that it names.
+- No link remains that a set of either column's remaining neighbors explains away, up to `max_set_size`, or what the table's rows allow. No such set is smaller than a removal's own and also works, or is as small and leaves less correlation. Both of these suppose that a weaker correlation passes the level whenever a stronger one does, with sets of one size. That's only tested, and rounding could break it right at the level.
 - Reordering the columns gives an identical table, and so an identical graph. Reading them from CSV is only tested.
+
+Directions:
 - Arrows never form a cycle, whether alone or together with your orderings.
-- No arrow is drawn against a collider, and no two arrows meet where the tests found that there's none. Finding and judging those triples is only tested, as is handing them to the step that this is proved of.
+- No arrow is drawn against any evidence, so a link with evidence both ways is a conflict, and no link with evidence is called undecided. Evidence is a collider, a chain of arrows and orderings, or Meek's first, third or fourth rule. A triple is judged by its ends' removal, and by every small enough set of their neighbors that separates them.
+- Each arrow, and each side of a conflict, has a reason that implies it: no order of the columns fits its premises and the triple that it cites, and has it point backward. The test that it cites is real, the triple is as its rule says, and the orderings are yours.
+- The arrows that an arrow builds on are drawn. Of those that a conflict's side builds on, it's only proved that they're links.
+- If some order of the columns fits your orderings and every triple's verdict, then no arrow goes against that order, and there's no conflict.
+
+Reading a graph:
+- Its lists of links, removals and forbidden pairs are sorted, and `link`, `arrow` and `removal` find an item just when it's there.
+- `assumptions_behind` names every ordering that an arrow was built on, however indirectly.
 
 ## What's only tested
-- That the links which should go do go, and with the best set. This is compared with a plain version that uses regression, and with the true causes on tables that have no sampling error.
-- That on those tables an arrow is drawn just where every possible explanation has it. This is compared with a search through all of them.
+- The test's arithmetic, and which set a removal gets among columns that later stop being neighbors. These are compared with exact fractions and with a plain version that uses regression. On tables that have no sampling error, the links are compared with the true causes.
+- That on those tables an arrow is drawn wherever every possible explanation has it, if any orderings are between linked columns. This is compared with a search through all the explanations. An ordering of distant columns can imply an arrow that isn't drawn (see NOTES.md).
+- That no arrow rests on itself through its premises, even when the evidence conflicts.
 - That renaming the columns changes no link or direction either.
-- The reasons and assumptions given for arrows, the lookups by name, the report's wording, and which inputs are refused.
+- `unclear_triples`, `has_untried_sets`, `assumptions()`, the rest of what `assumptions_behind` lists, and the report's wording.
+- Which inputs are refused, and that all others get a graph. Indexes and sums that aren't proved safe are checked at run time, so a bug there would panic.
