@@ -3,7 +3,7 @@ import directlinks { Assumption, Column, Options, Ordering, Table, learn }
 import random
 import ./samples {
   Study, arrows_of, as_orderings, exact, exact_level, exact_table, noisy_studies, parse_causes,
-  random_causes,
+  random_causes, sampled_columns,
 }
 
 const standing: List<Assumption> = [
@@ -18,6 +18,14 @@ test "an arrow from the tests alone rests on the method's assumptions" {
   graph = learn(exact("a>b c>b"), exact_level)
   expect graph.assumptions() == standing and graph.assumptions_behind("a", "b") == standing
   expect graph.assumptions_behind("b", "a") is none and graph.assumptions_behind("a", "c") is none
+}
+
+test "an arrow between unrelated columns says that it could be chance" {
+  var rng = random.new(1)
+  graph = learn(Table(sampled_columns(edit rng, 20, 200, [])), 0.05)
+  (from, to) = arrows_of(graph).first() else panic("this sample has an arrow")
+  behind = graph.assumptions_behind(from, to) else panic("it's drawn")
+  expect behind.any(assumption => "{assumption}".contains("chance"))
 }
 
 test "an arrow names the orderings that it was built on, however indirectly, and no others" {

@@ -68,8 +68,18 @@ pub fn random_causes(edit rng: random.Rng, column_count: Size, chance: F64) -> L
 pub fn noisy_columns(edit rng: random.Rng) -> List<Column> {
   (shown, hidden, row_count) = (rng.between(3, 7), rng.below(3), rng.between(5, 200))
   causes = random_causes(edit rng, shown + hidden, 0.4)
-  noise = List.filled_by(shown + hidden, _ => List.filled_by(row_count, _ => rng.normal()))
-  with_effects(noise, causes)[..shown]
+  sampled_columns(edit rng, shown + hidden, row_count, causes)[..shown]
+}
+
+// Independent rows with normal noise, from the same effects that `exact_columns` has.
+pub fn sampled_columns(
+  edit rng: random.Rng,
+  column_count: Size,
+  row_count: Size,
+  causes: [Cause],
+) -> List<Column> {
+  noise = List.filled_by(column_count, _ => List.filled_by(row_count, _ => rng.normal()))
+  with_effects(noise, causes)
 }
 
 // A noisy table, all that it was learned with, and the graph.
