@@ -1,0 +1,110 @@
+// Checks that the assumptions are enough. Each sample comes from known causes, so each assumption
+// is either true or false of it, and a graph can only be wrong if one that it lists is false.
+import directlinks { Assumption, Options, Table, Test, learn, test_independence }
+import random
+import ./samples {
+  Cause, arrows_of, as_orderings, exact_columns, exact_level, name_of, random_causes,
+  sampled_columns,
+}
+
+type World {
+  causes: List<(Text, Text)>,  // Among the table's columns.
+  order: List<Text>,           // When each column really happens, earliest first.
+  has_hidden_cause: Bool,
+  table: Table,
+  level: F64,
+  options: Options,
+  tests: List<CheckedTest>,  // Of every pair, with every set.
+}
+
+type CheckedTest { test: Test, is_really_related: Bool }
+
+const shown = 5
+
+// Each thing that can go wrong is rare, so that it's often the only one.
+fn random_world(edit rng: random.Rng) -> World {
+  steps = random_causes(edit rng, shown, 1.0)
+  causes = steps.filter(_ => rng.chance(0.3))
+  hidden: List<Cause> = if rng.chance(0.1) { [(shown, 0), (shown, 1)] } else { [] }
+  row_count = if rng.chance(0.1) { 30 } else { 1000 }
+  table = Table(sampled_columns(edit rng, shown + 1, row_count, causes + hidden)[..shown])
+  ideal = Table(exact_columns(shown + 1, causes + hidden)[..shown])
+
+  var options = Options { orderings: as_orderings(steps.filter(_ => rng.chance(0.1))) }
+  if rng.chance(0.1) { options.orderings = as_orderings([(1, 0)]) }
+  if rng.chance(0.1) { options.forbidden = [("b", "c")] }
+  if rng.chance(0.1) { options.max_set_size = rng.below(2) }
+  World {
+    causes: causes.map(((from, to)) => (name_of(from), name_of(to))),
+    order: table.names.sorted_by(name => steps.count(step => name_of(step.1) == name)),
+    has_hidden_cause: not hidden.is_empty(),
+    table,
+    level: 0.01 + rng.float() / 10.0,
+    options,
+    tests: every_test(table, ideal),
+  }
+}
+
+// `ideal` has the correlations that `table` would have with no sampling error.
+fn every_test(table: Table, ideal: Table) -> List<CheckedTest> {
+  var sets: List<List<Text>> = [[]], tests = List<CheckedTest>()
+  for name in table.names { sets = sets + sets.map(set => set + [name]) }
+  for at, b in table.names {
+    for a in table.names[..at] {
+      for set in sets {
+        if set.has(a) or set.has(b) { continue }
+        tests.push(CheckedTest {
+          test: test_independence(table, a, b, set),
+          is_really_related: test_independence(ideal, a, b, set).p_value <= exact_level,
+        })
+      }
+    }
+  }
+
+  tests
+}
+
+fn World.is_linked(self, a: Text, b: Text) -> Bool { @causes.has((a, b)) or @causes.has((b, a)) }
+
+fn World.can_separate(self, a: Text, b: Text, size: Size) -> Bool {
+  @tests.any(checked => {
+    (checked.test.first, checked.test.second) == (a, b)
+      and checked.test.given.size <= size
+      and not checked.is_really_related
+  })
+}
+
+fn World.bears_out(self, assumption: Assumption) -> Bool {
+  match assumption {
+    :independent_rows | :linear_and_normal | :no_feedback => true
+    :no_hidden_causes => not @has_hidden_cause
+    :faithful =>
+      @tests.all(checked => not checked.is_really_related or checked.test.p_value <= @level)
+    :sets_large_enough(size) => @tests.all(checked => {
+      checked.is_really_related or @can_separate(checked.test.first, checked.test.second, size)
+    })
+    :forbidden(a, b) => not @is_linked(a, b)
+    :ordering(earlier, later) =>
+      @order.first_where(name => name == earlier or name == later) == earlier
+  }
+}
+
+test "a link or an arrow is only wrong if an assumption that's listed for it is false" (seed: u32) {
+  var rng = random.new(seed)
+  for _ in 0..10 {
+    world = random_world(edit rng)
+    graph = learn(world.table, world.level, world.options)
+    if graph.assumptions().all(assumption => world.bears_out(assumption)) {
+      expect graph.links.size == world.causes.size
+      expect graph.links.all(link => world.is_linked(link.first, link.second))
+      expect arrows_of(graph).all(arrow => world.causes.has(arrow))
+    }
+
+    for (from, to) in arrows_of(graph) {
+      behind = graph.assumptions_behind(from, to) else panic("it's drawn")
+      if behind.all(assumption => world.bears_out(assumption)) {
+        expect world.causes.has((from, to))
+      }
+    }
+  }
+}
