@@ -53,6 +53,8 @@ demo/main.stet is a whole program that makes up its own data. Build it with `ste
 ## The method, and what it can't see
 The test is Fisher's z on partial correlations. Links are removed by PC-stable (Colombo and Maathuis, 2014), colliders are found by the conservative rule (Ramsey, Spirtes and Zhang, 2006), and Meek's rules do the rest.
 
+A link can be chance. The level applies to each test, with no correction for how many there are, so 100 unrelated columns keep about 45 links at 0.01, and a few of those get arrows. Lower the level for a wide table.
+
 A removal means that the data showed no relation, which isn't proof of none. A curved relation or a weak one can be missed, and a cause that isn't in the table can leave a false link or arrow. If a test meets columns that determine each other exactly, such as a total and its parts, `learn` fails and names them.
 
 On one core, with two causes for each column, 100 columns of 10,000 rows take 0.1 s, and 1,000 columns of 5,000 rows take about 2 s and 100 MB (bench/main.stet). Time grows steeply with a column's neighbors: one column that drives 100 others takes 5 s. Lower `max_set_size` if that's too slow.

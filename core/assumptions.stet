@@ -6,6 +6,8 @@ pub type Assumption =
   | no_hidden_causes
   | no_feedback
   | faithful
+  // Each test of unrelated columns breaks this about as often as the significance level says.
+  | no_chance_relations
   // The search stopped at sets of this size, though some link had larger ones to try.
   | sets_large_enough(Size)
   | forbidden(Text, Text)
@@ -18,6 +20,7 @@ pub const standing: List<Assumption> = [
   :no_hidden_causes,
   :no_feedback,
   :faithful,
+  :no_chance_relations,
 ]
 
 Assumption is Shown {
@@ -28,6 +31,7 @@ Assumption is Shown {
       :no_hidden_causes => "nothing outside the table drives two of its columns"
       :no_feedback => "no column feeds back into its own causes"
       :faithful => "no effect cancels out, or is too weak for the tests to see"
+      :no_chance_relations => "no test mistakes chance for a relation"
       :sets_large_enough(size) =>
         "no link needs more than {size.with_noun("column", "columns")} to explain it away"
       :forbidden(a, b) => "{a} and {b} have no direct link"

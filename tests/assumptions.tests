@@ -12,6 +12,7 @@ const standing: List<Assumption> = [
   :no_hidden_causes,
   :no_feedback,
   :faithful,
+  :no_chance_relations,
 ]
 
 test "an arrow from the tests alone rests on the method's assumptions" {
@@ -25,7 +26,7 @@ test "an arrow between unrelated columns says that it could be chance" {
   graph = learn(Table(sampled_columns(edit rng, 20, 200, [])), 0.05)
   (from, to) = arrows_of(graph).first() else panic("this sample has an arrow")
   behind = graph.assumptions_behind(from, to) else panic("it's drawn")
-  expect behind.any(assumption => "{assumption}".contains("chance"))
+  expect behind.has(:no_chance_relations)
 }
 
 test "an arrow names the orderings that it was built on, however indirectly, and no others" {

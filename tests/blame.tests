@@ -80,6 +80,8 @@ fn World.bears_out(self, assumption: Assumption) -> Bool {
     :no_hidden_causes => not @has_hidden_cause
     :faithful =>
       @tests.all(checked => not checked.is_really_related or checked.test.p_value <= @level)
+    :no_chance_relations =>
+      @tests.all(checked => checked.is_really_related or checked.test.p_value > @level)
     :sets_large_enough(size) => @tests.all(checked => {
       checked.is_really_related or @can_separate(checked.test.first, checked.test.second, size)
     })

@@ -18,6 +18,7 @@ test "a report has the links, the removals and the assumptions" {
       nothing outside the table drives two of its columns
       no column feeds back into its own causes
       no effect cancels out, or is too weak for the tests to see
+      no test mistakes chance for a relation
     """
 }
 
