@@ -41,6 +41,17 @@ test "CSV gives the same table as its columns do" {
   expect Table.from_csv("x\ty\n1\t2\n2\t1\n3\t4\n4\t3\n5\t5", '\t') == of(xs, ys)
 }
 
+test "spaces around a cell are ignored, whether or not it's quoted" {
+  separator: csv.Separator = each(',', ';', '\t')
+  (start, line_end) = (each("", "\u{feff}"), each("\n", "\r\n"))
+  (before, quote, after) = (each("", " "), each("", "\""), each("", "  "))
+  rows = [["x", "y"], ["1", "2"], ["2", "1"], ["3", "4"], ["4", "3"], ["5", "5"]]
+  lines = rows.map(
+    row => row.map(cell => "{before}{quote}{cell}{quote}{after}").join("{Char(separator)}")
+  )
+  expect Table.from_csv(start + lines.join(line_end), separator) == of(xs, ys)
+}
+
 test "CSV with a gap or a word in it is refused, with the place" {
   cell = each("", "NA", "nan", "1e999")
   expect Table.from_csv("x,y\n1,2\n2,{cell}\n") fails :not_a_number("y", 3)
