@@ -58,7 +58,10 @@ pub fn Table.from_csv(text: Str, separator: csv.Separator = ',') -> Table fails 
 }
 
 fn read_columns(text: Str, separator: csv.Separator) -> List<Column> {
-  var reader = csv.named_reader(text, separator)
+  // Strict CSV allows no space beside a quote. Repairing that takes longer than reading does.
+  leniency = csv.Leniency { trim_around_quotes: true }
+  strict: Text = if text.has('"') { csv.repair(text, separator, leniency) } else { text }
+  var reader = csv.named_reader(strict, separator)
   var columns = reader.names.map(name => Column { name: name.trim(), values: [] })
   while reader.next() {
     for at, edit column in columns {

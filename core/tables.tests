@@ -52,6 +52,12 @@ test "spaces around a cell are ignored, whether or not it's quoted" {
   expect Table.from_csv(start + lines.join(line_end), separator) == of(xs, ys)
 }
 
+test "a separator beside a quoted cell isn't taken for a space, so a gap is still refused" {
+  separator: csv.Separator = each('\t', ' ')
+  text = "x,y,z\n1,2,3\n{each(`"4",,"6"`, `4,,"6"`, `"4",,6`)}\n".replace(",", "{Char(separator)}")
+  expect Table.from_csv(text, separator) fails :not_a_number("y", 3)
+}
+
 test "CSV with a gap or a word in it is refused, with the place" {
   cell = each("", "NA", "nan", "1e999")
   expect Table.from_csv("x,y\n1,2\n2,{cell}\n") fails :not_a_number("y", 3)
