@@ -45,9 +45,9 @@ pub fn triples_of(study: Study) -> List<Triple> {
   triples
 }
 
-// Each column with itself, and with those that arrows and orderings lead to from it.
-fn chains_of(study: Study) -> Set<(Text, Text)> {
-  var chains = Set.of(arrows_of(study.graph) + ordered_pairs(study.options.orderings))
+// Each column with itself, and with those that these arrows and the orderings lead to from it.
+fn chains_of(study: Study, arrows: [(Text, Text)]) -> Set<(Text, Text)> {
+  var chains = Set.of(arrows + ordered_pairs(study.options.orderings))
   names = study.graph.columns
   for via in names {
     chains.add((via, via))
@@ -76,12 +76,40 @@ fn has_evidence(triples: [Triple], chains: Set<(Text, Text)>, from: Text, to: Te
 
 test "no arrow goes against any evidence, and none of that evidence is dropped" (seed: u32) {
   for study in noisy_studies(seed) {
-    (triples, chains) = (triples_of(study), chains_of(study))
+    (triples, chains) = (triples_of(study), chains_of(study, arrows_of(study.graph)))
     for link in study.graph.links {
       if link.direction is :conflict(_, _) { continue }
       for (from, to) in [(link.first, link.second), (link.second, link.first)] {
         expect has_evidence(triples, chains, from, to) == (study.graph.arrow(from, to) is not none)
       }
+    }
+  }
+}
+
+// Follows the evidence a step at a time. A link that it comes to point both ways is set aside, and
+// the arrows start over. Returns those links, each way round.
+fn plain_conflicts(study: Study) -> Set<(Text, Text)> {
+  triples = triples_of(study)
+  ways = study.graph.links.flat_map(link => [(link.first, link.second), (link.second, link.first)])
+  var conflicts = Set<(Text, Text)>(), arrows = List<(Text, Text)>()
+  loop {
+    chains = chains_of(study, arrows)
+    called_for = ways.filter(
+      ((from, to)) => not conflicts.has((from, to)) and has_evidence(triples, chains, from, to)
+    )
+    if called_for == arrows { return conflicts }
+    contested = called_for.filter(((from, to)) => called_for.has((to, from)))
+    conflicts.extend(contested)
+    arrows = if contested.is_empty() { called_for } else { [] }
+  }
+}
+
+// Once no order fits the evidence, the claims would let a conflict be built on made-up arrows.
+test "a link is a conflict just when following the evidence points it both ways" (seed: u32) {
+  for study in noisy_studies(seed) {
+    conflicts = plain_conflicts(study)
+    for link in study.graph.links {
+      expect (link.direction is :conflict(_, _)) == conflicts.has((link.first, link.second))
     }
   }
 }
