@@ -1,8 +1,10 @@
 # Notes
 
 ## Open questions
+- **Should a near copy of a column be refused?** Only exact copies are. Given a temperature in Celsius and again in rounded Fahrenheit, each explains away the other's links, so sales that follow the heat closely are linked to neither, with no warning. That's the rule in SPEC.md, and README.md tells users to leave one out. The package could instead fail or report it when two columns remove each other's link to a third, but that also happens with distinct measurements that are closely related.
 - **Does a known ordering beat the data?** SPEC.md says that a link with conflicting evidence stays undirected, and doesn't say whether an ordering counts as evidence. Here it does. If the tests point a link against an ordering, the link stays undirected and both sides are reported, since that often means a hidden common cause. Most other PC packages let the ordering win silently.
-- **Should an ordering of distant columns point a link?** With links a - b - c - d, no collider, and a before d, every explanation has c -> d. Meek's rules look at one triple at a time and don't find it, so the link stays undecided. Drawing it would take a new kind of `Rule`.
+- **Should an ordering of distant columns point a link?** With links a - b - c - d, no collider, and a before d, every explanation has c -> d. Meek's rules look at one triple at a time and don't find it, so the link stays undecided, and the report says that nothing decides it. Likewise, two such orderings that force opposite arrows aren't reported as a conflict. On small drawn graphs with one to three true orderings, about one in seven missed an arrow this way, and none did when the orderings split all the columns into earlier and later. Drawing it would take a new kind of `Rule`, beyond the usual PC algorithm.
+- **Should a forbidden link that the data contradicts be reported?** It isn't. If nothing separates a forbidden pair, the graph only lists it as an assumption, though the data going against an ordering is reported as a conflict.
 - **How small is a "small set"?** Up to three columns, unless the caller says otherwise. With no limit, one column that drives forty others would take 2^39 tests for each link.
 - **Does a forbidden link have a direction?** No: it rules out both. To rule out one direction, give an ordering.
 
@@ -23,5 +25,5 @@
 - Orderings only affect directions, never which links remain. Orderings that go round in a circle are refused, as is any name that the table doesn't have.
 - An unclear triple is evidence for neither direction, so its links can still be pointed by other evidence.
 - A forbidden pair can be the ends of a collider, but only if some test separates the two.
-- If one link of a collider is a conflict, the other keeps its arrow. Arrows that were built on a conflict are withdrawn, and a link that was once found to be a conflict stays one.
-- Names are compared byte for byte. In CSV, spaces around names and numbers are ignored.
+- If one link of a collider is a conflict, the other keeps its arrow. Arrows that were built on a conflict are withdrawn, and a link that was once found to be a conflict stays one, so its sides often cite arrows that aren't drawn. An ordering still points other links when its own link is a conflict.
+- Names are compared byte for byte. In CSV, spaces around names and numbers are ignored. The first row is always the header, even if it's all numbers, and a column with a blank name, such as an exported row index, is a column like any other.

@@ -46,7 +46,7 @@ demo/main.stet is a whole program that makes up its own data. Build it with `ste
 
 | Option | Meaning |
 |-|-|
-| `orderings` | No later column is a cause of an earlier one, even indirectly. If the tests point a link the other way, it's a conflict. |
+| `orderings` | Which columns come before which, as in time, so that no later one is a cause of an earlier one. They chain with each other and with arrows, so don't use one just to say that b isn't a cause of a. If the tests point a link the other way, it's a conflict. |
 | `forbidden` | Pairs with no direct link in either direction. |
 | `max_set_size` | The most columns that are accounted for at once, 3 by default. A link that had larger sets to try says `has_untried_sets`. |
 
@@ -55,9 +55,9 @@ The test is Fisher's z on partial correlations. Links are removed by PC-stable (
 
 A link can be chance. The level applies to each test, with no correction for how many there are, so 100 unrelated columns keep about 45 links at 0.01, and a few of those get arrows. Lower the level for a wide table.
 
-A removal means that the data showed no relation, which isn't proof of none. A curved relation or a weak one can be missed, and a cause that isn't in the table can leave a false link or arrow. If a test meets columns that determine each other exactly, such as a total and its parts, `learn` fails and names them.
+A removal means that the data showed no relation, which isn't proof of none. A curved relation or a weak one can be missed, and a cause that isn't in the table can leave a false link or arrow. If a test meets columns that determine each other exactly, such as a total and its parts, `learn` fails and names them. A near copy isn't caught, such as one temperature in two units after rounding. Each can then explain away the other's real links, so leave one out.
 
-On one core, with two causes for each column, 100 columns of 10,000 rows take 0.1 s, and 1,000 columns of 5,000 rows take about 2 s and 100 MB (bench/main.stet). Time grows steeply with a column's neighbors: one column that drives 100 others takes 5 s. Lower `max_set_size` if that's too slow.
+On one core, with two causes for each column, 100 columns of 10,000 rows take 0.1 s, and 1,000 columns of 5,000 rows take about 2 s and 100 MB (bench/main.stet). Time grows steeply with a column's neighbors: one column that drives 100 others takes 5 s, and 60 columns that share a cause outside the table take 11 s. Lower `max_set_size` if that's too slow.
 
 ## What's proved
 The claims are on `learn` and `Graph` in directlinks.stet, in terms that core/promises.stet defines. They hold of every graph that `learn` returns, whatever the table and options. They take each test's numbers as given, since that arithmetic is only tested.
@@ -82,7 +82,8 @@ Reading a graph:
 ## What's only tested
 - The test's arithmetic, and which set a removal gets among columns that later stop being neighbors. These are compared with exact fractions and with a plain version that uses regression. On tables that have no sampling error, the links are compared with the true causes.
 - That on those tables an arrow is drawn wherever every possible explanation has it, if any orderings are between linked columns. This is compared with a search through all the explanations. An ordering of distant columns can imply an arrow that isn't drawn (see NOTES.md).
-- That no arrow rests on itself through its premises, even when the evidence conflicts.
+- When the evidence conflicts, that no arrow rests on itself through its premises, and that only the links which it points both ways are conflicts.
+- That the assumptions are enough: on samples from known causes, a link or an arrow is only wrong if one that's listed for it is false.
 - That renaming the columns changes no link or direction either.
 - `unclear_triples`, `has_untried_sets`, `assumptions()`, the rest of what `assumptions_behind` lists, and the report's wording.
 - Which inputs are refused, and that all others get a graph. Indexes and sums that aren't proved safe are checked at run time, so a bug there would panic.

@@ -27,7 +27,7 @@ pub data Link {
 }
 
 pub type Direction =
-  | undecided  // Nothing favors either direction.
+  | undecided  // No rule gives either direction.
   | arrow(Arrow)
   // There's a case for each direction, so neither is drawn. Their premises may have been withdrawn.
   | conflict(Arrow, Arrow)

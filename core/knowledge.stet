@@ -4,8 +4,8 @@ import ./problems { Problem }
 import ./skeleton { Pair }
 import ./tables { Table }
 
-// Each earlier column comes before each later one, so no later one is a cause of an earlier one,
-// even indirectly. It doesn't say that any of them are linked.
+// Each earlier column comes before each later one, as in time, so no later one is a cause of an
+// earlier one, even indirectly. It doesn't say that any of them are linked.
 pub data Ordering { earlier: List<Text>, later: List<Text> }
 
 pub fn known_order(table: Table, orderings: [Ordering]) -> Precedence fails Problem {

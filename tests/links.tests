@@ -57,6 +57,24 @@ test "one measurement in two units is refused" {
   expect learn(table, 0.05) fails :redundant_columns(["celsius", "fahrenheit"])
 }
 
+// See the open question in NOTES.md.
+test "a rounded copy of a column isn't refused, and the two explain away each other's links" {
+  var rng = random.new(1)
+  heat = List.filled_by(1000, _ => 15.0 + 8.0 * rng.normal())
+  celsius = Column { name: "celsius", values: heat }
+  fahrenheit = Column {
+    name: "fahrenheit",
+    values: heat.map(degrees => (degrees * 1.8 + 32.0).round()),
+  }
+
+  sales = Column { name: "sales", values: heat.map(degrees => degrees + 4.0 * rng.normal()) }
+  expect learn(Table([celsius, sales]), 0.01).link("celsius", "sales") is not none
+
+  graph = learn(Table([celsius, fahrenheit, sales]), 0.01)
+  expect graph.removal("celsius", "sales")?.given == ["fahrenheit"]
+  expect graph.removal("fahrenheit", "sales")?.given == ["celsius"]
+}
+
 test "reordering the columns changes nothing" (seed: u32) {
   var rng = random.new(seed), columns = noisy_columns(edit rng)
   graph = learn(Table(columns), 0.2)
