@@ -1,12 +1,7 @@
 # Notes
 
 ## Open questions
-- **Should a near copy of a column be refused?** Only exact copies are. Given a temperature in Celsius and again in rounded Fahrenheit, each explains away the other's links, so sales that follow the heat closely are linked to neither, with no warning. That's the rule in SPEC.md, and README.md tells users to leave one out. The package could instead fail or report it when two columns remove each other's link to a third, but that also happens with distinct measurements that are closely related.
-- **Does a known ordering beat the data?** SPEC.md says that a link with conflicting evidence stays undirected, and doesn't say whether an ordering counts as evidence. Here it does. If the tests point a link against an ordering, the link stays undirected and both sides are reported, since that often means a hidden common cause. Most other PC packages let the ordering win silently.
-- **Should an ordering of distant columns point a link?** With links a - b - c - d, no collider, and a before d, every explanation has c -> d. Meek's rules look at one triple at a time and don't find it, so the link stays undecided, and the report says that nothing decides it. Likewise, two such orderings that force opposite arrows aren't reported as a conflict. On small drawn graphs with one to three true orderings, about one in seven missed an arrow this way, and none did when the orderings split all the columns into earlier and later. Drawing it would take a new kind of `Rule`, beyond the usual PC algorithm.
-- **Should a forbidden link that the data contradicts be reported?** It isn't. If nothing separates a forbidden pair, the graph only lists it as an assumption, though the data going against an ordering is reported as a conflict.
-- **How small is a "small set"?** Up to three columns, unless the caller says otherwise. With no limit, one column that drives forty others would take 2^39 tests for each link.
-- **Does a forbidden link have a direction?** No: it rules out both. To rule out one direction, give an ordering.
+None.
 
 ## Rules that must always hold
 1. Every link removed by testing comes with the exact set of columns that explained it away, and running that test again gives the same answer.
@@ -16,8 +11,17 @@
 5. A link with conflicting evidence about its direction stays undirected.
 6. What I know is respected: a forbidden link never appears, and no chain of arrows leads from a later column to an earlier one.
 7. An arrow is drawn only where the pattern or my orderings imply it, and it says what it rests on.
+8. The lists of masked links and of unexplained forbidden pairs each have every case that fits their rule, and no other, whatever the order of the columns.
+9. Those two warnings change no link, arrow, removal or assumption, and never cause an input to be refused.
 
 ## Other rules
+- Columns a and b mask a link to c when both were removed from c by testing, the set that removed a has b in it, and the set that removed b is that same set with a in b's place. Each case is listed once, with c, the two columns in sorted order and their two removals, and the list is sorted by c and then by the two. A table with a near copy of a column isn't refused.
+- A forbidden pair is unexplained when no set separates the two at the level, among the empty set and the sets of either column's remaining neighbors, up to `graph.max_set_size`. In this check, a test that can't be run because columns determine each other exactly separates nothing. Each pair's names are sorted, as is the list. Such a pair is still forbidden, and still an assumption.
+- In the report, "Masked links:" and then "Forbidden, but not explained away:" come straight after "Links:". An empty section is left out.
+- An ordering doesn't beat the data. If the tests point a link against it, the link is a conflict.
+- An ordering of distant columns need not point a link, even if every explanation has that arrow. Two such orderings that force opposite arrows need not be reported as a conflict.
+- Small sets have up to three columns by default.
+- A forbidden link rules out both directions.
 - A p-value exactly at the level keeps the link.
 - A removal's set is one of the smallest that the search found to work, and of those the one with the highest p-value. A tie is settled by the columns' names.
 - A table of n rows allows sets of at most n - 4 columns, whatever `max_set_size` says. `graph.max_set_size` is the limit that applied.
