@@ -9,6 +9,7 @@ import ./core/by_name
 import ./core/evidence
 import ./core/independence
 import ./core/knowledge
+import ./core/masking
 import ./core/orientation
 import ./core/problems
 import ./core/promises
@@ -29,6 +30,7 @@ pub type Arrow = evidence.Arrow
 pub type Rule = evidence.Rule
 pub type Premise = evidence.Premise
 pub type UnclearTriple = evidence.UnclearTriple
+pub type MaskedLink = evidence.MaskedLink
 pub type Assumption = assumptions.Assumption
 
 pub data Options {
@@ -46,6 +48,8 @@ pub type Graph {
   pub readonly removals: List<Test>,           // The test that removed each link, sorted likewise.
   pub readonly forbidden: List<(Text, Text)>,  // The pairs that were left out untested, sorted.
   pub readonly unclear_triples: List<UnclearTriple>,
+  // Where a real link may have been removed, sorted by `target` and then by the two columns.
+  pub readonly masked_links: List<MaskedLink>,
   // The largest sets that could be tried: the caller's limit, or less if the table is short.
   pub readonly max_set_size: Size,
 }
@@ -186,12 +190,15 @@ pub fn learn(table: Table, significance: F64, options: Options = Options {}) -> 
   search = triples.Search { table, found, significance, max_set_size }
   judged = triples.find(search)
   oriented = orientation.orient(found.links, judged, known)
+  named_removals = found.removals.map(test => evidence.name_test(table, test))
+  masked_links = masking.find(named_removals)
   learned = Graph {
     columns: table.names,
     links: evidence.name_links(table, found.links, oriented.directions, known, max_set_size),
-    removals: found.removals.map(test => evidence.name_test(table, test)),
+    removals: named_removals,
     forbidden: found.forbidden.map(((a, b)) => (table.names[a], table.names[b])),
     unclear_triples: judged.filter_map(triple => evidence.name_if_unclear(table, triple)),
+    masked_links,
     max_set_size,
   }
 
@@ -242,7 +249,7 @@ pub fn Graph.link(self, a: Str, b: Str) -> Link? {
     none => not promises.is_linked(@links, a, b)
   }
 
-  find_pair(@links, a, b, link => (link.first, link.second))
+  evidence.find_pair(@links, a, b, link => (link.first, link.second))
 }
 
 // The arrow from one column to the other, if one is drawn that way.
@@ -266,14 +273,7 @@ pub fn Graph.removal(self, a: Str, b: Str) -> Test? {
     none => every test in @removals { not promises.is_about(test, a, b) }
   }
 
-  find_pair(@removals, a, b, test => (test.first, test.second))
-}
-
-// Searches a list that's sorted by pairs of names, since it can have an item for every pair.
-fn find_pair<T: Copy>(items: [T], a: Str, b: Str, names_of: fn(T) -> (Str, Str)) -> T? {
-  wanted = (min(a, b), max(a, b))
-  item = try items.get(items.partition_point(other => names_of(other) < wanted))
-  if names_of(item) == wanted { item } else { none }
+  evidence.find_pair(@removals, a, b, test => (test.first, test.second))
 }
 
 // All that the graph rests on. Of the caller's orderings, it has those that some arrow was built
@@ -340,6 +340,7 @@ Graph is Shown {
   fn text(self) -> Text {
     var report = ""
     add_section(edit report, "Links", @links)
+    add_section(edit report, "Masked links", @masked_links)
     add_section(edit report, "Explained away", @removals)
     add_section(edit report, "Unclear triples", @unclear_triples)
     add_section(edit report, "Assuming that", @assumptions())

@@ -54,6 +54,23 @@ pub type Premise = arrow(Text, Text) | ordering(Text, Text)
 // triple.
 pub data UnclearTriple { middle: Text, with_middle: Test, without_middle: Test }
 
+// Two columns that each explained away the other's link to `target`, with the rest of the set the
+// same. Either may really be linked to it, as when one is a near copy of the other.
+pub data MaskedLink {
+  target: Text,
+  first: Text,  // This sorts before `second`.
+  second: Text,
+  first_removal: Test,   // It removed `first` from `target`, and has `second` in its set.
+  second_removal: Test,  // It removed `second` from `target`, and has `first` in its set.
+}
+
+// Searches a list that's sorted by pairs of names, since it can have an item for every pair.
+pub fn find_pair<T: Copy>(items: [T], a: Str, b: Str, names_of: fn(T) -> (Str, Str)) -> T? {
+  wanted = (min(a, b), max(a, b))
+  item = try items.get(items.partition_point(other => names_of(other) < wanted))
+  if names_of(item) == wanted { item } else { none }
+}
+
 pub fn name_test(table: Table, test: independence.Test) -> Test {
   claim is_named_test(table, test, result)
 

@@ -46,3 +46,9 @@ Premise is Shown {
 UnclearTriple is Shown {
   fn text(self) -> Text { "at {@middle}: {@with_middle}, but also {@without_middle}" }
 }
+
+MaskedLink is Shown {
+  fn text(self) -> Text {
+    "{@target} may be linked to {@first} or {@second}, which explain each other away"
+  }
+}

@@ -1,5 +1,5 @@
 // Which links remain, and the evidence for those that don't.
-import directlinks { Column, Graph, Options, Table, learn, test_independence }
+import directlinks { Column, Graph, MaskedLink, Options, Table, learn, test_independence }
 import random
 import ./samples {
   Study, exact, exact_level, exact_table, name_of, noisy_columns, noisy_studies, random_causes,
@@ -57,7 +57,6 @@ test "one measurement in two units is refused" {
   expect learn(table, 0.05) fails :redundant_columns(["celsius", "fahrenheit"])
 }
 
-// See the open question in NOTES.md.
 test "a rounded copy of a column isn't refused, and the two explain away each other's links" {
   var rng = random.new(1)
   heat = List.filled_by(1000, _ => 15.0 + 8.0 * rng.normal())
@@ -73,6 +72,8 @@ test "a rounded copy of a column isn't refused, and the two explain away each ot
   graph = learn(Table([celsius, fahrenheit, sales]), 0.01)
   expect graph.removal("celsius", "sales")?.given == ["fahrenheit"]
   expect graph.removal("fahrenheit", "sales")?.given == ["celsius"]
+  expect graph.masked_links
+    is [MaskedLink { target: "sales", first: "celsius", second: "fahrenheit", .. }]
 }
 
 test "reordering the columns changes nothing" (seed: u32) {

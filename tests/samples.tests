@@ -45,6 +45,21 @@ pub fn weak_chain() -> Table {
   ])
 }
 
+// A column that adds up Walsh functions, each times its weight.
+pub fn blend(name: Str, weights: [F64], offset: F64 = 0.0) -> Column {
+  var values = List.filled(32, offset)
+  for at, weight in weights {
+    for row, sign in walsh(at) { values[row] += weight * sign }
+  }
+
+  Column { name, values }
+}
+
+// Sales follow the heat, which is measured twice.
+pub fn two_thermometers() -> List<Column> {
+  [blend("celsius", [1.0]), blend("fahrenheit", [1.8, 0.1], 32.0), blend("sales", [1.0, 0.0, 0.5])]
+}
+
 // An exact table for causes that are written as `parse_causes` reads them.
 pub fn exact(text: Str) -> Table {
   causes = parse_causes(text)
@@ -87,8 +102,7 @@ pub data Study { columns: List<Column>, table: Table, level: F64, options: Optio
 
 // The orderings and forbidden pairs are drawn with no regard to the causes, so the data often
 // contradicts them. Each of the options is sometimes left at its default.
-fn noisy_study(edit rng: random.Rng) -> Study {
-  columns = noisy_columns(edit rng)
+pub fn noisy_study(edit rng: random.Rng, columns: List<Column>) -> Study {
   (table, level) = (Table(columns), if rng.chance(0.5) { 0.3 } else { 0.01 + rng.float() / 2.0 })
   var options = Options {}
   if rng.chance(0.7) { options.orderings = random_orderings(edit rng, table.names) }
@@ -119,7 +133,10 @@ fn random_orderings(edit rng: random.Rng, names: [Text]) -> List<Ordering> {
 // A generated test gets few seeds, and most tables miss the rarer rules, so each seed makes many.
 pub fn noisy_studies(seed: u32) -> List<Study> {
   var rng = random.new(seed)
-  List.filled_by(10, _ => noisy_study(edit rng))
+  List.filled_by(10, _ => {
+    columns = noisy_columns(edit rng)
+    noisy_study(edit rng, columns)
+  })
 }
 
 // Each earlier and later column of the orderings.

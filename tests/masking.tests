@@ -1,0 +1,111 @@
+// Two columns that explain away each other's link to a third.
+import directlinks { Column, Graph, MaskedLink, Options, Table, learn }
+import random
+import ./samples { Study, blend, noisy_columns, noisy_study, sketch, two_thermometers }
+
+fn masked_names(graph: Graph) -> List<Text> {
+  graph.masked_links.map(masked => "{masked.target}: {masked.first} {masked.second}")
+}
+
+test "a near copy masks a link, and both removals are given" {
+  graph = learn(Table(two_thermometers()), 0.01)
+  expect sketch(graph) == "celsius-fahrenheit"
+  expect masked_names(graph) == ["sales: celsius fahrenheit"]
+  masked = graph.masked_links[0]
+  expect "{masked.first_removal}" == "celsius and sales given fahrenheit (p = 0.558)"
+  expect "{masked.second_removal}" == "fahrenheit and sales given celsius (p = 1)"
+}
+
+test "the report has masked links between the links and the removals" {
+  expect "{learn(Table(two_thermometers()), 0.01)}".lines()[..5] == [
+    "Links:",
+    "  celsius -- fahrenheit: nothing decides the direction",
+    "Masked links:",
+    "  sales may be linked to celsius or fahrenheit, which explain each other away",
+    "Explained away:",
+  ]
+}
+
+test "two columns can mask several links" {
+  graph = learn(Table(two_thermometers() + [blend("power", [1.0, 0.0, 0.0, 0.5])]), 0.01)
+  expect masked_names(graph) == ["power: celsius fahrenheit", "sales: celsius fahrenheit"]
+}
+
+test "of three near copies, only the two that remove each other are named" {
+  graph = learn(Table(two_thermometers() + [blend("kelvin", [1.0, 0.0, 0.0, 0.1], 273.0)]), 0.01)
+  expect graph.removal("kelvin", "sales")?.given == ["celsius"]
+  expect masked_names(graph) == ["sales: celsius fahrenheit"]
+}
+
+// A tax that's named "levy" sorts between the two, so they have different places in their sets.
+test "the two sets can share other columns" {
+  tax = each("tax", "levy")
+  table = Table([
+    blend("net", [1.0]),
+    blend(tax, [0.0, 1.0]),
+    blend("gross", [1.0, 1.0, 0.1]),
+    blend("spend", [2.0, 3.0, 0.0, 0.5]),
+  ])
+
+  graph = learn(table, 0.01)
+  expect masked_names(graph) == ["spend: gross net"]
+  masked = graph.masked_links[0]
+  with_net = if tax == "tax" { "net, tax" } else { "levy, net" }
+  expect "{masked.first_removal}" == "gross and spend given {with_net} (p = 1)"
+  expect "{masked.second_removal}" == "net and spend given gross, {tax} (p = 0.0437)"
+}
+
+test "a forbidden pair has no removal, so it masks nothing" {
+  graph = learn(Table(two_thermometers()), 0.01, Options { forbidden: [("celsius", "sales")] })
+  expect graph.masked_links.is_empty()
+}
+
+// The rule, tried on every three columns.
+fn plain_masked_links(graph: Graph) -> List<MaskedLink> {
+  var found = List<MaskedLink>()
+  for c in graph.columns {
+    for at, a in graph.columns {
+      for b in graph.columns[at + 1..] {
+        one = graph.removal(a, c) else continue
+        other = graph.removal(b, c) else continue
+        if one.given.has(b)
+            and Set.of(other.given) == Set.of(one.given.filter(name => name != b) + [a]) {
+          found.push(MaskedLink {
+            target: c,
+            first: a,
+            second: b,
+            first_removal: one,
+            second_removal: other,
+          })
+        }
+      }
+    }
+  }
+
+  found
+}
+
+// Adds near copies of some columns, and deals out the names again so that those sort anywhere.
+fn with_near_copies(edit rng: random.Rng, take columns: List<Column>) -> List<Column> {
+  for number in 0..rng.below(4) {
+    values = columns[rng.below(columns.size)].values.map(value => value + 0.1 * rng.normal())
+    columns.push(Column { name: "copy{number}", values })
+  }
+
+  var names = columns.map(column => column.name)
+  rng.shuffle(edit names)
+  for at, edit column in columns { column.name = names[at] }
+  columns
+}
+
+test "the masked links are those of the plain version, in any order of the columns" (seed: u32) {
+  var rng = random.new(seed)
+  for _ in 0..5 {
+    originals = noisy_columns(edit rng)
+    var columns = with_near_copies(edit rng, originals)
+    Study { level, options, graph, .. } = noisy_study(edit rng, columns)
+    expect graph.masked_links == plain_masked_links(graph)
+    rng.shuffle(edit columns)
+    expect learn(Table(columns), level, options) == graph
+  }
+}
