@@ -7,6 +7,7 @@ import graph
 import ./core/assumptions
 import ./core/by_name
 import ./core/evidence
+import ./core/forbidden_links
 import ./core/independence
 import ./core/knowledge
 import ./core/masking
@@ -50,6 +51,8 @@ pub type Graph {
   pub readonly unclear_triples: List<UnclearTriple>,
   // Where a real link may have been removed, sorted by `target` and then by the two columns.
   pub readonly masked_links: List<MaskedLink>,
+  // The forbidden pairs that no set separates, so that the data would keep their links. Sorted.
+  pub readonly unexplained_forbidden: List<(Text, Text)>,
   // The largest sets that could be tried: the caller's limit, or less if the table is short.
   pub readonly max_set_size: Size,
 }
@@ -192,6 +195,7 @@ pub fn learn(table: Table, significance: F64, options: Options = Options {}) -> 
   oriented = orientation.orient(found.links, judged, known)
   named_removals = found.removals.map(test => evidence.name_test(table, test))
   masked_links = masking.find(named_removals)
+  unexplained = forbidden_links.unexplained(search)
   learned = Graph {
     columns: table.names,
     links: evidence.name_links(table, found.links, oriented.directions, known, max_set_size),
@@ -199,6 +203,7 @@ pub fn learn(table: Table, significance: F64, options: Options = Options {}) -> 
     forbidden: found.forbidden.map(((a, b)) => (table.names[a], table.names[b])),
     unclear_triples: judged.filter_map(triple => evidence.name_if_unclear(table, triple)),
     masked_links,
+    unexplained_forbidden: unexplained.map(((a, b)) => (table.names[a], table.names[b])),
     max_set_size,
   }
 
@@ -341,6 +346,8 @@ Graph is Shown {
     var report = ""
     add_section(edit report, "Links", @links)
     add_section(edit report, "Masked links", @masked_links)
+    unexplained = @unexplained_forbidden.map(((a, b)) => "{a} and {b}")
+    add_section(edit report, "Forbidden, but not explained away", unexplained)
     add_section(edit report, "Explained away", @removals)
     add_section(edit report, "Unclear triples", @unclear_triples)
     add_section(edit report, "Assuming that", @assumptions())

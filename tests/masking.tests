@@ -57,7 +57,7 @@ test "the two sets can share other columns" {
 
 test "a forbidden pair has no removal, so it masks nothing" {
   graph = learn(Table(two_thermometers()), 0.01, Options { forbidden: [("celsius", "sales")] })
-  expect graph.masked_links.is_empty()
+  expect graph.masked_links.is_empty() and graph.unexplained_forbidden.is_empty()
 }
 
 // The rule, tried on every three columns.

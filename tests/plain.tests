@@ -2,7 +2,7 @@
 // partial correlations from the raw values, by regression.
 import directlinks { Column, Options, Table, learn }
 import random
-import ./samples { name_of, noisy_columns }
+import ./samples { Study, name_of, noisy_columns, noisy_studies }
 
 fn dot(a: [F64], b: [F64]) -> F64 { List.filled_by(a.size, row => a[row] * b[row]).sum() }
 
@@ -27,6 +27,11 @@ fn p_value(columns: [Column], a: Int, b: Int, given: [Int]) -> F64 {
   1.0 - (z.abs() / 2.0.sqrt()).erf()
 }
 
+fn every_set_of(column_count: Size) -> List<List<Int>> {
+  numbers = List.filled_by(column_count, column => column)
+  List.filled_by(1 << column_count, bits => numbers.filter(c => ((bits >> c) & 1) == 1))
+}
+
 // For each pair that's explained away, the best of the smallest sets that do it.
 fn plain_removals(
   columns: [Column],
@@ -34,10 +39,9 @@ fn plain_removals(
   max_set_size: Int,
   forbidden: (Int, Int),
 ) -> Map<(Text, Text), List<Text>> {
-  numbers = List.filled_by(columns.size, column => column)
-  every_set = List.filled_by(1 << columns.size, bits => numbers.filter(c => ((bits >> c) & 1) == 1))
+  every_set = every_set_of(columns.size)
   var links = Set<(Int, Int)>(), removals = Map<(Text, Text), List<Text>>()
-  for b in numbers {
+  for b in 0..columns.size {
     for a in 0..b {
       if (a, b) != forbidden { links.add((a, b)) }
     }
@@ -72,4 +76,34 @@ test "the removals and their sets are those of the plain version" (seed: u32) {
   found = Map.of(graph.removals, removal => ((removal.first, removal.second), removal.given))
   expect found == plain_removals(columns, level, max_set_size, (0, 2))
   expect graph.links.size + graph.removals.size + 1 == columns.size * (columns.size - 1) / 2
+}
+
+// The forbidden pairs that no small enough set of either column's neighbors separates.
+fn plain_unexplained(study: Study) -> List<(Text, Text)> {
+  Study { columns, level, options, graph, .. } = study
+  limit = min(options.max_set_size, columns[0].values.size - 4)
+  var found = List<(Text, Text)>()
+  for a in 0..columns.size {
+    for b in a + 1..columns.size {
+      (first, second) = (name_of(a), name_of(b))
+      if not options.forbidden.has((first, second)) and not options.forbidden.has((second, first)) {
+        continue
+      }
+
+      sets = every_set_of(columns.size).filter(set => {
+        set.size <= limit
+          and [a, b].any(end => set.all(c => graph.link(name_of(end), name_of(c)) is not none))
+      })
+
+      if sets.all(set => p_value(columns, a, b, set) <= level) { found.push((first, second)) }
+    }
+  }
+
+  found
+}
+
+test "the unexplained forbidden pairs are those of the plain version" (seed: u32) {
+  for study in noisy_studies(seed) {
+    expect study.graph.unexplained_forbidden == plain_unexplained(study)
+  }
 }

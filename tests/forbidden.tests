@@ -1,0 +1,91 @@
+// Forbidden pairs whose links the data would keep.
+import directlinks { Column, Options, Table, learn }
+import ./samples { blend, exact, exact_level, sketch, two_thermometers }
+
+// a causes b, which causes c.
+fn chain() -> Table {
+  Table([blend("a", [1.0]), blend("b", [1.0, 0.5]), blend("c", [1.0, 0.5, 0.5])])
+}
+
+test "a plain chain has no warning" {
+  graph = learn(chain(), 0.01)
+  expect graph.masked_links.is_empty() and graph.unexplained_forbidden.is_empty()
+  expect "{graph}".lines()[..6] == [
+    "Links:",
+    "  a -- b: nothing decides the direction",
+    "  b -- c: nothing decides the direction",
+    "Explained away:",
+    "  a and c given b (p = 1)",
+    "Assuming that:",
+  ]
+}
+
+test "a forbidden pair is explained only by a set within the size limit" {
+  graph = learn(chain(), 0.01, Options { forbidden: [("c", "a")] })
+  expect graph.masked_links.is_empty() and graph.unexplained_forbidden.is_empty()
+
+  limited = learn(chain(), 0.01, Options { forbidden: [("c", "a")], max_set_size: 0 })
+  expect limited.unexplained_forbidden == [("a", "c")]
+}
+
+test "a real link that's forbidden is reported, and stays forbidden" {
+  graph = learn(chain(), 0.01, Options { forbidden: [("b", "a")] })
+  expect sketch(graph) == "b-c" and graph.unexplained_forbidden == [("a", "b")]
+  expect graph.forbidden == [("a", "b")] and graph.assumptions().has(:forbidden("a", "b"))
+  expect "{graph}".lines()[..5] == [
+    "Links:",
+    "  b -- c: nothing decides the direction",
+    "Forbidden, but not explained away:",
+    "  a and b",
+    "Explained away:",
+  ]
+}
+
+test "the pairs are sorted and listed once, however they're written" {
+  options = Options { forbidden: [("c", "b"), ("b", "a"), ("a", "b")] }
+  expect learn(exact("a>b a>c b>c"), exact_level, options).unexplained_forbidden
+    == [("a", "b"), ("b", "c")]
+}
+
+test "masked links come first in the report" {
+  others = [blend("x", [0.0, 0.0, 0.0, 1.0]), blend("y", [0.0, 0.0, 0.0, 1.0, 0.5])]
+  graph = learn(Table(two_thermometers() + others), 0.01, Options { forbidden: [("x", "y")] })
+  expect "{graph}".lines().filter(line => line.ends_with(":")) == [
+    "Links:",
+    "Masked links:",
+    "Forbidden, but not explained away:",
+    "Explained away:",
+    "Assuming that:",
+  ]
+}
+
+test "an exact copy that's forbidden still gets a graph, and is unexplained" {
+  table = Table([blend("a", [1.0]), blend("b", [2.0])])
+  graph = learn(table, 0.01, Options { forbidden: [("a", "b")] })
+  expect graph.links.is_empty() and graph.unexplained_forbidden == [("a", "b")]
+}
+
+// d drives a and c, and b is their difference. So the test of a and c given b can't be run.
+test "a later set can explain a pair after a test that can't be run" {
+  table = Table([
+    blend("a", [1.0, 1.0]),
+    blend("b", [0.0, 1.0, -1.0]),
+    blend("c", [1.0, 0.0, 1.0]),
+    blend("d", [1.0]),
+  ])
+
+  graph = learn(table, 0.01, Options { forbidden: [("a", "c"), ("b", "c"), ("c", "d")] })
+  expect sketch(graph) == "b>a d>a"
+  expect graph.unexplained_forbidden == [("b", "c"), ("c", "d")]
+}
+
+test "the size limit is lower in a short table" {
+  table = Table([
+    Column { name: "a", values: [1.0, 2.0, 3.0, 4.0] },
+    Column { name: "b", values: [1.0, 2.1, 2.9, 4.0] },
+    Column { name: "c", values: [1.1, 2.0, 3.0, 4.1] },
+  ])
+
+  graph = learn(table, 0.1, Options { forbidden: [("a", "c")] })
+  expect sketch(graph) == "a-b b-c" and graph.unexplained_forbidden == [("a", "c")]
+}
