@@ -138,6 +138,11 @@ pub fn learn(table: Table, significance: F64, options: Options = Options {}) -> 
     }
   }
 
+  // The masked links are just the cases that fit the rule, sorted and once each.
+  claim if succeeds {
+    promises.lists_masked_links(result.masked_links, result.removals)
+  }
+
   // Arrows never form a cycle, whether alone or with the orderings.
   claim if succeeds {
     every route: List<Text> {

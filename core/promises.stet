@@ -1,7 +1,7 @@
 // The terms in which `learn` states its claims, by the names that the caller sees. None of this is
 // compiled.
 import ./assumptions { Assumption }
-import ./evidence { Arrow, Link, Premise, Test, is_named_test }
+import ./evidence { Arrow, Link, MaskedLink, Premise, Test, is_named_test }
 import ./independence
 import ./knowledge { Ordering, is_ordered }
 import ./precedence { is_forward }
@@ -76,6 +76,43 @@ pub spec fn joins(link: Link, a: Str, b: Str) -> Bool {
 
 pub spec fn is_linked(links: [Link], a: Str, b: Str) -> Bool {
   any link in links { joins(link, a, b) }
+}
+
+// Whether the first set has `b`, and the second is the same set with `a` in its place.
+pub spec fn is_swapped(one: [Text], other: [Text], a: Text, b: Text) -> Bool {
+  one.has(b) and every name: Text {
+    other.has(name) == (name == a or (name != b and one.has(name)))
+  }
+}
+
+// Whether these are two columns' real removals from the target, with each in the other's set.
+pub spec fn is_masked(removals: [Test], masked: MaskedLink) -> Bool {
+  masked.first < masked.second
+    and (any test in removals { identical(test, masked.first_removal) })
+    and (any test in removals { identical(test, masked.second_removal) })
+    and is_about(masked.first_removal, masked.first, masked.target)
+    and is_about(masked.second_removal, masked.second, masked.target)
+    and is_swapped(
+      masked.first_removal.given, masked.second_removal.given, masked.first, masked.second,
+    )
+}
+
+pub spec fn masked_names(masked: MaskedLink) -> (Text, Text, Text) {
+  (masked.target, masked.first, masked.second)
+}
+
+// Whether a list has every masked link and nothing else, sorted by their names, with no repeats.
+pub spec fn lists_masked_links(listed: [MaskedLink], removals: [Test]) -> Bool {
+  opaque
+  (every masked in listed { is_masked(removals, masked) })
+    and (every masked: MaskedLink {
+      if is_masked(removals, masked) {
+        any other in listed { identical(other, masked) }
+      }
+    })
+    and every i in 0..listed.size {
+      every j in 0..i { masked_names(listed[j]) < masked_names(listed[i]) }
+    }
 }
 
 // Whether a link's arrow is between its own two columns, and a conflict has a case for each way.
