@@ -143,6 +143,12 @@ pub fn learn(table: Table, significance: F64, options: Options = Options {}) -> 
     promises.lists_masked_links(result.masked_links, result.removals)
   }
 
+  // The unexplained pairs are just the forbidden ones that no small enough set separates.
+  claim if succeeds {
+    study = study_of(table, significance, options, result)
+    study.lists_unexplained(result.unexplained_forbidden, result.forbidden)
+  }
+
   // Arrows never form a cycle, whether alone or with the orderings.
   claim if succeeds {
     every route: List<Text> {
@@ -226,6 +232,9 @@ pub fn learn(table: Table, significance: F64, options: Options = Options {}) -> 
     by_name.removals_are_the_best(table, significance, found, links, removals)
     by_name.no_route_returns(table, oriented.order, links, options.orderings)
     by_name.triples_agree(search, study, judged)
+    by_name.unexplained_pairs_agree(
+      search, study, learned.forbidden, unexplained, learned.unexplained_forbidden,
+    )
     by_name.evidence_is_heeded(
       study, judged, found.links, oriented.directions, known, oriented.order,
     )

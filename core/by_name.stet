@@ -1,8 +1,9 @@
 // The steps of the algorithm are proved of columns' numbers. These lemmas carry that over to the
 // names in the graph. None of this is compiled.
-part lemmas/arrows_by_name, lemmas/reasons_by_name, lemmas/triples_by_name
+part lemmas/arrows_by_name, lemmas/forbidden_by_name, lemmas/reasons_by_name, lemmas/triples_by_name
 
 import ./evidence { Arrow, Link, Premise, Test, is_named_arrow, is_named_test }
+import ./forbidden_links
 import ./independence
 import ./knowledge { Ordering, holds_forbidden, holds_orderings, is_forbidden }
 import ./orientation { Direction, Facts, calls_for }

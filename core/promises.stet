@@ -153,6 +153,30 @@ pub spec data Study {
   removals: List<Test>,
 }
 
+// Whether a small enough set of either column's neighbors separates them. The empty set counts, and
+// a test that can't be run doesn't.
+pub spec fn Study.is_separable(self, first: Str, second: Str) -> Bool {
+  any test: Test {
+    test.first == first
+      and test.second == second
+      and test.given.size <= @max_set_size
+      and is_candidate(@links, test)
+      and separates(@table, @significance, test)
+  }
+}
+
+// Whether a list has just the forbidden pairs that nothing separates, sorted and with no repeats.
+pub spec fn Study.lists_unexplained(
+  self,
+  listed: [(Text, Text)],
+  forbidden: [(Text, Text)],
+) -> Bool {
+  opaque
+  is_rising(listed) and every pair: (Text, Text) {
+    listed.has(pair) == (forbidden.has(pair) and not @is_separable(pair.0, pair.1))
+  }
+}
+
 // Whether a test separates two unlinked columns, and is their removal or has a set that's tried.
 pub spec fn Study.is_witness(self, test: Test, a: Str, b: Str) -> Bool {
   is_about(test, a, b)
