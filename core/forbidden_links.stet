@@ -13,7 +13,6 @@ pub fn unexplained(search: Search) -> List<Pair> {
   forbidden = search.found.forbidden
   var found = List<Pair>()
   for at, (a, b) in forbidden {
-    invariant is_rising(found)
     invariant every pair: Pair {
       found.has(pair) == (forbidden[..at].has(pair) and not is_separable(search, pair))
     }

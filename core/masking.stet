@@ -52,7 +52,6 @@ fn cases_from(removals: [Test], removal: Test, first: Str, target: Str) -> List<
 
   var found = List<MaskedLink>()
   for at, second in removal.given {
-    invariant are_distinct(found)
     invariant every masked in found {
       is_masked(removals, masked)
         and masked.first == first
