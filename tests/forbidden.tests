@@ -1,6 +1,9 @@
 // Forbidden pairs whose links the data would keep.
 import directlinks { Column, Options, Table, learn }
-import ./samples { blend, exact, exact_level, sketch, two_thermometers }
+import random
+import ./samples {
+  blend, exact, exact_level, exact_table, name_of, random_causes, sketch, two_thermometers,
+}
 
 // a causes b, which causes c.
 fn chain() -> Table {
@@ -88,4 +91,18 @@ test "the size limit is lower in a short table" {
 
   graph = learn(table, 0.1, Options { forbidden: [("a", "c")] })
   expect sketch(graph) == "a-b b-c" and graph.unexplained_forbidden == [("a", "c")]
+}
+
+test "with no sampling error, a forbidden pair is reported just when it's a real link" (seed: u32) {
+  var rng = random.new(seed)
+  causes = random_causes(edit rng, 6, 0.4)
+  table = exact_table(6, causes)
+  for b in 0..6 {
+    for a in 0..b {
+      pair = (name_of(a), name_of(b))
+      graph = learn(table, exact_level, Options { forbidden: [pair], max_set_size: 4 })
+      is_real = causes.has((a, b)) or causes.has((b, a))
+      expect graph.unexplained_forbidden == if is_real { [pair] } else { [] }
+    }
+  }
 }

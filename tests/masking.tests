@@ -1,7 +1,10 @@
 // Two columns that explain away each other's link to a third.
 import directlinks { Column, Graph, MaskedLink, Options, Table, learn }
 import random
-import ./samples { Study, blend, noisy_columns, noisy_study, sketch, two_thermometers }
+import ./samples {
+  Study, blend, noisy_columns, noisy_study, random_causes, sampled_columns, sketch,
+  two_thermometers,
+}
 
 fn masked_names(graph: Graph) -> List<Text> {
   graph.masked_links.map(masked => "{masked.target}: {masked.first} {masked.second}")
@@ -108,4 +111,28 @@ test "the masked links are those of the plain version, in any order of the colum
     rng.shuffle(edit columns)
     expect learn(Table(columns), level, options) == graph
   }
+}
+
+test "adding a near copy of a column loses none of these tables' links without a warning" {
+  var rng = random.new(1), lost_count = 0
+  for _ in 0..20 {
+    causes = random_causes(edit rng, 6, 0.3)
+    columns = sampled_columns(edit rng, 6, 500, causes)
+    twin = Column {
+      name: "twin",
+      values: columns[0].values.map(value => value + 0.01 * rng.normal()),
+    }
+
+    (before, after) = (learn(Table(columns), 0.01), learn(Table(columns + [twin]), 0.01))
+    for target in before.columns {
+      if before.link("a", target) is not none
+          and after.link("a", target) is none
+          and after.link("twin", target) is none {
+        lost_count += 1
+        expect masked_names(after).has("{target}: a twin")
+      }
+    }
+  }
+
+  expect lost_count >= 20
 }
