@@ -149,6 +149,21 @@ pub fn learn(table: Table, significance: F64, options: Options = Options {}) -> 
     study.lists_unexplained(result.unexplained_forbidden, result.forbidden)
   }
 
+  // No link is missing without a word unless some test really finds its columns unrelated.
+  claim if succeeds {
+    every a in table.names {
+      every b in table.names {
+        if a < b
+            and not promises.is_linked(result.links, a, b)
+            and not result.unexplained_forbidden.has((a, b)) {
+          any test: Test {
+            promises.is_about(test, a, b) and promises.separates(table, significance, test)
+          }
+        }
+      }
+    }
+  }
+
   // Arrows never form a cycle, whether alone or with the orderings.
   claim if succeeds {
     every route: List<Text> {
