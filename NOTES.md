@@ -17,6 +17,7 @@ None.
 ## Other rules
 - Columns a and b mask a link to c when both were removed from c by testing, the set that removed a has b in it, and the set that removed b is that same set with a in b's place. Each case is listed once, with c, the two columns in sorted order and their two removals, and the list is sorted by c and then by the two. A table with a near copy of a column isn't refused.
 - A forbidden pair is unexplained when no set separates the two at the level, among the empty set and the sets of either column's remaining neighbors, up to `graph.max_set_size`. In this check, a test that can't be run because columns determine each other exactly separates nothing. Each pair's names are sorted, as is the list. Such a pair is still forbidden, and still an assumption.
+- Forbidding a pair of exact copies doesn't always avoid a refusal. The table is still refused if a test of a link or a triple has both, as when they share a neighbor.
 - In the report, "Masked links:" and then "Forbidden, but not explained away:" come straight after "Links:". An empty section is left out.
 - An ordering doesn't beat the data. If the tests point a link against it, the link is a conflict.
 - An ordering of distant columns need not point a link, even if every explanation has that arrow. Two such orderings that force opposite arrows need not be reported as a conflict.

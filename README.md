@@ -26,7 +26,7 @@ fn main() {
     Console.print("ice cream and swimmers are explained by {test.given}, p = {test.p_value}")
   }
 
-  Console.print("{graph}")  // The whole report, with reasons and assumptions.
+  Console.print("{graph}")  // The whole report, with warnings, reasons and assumptions.
 }
 ```
 
@@ -39,7 +39,9 @@ demo/main.stet is a whole program that makes up its own data. Build it with `ste
 | `graph.links`, `graph.link(a, b)` | The links. Each is an `:arrow`, `:undecided`, or a `:conflict` with the case for each side. |
 | `graph.arrow(from, to)` | An arrow, with the rule that drew it and the arrows and orderings that it built on. |
 | `graph.removals`, `graph.removal(a, b)` | The test that removed a link: its set of columns, partial correlation and p-value. |
-| `graph.forbidden` | The pairs that you ruled out, which have no test. |
+| `graph.forbidden` | The pairs that you ruled out, which have no removal. |
+| `graph.masked_links` | A warning that two columns, `first` and `second`, explained away each other's link to a `target`. It has their `first_removal` and `second_removal`. |
+| `graph.unexplained_forbidden` | A warning of the forbidden pairs that the data doesn't explain away. |
 | `graph.unclear_triples` | Where the tests disagree on whether two columns both point at a third. |
 | `graph.assumptions()`, `graph.assumptions_behind(from, to)` | What has to be true for the graph, or one arrow, to be read as cause and effect. |
 | `test_independence(table, a, b, given)` | One test, such as a removal's, run again. |
@@ -50,14 +52,27 @@ demo/main.stet is a whole program that makes up its own data. Build it with `ste
 | `forbidden` | Pairs with no direct link in either direction. |
 | `max_set_size` | The most columns that are accounted for at once, 3 by default. A link that had larger sets to try says `has_untried_sets`. |
 
+## Warnings
+A real link can go missing in two ways that the package warns of, in the graph and in the report, straight after "Links:". A warning changes no link, arrow, removal or assumption, so acting on it is up to you.
+
+**Masked links:** "sales may be linked to celsius or fahrenheit, which explain each other away". Each of the two was in the set that removed the other from sales, and the rest of the set was the same. So don't read those removals as saying that neither matters.
+- If the two measure the same thing, leave one out and learn again. If they're distinct, the data can't tell which is linked. Get more rows, or learn with each left out in turn to see what the other is linked to.
+- Of three near copies, only two may be named. Leave one out, and look at the warnings again.
+- It doesn't prove a copy or a link. Distinct columns can do this too, and a wide table often has many cases.
+
+**Forbidden, but not explained away:** "a and b". No set separates the two, among the empty set and the sets of either one's remaining neighbors, up to `graph.max_set_size`. The pair stays forbidden, and stays among the assumptions.
+- Check your reason for forbidding it, since a wrong one changes other links and arrows too. Learn again without it, and compare. If you're sure of it, look for a common cause that isn't in the table.
+- A larger set might explain the pair, so try a higher `max_set_size`. Like a link, it can also be chance.
+- A test that can't be run, because columns determine each other exactly, separates nothing. So a forbidden pair of exact copies is listed, if the table gets a graph.
+
 ## The method, and what it can't see
 The test is Fisher's z on partial correlations. Links are removed by PC-stable (Colombo and Maathuis, 2014), colliders are found by the conservative rule (Ramsey, Spirtes and Zhang, 2006), and Meek's rules do the rest.
 
 A link can be chance. The level applies to each test, with no correction for how many there are, so 100 unrelated columns keep about 45 links at 0.01, and a few of those get arrows. Lower the level for a wide table.
 
-A removal means that the data showed no relation, which isn't proof of none. A curved relation or a weak one can be missed, and a cause that isn't in the table can leave a false link or arrow. If a test meets columns that determine each other exactly, such as a total and its parts, `learn` fails and names them. A near copy isn't caught, such as one temperature in two units after rounding. Each can then explain away the other's real links, so leave one out.
+A removal means that the data showed no relation, which isn't proof of none. A curved relation or a weak one can be missed, and a cause that isn't in the table can leave a false link or arrow. If a test of a link or a triple meets columns that determine each other exactly, such as a total and its parts, `learn` fails and names them. A near copy isn't refused, such as one temperature in two units after rounding. Each can then explain away the other's real links, which is reported as masking.
 
-On one core, with two causes for each column, 100 columns of 10,000 rows take 0.1 s, and 1,000 columns of 5,000 rows take about 2 s and 100 MB (bench/main.stet). Time grows steeply with a column's neighbors: one column that drives 100 others takes 5 s, and 60 columns that share a cause outside the table take 11 s. Lower `max_set_size` if that's too slow.
+On one core, with two causes for each column, 100 columns of 10,000 rows take 0.1 s, and 1,000 columns of 5,000 rows take about 2 s and 100 MB (bench/main.stet). Time grows steeply with a column's neighbors: one column that drives 100 others takes 5 s, and 60 columns that share a cause outside the table take 11 s. Checking a forbidden pair can take as long as testing a link. Lower `max_set_size` if that's too slow.
 
 ## What's proved
 The claims are on `learn` and `Graph` in directlinks.stet, in terms that core/promises.stet defines. They hold of every graph that `learn` returns, whatever the table and options. They take each test's numbers as given, since that arithmetic is only tested.
@@ -67,6 +82,11 @@ Links:
 - Each removal has a p-value above the level, and is just what `test_independence` gives for the columns that it names.
 - No link remains that a set of either column's remaining neighbors explains away, up to `max_set_size`, or what the table's rows allow. No such set is smaller than a removal's own and also works, or is as small and leaves less correlation. Both of these suppose that a weaker correlation passes the level whenever a stronger one does, with sets of one size. That's only tested, and rounding could break it right at the level.
 - Reordering the columns gives an identical table, and so an identical graph. Reading them from CSV is only tested.
+
+Warnings:
+- `masked_links` has every case that fits the rule above and no other, sorted and once each, with the graph's own two removals.
+- `unexplained_forbidden` has every forbidden pair that no such set separates and no other, sorted and once each.
+- So if two columns aren't linked, either some real test separates them, or they're in `unexplained_forbidden`.
 
 Directions:
 - Arrows never form a cycle, whether alone or together with your orderings.
@@ -81,9 +101,10 @@ Reading a graph:
 
 ## What's only tested
 - The test's arithmetic, and which set a removal gets among columns that later stop being neighbors. These are compared with exact fractions and with a plain version that uses regression. On tables that have no sampling error, the links are compared with the true causes.
-- That on those tables an arrow is drawn wherever every possible explanation has it, if any orderings are between linked columns. This is compared with a search through all the explanations. An ordering of distant columns can imply an arrow that isn't drawn (see NOTES.md).
+- That on those tables an arrow is drawn wherever every possible explanation has it, if any orderings are between linked columns. This is compared with a search through all the explanations. An ordering of distant columns can imply an arrow that isn't drawn. With links a - b - c - d, no collider, and a before d, every explanation has c -> d, but that link stays undecided.
 - When the evidence conflicts, that no arrow rests on itself through its premises, and that only the links which it points both ways are conflicts.
 - That the assumptions are enough: on samples from known causes, a link or an arrow is only wrong if one that's listed for it is false.
+- That the warnings catch real links. On tables with no sampling error, one forbidden pair is reported just when it's a true link. On some sampled tables, each link that a near copy takes away is reported as masked.
 - That renaming the columns changes no link or direction either.
 - `unclear_triples`, `has_untried_sets`, `assumptions()`, the rest of what `assumptions_behind` lists, and the report's wording.
-- Which inputs are refused, and that all others get a graph. Indexes and sums that aren't proved safe are checked at run time, so a bug there would panic.
+- Which inputs are refused, and that all others get a graph. The code that finds the warnings has no way to refuse one. Indexes and sums that aren't proved safe are checked at run time, so a bug there would panic.

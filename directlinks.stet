@@ -47,7 +47,7 @@ pub type Graph {
   pub readonly columns: List<Text>,            // Sorted.
   pub readonly links: List<Link>,              // Sorted by their names.
   pub readonly removals: List<Test>,           // The test that removed each link, sorted likewise.
-  pub readonly forbidden: List<(Text, Text)>,  // The pairs that were left out untested, sorted.
+  pub readonly forbidden: List<(Text, Text)>,  // The pairs that the caller ruled out, sorted.
   pub readonly unclear_triples: List<UnclearTriple>,
   // Where a real link may have been removed, sorted by `target` and then by the two columns.
   pub readonly masked_links: List<MaskedLink>,

@@ -68,6 +68,13 @@ test "an exact copy that's forbidden still gets a graph, and is unexplained" {
   expect graph.links.is_empty() and graph.unexplained_forbidden == [("a", "b")]
 }
 
+test "exact copies are refused once a test of a link has both, even if they're forbidden" {
+  table = Table([blend("a", [1.0]), blend("b", [2.0]), blend("c", [1.0, 0.5])])
+  expect learn(table, 0.01, Options { forbidden: [("a", "b")] }) fails :redundant_columns([
+    "a", "b",
+  ])
+}
+
 // d drives a and c, and b is their difference. So the test of a and c given b can't be run.
 test "a later set can explain a pair after a test that can't be run" {
   table = Table([
