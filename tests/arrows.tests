@@ -95,7 +95,7 @@ test "no chain of arrows runs against an ordering" {
   expect sketch(learned("a>c b>c c>e d>e", "e>a")) == "a!c b>c c>e d>e"
 }
 
-// See the open question in NOTES.md. Here d>c would force c>b and b>a, against the ordering.
+// NOTES.md allows this. Here d>c would force c>b and b>a, against the ordering.
 test "an ordering of columns that are three links apart points none of them" {
   expect sketch(learned("a>b b>c", "a>c")) == "a-b b>c"
   expect sketch(learned("a>b b>c c>d", "a>d")) == "a-b b-c c-d"
