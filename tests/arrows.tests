@@ -101,7 +101,7 @@ test "an ordering of columns that are three links apart points none of them" {
   expect sketch(learned("a>b b>c c>d", "a>d")) == "a-b b-c c-d"
 }
 
-// See the same question. The first ordering forces c>d, and the second forces d>c.
+// NOTES.md allows this too. The first ordering forces c>d, and the second forces d>c.
 test "distant orderings that contradict each other leave a link undecided, and not a conflict" {
   expect sketch(learned("a>b b>c c>d d>e e>f", "a>d f>c")) == "a-b b-c c-d d-e e-f"
 }
