@@ -13,22 +13,34 @@ None.
 7. An arrow is drawn only where the pattern or my orderings imply it, and it says what it rests on.
 8. The lists of masked links and of unexplained forbidden pairs each have every case that fits their rule, and no other, whatever the order of the columns.
 9. Those two warnings change no link, arrow, removal or assumption, and never cause an input to be refused.
+10. Every test that the graph cites has, up to rounding, the numbers of a table of just its columns and their complete rows.
+11. A skipped test never removes a link or supports an arrow, and every link that isn't fully tested is listed.
+12. A table with no gaps gets the same answers, as fast, however it's read.
 
 ## Other rules
 - Columns a and b mask a link to c when both were removed from c by testing, the set that removed a has b in it, and the set that removed b is that same set with a in b's place. Each case is listed once, with c, the two columns in sorted order and their two removals, and the list is sorted by c and then by the two. A table with a near copy of a column isn't refused.
-- A forbidden pair is unexplained when no set separates the two at the level, among the empty set and the sets of either column's remaining neighbors, up to `graph.max_set_size`. In this check, a test that can't be run because columns determine each other exactly separates nothing. Each pair's names are sorted, as is the list. Such a pair is still forbidden, and still an assumption.
-- Forbidding a pair of exact copies doesn't always avoid a refusal. The table is still refused if a test of a link or a triple has both, as when they share a neighbor.
-- In the report, "Masked links:" and then "Forbidden, but not explained away:" come straight after "Links:". An empty section is left out.
+- A forbidden pair is unexplained when no set separates the two at the level, among the empty set and the sets of either column's remaining neighbors, up to `graph.max_set_size`. In this check, a test that's skipped, or can't be run because columns determine each other exactly, separates nothing. Each pair's names are sorted, as is the list. Such a pair is still forbidden, and still an assumption.
+- Forbidding a pair of exact copies doesn't always avoid a refusal. The table is still refused if a test of a link or a triple has both and has lost no rows, as when they share a neighbor.
+- In the report, "Masked links:", "Forbidden, but not explained away:" and "Not fully tested:" come straight after "Links:", in that order. An empty section is left out.
 - An ordering doesn't beat the data. If the tests point a link against it, the link is a conflict.
 - An ordering of distant columns need not point a link, even if every explanation has that arrow. Two such orderings that force opposite arrows need not be reported as a conflict.
 - Small sets have up to three columns by default.
 - A forbidden link rules out both directions.
 - A p-value exactly at the level keeps the link.
 - A removal's set is one of the smallest that the search found to work, and of those the one with the highest p-value. A tie is settled by the columns' names.
-- A table of n rows allows sets of at most n - 4 columns, whatever `max_set_size` says. `graph.max_set_size` is the limit that applied.
+- A table of n rows allows sets of at most n - 4 columns, whatever `max_set_size` says and however many gaps it has. `graph.max_set_size` is the limit that applied.
 - Columns determine each other "exactly" if less than 10^-12 of one's variance is left unexplained.
 - Orderings only affect directions, never which links remain. Orderings that go round in a circle are refused, as is any name that the table doesn't have.
 - An unclear triple is evidence for neither direction, so its links can still be pointed by other evidence.
 - A forbidden pair can be the ends of a collider, but only if some test separates the two.
 - If one link of a collider is a conflict, the other keeps its arrow. Arrows that were built on a conflict are withdrawn, and a link that was once found to be a conflict stays one, so its sides often cite arrows that aren't drawn. An ordering still points other links when its own link is a conflict.
 - Names are compared byte for byte. In CSV, spaces around names and numbers are ignored. The first row is always the header, even if it's all numbers, and a column with a blank name, such as an exported row index, is a column like any other.
+- CSV columns can be left out by name, with or without gaps, and an unknown name is refused. A name leaves out every column that has it, so "" leaves out all the blank ones. Their cells can hold anything, but the text still has to be valid CSV.
+- A gap is refused unless the caller asks for gaps. In CSV it's an empty cell or a marker, which is "NA" unless the caller lists others instead. Spaces are trimmed from both the cell and the marker, and then they're compared as text, so the marker -999 doesn't match -999.0. Other text and non-finite numbers are refused.
+- When gaps are asked for, a row with no value in any kept column isn't counted, and isn't a gap. A column with fewer than four values, or whose values never vary, is refused by name. If nothing at all is blank, a short table is refused for its rows instead.
+- A test uses the rows that have values in its two columns and all of its set. If that's fewer than the table has, it has lost rows, and the report gives their number.
+- A test that has lost rows can't be run if fewer are left than four plus the size of its set, or if on those rows a column never varies or some determine each other exactly. Asked for directly, it's refused with its columns and the first of those reasons that applies.
+- Learning skips such a test, and one that keeps under half of the rows that its two columns share. That second kind is still answered if asked for directly. A skipped test separates nothing, for links, triples and forbidden pairs alike.
+- If a pair's test with the empty set has lost rows and can't be run, learning fails unless the pair is forbidden, and names every such pair, sorted. That comes after any fault in the level or the options, and before a refusal by a test that has lost no rows.
+- A link isn't fully tested if a test of it is skipped with some set of either column's remaining neighbors, up to `graph.max_set_size`. Each such link is listed once, sorted, with the smallest such set, the rows that it leaves and the rows that the pair shares. Of sets as small, it has the first by their sorted names, whichever column's neighbors they are.
+- After the six standing assumptions, the graph and each arrow assume that "whether a value is missing has nothing to do with the table's values" if the table has a gap, and then that "no skipped test would explain a link away" if any link isn't fully tested.
