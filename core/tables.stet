@@ -17,6 +17,7 @@ pub type TableError =
   | constant(Text)
   | bad_csv(csv.ParseError)
   | not_a_number(Text, Size)  // A column, and a line of the CSV text, counted from 1.
+  | no_such_column(Text)      // One that was to be left out.
 
 TableError is Shown {
   fn text(self) -> Text {
@@ -28,6 +29,7 @@ TableError is Shown {
       :constant(name) => "column \"{name}\" never varies, so nothing can be learned about it"
       :bad_csv(error) => "{error}"
       :not_a_number(name, line) => "column \"{name}\" has no number on line {line}"
+      :no_such_column(name) => "there's no column named \"{name}\" to leave out"
     }
   }
 }
@@ -51,22 +53,30 @@ pub fn Table.new(take columns: List<Column>) -> Table fails TableError {
 
 // Reads a header of names and then rows of numbers, ignoring spaces around each. A missing value is
 // refused, since dropping its row or filling it in can create links, and is the caller's to choose.
-pub fn Table.from_csv(text: Str, separator: csv.Separator = ',') -> Table fails TableError {
-  Table(read_columns(text, separator) catch csv.ParseError(error) {
+// The columns in `leave_out`, such as ids and dates, aren't read.
+pub fn Table.from_csv(text: Str, separator: csv.Separator = ',', leave_out: [Text] = []) -> Table
+    fails TableError {
+  Table(read_columns(text, separator, leave_out) catch csv.ParseError(error) {
     fail TableError.bad_csv(error)
   })
 }
 
-fn read_columns(text: Str, separator: csv.Separator) -> List<Column> {
+fn read_columns(text: Str, separator: csv.Separator, leave_out: [Text]) -> List<Column> {
   // Strict CSV allows no space beside a quote. Repairing that takes longer than reading does.
   leniency = csv.Leniency { trim_around_quotes: true }
   strict: Text = if text.has('"') { csv.repair(text, separator, leniency) } else { text }
   var reader = csv.named_reader(strict, separator)
-  var columns = reader.names.map(name => Column { name: name.trim(), values: [] })
+  names = reader.names.map(name => Text(name.trim()))
+  for name in leave_out {
+    if not names.has(name) { fail TableError.no_such_column(name) }
+  }
+
+  kept = List.filled_by(names.size, at => at).filter(at => not leave_out.has(names[at]))
+  var columns = kept.map(at => Column { name: names[at], values: [] })
   while reader.next() {
     for at, edit column in columns {
-      value =
-        reader.row[at].trim().to_float() else fail TableError.not_a_number(column.name, reader.line)
+      cell = reader.row[kept[at]].trim()
+      value = cell.to_float() else fail TableError.not_a_number(column.name, reader.line)
       column.values.push(value)
     }
   }

@@ -68,3 +68,18 @@ test "CSV with a gap or a word in it is refused, with the place" {
 
   expect Table.from_csv(each("", "x,y\n")) fails :too_few_rows(0)
 }
+
+test "columns can be left out of CSV, whatever they hold" {
+  text = """
+    ,x, day ,y,
+    r1,1,"Monday, late",2,
+    r2,2,,1,
+    r3,3,NA,4,
+    r4,4,nan,3,
+    r5,5,7,5,
+    """
+  expect Table.from_csv(text, leave_out: ["day", "", "day"]) == of(xs, ys)
+  expect Table.from_csv(text, leave_out: [""]) fails :not_a_number("day", 2)
+  expect Table.from_csv(text, leave_out: ["", "day", "Day"]) fails :no_such_column("Day")
+  expect Table.from_csv(text, leave_out: ["", "day", "x", "y"]) fails :too_few_rows(0)
+}
