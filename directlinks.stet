@@ -20,9 +20,11 @@ import ./core/tables
 import ./core/triples
 
 pub type Column = tables.Column
+pub type ColumnWithGaps = tables.ColumnWithGaps
 pub type Table = tables.Table
 pub type TableError = tables.TableError
 pub type Problem = problems.Problem
+pub type Obstacle = problems.Obstacle
 pub type Ordering = knowledge.Ordering
 pub type Test = evidence.Test
 pub type Link = evidence.Link

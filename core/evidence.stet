@@ -13,8 +13,10 @@ pub data Test {
   first: Text,  // This sorts before `second`.
   second: Text,
   given: List<Text>,  // Sorted. It's empty if the two were compared alone.
-  correlation: F64,   // The partial correlation that's left.
-  p_value: F64,       // The chance of one at least that strong, if the two are really independent.
+  correlation: F64,  // The partial correlation that's left.
+  p_value: F64,  // The chance of one at least that strong, if the two are really independent.
+  row_count: Size,  // How many rows have values in all of its columns. It used just those.
+  has_lost_rows: Bool,  // Whether that's fewer than the table has.
 }
 
 // Two columns that nothing explained away.
@@ -80,6 +82,8 @@ pub fn name_test(table: Table, test: independence.Test) -> Test {
     given: table.names_of(test.given),
     correlation: test.correlation,
     p_value: test.p_value,
+    row_count: test.row_count,
+    has_lost_rows: test.row_count < table.row_count,
   }
 }
 
@@ -121,6 +125,8 @@ pub spec fn is_named_test(table: Table, test: independence.Test, named: Test) ->
     and (every at, column in test.given { table.is_name_of(named.given[at], column) })
     and identical(named.correlation, test.correlation)
     and identical(named.p_value, test.p_value)
+    and named.row_count == test.row_count
+    and named.has_lost_rows == (test.row_count < table.row_count)
 }
 
 // Whether a link has this pair's names and this direction.

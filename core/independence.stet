@@ -1,12 +1,19 @@
 // Fisher's z test of whether two columns are still related once some others are accounted for.
-import ./problems { Problem }
+import ./problems { Obstacle, Problem }
 import ./tables { Table, min_rows }
 
 // A column is redundant if the others leave less than this share of its variance unexplained. Below
 // that, a test would mostly be measuring rounding errors.
 const least_unexplained = 1e-12
 
-pub data Test { first: Size, second: Size, given: List<Size>, correlation: F64, p_value: F64 }
+pub data Test {
+  first: Size,
+  second: Size,
+  given: List<Size>,
+  correlation: F64,
+  p_value: F64,
+  row_count: Size,
+}
 
 // Whether the test found no sign of a relation. A p-value right at the level counts as a sign.
 pub fn Test.separates(self, significance: F64) -> Bool { @p_value > significance }
@@ -14,42 +21,72 @@ pub fn Test.separates(self, significance: F64) -> Bool { @p_value > significance
 // The most columns that a test on this table can account for.
 pub fn largest_set(table: Table) -> Size { table.row_count - min_rows }
 
+// Runs a test on the rows that have values in all of its columns.
 pub fn run(table: Table, first: Size, second: Size, given: [Size]) -> Test fails Problem {
-  if given.size > largest_set(table) { fail :too_few_rows_for_set(given.size) }
-  correlation = partial_correlation(table, first, second, given)
-  z = correlation.abs().atanh() * F64(table.row_count - given.size - 3).sqrt()
-  Test { first, second, given, correlation, p_value: (z / 2.0.sqrt()).erfc() }
+  row_count = table.rows_with(first, second, given)
+  correlation = if row_count < table.row_count {
+    columns = [first, second] + given
+    correlation_on_fewer_rows(table, columns, row_count) catch obstacle {
+      fail Problem.cannot_run(table.names_of(columns), obstacle)
+    }
+  } else {
+    if given.size > largest_set(table) { fail :too_few_rows_for_set(given.size) }
+    correlation_on_all_rows(table, first, second, given)
+  }
+
+  z = correlation.abs().atanh() * F64(row_count - given.size - 3).sqrt()
+  Test { first, second, given, correlation, p_value: (z / 2.0.sqrt()).erfc(), row_count }
 }
 
-// The correlation between what `given` leaves unexplained of `first` and of `second`.
-pub fn partial_correlation(table: Table, first: Size, second: Size, given: [Size]) -> F64
+// Ranks the tests of a pair with sets of one size, so that the least has the highest p-value. With
+// no gaps they all have the same rows, so the correlation does that, and is quicker to work out.
+pub fn strength(table: Table, first: Size, second: Size, given: [Size]) -> F64 fails Problem {
+  if table.has_gaps() { return -run(table, first, second, given).p_value }
+  correlation_on_all_rows(table, first, second, given).abs()
+}
+
+fn correlation_on_all_rows(table: Table, first: Size, second: Size, given: [Size]) -> F64
     fails Problem {
   columns = [first, second] + given
 
   // Two copies of one measurement would each explain away the other's real links.
-  inverse = inverse_correlations(table, columns)
-    else fail :redundant_columns(redundant_names(table, columns))
+  partial_correlation(table.correlations, columns)
+    else fail :redundant_columns(table.names_of(redundant(table.correlations, columns).sorted()))
+}
+
+fn correlation_on_fewer_rows(table: Table, columns: [Size], row_count: Size) -> F64 fails Obstacle {
+  if row_count < min_rows + columns.size - 2 { fail :too_few_left(row_count) }
+  correlations = table.correlations_among(columns)
+  positions: List<Size> = List.filled_by(columns.size, at => at)
+  partial_correlation(correlations, positions) else {
+    involved = redundant(correlations, positions).map(at => columns[at])
+    fail :determine_each_other(table.names_of(involved.sorted()))
+  }
+}
+
+// The correlation between what the rest of these columns leave unexplained of the first two, or
+// none if one of the columns is redundant.
+fn partial_correlation(correlations: [List<F64>], columns: [Size]) -> F64? {
+  inverse = try inverse_correlations(correlations, columns)
   -inverse[1] / (inverse[0] * inverse[columns.size + 1]).sqrt()
 }
 
 // Inverts these columns' correlation matrix by Gauss-Jordan elimination, and returns its rows end
 // to end. Returns none if one of the columns is redundant.
-fn inverse_correlations(table: Table, columns: [Size]) -> List<F64>? {
+fn inverse_correlations(correlations: [List<F64>], columns: [Size]) -> List<F64>? {
   // Most of the time goes here, and a constant size lets the compiler unroll the loops.
   match columns.size {
-    3 => invert(table, columns, 3)
-    4 => invert(table, columns, 4)
-    5 => invert(table, columns, 5)
-    else => invert(table, columns, columns.size)
+    3 => invert(correlations, columns, 3)
+    4 => invert(correlations, columns, 4)
+    5 => invert(correlations, columns, 5)
+    else => invert(correlations, columns, columns.size)
   }
 }
 
-inline fn invert(table: Table, columns: [Size], size: Size) -> List<F64>? {
+inline fn invert(correlations: [List<F64>], columns: [Size], size: Size) -> List<F64>? {
   var matrix = List.filled(size * size, 0.0)
   for i in 0..size {
-    for j in 0..size {
-      matrix[i * size + j] = table.correlation(columns[i], columns[j])
-    }
+    for j in 0..size { matrix[i * size + j] = correlations[columns[i]][columns[j]] }
   }
 
   for k in 0..size {
@@ -73,12 +110,12 @@ inline fn invert(table: Table, columns: [Size], size: Size) -> List<F64>? {
 }
 
 // Narrows some columns with a redundancy down to those that take part in it.
-fn redundant_names(table: Table, columns: [Size]) -> List<Text> {
+fn redundant(correlations: [List<F64>], columns: [Size]) -> List<Size> {
   var involved = copy columns
   for column in columns {
     others = involved.filter(other => other != column)
-    if inverse_correlations(table, others) is none { involved = others }
+    if inverse_correlations(correlations, others) is none { involved = others }
   }
 
-  table.names_of(involved.sorted())
+  involved
 }

@@ -1,6 +1,13 @@
 import ./triples { Verdict }
 
-const some_test = Test { first: 0, second: 0, given: [], correlation: 0.0, p_value: 1.0 }
+const some_test = Test {
+  first: 0,
+  second: 0,
+  given: [],
+  correlation: 0.0,
+  p_value: 1.0,
+  row_count: 4,
+}
 
 fn number(letter: u8) -> Size { Size(letter - 'a') }
 

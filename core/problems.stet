@@ -6,6 +6,11 @@ pub type Problem =
   | circular_orderings(List<Text>)  // Each comes before the next, and the last before the first.
   | too_few_rows_for_set(Size)
   | redundant_columns(List<Text>)
+  // A test that has lost rows to gaps: its two columns and then its set, and the reason.
+  | cannot_run(List<Text>, Obstacle)
+
+// Why a test can't be run on the rows that have values in all of its columns.
+pub type Obstacle = too_few_left(Size) | never_varies(Text) | determine_each_other(List<Text>)
 
 Problem is Shown {
   fn text(self) -> Text {
@@ -19,6 +24,18 @@ Problem is Shown {
         "the table has too few rows to account for {size.with_noun("column", "columns")}"
       :redundant_columns(names) =>
         "each of the columns {names} can be computed from the rest of them, so leave one out"
+      :cannot_run(names, obstacle) =>
+        "the columns {names} can't be tested on the rows where they all have values: {obstacle}"
+    }
+  }
+}
+
+Obstacle is Shown {
+  fn text(self) -> Text {
+    match self {
+      :too_few_left(count) => "that leaves only {count.with_noun("row", "rows")}"
+      :never_varies(name) => "\"{name}\" never varies there"
+      :determine_each_other(names) => "each of {names} can be computed there from the rest of them"
     }
   }
 }

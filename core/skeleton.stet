@@ -92,9 +92,8 @@ pub fn find(table: Table, significance: F64, max_set_size: Size, forbidden: Set<
   Skeleton { links, removals, forbidden: forbidden.keys().sorted() }
 }
 
-// The test with the set of this size that leaves the least correlation, and so has the highest
-// p-value. Stopping at the first set that's good enough would make the evidence depend on the
-// names.
+// The test with the set of this size that has the highest p-value. Stopping at the first set that's
+// good enough would make the evidence depend on the names.
 fn best_explanation(table: Table, neighbors: [List<Size>], a: Size, b: Size, size: Size) -> Test?
     fails Problem {
   proved require every near in neighbors { is_rising(near) }
@@ -131,7 +130,7 @@ fn best_explanation(table: Table, neighbors: [List<Size>], a: Size, b: Size, siz
       some(set) => set.size == size
         and is_near(neighbors, a, b, set)
         and not least.is_nan()
-        and identical(least, independence.partial_correlation(table, a, b, set).abs())
+        and identical(least, independence.strength(table, a, b, set))
     }
 
     invariant every other: Test {
@@ -144,7 +143,7 @@ fn best_explanation(table: Table, neighbors: [List<Size>], a: Size, b: Size, siz
       }
     }
 
-    strength = independence.partial_correlation(table, a, b, candidates.set()).abs()
+    strength = independence.strength(table, a, b, candidates.set())
     if strength < least {
       least = strength
       best = candidates.set()

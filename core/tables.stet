@@ -1,12 +1,18 @@
 // A table of measurements, checked and reduced to what the tests need.
+part gaps
+
+import bitset { BitSet }
 import csv
 import math
-import ./problems { Problem }
+import ./problems { Obstacle, Problem }
 
 // A test has `rows - 3` degrees of freedom, less one for each column that it accounts for.
 pub const min_rows = 4
 
 pub data Column { name: Text, values: List<F64> }
+
+// A column in which none stands for a missing value.
+pub data ColumnWithGaps { name: Text, values: List<F64?> }
 
 // Why a table was refused.
 pub type TableError =
@@ -15,6 +21,7 @@ pub type TableError =
   | uneven_columns(Text, Text)
   | not_finite(Text, Size)  // A column, and an index into its values.
   | constant(Text)
+  | too_few_values(Text, Size)  // A column of a table with gaps, and how many values it has.
   | bad_csv(csv.ParseError)
   | not_a_number(Text, Size)  // A column, and a line of the CSV text, counted from 1.
   | no_such_column(Text)      // One that was to be left out.
@@ -27,6 +34,8 @@ TableError is Shown {
       :uneven_columns(a, b) => "columns \"{a}\" and \"{b}\" have different lengths"
       :not_finite(name, row) => "column \"{name}\" has no finite number at index {row}"
       :constant(name) => "column \"{name}\" never varies, so nothing can be learned about it"
+      :too_few_values(name, count) =>
+        "column \"{name}\" needs at least {min_rows} values, and has {count}"
       :bad_csv(error) => "{error}"
       :not_a_number(name, line) => "column \"{name}\" has no number on line {line}"
       :no_such_column(name) => "there's no column named \"{name}\" to leave out"
@@ -39,7 +48,10 @@ TableError is Shown {
 pub type Table {
   pub readonly names: List<Text>,
   pub readonly row_count: Size,
-  correlations: List<List<F64>>,
+  // An entry is only a correlation if neither of its columns has a gap.
+  internal readonly correlations: List<List<F64>>,
+  // A test that loses rows has to go back to the values. A table with no gaps keeps none.
+  series: List<Series> = [],
 } where row_count >= min_rows
   claim every i in 0..@names.size {
     every j in 0..i { @names[j] < @names[i] }
@@ -49,6 +61,12 @@ pub type Table {
 pub fn Table.new(take columns: List<Column>) -> Table fails TableError {
   columns.sort_by(column => column.name[..])
   summarize(columns)
+}
+
+// The same, from columns that may have gaps. A row with no value in any of them isn't counted.
+pub fn Table.with_gaps(take columns: List<ColumnWithGaps>) -> Table fails TableError {
+  columns.sort_by(column => column.name[..])
+  summarize_with_gaps(columns)
 }
 
 // Reads a header of names and then rows of numbers, ignoring spaces around each. A missing value is
@@ -91,20 +109,22 @@ fn summarize(columns: [Column]) -> Table fails TableError {
 
   claim if succeeds { result.names == columns.map(column => column.name) }
 
-  first = columns.first() else fail :too_few_rows(0)
-  for at, column in columns {
-    if at > 0 and column.name == columns[at - 1].name { fail :duplicate_name(column.name) }
-    if column.values.size != first.values.size { fail :uneven_columns(first.name, column.name) }
-  }
-
-  row_count = first.values.size
+  names = columns.map(column => column.name)
+  row_count = common_length(names, columns.map(column => column.values.size))
   if row_count < min_rows { fail :too_few_rows(row_count) }
   standardized = columns.map(column => standardize(column))
-  Table {
-    names: columns.map(column => column.name),
-    row_count,
-    correlations: correlate(standardized),
+  Table { names, row_count, correlations: correlate(standardized) }
+}
+
+// Checks that some sorted columns have distinct names and one length, and returns it.
+fn common_length(names: [Text], lengths: [Size]) -> Size fails TableError {
+  length = lengths.first() else fail :too_few_rows(0)
+  for at, name in names {
+    if at > 0 and name == names[at - 1] { fail :duplicate_name(name) }
+    if lengths[at] != length { fail :uneven_columns(names[0], name) }
   }
+
+  length
 }
 
 // Shifts and scales a column to a mean of 0 and a length of 1.
@@ -156,8 +176,6 @@ fn dot(a: [F64], b: [F64]) -> F64 {
 
   total
 }
-
-internal fn Table.correlation(self, a: Size, b: Size) -> F64 { @correlations[a][b] }
 
 internal fn Table.names_of(self, columns: [Size]) -> List<Text> {
   columns.map(column => @names[column])

@@ -5,6 +5,8 @@ fn of(x: [F64], y: [F64]) -> Table {
   Table([Column { name: "y", values: y }, Column { name: "x", values: x }])
 }
 
+fn Table.correlation(self, a: Size, b: Size) -> F64 { @correlations[a][b] }
+
 test "a table has sorted names and Pearson's correlations" {
   table = of(xs, ys)
   expect table.names == ["x", "y"] and table.row_count == 5
@@ -82,4 +84,51 @@ test "columns can be left out of CSV, whatever they hold" {
   expect Table.from_csv(text, leave_out: [""]) fails :not_a_number("day", 2)
   expect Table.from_csv(text, leave_out: ["", "day", "Day"]) fails :no_such_column("Day")
   expect Table.from_csv(text, leave_out: ["", "day", "x", "y"]) fails :too_few_rows(0)
+}
+
+fn with_gaps(x: [F64?], y: [F64?]) -> Table {
+  Table.with_gaps([
+    ColumnWithGaps { name: "y", values: y },
+    ColumnWithGaps { name: "x", values: x },
+  ])
+}
+
+fn filled(values: [F64]) -> List<F64?> { values.map(value => some(value)) }
+
+test "with no gaps, asking for them gives the same table or refusal" (x: List<F64>, y: List<F64>) {
+  for other in [y, x.reversed()] {
+    table = of(x, other) catch error {
+      expect with_gaps(filled(x), filled(other)) fails same and same == error
+      continue
+    }
+
+    expect with_gaps(filled(x), filled(other)) == table
+  }
+}
+
+test "a row with no values isn't counted, and isn't a gap" {
+  blank: List<F64?> = [none]
+  table = with_gaps(blank + filled(xs) + blank, blank + filled(ys) + blank)
+  expect table == of(xs, ys) and not table.has_gaps()
+
+  uneven = with_gaps(blank + filled(xs) + blank, blank + filled(ys) + filled([7.0]))
+  expect uneven.row_count == 6 and uneven.has_gaps()
+}
+
+test "a column with gaps needs four finite values that vary" {
+  y = filled(ys)
+  expect with_gaps([1.0, none, 2.0, 3.0, 4.0], y) succeeds
+  expect with_gaps([1.0, none, 2.0, none, 4.0], y) fails :too_few_values("x", 3)
+  expect with_gaps([none, none], [none, none]) fails :too_few_values("x", 0)
+  expect with_gaps([2.0, none, 2.0, 2.0, 2.0], y) fails :constant("x")
+  expect with_gaps([1.0, none, 2.0, 3.0], y) fails :uneven_columns("x", "y")
+
+  bad = each(F64.nan(), F64.infinity())
+  expect with_gaps(
+    [none, 1.0, none, bad, 3.0, 4.0],
+    [none, 2.0, 1.0, 4.0, 3.0, 5.0],
+  ) fails :not_finite("x", 3)
+
+  twice = ColumnWithGaps { name: "x", values: [1.0, none, 2.0, 3.0, 4.0] }
+  expect Table.with_gaps([twice, twice]) fails :duplicate_name("x")
 }

@@ -6,7 +6,8 @@ import printf
 Test is Shown {
   fn text(self) -> Text {
     given = if @given.is_empty() { "alone" } else { "given {@given.join(", ")}" }
-    "{@first} and {@second} {given} (p = {printf.format_double(@p_value, 'g', 3)})"
+    rows = if @has_lost_rows { ", {@row_count} rows" } else { "" }
+    "{@first} and {@second} {given} (p = {printf.format_double(@p_value, 'g', 3)}{rows})"
   }
 }
 

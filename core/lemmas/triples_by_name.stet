@@ -50,6 +50,8 @@ proof fn witness_has_a_name(search: Search, study: Study, numbered: independence
     given: numbered.given.map(column => names[column]),
     correlation: numbered.correlation,
     p_value: numbered.p_value,
+    row_count: numbered.row_count,
+    has_lost_rows: numbered.row_count < study.table.row_count,
   })
 }
 

@@ -1,0 +1,74 @@
+// Each test uses the rows that have values in all of its columns.
+import directlinks { Problem, Table, learn, test_independence }
+import ./patterns { blank, chain, chain_with_gaps, collider, indicator, mix, overlapping, payslips }
+import ./samples { sketch }
+
+test "a removal that has lost rows says how many it used" {
+  (gap_count, row_count) = each((16, 48), (32, 32))
+  graph = learn(chain_with_gaps(gap_count), 0.01)
+  expect sketch(graph) == "a-b b-c"
+  expect graph.removals.map(test => "{test}") == ["a and c given b (p = 1, {row_count} rows)"]
+}
+
+test "gaps in other columns cost a test no rows" {
+  test = test_independence(chain_with_gaps(16), "a", "c")
+  expect test == test_independence(chain_with_gaps(0), "a", "c")
+  expect test.row_count == 64 and not test.has_lost_rows and not "{test}".contains("rows")
+}
+
+test "a collider is found from the rows that its ends share" {
+  graph = learn(collider(), 0.01)
+  expect sketch(graph) == "x>z y>z"
+  expect graph.removals.map(test => "{test}") == ["x and y alone (p = 1, 32 rows)"]
+}
+
+test "a removal has the highest p-value, even if another set leaves less correlation" {
+  (a, b) = (mix("a", [1.0, 0.8]), mix("b", [1.0, 0.0, 0.8]))
+  (m, n) = (mix("m", [1.0, 0.0, 0.0, 0.3]), mix("n", [1.0, 0.0, 0.0, 0.0, 0.35]))
+  table = Table.with_gaps([a, b, m, blank(n, 33, 64)])
+  removal = learn(table, 0.01).removal("a", "b") else panic("it's removed")
+  expect "{removal}" == "a and b given n (p = 0.438, 32 rows)"
+  expect removal.correlation.to_fixed(3) == "0.146"
+  expect test_independence(table, "a", "b", ["m"]).correlation.to_fixed(3) == "0.114"
+
+  whole = learn(Table.with_gaps([a, b, m, n]), 0.01).removal("a", "b") else panic("it's removed")
+  expect "{whole}" == "a and b given m (p = 0.374)"
+}
+
+test "a test needs four rows, and one more for each column in its set" {
+  expect test_independence(overlapping(3), "b", "a") fails :cannot_run(["a", "b"], :too_few_left(3))
+  expect test_independence(overlapping(4), "a", "b").row_count == 4
+  expect test_independence(overlapping(4), "a", "c", ["b"]) fails :cannot_run(
+    ["a", "c", "b"],
+    :too_few_left(4),
+  )
+  expect test_independence(overlapping(5), "a", "c", ["b"]).row_count == 5
+}
+
+test "a test is refused if a column never varies on its rows" {
+  (a, b, _) = chain()
+  table = Table.with_gaps([a, blank(b, 1, 16), indicator("flag", 1, 4)])
+  expect test_independence(table, "a", "flag") succeeds
+  expect test_independence(table, "a", "b", ["flag"]) fails :cannot_run(
+    ["a", "b", "flag"],
+    :never_varies("flag"),
+  )
+}
+
+test "a test is refused if columns determine each other on its rows" {
+  expect test_independence(payslips(16), "net", "tax", ["gross"]) fails :cannot_run(
+    ["net", "tax", "gross"],
+    :determine_each_other(["gross", "net", "tax"]),
+  )
+  expect test_independence(payslips(0), "net", "tax", ["gross"]) fails :redundant_columns([
+    "gross", "net", "tax",
+  ])
+}
+
+test "such a refusal gives the columns and the reason" {
+  start = `the columns ["a", "b"] can't be tested on the rows where they all have values: `
+  expect "{Problem.cannot_run(["a", "b"], :too_few_left(3))}" == start + "that leaves only 3 rows"
+  expect "{Problem.cannot_run(["a", "b"], :never_varies("b"))}" == start + `"b" never varies there`
+  expect "{Problem.cannot_run(["a", "b"], :determine_each_other(["a", "b"]))}"
+    == start + `each of ["a", "b"] can be computed there from the rest of them`
+}
