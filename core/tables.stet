@@ -74,28 +74,58 @@ pub fn Table.with_gaps(take columns: List<ColumnWithGaps>) -> Table fails TableE
 // The columns in `leave_out`, such as ids and dates, aren't read.
 pub fn Table.from_csv(text: Str, separator: csv.Separator = ',', leave_out: [Text] = []) -> Table
     fails TableError {
-  Table(read_columns(text, separator, leave_out) catch csv.ParseError(error) {
-    fail TableError.bad_csv(error)
-  })
+  var columns = List<Column>()
+  for (name, values) in take read_columns(text, separator, leave_out, number_in) {
+    columns.push(Column { name, values })
+  }
+
+  Table(columns)
 }
 
-fn read_columns(text: Str, separator: csv.Separator, leave_out: [Text]) -> List<Column> {
+// The same, except that a cell is a gap if it's empty or is one of the markers. A row with no value
+// in any kept column isn't counted.
+pub fn Table.from_csv_with_gaps(
+  text: Str,
+  separator: csv.Separator = ',',
+  leave_out: [Text] = [],
+  markers: [Text] = ["NA"],
+) -> Table fails TableError {
+  cells = read_columns<F64?>(text, separator, leave_out, (cell, name, line) => {
+    is_gap = cell.is_empty() or markers.any(marker => marker.trim() == cell)
+    if is_gap { none } else { number_in(cell, name, line) }
+  })
+
+  var columns = List<ColumnWithGaps>()
+  for (name, values) in take cells { columns.push(ColumnWithGaps { name, values }) }
+  Table.with_gaps(columns)
+}
+
+fn number_in(cell: Str, name: Str, line: Size) -> F64 fails TableError {
+  cell.to_float() else fail :not_a_number(name, line)
+}
+
+// Returns each kept column's name and values. `value_of` gets a cell, its column's name and its
+// line.
+fn read_columns<T: Plain>(
+  text: Str,
+  separator: csv.Separator,
+  leave_out: [Text],
+  value_of: fn(Str, Str, Size) -> T fails TableError,
+) -> List<(Text, List<T>)> fails TableError {
   // Strict CSV allows no space beside a quote. Repairing that takes longer than reading does.
   leniency = csv.Leniency { trim_around_quotes: true }
   strict: Text = if text.has('"') { csv.repair(text, separator, leniency) } else { text }
-  var reader = csv.named_reader(strict, separator)
+  var reader = csv.named_reader(strict, separator) catch error { fail :bad_csv(error) }
   names = reader.names.map(name => Text(name.trim()))
   for name in leave_out {
-    if not names.has(name) { fail TableError.no_such_column(name) }
+    if not names.has(name) { fail :no_such_column(name) }
   }
 
   kept = List.filled_by(names.size, at => at).filter(at => not leave_out.has(names[at]))
-  var columns = kept.map(at => Column { name: names[at], values: [] })
-  while reader.next() {
-    for at, edit column in columns {
-      cell = reader.row[kept[at]].trim()
-      value = cell.to_float() else fail TableError.not_a_number(column.name, reader.line)
-      column.values.push(value)
+  var columns = kept.map(at => (names[at], List<T>()))
+  while reader.next() catch error { fail :bad_csv(error) } {
+    for at, edit (name, values) in columns {
+      values.push(value_of(reader.row[kept[at]].trim(), name, reader.line))
     }
   }
 

@@ -132,3 +132,23 @@ test "a column with gaps needs four finite values that vary" {
   twice = ColumnWithGaps { name: "x", values: [1.0, none, 2.0, 3.0, 4.0] }
   expect Table.with_gaps([twice, twice]) fails :duplicate_name("x")
 }
+
+test "in CSV, a gap is an empty cell or a marker, with or without spaces and quotes" {
+  expected = with_gaps([1.0, 2.0, none, 4.0, 5.0], filled(ys))
+  text = "x,y\n1,2\n2,1\nGAP,4\n4,3\nGAP,GAP\n5,5\n"
+  gap = each("", "  ", `""`, "NA", " NA ", ` " NA" `)
+  expect Table.from_csv_with_gaps(text.replace("GAP", gap)) == expected
+
+  listed = text.replace("GAP", each("", "?", "nan", " -999"))
+  expect Table.from_csv_with_gaps(listed, markers: ["?", "nan", "-999 "]) == expected
+}
+
+test "a marker is matched exactly, and other text is still refused" {
+  cell = each("na", "N A", "NAN", "nan", "inf", "1e999", "?")
+  expect Table.from_csv_with_gaps("x,y\n1,\n2,{cell}\n") fails :not_a_number("y", 3)
+  expect Table.from_csv_with_gaps("x,y\n1,\n2,NA\n", markers: []) fails :not_a_number("y", 3)
+  expect Table.from_csv_with_gaps("x,y\n1,\n2\n") fails :bad_csv(_)
+
+  text = "x,y\n1,2\n2,1\n-999.0,4\n4,3\n5,5\n"
+  expect Table.from_csv_with_gaps(text, markers: ["-999"]) == Table.from_csv(text)
+}

@@ -72,3 +72,16 @@ test "such a refusal gives the columns and the reason" {
   expect "{Problem.cannot_run(["a", "b"], :determine_each_other(["a", "b"]))}"
     == start + `each of ["a", "b"] can be computed there from the rest of them`
 }
+
+test "CSV is read with gaps, and without its ids" {
+  text = "id,a,b\nr1,1,2\nr2,2,1\nr3,,3\nr4,3,5\nr5,4,4\nr6,5,9\nr7,7, NA\nr8,,\n"
+  table = Table.from_csv_with_gaps(text, leave_out: ["id"])
+  expect table.row_count == 7
+  expect learn(table, 0.01).removals.map(test => "{test}") == ["a and b alone (p = 0.0649, 5 rows)"]
+  expect Table.from_csv_with_gaps(text.replace("NA", "-999"), ',', ["id"], ["-999"]) == table
+
+  expect Table.from_csv_with_gaps(text) fails :not_a_number("id", 2)
+  expect Table.from_csv_with_gaps(text, leave_out: ["id", "date"]) fails :no_such_column("date")
+  expect Table.from_csv(text, leave_out: ["id"]) fails :not_a_number("a", 4)
+  expect Table.from_csv_with_gaps(text, ',', ["id"], ["-999"]) fails :not_a_number("b", 8)
+}
