@@ -15,6 +15,7 @@ import ./core/orientation
 import ./core/problems
 import ./core/promises
 import ./core/skeleton
+import ./core/skipped_tests
 import ./core/subsets
 import ./core/tables
 import ./core/triples
@@ -216,6 +217,7 @@ pub fn learn(table: Table, significance: F64, options: Options = Options {}) -> 
   if not 0.0 < significance < 1.0 { fail :bad_significance(significance) }
   known = knowledge.known_order(table, options.orderings)
   forbidden = knowledge.forbidden_pairs(table, options.forbidden)
+  skipped_tests.check_pairs(table, forbidden)
   max_set_size = min(options.max_set_size, independence.largest_set(table))
   found = skeleton.find(table, significance, max_set_size, forbidden)
   search = triples.Search { table, found, significance, max_set_size }

@@ -64,14 +64,15 @@ fn is_explained(search: Search, neighbors: [List<Size>], a: Size, b: Size) -> Bo
   false
 }
 
-// A test that can't be run separates nothing, since a warning mustn't cost the caller their graph.
+// A test that's skipped separates nothing. Nor does one that's refused, since a warning mustn't
+// cost the caller their graph.
 fn separates(search: Search, a: Size, b: Size, given: [Size]) -> Bool {
-  test = independence.run(search.table, a, b, given) catch problem {
+  test = independence.run_unless_skipped(search.table, a, b, given) catch problem {
     if problem is :redundant_columns(_) { return false }
     panic("the size limit allows for the table's rows")
   }
 
-  test.separates(search.significance)
+  test?.separates(search.significance) else false
 }
 
 // The claims above are written in terms of these definitions.

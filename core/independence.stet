@@ -38,10 +38,29 @@ pub fn run(table: Table, first: Size, second: Size, given: [Size]) -> Test fails
   Test { first, second, given, correlation, p_value: (z / 2.0.sqrt()).erfc(), row_count }
 }
 
+// Runs a test for learning, or returns none if it's skipped. Gaps can leave a test unable to run.
+// And if one that keeps under half of its pair's rows counted, a sparse column would explain real
+// links away just by discarding rows.
+pub fn run_unless_skipped(table: Table, first: Size, second: Size, given: [Size]) -> Test?
+    fails Problem {
+  if 2 * table.rows_with(first, second, given) < table.rows_with(first, second, []) { return none }
+  run(table, first, second, given) catch :cannot_run(_, _) { return none }
+}
+
+// A test that has lost no rows is never skipped, even if it's refused.
+pub fn is_skipped(table: Table, first: Size, second: Size, given: [Size]) -> Bool {
+  test = run_unless_skipped(table, first, second, given) catch _ { return false }
+  test is none
+}
+
 // Ranks the tests of a pair with sets of one size, so that the least has the highest p-value. With
 // no gaps they all have the same rows, so the correlation does that, and is quicker to work out.
-pub fn strength(table: Table, first: Size, second: Size, given: [Size]) -> F64 fails Problem {
-  if table.has_gaps() { return -run(table, first, second, given).p_value }
+// Returns none if the test is skipped.
+pub fn strength(table: Table, first: Size, second: Size, given: [Size]) -> F64? fails Problem {
+  if table.has_gaps() {
+    return -(try run_unless_skipped(table, first, second, given)).p_value
+  }
+
   correlation_on_all_rows(table, first, second, given).abs()
 }
 

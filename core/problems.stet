@@ -8,6 +8,8 @@ pub type Problem =
   | redundant_columns(List<Text>)
   // A test that has lost rows to gaps: its two columns and then its set, and the reason.
   | cannot_run(List<Text>, Obstacle)
+  // The pairs that have lost rows to gaps and can't be tested even alone, sorted.
+  | untestable_pairs(List<(Text, Text)>)
 
 // Why a test can't be run on the rows that have values in all of its columns.
 pub type Obstacle = too_few_left(Size) | never_varies(Text) | determine_each_other(List<Text>)
@@ -26,6 +28,8 @@ Problem is Shown {
         "each of the columns {names} can be computed from the rest of them, so leave one out"
       :cannot_run(names, obstacle) =>
         "the columns {names} can't be tested on the rows where they all have values: {obstacle}"
+      :untestable_pairs(pairs) => "the pairs {pairs} can't be tested on the rows that they share, "
+        + "so forbid each pair or leave out one of its columns"
     }
   }
 }

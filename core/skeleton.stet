@@ -92,8 +92,8 @@ pub fn find(table: Table, significance: F64, max_set_size: Size, forbidden: Set<
   Skeleton { links, removals, forbidden: forbidden.keys().sorted() }
 }
 
-// The test with the set of this size that has the highest p-value. Stopping at the first set that's
-// good enough would make the evidence depend on the names.
+// Of the tests with sets of this size that aren't skipped, the one with the highest p-value.
+// Stopping at the first set that's good enough would make the evidence depend on the names.
 fn best_explanation(table: Table, neighbors: [List<Size>], a: Size, b: Size, size: Size) -> Test?
     fails Problem {
   proved require every near in neighbors { is_rising(near) }
@@ -130,7 +130,7 @@ fn best_explanation(table: Table, neighbors: [List<Size>], a: Size, b: Size, siz
       some(set) => set.size == size
         and is_near(neighbors, a, b, set)
         and not least.is_nan()
-        and identical(least, independence.strength(table, a, b, set))
+        and identical(some(least), independence.strength(table, a, b, set))
     }
 
     invariant every other: Test {
@@ -143,7 +143,7 @@ fn best_explanation(table: Table, neighbors: [List<Size>], a: Size, b: Size, siz
       }
     }
 
-    strength = independence.strength(table, a, b, candidates.set())
+    strength = independence.strength(table, a, b, candidates.set()) else continue
     if strength < least {
       least = strength
       best = candidates.set()
@@ -153,7 +153,7 @@ fn best_explanation(table: Table, neighbors: [List<Size>], a: Size, b: Size, siz
   independence.run(table, a, b, try best)
 }
 
-fn allowed_pairs(column_count: Size, forbidden: Set<Pair>) -> List<Pair> {
+pub fn allowed_pairs(column_count: Size, forbidden: Set<Pair>) -> List<Pair> {
   claim every pair: Pair {
     result.has(pair) == is_allowed(pair, column_count, forbidden)
   }

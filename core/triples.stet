@@ -134,7 +134,8 @@ fn consult(
         }
       }
 
-      test = independence.run(search.table, first, second, candidates.set())
+      test =
+        independence.run_unless_skipped(search.table, first, second, candidates.set()) else continue
       if test.separates(search.significance) { record(edit witnesses, test) }
     }
   }
