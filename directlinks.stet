@@ -35,6 +35,7 @@ pub type Rule = evidence.Rule
 pub type Premise = evidence.Premise
 pub type UnclearTriple = evidence.UnclearTriple
 pub type MaskedLink = evidence.MaskedLink
+pub type SkippedTest = evidence.SkippedTest
 pub type Assumption = assumptions.Assumption
 
 pub data Options {
@@ -56,6 +57,8 @@ pub type Graph {
   pub readonly masked_links: List<MaskedLink>,
   // The forbidden pairs that no set separates, so that the data would keep their links. Sorted.
   pub readonly unexplained_forbidden: List<(Text, Text)>,
+  // For each link that had a test skipped, the one with the smallest set. Sorted like the links.
+  pub readonly not_fully_tested: List<SkippedTest>,
   // The largest sets that could be tried: the caller's limit, or less if the table is short.
   pub readonly max_set_size: Size,
 }
@@ -226,6 +229,7 @@ pub fn learn(table: Table, significance: F64, options: Options = Options {}) -> 
   named_removals = found.removals.map(test => evidence.name_test(table, test))
   masked_links = masking.find(named_removals)
   unexplained = forbidden_links.unexplained(search)
+  skipped = skipped_tests.find(search)
   learned = Graph {
     columns: table.names,
     links: evidence.name_links(table, found.links, oriented.directions, known, max_set_size),
@@ -234,6 +238,7 @@ pub fn learn(table: Table, significance: F64, options: Options = Options {}) -> 
     unclear_triples: judged.filter_map(triple => evidence.name_if_unclear(table, triple)),
     masked_links,
     unexplained_forbidden: unexplained.map(((a, b)) => (table.names[a], table.names[b])),
+    not_fully_tested: skipped.map(test => evidence.name_skipped(table, test)),
     max_set_size,
   }
 
@@ -381,6 +386,7 @@ Graph is Shown {
     add_section(edit report, "Masked links", @masked_links)
     unexplained = @unexplained_forbidden.map(((a, b)) => "{a} and {b}")
     add_section(edit report, "Forbidden, but not explained away", unexplained)
+    add_section(edit report, "Not fully tested", @not_fully_tested)
     add_section(edit report, "Explained away", @removals)
     add_section(edit report, "Unclear triples", @unclear_triples)
     add_section(edit report, "Assuming that", @assumptions())

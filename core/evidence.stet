@@ -5,6 +5,7 @@ import ./independence
 import ./orientation
 import ./precedence { Precedence, Step }
 import ./skeleton { Pair, neighbors_of }
+import ./skipped_tests
 import ./tables { Table }
 import ./triples { Triple }
 
@@ -66,6 +67,15 @@ pub data MaskedLink {
   second_removal: Test,  // It removed `second` from `target`, and has `first` in its set.
 }
 
+// A test of a link that learning skipped because of gaps, and that might have explained it away.
+pub data SkippedTest {
+  first: Text,  // This sorts before `second`.
+  second: Text,
+  given: List<Text>,       // Sorted.
+  row_count: Size,         // How many rows have values in the two columns and all of the set.
+  shared_row_count: Size,  // How many have values in the two columns.
+}
+
 // Searches a list that's sorted by pairs of names, since it can have an item for every pair.
 pub fn find_pair<T: Copy>(items: [T], a: Str, b: Str, names_of: fn(T) -> (Str, Str)) -> T? {
   wanted = (min(a, b), max(a, b))
@@ -84,6 +94,16 @@ pub fn name_test(table: Table, test: independence.Test) -> Test {
     p_value: test.p_value,
     row_count: test.row_count,
     has_lost_rows: test.row_count < table.row_count,
+  }
+}
+
+pub fn name_skipped(table: Table, test: skipped_tests.SkippedTest) -> SkippedTest {
+  SkippedTest {
+    first: table.names[test.first],
+    second: table.names[test.second],
+    given: table.names_of(test.given),
+    row_count: table.rows_with(test.first, test.second, test.given),
+    shared_row_count: table.rows_with(test.first, test.second, []),
   }
 }
 

@@ -53,3 +53,9 @@ MaskedLink is Shown {
     "{@target} may be linked to {@first} or {@second}, which explain each other away"
   }
 }
+
+SkippedTest is Shown {
+  fn text(self) -> Text {
+    "{@first} and {@second} given {@given.join(", ")} ({@row_count} of {@shared_row_count} rows)"
+  }
+}
