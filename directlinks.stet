@@ -61,6 +61,7 @@ pub type Graph {
   pub readonly not_fully_tested: List<SkippedTest>,
   // The largest sets that could be tried: the caller's limit, or less if the table is short.
   pub readonly max_set_size: Size,
+  has_gaps: Bool,  // Whether the table had any.
 }
   // The lookups by name depend on these.
   claim promises.are_links_sorted(@links)
@@ -240,6 +241,7 @@ pub fn learn(table: Table, significance: F64, options: Options = Options {}) -> 
     unexplained_forbidden: unexplained.map(((a, b)) => (table.names[a], table.names[b])),
     not_fully_tested: skipped.map(test => evidence.name_skipped(table, test)),
     max_set_size,
+    has_gaps: table.has_gaps(),
   }
 
   spec study = study_of(table, significance, options, learned)
@@ -341,6 +343,8 @@ fn Graph.assumptions_of(self, premises: [Premise]) -> List<Assumption> {
   claim promises.names_orderings(result, @links, premises)
 
   var found = copy assumptions.standing
+  if @has_gaps { found.push(:unrelated_gaps) }
+  if not @not_fully_tested.is_empty() { found.push(:no_skipped_explanation) }
   if @links.any(link => link.has_untried_sets) { found.push(:sets_large_enough(@max_set_size)) }
   for (a, b) in @forbidden { found.push(:forbidden(a, b)) }
   reached = graph.reachable(premises, premise => @premises_of(premise))

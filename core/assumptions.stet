@@ -8,6 +8,10 @@ pub type Assumption =
   | faithful
   // Each test of unrelated columns breaks this about as often as the significance level says.
   | no_chance_relations
+  // The table has gaps, so a test's rows have to be a fair sample of all of them.
+  | unrelated_gaps
+  // Some link isn't fully tested.
+  | no_skipped_explanation
   // The search stopped at sets of this size, though some link had larger ones to try.
   | sets_large_enough(Size)
   | forbidden(Text, Text)
@@ -32,6 +36,8 @@ Assumption is Shown {
       :no_feedback => "no column feeds back into its own causes"
       :faithful => "no effect cancels out, or is too weak for the tests to see"
       :no_chance_relations => "no test mistakes chance for a relation"
+      :unrelated_gaps => "whether a value is missing has nothing to do with the table's values"
+      :no_skipped_explanation => "no skipped test would explain a link away"
       :sets_large_enough(size) =>
         "no link needs more than {size.with_noun("column", "columns")} to explain it away"
       :forbidden(a, b) => "{a} and {b} have no direct link"

@@ -1,6 +1,7 @@
 // What the graph and its arrows say that they rest on.
 import directlinks { Assumption, Column, Options, Ordering, Table, learn }
 import random
+import ./patterns { chain_with_gaps, collider, payslips }
 import ./samples {
   Study, arrows_of, as_orderings, exact, exact_level, exact_table, noisy_studies, parse_causes,
   random_causes, sampled_columns,
@@ -91,4 +92,24 @@ test "a short table cuts the search short too" {
 
   graph = learn(table, 0.05)
   expect graph.links.size == 3 and graph.assumptions() == standing + [:sets_large_enough(0)]
+}
+
+test "gaps are assumed to be unrelated to the values, by the graph and by each arrow" {
+  expect learn(chain_with_gaps(0), 0.01).assumptions() == standing
+  expect learn(chain_with_gaps(each(1, 16, 32)), 0.01).assumptions() == standing + [:unrelated_gaps]
+  expect learn(collider(), 0.01).assumptions_behind(each("x", "y"), "z")
+    == standing + [:unrelated_gaps]
+}
+
+test "a link that isn't fully tested adds an assumption, before any of the caller's" {
+  both = standing + [:unrelated_gaps, :no_skipped_explanation]
+  expect learn(chain_with_gaps(33), 0.01).assumptions() == both
+  expect learn(payslips(16), 0.01).assumptions_behind("net", "gross") == both
+
+  options = Options { forbidden: [("net", "tax")] }
+  expect learn(payslips(16), 0.01, options).assumptions() == both + [:forbidden("net", "tax")]
+  expect "{learn(chain_with_gaps(33), 0.01)}".lines().last_items(2) == [
+    "  whether a value is missing has nothing to do with the table's values",
+    "  no skipped test would explain a link away",
+  ]
 }

@@ -1,5 +1,5 @@
 // Tables that are made from known causes.
-import directlinks { Column, Graph, Options, Ordering, Table, learn }
+import directlinks { Column, ColumnWithGaps, Graph, Options, Ordering, Table, learn }
 import random
 
 // On an exact table, this level removes a link only if no more than a rounding error is left.
@@ -95,6 +95,12 @@ pub fn sampled_columns(
 ) -> List<Column> {
   noise = List.filled_by(column_count, _ => List.filled_by(row_count, _ => rng.normal()))
   with_effects(noise, causes)
+}
+
+// Blanks each of a column's values with this chance.
+pub fn with_random_gaps(edit rng: random.Rng, column: Column, chance: F64) -> ColumnWithGaps {
+  values = column.values.map(value => if rng.chance(chance) { none } else { some(value) })
+  ColumnWithGaps { name: column.name, values }
 }
 
 // A noisy table, all that it was learned with, and the graph.
