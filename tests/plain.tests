@@ -4,10 +4,10 @@ import directlinks { Column, Options, Table, learn }
 import random
 import ./samples { Study, name_of, noisy_columns, noisy_studies }
 
-fn dot(a: [F64], b: [F64]) -> F64 { List.filled_by(a.size, row => a[row] * b[row]).sum() }
+pub fn dot(a: [F64], b: [F64]) -> F64 { List.filled_by(a.size, row => a[row] * b[row]).sum() }
 
 // What's left of `values` after regressing it on vectors that are at right angles to each other.
-fn residual(values: [F64], basis: [List<F64>]) -> List<F64> {
+pub fn residual(values: [F64], basis: [List<F64>]) -> List<F64> {
   var left = copy values
   for vector in basis {
     slope = dot(left, vector) / dot(vector, vector)
@@ -17,7 +17,7 @@ fn residual(values: [F64], basis: [List<F64>]) -> List<F64> {
   left
 }
 
-fn p_value(columns: [Column], a: Int, b: Int, given: [Int]) -> F64 {
+pub fn p_value(columns: [Column], a: Int, b: Int, given: [Int]) -> F64 {
   row_count = columns[a].values.size
   var basis: List<List<F64>> = [List.filled(row_count, 1.0)]
   for column in given { basis.push(residual(columns[column].values, basis)) }
@@ -27,7 +27,7 @@ fn p_value(columns: [Column], a: Int, b: Int, given: [Int]) -> F64 {
   1.0 - (z.abs() / 2.0.sqrt()).erf()
 }
 
-fn every_set_of(column_count: Size) -> List<List<Int>> {
+pub fn every_set_of(column_count: Size) -> List<List<Int>> {
   numbers = List.filled_by(column_count, column => column)
   List.filled_by(1 << column_count, bits => numbers.filter(c => ((bits >> c) & 1) == 1))
 }
