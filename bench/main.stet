@@ -1,6 +1,7 @@
 // Times the package on a made-up table, and scores its graph against the true causes.
-// Its arguments are the number of columns, of rows, and of causes for each column.
-import directlinks { Column, Table }
+// Its arguments are the number of columns, of rows and of causes for each column, and then, if the
+// table is to have gaps, the percentage of cells that are blank.
+import directlinks { Column, ColumnWithGaps, Table }
 import random
 
 type Sample { columns: List<Column>, causes: Set<(Text, Text)> }
@@ -23,16 +24,28 @@ fn make_sample(column_count: Size, row_count: Size, causes_each: F64) -> Sample 
   Sample { columns, causes }
 }
 
+fn blank_some(columns: [Column], chance: F64) -> List<ColumnWithGaps> {
+  var rng = random.new(2)
+  columns.map(column => ColumnWithGaps {
+    name: column.name,
+    values: column.values.map(value => if rng.chance(chance) { none } else { some(value) }),
+  })
+}
+
 fn main() -> u8 {
-  [some(column_count), some(row_count), some(causes_each)] = Env.args()
-      .map(arg => Size.of(try arg.to_int())) else {
-    Log.line("usage: bench COLUMNS ROWS CAUSES")
-    return 2
-  }
+  numbers = Env.args().map(arg => Size.of(try arg.to_int()))
+  if numbers.size > 4 or numbers.has(none) { return usage() }
+  [some(column_count), some(row_count), some(causes_each), ..] = numbers else return usage()
 
   Sample { columns, causes } = make_sample(column_count, row_count, F64(causes_each))
+  gappy = if numbers is [_, _, _, some(percent)] {
+    blank_some(columns, F64(percent) / 100.0)
+  } else {
+    none
+  }
+
   start = Clock.monotonic()
-  table = Table(columns)
+  table = if take gappy is some(blanked) { Table.with_gaps(blanked) } else { Table(columns) }
   summarized = Clock.monotonic()
   graph = directlinks.learn(table, 0.01)
   Console.print("table in {summarized - start}, graph in {Clock.monotonic() - summarized}")
@@ -53,5 +66,11 @@ fn main() -> u8 {
   }
 
   Console.print("{causes.size} true links: {tally}")
+  Console.print("{graph.not_fully_tested.size} links aren't fully tested")
   0
+}
+
+fn usage() -> u8 {
+  Log.line("usage: bench COLUMNS ROWS CAUSES [PERCENT_BLANK]")
+  2
 }
