@@ -61,3 +61,20 @@ test "rounding errors in a long table don't hide that three indicators add up to
   table = table_of([("a", indicator[0]), ("b", indicator[1]), ("c", indicator[2])])
   expect learn(table, 0.05) fails :redundant_columns(["a", "b", "c"])
 }
+
+test "nor do they hide it from a test that has lost rows" {
+  gap_spacing = each(3, 50)
+  columns = List.filled_by(3, which => ColumnWithGaps {
+    name: ["a", "b", "c"][which],
+    values: List.filled_by(100_003, row => if which == 0 and row % gap_spacing == 0 {
+      none
+    } else {
+      some(F64(Int(row * row % 7 % 3 == which)))
+    }),
+  })
+
+  expect test_independence(Table.with_gaps(columns), "a", "b", ["c"]) fails :cannot_run(
+    _,
+    :determine_each_other(["a", "b", "c"]),
+  )
+}

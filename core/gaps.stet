@@ -1,8 +1,8 @@
 // What a table with gaps keeps, so that each test can use the rows that it has values in.
 part of tables
 
-// A column's values, with 0 in each gap, and the rows that those gaps are in.
-type Series { values: List<F64>, gaps: BitSet }
+// A column's values, as given and as standardized. Each list has 0 in the rows that are gaps.
+type Series { values: List<F64>, standardized: List<F64>, gaps: BitSet }
 
 fn summarize_with_gaps(columns: [ColumnWithGaps]) -> Table fails TableError {
   if columns.all(column => column.values.all(value => value is not none)) {
@@ -16,11 +16,10 @@ fn summarize_with_gaps(columns: [ColumnWithGaps]) -> Table fails TableError {
     .filled_by(length, row => Size(row))
     .filter(row => columns.any(column => column.values[row] is not none))
   series = columns.map(column => Series(column, rows))
-  standardized = columns.map(column => standardize_around_gaps(column, rows))
   Table {
     names,
     row_count: rows.size,
-    correlations: correlate(standardized),
+    correlations: correlate(series.map(one => one.standardized)),
     series: if series.all(one => one.gaps.is_empty()) { [] } else { series },
   }
 }
@@ -39,26 +38,21 @@ fn check_values(column: ColumnWithGaps) fails TableError {
   if count < min_rows { fail :too_few_values(column.name, count) }
 }
 
-fn Series.new(column: ColumnWithGaps, rows: [Size]) -> Series {
-  var series = Series { values: List.filled(rows.size, 0.0), gaps: BitSet() }
+fn Series.new(column: ColumnWithGaps, rows: [Size]) -> Series fails TableError {
+  standardized = standardize(without_gaps(column))
+  zeros = List.filled(rows.size, 0.0)
+  var series = Series { values: zeros, standardized: zeros, gaps: BitSet() }, next = 0
   for at, row in rows {
-    if column.values[row] is some(value) { series.values[at] = value } else { series.gaps.add(at) }
+    if column.values[row] is some(value) {
+      series.values[at] = value
+      series.standardized[at] = standardized[next]
+      next += 1
+    } else {
+      series.gaps.add(at)
+    }
   }
 
   series
-}
-
-// Standardizes the values that a column has, and puts 0 in each of its gaps.
-fn standardize_around_gaps(column: ColumnWithGaps, rows: [Size]) -> List<F64> fails TableError {
-  values = standardize(without_gaps(column))
-  var spread = List.filled(rows.size, 0.0), next = 0
-  for at, row in rows {
-    if column.values[row] is none { continue }
-    spread[at] = values[next]
-    next += 1
-  }
-
-  spread
 }
 
 pub fn Table.has_gaps(self) -> Bool { not @series.is_empty() }
@@ -78,7 +72,12 @@ fn Table.lost_rows(self, columns: [Size]) -> BitSet {
 
 // The correlations among some columns, in the order given, on the rows where they all have values.
 internal fn Table.correlations_among(self, columns: [Size]) -> List<List<F64>> fails Obstacle {
-  rows = @lost_rows(columns).complement(@row_count).list()
+  lost = @lost_rows(columns)
+  if 2 * lost.count() <= @row_count and @correlations_without(columns, lost.list()) is some(found) {
+    return found
+  }
+
+  rows = lost.complement(@row_count).list()
   correlate(columns.map(column => {
     (name, values) = (@names[column], @series[column].values)
     standardize(Column { name, values: rows.map(row => values[row]) }) catch error {
@@ -86,4 +85,32 @@ internal fn Table.correlations_among(self, columns: [Size]) -> List<List<F64>> f
       panic("a table's values are finite")
     }
   }))
+}
+
+// Takes some rows' share out of the whole table's sums, which is quicker than adding up the rest.
+// Returns none if that leaves under a quarter of a column's variance, as when those rows have an
+// outlier or the rest never vary, since the sums' rounding errors could swamp what's left.
+simd fn Table.correlations_without(self, columns: [Size], rows: [Size]) -> List<List<F64>>? {
+  lost = columns.map(column => {
+    values = @series[column].standardized
+    rows.map(row => values[row])
+  })
+
+  // A whole column adds up to 0, and its squares to 1.
+  sums = lost.map(values => math.sum(values))
+  kept_count = F64(@row_count - rows.size)
+  var matrix = List.filled(columns.size, List.filled(columns.size, 1.0)), lengths = List<F64>()
+  for a in 0..columns.size {
+    variance = 1.0 - dot(lost[a], lost[a]) - sums[a] * sums[a] / kept_count
+    if variance < 0.25 { return none }
+    lengths.push(variance.sqrt())
+    for b in 0..a {
+      whole = @correlations[columns[a]][columns[b]]
+      covariance = whole - dot(lost[a], lost[b]) - sums[a] * sums[b] / kept_count
+      matrix[a][b] = covariance / (lengths[a] * lengths[b])
+      matrix[b][a] = matrix[a][b]
+    }
+  }
+
+  matrix
 }

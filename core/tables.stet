@@ -48,7 +48,7 @@ TableError is Shown {
 pub type Table {
   pub readonly names: List<Text>,
   pub readonly row_count: Size,
-  // An entry is only a correlation if neither of its columns has a gap.
+  // The standardized columns' dot products, which are correlations where neither has a gap.
   internal readonly correlations: List<List<F64>>,
   // A test that loses rows has to go back to the values. A table with no gaps keeps none.
   series: List<Series> = [],
