@@ -75,7 +75,8 @@ pub type Graph {
 // lower level leaves fewer links.
 pub fn learn(table: Table, significance: F64, options: Options = Options {}) -> Graph
     fails Problem {
-  // Each removal is a real test of just the columns that it names, which passed the level.
+  // Each removal is a real test of just the columns that it names, which isn't one that's skipped,
+  // and passed the level.
   claim if succeeds {
     every test in result.removals {
       promises.separates(table, significance, test)
@@ -171,6 +172,27 @@ pub fn learn(table: Table, significance: F64, options: Options = Options {}) -> 
     }
   }
 
+  // The links that aren't fully tested are just those with a skipped test, each with the smallest.
+  claim if succeeds {
+    study = study_of(table, significance, options, result)
+    study.lists_skipped(result.not_fully_tested)
+  }
+
+  // If the caller can explain a link away by asking for a test, it doesn't remain without a word.
+  claim if succeeds and skeleton.is_monotonic(table, significance) {
+    every test: Test {
+      if promises.is_linked(result.links, test.first, test.second)
+          and promises.is_candidate(result.links, test)
+          and test.given.size <= result.max_set_size
+          and promises.is_reproducible(table, test)
+          and test.p_value > significance {
+        any skipped in result.not_fully_tested {
+          skipped.first == test.first and skipped.second == test.second
+        }
+      }
+    }
+  }
+
   // Arrows never form a cycle, whether alone or with the orderings.
   claim if succeeds {
     every route: List<Text> {
@@ -261,6 +283,11 @@ pub fn learn(table: Table, significance: F64, options: Options = Options {}) -> 
     by_name.unexplained_pairs_agree(
       search, study, learned.forbidden, unexplained, learned.unexplained_forbidden,
     )
+    by_name.missing_links_are_explained(
+      study, options.forbidden, learned.forbidden, learned.unexplained_forbidden,
+    )
+    by_name.skipped_tests_agree(search, study, skipped, learned.not_fully_tested)
+    by_name.uncounted_tests_are_listed(study, learned.not_fully_tested)
     by_name.evidence_is_heeded(
       study, judged, found.links, oriented.directions, known, oriented.order,
     )

@@ -1,8 +1,14 @@
 // The steps of the algorithm are proved of columns' numbers. These lemmas carry that over to the
 // names in the graph. None of this is compiled.
-part lemmas/arrows_by_name, lemmas/forbidden_by_name, lemmas/reasons_by_name, lemmas/triples_by_name
+part lemmas/arrows_by_name
+part lemmas/forbidden_by_name
+part lemmas/reasons_by_name
+part lemmas/skipped_by_name
+part lemmas/triples_by_name
 
-import ./evidence { Arrow, Link, Premise, Test, is_named_arrow, is_named_test }
+import ./evidence {
+  Arrow, Link, Premise, SkippedTest, Test, is_named_arrow, is_named_skipped, is_named_test,
+}
 import ./forbidden_links
 import ./independence
 import ./knowledge { Ordering, holds_forbidden, holds_orderings, is_forbidden }
@@ -12,6 +18,7 @@ import ./promises {
   Study, is_chain, are_links_sorted, are_tests_sorted, is_candidate, is_linked, is_route, separates,
 }
 import ./skeleton { Pair, Skeleton, pair_of }
+import ./skipped_tests
 import ./subsets { is_rising }
 import ./tables { Table }
 import ./triples { Search, Triple }

@@ -98,6 +98,8 @@ pub fn name_test(table: Table, test: independence.Test) -> Test {
 }
 
 pub fn name_skipped(table: Table, test: skipped_tests.SkippedTest) -> SkippedTest {
+  claim is_named_skipped(table, test, result) and has_row_counts(table, test, result)
+
   SkippedTest {
     first: table.names[test.first],
     second: table.names[test.second],
@@ -147,6 +149,29 @@ pub spec fn is_named_test(table: Table, test: independence.Test, named: Test) ->
     and identical(named.p_value, test.p_value)
     and named.row_count == test.row_count
     and named.has_lost_rows == (test.row_count < table.row_count)
+}
+
+pub spec fn is_named_skipped(
+  table: Table,
+  test: skipped_tests.SkippedTest,
+  named: SkippedTest,
+) -> Bool {
+  table.is_name_of(named.first, test.first)
+    and table.is_name_of(named.second, test.second)
+    and named.given.size == test.given.size
+    and every at, column in test.given { table.is_name_of(named.given[at], column) }
+}
+
+pub spec fn has_row_counts(
+  table: Table,
+  test: skipped_tests.SkippedTest,
+  named: SkippedTest,
+) -> Bool {
+  opaque
+  table.rows_with(test.first, test.second, test.given) returns _
+    and table.rows_with(test.first, test.second, []) returns _
+    and named.row_count == table.rows_with(test.first, test.second, test.given)
+    and named.shared_row_count == table.rows_with(test.first, test.second, [])
 }
 
 // Whether a link has this pair's names and this direction.

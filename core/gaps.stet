@@ -5,6 +5,12 @@ part of tables
 type Series { values: List<F64>, standardized: List<F64>, gaps: BitSet }
 
 fn summarize_with_gaps(columns: [ColumnWithGaps]) -> Table fails TableError {
+  proved require every i in 0..columns.size {
+    every j in 0..i { columns[j].name <= columns[i].name }
+  }
+
+  claim if succeeds { result.names == columns.map(column => column.name) }
+
   if columns.all(column => column.values.all(value => value is not none)) {
     return summarize(columns.map(column => without_gaps(column)))
   }

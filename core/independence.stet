@@ -43,12 +43,24 @@ pub fn run(table: Table, first: Size, second: Size, given: [Size]) -> Test fails
 // links away just by discarding rows.
 pub fn run_unless_skipped(table: Table, first: Size, second: Size, given: [Size]) -> Test?
     fails Problem {
+  claim if succeeds and result is some(test) and first < second < table.names.size {
+    test.is_of(first, second, given) and is_counted(table, test)
+  }
+
+  claim every test: Test {
+    if test.is_of(first, second, given) and is_counted(table, test) {
+      succeeds and identical(result, some(test))
+    }
+  }
+
   if 2 * table.rows_with(first, second, given) < table.rows_with(first, second, []) { return none }
   run(table, first, second, given) catch :cannot_run(_, _) { return none }
 }
 
 // A test that has lost no rows is never skipped, even if it's refused.
 pub fn is_skipped(table: Table, first: Size, second: Size, given: [Size]) -> Bool {
+  claim result == should_skip(table, first, second, given)
+
   test = run_unless_skipped(table, first, second, given) catch _ { return false }
   test is none
 }
@@ -57,6 +69,12 @@ pub fn is_skipped(table: Table, first: Size, second: Size, given: [Size]) -> Boo
 // no gaps they all have the same rows, so the correlation does that, and is quicker to work out.
 // Returns none if the test is skipped.
 pub fn strength(table: Table, first: Size, second: Size, given: [Size]) -> F64? fails Problem {
+  claim every test: Test {
+    if test.is_of(first, second, given) and is_counted(table, test) {
+      succeeds and identical(result, some(strength_of(table, test)))
+    }
+  }
+
   if table.has_gaps() {
     return -(try run_unless_skipped(table, first, second, given)).p_value
   }
@@ -137,4 +155,43 @@ fn redundant(correlations: [List<F64>], columns: [Size]) -> List<Size> {
   }
 
   involved
+}
+
+// The claims here and on the search are written in terms of these definitions.
+
+// Whether a test is just what running it on its set gives, and isn't one that learning skips.
+pub spec fn is_counted(table: Table, test: Test) -> Bool {
+  opaque
+  is_run(table, test) and keeps_half(table, test.first, test.second, test.given)
+}
+
+// Whether a set leaves at least half of the rows that two columns share.
+pub spec fn keeps_half(table: Table, first: Size, second: Size, given: [Size]) -> Bool {
+  opaque
+  table.rows_with(first, second, given) returns _
+    and table.rows_with(first, second, []) returns _
+    and 2 * table.rows_with(first, second, given) >= table.rows_with(first, second, [])
+}
+
+pub spec fn is_run(table: Table, test: Test) -> Bool {
+  test.first < test.second < table.names.size
+    and run(table, test.first, test.second, test.given) returns again
+    and identical(again, test)
+}
+
+// Whether a test keeps under half of its pair's rows, or has lost rows and can't be run.
+pub spec fn should_skip(table: Table, first: Size, second: Size, given: [Size]) -> Bool {
+  opaque
+  not keeps_half(table, first, second, given)
+    or (table.rows_with(first, second, given) < table.row_count
+      and run(table, first, second, given) fails _)
+}
+
+// What tests with sets of one size are ranked by. The least is the best explanation.
+pub spec fn strength_of(table: Table, test: Test) -> F64 {
+  if table.has_gaps() { -test.p_value } else { test.correlation.abs() }
+}
+
+pub spec fn Test.is_of(self, first: Size, second: Size, given: [Size]) -> Bool {
+  @first == first and @second == second and @given == given
 }

@@ -1,11 +1,13 @@
 // The terms in which `learn` states its claims, by the names that the caller sees. None of this is
 // compiled.
 import ./assumptions { Assumption }
-import ./evidence { Arrow, Link, MaskedLink, Premise, Test, is_named_test }
+import ./evidence {
+  Arrow, Link, MaskedLink, Premise, SkippedTest, Test, is_named_skipped, is_named_test,
+}
 import ./independence
 import ./knowledge { Ordering, is_ordered }
 import ./precedence { is_forward }
-import ./skeleton
+import ./skipped_tests { is_no_later }
 import ./subsets { is_rising }
 import ./tables { Table }
 
@@ -13,13 +15,22 @@ import ./tables { Table }
 pub spec fn is_reproducible(table: Table, test: Test) -> Bool {
   opaque
   any numbered: independence.Test {
-    is_named_test(table, numbered, test) and skeleton.is_run(table, numbered)
+    is_named_test(table, numbered, test) and independence.is_run(table, numbered)
   }
 }
 
-// Whether this is a real test, which finds its two columns unrelated.
+// Whether a test is reproducible, and keeps at least half of the rows that its two columns share.
+// Any test that learning skips fails one of those.
+pub spec fn is_counted(table: Table, test: Test) -> Bool {
+  opaque
+  any numbered: independence.Test {
+    is_named_test(table, numbered, test) and independence.is_counted(table, numbered)
+  }
+}
+
+// Whether this is a real test, which isn't skipped, and finds its two columns unrelated.
 pub spec fn separates(table: Table, significance: F64, test: Test) -> Bool {
-  test.p_value > significance and is_reproducible(table, test)
+  test.p_value > significance and is_counted(table, test)
 }
 
 // Whether a test's set is sorted, with no repeats, and has neither of its two columns.
@@ -43,9 +54,17 @@ pub spec fn is_best(table: Table, significance: F64, links: [Link], test: Test) 
         and is_candidate(links, other)
         and separates(table, significance, other) {
       other.given.size > test.given.size
-        or (other.given.size == test.given.size
-          and test.correlation.abs() <= other.correlation.abs())
+        or (other.given.size == test.given.size and is_as_good(table, test, other))
     }
+  }
+}
+
+// With no gaps, all tests have the same rows, so less correlation stands for a higher p-value.
+pub spec fn is_as_good(table: Table, test: Test, other: Test) -> Bool {
+  if table.has_gaps() {
+    test.p_value >= other.p_value
+  } else {
+    test.correlation.abs() <= other.correlation.abs()
   }
 }
 
@@ -154,7 +173,7 @@ pub spec data Study {
 }
 
 // Whether a small enough set of either column's neighbors separates them. The empty set counts, and
-// a test that can't be run doesn't.
+// a test that's skipped or can't be run doesn't.
 pub spec fn Study.is_separable(self, first: Str, second: Str) -> Bool {
   any test: Test {
     test.first == first
@@ -175,6 +194,55 @@ pub spec fn Study.lists_unexplained(
   is_rising(listed) and every pair: (Text, Text) {
     listed.has(pair) == (forbidden.has(pair) and not @is_separable(pair.0, pair.1))
   }
+}
+
+// Whether learning skips the test of these columns. This leaves its counts of rows aside.
+pub spec fn is_skipped(table: Table, test: SkippedTest) -> Bool {
+  any numbered: skipped_tests.SkippedTest {
+    is_named_skipped(table, numbered, test)
+      and independence.should_skip(table, numbered.first, numbered.second, numbered.given)
+  }
+}
+
+pub spec fn has_true_row_counts(table: Table, test: SkippedTest) -> Bool {
+  any numbered: skipped_tests.SkippedTest {
+    is_named_skipped(table, numbered, test) and evidence.has_row_counts(table, numbered, test)
+  }
+}
+
+// Whether this is a skipped test of a link, with a small enough set of either column's neighbors.
+pub spec fn Study.skips(self, test: SkippedTest) -> Bool {
+  opaque
+  test.first < test.second
+    and is_linked(@links, test.first, test.second)
+    and test.given.size <= @max_set_size
+    and is_rising(test.given)
+    and not test.given.has(test.first)
+    and not test.given.has(test.second)
+    and ((every name in test.given { is_linked(@links, test.first, name) })
+      or every name in test.given { is_linked(@links, test.second, name) })
+    and is_skipped(@table, test)
+}
+
+// Whether a list has just the links with such a test, sorted and once each, and has the test with
+// the smallest set, and of those the first by its names.
+pub spec fn Study.lists_skipped(self, listed: [SkippedTest]) -> Bool {
+  opaque
+  (every test in listed { @skips(test) and has_true_row_counts(@table, test) })
+    and (every other: SkippedTest {
+      if @skips(other) {
+        any test in listed {
+          test.first == other.first
+            and test.second == other.second
+            and is_no_later(test.given, other.given)
+        }
+      }
+    })
+    and every i, test in listed {
+      every j in 0..i {
+        (listed[j].first, listed[j].second) < (test.first, test.second)
+      }
+    }
 }
 
 // Whether a test separates two unlinked columns, and is their removal or has a set that's tried.

@@ -1,7 +1,7 @@
 // The first half of the algorithm, which finds the links and leaves their directions for later.
 part lemmas/skeleton
 
-import ./independence { Test }
+import ./independence { Test, is_counted, is_run, strength_of }
 import ./problems { Problem }
 import ./subsets { Candidates, is_near, is_rising }
 import ./tables { Table }
@@ -97,10 +97,11 @@ pub fn find(table: Table, significance: F64, max_set_size: Size, forbidden: Set<
 fn best_explanation(table: Table, neighbors: [List<Size>], a: Size, b: Size, size: Size) -> Test?
     fails Problem {
   proved require every near in neighbors { is_rising(near) }
+  proved require a < b < table.names.size
   claim if succeeds and result is some(test) {
     test.first == a
       and test.second == b
-      and identical(independence.run(table, a, b, test.given), test)
+      and is_counted(table, test)
       and test.given.size == size
       and is_near(neighbors, a, b, test.given)
   }
@@ -111,9 +112,9 @@ fn best_explanation(table: Table, neighbors: [List<Size>], a: Size, b: Size, siz
           and other.second == b
           and other.given.size == size
           and is_near(neighbors, a, b, other.given)
-          and is_run(table, other)
-          and other.correlation.abs() <= 1.0 {
-        result is some(test) and test.correlation.abs() <= other.correlation.abs()
+          and is_counted(table, other)
+          and strength_of(table, other) < F64.infinity() {
+        result is some(test) and strength_of(table, test) <= strength_of(table, other)
       }
     }
   }
@@ -138,8 +139,8 @@ fn best_explanation(table: Table, neighbors: [List<Size>], a: Size, b: Size, siz
           and other.second == b
           and other.given.size == size
           and is_near(neighbors, a, b, other.given)
-          and is_run(table, other) {
-        candidates.is_ahead(other.given) or not other.correlation.abs() < least
+          and is_counted(table, other) {
+        candidates.is_ahead(other.given) or not strength_of(table, other) < least
       }
     }
 
@@ -150,7 +151,7 @@ fn best_explanation(table: Table, neighbors: [List<Size>], a: Size, b: Size, siz
     }
   }
 
-  independence.run(table, a, b, try best)
+  independence.run_unless_skipped(table, a, b, try best)
 }
 
 pub fn allowed_pairs(column_count: Size, forbidden: Set<Pair>) -> List<Pair> {
@@ -239,9 +240,10 @@ pub spec fn is_candidate(links: [Pair], test: Test) -> Bool {
 // Whether, among the tests of a pair with sets of one size, a weaker correlation passes the level
 // whenever a stronger one does. That's so unless rounding runs backward right at the level. The
 // prover can't see into `atanh` and `erfc`, and it's too slow to work them out for every set.
+// A table with gaps has its tests ranked by their p-values, so this isn't asked of it.
 pub spec fn is_monotonic(table: Table, significance: F64) -> Bool {
   opaque
-  every test: Test {
+  table.has_gaps() or every test: Test {
     if is_evidence(table, significance, test) {
       test.correlation.abs() <= 1.0 and every weaker: Test {
         if is_run(table, weaker)
@@ -282,7 +284,7 @@ pub spec fn is_best(table: Table, significance: F64, links: [Pair], test: Test) 
         and is_evidence(table, significance, other) {
       other.given.size > test.given.size
         or (other.given.size == test.given.size
-          and test.correlation.abs() <= other.correlation.abs())
+          and strength_of(table, test) <= strength_of(table, other))
     }
   }
 }
@@ -317,15 +319,9 @@ pub spec fn is_allowed(pair: Pair, column_count: Int, forbidden: Set<Pair>) -> B
   pair.0 < pair.1 < column_count and not forbidden.has(pair)
 }
 
-// Whether a test passes the level, and is just what running it on its set gives.
+// Whether a test passes the level, and counts.
 pub spec fn is_evidence(table: Table, significance: F64, test: Test) -> Bool {
-  test.p_value > significance and is_run(table, test)
-}
-
-pub spec fn is_run(table: Table, test: Test) -> Bool {
-  test.first < test.second < table.names.size
-    and independence.run(table, test.first, test.second, test.given) returns again
-    and identical(again, test)
+  test.p_value > significance and is_counted(table, test)
 }
 
 // Whether each allowed pair is still linked or has a test that removed it.

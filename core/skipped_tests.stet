@@ -1,8 +1,8 @@
 // Finds where gaps keep a pair of columns from being tested.
-import ./independence { is_skipped }
+import ./independence { is_skipped, should_skip }
 import ./problems { Problem }
-import ./skeleton { Pair, neighbors_of }
-import ./subsets { Candidates }
+import ./skeleton { Pair, is_linked, neighbors_of }
+import ./subsets { Candidates, is_near, is_rising }
 import ./tables { Table }
 import ./triples { Search }
 
@@ -10,6 +10,11 @@ pub data SkippedTest { first: Size, second: Size, given: List<Size> }
 
 // Fails if some pair can't even be tested alone. Its link would remain with no evidence at all.
 pub fn check_pairs(table: Table, forbidden: Set<Pair>) fails Problem {
+  claim fails == any pair: Pair {
+    skeleton.is_allowed(pair, table.names.size, forbidden)
+      and should_skip(table, pair.0, pair.1, [])
+  }
+
   if not table.has_gaps() { return }
   untestable = skeleton.allowed_pairs(table.names.size, forbidden)
     .filter(((a, b)) => is_skipped(table, a, b, []))
@@ -19,10 +24,25 @@ pub fn check_pairs(table: Table, forbidden: Set<Pair>) fails Problem {
 
 // For each link that isn't fully tested, its skipped test with the smallest set.
 pub fn find(search: Search) -> List<SkippedTest> {
+  proved require search.is_finished()
+  claim lists_skipped(search, result)
+
   if not search.table.has_gaps() { return [] }
-  neighbors = neighbors_of(search.table.names.size, search.found.links)
+  links = search.found.links
+  neighbors = neighbors_of(search.table.names.size, links)
   var found = List<SkippedTest>()
-  for (first, second) in search.found.links {
+  for at, (first, second) in links {
+    invariant are_sorted(found)
+    invariant every test in found {
+      links[..at].has((test.first, test.second)) and is_of_link(search, test)
+    }
+
+    invariant every other: SkippedTest {
+      if links[..at].has((other.first, other.second)) and is_of_link(search, other) {
+        is_covered(found, other)
+      }
+    }
+
     if smallest_skipped_set(search, neighbors, first, second) is some(given) {
       found.push(SkippedTest { first, second, given })
     }
@@ -32,8 +52,30 @@ pub fn find(search: Search) -> List<SkippedTest> {
 }
 
 fn smallest_skipped_set(search: Search, neighbors: [List<Size>], a: Size, b: Size) -> List<Size>? {
+  proved require skeleton.are_neighbors(neighbors, search.found.links)
+  proved require a < b < neighbors.size
+  claim if result is some(set) { is_skipped_set(search, a, b, set) }
+  claim every other: List<Size> {
+    if is_skipped_set(search, a, b, other) { result is some(set) and is_no_later(set, other) }
+  }
+
+  prove every set: List<Size> {
+    is_near(neighbors, a, b, set) == is_candidate(search.found.links, a, b, set)
+  }
+
+  prove every set: List<Size> {
+    if is_near(neighbors, a, b, set) { set.size <= max(neighbors[a].size, neighbors[b].size) }
+  } by {
+    subsets.is_smaller(set, neighbors[a], b)
+    subsets.is_smaller(set, neighbors[b], a)
+  }
+
   largest = min(search.max_set_size, max(neighbors[a].size, neighbors[b].size))
   for size in 0..largest + 1 {
+    invariant every other: List<Size> {
+      if is_skipped_set(search, a, b, other) { size <= other.size }
+    }
+
     if first_skipped_set(search.table, neighbors, a, b, size) is some(set) { return set }
   }
 
@@ -49,12 +91,93 @@ fn first_skipped_set(
   b: Size,
   size: Size,
 ) -> List<Size>? {
+  proved require every near in neighbors { is_rising(near) }
+  claim if result is some(set) {
+    set.size == size and is_near(neighbors, a, b, set) and should_skip(table, a, b, set)
+  }
+
+  claim every other: List<Size> {
+    if other.size == size and is_near(neighbors, a, b, other) and should_skip(table, a, b, other) {
+      result is some(set) and set <= other
+    }
+  }
+
   var first: List<Size>? = none
   var candidates = Candidates(neighbors, a, b, size)
   while candidates.advance() {
+    invariant every set: List<Size> {
+      if candidates.is_ahead(set) { set.size == size and is_near(neighbors, a, b, set) }
+    }
+
+    invariant if first is some(set) {
+      set.size == size and is_near(neighbors, a, b, set) and should_skip(table, a, b, set)
+    }
+
+    invariant every other: List<Size> {
+      if other.size == size
+          and is_near(neighbors, a, b, other)
+          and should_skip(table, a, b, other) {
+        candidates.is_ahead(other) or (first is some(set) and set <= other)
+      }
+    }
+
     if first is some(set) and set < candidates.set() { continue }
     if is_skipped(table, a, b, candidates.set()) { first = candidates.set() }
   }
 
   first
+}
+
+// The claims above are written in terms of these definitions.
+
+// Whether a set is sorted, has neither of two columns, and is all neighbors of one of them.
+pub spec fn is_candidate(links: [Pair], a: Size, b: Size, set: [Size]) -> Bool {
+  is_rising(set)
+    and not set.has(a)
+    and not set.has(b)
+    and ((every column in set { is_linked(links, a, column) })
+      or every column in set { is_linked(links, b, column) })
+}
+
+pub spec fn is_skipped_set(search: Search, a: Size, b: Size, set: [Size]) -> Bool {
+  set.size <= search.max_set_size
+    and is_candidate(search.found.links, a, b, set)
+    and should_skip(search.table, a, b, set)
+}
+
+// Whether this is a skipped test of a link, with a set that the search would otherwise try.
+pub spec fn is_of_link(search: Search, test: SkippedTest) -> Bool {
+  search.found.links.has((test.first, test.second))
+    and is_skipped_set(search, test.first, test.second, test.given)
+}
+
+// Sets go by their size, and then by their columns.
+pub spec fn is_no_later<T: Exact + Ordered>(set: [T], other: [T]) -> Bool {
+  set.size < other.size or (set.size == other.size and set <= other)
+}
+
+// Whether a test's link is listed, with that test's set or an earlier one.
+pub spec fn is_covered(listed: [SkippedTest], other: SkippedTest) -> Bool {
+  any test in listed {
+    test.first == other.first
+      and test.second == other.second
+      and is_no_later(test.given, other.given)
+  }
+}
+
+pub spec fn are_sorted(tests: [SkippedTest]) -> Bool {
+  every i, test in tests {
+    every j in 0..i {
+      (tests[j].first, tests[j].second) < (test.first, test.second)
+    }
+  }
+}
+
+pub spec fn lists_skipped(search: Search, listed: [SkippedTest]) -> Bool {
+  opaque
+  are_sorted(listed)
+    and (every test in listed { is_of_link(search, test) })
+    and every other: SkippedTest {
+      if is_of_link(search, other) { is_covered(listed, other) }
+    }
 }

@@ -5,6 +5,7 @@ import bitset { BitSet }
 import csv
 import math
 import ./problems { Obstacle, Problem }
+import ./subsets { is_rising }
 
 // A test has `rows - 3` degrees of freedom, less one for each column that it accounts for.
 pub const min_rows = 4
@@ -148,6 +149,12 @@ fn summarize(columns: [Column]) -> Table fails TableError {
 
 // Checks that some sorted columns have distinct names and one length, and returns it.
 fn common_length(names: [Text], lengths: [Size]) -> Size fails TableError {
+  proved require every i in 0..names.size {
+    every j in 0..i { names[j] <= names[i] }
+  }
+
+  claim if succeeds { is_rising(names) }
+
   length = lengths.first() else fail :too_few_rows(0)
   for at, name in names {
     if at > 0 and name == names[at - 1] { fail :duplicate_name(name) }
@@ -237,4 +244,12 @@ pub proof fn names_are_distinct(table: Table) {
 pub proof fn column_order_is_ignored(columns: List<Column>, reordered: List<Column>) {
   require is_permutation(columns, reordered)
   claim if Table(columns) returns table { identical(Table(reordered), table) }
+}
+
+pub proof fn column_order_is_ignored_with_gaps(
+  columns: List<ColumnWithGaps>,
+  reordered: List<ColumnWithGaps>,
+) {
+  require is_permutation(columns, reordered)
+  claim if Table.with_gaps(columns) returns table { identical(Table.with_gaps(reordered), table) }
 }

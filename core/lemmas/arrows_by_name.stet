@@ -114,9 +114,39 @@ pub proof fn evidence_is_heeded(
   claim every at, link in study.links {
     study.heeds(link, link.first, link.second) and study.heeds(link, link.second, link.first)
   } by {
-    evidence_has_a_number(study, judged, order, pairs[at].0, pairs[at].1)
+    link_heeds_evidence(study, judged, order, directions[at], link, pairs[at].0, pairs[at].1)
 
     // The same goes for the other direction.
-    evidence_has_a_number(study, judged, order, pairs[at].1, pairs[at].0)
+    link_heeds_evidence(study, judged, order, directions[at], link, pairs[at].1, pairs[at].0)
+    prove link.first == study.table.names[pairs[at].0]
+    prove link.second == study.table.names[pairs[at].1]
+    prove study.heeds(link, link.first, link.second)
+    prove study.heeds(link, link.second, link.first)
   }
+}
+
+proof fn link_heeds_evidence(
+  study: Study,
+  judged: [Triple],
+  order: Precedence,
+  direction: Direction,
+  link: Link,
+  from: Size,
+  to: Size,
+) {
+  require are_named_triples(study, judged) and order.column_count() == study.table.names.size
+  require all_go_forward(study.table, order, study.links, study.orderings)
+  require max(from, to) < study.table.names.size
+  require orientation.heeds(direction, judged, order, from, to)
+  require match direction {
+    :undecided => true
+    :arrow(arrow) => link.direction is :arrow(named)
+      and study.table.is_name_of(named.from, arrow.from)
+      and study.table.is_name_of(named.to, arrow.to)
+    :conflict(_, _) => link.direction is :conflict(_, _)
+  }
+
+  claim study.heeds(link, study.table.names[from], study.table.names[to])
+
+  evidence_has_a_number(study, judged, order, from, to)
 }
