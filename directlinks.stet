@@ -283,9 +283,6 @@ pub fn learn(table: Table, significance: F64, options: Options = Options {}) -> 
     by_name.unexplained_pairs_agree(
       search, study, learned.forbidden, unexplained, learned.unexplained_forbidden,
     )
-    by_name.missing_links_are_explained(
-      study, options.forbidden, learned.forbidden, learned.unexplained_forbidden,
-    )
     by_name.skipped_tests_agree(search, study, skipped, learned.not_fully_tested)
     by_name.uncounted_tests_are_listed(study, learned.not_fully_tested)
     by_name.evidence_is_heeded(

@@ -35,6 +35,7 @@ fn is_explained(search: Search, neighbors: [List<Size>], a: Size, b: Size) -> Bo
       test.given.size <= max(neighbors[a].size, neighbors[b].size)
     }
   } by {
+    // The set may be of either column's neighbors.
     subsets.is_smaller(test.given, neighbors[a], b)
     subsets.is_smaller(test.given, neighbors[b], a)
   }

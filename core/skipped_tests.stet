@@ -60,10 +60,6 @@ fn smallest_skipped_set(search: Search, neighbors: [List<Size>], a: Size, b: Siz
   }
 
   prove every set: List<Size> {
-    is_near(neighbors, a, b, set) == is_candidate(search.found.links, a, b, set)
-  }
-
-  prove every set: List<Size> {
     if is_near(neighbors, a, b, set) { set.size <= max(neighbors[a].size, neighbors[b].size) }
   } by {
     subsets.is_smaller(set, neighbors[a], b)
@@ -72,6 +68,7 @@ fn smallest_skipped_set(search: Search, neighbors: [List<Size>], a: Size, b: Siz
 
   largest = min(search.max_set_size, max(neighbors[a].size, neighbors[b].size))
   for size in 0..largest + 1 {
+    // No smaller set is skipped, so the first that's found is the smallest.
     invariant every other: List<Size> {
       if is_skipped_set(search, a, b, other) { size <= other.size }
     }

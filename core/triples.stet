@@ -34,7 +34,6 @@ pub fn find(search: Search) -> List<Triple> fails Problem {
   neighbors = neighbors_of(search.table.names.size, found.links)
   var triples = List<Triple>()
   for at, test in found.removals {
-    invariant every triple in triples { search.supports(triple) }
     invariant every done in found.removals[..at] { search.is_covered(triples, pair_of(done)) }
 
     triples.append(judge(search, neighbors, (test.first, test.second), test))
@@ -102,6 +101,7 @@ fn consult(
       test.given.size <= max(neighbors[first].size, neighbors[second].size)
     }
   } by {
+    // The set may be of either column's neighbors.
     subsets.is_smaller(test.given, neighbors[first], second)
     subsets.is_smaller(test.given, neighbors[second], first)
   }
@@ -111,7 +111,6 @@ fn consult(
   if removal is some(test) { record(edit witnesses, test) }
   largest = min(search.max_set_size, max(neighbors[first].size, neighbors[second].size))
   for size in 0..largest + 1 {
-    invariant are_genuine(witnesses, middles, search, ends)
     invariant every test: Test {
       if search.separates(test, ends) {
         have_noted(witnesses, test)

@@ -118,10 +118,6 @@ pub proof fn evidence_is_heeded(
 
     // The same goes for the other direction.
     link_heeds_evidence(study, judged, order, directions[at], link, pairs[at].1, pairs[at].0)
-    prove link.first == study.table.names[pairs[at].0]
-    prove link.second == study.table.names[pairs[at].1]
-    prove study.heeds(link, link.first, link.second)
-    prove study.heeds(link, link.second, link.first)
   }
 }
 

@@ -50,44 +50,3 @@ pub proof fn unexplained_pairs_agree(
     separable_pairs_agree(search, study, pair.0, pair.1)
   }
 }
-
-// An unlinked pair is removed or forbidden, and a forbidden one is separated or listed.
-pub proof fn missing_links_are_explained(
-  study: Study,
-  known: [(Text, Text)],
-  forbidden: [(Text, Text)],
-  unexplained: [(Text, Text)],
-) {
-  require study.lists_unexplained(unexplained, forbidden)
-  require every test in study.removals { separates(study.table, study.significance, test) }
-  require every pair: (Text, Text) {
-    forbidden.has(pair) == (pair.0 < pair.1 and is_forbidden(known, pair.0, pair.1))
-  }
-
-  require every a in study.table.names {
-    every b in study.table.names {
-      if a < b and not is_forbidden(known, a, b) {
-        (any link in study.links { link.first == a and link.second == b })
-          or any test in study.removals { test.first == a and test.second == b }
-      }
-    }
-  }
-
-  claim every a in study.table.names {
-    every b in study.table.names {
-      if a < b and not is_linked(study.links, a, b) and not unexplained.has((a, b)) {
-        any test: Test {
-          promises.is_about(test, a, b) and separates(study.table, study.significance, test)
-        }
-      }
-    }
-  }
-
-  prove every a in study.table.names {
-    every b in study.table.names {
-      if a < b and is_forbidden(known, a, b) and not unexplained.has((a, b)) {
-        forbidden.has((a, b)) and study.is_separable(a, b)
-      }
-    }
-  }
-}

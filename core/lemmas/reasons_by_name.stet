@@ -53,7 +53,6 @@ proof fn citations_are_true(
   require is_named_arrow(study.table, facts.known, arrow, named)
   claim study.has_true_citations(named)
 
-  links_agree(study.table, search.found, study.links, study.removals)
   verdicts_are_named(search, study, facts.triples)
   prove every step: Step {
     if facts.known.has_step(step) { facts.known.has_path(step.0, step.1) }

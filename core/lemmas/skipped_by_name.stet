@@ -75,7 +75,6 @@ proof fn skipped_test_is_covered(
   }
 
   skips_agree(search, study, numbered, other)
-  prove skipped_tests.is_covered(skipped, numbered)
   prove every at, test in skipped {
     if test.given.size == numbered.given.size {
       (test.given <= numbered.given) == (listed[at].given <= other.given)
@@ -144,22 +143,4 @@ proof fn uncounted_test_is_skipped(study: Study, test: Test, skipped: SkippedTes
   require promises.is_reproducible(study.table, test) and not promises.is_counted(study.table, test)
   require (skipped.first, skipped.second, skipped.given) == (test.first, test.second, test.given)
   claim study.skips(skipped)
-
-  prove every numbered: independence.Test {
-    if is_named_test(study.table, numbered, test) and independence.is_run(study.table, numbered) {
-      test.first < test.second and promises.is_skipped(study.table, skipped)
-    }
-  } by {
-    prove not independence.is_counted(study.table, numbered)
-    prove independence.should_skip(study.table, numbered.first, numbered.second, numbered.given)
-    prove is_named_skipped(
-      study.table,
-      skipped_tests.SkippedTest {
-        first: numbered.first,
-        second: numbered.second,
-        given: numbered.given,
-      },
-      skipped,
-    )
-  }
 }

@@ -160,11 +160,6 @@ proof fn verdicts_agree(
   listed_as_witnessed(search, judged, a, middle, b)
 }
 
-proof fn ends_can_swap(study: Study, a: Text, middle: Text, b: Text) {
-  claim study.is_collider(a, middle, b) == study.is_collider(b, middle, a)
-  claim study.needs_middle(a, middle, b) == study.needs_middle(b, middle, a)
-}
-
 pub proof fn triples_agree(search: Search, study: Study, judged: [Triple]) {
   require is_named_search(search, study) and search.has_triples(judged)
 
@@ -186,6 +181,5 @@ pub proof fn triples_agree(search: Search, study: Study, judged: [Triple]) {
     }
   } by {
     verdicts_agree(search, study, judged, min(a, b), middle, max(a, b))
-    ends_can_swap(study, names[a], names[middle], names[b])
   }
 }
