@@ -217,7 +217,7 @@ test "a cited test isn't one that's skipped, and has the numbers of its complete
 
 test "a test is unmoved by units, offsets and wild values in the rows that it loses" {
   (scale, offset) = each((1.0, 0.0), (1e-300, 0.0), (1e290, 0.0), (1.0, 1e12))
-  wild = each(0.0, 3.0, 30.0, 1e4, 1e9, 1e17) * scale + offset
+  wild = each(0.0, 3.0, 30.0, 1e4, 1e6, 1e9, 1e17) * scale + offset
   var rng = random.new(1)
   var columns = List.filled_by(3, column => ColumnWithGaps {
     name: name_of(column),
