@@ -1,7 +1,7 @@
 # Notes
 
 ## Open questions
-None.
+- Should "with gaps, 100 columns of 2,000 rows take seconds at most" cover every such table? It holds with a few causes for each column. But if one column drives all the rest, there are about 15 million sets to try, and with 5% of cells blank that takes 80 s, against 2 s with none. For now the answer stays exact, and README.md says to lower `max_set_size`.
 
 ## Rules that must always hold
 1. Every link removed by testing comes with the exact set of columns that explained it away, and running that test again gives the same answer.

@@ -34,14 +34,16 @@ demo/main.stet is a whole program that makes up its own data. Build it with `ste
 
 | Call | What it gives |
 |-|-|
-| `Table(columns)`, `Table.from_csv(text)` | A table, from a list of `Column { name, values }` or from CSV with a header. It needs four rows or more, distinct names, no missing values and no constant column, or it fails with a `TableError`. |
+| `Table(columns)`, `Table.from_csv(text)` | A table, from a list of `Column { name, values }` or from CSV with a header. It needs four rows or more, distinct names, no missing values and no constant column, or it fails with a `TableError`. With `leave_out: ["id", "date"]`, those CSV columns aren't read. |
+| `Table.with_gaps(columns)`, `Table.from_csv_with_gaps(text)` | The same, for a table that may have missing values. See [Gaps](#gaps). |
 | `learn(table, significance, options)` | A `Graph`, or a `Problem`. A link goes if a test of it has a p-value above the level, so a lower level leaves fewer links. |
 | `graph.links`, `graph.link(a, b)` | The links. Each is an `:arrow`, `:undecided`, or a `:conflict` with the case for each side. |
 | `graph.arrow(from, to)` | An arrow, with the rule that drew it and the arrows and orderings that it built on. |
-| `graph.removals`, `graph.removal(a, b)` | The test that removed a link: its set of columns, partial correlation and p-value. |
+| `graph.removals`, `graph.removal(a, b)` | The test that removed a link: its set of columns, partial correlation, p-value and `row_count`. |
 | `graph.forbidden` | The pairs that you ruled out, which have no removal. |
 | `graph.masked_links` | A warning that two columns, `first` and `second`, explained away each other's link to a `target`. It has their `first_removal` and `second_removal`. |
 | `graph.unexplained_forbidden` | A warning of the forbidden pairs that the data doesn't explain away. |
+| `graph.not_fully_tested` | A warning of the links that had a test skipped because of gaps. Each has the set, its `row_count` and the pair's `shared_row_count`. |
 | `graph.unclear_triples` | Where the tests disagree on whether two columns both point at a third. |
 | `graph.assumptions()`, `graph.assumptions_behind(from, to)` | What has to be true for the graph, or one arrow, to be read as cause and effect. |
 | `test_independence(table, a, b, given)` | One test, such as a removal's, run again. |
@@ -52,8 +54,27 @@ demo/main.stet is a whole program that makes up its own data. Build it with `ste
 | `forbidden` | Pairs with no direct link in either direction. |
 | `max_set_size` | The most columns that are accounted for at once, 3 by default. A link that had larger sets to try says `has_untried_sets`. |
 
+## Gaps
+A missing value is refused unless you ask for gaps. In a `ColumnWithGaps { name, values }`, a gap is `none`. In CSV it's an empty cell or a marker, which is "NA" unless you list others instead:
+
+```stet
+table = Table.from_csv_with_gaps(text, leave_out: ["id", "date"], markers: ["NA", "-999"])
+```
+
+A marker is matched as text, so -999 doesn't match -999.0. A row with no value in any kept column isn't counted, and each column needs four values or more, which have to vary.
+
+Each test uses just the rows that have values in its two columns and all of its set. If that's fewer than the table has, the test `has_lost_rows`, and the report says "a and c given b (p = 1, 48 rows)". Learning skips two kinds of test that have lost rows, and a skipped test separates nothing:
+- One that can't be run, because fewer rows are left than four plus the size of its set, or on those rows a column never varies, or some determine each other exactly. `test_independence` refuses it with `:cannot_run`, its columns and the reason.
+- One that keeps under half of the rows that its two columns share. Otherwise a sparse column would explain real links away just by discarding rows. `test_independence` still answers it.
+
+**If `learn` fails with `:untestable_pairs`,** each pair that it names can't be tested even alone. `test_independence(table, a, b)` says why.
+- Leave out one of the two columns, or get more rows that have both. A column that's in many of the pairs is the one to leave out, as is one of two copies.
+- Forbid the pair only if you know that it has no direct link. The data can't check that, so it's listed as not explained away.
+
+**Gaps mislead if whether a value is missing has to do with the table's values,** as when high earners don't give their income, or only sick patients get a blood test. A test's rows are then not a fair sample, which can make a link, hide one or point an arrow wrongly. The package can't tell, so it lists this among the assumptions. Gaps that are pure chance have costs too. A test with fewer rows misses weak links more often, so look at a removal's `row_count`. And gaps add up across a set: with 30% of cells blank, sets of two or more are mostly skipped, and many false links remain.
+
 ## Warnings
-A real link can go missing in two ways that the package warns of, in the graph and in the report, straight after "Links:". A warning changes no link, arrow, removal or assumption, so acting on it is up to you.
+The package warns of two ways that a real link can go missing, and one that a false link can remain. The warnings are in the graph, and in the report straight after "Links:". None changes a link, arrow or removal, so acting on it is up to you.
 
 **Masked links:** "sales may be linked to celsius or fahrenheit, which explain each other away". Each of the two was in the set that removed the other from sales, and the rest of the set was the same. So don't read those removals as saying that neither matters.
 - If the two measure the same thing, leave one out and learn again. If they're distinct, the data can't tell which is linked. Get more rows, or learn with each left out in turn to see what the other is linked to.
@@ -63,35 +84,44 @@ A real link can go missing in two ways that the package warns of, in the graph a
 **Forbidden, but not explained away:** "a and b". No set separates the two, among the empty set and the sets of either one's remaining neighbors, up to `graph.max_set_size`. The pair stays forbidden, and stays among the assumptions.
 - Check your reason for forbidding it, since a wrong one changes other links and arrows too. Learn again without it, and compare. If you're sure of it, look for a common cause that isn't in the table.
 - A larger set might explain the pair, so try a higher `max_set_size`. Like a link, it can also be chance.
-- A test that can't be run, because columns determine each other exactly, separates nothing. So a forbidden pair of exact copies is listed, if the table gets a graph.
+- A test that's skipped, or can't be run because columns determine each other exactly, separates nothing. So a forbidden pair of exact copies is listed, if the table gets a graph.
+
+**Not fully tested:** "a and c given b (31 of 64 rows)". A test of that link was skipped, with a set of either column's remaining neighbors, up to `graph.max_set_size`. The line has the smallest such set, the rows that it leaves and the rows that the pair shares. The link may be indirect, so the graph and every arrow assume that "no skipped test would explain a link away".
+- Ask `test_independence` for that test. A p-value at or under the level speaks for the link. A higher one may only mean too few rows, so compare its correlation with the pair's alone. Other sets may have been skipped too.
+- Fill in more of the set's values if you can. Leaving a sparse column out ends its warnings, but if it drives two others, their false link remains without one.
+- If the set leaves half of the rows or more, the test can't be run, and `test_independence` says why. For a total and its parts, leave one out.
 
 ## The method, and what it can't see
 The test is Fisher's z on partial correlations. Links are removed by PC-stable (Colombo and Maathuis, 2014), colliders are found by the conservative rule (Ramsey, Spirtes and Zhang, 2006), and Meek's rules do the rest.
 
 A link can be chance. The level applies to each test, with no correction for how many there are, so 100 unrelated columns keep about 45 links at 0.01, and a few of those get arrows. Lower the level for a wide table.
 
-A removal means that the data showed no relation, which isn't proof of none. A curved relation or a weak one can be missed, and a cause that isn't in the table can leave a false link or arrow. If a test of a link or a triple meets columns that determine each other exactly, such as a total and its parts, `learn` fails and names them. A near copy isn't refused, such as one temperature in two units after rounding. Each can then explain away the other's real links, which is reported as masking.
+A removal means that the data showed no relation, which isn't proof of none. A curved relation or a weak one can be missed, and a cause that isn't in the table can leave a false link or arrow. If a test of a link or a triple has lost no rows, and meets columns that determine each other exactly, such as a total and its parts, `learn` fails and names them. A near copy isn't refused, such as one temperature in two units after rounding. Each can then explain away the other's real links, which is reported as masking.
 
 On one core, with two causes for each column, 100 columns of 10,000 rows take 0.1 s, and 1,000 columns of 5,000 rows take about 2 s and 100 MB (bench/main.stet). Time grows steeply with a column's neighbors: one column that drives 100 others takes 5 s, and 60 columns that share a cause outside the table take 11 s. Checking a forbidden pair can take as long as testing a link. Lower `max_set_size` if that's too slow.
 
+With 5% of cells blank, 100 columns of 2,000 rows take 0.3 s with two causes for each column, and 1.4 s with four (`bench 100 2000 2 5`). A test that has lost rows has to go back to the values, so that's about 15 times as long as with no gaps, and the slow tables above get much slower. With such gaps, 1,000 columns of 5,000 rows take 35 s and 210 MB, and 100 columns of 2,000 rows take 80 s if one drives all the rest. A table with no gaps costs no more to learn from if it's read with gaps.
+
 ## What's proved
-The claims are on `learn` and `Graph` in directlinks.stet, in terms that core/promises.stet defines. They hold of every graph that `learn` returns, whatever the table and options. They take each test's numbers as given, since that arithmetic is only tested.
+The claims are on `learn` and `Graph` in directlinks.stet, in terms that core/promises.stet defines. They hold of every graph that `learn` returns, whatever the table and options. They take each test's numbers as given, including its count of rows and whether it can be run, since that arithmetic is only tested.
 
 Links:
 - Each pair of columns is just one of linked, removed and forbidden, and is listed once. `graph.forbidden` has just your pairs.
-- Each removal has a p-value above the level, and is just what `test_independence` gives for the columns that it names.
-- No link remains that a set of either column's remaining neighbors explains away, up to `max_set_size`, or what the table's rows allow. No such set is smaller than a removal's own and also works, or is as small and leaves less correlation. Both of these suppose that a weaker correlation passes the level whenever a stronger one does, with sets of one size. That's only tested, and rounding could break it right at the level.
-- Reordering the columns gives an identical table, and so an identical graph. Reading them from CSV is only tested.
+- Each removal has a p-value above the level, isn't a test that's skipped, and is just what `test_independence` gives for the columns that it names.
+- No link remains that a set of either column's remaining neighbors explains away, up to `max_set_size`, or what the table's rows allow, unless that test is skipped. Of the sets that aren't skipped, none is smaller than a removal's own and also works, or is as small and has a higher p-value. With no gaps, "leaves less correlation" stands for a higher p-value, and both of these suppose that a weaker correlation passes the level whenever a stronger one does, with sets of one size. That's only tested, and rounding could break it right at the level.
+- Reordering the columns gives an identical table, with or without gaps, and so an identical graph. Reading them from CSV is only tested.
 
 Warnings:
 - `masked_links` has every case that fits the rule above and no other, sorted and once each, with the graph's own two removals.
 - `unexplained_forbidden` has every forbidden pair that no such set separates and no other, sorted and once each.
-- So if two columns aren't linked, either some real test separates them, or they're in `unexplained_forbidden`.
+- So if two columns aren't linked, either some real test that isn't skipped separates them, or they're in `unexplained_forbidden`.
+- `not_fully_tested` has every link that has a skipped test with such a set and no other, sorted and once each. Each has the smallest such set, and of those the first by its names.
+- So if `test_independence` explains a link away with such a set, the link is gone or is in `not_fully_tested`. With no gaps, that supposes the same of p-values as above.
 
 Directions:
 - Arrows never form a cycle, whether alone or together with your orderings.
-- No arrow is drawn against any evidence, so a link with evidence both ways is a conflict, and no link with evidence is called undecided. Evidence is a collider, a chain of arrows and orderings, or Meek's first, third or fourth rule. A triple is judged by its ends' removal, and by every small enough set of their neighbors that separates them.
-- Each arrow, and each side of a conflict, has a reason that implies it: no order of the columns fits its premises and the triple that it cites, and has it point backward. The test that it cites is real, the triple is as its rule says, and the orderings are yours.
+- No arrow is drawn against any evidence, so a link with evidence both ways is a conflict, and no link with evidence is called undecided. Evidence is a collider, a chain of arrows and orderings, or Meek's first, third or fourth rule. A triple is judged by its ends' removal, and by every small enough set of their neighbors that separates them and isn't skipped.
+- Each arrow, and each side of a conflict, has a reason that implies it: no order of the columns fits its premises and the triple that it cites, and has it point backward. The test that it cites is real and isn't skipped, the triple is as its rule says, and the orderings are yours.
 - The arrows that an arrow builds on are drawn. Of those that a conflict's side builds on, it's only proved that they're links.
 - If some order of the columns fits your orderings and every triple's verdict, then no arrow goes against that order, and there's no conflict.
 
@@ -101,7 +131,9 @@ Reading a graph:
 
 ## What's only tested
 - The test's arithmetic, and which set a removal gets among columns that later stop being neighbors. These are compared with exact fractions and with a plain version that uses regression. On tables that have no sampling error, the links are compared with the true causes.
-- That on those tables an arrow is drawn wherever every possible explanation has it, if any orderings are between linked columns. This is compared with a search through all the explanations. An ordering of distant columns can imply an arrow that isn't drawn. With links a - b - c - d, no collider, and a before d, every explanation has c -> d, but that link stays undecided.
+- That with gaps, each test uses just its complete rows. The graph's tests are compared with tables of just those rows, and its links, warnings and untestable pairs with a plain version.
+- That a table with no gaps is the same table however it's read.
+- That on tables with no sampling error an arrow is drawn wherever every possible explanation has it, if any orderings are between linked columns. This is compared with a search through all the explanations. An ordering of distant columns can imply an arrow that isn't drawn. With links a - b - c - d, no collider, and a before d, every explanation has c -> d, but that link stays undecided.
 - When the evidence conflicts, that no arrow rests on itself through its premises, and that only the links which it points both ways are conflicts.
 - That the assumptions are enough: on samples from known causes, a link or an arrow is only wrong if one that's listed for it is false.
 - That the warnings catch real links. On tables with no sampling error, one forbidden pair is reported just when it's a true link. On some sampled tables, each link that a near copy takes away is reported as masked.
