@@ -1,7 +1,7 @@
 # Notes
 
 ## Open questions
-- Should "with gaps, 100 columns of 2,000 rows take seconds at most" cover every such table? It holds with a few causes for each column. But if one column drives all the rest, there are about 15 million sets to try, and with 5% of cells blank that takes 80 s, against 2 s with none. For now the answer stays exact, and README.md says to lower `max_set_size`.
+None.
 
 ## Rules that must always hold
 1. Every link removed by testing comes with the exact set of columns that explained it away, and running that test again gives the same answer.
@@ -43,4 +43,5 @@
 - Learning skips such a test, and one that keeps under half of the rows that its two columns share. That second kind is still answered if asked for directly. A skipped test separates nothing, for links, triples and forbidden pairs alike.
 - If a pair's test with the empty set has lost rows and can't be run, learning fails unless the pair is forbidden, and names every such pair, sorted. That comes after any fault in the level or the options, and before a refusal by a test that has lost no rows.
 - A link isn't fully tested if a test of it is skipped with some set of either column's remaining neighbors, up to `graph.max_set_size`. Each such link is listed once, sorted, with the smallest such set, the rows that it leaves and the rows that the pair shares. Of sets as small, it has the first by their sorted names, whichever column's neighbors they are.
+- With gaps, 100 columns of 2,000 rows take seconds at most if each column has a few causes. Other tables can take much longer, and still get the exact answer.
 - After the six standing assumptions, the graph and each arrow assume that "whether a value is missing has nothing to do with the table's values" if the table has a gap, and then that "no skipped test would explain a link away" if any link isn't fully tested.
