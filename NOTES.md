@@ -1,7 +1,9 @@
 # Notes
 
 ## Open questions
-None.
+- Should a known cause beat evidence that points its link the other way? The ticket says that its arrow is drawn, but rule 5 says that such a link stays undirected. For now the rule wins: the link is kept and assumed, and is a conflict that shows both sides.
+- Should known causes be refused if they go round in a circle, alone or with the orderings, as orderings alone are? Drawing them would break rule 4 or 6. For now they're conflicts too, since the ticket names no such refusal.
+- Is it right to refuse a pair that's both forbidden and a known cause? No graph could keep both rule 6 and rule 13, so for now it's refused.
 
 ## Rules that must always hold
 1. Every link removed by testing comes with the exact set of columns that explained it away, and running that test again gives the same answer.
@@ -10,12 +12,14 @@ None.
 4. Arrows never form a cycle.
 5. A link with conflicting evidence about its direction stays undirected.
 6. What I know is respected: a forbidden link never appears, and no chain of arrows leads from a later column to an earlier one.
-7. An arrow is drawn only where the pattern or my orderings imply it, and it says what it rests on.
+7. An arrow is drawn only where the pattern, my orderings or my known causes imply it, and it says what it rests on.
 8. The lists of masked links and of unexplained forbidden pairs each have every case that fits their rule, and no other, whatever the order of the columns.
 9. Those two warnings change no link, arrow, removal or assumption, and never cause an input to be refused.
 10. Every test that the graph cites has, up to rounding, the numbers of a table of just its columns and their complete rows.
-11. A skipped test never removes a link or supports an arrow, and every link that isn't fully tested is listed.
+11. A skipped test never removes a link or supports an arrow, and every link that isn't fully tested is listed, unless it's a known cause.
 12. A table with no gaps gets the same answers, as fast, however it's read.
+13. A link that I name as a known cause is never removed, and the graph and every arrow say that they assume it.
+14. With no known causes, I get the answers that I got before that option, as fast.
 
 ## Other rules
 - Columns a and b mask a link to c when both were removed from c by testing, the set that removed a has b in it, and the set that removed b is that same set with a in b's place. Each case is listed once, with c, the two columns in sorted order and their two removals, and the list is sorted by c and then by the two. A table with a near copy of a column isn't refused.
@@ -31,6 +35,9 @@ None.
 - A table of n rows allows sets of at most n - 4 columns, whatever `max_set_size` says and however many gaps it has. `graph.max_set_size` is the limit that applied.
 - Columns determine each other "exactly" if less than 10^-12 of one's variance is left unexplained.
 - Orderings only affect directions, never which links remain. Orderings that go round in a circle are refused, as is any name that the table doesn't have.
+- A known cause is two columns, of which the first is a direct cause of the second. One that's given twice counts once. An unknown name, one column at both ends, or a pair that's also forbidden is refused, after any fault in the other options.
+- Learning doesn't test a known cause's link, so it has no removal and no untried sets, and is never listed as not fully tested or as untestable. Its columns are neighbors for sets and triples, like any link's. Its test can still be asked for directly.
+- A known cause's arrow says "it's known that a causes b", even if an ordering or a triple points it the same way, and other arrows can build on it. If anything points it the other way, it's a conflict with that as one side. Then nothing is built on it, and unlike an ordering it rules out no other arrow.
 - An unclear triple is evidence for neither direction, so its links can still be pointed by other evidence.
 - A forbidden pair can be the ends of a collider, but only if some test separates the two.
 - If one link of a collider is a conflict, the other keeps its arrow. Arrows that were built on a conflict are withdrawn, and a link that was once found to be a conflict stays one, so its sides often cite arrows that aren't drawn. An ordering still points other links when its own link is a conflict.
@@ -41,7 +48,8 @@ None.
 - A test uses the rows that have values in its two columns and all of its set. If that's fewer than the table has, it has lost rows, and the report gives their number.
 - A test that has lost rows can't be run if fewer are left than four plus the size of its set, or if on those rows a column never varies or some determine each other exactly. Asked for directly, it's refused with its columns and the first of those reasons that applies.
 - Learning skips such a test, and one that keeps under half of the rows that its two columns share. That second kind is still answered if asked for directly. A skipped test separates nothing, for links, triples and forbidden pairs alike.
-- If a pair's test with the empty set has lost rows and can't be run, learning fails unless the pair is forbidden, and names every such pair, sorted. That comes after any fault in the level or the options, and before a refusal by a test that has lost no rows.
+- If a pair's test with the empty set has lost rows and can't be run, learning fails unless the pair is forbidden or a known cause, and names every such pair, sorted. That comes after any fault in the level or the options, and before a refusal by a test that has lost no rows.
 - A link isn't fully tested if a test of it is skipped with some set of either column's remaining neighbors, up to `graph.max_set_size`. Each such link is listed once, sorted, with the smallest such set, the rows that it leaves and the rows that the pair shares. Of sets as small, it has the first by their sorted names, whichever column's neighbors they are.
 - With gaps, 100 columns of 2,000 rows take seconds at most if each column has a few causes. Other tables can take much longer, and still get the exact answer.
 - After the six standing assumptions, the graph and each arrow assume that "whether a value is missing has nothing to do with the table's values" if the table has a gap, and then that "no skipped test would explain a link away" if any link isn't fully tested.
+- For each known cause, even one that's a conflict, the graph and each arrow assume that "a is a direct cause of b". These come straight after the forbidden pairs, sorted by cause and then by effect.
