@@ -43,15 +43,19 @@ pub data Options {
   orderings: List<Ordering> = [],
   // Pairs of columns that are known to have no direct link, in either direction.
   forbidden: List<(Text, Text)> = [],
+  // Pairs of columns of which the first is known to be a direct cause of the second. Their links
+  // are kept without a test.
+  known_causes: List<(Text, Text)> = [],
   // The most columns that are accounted for at once. Each one more can take many times as long.
   max_set_size: Size = 3,
 }
 
 pub type Graph {
-  pub readonly columns: List<Text>,            // Sorted.
-  pub readonly links: List<Link>,              // Sorted by their names.
-  pub readonly removals: List<Test>,           // The test that removed each link, sorted likewise.
+  pub readonly columns: List<Text>,  // Sorted.
+  pub readonly links: List<Link>,  // Sorted by their names.
+  pub readonly removals: List<Test>,  // The test that removed each link, sorted likewise.
   pub readonly forbidden: List<(Text, Text)>,  // The pairs that the caller ruled out, sorted.
+  pub readonly known_causes: List<(Text, Text)>,  // The caller's, sorted by cause and then effect.
   pub readonly unclear_triples: List<UnclearTriple>,
   // Where a real link may have been removed, sorted by `target` and then by the two columns.
   pub readonly masked_links: List<MaskedLink>,
@@ -72,7 +76,7 @@ pub type Graph {
   }
 
 // Learns the graph. A link is removed if some test of it has a p-value above `significance`, so a
-// lower level leaves fewer links.
+// lower level leaves fewer links. The link of a known cause isn't tested.
 pub fn learn(table: Table, significance: F64, options: Options = Options {}) -> Graph
     fails Problem {
   // Each removal is a real test of just the columns that it names, which isn't one that's skipped,
@@ -243,9 +247,10 @@ pub fn learn(table: Table, significance: F64, options: Options = Options {}) -> 
   if not 0.0 < significance < 1.0 { fail :bad_significance(significance) }
   known = knowledge.known_order(table, options.orderings)
   forbidden = knowledge.forbidden_pairs(table, options.forbidden)
+  causes = knowledge.known_causes(table, options.known_causes, forbidden)
   skipped_tests.check_pairs(table, forbidden)
   max_set_size = min(options.max_set_size, independence.largest_set(table))
-  found = skeleton.find(table, significance, max_set_size, forbidden)
+  found = skeleton.find(table, significance, max_set_size, forbidden, causes)
   search = triples.Search { table, found, significance, max_set_size }
   judged = triples.find(search)
   oriented = orientation.orient(found.links, judged, known)
@@ -255,9 +260,12 @@ pub fn learn(table: Table, significance: F64, options: Options = Options {}) -> 
   skipped = skipped_tests.find(search)
   learned = Graph {
     columns: table.names,
-    links: evidence.name_links(table, found.links, oriented.directions, known, max_set_size),
+    links: evidence.name_links(
+      table, found.links, oriented.directions, known, causes, max_set_size,
+    ),
     removals: named_removals,
     forbidden: found.forbidden.map(((a, b)) => (table.names[a], table.names[b])),
+    known_causes: causes.keys().sorted().map(((a, b)) => (table.names[a], table.names[b])),
     unclear_triples: judged.filter_map(triple => evidence.name_if_unclear(table, triple)),
     masked_links,
     unexplained_forbidden: unexplained.map(((a, b)) => (table.names[a], table.names[b])),
@@ -371,6 +379,7 @@ fn Graph.assumptions_of(self, premises: [Premise]) -> List<Assumption> {
   if not @not_fully_tested.is_empty() { found.push(:no_skipped_explanation) }
   if @links.any(link => link.has_untried_sets) { found.push(:sets_large_enough(@max_set_size)) }
   for (a, b) in @forbidden { found.push(:forbidden(a, b)) }
+  for (cause, effect) in @known_causes { found.push(:known_cause(cause, effect)) }
   reached = graph.reachable(premises, premise => @premises_of(premise))
   prove every trail: List<Premise> {
     if promises.is_trail(@links, trail) and premises.has(trail[0]) {

@@ -15,6 +15,7 @@ pub type Assumption =
   // The search stopped at sets of this size, though some link had larger ones to try.
   | sets_large_enough(Size)
   | forbidden(Text, Text)
+  | known_cause(Text, Text)  // The first is a direct cause of the second.
   | ordering(Text, Text)
 
 // The method always makes these.
@@ -41,6 +42,7 @@ Assumption is Shown {
       :sets_large_enough(size) =>
         "no link needs more than {size.with_noun("column", "columns")} to explain it away"
       :forbidden(a, b) => "{a} and {b} have no direct link"
+      :known_cause(cause, effect) => "{cause} is a direct cause of {effect}"
       :ordering(earlier, later) => "{earlier} comes before {later}"
     }
   }

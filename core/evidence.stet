@@ -4,7 +4,7 @@ part wording
 import ./independence
 import ./orientation
 import ./precedence { Precedence, Step }
-import ./skeleton { Pair, neighbors_of }
+import ./skeleton { Pair, is_known, neighbors_of }
 import ./skipped_tests
 import ./tables { Table }
 import ./triples { Triple }
@@ -20,7 +20,7 @@ pub data Test {
   has_lost_rows: Bool,  // Whether that's fewer than the table has.
 }
 
-// Two columns that nothing explained away.
+// Two columns that nothing explained away, or of which one is a known cause of the other.
 pub data Link {
   first: Text,  // This sorts before `second`.
   second: Text,
@@ -123,6 +123,7 @@ pub fn name_links(
   pairs: [Pair],
   directions: [orientation.Direction],
   known: Precedence,
+  causes: Set<Step>,
   max_set_size: Size,
 ) -> List<Link> {
   claim result.size == pairs.size
@@ -135,7 +136,8 @@ pub fn name_links(
       first: table.names[a],
       second: table.names[b],
       direction: name_direction(table, known, directions[at]),
-      has_untried_sets: max(neighbors[a].size, neighbors[b].size) - 1 > max_set_size,
+      has_untried_sets: not is_known(causes, a, b)
+        and max(neighbors[a].size, neighbors[b].size) - 1 > max_set_size,
     }
   })
 }

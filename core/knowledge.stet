@@ -102,3 +102,17 @@ pub spec fn holds_forbidden(table: Table, pairs: Set<Pair>, forbidden: [(Text, T
 pub spec fn is_forbidden(forbidden: [(Text, Text)], a: Text, b: Text) -> Bool {
   forbidden.has((a, b)) or forbidden.has((b, a))
 }
+
+// A cause can't be forbidden too, since its link would have to be both kept and left out.
+pub fn known_causes(table: Table, causes: [(Text, Text)], forbidden: Set<Pair>) -> Set<Step>
+    fails Problem {
+  var steps = Set<Step>()
+  for (cause, effect) in causes {
+    (a, b) = (table.number_of(cause), table.number_of(effect))
+    if a == b { fail :repeated_column(cause) }
+    if forbidden.has((min(a, b), max(a, b))) { fail :forbidden_cause(cause, effect) }
+    steps.add((a, b))
+  }
+
+  steps
+}

@@ -4,6 +4,7 @@ pub type Problem =
   | unknown_column(Text)
   | repeated_column(Text)
   | circular_orderings(List<Text>)  // Each comes before the next, and the last before the first.
+  | forbidden_cause(Text, Text)     // A known cause and its effect, whose link is also forbidden.
   | too_few_rows_for_set(Size)
   | redundant_columns(List<Text>)
   // A test that has lost rows to gaps: its two columns and then its set, and the reason.
@@ -22,6 +23,8 @@ Problem is Shown {
       :repeated_column(name) =>
         "column \"{name}\" is named twice where different columns are needed"
       :circular_orderings(names) => "the orderings go round in a circle, through {names}"
+      :forbidden_cause(cause, effect) =>
+        "\"{cause}\" is given as a direct cause of \"{effect}\", but their link is forbidden"
       :too_few_rows_for_set(size) =>
         "the table has too few rows to account for {size.with_noun("column", "columns")}"
       :redundant_columns(names) =>

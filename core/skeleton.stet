@@ -2,6 +2,7 @@
 part lemmas/skeleton
 
 import ./independence { Test, is_counted, is_run, strength_of }
+import ./precedence { Step }
 import ./problems { Problem }
 import ./subsets { Candidates, is_near, is_rising }
 import ./tables { Table }
@@ -10,12 +11,27 @@ import ./tables { Table }
 pub type Pair = (Size, Size)
 
 // Each list is sorted by its pairs of columns.
-pub data Skeleton { links: List<Pair>, removals: List<Test>, forbidden: List<Pair> }
+pub data Skeleton {
+  links: List<Pair>,
+  removals: List<Test>,
+  forbidden: List<Pair>,
+  causes: Set<Step>,  // The caller's known causes, whose links were kept without a test.
+}
+
+// Whether either of two columns is a known cause of the other.
+pub fn is_known(causes: Set<Step>, a: Size, b: Size) -> Bool {
+  causes.has((a, b)) or causes.has((b, a))
+}
 
 // Starts with every allowed pair linked, and removes the links that sets of 0, 1, 2 and more
-// columns explain.
-pub fn find(table: Table, significance: F64, max_set_size: Size, forbidden: Set<Pair>) -> Skeleton
-    fails Problem {
+// columns explain. The links of known causes aren't tested.
+pub fn find(
+  table: Table,
+  significance: F64,
+  max_set_size: Size,
+  forbidden: Set<Pair>,
+  causes: Set<Step>,
+) -> Skeleton fails Problem {
   claim if succeeds {
     every test in result.removals { is_evidence(table, significance, test) }
   }
@@ -76,7 +92,8 @@ pub fn find(table: Table, significance: F64, max_set_size: Size, forbidden: Set<
           and (not is_monotonic(table, significance) or is_best(table, significance, links, test))
       }
 
-      if best_explanation(table, neighbors, a, b, size) is some(test)
+      if not is_known(causes, a, b)
+          and best_explanation(table, neighbors, a, b, size) is some(test)
           and test.separates(significance) {
         removals.push(test)
       } else {
@@ -89,7 +106,7 @@ pub fn find(table: Table, significance: F64, max_set_size: Size, forbidden: Set<
   }
 
   removals.sort_by(test => (test.first, test.second))
-  Skeleton { links, removals, forbidden: forbidden.keys().sorted() }
+  Skeleton { links, removals, forbidden: forbidden.keys().sorted(), causes }
 }
 
 // Of the tests with sets of this size that aren't skipped, the one with the highest p-value.

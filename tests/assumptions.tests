@@ -7,7 +7,7 @@ import ./samples {
   random_causes, sampled_columns,
 }
 
-const standing: List<Assumption> = [
+pub const standing: List<Assumption> = [
   :independent_rows,
   :linear_and_normal,
   :no_hidden_causes,

@@ -99,6 +99,7 @@ fn World.bears_out(self, assumption: Assumption) -> Bool {
       checked.is_really_related or @can_separate(checked.test.first, checked.test.second, size)
     })
     :forbidden(a, b) => not @is_linked(a, b)
+    :known_cause(cause, effect) => @causes.has((cause, effect))
     :ordering(earlier, later) =>
       @order.first_where(name => name == earlier or name == later) == earlier
   }
