@@ -227,8 +227,8 @@ pub fn learn(table: Table, significance: F64, options: Options = Options {}) -> 
     }
   }
 
-  // Whatever order the causes really run in, if the tests and the orderings are right about it,
-  // then no arrow is wrong and no link is called a conflict.
+  // Whatever order the causes really run in, if the tests, the orderings and the known causes are
+  // right about it, then no arrow is wrong and no link is called a conflict.
   claim if succeeds {
     study = study_of(table, significance, options, result)
     every ranking: List<Int> {
@@ -253,7 +253,7 @@ pub fn learn(table: Table, significance: F64, options: Options = Options {}) -> 
   found = skeleton.find(table, significance, max_set_size, forbidden, causes)
   search = triples.Search { table, found, significance, max_set_size }
   judged = triples.find(search)
-  oriented = orientation.orient(found.links, judged, known)
+  oriented = orientation.orient(found.links, judged, known, causes)
   named_removals = found.removals.map(test => evidence.name_test(table, test))
   masked_links = masking.find(named_removals)
   unexplained = forbidden_links.unexplained(search)
@@ -275,7 +275,7 @@ pub fn learn(table: Table, significance: F64, options: Options = Options {}) -> 
   }
 
   spec study = study_of(table, significance, options, learned)
-  spec facts = orientation.Facts { links: found.links, triples: judged, known }
+  spec facts = orientation.Facts { links: found.links, triples: judged, known, causes }
   spec links = learned.links
   spec removals = learned.removals
   proof {
@@ -313,6 +313,7 @@ spec fn study_of(
     table,
     significance,
     orderings: options.orderings,
+    causes: options.known_causes,
     max_set_size: learned.max_set_size,
     links: learned.links,
     removals: learned.removals,

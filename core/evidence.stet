@@ -39,6 +39,8 @@ pub type Direction =
 pub data Arrow { from: Text, to: Text, rule: Rule, premises: List<Premise> }
 
 pub type Rule =
+  // The caller named `from` as a direct cause of `to`.
+  | known_cause
   // The caller's orderings put `from` before `to`.
   | known_order
   // The test separated `from` and another neighbor of `to` without `to`, so both point at it.
@@ -212,6 +214,7 @@ pub spec fn is_named_arrow(
       any step in arrow.premises { is_named_premise(table, known, step, premise) }
     })
     and match arrow.rule {
+      :known_cause => named.rule is :known_cause
       :known_order => named.rule is :known_order
       :collider(test) => named.rule is :collider(same) and is_named_test(table, test, same)
       :avoids_cycle => named.rule is :avoids_cycle
@@ -244,6 +247,7 @@ fn name_arrow(table: Table, known: Precedence, arrow: orientation.Arrow) -> Arro
   claim is_named_arrow(table, known, arrow, result)
 
   rule: Rule = match arrow.rule {
+    :known_cause => :known_cause
     :known_order => :known_order
     :collider(test) => :collider(name_test(table, test))
     :avoids_cycle => :avoids_cycle

@@ -6,7 +6,7 @@ import ./precedence { Precedence, Step, are_forward, is_forward }
 import ./skeleton { Pair }
 import ./triples { Triple }
 
-pub type Rule = known_order | collider(Test) | avoids_cycle | avoids_collider(Test)
+pub type Rule = known_cause | known_order | collider(Test) | avoids_cycle | avoids_collider(Test)
 
 // A direction for a link and the case for it. The premises are the steps that the rule built on.
 pub data Arrow { from: Size, to: Size, rule: Rule, premises: List<Step> }
@@ -18,13 +18,19 @@ pub data Orientation {
   order: ProofOnly<Precedence>,  // The known orderings and the arrows together.
 }
 
-// Returns a direction for each link. `known` holds the caller's orderings.
+// Returns a direction for each link. `known` holds the caller's orderings, and `causes` their known
+// causes, which are evidence like any other.
 //
 // Each round judges every link against the arrows of the rounds before, so no link wins a dispute
 // by coming first. A link with a case for both directions is a conflict for good. Other arrows may
 // have been built on it, so they're all withdrawn and derived again without it. That also deals
 // with a cycle, since the rest of it makes a case against each of its arrows.
-pub fn orient(links: [Pair], triples: [Triple], known: Precedence) -> Orientation {
+pub fn orient(
+  links: [Pair],
+  triples: [Triple],
+  known: Precedence,
+  causes: Set<Step>,
+) -> Orientation {
   require every (a, b) in links { a != b and max(a, b) < known.column_count() }
   require every triple in triples {
     max(triple.first, max(triple.middle, triple.second)) < known.column_count()
@@ -49,7 +55,7 @@ pub fn orient(links: [Pair], triples: [Triple], known: Precedence) -> Orientatio
   }
 
   // Each arrow has a reason, as has each side of a conflict, and an arrow's premises are drawn.
-  spec facts = Facts { links, triples, known }
+  spec facts = Facts { links, triples, known, causes }
   claim every direction in result.directions { facts.are_behind(direction) }
   claim every direction in result.directions {
     if direction is :arrow(arrow) {
@@ -76,7 +82,7 @@ pub fn orient(links: [Pair], triples: [Triple], known: Precedence) -> Orientatio
     }
 
     proof steps_can_be_premises(facts, directions)
-    grounds = Grounds { triples_at, known, drawn, facts: proof_only(facts) }
+    grounds = Grounds { triples_at, known, causes, drawn, facts: proof_only(facts) }
     match revise_all(edit directions, links, grounds) {
       :nothing => return Orientation { directions, order: proof_only(drawn) }
       :arrows => draw(edit drawn, directions)
@@ -172,6 +178,7 @@ fn revise_all(edit directions: [Direction], links: [Pair], grounds: Grounds) -> 
 type Grounds {
   triples_at: [List<Triple>],  // By their middle column.
   known: read Precedence,
+  causes: read Set<Step>,
   drawn: read Precedence,  // The known orderings, and the arrows so far.
   facts: ProofOnly<Facts>,
 }
@@ -214,6 +221,7 @@ fn Grounds.case_for(self, from: Size, to: Size) -> Arrow? {
     none => @has_no_case(from, to)
   }
 
+  if @causes.has((from, to)) { return Arrow { from, to, rule: :known_cause, premises: [] } }
   if @known.leads(from, to) {
     return Arrow { from, to, rule: :known_order, premises: @known.path(from, to) }
   }

@@ -30,7 +30,8 @@ fn sketch(links: Text, colliders: Text, not_colliders: Text) -> Text {
   }
 
   words = links.words().list()
-  oriented = orient(words.map(word => (number(word[0]), number(word[1]))), triples, Precedence(26))
+  oriented =
+    orient(words.map(word => (number(word[0]), number(word[1]))), triples, Precedence(26), Set())
   sketches = List.filled_by(words.size, at => {
     (a, b) = (words[at][..1], words[at][1..])
     match oriented.directions[at] {

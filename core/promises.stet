@@ -167,6 +167,7 @@ pub spec data Study {
   table: Table,
   significance: F64,
   orderings: List<Ordering>,
+  causes: List<(Text, Text)>,  // The known ones.
   max_set_size: Int,
   links: List<Link>,
   removals: List<Test>,
@@ -323,12 +324,14 @@ pub spec fn Study.passes_on(self, ranking: [Int], a: Str, middle: Str, b: Str) -
   @is_before(ranking, middle, a) or @is_before(ranking, middle, b)
 }
 
-// Whether a ranking agrees with the caller's orderings, and with what the tests say of each triple.
+// Whether a ranking agrees with the caller's orderings and known causes, and with what the tests
+// say of each triple.
 pub spec fn Study.is_explained_by(self, ranking: [Int]) -> Bool {
   opaque
   every a in @table.names {
     every b in @table.names {
       (not is_ordered(@orderings, a, b) or @is_before(ranking, a, b))
+        and (not @causes.has((a, b)) or @is_before(ranking, a, b))
         and every middle in @table.names {
           (not @is_collider(a, middle, b) or @collides(ranking, a, middle, b))
             and (not @needs_middle(a, middle, b) or @passes_on(ranking, a, middle, b))
@@ -337,8 +340,8 @@ pub spec fn Study.is_explained_by(self, ranking: [Int]) -> Bool {
   }
 }
 
-// Whether the test that an arrow's rule cites is what the rule says, and each premise is one of the
-// caller's orderings or is about a link.
+// Whether the test or the known cause that an arrow's rule cites is what the rule says, and each
+// premise is one of the caller's orderings or is about a link.
 pub spec fn Study.has_true_citations(self, arrow: Arrow) -> Bool {
   (every premise in arrow.premises {
     match premise {
@@ -347,6 +350,7 @@ pub spec fn Study.has_true_citations(self, arrow: Arrow) -> Bool {
     }
   })
     and match arrow.rule {
+      :known_cause => @causes.has((arrow.from, arrow.to)) and arrow.premises.is_empty()
       :known_order | :avoids_cycle => true
       :collider(test) => @is_witness(test, test.first, test.second)
         and @is_collider(test.first, arrow.to, test.second)
@@ -355,7 +359,7 @@ pub spec fn Study.has_true_citations(self, arrow: Arrow) -> Bool {
     }
 }
 
-// Whether a ranking agrees with an arrow's premises, and with the test that its rule cites.
+// Whether a ranking agrees with an arrow's premises, and with what its rule cites.
 pub spec fn Study.grants(self, ranking: [Int], arrow: Arrow) -> Bool {
   (every premise in arrow.premises {
     match premise {
@@ -363,6 +367,7 @@ pub spec fn Study.grants(self, ranking: [Int], arrow: Arrow) -> Bool {
     }
   })
     and match arrow.rule {
+      :known_cause => @is_before(ranking, arrow.from, arrow.to)
       :known_order | :avoids_cycle => true
       :collider(test) => @collides(ranking, test.first, arrow.to, test.second)
       :avoids_collider(test) => @passes_on(ranking, test.first, arrow.from, test.second)

@@ -2,13 +2,21 @@
 part of orientation
 
 // What the directions are worked out from.
-pub spec data Facts { links: List<Pair>, triples: List<Triple>, known: Precedence }
+pub spec data Facts {
+  links: List<Pair>,
+  triples: List<Triple>,
+  known: Precedence,
+  causes: Set<Step>,
+}
 
-// Whether a ranking of the columns agrees with the orderings, and with each triple's verdict.
+// Whether a ranking of the columns agrees with the orderings, the known causes and each triple's
+// verdict.
 pub spec fn Facts.allow(self, ranking: [Int]) -> Bool {
   (every step: Step {
     if @known.has_step(step) { is_forward(ranking, step.0, step.1) }
-  }) and every triple in @triples { agrees_with(ranking, triple) }
+  })
+    and (every (from, to) in @causes { is_forward(ranking, from, to) })
+    and every triple in @triples { agrees_with(ranking, triple) }
 }
 
 pub spec fn agrees_with(ranking: [Int], triple: Triple) -> Bool {
@@ -39,10 +47,12 @@ pub spec fn Facts.force(self, from: Int, to: Int) -> Bool {
   }
 }
 
-// Whether an arrow's rule cites a real triple, if it needs one, and with the premises implies it.
+// Whether an arrow is a known cause, or its rule cites a real triple, if it needs one, and with the
+// premises implies it.
 pub spec fn Facts.are_behind_arrow(self, arrow: Arrow) -> Bool {
   opaque
   (every step in arrow.premises { @can_build_on(step) }) and match arrow.rule {
+    :known_cause => @causes.has((arrow.from, arrow.to)) and arrow.premises.is_empty()
     :known_order => is_implied(arrow) and every step in arrow.premises { @known.has_step(step) }
     :avoids_cycle => is_implied(arrow)
     :collider(test) => any triple in @triples {
@@ -101,6 +111,7 @@ spec fn stands_on(direction: Direction, drawn: Precedence) -> Bool {
 
 spec fn Grounds.are_valid(self) -> Bool {
   identical(@known, @facts.known)
+    and identical(@causes, @facts.causes)
     and (every step: Step {
       if @known.has_step(step) { @drawn.has_step(step) }
     })

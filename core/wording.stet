@@ -25,6 +25,7 @@ Arrow is Shown {
   fn text(self) -> Text {
     premises = @premises.map(premise => premise.text()).join(", ")
     reason = match @rule {
+      :known_cause => "it's known that {@from} causes {@to}"
       :known_order => "it's known that {premises}"
       :collider(test) => "{@to} isn't needed to separate {test}"
       :avoids_cycle => "the reverse would close a cycle with {premises}"

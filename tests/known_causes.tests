@@ -2,7 +2,7 @@
 import directlinks { Graph, Options, Ordering, Problem, Table, learn, test_independence }
 import ./assumptions { standing }
 import ./patterns { chain_with_gaps, mix }
-import ./samples { exact, exact_level }
+import ./samples { as_orderings, exact, exact_level, name_of, parse_causes, sketch }
 
 fn chain() -> Table { chain_with_gaps(0) }
 
@@ -10,6 +10,7 @@ fn knowing(table: Table, cause: Str, effect: Str) -> Graph {
   learn(table, 0.01, Options { known_causes: [(cause, effect)] })
 }
 
+fn links(graph: Graph) -> List<Text> { graph.links.map(link => "{link}") }
 fn removals(graph: Graph) -> List<Text> { graph.removals.map(test => "{test}") }
 
 test "a known cause keeps a weak link that an ordering loses, and is an assumption" {
@@ -18,7 +19,7 @@ test "a known cause keeps a weak link that an ordering loses, and is an assumpti
   expect ordered.links.is_empty() and removals(ordered) == ["x and y alone (p = 0.121)"]
 
   graph = knowing(table, "x", "y")
-  expect graph.link("x", "y") is not none and graph.removals.is_empty()
+  expect links(graph) == ["x -> y: it's known that x causes y"] and graph.removals.is_empty()
   expect graph.assumptions() == standing + [:known_cause("x", "y")]
   expect "{graph}".ends_with("\n  x is a direct cause of y")
   expect "{test_independence(table, "x", "y")}" == "x and y alone (p = 0.121)"
@@ -26,9 +27,10 @@ test "a known cause keeps a weak link that an ordering loses, and is an assumpti
 
 test "a known cause has no removal and no untried sets" {
   graph = knowing(chain(), "a", "c")
-  expect graph.links.size == 3 and graph.removals.is_empty()
+  expect sketch(graph) == "a-b a>c b-c" and graph.removals.is_empty()
 
   limited = learn(chain(), 0.01, Options { known_causes: [("a", "c")], max_set_size: 0 })
+  expect sketch(limited) == "a-b a>c b-c"
   expect limited.links.map(link => link.has_untried_sets) == [true, false, true]
   expect limited.assumptions() == standing + [:sets_large_enough(0), :known_cause("a", "c")]
 }
@@ -46,7 +48,7 @@ test "a known cause mends a masked link" {
       == ["sales may be linked to celsius or fahrenheit, which explain each other away"]
 
   graph = knowing(table, "celsius", "sales")
-  expect graph.link("celsius", "sales") is not none and graph.masked_links.is_empty()
+  expect sketch(graph) == "celsius-fahrenheit celsius>sales" and graph.masked_links.is_empty()
   expect removals(graph) == ["fahrenheit and sales given celsius (p = 1)"]
 }
 
@@ -69,4 +71,80 @@ test "a known cause can't be forbidden too, in either direction" {
   expect learn(chain(), 0.01, options) fails :forbidden_cause("b", "a")
   expect "{Problem.forbidden_cause("b", "a")}"
     == `"b" is given as a direct cause of "a", but their link is forbidden`
+}
+
+test "other arrows build on a known cause" {
+  graph = knowing(chain(), "a", "b")
+  expect sketch(graph) == "a>b b>c" and removals(graph) == ["a and c given b (p = 1)"]
+  expect graph.arrow("b", "c")?.premises == [:arrow("a", "b")]
+  for (from, to) in [("a", "b"), ("b", "c")] {
+    expect graph.assumptions_behind(from, to) == standing + [:known_cause("a", "b")]
+  }
+
+  expect sketch(knowing(chain(), "c", "b")) == "b>a c>b"
+}
+
+test "a known cause is its arrow's reason, even if an ordering agrees" {
+  graph = learn(chain(), 0.01, Options {
+    forbidden: [("a", "c")],
+    orderings: [Ordering { earlier: ["a"], later: ["b"] }],
+    known_causes: [("b", "c"), ("a", "b"), ("b", "c")],
+  })
+
+  expect links(graph)
+    == ["a -> b: it's known that a causes b", "b -> c: it's known that b causes c"]
+  expect graph.assumptions()
+    == standing + [:forbidden("a", "c"), :known_cause("a", "b"), :known_cause("b", "c")]
+}
+
+// In the known causes, a>b says that a causes b, and in the orderings, that it comes before b.
+fn learned(causes: Str, known: Str, orderings: Str = "") -> Graph {
+  learn(exact(causes), exact_level, Options {
+    known_causes: parse_causes(known).map(((a, b)) => (name_of(a), name_of(b))),
+    orderings: as_orderings(parse_causes(orderings)),
+  })
+}
+
+test "so it is if a triple agrees" {
+  graph = learned("a>b c>b", "a>b")
+  expect sketch(graph) == "a>b c>b" and graph.arrow("a", "b")?.rule == :known_cause
+  expect graph.arrow("c", "b")?.rule is some(:collider(_))
+}
+
+test "known causes come before orderings in the assumptions" {
+  expect learned("a>b c>d", "c>d", "a>b").assumptions()
+    == standing + [:known_cause("c", "d"), :ordering("a", "b")]
+}
+
+test "a known cause that the tests point the other way is a conflict, and is still assumed" {
+  graph = learned("a>b c>b", "b>a")
+  expect sketch(graph) == "a!b c>b"
+  expect links(graph)[0]
+    == "a -- b: the evidence conflicts "
+      + "[a -> b: b isn't needed to separate a and c alone (p = 1)] "
+      + "[b -> a: it's known that b causes a]"
+  expect graph.assumptions_behind("c", "b") == standing + [:known_cause("b", "a")]
+  expect sketch(learned("a>b b>c", "a>b c>b")) == "a!b b!c"
+}
+
+test "nothing is built on a known cause that's a conflict, unless it's an ordering too" {
+  expect sketch(learned("a>b c>b a>d", "b>a")) == "a!b a-d c>b"
+  expect sketch(learned("a>b c>b a>d", "b>a", "b>a")) == "a!b a>d c>b"
+}
+
+test "known causes that go round in a circle are conflicts" {
+  expect links(learned("a>b", "a>b b>a")) == [
+    "a -- b: the evidence conflicts "
+      + "[a -> b: it's known that a causes b] [b -> a: it's known that b causes a]",
+  ]
+
+  expect sketch(learned("a>b b>c", "a>b b>c c>a")) == "a!b a!c b!c"
+}
+
+test "so are known causes that lead against an ordering" {
+  expect sketch(learned("a>b", "a>b", "b>a")) == "a!b"
+  expect sketch(learned("a>b b>c a>c", "a>b b>c", "c>a")) == "a!b a!c b!c"
+
+  // The ordering and the triple already point b at a, so the chain is broken there.
+  expect sketch(learned("a>b b>c", "a>b b>c", "c>a")) == "a!b b>c"
 }

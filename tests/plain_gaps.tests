@@ -188,7 +188,7 @@ fn cited_tests(graph: Graph) -> List<Test> {
 
   behind_arrows = arrows.filter_map(arrow => match arrow.rule {
     :collider(test) | :avoids_collider(test) => some(test)
-    :known_order | :avoids_cycle => none
+    :known_cause | :known_order | :avoids_cycle => none
   })
 
   unclear = graph.unclear_triples.flat_map(triple => [triple.with_middle, triple.without_middle])

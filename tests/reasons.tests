@@ -31,6 +31,10 @@ fn can_all_hold(steps: [(Text, Text)]) -> Bool {
 // expects the triple to be as the rule says.
 fn ways_allowed(study: Study, triples: [Triple], arrow: Arrow) -> List<List<(Text, Text)>> {
   (test, middle) = match arrow.rule {
+    :known_cause => {
+      expect study.options.known_causes.has((arrow.from, arrow.to))
+      return [[(arrow.from, arrow.to)]]
+    }
     :known_order | :avoids_cycle => return [[]]
     :collider(test) => (test, arrow.to)
     :avoids_collider(test) => (test, arrow.from)
