@@ -248,7 +248,7 @@ pub fn learn(table: Table, significance: F64, options: Options = Options {}) -> 
   known = knowledge.known_order(table, options.orderings)
   forbidden = knowledge.forbidden_pairs(table, options.forbidden)
   causes = knowledge.known_causes(table, options.known_causes, forbidden)
-  skipped_tests.check_pairs(table, forbidden)
+  skipped_tests.check_pairs(table, forbidden, causes)
   max_set_size = min(options.max_set_size, independence.largest_set(table))
   found = skeleton.find(table, significance, max_set_size, forbidden, causes)
   search = triples.Search { table, found, significance, max_set_size }

@@ -1,7 +1,7 @@
 // Links that the caller insists on.
 import directlinks { Graph, Options, Ordering, Problem, Table, learn, test_independence }
 import ./assumptions { standing }
-import ./patterns { chain_with_gaps, mix }
+import ./patterns { chain_with_gaps, mix, overlapping }
 import ./samples { as_orderings, exact, exact_level, name_of, parse_causes, sketch }
 
 fn chain() -> Table { chain_with_gaps(0) }
@@ -147,4 +147,32 @@ test "so are known causes that lead against an ordering" {
 
   // The ordering and the triple already point b at a, so the chain is broken there.
   expect sketch(learned("a>b b>c", "a>b b>c", "c>a")) == "a!b b>c"
+}
+
+test "a known cause isn't listed as not fully tested" {
+  graph = knowing(chain_with_gaps(33), "a", "c")
+  expect sketch(graph) == "a-b a>c b-c" and graph.not_fully_tested.is_empty()
+  expect graph.assumptions() == standing + [:unrelated_gaps, :known_cause("a", "c")]
+}
+
+test "a known cause needs no rows to be tested on" {
+  graph = knowing(overlapping(3), "a", "b")
+  expect sketch(graph) == "a>b a-c b-c"
+  expect "{graph}".lines()[4..8] == [
+    "Not fully tested:",
+    "  a and c given b (3 of 32 rows)",
+    "  b and c given a (3 of 35 rows)",
+    "Assuming that:",
+  ]
+
+  expect sketch(knowing(overlapping(0), "b", "a")) == "b>a a-c b-c"
+  expect knowing(overlapping(3), "a", "c") fails :untestable_pairs([("a", "b")])
+  expect test_independence(overlapping(3), "a", "b") fails :cannot_run(_, :too_few_left(3))
+}
+
+test "an exact copy can be a known cause, until another link's test has both" {
+  copies = [mix("a", [1.0]), mix("b", [2.0])]
+  expect sketch(knowing(Table.with_gaps(copies), "a", "b")) == "a>b"
+  table = Table.with_gaps(copies + [mix("c", [1.0, 0.5])])
+  expect knowing(table, "a", "b") fails :redundant_columns(["a", "b"])
 }
