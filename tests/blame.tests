@@ -3,7 +3,7 @@
 import directlinks { Assumption, Column, Options, Table, Test, learn, test_independence }
 import random
 import ./samples {
-  Cause, arrows_of, as_orderings, exact_columns, exact_level, name_of, random_causes,
+  Cause, arrows_of, as_names, as_orderings, exact_columns, exact_level, name_of, random_causes,
   sampled_columns, with_random_gaps,
 }
 
@@ -35,8 +35,13 @@ fn random_world(edit rng: random.Rng, has_gaps: Bool) -> World {
   if rng.chance(0.1) { options.orderings = as_orderings([(1, 0)]) }
   if rng.chance(0.1) { options.forbidden = [("b", "c")] }
   if rng.chance(0.1) { options.max_set_size = rng.below(2) }
+  if options.forbidden.is_empty() and rng.chance(0.3) {
+    options.known_causes = as_names(causes.filter(_ => rng.chance(0.5)))
+    if rng.chance(0.3) { options.known_causes.push(("d", "e")) }
+  }
+
   World {
-    causes: causes.map(((from, to)) => (name_of(from), name_of(to))),
+    causes: as_names(causes),
     order: table.names.sorted_by(name => steps.count(step => name_of(step.1) == name)),
     has_hidden_cause: not hidden.is_empty(),
     table,

@@ -61,7 +61,14 @@ fn chains_of(study: Study, arrows: [(Text, Text)]) -> Set<(Text, Text)> {
   chains
 }
 
-fn has_evidence(triples: [Triple], chains: Set<(Text, Text)>, from: Text, to: Text) -> Bool {
+fn has_evidence(
+  study: Study,
+  triples: [Triple],
+  chains: Set<(Text, Text)>,
+  from: Text,
+  to: Text,
+) -> Bool {
+  if study.options.known_causes.has((from, to)) { return true }
   chains.has((from, to)) or triples.any(triple => {
     ends = [triple.first, triple.second]
     if triple.is_collider() { return triple.middle == to and ends.has(from) }
@@ -80,7 +87,8 @@ test "no arrow goes against any evidence, and none of that evidence is dropped" 
     for link in study.graph.links {
       if link.direction is :conflict(_, _) { continue }
       for (from, to) in [(link.first, link.second), (link.second, link.first)] {
-        expect has_evidence(triples, chains, from, to) == (study.graph.arrow(from, to) is not none)
+        expect has_evidence(study, triples, chains, from, to)
+          == (study.graph.arrow(from, to) is not none)
       }
     }
   }
@@ -95,7 +103,8 @@ fn plain_conflicts(study: Study) -> Set<(Text, Text)> {
   loop {
     chains = chains_of(study, arrows)
     called_for = ways.filter(
-      ((from, to)) => not conflicts.has((from, to)) and has_evidence(triples, chains, from, to)
+      ((from, to)) => not conflicts.has((from, to))
+        and has_evidence(study, triples, chains, from, to)
     )
     if called_for == arrows { return conflicts }
     contested = called_for.filter(((from, to)) => called_for.has((to, from)))

@@ -2,7 +2,7 @@
 import directlinks { Column, Options, Ordering, Table, learn }
 import random
 import ./samples {
-  Cause, Study, arrows_of, as_orderings, exact_level, exact_table, name_of, noisy_columns,
+  Cause, Study, arrows_of, as_names, as_orderings, exact_level, exact_table, name_of, noisy_columns,
   noisy_studies, random_causes,
 }
 
@@ -49,12 +49,15 @@ test "with no sampling error, an arrow is drawn just where every explanation has
   causes = random_causes(edit rng, 6, 0.3 + rng.float() / 2.0)
   share_known = each(0.0, 0.2)
   orderings = causes.filter(_ => rng.chance(share_known))
+  share_named = each(0.0, 0.2)
+  named = causes.filter(_ => rng.chance(share_named))
   graph = learn(exact_table(6, causes), exact_level, Options {
     orderings: as_orderings(orderings),
+    known_causes: as_names(named),
     max_set_size: 4,
   })
 
-  possible = possible_directions(6, causes, orderings)
+  possible = possible_directions(6, causes, orderings + named)
   for (from, to) in causes {
     direction = graph.link(name_of(from), name_of(to))?.direction
     if possible.has((to, from)) {
@@ -128,6 +131,7 @@ test "renaming the columns changes no link and no direction" (seed: u32) {
         later: ordering.later.map(name => new_name[name]),
       }),
       forbidden: options.forbidden.map(((a, b)) => (new_name[a], new_name[b])),
+      known_causes: options.known_causes.map(((a, b)) => (new_name[a], new_name[b])),
     })
 
     expect renamed.links.size == graph.links.size

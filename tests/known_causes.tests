@@ -2,7 +2,9 @@
 import directlinks { Graph, Options, Ordering, Problem, Table, learn, test_independence }
 import ./assumptions { standing }
 import ./patterns { chain_with_gaps, mix, overlapping }
-import ./samples { as_orderings, exact, exact_level, name_of, parse_causes, sketch }
+import ./samples {
+  Study, arrows_of, as_names, as_orderings, exact, exact_level, noisy_studies, parse_causes, sketch,
+}
 
 fn chain() -> Table { chain_with_gaps(0) }
 
@@ -100,7 +102,7 @@ test "a known cause is its arrow's reason, even if an ordering agrees" {
 // In the known causes, a>b says that a causes b, and in the orderings, that it comes before b.
 fn learned(causes: Str, known: Str, orderings: Str = "") -> Graph {
   learn(exact(causes), exact_level, Options {
-    known_causes: parse_causes(known).map(((a, b)) => (name_of(a), name_of(b))),
+    known_causes: as_names(parse_causes(known)),
     orderings: as_orderings(parse_causes(orderings)),
   })
 }
@@ -175,4 +177,23 @@ test "an exact copy can be a known cause, until another link's test has both" {
   expect sketch(knowing(Table.with_gaps(copies), "a", "b")) == "a>b"
   table = Table.with_gaps(copies + [mix("c", [1.0, 0.5])])
   expect knowing(table, "a", "b") fails :redundant_columns(["a", "b"])
+}
+
+test "whatever the data, a known cause is kept, cited and assumed" (seed: u32) {
+  for Study { table, level, options, graph, .. } in noisy_studies(seed) {
+    behind = arrows_of(graph).filter_map(((from, to)) => graph.assumptions_behind(from, to))
+    expected = Set.of(options.known_causes).keys().sorted()
+    for list in behind + [graph.assumptions()] {
+      expect list.filter_map(one => if one is :known_cause(a, b) { (a, b) } else { none })
+        == expected
+    }
+
+    for (cause, effect) in expected {
+      link = graph.link(cause, effect) else panic("it's kept")
+      expect "{link}".contains("{cause} -> {effect}: it's known that {cause} causes {effect}")
+      expect not link.has_untried_sets and graph.removal(cause, effect) is none
+    }
+
+    expect learn(table, level, Options { ..options, known_causes: expected }) == graph
+  }
 }

@@ -2,7 +2,7 @@
 // partial correlations from the raw values, by regression.
 import directlinks { Column, Options, Table, learn }
 import random
-import ./samples { Study, name_of, noisy_columns, noisy_studies }
+import ./samples { Study, as_names, name_of, noisy_columns, noisy_studies }
 
 pub fn dot(a: [F64], b: [F64]) -> F64 { List.filled_by(a.size, row => a[row] * b[row]).sum() }
 
@@ -38,6 +38,7 @@ fn plain_removals(
   level: F64,
   max_set_size: Int,
   forbidden: (Int, Int),
+  known_causes: [(Int, Int)],
 ) -> Map<(Text, Text), List<Text>> {
   every_set = every_set_of(columns.size)
   var links = Set<(Int, Int)>(), removals = Map<(Text, Text), List<Text>>()
@@ -50,6 +51,7 @@ fn plain_removals(
   for size in 0..=min(max_set_size, columns[0].values.size - 4) {
     before = copy links
     for (a, b) in before {
+      if known_causes.has((a, b)) or known_causes.has((b, a)) { continue }
       sets = every_set.filter(set => {
         set.size == size
           and not set.has(a)
@@ -72,9 +74,11 @@ test "the removals and their sets are those of the plain version" (seed: u32) {
   var rng = random.new(seed)
   columns = noisy_columns(edit rng)
   (level, max_set_size) = (0.01 + rng.float() / 2.0, rng.below(5))
-  graph = learn(Table(columns), level, Options { max_set_size, forbidden: [("a", "c")] })
+  known: List<(Int, Int)> = each([], [(0, 1)], [(2, 1), (1, 0)])
+  options = Options { max_set_size, forbidden: [("a", "c")], known_causes: as_names(known) }
+  graph = learn(Table(columns), level, options)
   found = Map.of(graph.removals, removal => ((removal.first, removal.second), removal.given))
-  expect found == plain_removals(columns, level, max_set_size, (0, 2))
+  expect found == plain_removals(columns, level, max_set_size, (0, 2), known)
   expect graph.links.size + graph.removals.size + 1 == columns.size * (columns.size - 1) / 2
 }
 

@@ -94,6 +94,7 @@ type Study {
   level: F64,
   limit: Int,
   forbidden: List<Pair>,
+  known: List<Pair>,  // Those in which one column is a known cause of the other.
   graph: Graph,
 }
 
@@ -108,12 +109,17 @@ fn gappy_study(edit rng: random.Rng) -> Study? {
   (level, max_set_size) = (0.01 + rng.float() / 2.0, rng.below(5))
   pairs = all_pairs(columns.size)
   var forbidden = pairs.filter(_ => rng.chance(0.1))
-  untestable =
-    pairs.filter(pair => not forbidden.has(pair) and p_unless_skipped(columns, pair, []) is none)
+  share_known = if rng.chance(0.25) { 0.3 } else { 0.0 }
+  known = pairs.filter(pair => not forbidden.has(pair) and rng.chance(share_known))
+  known_causes = known.map(((a, b)) => names_of(if rng.chance(0.5) { (a, b) } else { (b, a) }))
+  untestable = pairs.filter(pair => {
+    not forbidden.has(pair) and not known.has(pair) and p_unless_skipped(columns, pair, []) is none
+  })
 
   if not untestable.is_empty() {
     expect learn(table, level, Options {
       forbidden: forbidden.map(names_of),
+      known_causes,
       max_set_size,
     }) fails :untestable_pairs(named) and named == untestable.map(names_of)
 
@@ -124,23 +130,25 @@ fn gappy_study(edit rng: random.Rng) -> Study? {
     .filled_by(columns[0].values.size, row => row)
     .count(row => columns.any(column => column.values[row] is not none))
   expect table.row_count == counted
-  graph = learn(table, level, Options { forbidden: forbidden.map(names_of), max_set_size })
-  Study { columns, level, limit: min(max_set_size, counted - 4), forbidden, graph }
+  graph =
+    learn(table, level, Options { forbidden: forbidden.map(names_of), known_causes, max_set_size })
+  Study { columns, level, limit: min(max_set_size, counted - 4), forbidden, known, graph }
 }
 
 fn gappy_studies(seed: u32) -> List<Study> {
   var rng = random.new(seed)
-  [0; 3].filter_map(_ => gappy_study(edit rng))
+  [0; 4].filter_map(_ => gappy_study(edit rng))
 }
 
 // Checks each removal, and returns the links. A total and its parts make sets that tie, so a
 // removal is known by the size of its set and its p-value.
 fn plain_links(study: Study) -> List<Pair> {
-  Study { columns, level, limit, forbidden, graph } = study
+  Study { columns, level, limit, forbidden, known, graph } = study
   var links = all_pairs(columns.size).filter(pair => not forbidden.has(pair))
   for size in 0..=limit {
     before = copy links
     for pair in before {
+      if known.has(pair) { continue }
       sets = sets_near(columns.size, before, pair, size).filter(set => set.size == size)
       best = sets.filter_map(set => p_unless_skipped(columns, pair, set)).max() else continue
       if best <= level { continue }
@@ -155,7 +163,7 @@ fn plain_links(study: Study) -> List<Pair> {
 
 test "with gaps, the links and the warnings are those of the plain version" (seed: u32) {
   for study in gappy_studies(seed) {
-    Study { columns, level, limit, forbidden, graph } = study
+    Study { columns, level, limit, forbidden, known, graph } = study
     links = plain_links(study)
     expect graph.links.map(link => (link.first, link.second)) == links.map(names_of)
 
@@ -166,6 +174,7 @@ test "with gaps, the links and the warnings are those of the plain version" (see
     expect graph.unexplained_forbidden == unexplained.map(names_of)
 
     expect graph.not_fully_tested == links.filter_map(pair => {
+      if known.has(pair) { return none }
       sets = sets_near(columns.size, links, pair, limit)
       set = try sets.first_where(one => p_unless_skipped(columns, pair, one) is none)
       SkippedTest {

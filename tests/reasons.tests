@@ -73,7 +73,7 @@ test "a case's premises are the caller's orderings and other links, as its rule 
   for Study { options, graph, .. } in noisy_studies(seed) {
     known = ordered_pairs(options.orderings)
     for arrow in cases_of(graph) {
-      expect arrow.premises.is_empty() == (arrow.rule is :collider(_))
+      expect arrow.premises.is_empty() == (arrow.rule is :collider(_) | :known_cause)
       for premise in arrow.premises {
         match premise {
           :ordering(earlier, later) => expect known.has((earlier, later))

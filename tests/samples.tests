@@ -19,6 +19,10 @@ pub fn as_orderings(steps: [Cause]) -> List<Ordering> {
   steps.map(((a, b)) => Ordering { earlier: [name_of(a)], later: [name_of(b)] })
 }
 
+pub fn as_names(pairs: [Cause]) -> List<(Text, Text)> {
+  pairs.map(((a, b)) => (name_of(a), name_of(b)))
+}
+
 // A table whose columns a, b, c and so on have exactly the correlations that the causes imply. Each
 // column's noise is a different Walsh function, and those are uncorrelated with no sampling error.
 pub fn exact_table(column_count: Size, causes: [Cause]) -> Table {
@@ -106,8 +110,9 @@ pub fn with_random_gaps(edit rng: random.Rng, column: Column, chance: F64) -> Co
 // A noisy table, all that it was learned with, and the graph.
 pub data Study { columns: List<Column>, table: Table, level: F64, options: Options, graph: Graph }
 
-// The orderings and forbidden pairs are drawn with no regard to the causes, so the data often
-// contradicts them. Each of the options is sometimes left at its default.
+// What the caller knows is drawn with no regard to the causes, so the data often contradicts it.
+// The known causes may also contradict each other or the orderings. Each of the options is
+// sometimes left at its default.
 pub fn noisy_study(edit rng: random.Rng, columns: List<Column>) -> Study {
   (table, level) = (Table(columns), if rng.chance(0.5) { 0.3 } else { 0.01 + rng.float() / 2.0 })
   var options = Options {}
@@ -120,7 +125,20 @@ pub fn noisy_study(edit rng: random.Rng, columns: List<Column>) -> Study {
     }
   }
 
+  if rng.chance(0.35) {
+    for _ in 0..=rng.below(5) {
+      pair = rng.sample(table.names, 2)
+      if not has_either_way(options.forbidden, pair[0], pair[1]) {
+        options.known_causes.push((pair[0], pair[1]))
+      }
+    }
+  }
+
   Study { columns, table, level, options, graph: learn(table, level, options) }
+}
+
+pub fn has_either_way(pairs: [(Text, Text)], a: Text, b: Text) -> Bool {
+  pairs.has((a, b)) or pairs.has((b, a))
 }
 
 // Orderings between small groups, which may be empty, overlap or chain, but make no circle.
@@ -139,7 +157,7 @@ fn random_orderings(edit rng: random.Rng, names: [Text]) -> List<Ordering> {
 // A generated test gets few seeds, and most tables miss the rarer rules, so each seed makes many.
 pub fn noisy_studies(seed: u32) -> List<Study> {
   var rng = random.new(seed)
-  List.filled_by(10, _ => {
+  List.filled_by(15, _ => {
     columns = noisy_columns(edit rng)
     noisy_study(edit rng, columns)
   })
