@@ -93,14 +93,15 @@ pub fn learn(table: Table, significance: F64, options: Options = Options {}) -> 
     result.max_set_size == min(options.max_set_size, table.row_count - 4)
   }
 
-  // No link remains that a small enough set of either column's neighbors explains away, and no such
-  // set would have been better than a removal's own.
+  // Known causes aside, no link remains that a small enough set of either column's neighbors
+  // explains away, and no such set would have been better than a removal's own.
   claim if succeeds and skeleton.is_monotonic(table, significance) {
     every test: Test {
       if promises.is_candidate(result.links, test)
           and test.given.size <= result.max_set_size
           and promises.separates(table, significance, test) {
         not promises.is_linked(result.links, test.first, test.second)
+          or knowledge.is_known(options.known_causes, test.first, test.second)
       }
     }
   }
@@ -150,6 +151,20 @@ pub fn learn(table: Table, significance: F64, options: Options = Options {}) -> 
     }
   }
 
+  // The graph has just the caller's known causes, sorted and once each.
+  claim if succeeds {
+    subsets.is_rising(result.known_causes) and every pair: (Text, Text) {
+      result.known_causes.has(pair) == options.known_causes.has(pair)
+    }
+  }
+
+  // A known cause is never removed, and its link points its way or is a conflict that cites it.
+  claim if succeeds {
+    every (cause, effect) in options.known_causes {
+      promises.keeps_cause(result.links, cause, effect)
+    }
+  }
+
   // The masked links are just the cases that fit the rule, sorted and once each.
   claim if succeeds {
     promises.lists_masked_links(result.masked_links, result.removals)
@@ -182,10 +197,12 @@ pub fn learn(table: Table, significance: F64, options: Options = Options {}) -> 
     study.lists_skipped(result.not_fully_tested)
   }
 
-  // If the caller can explain a link away by asking for a test, it doesn't remain without a word.
+  // If the caller can explain a link away by asking for a test, it doesn't remain without a word,
+  // unless they gave it as a known cause.
   claim if succeeds and skeleton.is_monotonic(table, significance) {
     every test: Test {
       if promises.is_linked(result.links, test.first, test.second)
+          and not knowledge.is_known(options.known_causes, test.first, test.second)
           and promises.is_candidate(result.links, test)
           and test.given.size <= result.max_set_size
           and promises.is_reproducible(table, test)
@@ -258,6 +275,7 @@ pub fn learn(table: Table, significance: F64, options: Options = Options {}) -> 
   masked_links = masking.find(named_removals)
   unexplained = forbidden_links.unexplained(search)
   skipped = skipped_tests.find(search)
+  sorted_causes = causes.keys().sorted()
   learned = Graph {
     columns: table.names,
     links: evidence.name_links(
@@ -265,7 +283,7 @@ pub fn learn(table: Table, significance: F64, options: Options = Options {}) -> 
     ),
     removals: named_removals,
     forbidden: found.forbidden.map(((a, b)) => (table.names[a], table.names[b])),
-    known_causes: causes.keys().sorted().map(((a, b)) => (table.names[a], table.names[b])),
+    known_causes: sorted_causes.map(((a, b)) => (table.names[a], table.names[b])),
     unclear_triples: judged.filter_map(triple => evidence.name_if_unclear(table, triple)),
     masked_links,
     unexplained_forbidden: unexplained.map(((a, b)) => (table.names[a], table.names[b])),
@@ -283,8 +301,15 @@ pub fn learn(table: Table, significance: F64, options: Options = Options {}) -> 
     by_name.forbidden_pairs_are_the_callers(
       table, found, learned.forbidden, forbidden, options.forbidden,
     )
+    by_name.known_causes_are_the_callers(
+      table, causes, sorted_causes, learned.known_causes, options.known_causes,
+    )
+    by_name.known_causes_are_kept(table, links, facts, oriented.directions, options.known_causes)
+    by_name.links_are_pointed_along(table, links, facts, oriented.directions)
     by_name.premises_are_drawn(table, links, facts, oriented.directions)
-    by_name.explained_links_are_gone(table, significance, max_set_size, found, links, removals)
+    by_name.explained_links_are_gone(
+      table, significance, max_set_size, found, links, removals, options.known_causes,
+    )
     by_name.removals_are_the_best(table, significance, found, links, removals)
     by_name.no_route_returns(table, oriented.order, links, options.orderings)
     by_name.triples_agree(search, study, judged)
@@ -357,6 +382,8 @@ pub fn Graph.removal(self, a: Str, b: Str) -> Test? {
 // All that the graph rests on. Of the caller's orderings, it has those that some arrow was built
 // on.
 pub fn Graph.assumptions(self) -> List<Assumption> {
+  claim promises.names_causes(result, @known_causes)
+
   arrows = @links.filter_map(link => if link.direction is :arrow(arrow) { arrow } else { none })
   @assumptions_of(arrows.flat_map(arrow => arrow.premises))
 }
@@ -365,6 +392,7 @@ pub fn Graph.assumptions(self) -> List<Assumption> {
 // this arrow was built on, directly or through other arrows.
 pub fn Graph.assumptions_behind(self, from: Str, to: Str) -> List<Assumption>? {
   claim (result is not none) == promises.has_arrow(@links, from, to)
+  claim if result is some(found) { promises.names_causes(found, @known_causes) }
   claim if result is some(found) and @arrow(from, to) is some(arrow) {
     promises.names_orderings(found, @links, arrow.premises)
   }
@@ -374,6 +402,7 @@ pub fn Graph.assumptions_behind(self, from: Str, to: Str) -> List<Assumption>? {
 
 fn Graph.assumptions_of(self, premises: [Premise]) -> List<Assumption> {
   claim promises.names_orderings(result, @links, premises)
+  claim promises.names_causes(result, @known_causes)
 
   var found = copy assumptions.standing
   if @has_gaps { found.push(:unrelated_gaps) }

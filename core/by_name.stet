@@ -1,6 +1,7 @@
 // The steps of the algorithm are proved of columns' numbers. These lemmas carry that over to the
 // names in the graph. None of this is compiled.
 part lemmas/arrows_by_name
+part lemmas/causes_by_name
 part lemmas/forbidden_by_name
 part lemmas/reasons_by_name
 part lemmas/skipped_by_name
@@ -11,7 +12,9 @@ import ./evidence {
 }
 import ./forbidden_links
 import ./independence
-import ./knowledge { Ordering, holds_forbidden, holds_orderings, is_forbidden }
+import ./knowledge {
+  Ordering, holds_causes, holds_forbidden, holds_orderings, is_forbidden, is_known,
+}
 import ./orientation { Direction, Facts, calls_for }
 import ./precedence { Precedence, Step }
 import ./promises {
@@ -133,17 +136,20 @@ pub proof fn explained_links_are_gone(
   found: Skeleton,
   links: [Link],
   removals: [Test],
+  causes: [(Text, Text)],
 ) {
   require is_named_skeleton(table, found, links, removals)
-  require skeleton.are_sorted_pairs(found.links)
+  require skeleton.are_sorted_pairs(found.links) and holds_causes(table, found.causes, causes)
   require not skeleton.is_monotonic(table, significance)
-    or skeleton.are_unexplained(table, significance, found.links, found.links, max_set_size)
+    or skeleton.are_unexplained(
+      table, significance, found.links, found.links, found.causes, max_set_size,
+    )
   claim every test: Test {
     if skeleton.is_monotonic(table, significance)
         and is_candidate(links, test)
         and test.given.size <= max_set_size
         and separates(table, significance, test) {
-      not is_linked(links, test.first, test.second)
+      not is_linked(links, test.first, test.second) or is_known(causes, test.first, test.second)
     }
   }
 

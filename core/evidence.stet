@@ -130,6 +130,9 @@ pub fn name_links(
 ) -> List<Link> {
   claim result.size == pairs.size
   claim every at, link in result { is_named(table, known, pairs[at], directions[at], link) }
+  claim every at, (a, b) in pairs {
+    if is_known(causes, a, b) { not result[at].has_untried_sets }
+  }
 
   neighbors = neighbors_of(table.names.size, pairs)
   List.filled_by(pairs.size, at => {

@@ -106,8 +106,15 @@ pub spec fn is_forbidden(forbidden: [(Text, Text)], a: Text, b: Text) -> Bool {
 // A cause can't be forbidden too, since its link would have to be both kept and left out.
 pub fn known_causes(table: Table, causes: [(Text, Text)], forbidden: Set<Pair>) -> Set<Step>
     fails Problem {
+  claim if succeeds { holds_causes(table, result, causes) }
+  claim if succeeds {
+    every (a, b) in result { a != b and not forbidden.has((min(a, b), max(a, b))) }
+  }
+
   var steps = Set<Step>()
-  for (cause, effect) in causes {
+  for at, (cause, effect) in causes {
+    invariant holds_causes(table, steps, causes[..at])
+
     (a, b) = (table.number_of(cause), table.number_of(effect))
     if a == b { fail :repeated_column(cause) }
     if forbidden.has((min(a, b), max(a, b))) { fail :forbidden_cause(cause, effect) }
@@ -115,4 +122,20 @@ pub fn known_causes(table: Table, causes: [(Text, Text)], forbidden: Set<Pair>) 
   }
 
   steps
+}
+
+pub spec fn holds_causes(table: Table, steps: Set<Step>, causes: [(Text, Text)]) -> Bool {
+  opaque
+  (every (a, b) in steps { max(a, b) < table.names.size })
+    and (every (a, b) in causes { table.names.has(a) and table.names.has(b) })
+    and every a in 0..table.names.size {
+      every b in 0..table.names.size {
+        steps.has((a, b)) == causes.has((table.names[a], table.names[b]))
+      }
+    }
+}
+
+// Whether either of two columns is given as a cause of the other.
+pub spec fn is_known(causes: [(Text, Text)], a: Text, b: Text) -> Bool {
+  causes.has((a, b)) or causes.has((b, a))
 }

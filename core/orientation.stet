@@ -54,6 +54,12 @@ pub fn orient(
       and heeds(result.directions[at], triples, result.order, b, a)
   }
 
+  // A known cause is its link's arrow, or else one side of a conflict.
+  claim every at, (a, b) in links {
+    (not causes.has((a, b)) or cites_cause(result.directions[at], a, b))
+      and (not causes.has((b, a)) or cites_cause(result.directions[at], b, a))
+  }
+
   // Each arrow has a reason, as has each side of a conflict, and an arrow's premises are drawn.
   spec facts = Facts { links, triples, known, causes }
   claim every direction in result.directions { facts.are_behind(direction) }
@@ -314,8 +320,21 @@ pub spec fn heeds(
   }
 }
 
+pub spec fn cites_cause(direction: Direction, cause: Size, effect: Size) -> Bool {
+  match direction {
+    :undecided => false
+    :arrow(arrow) => is_cause(arrow, cause, effect)
+    :conflict(one, other) => is_cause(one, cause, effect) or is_cause(other, cause, effect)
+  }
+}
+
+pub spec fn is_cause(arrow: Arrow, cause: Size, effect: Size) -> Bool {
+  arrow.from == cause and arrow.to == effect and arrow.rule is :known_cause
+}
+
 spec fn Grounds.has_no_case(self, from: Size, to: Size) -> Bool {
   max(from, to) < @triples_at.size
+    and not @causes.has((from, to))
     and not @drawn.has_path(from, to)
     and (every triple in @triples_at[to] {
       if triple.middle == to { not calls_for(triple, @drawn, from, to) }

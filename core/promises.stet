@@ -5,7 +5,7 @@ import ./evidence {
   Arrow, Link, MaskedLink, Premise, SkippedTest, Test, is_named_skipped, is_named_test,
 }
 import ./independence
-import ./knowledge { Ordering, is_ordered }
+import ./knowledge { Ordering, is_known, is_ordered }
 import ./precedence { is_forward }
 import ./skipped_tests { is_no_later }
 import ./subsets { is_rising }
@@ -150,6 +150,22 @@ pub spec fn has_arrow(links: [Link], from: Str, to: Str) -> Bool {
   }
 }
 
+// Whether a known cause has a link with no untried sets, and is the reason for its arrow or for one
+// side of its conflict.
+pub spec fn keeps_cause(links: [Link], cause: Str, effect: Str) -> Bool {
+  any link in links {
+    joins(link, cause, effect) and not link.has_untried_sets and match link.direction {
+      :undecided => false
+      :arrow(arrow) => is_cause(arrow, cause, effect)
+      :conflict(one, other) => is_cause(one, cause, effect) or is_cause(other, cause, effect)
+    }
+  }
+}
+
+pub spec fn is_cause(arrow: Arrow, cause: Str, effect: Str) -> Bool {
+  arrow.from == cause and arrow.to == effect and arrow.rule is :known_cause
+}
+
 // Whether a route goes along arrows and the caller's orderings.
 pub spec fn is_chain(links: [Link], orderings: [Ordering], route: [Text]) -> Bool {
   route.size >= 2 and every i in 1..route.size {
@@ -212,10 +228,12 @@ pub spec fn has_true_row_counts(table: Table, test: SkippedTest) -> Bool {
 }
 
 // Whether this is a skipped test of a link, with a small enough set of either column's neighbors.
+// A known cause has no tests to skip.
 pub spec fn Study.skips(self, test: SkippedTest) -> Bool {
   opaque
   test.first < test.second
     and is_linked(@links, test.first, test.second)
+    and not is_known(@causes, test.first, test.second)
     and test.given.size <= @max_set_size
     and is_rising(test.given)
     and not test.given.has(test.first)
@@ -411,6 +429,14 @@ pub spec fn names_orderings(found: [Assumption], links: [Link], premises: [Premi
       any assumption in found {
         assumption is :ordering(a, b) and a == earlier and b == later
       }
+    }
+  }
+}
+
+pub spec fn names_causes(found: [Assumption], causes: [(Text, Text)]) -> Bool {
+  every (cause, effect) in causes {
+    any assumption in found {
+      assumption is :known_cause(a, b) and a == cause and b == effect
     }
   }
 }

@@ -51,21 +51,23 @@ pub spec fn Facts.force(self, from: Int, to: Int) -> Bool {
 // premises implies it.
 pub spec fn Facts.are_behind_arrow(self, arrow: Arrow) -> Bool {
   opaque
-  (every step in arrow.premises { @can_build_on(step) }) and match arrow.rule {
-    :known_cause => @causes.has((arrow.from, arrow.to)) and arrow.premises.is_empty()
-    :known_order => is_implied(arrow) and every step in arrow.premises { @known.has_step(step) }
-    :avoids_cycle => is_implied(arrow)
-    :collider(test) => any triple in @triples {
-      identical(triple.verdict, :collider(test))
-        and triple.middle == arrow.to
-        and is_implied_by(arrow, triple)
+  (every step in arrow.premises { @can_build_on(step) })
+    and (arrow.rule is :known_cause) == @causes.has((arrow.from, arrow.to))
+    and match arrow.rule {
+      :known_cause => arrow.premises.is_empty()
+      :known_order => is_implied(arrow) and every step in arrow.premises { @known.has_step(step) }
+      :avoids_cycle => is_implied(arrow)
+      :collider(test) => any triple in @triples {
+        identical(triple.verdict, :collider(test))
+          and triple.middle == arrow.to
+          and is_implied_by(arrow, triple)
+      }
+      :avoids_collider(test) => any triple in @triples {
+        identical(triple.verdict, :not_collider(test))
+          and triple.middle == arrow.from
+          and is_implied_by(arrow, triple)
+      }
     }
-    :avoids_collider(test) => any triple in @triples {
-      identical(triple.verdict, :not_collider(test))
-        and triple.middle == arrow.from
-        and is_implied_by(arrow, triple)
-    }
-  }
 }
 
 pub spec fn is_implied(arrow: Arrow) -> Bool {

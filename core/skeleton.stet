@@ -38,10 +38,16 @@ pub fn find(
 
   claim if succeeds { is_partition(result, table.names.size, forbidden) }
 
-  // No set that's small enough explains away a link that remains.
+  // A known cause is never removed.
+  claim if succeeds {
+    identical(result.causes, causes)
+      and every test in result.removals { not is_known(causes, test.first, test.second) }
+  }
+
+  // No set that's small enough explains away any other link that remains.
   claim if succeeds {
     if is_monotonic(table, significance) {
-      are_unexplained(table, significance, result.links, result.links, max_set_size)
+      are_unexplained(table, significance, result.links, result.links, causes, max_set_size)
     }
   }
 
@@ -58,11 +64,12 @@ pub fn find(
   for size in 0..max_set_size + 1 {
     invariant is_split(links, removals, table.names.size, forbidden)
     invariant if is_monotonic(table, significance) {
-      are_unexplained(table, significance, links, links, size - 1)
+      are_unexplained(table, significance, links, links, causes, size - 1)
     }
 
     invariant every test in removals {
       is_evidence(table, significance, test)
+        and not is_known(causes, test.first, test.second)
         and test.given.size < size
         and has_proper_set(test)
         and (not is_monotonic(table, significance) or is_best(table, significance, links, test))
@@ -82,11 +89,12 @@ pub fn find(
       invariant is_split(kept + links[at..], removals, table.names.size, forbidden)
       invariant every pair in kept { links[..at].has(pair) }
       invariant if is_monotonic(table, significance) {
-        are_unexplained(table, significance, kept, links, size)
+        are_unexplained(table, significance, kept, links, causes, size)
       }
 
       invariant every test in removals {
         is_evidence(table, significance, test)
+          and not is_known(causes, test.first, test.second)
           and test.given.size <= size
           and has_proper_set(test)
           and (not is_monotonic(table, significance) or is_best(table, significance, links, test))
@@ -274,17 +282,19 @@ pub spec fn is_monotonic(table: Table, significance: F64) -> Bool {
   }
 }
 
-// Whether no candidate of up to this size separates any of these pairs.
+// Whether no candidate of up to this size separates any of these pairs, but for known causes.
 pub spec fn are_unexplained(
   table: Table,
   significance: F64,
   pairs: [Pair],
   links: [Pair],
+  causes: Set<Step>,
   size: Int,
 ) -> Bool {
   opaque
   every test: Test {
     if pairs.has(pair_of(test))
+        and not is_known(causes, test.first, test.second)
         and is_candidate(links, test)
         and is_evidence(table, significance, test) {
       test.given.size > size

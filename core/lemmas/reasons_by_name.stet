@@ -7,6 +7,7 @@ pub spec fn are_named_facts(search: Search, study: Study, facts: Facts) -> Bool 
     and search.has_triples(facts.triples)
     and are_named_triples(study, facts.triples)
     and facts.links == search.found.links
+    and identical(facts.causes, search.found.causes)
     and knowledge.has_only_orderings(study.table, facts.known, study.orderings)
 }
 
@@ -110,6 +111,16 @@ pub proof fn directions_have_reasons(
       reason_is_named(search, study, facts, other, named_other)
     }
   }
+}
+
+pub proof fn links_are_pointed_along(
+  table: Table,
+  links: [Link],
+  facts: Facts,
+  directions: [Direction],
+) {
+  require are_named_directions(table, links, facts, directions)
+  claim every link in links { promises.is_pointed_along(link) }
 }
 
 pub proof fn premises_are_drawn(
