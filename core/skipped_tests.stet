@@ -66,6 +66,7 @@ fn smallest_skipped_set(search: Search, neighbors: [List<Size>], a: Size, b: Siz
   prove every set: List<Size> {
     if is_near(neighbors, a, b, set) { set.size <= max(neighbors[a].size, neighbors[b].size) }
   } by {
+    // The set may be of either column's neighbors.
     subsets.is_smaller(set, neighbors[a], b)
     subsets.is_smaller(set, neighbors[b], a)
   }
