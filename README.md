@@ -41,6 +41,7 @@ demo/main.stet is a whole program that makes up its own data. Build it with `ste
 | `graph.arrow(from, to)` | An arrow, with the rule that drew it and the arrows and orderings that it built on. |
 | `graph.removals`, `graph.removal(a, b)` | The test that removed a link: its set of columns, partial correlation, p-value and `row_count`. |
 | `graph.forbidden` | The pairs that you ruled out, which have no removal. |
+| `graph.known_causes` | The causes that you named, whose links weren't tested. |
 | `graph.masked_links` | A warning that two columns, `first` and `second`, explained away each other's link to a `target`. It has their `first_removal` and `second_removal`. |
 | `graph.unexplained_forbidden` | A warning of the forbidden pairs that the data doesn't explain away. |
 | `graph.not_fully_tested` | A warning of the links that had a test skipped because of gaps. Each has the set, its `row_count` and the pair's `shared_row_count`. |
@@ -52,7 +53,21 @@ demo/main.stet is a whole program that makes up its own data. Build it with `ste
 |-|-|
 | `orderings` | Which columns come before which, as in time, so that no later one is a cause of an earlier one. They chain with each other and with arrows, so don't use one just to say that b isn't a cause of a. If the tests point a link the other way, it's a conflict. |
 | `forbidden` | Pairs with no direct link in either direction. |
+| `known_causes` | Pairs of which the first is a direct cause of the second. See [Known causes](#known-causes). |
 | `max_set_size` | The most columns that are accounted for at once, 3 by default. A link that had larger sets to try says `has_untried_sets`. |
+
+## Known causes
+```stet
+graph = directlinks.learn(table, 0.01, Options { known_causes: [("heat", "ice_cream")] })
+```
+
+**Name a known cause when you know that the effect is there, and is direct,** as from an experiment. Direct means that it doesn't all pass through other columns of the table. The link is kept without a test, so it stays even if it's too weak for your rows to show, and nothing warns you if it's false. The report says "heat -> ice_cream: it's known that heat causes ice_cream", other arrows can build on it, and the graph and every arrow assume that "heat is a direct cause of ice_cream". `test_independence` still tells you what the data says.
+
+**Use an ordering when you only know which comes first,** or that one affects the other but perhaps through a third column. The tests then decide whether there's a link, and the ordering only points it.
+
+A known cause doesn't beat other evidence about its direction. If the tests, your orderings or your other known causes point it the opposite way, the link stays, but as a `:conflict` with both sides, and nothing is built on it. Tests often err on a short table, so that needn't mean that you're wrong: on made-up tables of 12 columns and 200 rows, one true cause in seven was a conflict. Give it as an ordering too if it should still point other links, and keep any chain of arrows from leading back.
+
+An unknown name, one column at both ends, or a pair that's also forbidden (`:forbidden_cause`) is refused.
 
 ## Gaps
 A missing value is refused unless you ask for gaps. In a `ColumnWithGaps { name, values }`, a gap is `none`. In CSV it's an empty cell or a marker, which is "NA" unless you list others instead:
@@ -70,6 +85,7 @@ Each test uses just the rows that have values in its two columns and all of its 
 **If `learn` fails with `:untestable_pairs`,** each pair that it names can't be tested even alone. `test_independence(table, a, b)` says why.
 - Leave out one of the two columns, or get more rows that have both. A column that's in many of the pairs is the one to leave out, as is one of two copies.
 - Forbid the pair only if you know that it has no direct link. The data can't check that, so it's listed as not explained away.
+- If you know that one is a direct cause of the other, name it in `known_causes`, and the pair needs no test.
 
 **Gaps mislead if whether a value is missing has to do with the table's values,** as when high earners don't give their income, or only sick patients get a blood test. A test's rows are then not a fair sample, which can make a link, hide one or point an arrow wrongly. The package can't tell, so it lists this among the assumptions. Gaps that are pure chance have costs too. A test with fewer rows misses weak links more often, so look at a removal's `row_count`. And gaps add up across a set: with 30% of cells blank, sets of two or more are mostly skipped, and many false links remain.
 
@@ -77,6 +93,7 @@ Each test uses just the rows that have values in its two columns and all of its 
 The package warns of two ways that a real link can go missing, and one that a false link can remain. The warnings are in the graph, and in the report straight after "Links:". None changes a link, arrow or removal, so acting on it is up to you.
 
 **Masked links:** "sales may be linked to celsius or fahrenheit, which explain each other away". Each of the two was in the set that removed the other from sales, and the rest of the set was the same. So don't read those removals as saying that neither matters.
+- If you know which of the two is a direct cause of the target, name it in `known_causes`, as in `("celsius", "sales")`. Its link is then kept, and can still explain the other's away.
 - If the two measure the same thing, leave one out and learn again. If they're distinct, the data can't tell which is linked. Get more rows, or learn with each left out in turn to see what the other is linked to.
 - Of three near copies, only two may be named. Leave one out, and look at the warnings again.
 - It doesn't prove a copy or a link. Distinct columns can do this too, and a wide table often has many cases.
@@ -108,26 +125,29 @@ The claims are on `learn` and `Graph` in directlinks.stet, in terms that core/pr
 Links:
 - Each pair of columns is just one of linked, removed and forbidden, and is listed once. `graph.forbidden` has just your pairs.
 - Each removal has a p-value above the level, isn't a test that's skipped, and is just what `test_independence` gives for the columns that it names.
-- No link remains that a set of either column's remaining neighbors explains away, up to `max_set_size`, or what the table's rows allow, unless that test is skipped. Of the sets that aren't skipped, none is smaller than a removal's own and also works, or is as small and has a higher p-value. With no gaps, "leaves less correlation" stands for a higher p-value, and both of these suppose that a weaker correlation passes the level whenever a stronger one does, with sets of one size. That's only tested, and rounding could break it right at the level.
+- Each known cause keeps its link, with no removal and no untried sets. `graph.known_causes` has just yours, sorted and once each.
+- No other link remains that a set of either column's remaining neighbors explains away, up to `max_set_size`, or what the table's rows allow, unless that test is skipped. Of the sets that aren't skipped, none is smaller than a removal's own and also works, or is as small and has a higher p-value. With no gaps, "leaves less correlation" stands for a higher p-value, and both of these suppose that a weaker correlation passes the level whenever a stronger one does, with sets of one size. That's only tested, and rounding could break it right at the level.
 - Reordering the columns gives an identical table, with or without gaps, and so an identical graph. Reading them from CSV is only tested.
 
 Warnings:
 - `masked_links` has every case that fits the rule above and no other, sorted and once each, with the graph's own two removals.
 - `unexplained_forbidden` has every forbidden pair that no such set separates and no other, sorted and once each.
 - So if two columns aren't linked, either some real test that isn't skipped separates them, or they're in `unexplained_forbidden`.
-- `not_fully_tested` has every link that has a skipped test with such a set and no other, sorted and once each. Each has the smallest such set, and of those the first by its names.
-- So if `test_independence` explains a link away with such a set, the link is gone or is in `not_fully_tested`. With no gaps, that supposes the same of p-values as above.
+- `not_fully_tested` has every link that has a skipped test with such a set and isn't a known cause, and no other, sorted and once each. Each has the smallest such set, and of those the first by its names.
+- So if `test_independence` explains a link away with such a set, the link is gone, is a known cause or is in `not_fully_tested`. With no gaps, that supposes the same of p-values as above.
 
 Directions:
 - Arrows never form a cycle, whether alone or together with your orderings.
-- No arrow is drawn against any evidence, so a link with evidence both ways is a conflict, and no link with evidence is called undecided. Evidence is a collider, a chain of arrows and orderings, or Meek's first, third or fourth rule. A triple is judged by its ends' removal, and by every small enough set of their neighbors that separates them and isn't skipped.
-- Each arrow, and each side of a conflict, has a reason that implies it: no order of the columns fits its premises and the triple that it cites, and has it point backward. The test that it cites is real and isn't skipped, the triple is as its rule says, and the orderings are yours.
+- Each known cause is the reason for its link's arrow, or for one side of its conflict.
+- No arrow is drawn against any evidence, so a link with evidence both ways is a conflict, and no link with evidence is called undecided. Evidence is a known cause, a collider, a chain of arrows and orderings, or Meek's first, third or fourth rule. A triple is judged by its ends' removal, and by every small enough set of their neighbors that separates them and isn't skipped.
+- Each arrow, and each side of a conflict, has a reason that implies it: no order of the columns fits its premises and the triple or known cause that it cites, and has it point backward. The test that it cites is real and isn't skipped, the triple is as its rule says, and the orderings and known causes are yours.
 - The arrows that an arrow builds on are drawn. Of those that a conflict's side builds on, it's only proved that they're links.
-- If some order of the columns fits your orderings and every triple's verdict, then no arrow goes against that order, and there's no conflict.
+- If some order of the columns fits your orderings, your known causes and every triple's verdict, then no arrow goes against that order, and there's no conflict.
 
 Reading a graph:
 - Its lists of links, removals and forbidden pairs are sorted, and `link`, `arrow` and `removal` find an item just when it's there.
 - `assumptions_behind` names every ordering that an arrow was built on, however indirectly.
+- `assumptions()` and `assumptions_behind` name every known cause.
 
 ## What's only tested
 - The test's arithmetic, and which set a removal gets among columns that later stop being neighbors. These are compared with exact fractions and with a plain version that uses regression. On tables that have no sampling error, the links are compared with the true causes.
@@ -138,5 +158,5 @@ Reading a graph:
 - That the assumptions are enough: on samples from known causes, a link or an arrow is only wrong if one that's listed for it is false.
 - That the warnings catch real links. On tables with no sampling error, one forbidden pair is reported just when it's a true link. On some sampled tables, each link that a near copy takes away is reported as masked.
 - That renaming the columns changes no link or direction either.
-- `unclear_triples`, `has_untried_sets`, `assumptions()`, the rest of what `assumptions_behind` lists, and the report's wording.
+- `unclear_triples`, `has_untried_sets` on other links, the rest of what `assumptions()` and `assumptions_behind` list and its order, and the report's wording.
 - Which inputs are refused, and that all others get a graph. The code that finds the warnings has no way to refuse one. Indexes and sums that aren't proved safe are checked at run time, so a bug there would panic.
