@@ -122,25 +122,31 @@ With 5% of cells blank, 100 columns of 2,000 rows take 0.3 s with two causes for
 ## What's proved
 The claims are on `learn` and `Graph` in directlinks.stet, in terms that core/promises.stet defines. They hold of every graph that `learn` returns, whatever the table and options. They take each test's numbers as given, including its count of rows and whether it can be run, since that arithmetic is only tested.
 
+A *neighbor set* of two columns is the empty set, or some of the columns that one of the two is still linked to in the final graph. It has at most `graph.max_set_size` columns, which is your limit, or less if the table is short. A set *separates* the two if its test isn't skipped and has a p-value above the level. Other sets aren't covered, so one of them may explain a link away, or do so better than the set that's reported.
+
+With no gaps, the rules marked † compare sets of one size by correlation, and suppose that a weaker one passes the level whenever a stronger one does. That's only tested, and rounding could break it right at the level.
+
 Links:
 - Each pair of columns is just one of linked, removed and forbidden, and is listed once. `graph.forbidden` has just your pairs.
 - Each removal has a p-value above the level, isn't a test that's skipped, and is just what `test_independence` gives for the columns that it names.
 - Each known cause keeps its link, with no removal and no untried sets. `graph.known_causes` has just yours, sorted and once each.
-- No other link remains that a set of either column's remaining neighbors explains away, up to `max_set_size`, or what the table's rows allow, unless that test is skipped. Of the sets that aren't skipped, none is smaller than a removal's own and also works, or is as small and has a higher p-value. With no gaps, "leaves less correlation" stands for a higher p-value, and both of these suppose that a weaker correlation passes the level whenever a stronger one does, with sets of one size. That's only tested, and rounding could break it right at the level.
+- No neighbor set separates two linked columns, unless the link is a known cause. †
+- No neighbor set that separates a removed pair is smaller than the removal's own set, or is as small and has a higher p-value. †
 - Reordering the columns gives an identical table, with or without gaps, and so an identical graph. Reading them from CSV is only tested.
 
 Warnings:
-- `masked_links` has every case that fits the rule above and no other, sorted and once each, with the graph's own two removals.
-- `unexplained_forbidden` has every forbidden pair that no such set separates and no other, sorted and once each.
-- So if two columns aren't linked, either some real test that isn't skipped separates them, or they're in `unexplained_forbidden`.
-- `not_fully_tested` has every link that has a skipped test with such a set and isn't a known cause, and no other, sorted and once each. Each has the smallest such set, and of those the first by its names.
-- So if `test_independence` explains a link away with such a set, the link is gone, is a known cause or is in `not_fully_tested`. With no gaps, that supposes the same of p-values as above.
+- `masked_links` has every case that fits the rule under [Warnings](#warnings) and no other, sorted and once each, with the graph's own two removals. A near copy can still take a link away without fitting that rule.
+- `unexplained_forbidden` has every forbidden pair that no neighbor set separates and no other, sorted and once each.
+- So if two columns aren't linked, either some set separates them, or they're in `unexplained_forbidden`.
+- `not_fully_tested` has every link that has a skipped test with a neighbor set and isn't a known cause, and no other, sorted and once each. Each has the smallest such set, and of those the first by its names.
+- So if `test_independence` explains a link away with a neighbor set, the link is gone, is a known cause or is in `not_fully_tested`. †
 
 Directions:
-- Arrows never form a cycle, whether alone or together with your orderings.
+- Arrows never form a cycle, whether alone or together with your orderings. They can form one with a known cause whose link is a conflict.
 - Each known cause is the reason for its link's arrow, or for one side of its conflict.
-- No arrow is drawn against any evidence, so a link with evidence both ways is a conflict, and no link with evidence is called undecided. Evidence is a known cause, a collider, a chain of arrows and orderings, or Meek's first, third or fourth rule. A triple is judged by its ends' removal, and by every small enough set of their neighbors that separates them and isn't skipped.
-- Each arrow, and each side of a conflict, has a reason that implies it: no order of the columns fits its premises and the triple or known cause that it cites, and has it point backward. The test that it cites is real and isn't skipped, the triple is as its rule says, and the orderings and known causes are yours.
+- No arrow is drawn against any evidence, so a link with evidence both ways is a conflict, and no link with evidence is called undecided. Evidence is a known cause, a collider, a chain of arrows and orderings, or Meek's first, third or fourth rule. A triple is judged by the removal of its two ends, and by every neighbor set that separates them.
+- That evidence builds only on your orderings and the arrows that are drawn. So an arrow next to a conflict may be in dispute too: if two known causes push along a chain from opposite ends, only the links where they meet are conflicts.
+- Each arrow, and each side of a conflict, has a reason that implies it: if its premises and the triple or known cause that it cites are right, it can't point the other way. The test that it cites is real and isn't skipped, the triple is as its rule says, and the orderings and known causes are yours.
 - The arrows that an arrow builds on are drawn. Of those that a conflict's side builds on, it's only proved that they're links.
 - If some order of the columns fits your orderings, your known causes and every triple's verdict, then no arrow goes against that order, and there's no conflict.
 
