@@ -1,9 +1,7 @@
 # Notes
 
 ## Open questions
-- Should a known cause beat evidence that points its link the other way? The ticket says that its arrow is drawn, but rule 5 says that such a link stays undirected. For now the rule wins: the link is kept and assumed, and is a conflict that shows both sides. That isn't rare: on made-up tables of 12 columns and 200 rows, it happened to 128 of 900 true causes.
-- Should known causes be refused if they go round in a circle, alone or with the orderings, as orderings alone are? Drawing them would break rule 4 or 6. For now they're conflicts too, since the ticket names no such refusal.
-- Is it right to refuse a pair that's both forbidden and a known cause? No graph could keep both rule 6 and rule 13, so for now it's refused.
+None.
 
 ## Rules that must always hold
 1. Every link removed by testing comes with the exact set of columns that explained it away, and running that test again gives the same answer.
@@ -37,10 +35,10 @@
 - Orderings only affect directions, never which links remain. Orderings that go round in a circle are refused, as is any name that the table doesn't have.
 - A known cause is two columns, of which the first is a direct cause of the second. One that's given twice counts once. An unknown name, one column at both ends, or a pair that's also forbidden is refused, after any fault in the other options.
 - Learning doesn't test a known cause's link, so it has no removal and no untried sets, and is never listed as not fully tested or as untestable. Its columns are neighbors for sets and triples, like any link's. Its test can still be asked for directly.
-- A known cause's arrow says "it's known that a causes b", even if an ordering or a triple points it the same way, and other arrows can build on it. If anything points it the other way, it's a conflict with that as one side. Then nothing is built on it, and unlike an ordering it rules out no other arrow.
+- A known cause's arrow says "it's known that a causes b", even if an ordering or a triple points it the same way, and other arrows can build on it. If anything points it the other way, be it the data or known causes and orderings that go round in a circle, it's a conflict with that as one side. Then nothing is built on it, and unlike an ordering it rules out no other arrow.
 - An unclear triple is evidence for neither direction, so its links can still be pointed by other evidence.
 - A forbidden pair can be the ends of a collider, but only if some test separates the two.
-- If one link of a collider is a conflict, the other keeps its arrow. Arrows that were built on a conflict are withdrawn, and a link that was once found to be a conflict stays one, so its sides often cite arrows that aren't drawn. An ordering still points other links when its own link is a conflict.
+- If one link of a collider is a conflict, the other keeps its arrow. Arrows that were built on a conflict are withdrawn, and a link that was once found to be a conflict stays one, so its sides often cite arrows that aren't drawn. An ordering still points other links when its own link is a conflict. Evidence isn't passed on through a conflict, so the arrows beside one stay, even if they lead back to a known cause.
 - Names are compared byte for byte. In CSV, spaces around names and numbers are ignored. The first row is always the header, even if it's all numbers, and a column with a blank name, such as an exported row index, is a column like any other.
 - CSV columns can be left out by name, with or without gaps, and an unknown name is refused. A name leaves out every column that has it, so "" leaves out all the blank ones. Their cells can hold anything, but the text still has to be valid CSV.
 - A gap is refused unless the caller asks for gaps. In CSV it's an empty cell or a marker, which is "NA" unless the caller lists others instead. Spaces are trimmed from both the cell and the marker, and then they're compared as text, so the marker -999 doesn't match -999.0. Other text and non-finite numbers are refused.
