@@ -1,9 +1,9 @@
-// Tables of 64 rows with gaps, whose columns add up patterns that are exactly uncorrelated.
+// Tables with gaps, mostly of 64 rows, whose columns add up patterns that are exactly uncorrelated.
 import directlinks { ColumnWithGaps, Table }
 
 // The patterns start at 1, and switch between 1 and -1 every 1, 2, 4, 8 and 16 rows.
-pub fn mix(name: Str, weights: [F64]) -> ColumnWithGaps {
-  values = List.filled_by(64, row => {
+pub fn mix(name: Str, weights: [F64], row_count: Size = 64) -> ColumnWithGaps {
+  values = List.filled_by(row_count, row => {
     var total = 0.0
     for at, weight in weights {
       total += if ((row >> at) & 1) == 0 { weight } else { -weight }
