@@ -244,6 +244,19 @@ pub fn learn(table: Table, significance: F64, options: Options = Options {}) -> 
     }
   }
 
+  // No collider is drawn, or set against another arrow, if its middle has too few rows for any test
+  // to dispute it.
+  claim if succeeds {
+    every link in result.links {
+      match link.direction {
+        :undecided => true
+        :arrow(arrow) => promises.could_be_disputed(table, arrow)
+        :conflict(one, other) =>
+          promises.could_be_disputed(table, one) and promises.could_be_disputed(table, other)
+      }
+    }
+  }
+
   // Whatever order the causes really run in, if the tests, the orderings and the known causes are
   // right about it, then no arrow is wrong and no link is called a conflict.
   claim if succeeds {

@@ -264,6 +264,22 @@ pub spec fn Study.lists_skipped(self, listed: [SkippedTest]) -> Bool {
     }
 }
 
+// Whether a column has values in at least half of the rows that two others share.
+pub spec fn has_enough_rows(table: Table, a: Str, middle: Str, b: Str) -> Bool {
+  (one, between, other) = (table.position(a), table.position(middle), table.position(b))
+  min(one, min(between, other)) >= 0
+    and independence.keeps_half(table, min(one, other), max(one, other), [between])
+}
+
+// Whether the middle of any collider that an arrow cites has enough rows to be tested.
+pub spec fn could_be_disputed(table: Table, arrow: Arrow) -> Bool {
+  if arrow.rule is :collider(test) {
+    has_enough_rows(table, test.first, arrow.to, test.second)
+  } else {
+    true
+  }
+}
+
 // Whether a test separates two unlinked columns, and is their removal or has a set that's tried.
 pub spec fn Study.is_witness(self, test: Test, a: Str, b: Str) -> Bool {
   is_about(test, a, b)

@@ -1,7 +1,8 @@
 // Triples whose middle has too few rows for the tests to say that it's a collider.
-import directlinks { Graph, Options, Table, learn }
+import directlinks { ColumnWithGaps, Graph, Options, Table, learn }
+import random
 import ./patterns { blank, mix }
-import ./samples { as_orderings, sketch }
+import ./samples { arrows_of, as_orderings, sketch }
 
 // a causes b, which causes c, so weakly that a and c seem unrelated. b is blank in its first rows.
 fn weak_chain(gap_count: Size) -> Table {
@@ -52,4 +53,23 @@ test "a real collider is held back too, even if its ends are a forbidden pair" {
 test "a collider stands if a test of its ends is skipped for another reason" {
   graph = learn(collider(16, noise: 0.0), 0.01)
   expect sketch(graph) == "x>z y>z" and listed(graph).is_empty()
+}
+
+fn effect_of(edit rng: random.Rng, name: Str, cause: [F64?]) -> ColumnWithGaps {
+  ColumnWithGaps { name, values: cause.map(cell => cell.map(value => 0.25 * value + rng.normal())) }
+}
+
+// A chain has no collider, so only a test that errs can give it an arrow.
+test "however many gaps a weak chain's middle has, few of these tables get an arrow" {
+  var rng = random.new(1), misled_count = 0
+  gap_count = each(100, 500, 501, 700)
+  for _ in 0..50 {
+    a = effect_of(edit rng, "a", List.filled(1000, some(0.0)))
+    b = effect_of(edit rng, "b", a.values)
+    c = effect_of(edit rng, "c", b.values)
+    graph = learn(Table.with_gaps([a, blank(b, 1, gap_count), c]), 0.01)
+    if not arrows_of(graph).is_empty() { misled_count += 1 }
+  }
+
+  expect misled_count <= 2
 }
