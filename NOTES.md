@@ -18,12 +18,13 @@ None.
 12. A table with no gaps gets the same answers, as fast, however it's read.
 13. A link that I name as a known cause is never removed, and the graph and every arrow say that they assume it.
 14. With no known causes, I get the answers that I got before that option, as fast.
+15. No collider is drawn whose middle has values in under half of the rows that its ends share, and every triple that's held back for that is listed.
 
 ## Other rules
 - Columns a and b mask a link to c when both were removed from c by testing, the set that removed a has b in it, and the set that removed b is that same set with a in b's place. Each case is listed once, with c, the two columns in sorted order and their two removals, and the list is sorted by c and then by the two. A table with a near copy of a column isn't refused.
 - A forbidden pair is unexplained when no set separates the two at the level, among the empty set and the sets of either column's remaining neighbors, up to `graph.max_set_size`. In this check, a test that's skipped, or can't be run because columns determine each other exactly, separates nothing. Each pair's names are sorted, as is the list. Such a pair is still forbidden, and still an assumption.
 - Forbidding a pair of exact copies doesn't always avoid a refusal. The table is still refused if a test of a link or a triple has both and has lost no rows, as when they share a neighbor.
-- In the report, "Masked links:", "Forbidden, but not explained away:" and "Not fully tested:" come straight after "Links:", in that order. An empty section is left out.
+- In the report, "Masked links:", "Forbidden, but not explained away:" and "Not fully tested:" come straight after "Links:", in that order, and "Triples with too few rows:" comes straight after "Unclear triples:". An empty section is left out.
 - An ordering doesn't beat the data. If the tests point a link against it, the link is a conflict.
 - An ordering of distant columns need not point a link, even if every explanation has that arrow. Two such orderings that force opposite arrows need not be reported as a conflict.
 - Small sets have up to three columns by default.
@@ -37,6 +38,7 @@ None.
 - Learning doesn't test a known cause's link, so it has no removal and no untried sets, and is never listed as not fully tested or as untestable. Its columns are neighbors for sets and triples, like any link's. Its test can still be asked for directly.
 - A known cause's arrow says "it's known that a causes b", even if an ordering or a triple points it the same way, and other arrows can build on it. If anything points it the other way, be it the data or known causes and orderings that go round in a circle, it's a conflict with that as one side. Then nothing is built on it, and unlike an ordering it rules out no other arrow.
 - An unclear triple is evidence for neither direction, so its links can still be pointed by other evidence.
+- A triple that would be a collider has too few rows if its middle has values in under half of the rows that its ends share, whatever the size limit. Like an unclear triple, it's evidence for neither direction. Each is listed once, with both counts of rows, sorted by its middle and then by its sorted ends. A collider still stands if another test of its ends is skipped.
 - A forbidden pair can be the ends of a collider, but only if some test separates the two.
 - If one link of a collider is a conflict, the other keeps its arrow. Arrows that were built on a conflict are withdrawn, and a link that was once found to be a conflict stays one, so its sides often cite arrows that aren't drawn. An ordering still points other links when its own link is a conflict. Evidence isn't passed on through a conflict, so the arrows beside one stay, even if they lead back to a known cause.
 - Names are compared byte for byte. In CSV, spaces around names and numbers are ignored. The first row is always the header, even if it's all numbers, and a column with a blank name, such as an exported row index, is a column like any other.

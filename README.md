@@ -46,6 +46,7 @@ demo/main.stet is a whole program that makes up its own data. Build it with `ste
 | `graph.unexplained_forbidden` | A warning of the forbidden pairs that the data doesn't explain away. |
 | `graph.not_fully_tested` | A warning of the links that had a test skipped because of gaps. Each has the set, its `row_count` and the pair's `shared_row_count`. |
 | `graph.unclear_triples` | Where the tests disagree on whether two columns both point at a third. |
+| `graph.sparse_triples` | Where two columns would both point at a third, but it has too few rows. Each has its `middle`, `first` and `second`, their `row_count` and the ends' `shared_row_count`. See [Gaps](#gaps). |
 | `graph.assumptions()`, `graph.assumptions_behind(from, to)` | What has to be true for the graph, or one arrow, to be read as cause and effect. |
 | `test_independence(table, a, b, given)` | One test, such as a removal's, run again. |
 
@@ -81,6 +82,10 @@ A marker is matched as text, so -999 doesn't match -999.0. A row with no value i
 Each test uses just the rows that have values in its two columns and all of its set. If that's fewer than the table has, the test `has_lost_rows`, and the report says "a and c given b (p = 1, 48 rows)". Learning skips two kinds of test that have lost rows, and a skipped test separates nothing:
 - One that can't be run, because fewer rows are left than four plus the size of its set, or on those rows a column never varies, or some determine each other exactly. `test_independence` refuses it with `:cannot_run`, its columns and the reason.
 - One that keeps under half of the rows that its two columns share. Otherwise a sparse column would explain real links away just by discarding rows. `test_independence` still answers it.
+
+**Triples with too few rows:** "at b: a and c (120 of 256 rows)". The tests would have a and c both point at b, as a collider, but b has values in under half of the rows that those two share. So every test that could show it to be the middle of a chain is skipped. Such a triple is evidence for neither direction, whatever `max_set_size` is, and the report lists it after the unclear triples.
+- This costs some right arrows, since a real collider with so few rows isn't drawn either. Fill in more of the middle's values, or point its links with an ordering or a known cause.
+- A collider still stands, with no warning, if its middle has half of the rows or more and another test of its ends is skipped. That may be one with a larger set, or one that can't be run.
 
 **If `learn` fails with `:untestable_pairs`,** each pair that it names can't be tested even alone. `test_independence(table, a, b)` says why.
 - Leave out one of the two columns, or get more rows that have both. A column that's in many of the pairs is the one to leave out, as is one of two copies.
@@ -146,6 +151,7 @@ Directions:
 - Each known cause is the reason for its link's arrow, or for one side of its conflict.
 - No arrow is drawn against any evidence, so a link with evidence both ways is a conflict, and no link with evidence is called undecided. Evidence is a known cause, a collider, a chain of arrows and orderings, or Meek's first, third or fourth rule. A triple is judged by the removal of its two ends, and by every neighbor set that separates them.
 - That evidence builds only on your orderings and the arrows that are drawn. So an arrow next to a conflict may be in dispute too: if two known causes push along a chain from opposite ends, only the links where they meet are conflicts.
+- No arrow, nor either side of a conflict, cites a collider whose middle has values in under half of the rows that its ends share. `sparse_triples` has every triple that would otherwise be a collider and no other, sorted and once each.
 - Each arrow, and each side of a conflict, has a reason that implies it: if its premises and the triple or known cause that it cites are right, it can't point the other way. The test that it cites is real and isn't skipped, the triple is as its rule says, and the orderings and known causes are yours.
 - The arrows that an arrow builds on are drawn. Of those that a conflict's side builds on, it's only proved that they're links.
 - If some order of the columns fits your orderings, your known causes and every triple's verdict, then no arrow goes against that order, and there's no conflict.
@@ -164,5 +170,5 @@ Reading a graph:
 - That the assumptions are enough: on samples from known causes, a link or an arrow is only wrong if one that's listed for it is false.
 - That the warnings catch real links. On tables with no sampling error, one forbidden pair is reported just when it's a true link. On some sampled tables, each link that a near copy takes away is reported as masked.
 - That renaming the columns changes no link or direction either.
-- `unclear_triples`, `has_untried_sets` on other links, the rest of what `assumptions()` and `assumptions_behind` list and its order, and the report's wording.
+- `unclear_triples`, the counts of rows in `sparse_triples`, `has_untried_sets` on other links, the rest of what `assumptions()` and `assumptions_behind` list and its order, and the report's wording.
 - Which inputs are refused, and that all others get a graph. The code that finds the warnings has no way to refuse one. Indexes and sums that aren't proved safe are checked at run time, so a bug there would panic.

@@ -34,6 +34,7 @@ pub type Arrow = evidence.Arrow
 pub type Rule = evidence.Rule
 pub type Premise = evidence.Premise
 pub type UnclearTriple = evidence.UnclearTriple
+pub type SparseTriple = evidence.SparseTriple
 pub type MaskedLink = evidence.MaskedLink
 pub type SkippedTest = evidence.SkippedTest
 pub type Assumption = assumptions.Assumption
@@ -57,6 +58,8 @@ pub type Graph {
   pub readonly forbidden: List<(Text, Text)>,  // The pairs that the caller ruled out, sorted.
   pub readonly known_causes: List<(Text, Text)>,  // The caller's, sorted by cause and then effect.
   pub readonly unclear_triples: List<UnclearTriple>,
+  // The triples with too few rows to be colliders, sorted by `middle` and then by the two ends.
+  pub readonly sparse_triples: List<SparseTriple>,
   // Where a real link may have been removed, sorted by `target` and then by the two columns.
   pub readonly masked_links: List<MaskedLink>,
   // The forbidden pairs that no set separates, so that the data would keep their links. Sorted.
@@ -257,6 +260,12 @@ pub fn learn(table: Table, significance: F64, options: Options = Options {}) -> 
     }
   }
 
+  // The triples with too few rows are just those that were held back, sorted and once each.
+  claim if succeeds {
+    study = study_of(table, significance, options, result)
+    study.lists_sparse(result.sparse_triples)
+  }
+
   // Whatever order the causes really run in, if the tests, the orderings and the known causes are
   // right about it, then no arrow is wrong and no link is called a conflict.
   claim if succeeds {
@@ -283,6 +292,7 @@ pub fn learn(table: Table, significance: F64, options: Options = Options {}) -> 
   found = skeleton.find(table, significance, max_set_size, forbidden, causes)
   search = triples.Search { table, found, significance, max_set_size }
   judged = triples.find(search)
+  sparse = triples.sparse(judged)
   oriented = orientation.orient(found.links, judged, known, causes)
   named_removals = found.removals.map(test => evidence.name_test(table, test))
   masked_links = masking.find(named_removals)
@@ -298,6 +308,7 @@ pub fn learn(table: Table, significance: F64, options: Options = Options {}) -> 
     forbidden: found.forbidden.map(((a, b)) => (table.names[a], table.names[b])),
     known_causes: sorted_causes.map(((a, b)) => (table.names[a], table.names[b])),
     unclear_triples: judged.filter_map(triple => evidence.name_if_unclear(table, triple)),
+    sparse_triples: sparse.map(((middle, ends)) => evidence.name_sparse(table, middle, ends)),
     masked_links,
     unexplained_forbidden: unexplained.map(((a, b)) => (table.names[a], table.names[b])),
     not_fully_tested: skipped.map(test => evidence.name_skipped(table, test)),
@@ -326,6 +337,7 @@ pub fn learn(table: Table, significance: F64, options: Options = Options {}) -> 
     by_name.removals_are_the_best(table, significance, found, links, removals)
     by_name.no_route_returns(table, oriented.order, links, options.orderings)
     by_name.triples_agree(search, study, judged)
+    by_name.sparse_triples_agree(search, study, judged, sparse, learned.sparse_triples)
     by_name.unexplained_pairs_agree(
       search, study, learned.forbidden, unexplained, learned.unexplained_forbidden,
     )
@@ -469,6 +481,7 @@ Graph is Shown {
     add_section(edit report, "Not fully tested", @not_fully_tested)
     add_section(edit report, "Explained away", @removals)
     add_section(edit report, "Unclear triples", @unclear_triples)
+    add_section(edit report, "Triples with too few rows", @sparse_triples)
     add_section(edit report, "Assuming that", @assumptions())
     report.trim_end()
   }

@@ -8,7 +8,8 @@ part lemmas/skipped_by_name
 part lemmas/triples_by_name
 
 import ./evidence {
-  Arrow, Link, Premise, SkippedTest, Test, is_named_arrow, is_named_skipped, is_named_test,
+  Arrow, Link, Premise, SkippedTest, SparseTriple, Test, is_named_arrow, is_named_skipped,
+  is_named_test,
 }
 import ./forbidden_links
 import ./independence

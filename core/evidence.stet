@@ -59,6 +59,16 @@ pub type Premise = arrow(Text, Text) | ordering(Text, Text)
 // triple.
 pub data UnclearTriple { middle: Text, with_middle: Test, without_middle: Test }
 
+// Two unlinked columns that would both point at `middle`, except that it has values in under half
+// of the rows that they share. No test could dispute that, so no arrow is drawn from this triple.
+pub data SparseTriple {
+  middle: Text,
+  first: Text,  // This sorts before `second`.
+  second: Text,
+  row_count: Size,         // How many rows have values in all three columns.
+  shared_row_count: Size,  // How many have values in the two ends.
+}
+
 // Two columns that each explained away the other's link to `target`, with the rest of the set the
 // same. Either may really be linked to it, as when one is a near copy of the other.
 pub data MaskedLink {
@@ -117,6 +127,18 @@ pub fn name_if_unclear(table: Table, triple: Triple) -> UnclearTriple? {
     middle: table.names[triple.middle],
     with_middle: name_test(table, with_middle),
     without_middle: name_test(table, without_middle),
+  }
+}
+
+pub fn name_sparse(table: Table, middle: Size, ends: Pair) -> SparseTriple {
+  claim is_named_sparse(table, middle, ends, result)
+
+  SparseTriple {
+    middle: table.names[middle],
+    first: table.names[ends.0],
+    second: table.names[ends.1],
+    row_count: table.rows_with(ends.0, ends.1, [middle]),
+    shared_row_count: table.rows_with(ends.0, ends.1, []),
   }
 }
 
@@ -179,6 +201,13 @@ pub spec fn has_row_counts(
     and table.rows_with(test.first, test.second, []) returns _
     and named.row_count == table.rows_with(test.first, test.second, test.given)
     and named.shared_row_count == table.rows_with(test.first, test.second, [])
+}
+
+// This leaves its counts of rows aside.
+pub spec fn is_named_sparse(table: Table, middle: Size, ends: Pair, named: SparseTriple) -> Bool {
+  table.is_name_of(named.middle, middle)
+    and table.is_name_of(named.first, ends.0)
+    and table.is_name_of(named.second, ends.1)
 }
 
 // Whether a link has this pair's names and this direction.

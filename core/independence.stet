@@ -53,8 +53,15 @@ pub fn run_unless_skipped(table: Table, first: Size, second: Size, given: [Size]
     }
   }
 
-  if 2 * table.rows_with(first, second, given) < table.rows_with(first, second, []) { return none }
+  if loses_most_rows(table, first, second, given) { return none }
   run(table, first, second, given) catch :cannot_run(_, _) { return none }
+}
+
+// Whether a set leaves under half of the rows that two columns share.
+pub fn loses_most_rows(table: Table, first: Size, second: Size, given: [Size]) -> Bool {
+  claim result == not keeps_half(table, first, second, given)
+
+  2 * table.rows_with(first, second, given) < table.rows_with(first, second, [])
 }
 
 // A test that has lost no rows is never skipped, even if it's refused.

@@ -299,7 +299,7 @@ pub spec fn calls_for(triple: Triple, order: Precedence, from: Size, to: Size) -
       and ((to == triple.first and order.has_path(triple.second, from))
         or (to == triple.second and order.has_path(triple.first, from))
         or (order.has_path(triple.first, to) and order.has_path(triple.second, to)))
-    :unclear(_, _) => false
+    :unclear(_, _) | :too_few_rows => false
   }
 }
 

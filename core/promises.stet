@@ -2,7 +2,8 @@
 // compiled.
 import ./assumptions { Assumption }
 import ./evidence {
-  Arrow, Link, MaskedLink, Premise, SkippedTest, Test, is_named_skipped, is_named_test,
+  Arrow, Link, MaskedLink, Premise, SkippedTest, SparseTriple, Test, is_named_skipped,
+  is_named_test,
 }
 import ./independence
 import ./knowledge { Ordering, is_known, is_ordered }
@@ -296,12 +297,47 @@ pub spec fn Study.is_triple(self, a: Str, middle: Text, b: Str) -> Bool {
     and any test: Test { @is_witness(test, a, b) }
 }
 
-// The tests say that both ends point at the middle.
-pub spec fn Study.is_collider(self, a: Str, middle: Text, b: Str) -> Bool {
-  opaque
+// No test needs the middle to separate the ends.
+pub spec fn Study.looks_like_collider(self, a: Str, middle: Text, b: Str) -> Bool {
   @is_triple(a, middle, b) and every test: Test {
     if @is_witness(test, a, b) { not test.given.has(middle) }
   }
+}
+
+// The tests say that both ends point at the middle.
+pub spec fn Study.is_collider(self, a: Str, middle: Text, b: Str) -> Bool {
+  opaque
+  @looks_like_collider(a, middle, b) and has_enough_rows(@table, a, middle, b)
+}
+
+// They would say so, but the middle has too few rows.
+pub spec fn Study.is_sparse(self, a: Str, middle: Text, b: Str) -> Bool {
+  opaque
+  @looks_like_collider(a, middle, b) and not has_enough_rows(@table, a, middle, b)
+}
+
+pub spec fn sparse_names(triple: SparseTriple) -> (Text, Text, Text) {
+  (triple.middle, triple.first, triple.second)
+}
+
+// Whether a list has just those triples, sorted by their names, with no repeats.
+pub spec fn Study.lists_sparse(self, listed: [SparseTriple]) -> Bool {
+  opaque
+  (every triple in listed {
+    triple.first < triple.second and @is_sparse(triple.first, triple.middle, triple.second)
+  })
+    and (every a in @table.names {
+      every middle in @table.names {
+        every b in @table.names {
+          if a < b and @is_sparse(a, middle, b) {
+            any triple in listed { sparse_names(triple) == (middle, a, b) }
+          }
+        }
+      }
+    })
+    and every i in 0..listed.size {
+      every j in 0..i { sparse_names(listed[j]) < sparse_names(listed[i]) }
+    }
 }
 
 // The tests say that they don't both point at it.

@@ -24,7 +24,7 @@ pub spec fn agrees_with(ranking: [Int], triple: Triple) -> Bool {
     :collider(_) => is_forward(ranking, triple.first, triple.middle)
       and is_forward(ranking, triple.second, triple.middle)
     :not_collider(_) => leaves_middle(ranking, triple)
-    :unclear(_, _) => true
+    :unclear(_, _) | :too_few_rows => true
   }
 }
 

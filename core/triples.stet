@@ -3,16 +3,18 @@
 // If both are causes of that middle column, it's a collider, and accounting for it relates them.
 // Otherwise it's needed to separate them. Every set that separates them is consulted, and not just
 // the one that removed their link, so that no arrow rests on which set was tried first.
-import ./independence { Test }
+import ./independence { Test, keeps_half }
 import ./problems { Problem }
 import ./skeleton { Pair, Skeleton, is_linked, neighbors_of, pair_of }
-import ./subsets { Candidates, is_near }
+import ./subsets { Candidates, is_near, is_rising }
 import ./tables { Table }
 
 pub type Verdict =
   | collider(Test)       // No set that separates the ends has the middle column.
   | not_collider(Test)   // Every one has it.
   | unclear(Test, Test)  // The first of these has it, and the second doesn't.
+  // No set has it, but it has so many gaps that every test with it is skipped.
+  | too_few_rows
 
 pub data Triple { first: Size, middle: Size, second: Size, verdict: Verdict }
 
@@ -71,12 +73,20 @@ fn judge(search: Search, neighbors: [List<Size>], ends: Pair, removal: read Test
       }
     }
 
-    if seen.verdict() is some(verdict) {
+    if seen.verdict(search.table, ends) is some(verdict) {
       triples.push(Triple { first, middle: seen.middle, second, verdict })
     }
   }
 
   triples
+}
+
+// The middle and ends of each triple that has too few rows, sorted.
+pub fn sparse(triples: [Triple]) -> List<(Size, Pair)> {
+  claim lists_sparse(triples, result)
+
+  held_back = triples.filter(triple => triple.verdict is :too_few_rows)
+  Set.of(held_back.map(triple => (triple.middle, (triple.first, triple.second)))).keys().sorted()
 }
 
 // Runs every test of the ends, and sorts those that separate them by each middle column.
@@ -174,8 +184,10 @@ fn record(edit witnesses: [Witnesses], test: Test) {
   }
 }
 
-fn Witnesses.verdict(self) -> Verdict? {
+fn Witnesses.verdict(self, table: Table, ends: Pair) -> Verdict? {
   match (@with_middle, @without_middle) {
+    (none, some(_)) if independence.loses_most_rows(table, ends.0, ends.1, [@middle]) =>
+      :too_few_rows
     (none, some(test)) => :collider(test)
     (some(test), none) => :not_collider(test)
     (some(one), some(other)) => :unclear(one, other)
@@ -201,10 +213,15 @@ pub spec fn Search.is_between(self, middle: Int, ends: Pair) -> Bool {
 // Whether a triple is really there, and its verdict is what the tests say.
 pub spec fn Search.supports(self, triple: Triple) -> Bool {
   ends = (triple.first, triple.second)
+  has_enough_rows = keeps_half(@table, triple.first, triple.second, [triple.middle])
+  is_never_needed = every other: Test {
+    if @separates(other, ends) { not other.given.has(triple.middle) }
+  }
+
   @is_between(triple.middle, ends) and match triple.verdict {
-    :collider(test) => @separates(test, ends) and every other: Test {
-      if @separates(other, ends) { not other.given.has(triple.middle) }
-    }
+    :collider(test) => @separates(test, ends) and is_never_needed and has_enough_rows
+    :too_few_rows =>
+      (any test: Test { @separates(test, ends) }) and is_never_needed and not has_enough_rows
     :not_collider(test) => @separates(test, ends) and every other: Test {
       if @separates(other, ends) { other.given.has(triple.middle) }
     }
@@ -232,6 +249,14 @@ pub spec fn Search.has_triples(self, triples: [Triple]) -> Bool {
   opaque
   (every triple in triples { @supports(triple) })
     and every ends: Pair { @is_covered(triples, ends) }
+}
+
+pub spec fn lists_sparse(triples: [Triple], listed: [(Size, Pair)]) -> Bool {
+  is_rising(listed) and every item: (Size, Pair) {
+    listed.has(item) == any triple in triples {
+      triple.verdict is :too_few_rows and item == (triple.middle, (triple.first, triple.second))
+    }
+  }
 }
 
 // Whether each pair is just one of linked, removed by a real test, and forbidden.

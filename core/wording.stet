@@ -49,6 +49,12 @@ UnclearTriple is Shown {
   fn text(self) -> Text { "at {@middle}: {@with_middle}, but also {@without_middle}" }
 }
 
+SparseTriple is Shown {
+  fn text(self) -> Text {
+    "at {@middle}: {@first} and {@second} ({@row_count} of {@shared_row_count} rows)"
+  }
+}
+
 MaskedLink is Shown {
   fn text(self) -> Text {
     "{@target} may be linked to {@first} or {@second}, which explain each other away"

@@ -1,7 +1,8 @@
 // A slow, plain version of learning from a table with gaps. For each test, it copies out the rows
 // that are complete, and runs the regression in plain.tests on them.
 import directlinks {
-  Column, ColumnWithGaps, Graph, Options, SkippedTest, Table, Test, learn, test_independence,
+  Column, ColumnWithGaps, Graph, Options, SkippedTest, SparseTriple, Table, Test, learn,
+  test_independence,
 }
 import random
 import ./plain { dot, every_set_of, p_value, residual }
@@ -202,6 +203,43 @@ fn cited_tests(graph: Graph) -> List<Test> {
 
   unclear = graph.unclear_triples.flat_map(triple => [triple.with_middle, triple.without_middle])
   graph.removals + behind_arrows + unclear
+}
+
+// The sets that a triple with these ends is judged by.
+fn separating_sets(study: Study, links: [Pair], ends: Pair) -> List<List<Int>> {
+  var sets = sets_near(study.columns.size, links, ends, study.limit)
+    .filter(set => p_unless_skipped(study.columns, ends, set) is some(p) and p > study.level)
+  if study.graph.removal(name_of(ends.0), name_of(ends.1)) is some(test) {
+    sets.push(numbers_of(test.given))
+  }
+
+  sets
+}
+
+test "the triples with too few rows are those of the plain version" (seed: u32) {
+  for study in gappy_studies(seed) {
+    (columns, links) = (study.columns, plain_links(study))
+    var expected = List<SparseTriple>()
+    for middle in 0..columns.size {
+      for (a, b) in all_pairs(columns.size) {
+        is_triple = not links.has((a, b))
+          and [a, b].all(end => links.has((min(end, middle), max(end, middle))))
+        if not is_triple { continue }
+        sets = separating_sets(study, links, (a, b))
+        (kept, shared) = (rows_left(columns, [a, b, middle]), rows_left(columns, [a, b]))
+        if sets.is_empty() or sets.any(set => set.has(middle)) or 2 * kept >= shared { continue }
+        expected.push(SparseTriple {
+          middle: name_of(middle),
+          first: name_of(a),
+          second: name_of(b),
+          row_count: kept,
+          shared_row_count: shared,
+        })
+      }
+    }
+
+    expect study.graph.sparse_triples == expected
+  }
 }
 
 fn numbers_of(names: [Text]) -> List<Int> { names.map(name => Int(name[0] - 'a')) }

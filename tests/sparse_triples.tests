@@ -55,6 +55,19 @@ test "a collider stands if a test of its ends is skipped for another reason" {
   expect sketch(graph) == "x>z y>z" and listed(graph).is_empty()
 }
 
+test "they come after the unclear triples, sorted by their middles and then by their ends" {
+  causes = [mix("x", [1.0], 256), mix("y", [0.0, 1.0], 256), mix("z", [0.0, 0.0, 1.0], 256)]
+  effects = [mix("m", [0.0, 1.0, 1.0, 1.0], 256), mix("n", [1.0, 1.0, 1.0, 0.0, 1.0], 256)]
+  whole_chain = [[1.0], [0.3, 1.0], [0.09, 0.3, 1.0]].map(weights => [0.0; 5] + weights)
+  others = List.filled_by(3, at => mix(["a", "b", "c"][at], whole_chain[at], 256))
+  graph =
+    learn(Table.with_gaps(causes + effects.map(column => blank(column, 1, 129)) + others), 0.01)
+  expect "{graph}".lines().filter(line => line.ends_with(":")).last_items(3)
+    == ["Unclear triples:", "Triples with too few rows:", "Assuming that:"]
+  expect graph.sparse_triples.map(triple => triple.middle + triple.first + triple.second)
+    == ["myz", "nxy", "nxz", "nyz"]
+}
+
 fn effect_of(edit rng: random.Rng, name: Str, cause: [F64?]) -> ColumnWithGaps {
   ColumnWithGaps { name, values: cause.map(cell => cell.map(value => 0.25 * value + rng.normal())) }
 }

@@ -38,7 +38,7 @@ proof fn verdicts_are_named(search: Search, study: Study, judged: [Triple]) {
         and study.is_collider(names[triple.first], names[triple.middle], names[triple.second])
       :not_collider(test) => search.separates(test, (triple.first, triple.second))
         and study.needs_middle(names[triple.first], names[triple.middle], names[triple.second])
-      :unclear(_, _) => true
+      :unclear(_, _) | :too_few_rows => true
     }
   }
 }

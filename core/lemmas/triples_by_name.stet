@@ -120,6 +120,7 @@ proof fn listed_as_witnessed(search: Search, judged: [Triple], a: Size, middle: 
   spec is_between = search.is_between(middle, (a, b))
   spec inside = has_witness(search, (a, b), middle, true)
   spec outside = has_witness(search, (a, b), middle, false)
+  spec has_enough_rows = independence.keeps_half(search.table, a, b, [middle])
   claim if is_between and (inside or outside) {
     any triple in judged { triple.middle == middle and has_ends(triple, a, b) }
   }
@@ -127,7 +128,8 @@ proof fn listed_as_witnessed(search: Search, judged: [Triple], a: Size, middle: 
   claim every triple in judged {
     if triple.middle == middle and has_ends(triple, a, b) {
       is_between and match triple.verdict {
-        :collider(_) => outside and not inside
+        :collider(_) => outside and not inside and has_enough_rows
+        :too_few_rows => outside and not inside and not has_enough_rows
         :not_collider(_) => inside and not outside
         :unclear(_, _) => inside and outside
       }
@@ -155,6 +157,11 @@ proof fn verdicts_agree(
     triple.middle == middle and has_ends(triple, a, b) and triple.verdict is :not_collider(_)
   }
 
+  claim study.is_sparse(names[a], names[middle], names[b]) == any triple in judged {
+    triple.middle == middle and has_ends(triple, a, b) and triple.verdict is :too_few_rows
+  }
+
+  tables.names_are_distinct(study.table)
   links_agree(study.table, search.found, study.links, study.removals)
   witnesses_agree(search, study, a, middle, b, true)
   witnesses_agree(search, study, a, middle, b, false)
@@ -182,5 +189,33 @@ pub proof fn triples_agree(search: Search, study: Study, judged: [Triple]) {
     }
   } by {
     verdicts_agree(search, study, judged, min(a, b), middle, max(a, b))
+  }
+}
+
+pub proof fn sparse_triples_agree(
+  search: Search,
+  study: Study,
+  judged: [Triple],
+  sparse: [(Size, Pair)],
+  listed: [SparseTriple],
+) {
+  require is_named_search(search, study) and search.has_triples(judged)
+  require triples.lists_sparse(judged, sparse) and listed.size == sparse.size
+  require every at, (middle, ends) in sparse {
+    evidence.is_named_sparse(study.table, middle, ends, listed[at])
+  }
+
+  spec names = study.table.names
+  claim study.lists_sparse(listed)
+
+  prove every triple in judged { triple.first < triple.second }
+  prove every a in 0..names.size {
+    every middle in 0..names.size {
+      every b in a + 1..names.size {
+        study.is_sparse(names[a], names[middle], names[b]) == sparse.has((middle, (a, b)))
+      }
+    }
+  } by {
+    verdicts_agree(search, study, judged, a, middle, b)
   }
 }
