@@ -1,6 +1,7 @@
 // Two columns that explain away each other's link to a third.
 import directlinks { Column, Graph, MaskedLink, Options, Table, learn }
 import random
+import ./patterns { mix }
 import ./samples {
   Study, blend, noisy_columns, noisy_study, random_causes, sampled_columns, sketch,
   two_thermometers,
@@ -56,6 +57,36 @@ test "the two sets can share other columns" {
   with_net = if tax == "tax" { "net, tax" } else { "levy, net" }
   expect "{masked.first_removal}" == "gross and spend given {with_net} (p = 1)"
   expect "{masked.second_removal}" == "net and spend given gross, {tax} (p = 0.0437)"
+}
+
+// y follows a total, which is its parts' sum but for rounding.
+fn rounded_total() -> Table {
+  total = [1.0, 1.0, 0.01]
+  Table.with_gaps([
+    mix("a", [1.0]),
+    mix("b", [0.0, 1.0]),
+    mix("total", total),
+    mix("y", total + [1.0]),
+  ])
+}
+
+fn masking_tests(graph: Graph) -> List<Text> {
+  graph.masked_links.flat_map(masked => ["{masked.first_removal}", "{masked.second_removal}"])
+}
+
+test "a total and each of its parts mask a link, though their sets differ" {
+  graph = learn(rounded_total(), 0.01)
+  expect sketch(graph) == "a>total b>total"
+  expect graph.masked_links.map(masked => "{masked}") == [
+    "y may be linked to a or total, which explain each other away",
+    "y may be linked to b or total, which explain each other away",
+  ]
+  expect masking_tests(graph) == [
+    "a and y given total (p = 1)",
+    "total and y given a, b (p = 0.939)",
+    "b and y given total (p = 1)",
+    "total and y given a, b (p = 0.939)",
+  ]
 }
 
 test "a forbidden pair has no removal, so it masks nothing" {
