@@ -112,9 +112,8 @@ pub spec fn is_masked(removals: [Test], masked: MaskedLink) -> Bool {
     and (any test in removals { identical(test, masked.second_removal) })
     and is_about(masked.first_removal, masked.first, masked.target)
     and is_about(masked.second_removal, masked.second, masked.target)
-    and is_swapped(
-      masked.first_removal.given, masked.second_removal.given, masked.first, masked.second,
-    )
+    and masked.first_removal.given.has(masked.second)
+    and masked.second_removal.given.has(masked.first)
 }
 
 pub spec fn masked_names(masked: MaskedLink) -> (Text, Text, Text) {

@@ -102,8 +102,7 @@ fn plain_masked_links(graph: Graph) -> List<MaskedLink> {
       for b in graph.columns[at + 1..] {
         one = graph.removal(a, c) else continue
         other = graph.removal(b, c) else continue
-        if one.given.has(b)
-            and Set.of(other.given) == Set.of(one.given.filter(name => name != b) + [a]) {
+        if one.given.has(b) and other.given.has(a) {
           found.push(MaskedLink {
             target: c,
             first: a,
@@ -166,4 +165,31 @@ test "adding a near copy of a column loses none of these tables' links without a
   }
 
   expect lost_count >= 20
+}
+
+// Some parts, their total, and a column y that follows it, all saved to two decimals.
+fn sampled_total(edit rng: random.Rng, part_count: Size) -> Table {
+  var columns = sampled_columns(edit rng, part_count, 500, [])
+  total = List.filled_by(500, row => columns.sum(column => column.values[row]))
+  columns.push(Column { name: "total", values: total })
+  columns.push(Column { name: "y", values: total.map(value => value + rng.normal()) })
+  for edit column in columns {
+    for edit value in column.values { value = (100.0 * value).round() / 100.0 }
+  }
+
+  Table(columns)
+}
+
+test "a rounded total of any parts loses none of these tables' links without a warning" {
+  var rng = random.new(1), lost_count = 0
+  part_count = each(2, 3)
+  for _ in 0..20 {
+    graph = learn(sampled_total(edit rng, part_count), 0.01)
+    if graph.links.all(link => link.second != "y") {
+      lost_count += 1
+      expect graph.masked_links.any(masked => masked.target == "y" and masked.second == "total")
+    }
+  }
+
+  expect lost_count >= 15
 }
