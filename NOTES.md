@@ -21,7 +21,7 @@ None.
 15. No collider is drawn whose middle has values in under half of the rows that its ends share, and every triple that's held back for that is listed.
 
 ## Other rules
-- Columns a and b mask a link to c when both were removed from c by testing, the set that removed a has b in it, and the set that removed b is that same set with a in b's place. Each case is listed once, with c, the two columns in sorted order and their two removals, and the list is sorted by c and then by the two. A table with a near copy of a column isn't refused.
+- Columns a and b mask a link to c when each is in the set that removed the other from c, whatever else those sets hold. Each case is listed once, with c, the two columns in sorted order and their two removals, and the list is sorted by c and then by the two. A table with a near copy of a column, or with a rounded total and its parts, isn't refused.
 - A forbidden pair is unexplained when no set separates the two at the level, among the empty set and the sets of either column's remaining neighbors, up to `graph.max_set_size`. In this check, a test that's skipped, or can't be run because columns determine each other exactly, separates nothing. Each pair's names are sorted, as is the list. Such a pair is still forbidden, and still an assumption.
 - Forbidding a pair of exact copies doesn't always avoid a refusal. The table is still refused if a test of a link or a triple has both and has lost no rows, as when they share a neighbor.
 - In the report, "Masked links:", "Forbidden, but not explained away:" and "Not fully tested:" come straight after "Links:", in that order, and "Triples with too few rows:" comes straight after "Unclear triples:". An empty section is left out.

@@ -97,9 +97,10 @@ Each test uses just the rows that have values in its two columns and all of its 
 ## Warnings
 The package warns of two ways that a real link can go missing, and one that a false link can remain. The warnings are in the graph, and in the report straight after "Links:". None changes a link, arrow or removal, so acting on it is up to you.
 
-**Masked links:** "sales may be linked to celsius or fahrenheit, which explain each other away". Each of the two was in the set that removed the other from sales, and the rest of the set was the same. So don't read those removals as saying that neither matters.
+**Masked links:** "sales may be linked to celsius or fahrenheit, which explain each other away". Each of the two was in the set that removed the other from sales, whatever else those sets held. So don't read those removals as saying that neither matters.
 - If you know which of the two is a direct cause of the target, name it in `known_causes`, as in `("celsius", "sales")`. Its link is then kept, and can still explain the other's away.
 - If the two measure the same thing, leave one out and learn again. If they're distinct, the data can't tell which is linked. Get more rows, or learn with each left out in turn to see what the other is linked to.
+- A rounded total is named with each of its parts in turn. Leave out the total, or one of the parts.
 - Of three near copies, only two may be named. Leave one out, and look at the warnings again.
 - It doesn't prove a copy or a link. Distinct columns can do this too, and a wide table often has many cases.
 
@@ -118,7 +119,7 @@ The test is Fisher's z on partial correlations. Links are removed by PC-stable (
 
 A link can be chance. The level applies to each test, with no correction for how many there are, so 100 unrelated columns keep about 45 links at 0.01, and a few of those get arrows. Lower the level for a wide table.
 
-A removal means that the data showed no relation, which isn't proof of none. A curved relation or a weak one can be missed, and a cause that isn't in the table can leave a false link or arrow. If a test of a link or a triple has lost no rows, and meets columns that determine each other exactly, such as a total and its parts, `learn` fails and names them. A near copy isn't refused, such as one temperature in two units after rounding. Each can then explain away the other's real links, which is reported as masking.
+A removal means that the data showed no relation, which isn't proof of none. A curved relation or a weak one can be missed, and a cause that isn't in the table can leave a false link or arrow. If a test of a link or a triple has lost no rows, and meets columns that determine each other exactly, such as a total and its parts, `learn` fails and names them. A near copy isn't refused, such as one temperature in two units after rounding, and nor is a rounded total. They can then explain away each other's real links, which is usually reported as masking.
 
 On one core, with two causes for each column, 100 columns of 10,000 rows take 0.1 s, and 1,000 columns of 5,000 rows take about 2 s and 100 MB (bench/main.stet). Time grows steeply with a column's neighbors: one column that drives 100 others takes 5 s, and 60 columns that share a cause outside the table take 11 s. Checking a forbidden pair can take as long as testing a link. Lower `max_set_size` if that's too slow.
 
@@ -168,7 +169,7 @@ Reading a graph:
 - That on tables with no sampling error an arrow is drawn wherever every possible explanation has it, if any orderings are between linked columns. This is compared with a search through all the explanations. An ordering of distant columns can imply an arrow that isn't drawn. With links a - b - c - d, no collider, and a before d, every explanation has c -> d, but that link stays undecided.
 - When the evidence conflicts, that no arrow rests on itself through its premises, and that only the links which it points both ways are conflicts.
 - That the assumptions are enough: on samples from known causes, a link or an arrow is only wrong if one that's listed for it is false.
-- That the warnings catch real links. On tables with no sampling error, one forbidden pair is reported just when it's a true link. On some sampled tables, each link that a near copy takes away is reported as masked.
+- That the warnings catch real links. On tables with no sampling error, one forbidden pair is reported just when it's a true link. On some sampled tables, each link that a near copy or a rounded total takes away is reported as masked.
 - That renaming the columns changes no link or direction either.
 - `unclear_triples`, the counts of rows in `sparse_triples`, `has_untried_sets` on other links, the rest of what `assumptions()` and `assumptions_behind` list and its order, and the report's wording.
 - Which inputs are refused, and that all others get a graph. The code that finds the warnings has no way to refuse one. Indexes and sums that aren't proved safe are checked at run time, so a bug there would panic.

@@ -69,8 +69,8 @@ pub data SparseTriple {
   shared_row_count: Size,  // How many have values in the two ends.
 }
 
-// Two columns that each explained away the other's link to `target`, with the rest of the set the
-// same. Either may really be linked to it, as when one is a near copy of the other.
+// Two columns that each explained away the other's link to `target`. Either may really be linked to
+// it, as when one is a near copy of the other, or a rounded total of which the other is a part.
 pub data MaskedLink {
   target: Text,
   first: Text,  // This sorts before `second`.

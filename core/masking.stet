@@ -71,7 +71,7 @@ fn cases_from(removals: [Test], removal: Test, first: Str, target: Str) -> List<
 
     if second < first { continue }
     other = find_pair(removals, second, target, test => (test.first, test.second)) else continue
-    if is_swapped(removal.given, other.given, first, second) {
+    if other.given.has(first) {
       found.push(MaskedLink {
         target,
         first,
@@ -83,14 +83,6 @@ fn cases_from(removals: [Test], removal: Test, first: Str, target: Str) -> List<
   }
 
   found
-}
-
-// Whether `other` is the same set as `one`, with `a` in the place of `b`.
-fn is_swapped(one: [Text], other: [Text], a: Str, b: Str) -> Bool {
-  claim if one.has(b) { result == promises.is_swapped(one, other, a, b) }
-
-  swapped = one.map(name => if name == b { Text(a) } else { name })
-  other.all(name => swapped.has(name)) and swapped.all(name => other.has(name))
 }
 
 // The claims above are written in terms of these definitions.

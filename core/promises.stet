@@ -98,13 +98,6 @@ pub spec fn is_linked(links: [Link], a: Str, b: Str) -> Bool {
   any link in links { joins(link, a, b) }
 }
 
-// Whether the first set has `b`, and the second is the same set with `a` in its place.
-pub spec fn is_swapped(one: [Text], other: [Text], a: Text, b: Text) -> Bool {
-  one.has(b) and every name: Text {
-    other.has(name) == (name == a or (name != b and one.has(name)))
-  }
-}
-
 // Whether these are two columns' real removals from the target, with each in the other's set.
 pub spec fn is_masked(removals: [Test], masked: MaskedLink) -> Bool {
   masked.first < masked.second
