@@ -1,7 +1,7 @@
 // Two columns that explain away each other's link to a third.
-import directlinks { Column, Graph, MaskedLink, Options, Table, learn }
+import directlinks { Column, Graph, MaskedLink, Options, Table, learn, test_independence }
 import random
-import ./patterns { mix }
+import ./patterns { blank, mix }
 import ./samples {
   Study, blend, noisy_columns, noisy_study, random_causes, sampled_columns, sketch,
   two_thermometers,
@@ -89,9 +89,49 @@ test "a total and each of its parts mask a link, though their sets differ" {
   ]
 }
 
-test "a forbidden pair has no removal, so it masks nothing" {
-  graph = learn(Table(two_thermometers()), 0.01, Options { forbidden: [("celsius", "sales")] })
-  expect graph.masked_links.is_empty() and graph.unexplained_forbidden.is_empty()
+test "forbidding a near copy's link doesn't silence the warning, and gives it no removal" {
+  (forbidden, removed) = each(("fahrenheit", "celsius"), ("celsius", "fahrenheit"))
+  graph = learn(Table(two_thermometers()), 0.01, Options { forbidden: [(forbidden, "sales")] })
+  expect masked_names(graph) == ["sales: celsius fahrenheit"]
+  expect masking_tests(graph) == [
+    "celsius and sales given fahrenheit (p = 0.558)",
+    "fahrenheit and sales given celsius (p = 1)",
+  ]
+  expect graph.removals.map(test => test.first) == [removed]
+  expect graph.forbidden == [(forbidden, "sales")] and graph.unexplained_forbidden.is_empty()
+}
+
+test "nor does forbidding the links of a total's parts" {
+  graph = learn(rounded_total(), 0.01, Options { forbidden: [("a", "y"), ("b", "y")] })
+  expect masked_names(graph) == ["y: a total", "y: b total"]
+  expect masking_tests(graph) == [
+    "a and y given b, total (p = 1)",
+    "total and y given a, b (p = 0.939)",
+    "b and y given a, total (p = 1)",
+    "total and y given a, b (p = 0.939)",
+  ]
+}
+
+test "with both pairs forbidden, no link is removed, so none is masked" {
+  options = Options { forbidden: [("celsius", "sales"), ("fahrenheit", "sales")] }
+  expect learn(Table(two_thermometers()), 0.01, options).masked_links.is_empty()
+}
+
+test "a forbidden pair masks nothing if the other column doesn't separate it" {
+  (a, b) = (mix("a", [1.0]), mix("b", [1.0, 1.0]))
+  (c, d) = (mix("c", [1.0, 1.0, 1.0]), mix("d", [1.0, 1.0, 1.0, 1.0]))
+  graph = learn(Table.with_gaps([a, b, c, d]), 0.01, Options { forbidden: [("b", "d")] })
+  expect graph.removal("a", "d")?.given == ["b"] and graph.masked_links.is_empty()
+}
+
+test "nor if that test is skipped" {
+  gap_count = each(32, 33)
+  (a, b) = (blank(mix("a", [1.0]), 1, gap_count), mix("b", [1.0, 0.05]))
+  table = Table.with_gaps([a, b, mix("c", [1.0, 0.0, 0.5])])
+  graph = learn(table, 0.01, Options { forbidden: [("b", "c")] })
+  expect graph.removal("a", "c")?.given == ["b"]
+  expect test_independence(table, "b", "c", ["a"]).p_value > 0.01
+  expect masked_names(graph) == if gap_count == 32 { ["c: a b"] } else { [] }
 }
 
 // The rule, tried on every three columns.
