@@ -168,9 +168,11 @@ pub fn learn(table: Table, significance: F64, options: Options = Options {}) -> 
     }
   }
 
-  // The masked links are just the cases that fit the rule, sorted and once each.
+  // The masked links are just the cases that fit either rule, sorted and once each.
   claim if succeeds {
-    promises.lists_masked_links(result.masked_links, result.removals)
+    (removals, forbidden) = (result.removals, result.forbidden)
+    absences = promises.Absences { table, significance, removals, forbidden }
+    absences.lists_masked_links(result.masked_links)
   }
 
   // The unexplained pairs are just the forbidden ones that no small enough set separates.

@@ -127,6 +127,61 @@ pub spec fn lists_masked_links(listed: [MaskedLink], removals: [Test]) -> Bool {
     }
 }
 
+// Whether the first set has `b`, and the second is the same set with `a` in its place.
+pub spec fn is_swapped(one: [Text], other: [Text], a: Text, b: Text) -> Bool {
+  one.has(b) and every name: Text {
+    other.has(name) == (name == a or (name != b and one.has(name)))
+  }
+}
+
+// A graph's removals and forbidden pairs, and what they were learned from.
+pub spec data Absences {
+  table: Table,
+  significance: F64,
+  removals: List<Test>,
+  forbidden: List<(Text, Text)>,
+}
+
+pub spec fn Absences.is_removal(self, test: Test) -> Bool {
+  any removal in @removals { identical(removal, test) }
+}
+
+// Whether a test separates a forbidden pair, by the set of `a`'s removal with `a` in `b`'s place.
+pub spec fn Absences.stands_in(self, test: Test, removal: Test, a: Text, b: Text) -> Bool {
+  @forbidden.has((test.first, test.second))
+    and has_proper_set(test)
+    and is_swapped(removal.given, test.given, a, b)
+    and separates(@table, @significance, test)
+}
+
+// Whether these are two columns' tests with the target, with each in the other's set. One is a real
+// removal, and the other is one too or stands in for one.
+pub spec fn Absences.is_masked(self, masked: MaskedLink) -> Bool {
+  (one, other) = (masked.first_removal, masked.second_removal)
+  masked.first < masked.second
+    and is_about(one, masked.first, masked.target)
+    and is_about(other, masked.second, masked.target)
+    and one.given.has(masked.second)
+    and other.given.has(masked.first)
+    and ((@is_removal(one) and @is_removal(other))
+      or (@is_removal(one) and @stands_in(other, one, masked.first, masked.second))
+      or (@is_removal(other) and @stands_in(one, other, masked.second, masked.first)))
+}
+
+// Whether a list has every masked link and nothing else, sorted by their names, with no repeats.
+pub spec fn Absences.lists_masked_links(self, listed: [MaskedLink]) -> Bool {
+  opaque
+  (every masked in listed { @is_masked(masked) })
+    and (every masked: MaskedLink {
+      if @is_masked(masked) {
+        any other in listed { identical(other, masked) }
+      }
+    })
+    and every i in 0..listed.size {
+      every j in 0..i { masked_names(listed[j]) < masked_names(listed[i]) }
+    }
+}
+
 // Whether a link's arrow is between its own two columns, and a conflict has a case for each way.
 pub spec fn is_pointed_along(link: Link) -> Bool {
   match link.direction {

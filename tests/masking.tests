@@ -1,9 +1,9 @@
 // Two columns that explain away each other's link to a third.
-import directlinks { Column, Graph, MaskedLink, Options, Table, learn, test_independence }
+import directlinks { Column, Graph, MaskedLink, Options, Table, Test, learn, test_independence }
 import random
 import ./patterns { blank, mix }
 import ./samples {
-  Study, blend, noisy_columns, noisy_study, random_causes, sampled_columns, sketch,
+  Study, blend, has_either_way, noisy_columns, noisy_study, random_causes, sampled_columns, sketch,
   two_thermometers,
 }
 
@@ -134,23 +134,32 @@ test "nor if that test is skipped" {
   expect masked_names(graph) == if gap_count == 32 { ["c: a b"] } else { [] }
 }
 
-// The rule, tried on every three columns.
-fn plain_masked_links(graph: Graph) -> List<MaskedLink> {
+// What `a` explained `b` away from `c` by: its removal, or the test that stands for one.
+fn plain_explanation(study: Study, a: Text, b: Text, c: Text) -> Test? {
+  if study.graph.removal(b, c) is some(removal) {
+    return if removal.given.has(a) { removal } else { none }
+  }
+
+  set = (try study.graph.removal(a, c)).given
+  if not has_either_way(study.options.forbidden, b, c) or not set.has(b) { return none }
+  test = test_independence(study.table, b, c, set.filter(name => name != b) + [a])
+  if test.p_value > study.level { test } else { none }
+}
+
+// The rules, tried on every three columns.
+fn plain_masked_links(study: Study) -> List<MaskedLink> {
+  names = study.graph.columns
   var found = List<MaskedLink>()
-  for c in graph.columns {
-    for at, a in graph.columns {
-      for b in graph.columns[at + 1..] {
-        one = graph.removal(a, c) else continue
-        other = graph.removal(b, c) else continue
-        if one.given.has(b) and other.given.has(a) {
-          found.push(MaskedLink {
-            target: c,
-            first: a,
-            second: b,
-            first_removal: one,
-            second_removal: other,
-          })
-        }
+  for c in names {
+    for at, a in names {
+      for b in names[at + 1..] {
+        found.push(MaskedLink {
+          target: c,
+          first: a,
+          second: b,
+          first_removal: plain_explanation(study, b, a, c) else continue,
+          second_removal: plain_explanation(study, a, b, c) else continue,
+        })
       }
     }
   }
@@ -176,10 +185,27 @@ test "the masked links are those of the plain version, in any order of the colum
   for _ in 0..5 {
     originals = noisy_columns(edit rng)
     var columns = with_near_copies(edit rng, originals)
-    Study { level, options, graph, .. } = noisy_study(edit rng, columns)
-    expect graph.masked_links == plain_masked_links(graph)
+    study = noisy_study(edit rng, columns)
+    expect study.graph.masked_links == plain_masked_links(study)
     rng.shuffle(edit columns)
-    expect learn(Table(columns), level, options) == graph
+    expect learn(Table(columns), study.level, study.options) == study.graph
+  }
+}
+
+// Few random pairs are in a position to mask, so this forbids some that were removed by a set.
+test "so they are when many of the pairs that could mask are forbidden" (seed: u32) {
+  var rng = random.new(seed)
+  for _ in 0..5 {
+    originals = noisy_columns(edit rng)
+    columns = with_near_copies(edit rng, originals)
+    var study = noisy_study(edit rng, columns)
+    for test in study.graph.removals {
+      if test.given.is_empty() or rng.chance(0.6) { continue }
+      study.options.forbidden.push((test.second, test.first))
+    }
+
+    study.graph = learn(study.table, study.level, study.options)
+    expect study.graph.masked_links == plain_masked_links(study)
   }
 }
 
@@ -205,6 +231,23 @@ test "adding a near copy of a column loses none of these tables' links without a
   }
 
   expect lost_count >= 20
+}
+
+test "nor does it if the copy's false link is forbidden" {
+  var rng = random.new(1), lost_count = 0
+  twin_name = each("A", "twin")
+  for _ in 0..20 {
+    columns = sampled_columns(edit rng, 3, 500, [(0, 1), (2, 1)])
+    values = columns[0].values.map(value => value + 0.01 * rng.normal())
+    table = Table(columns + [Column { name: twin_name, values }])
+    graph = learn(table, 0.01, Options { forbidden: [(twin_name, "b")] })
+    if graph.link("a", "b") is none {
+      lost_count += 1
+      expect masked_names(graph).has(if twin_name == "A" { "b: A a" } else { "b: a twin" })
+    }
+  }
+
+  expect lost_count >= 15
 }
 
 // Some parts, their total, and a column y that follows it, all saved to two decimals.
