@@ -11,7 +11,7 @@ None.
 5. A link with conflicting evidence about its direction stays undirected.
 6. What I know is respected: a forbidden link never appears, and no chain of arrows leads from a later column to an earlier one.
 7. An arrow is drawn only where the pattern, my orderings or my known causes imply it, and it says what it rests on.
-8. The lists of masked links and of unexplained forbidden pairs each have every case that fits their rule, and no other, whatever the order of the columns.
+8. The list of masked links has every case that fits either of its rules, and that of unexplained forbidden pairs every case that fits its own. They have no other, whatever the order of the columns.
 9. Those two warnings change no link, arrow, removal or assumption, and never cause an input to be refused.
 10. Every test that the graph cites has, up to rounding, the numbers of a table of just its columns and their complete rows.
 11. A skipped test never removes a link or supports an arrow, and every link that isn't fully tested is listed, unless it's a known cause.
@@ -22,6 +22,7 @@ None.
 
 ## Other rules
 - Columns a and b mask a link to c when each is in the set that removed the other from c, whatever else those sets hold. Each case is listed once, with c, the two columns in sorted order and their two removals, and the list is sorted by c and then by the two. A table with a near copy of a column, or with a rounded total and its parts, isn't refused.
+- They also mask it when b and c are forbidden, the set that removed a from c has b in it, and that set with a in b's place separates b and c. A test that's skipped or can't be run separates nothing. The case has that test in place of b's removal, and the pair stays forbidden, with no removal.
 - A forbidden pair is unexplained when no set separates the two at the level, among the empty set and the sets of either column's remaining neighbors, up to `graph.max_set_size`. In this check, a test that's skipped, or can't be run because columns determine each other exactly, separates nothing. Each pair's names are sorted, as is the list. Such a pair is still forbidden, and still an assumption.
 - Forbidding a pair of exact copies doesn't always avoid a refusal. The table is still refused if a test of a link or a triple has both and has lost no rows, as when they share a neighbor.
 - In the report, "Masked links:", "Forbidden, but not explained away:" and "Not fully tested:" come straight after "Links:", in that order, and "Triples with too few rows:" comes straight after "Unclear triples:". An empty section is left out.

@@ -42,7 +42,7 @@ demo/main.stet is a whole program that makes up its own data. Build it with `ste
 | `graph.removals`, `graph.removal(a, b)` | The test that removed a link: its set of columns, partial correlation, p-value and `row_count`. |
 | `graph.forbidden` | The pairs that you ruled out, which have no removal. |
 | `graph.known_causes` | The causes that you named, whose links weren't tested. |
-| `graph.masked_links` | A warning that two columns, `first` and `second`, explained away each other's link to a `target`. It has their `first_removal` and `second_removal`. |
+| `graph.masked_links` | A warning that two columns, `first` and `second`, explained away each other's link to a `target`. It has their `first_removal` and `second_removal`. For a forbidden pair, that's the test that separates it, which isn't in `graph.removals`. |
 | `graph.unexplained_forbidden` | A warning of the forbidden pairs that the data doesn't explain away. |
 | `graph.not_fully_tested` | A warning of the links that had a test skipped because of gaps. Each has the set, its `row_count` and the pair's `shared_row_count`. |
 | `graph.unclear_triples` | Where the tests disagree on whether two columns both point at a third. |
@@ -97,12 +97,14 @@ Each test uses just the rows that have values in its two columns and all of its 
 ## Warnings
 The package warns of two ways that a real link can go missing, and one that a false link can remain. The warnings are in the graph, and in the report straight after "Links:". None changes a link, arrow or removal, so acting on it is up to you.
 
-**Masked links:** "sales may be linked to celsius or fahrenheit, which explain each other away". Each of the two was in the set that removed the other from sales, whatever else those sets held. So don't read those removals as saying that neither matters.
+**Masked links:** "sales may be linked to celsius or fahrenheit, which explain each other away". Each of the two was in the set that removed the other from sales, whatever else those sets held. So don't read those removals as saying that neither matters. The same line appears if you forbade one of the two links, say fahrenheit's, the set that removed celsius has fahrenheit in it, and that set with celsius in its place separates fahrenheit and sales. A test that's skipped or can't be run separates nothing.
 - If you know which of the two is a direct cause of the target, name it in `known_causes`, as in `("celsius", "sales")`. Its link is then kept, and can still explain the other's away.
+- If you forbade one of the two links, the other is the one that may be real. Forbidding a link doesn't keep its column out of the sets, so it can still explain the other's away. Name the other as a known cause if you're sure of it, or leave the forbidden one's column out and learn again.
 - If the two measure the same thing, leave one out and learn again. If they're distinct, the data can't tell which is linked. Get more rows, or learn with each left out in turn to see what the other is linked to.
 - A rounded total is named with each of its parts in turn. Leave out the total, or one of the parts.
 - Of three near copies, only two may be named. Leave one out, and look at the warnings again.
 - It doesn't prove a copy or a link. Distinct columns can do this too, and a wide table often has many cases.
+- A link can still be lost without fitting either rule, as when a third column is what removed one of the two. So an empty list doesn't show that none was.
 
 **Forbidden, but not explained away:** "a and b". No set separates the two, among the empty set and the sets of either one's remaining neighbors, up to `graph.max_set_size`. The pair stays forbidden, and stays among the assumptions.
 - Check your reason for forbidding it, since a wrong one changes other links and arrows too. Learn again without it, and compare. If you're sure of it, look for a common cause that isn't in the table.
@@ -141,7 +143,7 @@ Links:
 - Reordering the columns gives an identical table, with or without gaps, and so an identical graph. Reading them from CSV is only tested.
 
 Warnings:
-- `masked_links` has every case that fits the rule under [Warnings](#warnings) and no other, sorted and once each, with the graph's own two removals. A near copy can still take a link away without fitting that rule.
+- `masked_links` has every case that fits either rule under [Warnings](#warnings) and no other, sorted and once each. Each has the graph's own removals, or for a forbidden pair the real test that separates it. A link can still be lost without fitting either rule.
 - `unexplained_forbidden` has every forbidden pair that no neighbor set separates and no other, sorted and once each.
 - So if two columns aren't linked, either some set separates them, or they're in `unexplained_forbidden`.
 - `not_fully_tested` has every link that has a skipped test with a neighbor set and isn't a known cause, and no other, sorted and once each. Each has the smallest such set, and of those the first by its names.
@@ -169,7 +171,7 @@ Reading a graph:
 - That on tables with no sampling error an arrow is drawn wherever every possible explanation has it, if any orderings are between linked columns. This is compared with a search through all the explanations. An ordering of distant columns can imply an arrow that isn't drawn. With links a - b - c - d, no collider, and a before d, every explanation has c -> d, but that link stays undecided.
 - When the evidence conflicts, that no arrow rests on itself through its premises, and that only the links which it points both ways are conflicts.
 - That the assumptions are enough: on samples from known causes, a link or an arrow is only wrong if one that's listed for it is false.
-- That the warnings catch real links. On tables with no sampling error, one forbidden pair is reported just when it's a true link. On some sampled tables, each link that a near copy or a rounded total takes away is reported as masked.
+- That the warnings catch real links. On tables with no sampling error, one forbidden pair is reported just when it's a true link. On some sampled tables, each link that a near copy or a rounded total takes away is reported as masked, even if the copy's own link is forbidden.
 - That renaming the columns changes no link or direction either.
 - `unclear_triples`, the counts of rows in `sparse_triples`, `has_untried_sets` on other links, the rest of what `assumptions()` and `assumptions_behind` list and its order, and the report's wording.
 - Which inputs are refused, and that all others get a graph. The code that finds the warnings has no way to refuse one. Indexes and sums that aren't proved safe are checked at run time, so a bug there would panic.

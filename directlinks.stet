@@ -171,8 +171,8 @@ pub fn learn(table: Table, significance: F64, options: Options = Options {}) -> 
   // The masked links are just the cases that fit either rule, sorted and once each.
   claim if succeeds {
     (removals, forbidden) = (result.removals, result.forbidden)
-    absences = promises.Absences { table, significance, removals, forbidden }
-    absences.lists_masked_links(result.masked_links)
+    absences = masking.Absences { table, significance, removals, forbidden }
+    promises.lists_masked_links(absences, result.masked_links)
   }
 
   // The unexplained pairs are just the forbidden ones that no small enough set separates.
@@ -297,7 +297,14 @@ pub fn learn(table: Table, significance: F64, options: Options = Options {}) -> 
   sparse = triples.sparse(judged)
   oriented = orientation.orient(found.links, judged, known, causes)
   named_removals = found.removals.map(test => evidence.name_test(table, test))
-  masked_links = masking.find(named_removals)
+  named_forbidden = found.forbidden.map(((a, b)) => (table.names[a], table.names[b]))
+  masked_links = masking.find(masking.Absences {
+    table,
+    significance,
+    removals: named_removals,
+    forbidden: named_forbidden,
+  })
+
   unexplained = forbidden_links.unexplained(search)
   skipped = skipped_tests.find(search)
   sorted_causes = causes.keys().sorted()
@@ -307,7 +314,7 @@ pub fn learn(table: Table, significance: F64, options: Options = Options {}) -> 
       table, found.links, oriented.directions, known, causes, max_set_size,
     ),
     removals: named_removals,
-    forbidden: found.forbidden.map(((a, b)) => (table.names[a], table.names[b])),
+    forbidden: named_forbidden,
     known_causes: sorted_causes.map(((a, b)) => (table.names[a], table.names[b])),
     unclear_triples: judged.filter_map(triple => evidence.name_if_unclear(table, triple)),
     sparse_triples: sparse.map(((middle, ends)) => evidence.name_sparse(table, middle, ends)),

@@ -75,8 +75,9 @@ pub data MaskedLink {
   target: Text,
   first: Text,  // This sorts before `second`.
   second: Text,
-  first_removal: Test,   // It removed `first` from `target`, and has `second` in its set.
-  second_removal: Test,  // It removed `second` from `target`, and has `first` in its set.
+  // If one of the two is forbidden to have that link, its test isn't among the graph's removals.
+  first_removal: Test,   // It separates `first` from `target`, and has `second` in its set.
+  second_removal: Test,  // It separates `second` from `target`, and has `first` in its set.
 }
 
 // A test of a link that learning skipped because of gaps, and that might have explained it away.

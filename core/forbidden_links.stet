@@ -1,5 +1,5 @@
 // Checks the caller's forbidden pairs against the data.
-import ./independence { Test }
+import ./independence { Test, run_if_separating }
 import ./skeleton { Pair, neighbors_of }
 import ./subsets { Candidates, is_near, is_rising }
 import ./triples { Search }
@@ -58,22 +58,12 @@ fn is_explained(search: Search, neighbors: [List<Size>], a: Size, b: Size) -> Bo
         }
       }
 
-      if separates(search, a, b, candidates.set()) { return true }
+      test = run_if_separating(search.table, search.significance, a, b, candidates.set())
+      if test is not none { return true }
     }
   }
 
   false
-}
-
-// A test that's skipped separates nothing. Nor does one that's refused, since a warning mustn't
-// cost the caller their graph.
-fn separates(search: Search, a: Size, b: Size, given: [Size]) -> Bool {
-  test = independence.run_unless_skipped(search.table, a, b, given) catch problem {
-    if problem is :redundant_columns(_) { return false }
-    panic("the size limit allows for the table's rows")
-  }
-
-  test?.separates(search.significance) else false
 }
 
 // The claims above are written in terms of these definitions.

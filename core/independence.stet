@@ -57,6 +57,23 @@ pub fn run_unless_skipped(table: Table, first: Size, second: Size, given: [Size]
   run(table, first, second, given) catch :cannot_run(_, _) { return none }
 }
 
+// Runs a test for a warning, and returns it if it separates its columns. One that's skipped
+// doesn't. Nor does one that's refused, since a warning mustn't cost the caller their graph.
+pub fn run_if_separating(
+  table: Table,
+  significance: F64,
+  first: Size,
+  second: Size,
+  given: [Size],
+) -> Test? {
+  test = run_unless_skipped(table, first, second, given) catch problem {
+    if problem is :redundant_columns(_) { return none }
+    panic("the size limit allows for the table's rows")
+  }
+
+  if (try test).separates(significance) { test } else { none }
+}
+
 // Whether a set leaves under half of the rows that two columns share.
 pub fn loses_most_rows(table: Table, first: Size, second: Size, given: [Size]) -> Bool {
   claim result == not keeps_half(table, first, second, given)

@@ -7,6 +7,7 @@ import ./evidence {
 }
 import ./independence
 import ./knowledge { Ordering, is_known, is_ordered }
+import ./masking { Absences }
 import ./precedence { is_forward }
 import ./skipped_tests { is_no_later }
 import ./subsets { is_rising }
@@ -98,35 +99,6 @@ pub spec fn is_linked(links: [Link], a: Str, b: Str) -> Bool {
   any link in links { joins(link, a, b) }
 }
 
-// Whether these are two columns' real removals from the target, with each in the other's set.
-pub spec fn is_masked(removals: [Test], masked: MaskedLink) -> Bool {
-  masked.first < masked.second
-    and (any test in removals { identical(test, masked.first_removal) })
-    and (any test in removals { identical(test, masked.second_removal) })
-    and is_about(masked.first_removal, masked.first, masked.target)
-    and is_about(masked.second_removal, masked.second, masked.target)
-    and masked.first_removal.given.has(masked.second)
-    and masked.second_removal.given.has(masked.first)
-}
-
-pub spec fn masked_names(masked: MaskedLink) -> (Text, Text, Text) {
-  (masked.target, masked.first, masked.second)
-}
-
-// Whether a list has every masked link and nothing else, sorted by their names, with no repeats.
-pub spec fn lists_masked_links(listed: [MaskedLink], removals: [Test]) -> Bool {
-  opaque
-  (every masked in listed { is_masked(removals, masked) })
-    and (every masked: MaskedLink {
-      if is_masked(removals, masked) {
-        any other in listed { identical(other, masked) }
-      }
-    })
-    and every i in 0..listed.size {
-      every j in 0..i { masked_names(listed[j]) < masked_names(listed[i]) }
-    }
-}
-
 // Whether the first set has `b`, and the second is the same set with `a` in its place.
 pub spec fn is_swapped(one: [Text], other: [Text], a: Text, b: Text) -> Bool {
   one.has(b) and every name: Text {
@@ -134,46 +106,43 @@ pub spec fn is_swapped(one: [Text], other: [Text], a: Text, b: Text) -> Bool {
   }
 }
 
-// A graph's removals and forbidden pairs, and what they were learned from.
-pub spec data Absences {
-  table: Table,
-  significance: F64,
-  removals: List<Test>,
-  forbidden: List<(Text, Text)>,
-}
-
-pub spec fn Absences.is_removal(self, test: Test) -> Bool {
-  any removal in @removals { identical(removal, test) }
+pub spec fn is_removal(absences: Absences, test: Test) -> Bool {
+  any removal in absences.removals { identical(removal, test) }
 }
 
 // Whether a test separates a forbidden pair, by the set of `a`'s removal with `a` in `b`'s place.
-pub spec fn Absences.stands_in(self, test: Test, removal: Test, a: Text, b: Text) -> Bool {
-  @forbidden.has((test.first, test.second))
+pub spec fn stands_in(absences: Absences, test: Test, removal: Test, a: Text, b: Text) -> Bool {
+  absences.forbidden.has((test.first, test.second))
     and has_proper_set(test)
     and is_swapped(removal.given, test.given, a, b)
-    and separates(@table, @significance, test)
+    and separates(absences.table, absences.significance, test)
 }
 
 // Whether these are two columns' tests with the target, with each in the other's set. One is a real
 // removal, and the other is one too or stands in for one.
-pub spec fn Absences.is_masked(self, masked: MaskedLink) -> Bool {
+pub spec fn is_masked(absences: Absences, masked: MaskedLink) -> Bool {
   (one, other) = (masked.first_removal, masked.second_removal)
-  masked.first < masked.second
-    and is_about(one, masked.first, masked.target)
-    and is_about(other, masked.second, masked.target)
-    and one.given.has(masked.second)
-    and other.given.has(masked.first)
-    and ((@is_removal(one) and @is_removal(other))
-      or (@is_removal(one) and @stands_in(other, one, masked.first, masked.second))
-      or (@is_removal(other) and @stands_in(one, other, masked.second, masked.first)))
+  (a, b) = (masked.first, masked.second)
+  a < b
+    and is_about(one, a, masked.target)
+    and is_about(other, b, masked.target)
+    and one.given.has(b)
+    and other.given.has(a)
+    and ((is_removal(absences, one) and is_removal(absences, other))
+      or (is_removal(absences, one) and stands_in(absences, other, one, a, b))
+      or (is_removal(absences, other) and stands_in(absences, one, other, b, a)))
+}
+
+pub spec fn masked_names(masked: MaskedLink) -> (Text, Text, Text) {
+  (masked.target, masked.first, masked.second)
 }
 
 // Whether a list has every masked link and nothing else, sorted by their names, with no repeats.
-pub spec fn Absences.lists_masked_links(self, listed: [MaskedLink]) -> Bool {
+pub spec fn lists_masked_links(absences: Absences, listed: [MaskedLink]) -> Bool {
   opaque
-  (every masked in listed { @is_masked(masked) })
+  (every masked in listed { is_masked(absences, masked) })
     and (every masked: MaskedLink {
-      if @is_masked(masked) {
+      if is_masked(absences, masked) {
         any other in listed { identical(other, masked) }
       }
     })
