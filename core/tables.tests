@@ -86,6 +86,19 @@ test "columns can be left out of CSV, whatever they hold" {
   expect Table.from_csv(text, leave_out: ["", "day", "x", "y"]) fails :too_few_rows(0)
 }
 
+test "a name leaves out every column that has it" {
+  name = each("id", " ")
+  text = "{name},x,{name},y\nr1,1,s1,2\nr2,2,s2,1\nr3,3,s3,4\nr4,4,s4,3\nr5,5,s5,5\n"
+  expect Table.from_csv(text, leave_out: [name.trim()]) == of(xs, ys)
+  expect Table.from_csv_with_gaps(text, leave_out: [name.trim()]) == of(xs, ys)
+}
+
+test "kept columns that share a name are refused by it" {
+  text = "a,x,b,x\nr1,1,s1,2\nr2,2,s2,1\nr3,3,s3,4\nr4,4,s4,3\nr5,5,s5,5\n"
+  expect Table.from_csv(text, leave_out: each(["a", "b"], [])) fails :duplicate_name("x")
+  expect Table.from_csv_with_gaps(text, leave_out: ["a", "b"]) fails :duplicate_name("x")
+}
+
 fn with_gaps(x: [F64?], y: [F64?]) -> Table {
   Table.with_gaps([
     ColumnWithGaps { name: "y", values: y },

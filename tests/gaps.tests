@@ -73,6 +73,12 @@ test "such a refusal gives the columns and the reason" {
     == start + `each of ["a", "b"] can be computed there from the rest of them`
 }
 
+test "CSV is read without both of its columns of ids" {
+  text = "id,x,id,y\nr1,1,s1,2\nr2,2,s2,1\nr3,3,s3,4\nr4,4,s4,3\nr5,5,s5,5\n"
+  graph = learn(Table.from_csv_with_gaps(text, leave_out: ["id"]), 0.01)
+  expect graph.removals.map(test => "{test}") == ["x and y alone (p = 0.12)"]
+}
+
 test "CSV is read with gaps, and without its ids" {
   text = "id,a,b\nr1,1,2\nr2,2,1\nr3,,3\nr4,3,5\nr5,4,4\nr6,5,9\nr7,7, NA\nr8,,\n"
   table = Table.from_csv_with_gaps(text, leave_out: ["id"])
