@@ -1,3 +1,5 @@
+import random
+
 const xs: List<F64> = [1.0, 2.0, 3.0, 4.0, 5.0]
 const ys: List<F64> = [2.0, 1.0, 4.0, 3.0, 5.0]
 
@@ -97,6 +99,29 @@ test "kept columns that share a name are refused by it" {
   text = "a,x,b,x\nr1,1,s1,2\nr2,2,s2,1\nr3,3,s3,4\nr4,4,s4,3\nr5,5,s5,5\n"
   expect Table.from_csv(text, leave_out: each(["a", "b"], [])) fails :duplicate_name("x")
   expect Table.from_csv_with_gaps(text, leave_out: ["a", "b"]) fails :duplicate_name("x")
+}
+
+test "whatever the header, CSV gives the table or refusal that its kept columns do" (seed: u32) {
+  var rng = random.new(seed)
+  for _ in 0..20 {
+    columns = List.filled_by(rng.between(2, 6), _ => Column {
+      name: ["", "a", "b", "c"][rng.below(4)],
+      values: List.filled_by(5, _ => rng.normal()),
+    })
+
+    leave_out = columns.map(column => column.name).filter(_ => rng.chance(0.3))
+    header = columns.map(column => ["_", " _", `"_"`][rng.below(3)].replace("_", column.name))
+    rows = List.filled_by(5, row => columns.map(column => "{column.values[row]}").join(","))
+    text = ([header.join(",")] + rows).join("\n")
+    expected = Table(columns.filter(column => not leave_out.has(column.name))) catch error {
+      expect Table.from_csv(text, ',', leave_out) fails same and same == error
+      expect Table.from_csv_with_gaps(text, ',', leave_out) fails same and same == error
+      continue
+    }
+
+    expect Table.from_csv(text, ',', leave_out) == expected
+    expect Table.from_csv_with_gaps(text, ',', leave_out) == expected
+  }
 }
 
 fn with_gaps(x: [F64?], y: [F64?]) -> Table {
