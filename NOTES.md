@@ -43,7 +43,7 @@ None.
 - A forbidden pair can be the ends of a collider, but only if some test separates the two.
 - If one link of a collider is a conflict, the other keeps its arrow. Arrows that were built on a conflict are withdrawn, and a link that was once found to be a conflict stays one, so its sides often cite arrows that aren't drawn. An ordering still points other links when its own link is a conflict. Evidence isn't passed on through a conflict, so the arrows beside one stay, even if they lead back to a known cause.
 - Names are compared byte for byte. In CSV, spaces around names and numbers are ignored. The first row is always the header, even if it's all numbers, and a column with a blank name, such as an exported row index, is a column like any other.
-- CSV columns can be left out by name, with or without gaps, and an unknown name is refused. A name leaves out every column that has it, so "" leaves out all the blank ones. Their cells can hold anything, but the text still has to be valid CSV.
+- CSV columns can be left out by name, with or without gaps, and an unknown name is refused. A name leaves out every column that has it, so "" leaves out all the blank ones. Their cells can hold anything, but the text still has to be valid CSV. If kept columns share a name, the table is refused with that name, before an unknown name or a bad cell.
 - A gap is refused unless the caller asks for gaps. In CSV it's an empty cell or a marker, which is "NA" unless the caller lists others instead. Spaces are trimmed from both the cell and the marker, and then they're compared as text, so the marker -999 doesn't match -999.0. Other text and non-finite numbers are refused.
 - When gaps are asked for, a row with no value in any kept column isn't counted, and isn't a gap. A column with fewer than four values, or whose values never vary, is refused by name. If nothing at all is blank, a short table is refused for its rows instead.
 - A test uses the rows that have values in its two columns and all of its set. If that's fewer than the table has, it has lost rows, and the report gives their number.

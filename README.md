@@ -34,7 +34,7 @@ demo/main.stet is a whole program that makes up its own data. Build it with `ste
 
 | Call | What it gives |
 |-|-|
-| `Table(columns)`, `Table.from_csv(text)` | A table, from a list of `Column { name, values }` or from CSV with a header. It needs four rows or more, distinct names, no missing values and no constant column, or it fails with a `TableError`. With `leave_out: ["id", "date"]`, those CSV columns aren't read. |
+| `Table(columns)`, `Table.from_csv(text)` | A table, from a list of `Column { name, values }` or from CSV with a header. It needs four rows or more, distinct names, no missing values and no constant column, or it fails with a `TableError`. With `leave_out: ["id", "date"]`, no CSV column with one of those names is read, even if the name is repeated. |
 | `Table.with_gaps(columns)`, `Table.from_csv_with_gaps(text)` | The same, for a table that may have missing values. See [Gaps](#gaps). |
 | `learn(table, significance, options)` | A `Graph`, or a `Problem`. A link goes if a test of it has a p-value above the level, so a lower level leaves fewer links. |
 | `graph.links`, `graph.link(a, b)` | The links. Each is an `:arrow`, `:undecided`, or a `:conflict` with the case for each side. |

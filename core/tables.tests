@@ -65,7 +65,7 @@ test "a separator beside a quoted cell isn't taken for a space, so a gap is stil
 test "CSV with a gap or a word in it is refused, with the place" {
   cell = each("", "NA", "nan", "1e999")
   expect Table.from_csv("x,y\n1,2\n2,{cell}\n") fails :not_a_number("y", 3)
-  expect Table.from_csv("x,y\n1,2\n2\n") fails :bad_csv(csv.ParseError {
+  expect Table.from_csv("x,y\n1,2\n{each("2", "2,1,3")}\n") fails :bad_csv(csv.ParseError {
     line: 3,
     kind: :wrong_cell_count,
   })
