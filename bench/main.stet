@@ -1,8 +1,11 @@
 // Times the package on a made-up table, and scores its graph against the true causes.
 // Its arguments are the number of columns, of rows and of causes for each column, and then, if the
-// table is to have gaps, the percentage of cells that are blank.
-import directlinks { Column, ColumnWithGaps, Table }
+// table is to have gaps, the percentage of cells that are blank. If the word "positive" comes
+// before those, all the effects are, which is much slower to learn.
+import codec
+import directlinks { Column, ColumnWithGaps, Graph, Table }
 import random
+import sha256
 
 type Sample { columns: List<Column>, causes: Set<(Text, Text)> }
 
@@ -24,6 +27,28 @@ fn make_sample(column_count: Size, row_count: Size, causes_each: F64) -> Sample 
   Sample { columns, causes }
 }
 
+// Each column is noise plus 0.4 times the sum of some earlier ones, so that all move together.
+fn make_positive_sample(column_count: Size, row_count: Size, causes_each: Size) -> Sample {
+  var rng = random.new(1), columns = List<Column>(), causes = Set<(Text, Text)>()
+  for number in 0..column_count {
+    var effect = Column { name: "x{number}", values: List.filled_by(row_count, _ => rng.normal()) }
+    for cause in rng.sample(columns, min(causes_each, number)) {
+      causes.add((cause.name, effect.name))
+      for row, edit value in effect.values { value += 0.4 * cause.values[row] }
+    }
+
+    columns.push(effect)
+  }
+
+  Sample { columns, causes }
+}
+
+// Two builds have the same one if they give the same removals, to the last digit.
+fn fingerprint(graph: Graph) -> Text {
+  lines = graph.removals.map(test => "{test} {test.correlation} {test.p_value}")
+  codec.hex(sha256.sha256(lines.join("\n"))[..8])
+}
+
 fn blank_some(columns: [Column], chance: F64) -> List<ColumnWithGaps> {
   var rng = random.new(2)
   columns.map(column => ColumnWithGaps {
@@ -33,11 +58,18 @@ fn blank_some(columns: [Column], chance: F64) -> List<ColumnWithGaps> {
 }
 
 fn main() -> u8 {
-  numbers = Env.args().map(arg => Size.of(try arg.to_int()))
+  args = Env.args()
+  is_positive = args.first() is some(word) and "{word}" == "positive"
+  numbers = args[Int(is_positive)..].map(arg => Size.of(try arg.to_int()))
   if numbers.size > 4 or numbers.has(none) { return usage() }
   [some(column_count), some(row_count), some(causes_each), ..] = numbers else return usage()
 
-  Sample { columns, causes } = make_sample(column_count, row_count, F64(causes_each))
+  Sample { columns, causes } = if is_positive {
+    make_positive_sample(column_count, row_count, causes_each)
+  } else {
+    make_sample(column_count, row_count, F64(causes_each))
+  }
+
   gappy = if numbers is [_, _, _, some(percent)] {
     blank_some(columns, F64(percent) / 100.0)
   } else {
@@ -67,10 +99,11 @@ fn main() -> u8 {
 
   Console.print("{causes.size} true links: {tally}")
   Console.print("{graph.not_fully_tested.size} links aren't fully tested")
+  Console.print("{graph.links.size} links, and removals with the fingerprint {fingerprint(graph)}")
   0
 }
 
 fn usage() -> u8 {
-  Log.line("usage: bench COLUMNS ROWS CAUSES [PERCENT_BLANK]")
+  Log.line("usage: bench [positive] COLUMNS ROWS CAUSES [PERCENT_BLANK]")
   2
 }
