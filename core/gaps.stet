@@ -1,8 +1,22 @@
 // What a table with gaps keeps, so that each test can use the rows that it has values in.
 part of tables
 
+// With less of a column's variance left than this, taking rows out of the table's sums isn't
+// accurate.
+const least_kept_variance = 0.25
+
 // A column's values, as given and as standardized. Each list has 0 in the rows that are gaps.
-type Series { values: List<F64>, standardized: List<F64>, gaps: BitSet }
+type Series {
+  values: List<F64>,
+  standardized: List<F64>,
+  gaps: BitSet,
+  filled: List<RowBlock>,  // The rows that aren't gaps.
+}
+
+// A bit for each of some rows. Every test counts its rows, which is quickest in blocks of one size.
+type RowBlock = [u64; block_words]
+
+const block_words = 16
 
 fn summarize_with_gaps(columns: [ColumnWithGaps]) -> Table fails TableError {
   proved require every i in 0..columns.size {
@@ -22,11 +36,13 @@ fn summarize_with_gaps(columns: [ColumnWithGaps]) -> Table fails TableError {
     .filled_by(length, row => Size(row))
     .filter(row => columns.any(column => column.values[row] is not none))
   series = columns.map(column => Series(column, rows))
+  has_gaps = series.any(one => not one.gaps.is_empty())
   Table {
     names,
     row_count: rows.size,
     correlations: correlate(series.map(one => one.standardized)),
-    series: if series.all(one => one.gaps.is_empty()) { [] } else { series },
+    gap_sums: if has_gaps { sum_gaps(series, rows.size) } else { [] },
+    series: if has_gaps { series } else { [] },
   }
 }
 
@@ -47,11 +63,13 @@ fn check_values(column: ColumnWithGaps) fails TableError {
 fn Series.new(column: ColumnWithGaps, rows: [Size]) -> Series fails TableError {
   standardized = standardize(without_gaps(column))
   zeros = List.filled(rows.size, 0.0)
-  var series = Series { values: zeros, standardized: zeros, gaps: BitSet() }, next = 0
+  filled = List.filled(rows.size.ceil_div(64 * block_words), [u64(0); block_words])
+  var series = Series { values: zeros, standardized: zeros, gaps: BitSet(), filled }, next = 0
   for at, row in rows {
     if column.values[row] is some(value) {
       series.values[at] = value
       series.standardized[at] = standardized[next]
+      series.filled[at / 64 / block_words][at / 64 % block_words] |= u64(1) << (at % 64)
       next += 1
     } else {
       series.gaps.add(at)
@@ -64,9 +82,21 @@ fn Series.new(column: ColumnWithGaps, rows: [Size]) -> Series fails TableError {
 pub fn Table.has_gaps(self) -> Bool { not @series.is_empty() }
 
 // How many rows have values in two columns and in all of a set.
-internal fn Table.rows_with(self, first: Size, second: Size, given: [Size]) -> Size {
+internal simd fn Table.rows_with(self, first: Size, second: Size, given: [Size]) -> Size {
   if not @has_gaps() { return @row_count }
-  @row_count - @lost_rows([first, second] + given).count()
+  var count = 0
+  for at, filled in @series[first].filled {
+    var kept = filled
+    keep_only(edit kept, @series[second].filled[at])
+    for column in given { keep_only(edit kept, @series[column].filled[at]) }
+    for word in kept { count += word.count_ones() }
+  }
+
+  count
+}
+
+inline fn keep_only(edit block: RowBlock, other: RowBlock) {
+  for at in 0..block_words { block[at] &= other[at] }
 }
 
 // The rows in which any of these columns has a gap.
@@ -108,7 +138,7 @@ simd fn Table.correlations_without(self, columns: [Size], rows: [Size]) -> List<
   var matrix = List.filled(columns.size, List.filled(columns.size, 1.0)), lengths = List<F64>()
   for a in 0..columns.size {
     variance = 1.0 - dot(lost[a], lost[a]) - sums[a] * sums[a] / kept_count
-    if variance < 0.25 { return none }
+    if variance < least_kept_variance { return none }
     lengths.push(variance.sqrt())
     for b in 0..a {
       whole = @correlations[columns[a]][columns[b]]

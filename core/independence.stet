@@ -6,6 +6,11 @@ import ./tables { Table, min_rows }
 // that, a test would mostly be measuring rounding errors.
 const least_unexplained = 1e-12
 
+// Most tests of a slow table have a p-value under this, and those keep the quick way's numbers. Any
+// other may come to remove a link, where the last digit can settle a tie between sets. So it's
+// worked out from its rows, and doesn't depend on whether the table has sums for the quick way.
+const plainly_related = 1e-4
+
 pub data Test {
   first: Size,
   second: Size,
@@ -24,6 +29,12 @@ pub fn largest_set(table: Table) -> Size { table.row_count - min_rows }
 // Runs a test on the rows that have values in all of its columns.
 pub fn run(table: Table, first: Size, second: Size, given: [Size]) -> Test fails Problem {
   row_count = table.rows_with(first, second, given)
+  if row_count < table.row_count
+      and table.quick_correlation(first, second, given, row_count) is some(quick) {
+    test = Test(first, second, given, quick, row_count)
+    if test.p_value < plainly_related { return test }
+  }
+
   correlation = if row_count < table.row_count {
     columns = [first, second] + given
     correlation_on_fewer_rows(table, columns, row_count) catch obstacle {
@@ -34,6 +45,10 @@ pub fn run(table: Table, first: Size, second: Size, given: [Size]) -> Test fails
     correlation_on_all_rows(table, first, second, given)
   }
 
+  Test(first, second, given, correlation, row_count)
+}
+
+fn Test.new(first: Size, second: Size, given: [Size], correlation: F64, row_count: Size) -> Test {
   z = correlation.abs().atanh() * F64(row_count - given.size - 3).sqrt()
   Test { first, second, given, correlation, p_value: (z / 2.0.sqrt()).erfc(), row_count }
 }

@@ -1,6 +1,7 @@
 // A table of measurements, checked and reduced to what the tests need.
-part gaps
+part gaps, gap_sums
 
+import arrays
 import bitset { BitSet }
 import csv
 import math
@@ -53,6 +54,7 @@ pub type Table {
   internal readonly correlations: List<List<F64>>,
   // A test that loses rows has to go back to the values. A table with no gaps keeps none.
   series: List<Series> = [],
+  gap_sums: List<GapSums> = [],  // For each column, if the table has gaps and these are worth it.
 } where row_count >= min_rows
   claim every i in 0..@names.size {
     every j in 0..i { @names[j] < @names[i] }

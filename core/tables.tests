@@ -1,4 +1,5 @@
 import random
+import ./independence
 
 const xs: List<F64> = [1.0, 2.0, 3.0, 4.0, 5.0]
 const ys: List<F64> = [2.0, 1.0, 4.0, 3.0, 5.0]
@@ -189,4 +190,64 @@ test "a marker is matched exactly, and other text is still refused" {
 
   text = "x,y\n1,2\n2,1\n-999.0,4\n4,3\n5,5\n"
   expect Table.from_csv_with_gaps(text, markers: ["-999"]) == Table.from_csv(text)
+}
+
+// Whole numbers with few values make ties, flat columns and exact totals. Some have an outlier.
+fn awkward_columns(edit rng: random.Rng) -> List<ColumnWithGaps> {
+  row_count = rng.between(8, 120)
+  var columns = List<List<F64>>()
+  for _ in 0..5 {
+    noise = [0.0, 1e-7, 1e-4, 1.0, 1.0, 1.0][rng.below(6)]
+    var values = List.filled_by(row_count, _ => F64(rng.below(3)))
+    if not columns.is_empty() { values = values.map(value => noise * value) }
+    for cause in columns {
+      if rng.chance(0.4) { continue }
+      for row, edit value in values { value += cause[row] }
+    }
+
+    if rng.chance(0.1) { values[0] = 1e9 }
+    columns.push(values)
+  }
+
+  List.filled_by(5, at => ColumnWithGaps {
+    name: "x{at}",
+    values: columns[at].map(value => if rng.chance(0.15) { none } else { some(value) }),
+  })
+}
+
+test "the gaps' sums change no refusal, and no digit of a test that could remove a link" (
+  seed: u32,
+) {
+  var rng = random.new(seed)
+  for _ in 0..10 {
+    table = Table.with_gaps(awkward_columns(edit rng)) catch _ { continue }
+    plain = Table { ..table, gap_sums: [] }
+    for size in [3, 3, 4, 4, 5, 5] {
+      columns: List<Size> = rng.sample([0, 1, 2, 3, 4], size)
+      (a, b, given) = (columns[0], columns[1], columns[2..])
+      expected = independence.run(plain, a, b, given) catch problem {
+        expect independence.run(table, a, b, given) fails same and same == problem
+        continue
+      }
+
+      test = independence.run(table, a, b, given)
+      expect test.correlation.is_near(expected.correlation, 1e-6)
+      if expected.p_value > 1e-4 { expect test == expected }
+    }
+  }
+}
+
+test "a table has no such sums if it's too wide, or its gaps mostly coincide" {
+  (column_count, gap_count, has_sums) = each((200, 0, true), (201, 0, false), (20, 5, false))
+  var rng = random.new(1)
+  columns = List.filled_by(column_count, at => ColumnWithGaps {
+    name: "x{at}",
+    values: List.filled_by(10, row => if at > 0 and row < gap_count + Int(at == 1) {
+      none
+    } else {
+      some(rng.normal())
+    }),
+  })
+
+  expect Table.with_gaps(columns).gap_sums.is_empty() == not has_sums
 }

@@ -6,7 +6,7 @@ import directlinks {
 }
 import random
 import ./plain { dot, every_set_of, p_value, residual }
-import ./samples { name_of, noisy_columns, with_random_gaps }
+import ./samples { name_of, noisy_columns, random_causes, sampled_columns, with_random_gaps }
 
 type Pair = (Int, Int)
 
@@ -283,4 +283,28 @@ test "with gaps too, reordering the columns changes nothing" (seed: u32) {
   table = Table.with_gaps(columns) catch _ { return }
   rng.shuffle(edit columns)
   expect Table.with_gaps(columns) == table
+}
+
+// Only a plain relation gets the quick way's numbers, so here all the columns move together. They
+// have many rows with several gaps, and sometimes more rows than are counted in one block.
+test "any test, however strong its relation, has the numbers of its complete rows" (seed: u32) {
+  var rng = random.new(seed)
+  row_count = [100, 200, 1100][rng.below(3)]
+  whole = sampled_columns(edit rng, 6, row_count, random_causes(edit rng, 6, 1.0))
+  columns = whole.map(column => {
+    chance = [0.0, 0.05, 0.3][rng.below(3)]
+    with_random_gaps(edit rng, column, chance)
+  })
+
+  table = Table.with_gaps(columns)
+  for size in 2..=6 {
+    for _ in 0..4 {
+      names = rng.sample(table.names, size)
+      if not can_run(complete(columns, numbers_of(names))) { continue }
+      expect_numbers_of_complete_rows(
+        columns,
+        test_independence(table, names[0], names[1], names[2..]),
+      )
+    }
+  }
 }

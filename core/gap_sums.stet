@@ -1,0 +1,163 @@
+// A quick way to run a test that has lost rows, from sums that many tests share.
+//
+// The rows that a test loses are its columns' gaps, so it takes each column's sums off the whole
+// table's. That takes off a row with several gaps too often, and only those few have to be read.
+part of tables
+
+// The sums grow with the cube of the columns, and for this many they take about 32 MB.
+const max_summed_columns = 200
+
+// This is far above the share of variance at which columns are found to determine each other.
+const least_determinant = 1e-9
+
+// Sums of the standardized values, over the rows where one column has gaps.
+type GapSums {
+  totals: List<F64>,              // Of each column.
+  products: List<F64>,            // Of each two columns, at their `pair_index`.
+  shared_gaps: List<List<Size>>,  // For each column, those of the rows where it has a gap too.
+}
+
+fn pair_index(a: Size, b: Size) -> Int { max(a, b) * (max(a, b) + 1) / 2 + min(a, b) }
+
+// Each column's sums, or an empty list if the table is too wide for them, or its gaps coincide so
+// often that their lists would outgrow its values, and save little.
+fn sum_gaps(series: [Series], row_count: Size) -> List<GapSums> {
+  if series.size > max_summed_columns { return [] }
+  var shared_count = 0
+  for at, one in series {
+    for other in series[..at] { shared_count += one.gaps.count_shared(other.gaps) }
+  }
+
+  if shared_count > series.size * row_count { return [] }
+  series.map(one => GapSums(series, one.gaps.list()))
+}
+
+simd fn GapSums.new(series: [Series], rows: [Size]) -> GapSums {
+  lost = series.map(one => rows.map(row => one.standardized[row]))
+  var products = List<F64>()
+  for a in 0..lost.size {
+    for b in 0..=a { products.push(dot(lost[a], lost[b])) }
+  }
+
+  GapSums {
+    totals: lost.map(values => math.sum(values)),
+    products,
+    shared_gaps: series.map(one => rows.filter(row => one.gaps.has(row))),
+  }
+}
+
+// The partial correlation of a test that keeps `row_count` rows. Returns none if there's no quick
+// way to it, or if it's anywhere near a test that can't be run.
+internal fn Table.quick_correlation(
+  self,
+  first: Size,
+  second: Size,
+  given: [Size],
+  row_count: Size,
+) -> F64? {
+  if @gap_sums.is_empty() or row_count < min_rows + given.size { return none }
+
+  // A constant size lets the compiler unroll the loops.
+  match given {
+    [a] => partial_from(covariances(self, [first, second, a], row_count))
+    [a, b] => partial_from(covariances(self, [first, second, a, b], row_count))
+    [a, b, c] => partial_from(covariances(self, [first, second, a, b, c], row_count))
+    else => none
+  }
+}
+
+// The lower half of some columns' covariance matrix, on the rows where they all have values. It's
+// scaled so that a whole column's variance is 1.
+inline fn covariances<n>(table: Table, columns: [Size; n], row_count: Size) -> [[F64; n]; n] {
+  // A whole column adds up to 0.
+  var totals = [0.0; n], products = [[0.0; n]; n]
+  gap_sums = arrays.map(columns, column => table.gap_sums[column].products[..])
+  for x in 0..n {
+    for gap in 0..n {
+      if gap != x { totals[x] -= table.gap_sums[columns[gap]].totals[columns[x]] }
+    }
+
+    for y in 0..n {
+      if y > x { continue }
+      at = pair_index(columns[x], columns[y])
+      products[x][y] = table.correlations[columns[x]][columns[y]]
+      for gap in 0..n {
+        if gap != x and gap != y { products[x][y] -= gap_sums[gap][at] }
+      }
+    }
+  }
+
+  for later in 1..n {
+    for earlier in 0..later {
+      put_back(table, columns, earlier, later, edit totals, edit products)
+    }
+  }
+
+  share = 1.0 / F64(row_count)
+  for x in 0..n {
+    for y in 0..n {
+      if y <= x { products[x][y] -= totals[x] * totals[y] * share }
+    }
+  }
+
+  products
+}
+
+// Adds the rows that have their first gap in the column at `earlier`, and another in that at
+// `later`. So a row is put back once for each gap but its first.
+inline fn put_back<n>(
+  table: Table,
+  columns: [Size; n],
+  earlier: Size,
+  later: Size,
+  edit totals: [F64; n],
+  edit products: [[F64; n]; n],
+) {
+  // Those two columns are 0 in these rows, so only the other n - 2 count.
+  var others = [Size(0); n]
+  for x in 0..n - 2 { others[x] = x + Int(x >= earlier) + Int(x >= later - 1) }
+  values = arrays.map(others, at => table.series[columns[at]].standardized[..table.row_count])
+
+  var added_totals = [0.0; n], added_products = [[0.0; n]; n]
+  for row in table.gap_sums[columns[earlier]].shared_gaps[columns[later]] {
+    if columns[..earlier].any(column => table.series[column].gaps.has(row)) { continue }
+    for x in 0..n - 2 {
+      added_totals[x] += values[x][row]
+      for y in 0..n - 2 {
+        if y <= x { added_products[x][y] += values[x][row] * values[y][row] }
+      }
+    }
+  }
+
+  for x in 0..n - 2 {
+    totals[others[x]] += added_totals[x]
+    for y in 0..n - 2 {
+      if y <= x { products[others[x]][others[y]] += added_products[x][y] }
+    }
+  }
+}
+
+// The correlation between what the other columns leave unexplained of the first two, or none if a
+// column has little variance left, or the others all but determine it.
+inline fn partial_from<n>(take matrix: [[F64; n]; n]) -> F64? {
+  for x in 0..n {
+    if matrix[x][x] < least_kept_variance { return none }
+  }
+
+  // No column has a smaller share of its variance unexplained than the matrix's determinant.
+  var determinant = 1.0
+  for last in reverse 2..n {
+    determinant *= matrix[last][last]
+    if determinant < least_determinant { return none }
+    scale = 1.0 / matrix[last][last]
+    for x in 0..n {
+      for y in 0..n {
+        if y <= x < last { matrix[x][y] -= matrix[last][x] * matrix[last][y] * scale }
+      }
+    }
+  }
+
+  (covariance, variances) = (matrix[1][0], matrix[0][0] * matrix[1][1])
+  if determinant * (variances - covariance * covariance) < least_determinant { return none }
+  covariance / variances.sqrt()
+}
