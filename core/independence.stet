@@ -36,7 +36,7 @@ pub fn run(table: Table, first: Size, second: Size, given: [Size]) -> Test fails
   }
 
   correlation = if row_count < table.row_count {
-    columns = [first, second] + given
+    columns = joined(first, second, given)
     correlation_on_fewer_rows(table, columns, row_count) catch obstacle {
       fail Problem.cannot_run(table.names_of(columns), obstacle)
     }
@@ -123,11 +123,16 @@ pub fn strength(table: Table, first: Size, second: Size, given: [Size]) -> F64? 
 
 fn correlation_on_all_rows(table: Table, first: Size, second: Size, given: [Size]) -> F64
     fails Problem {
-  columns = [first, second] + given
+  columns = joined(first, second, given)
 
   // Two copies of one measurement would each explain away the other's real links.
   partial_correlation(table.correlations, columns)
     else fail :redundant_columns(table.names_of(redundant(table.correlations, columns).sorted()))
+}
+
+// A test's columns. This allocates once, where `+` would twice.
+fn joined(first: Size, second: Size, given: [Size]) -> List<Size> {
+  List.filled_by(given.size + 2, at => if at < 2 { [first, second][at] } else { given[at - 2] })
 }
 
 fn correlation_on_fewer_rows(table: Table, columns: [Size], row_count: Size) -> F64 fails Obstacle {

@@ -1,6 +1,7 @@
 // The first half of the algorithm, which finds the links and leaves their directions for later.
 part lemmas/skeleton
 
+import parallel
 import ./independence { Test, is_counted, is_run, strength_of }
 import ./precedence { Step }
 import ./problems { Problem }
@@ -84,6 +85,16 @@ pub fn find(
     }
 
     proof candidates_are_near(neighbors, links)
+
+    // It also lets the links be tested on several cores.
+    fates = parallel.map(links, ((a, b)) => {
+      if is_known(causes, a, b) {
+        Fate.kept
+      } else {
+        fate_of(table, significance, neighbors, a, b, size)
+      }
+    })
+
     var kept = List<Pair>()
     for at, (a, b) in links {
       invariant is_split(kept + links[at..], removals, table.names.size, forbidden)
@@ -100,12 +111,10 @@ pub fn find(
           and (not is_monotonic(table, significance) or is_best(table, significance, links, test))
       }
 
-      if not is_known(causes, a, b)
-          and best_explanation(table, neighbors, a, b, size) is some(test)
-          and test.separates(significance) {
-        removals.push(test)
-      } else {
-        kept.push((a, b))
+      match fates[at] {
+        :kept => kept.push((a, b))
+        :removed(test) => removals.push(test)
+        :refused(problem) => fail problem
       }
     }
 
@@ -115,6 +124,45 @@ pub fn find(
 
   removals.sort_by(test => (test.first, test.second))
   Skeleton { links, removals, forbidden: forbidden.keys().sorted(), causes }
+}
+
+// What the sets of one size make of a link.
+type Fate = kept | removed(Test) | refused(Problem)
+
+fn fate_of(
+  table: Table,
+  significance: F64,
+  neighbors: [List<Size>],
+  a: Size,
+  b: Size,
+  size: Size,
+) -> Fate {
+  proved require every near in neighbors { is_rising(near) }
+  proved require a < b < table.names.size
+  claim if result is :removed(test) {
+    pair_of(test) == (a, b)
+      and is_evidence(table, significance, test)
+      and test.given.size == size
+      and is_near(neighbors, a, b, test.given)
+  }
+
+  // If any of those sets separates the two, the link goes, and by a set that's as good.
+  claim every other: Test {
+    if is_monotonic(table, significance)
+        and pair_of(other) == (a, b)
+        and other.given.size == size
+        and is_near(neighbors, a, b, other.given)
+        and is_evidence(table, significance, other) {
+      match result {
+        :kept => false
+        :removed(test) => strength_of(table, test) <= strength_of(table, other)
+        :refused(_) => true
+      }
+    }
+  }
+
+  best = best_explanation(table, neighbors, a, b, size) catch problem { return :refused(problem) }
+  if best is some(test) and test.separates(significance) { :removed(test) } else { :kept }
 }
 
 // Of the tests with sets of this size that aren't skipped, the one with the highest p-value.

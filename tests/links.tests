@@ -57,6 +57,16 @@ test "one measurement in two units is refused" {
   expect learn(table, 0.05) fails :redundant_columns(["celsius", "fahrenheit"])
 }
 
+test "of many pairs of copies, the first by its names is the one that's refused" {
+  var rng = random.new(1)
+  columns = List.filled_by(40, pair => {
+    values = List.filled_by(8, _ => rng.normal())
+    ["a", "b"].map(end => Column { name: "{pair.zero_pad(2)}{end}", values })
+  })
+
+  expect learn(Table(columns.flatten()), 0.05) fails :redundant_columns(["00a", "00b"])
+}
+
 test "a rounded copy of a column isn't refused, and the two explain away each other's links" {
   var rng = random.new(1)
   heat = List.filled_by(1000, _ => 15.0 + 8.0 * rng.normal())
