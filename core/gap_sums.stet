@@ -57,6 +57,10 @@ internal fn Table.quick_correlation(
 ) -> F64? {
   if @gap_sums.is_empty() or row_count < min_rows + given.size { return none }
 
+  // If its columns' gaps mostly coincide, there are more rows to put back than it has lost.
+  gap_count = @gap_count(first) + @gap_count(second) + given.sum(column => @gap_count(column))
+  if gap_count > 2 * (@row_count - row_count) { return none }
+
   // A constant size lets the compiler unroll the loops.
   match given {
     [a] => partial_from(covariances(self, [first, second, a], row_count))
@@ -65,6 +69,8 @@ internal fn Table.quick_correlation(
     else => none
   }
 }
+
+fn Table.gap_count(self, column: Size) -> Size { @gap_sums[column].shared_gaps[column].size }
 
 // The lower half of some columns' covariance matrix, on the rows where they all have values. It's
 // scaled so that a whole column's variance is 1.
