@@ -45,8 +45,13 @@ fn make_positive_sample(column_count: Size, row_count: Size, causes_each: Size) 
 
 // Two builds have the same one if they give the same removals, to the last digit.
 fn fingerprint(graph: Graph) -> Text {
-  lines = graph.removals.map(test => "{test} {test.correlation} {test.p_value}")
-  codec.hex(sha256.sha256(lines.join("\n"))[..8])
+  var hash = sha256.Sha256()
+  for at, test in graph.removals {
+    if at > 0 { hash.add("\n") }
+    hash.add("{test} {test.correlation} {test.p_value}")
+  }
+
+  codec.hex(hash.digest()[..8])
 }
 
 fn blank_some(columns: [Column], chance: F64) -> List<ColumnWithGaps> {
