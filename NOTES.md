@@ -1,7 +1,7 @@
 # Notes
 
 ## Open questions
-None.
+- Should names be able to decide a direction? If two sets tie exactly, names settle which one a removal gets, and a triple is judged by that set too, so renaming a column can change an arrow. REVIEWS.md has such a table. It stays for now, since the arrows of a table with no gaps have to be as they were.
 
 ## Rules that must always hold
 1. Every link removed by testing comes with the exact set of columns that explained it away, and running that test again gives the same answer.
@@ -51,6 +51,8 @@ None.
 - Learning skips such a test, and one that keeps under half of the rows that its two columns share. That second kind is still answered if asked for directly. A skipped test separates nothing, for links, triples and forbidden pairs alike.
 - If a pair's test with the empty set has lost rows and can't be run, learning fails unless the pair is forbidden or a known cause, and names every such pair, sorted. That comes after any fault in the level or the options, and before a refusal by a test that has lost no rows.
 - A link isn't fully tested if a test of it is skipped with some set of either column's remaining neighbors, up to `graph.max_set_size`. Each such link is listed once, sorted, with the smallest such set, the rows that it leaves and the rows that the pair shares. Of sets as small, it has the first by their sorted names, whichever column's neighbors they are.
-- With gaps, 100 columns of 2,000 rows take seconds at most if each column has a few causes. Other tables can take much longer, and still get the exact answer.
+- No time is promised for tables in general, with or without gaps, and a slow one still gets the exact answer. With three positive causes for each of 100 columns, 2,000 rows and 5% blank, learning takes about 6 s on four cores and 25 s on one.
+- The cost of gaps grows with the rows. With two causes for each of 100 columns and 20,000 rows, 5% blank takes about 40 times as long to learn as none, and 150 times if every test goes back to its rows.
+- Learning uses all the cores, and gives the same graph or refusal on any number.
 - After the six standing assumptions, the graph and each arrow assume that "whether a value is missing has nothing to do with the table's values" if the table has a gap, and then that "no skipped test would explain a link away" if any link isn't fully tested.
 - For each known cause, even one that's a conflict, the graph and each arrow assume that "a is a direct cause of b". These come straight after the forbidden pairs, sorted by cause and then by effect.

@@ -123,9 +123,22 @@ A link can be chance. The level applies to each test, with no correction for how
 
 A removal means that the data showed no relation, which isn't proof of none. A curved relation or a weak one can be missed, and a cause that isn't in the table can leave a false link or arrow. If a test of a link or a triple has lost no rows, and meets columns that determine each other exactly, such as a total and its parts, `learn` fails and names them. A near copy isn't refused, such as one temperature in two units after rounding, and nor is a rounded total. They can then explain away each other's real links, which is usually reported as masking.
 
-On one core, with two causes for each column, 100 columns of 10,000 rows take 0.1 s, and 1,000 columns of 5,000 rows take about 2 s and 100 MB (bench/main.stet). Time grows steeply with a column's neighbors: one column that drives 100 others takes 5 s, and 60 columns that share a cause outside the table take 11 s. Checking a forbidden pair can take as long as testing a link. Lower `max_set_size` if that's too slow.
+## How long it takes
+`learn` tests links on all of the machine's cores, unless `STET_CORES` gives fewer, and its answers are the same on any number. These times were measured on one machine, mostly by bench/main.stet, and include making the table. They aren't limits: a table can take much longer, and still gets the exact answer.
 
-With 5% of cells blank, 100 columns of 2,000 rows take 0.3 s with two causes for each column, and 1.4 s with four (`bench 100 2000 2 5`). A test that has lost rows has to go back to the values, so that's about 15 times as long as with no gaps, and the slow tables above get much slower. With such gaps, 1,000 columns of 5,000 rows take 35 s and 210 MB, and 100 columns of 2,000 rows take 80 s if one drives all the rest. A table with no gaps costs no more to learn from if it's read with gaps.
+| Columns × rows | Causes | No gaps, one core | 5% blank, one core | 5% blank, four cores |
+|-|-|-|-|-|
+| 100 × 2,000 | Two each, of mixed signs (`bench 100 2000 2 5`) | 0.02 s | 0.15 s | 0.1 s |
+| 100 × 2,000 | Four each, of mixed signs | 0.08 s | 0.5 s | 0.25 s |
+| 100 × 2,000 | One column drives the rest | 2 s | 14 s | 7 s |
+| 100 × 2,000 | Three each, all positive (`bench positive 100 2000 3 5`) | 10 s | 25 s | 6 s |
+| 100 × 20,000 | Two each, of mixed signs | 0.04 s | 0.75 s | 0.45 s |
+| 100 × 200,000 | Two each, of mixed signs | 0.45 s | 29 s | 18 s |
+| 1,000 × 5,000 | Two each, of mixed signs | 1.2 s, 120 MB | 35 s, 250 MB | 14 s |
+
+**Time grows steeply with a column's neighbors,** counting those that only larger sets will remove. Positive effects make all the columns move together, so that table takes 60 million tests, and 60 columns that share a cause outside the table take 8 s on one core with no gaps. Checking a forbidden pair can take as long as testing a link. A lower `max_set_size` is quicker, but can leave many false links.
+
+**The cost of gaps grows with the rows,** since a test that has lost rows has to go back to the values. With two causes for each of 100 columns and 20,000 rows, doing that for every test makes `learn` take 150 times as long with 5% blank as with none. A table of up to 200 columns with few gaps keeps sums that spare most tests most of that, for about 30 MB at that width. Even so, on one core `learn` takes about 8 times as long at 2,000 rows, 40 times at 20,000 and 350 times at 200,000. A table with no gaps costs no more to learn from if it's read with gaps.
 
 ## What's proved
 The claims are on `learn` and `Graph` in directlinks.stet, in terms that core/promises.stet defines. They hold of every graph that `learn` returns, whatever the table and options. They take each test's numbers as given, including its count of rows and whether it can be run, since that arithmetic is only tested.
@@ -167,11 +180,12 @@ Reading a graph:
 ## What's only tested
 - The test's arithmetic, and which set a removal gets among columns that later stop being neighbors. These are compared with exact fractions and with a plain version that uses regression. On tables that have no sampling error, the links are compared with the true causes.
 - That with gaps, each test uses just its complete rows. The graph's tests are compared with tables of just those rows, and its links, warnings and untestable pairs with a plain version.
+- That the sums which speed up a table with gaps change no refusal, and no digit of a test whose p-value is above 0.0001. Other tests agree up to rounding.
 - That a table with no gaps is the same table however it's read.
 - That on tables with no sampling error an arrow is drawn wherever every possible explanation has it, if any orderings are between linked columns. This is compared with a search through all the explanations. An ordering of distant columns can imply an arrow that isn't drawn. With links a - b - c - d, no collider, and a before d, every explanation has c -> d, but that link stays undecided.
 - When the evidence conflicts, that no arrow rests on itself through its premises, and that only the links which it points both ways are conflicts.
 - That the assumptions are enough: on samples from known causes, a link or an arrow is only wrong if one that's listed for it is false.
 - That the warnings catch real links. On tables with no sampling error, one forbidden pair is reported just when it's a true link. On some sampled tables, each link that a near copy or a rounded total takes away is reported as masked, even if the copy's own link is forbidden.
-- That renaming the columns changes no link or direction either.
+- That renaming the columns changes no link or direction either, unless two sets tie exactly. Names then settle which one a removal gets, and that can change a direction.
 - `unclear_triples`, the counts of rows in `sparse_triples`, `has_untried_sets` on other links, the rest of what `assumptions()` and `assumptions_behind` list and its order, and the report's wording.
 - Which inputs are refused, and that all others get a graph. The code that finds the warnings has no way to refuse one. Indexes and sums that aren't proved safe are checked at run time, so a bug there would panic.
