@@ -77,7 +77,8 @@ fn Table.gap_count(self, column: Size) -> Size { @gap_sums[column].shared_gaps[c
 inline fn covariances<n>(table: Table, columns: [Size; n], row_count: Size) -> [[F64; n]; n] {
   // A whole column adds up to 0.
   var totals = [0.0; n], products = [[0.0; n]; n]
-  gap_sums = arrays.map(columns, column => table.gap_sums[column].products[..])
+  var lost_products = [table.gap_sums[columns[0]].products[..]; n]
+  for gap in 1..n { lost_products[gap] = table.gap_sums[columns[gap]].products }
   for x in 0..n {
     for gap in 0..n {
       if gap != x { totals[x] -= table.gap_sums[columns[gap]].totals[columns[x]] }
@@ -88,7 +89,7 @@ inline fn covariances<n>(table: Table, columns: [Size; n], row_count: Size) -> [
       at = pair_index(columns[x], columns[y])
       products[x][y] = table.correlations[columns[x]][columns[y]]
       for gap in 0..n {
-        if gap != x and gap != y { products[x][y] -= gap_sums[gap][at] }
+        if gap != x and gap != y { products[x][y] -= lost_products[gap][at] }
       }
     }
   }
@@ -120,9 +121,11 @@ inline fn put_back<n>(
   edit products: [[F64; n]; n],
 ) {
   // Those two columns are 0 in these rows, so only the other n - 2 count.
-  var others = [Size(0); n]
-  for x in 0..n - 2 { others[x] = x + Int(x >= earlier) + Int(x >= later - 1) }
-  values = arrays.map(others, at => table.series[columns[at]].standardized[..table.row_count])
+  var others = [Size(0); n], values = [table.series[columns[0]].standardized[..]; n]
+  for x in 0..n - 2 {
+    others[x] = x + Int(x >= earlier) + Int(x >= later - 1)
+    values[x] = table.series[columns[others[x]]].standardized[..table.row_count]
+  }
 
   var added_totals = [0.0; n], added_products = [[0.0; n]; n]
   for row in table.gap_sums[columns[earlier]].shared_gaps[columns[later]] {

@@ -86,7 +86,7 @@ pub fn find(
 
     proof candidates_are_near(neighbors, links)
 
-    // It also lets the links be tested on several cores.
+    // With the neighbors fixed, no link depends on another, so they're tested on all the cores.
     fates = parallel.map(links, ((a, b)) => {
       if is_known(causes, a, b) {
         Fate.kept

@@ -1,7 +1,6 @@
 // A table of measurements, checked and reduced to what the tests need.
 part gaps, gap_sums
 
-import arrays
 import bitset { BitSet }
 import csv
 import math
