@@ -1,8 +1,5 @@
 # Notes
 
-## Open questions
-- Should names be able to decide a direction? If two sets tie exactly, names settle which one a removal gets, and a triple is judged by that set too, so renaming a column can change an arrow. REVIEWS.md has such a table. It stays for now, since the arrows of a table with no gaps have to be as they were.
-
 ## Rules that must always hold
 1. Every link removed by testing comes with the exact set of columns that explained it away, and running that test again gives the same answer.
 2. No link vanishes without a reason: each pair of columns is linked, forbidden or explained away.
@@ -17,8 +14,7 @@
 11. A skipped test never removes a link or supports an arrow, and every link that isn't fully tested is listed, unless it's a known cause.
 12. A table with no gaps gets the same answers, as fast, however it's read.
 13. A link that I name as a known cause is never removed, and the graph and every arrow say that they assume it.
-14. With no known causes, I get the answers that I got before that option, as fast.
-15. No collider is drawn whose middle has values in under half of the rows that its ends share, and every triple that's held back for that is listed.
+14. No collider is drawn whose middle has values in under half of the rows that its ends share, and every triple that's held back for that is listed.
 
 ## Other rules
 - Columns a and b mask a link to c when each is in the set that removed the other from c, whatever else those sets hold. Each case is listed once, with c, the two columns in sorted order and their two removals, and the list is sorted by c and then by the two. A table with a near copy of a column, or with a rounded total and its parts, isn't refused.
@@ -31,7 +27,7 @@
 - Small sets have up to three columns by default.
 - A forbidden link rules out both directions.
 - A p-value exactly at the level keeps the link.
-- A removal's set is one of the smallest that the search found to work, and of those the one with the highest p-value. A tie is settled by the columns' names.
+- A removal's set is one of the smallest that the search found to work, and of those the one with the highest p-value. An exact tie is settled by the columns' names, even where that changes an arrow.
 - A table of n rows allows sets of at most n - 4 columns, whatever `max_set_size` says and however many gaps it has. `graph.max_set_size` is the limit that applied.
 - Columns determine each other "exactly" if less than 10^-12 of one's variance is left unexplained.
 - Orderings only affect directions, never which links remain. Orderings that go round in a circle are refused, as is any name that the table doesn't have.
@@ -52,7 +48,7 @@
 - If a pair's test with the empty set has lost rows and can't be run, learning fails unless the pair is forbidden or a known cause, and names every such pair, sorted. That comes after any fault in the level or the options, and before a refusal by a test that has lost no rows.
 - A link isn't fully tested if a test of it is skipped with some set of either column's remaining neighbors, up to `graph.max_set_size`. Each such link is listed once, sorted, with the smallest such set, the rows that it leaves and the rows that the pair shares. Of sets as small, it has the first by their sorted names, whichever column's neighbors they are.
 - No time is promised for tables in general, with or without gaps, and a slow one still gets the exact answer. With three positive causes for each of 100 columns, 2,000 rows and 5% blank, learning takes about 6 s on four cores and 25 s on one.
-- The cost of gaps grows with the rows. With two causes for each of 100 columns and 20,000 rows, 5% blank takes about 40 times as long to learn as none, and 150 times if every test goes back to its rows.
+- The cost of gaps grows with the rows. With two causes for each of 100 columns and 20,000 rows, 5% blank takes about 40 times as long to learn as none.
 - Learning uses all the cores, and gives the same graph or refusal on any number.
 - After the six standing assumptions, the graph and each arrow assume that "whether a value is missing has nothing to do with the table's values" if the table has a gap, and then that "no skipped test would explain a link away" if any link isn't fully tested.
 - For each known cause, even one that's a conflict, the graph and each arrow assume that "a is a direct cause of b". These come straight after the forbidden pairs, sorted by cause and then by effect.

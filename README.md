@@ -138,7 +138,7 @@ A removal means that the data showed no relation, which isn't proof of none. A c
 
 **Time grows steeply with a column's neighbors,** counting those that only larger sets will remove. Positive effects make all the columns move together, so that table takes 60 million tests, and 60 columns that share a cause outside the table take 8 s on one core with no gaps. Checking a forbidden pair can take as long as testing a link. A lower `max_set_size` is quicker, but can leave many false links.
 
-**The cost of gaps grows with the rows,** since a test that has lost rows has to go back to the values. With two causes for each of 100 columns and 20,000 rows, doing that for every test makes `learn` take 150 times as long with 5% blank as with none. A table of up to 200 columns with few gaps keeps sums that spare most tests most of that, for about 30 MB at that width. Even so, on one core `learn` takes about 8 times as long at 2,000 rows, 40 times at 20,000 and 350 times at 200,000. A table with no gaps costs no more to learn from if it's read with gaps.
+**The cost of gaps grows with the rows,** since a test that has lost rows has to go back to the values. A table of up to 200 columns with few gaps keeps sums that spare most tests most of that, for about 30 MB at that width. Even so, with two causes for each of 100 columns and 5% blank, on one core `learn` takes about 8 times as long at 2,000 rows, 40 times at 20,000 and 350 times at 200,000. A table with no gaps costs no more to learn from if it's read with gaps.
 
 ## What's proved
 The claims are on `learn` and `Graph` in directlinks.stet, in terms that core/promises.stet defines. They hold of every graph that `learn` returns, whatever the table and options. They take each test's numbers as given, including its count of rows and whether it can be run, since that arithmetic is only tested.
