@@ -1,4 +1,5 @@
-import /tests/samples { exact, exact_level, weak_chain }
+import /tests/patterns { weak_chain }
+import /tests/samples { exact, exact_level }
 
 fn triples_of(table: Table, level: F64, forbidden: [(Size, Size)] = []) -> List<Triple> {
   found = skeleton.find(table, level, 3, Set.of(forbidden), Set())

@@ -1,8 +1,7 @@
 // Which way the links point, and why.
 import directlinks { Graph, Options, Ordering, Table, learn }
-import ./samples {
-  as_orderings, exact, exact_columns, exact_level, parse_causes, sketch, weak_chain,
-}
+import ./patterns { weak_chain }
+import ./samples { as_orderings, exact, exact_columns, exact_level, parse_causes, sketch }
 
 // In the orderings, a>b says that a comes before b.
 fn learned(causes: Str, orderings: Str = "") -> Graph {

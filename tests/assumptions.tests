@@ -1,7 +1,7 @@
 // What the graph and its arrows say that they rest on.
 import directlinks { Assumption, Column, Options, Ordering, Table, learn }
 import random
-import ./patterns { chain_with_gaps, collider, payslips }
+import ./patterns { chain_with_gaps, collider_with_sparse_ends, payslips }
 import ./samples {
   Study, arrows_of, as_orderings, exact, exact_level, exact_table, noisy_studies, parse_causes,
   random_causes, sampled_columns,
@@ -97,7 +97,7 @@ test "a short table cuts the search short too" {
 test "gaps are assumed to be unrelated to the values, by the graph and by each arrow" {
   expect learn(chain_with_gaps(0), 0.01).assumptions() == standing
   expect learn(chain_with_gaps(each(1, 16, 32)), 0.01).assumptions() == standing + [:unrelated_gaps]
-  expect learn(collider(), 0.01).assumptions_behind(each("x", "y"), "z")
+  expect learn(collider_with_sparse_ends(), 0.01).assumptions_behind(each("x", "y"), "z")
     == standing + [:unrelated_gaps]
 }
 

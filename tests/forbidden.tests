@@ -1,17 +1,11 @@
 // Forbidden pairs whose links the data would keep.
 import directlinks { Column, Options, Table, learn }
 import random
-import ./samples {
-  blend, exact, exact_level, exact_table, name_of, random_causes, sketch, two_thermometers,
-}
-
-// a causes b, which causes c.
-fn chain() -> Table {
-  Table([blend("a", [1.0]), blend("b", [1.0, 0.5]), blend("c", [1.0, 0.5, 0.5])])
-}
+import ./patterns { chain, mix, two_thermometers }
+import ./samples { exact, exact_level, exact_table, name_of, random_causes, sketch }
 
 test "a plain chain has no warning" {
-  graph = learn(chain(), 0.01)
+  graph = learn(chain(32), 0.01)
   expect graph.masked_links.is_empty() and graph.unexplained_forbidden.is_empty()
   expect "{graph}".lines()[..6] == [
     "Links:",
@@ -24,15 +18,15 @@ test "a plain chain has no warning" {
 }
 
 test "a forbidden pair is explained only by a set within the size limit" {
-  graph = learn(chain(), 0.01, Options { forbidden: [("c", "a")] })
+  graph = learn(chain(32), 0.01, Options { forbidden: [("c", "a")] })
   expect graph.masked_links.is_empty() and graph.unexplained_forbidden.is_empty()
 
-  limited = learn(chain(), 0.01, Options { forbidden: [("c", "a")], max_set_size: 0 })
+  limited = learn(chain(32), 0.01, Options { forbidden: [("c", "a")], max_set_size: 0 })
   expect limited.unexplained_forbidden == [("a", "c")]
 }
 
 test "a real link that's forbidden is reported, and stays forbidden" {
-  graph = learn(chain(), 0.01, Options { forbidden: [("b", "a")] })
+  graph = learn(chain(32), 0.01, Options { forbidden: [("b", "a")] })
   expect sketch(graph) == "b-c" and graph.unexplained_forbidden == [("a", "b")]
   expect graph.forbidden == [("a", "b")] and graph.assumptions().has(:forbidden("a", "b"))
   expect "{graph}".lines()[..5] == [
@@ -51,8 +45,9 @@ test "the pairs are sorted and listed once, however they're written" {
 }
 
 test "masked links come first in the report" {
-  others = [blend("x", [0.0, 0.0, 0.0, 1.0]), blend("y", [0.0, 0.0, 0.0, 1.0, 0.5])]
-  graph = learn(Table(two_thermometers() + others), 0.01, Options { forbidden: [("x", "y")] })
+  others = [mix("x", [0.0, 0.0, 0.0, 1.0], 32), mix("y", [0.0, 0.0, 0.0, 1.0, 0.5], 32)]
+  graph =
+    learn(Table.with_gaps(two_thermometers() + others), 0.01, Options { forbidden: [("x", "y")] })
   expect "{graph}".lines().filter(line => line.ends_with(":")) == [
     "Links:",
     "Masked links:",
@@ -63,13 +58,13 @@ test "masked links come first in the report" {
 }
 
 test "an exact copy that's forbidden still gets a graph, and is unexplained" {
-  table = Table([blend("a", [1.0]), blend("b", [2.0])])
+  table = Table.with_gaps([mix("a", [1.0], 32), mix("b", [2.0], 32)])
   graph = learn(table, 0.01, Options { forbidden: [("a", "b")] })
   expect graph.links.is_empty() and graph.unexplained_forbidden == [("a", "b")]
 }
 
 test "exact copies are refused once a test of a link has both, even if they're forbidden" {
-  table = Table([blend("a", [1.0]), blend("b", [2.0]), blend("c", [1.0, 0.5])])
+  table = Table.with_gaps([mix("a", [1.0], 32), mix("b", [2.0], 32), mix("c", [1.0, 0.5], 32)])
   expect learn(table, 0.01, Options { forbidden: [("a", "b")] }) fails :redundant_columns([
     "a", "b",
   ])
@@ -77,11 +72,11 @@ test "exact copies are refused once a test of a link has both, even if they're f
 
 // d drives a and c, and b is their difference. So the test of a and c given b can't be run.
 test "a later set can explain a pair after a test that can't be run" {
-  table = Table([
-    blend("a", [1.0, 1.0]),
-    blend("b", [0.0, 1.0, -1.0]),
-    blend("c", [1.0, 0.0, 1.0]),
-    blend("d", [1.0]),
+  table = Table.with_gaps([
+    mix("a", [1.0, 1.0], 32),
+    mix("b", [0.0, 1.0, -1.0], 32),
+    mix("c", [1.0, 0.0, 1.0], 32),
+    mix("d", [1.0], 32),
   ])
 
   graph = learn(table, 0.01, Options { forbidden: [("a", "c"), ("b", "c"), ("c", "d")] })

@@ -1,6 +1,9 @@
 // Each test uses the rows that have values in all of its columns.
 import directlinks { Problem, Table, learn, test_independence }
-import ./patterns { blank, chain, chain_with_gaps, collider, indicator, mix, overlapping, payslips }
+import ./patterns {
+  blank, chain_columns, chain_with_gaps, collider_with_sparse_ends, indicator, mix, overlapping,
+  payslips,
+}
 import ./samples { sketch }
 
 test "a removal that has lost rows says how many it used" {
@@ -17,7 +20,7 @@ test "gaps in other columns cost a test no rows" {
 }
 
 test "a collider is found from the rows that its ends share" {
-  graph = learn(collider(), 0.01)
+  graph = learn(collider_with_sparse_ends(), 0.01)
   expect sketch(graph) == "x>z y>z"
   expect graph.removals.map(test => "{test}") == ["x and y alone (p = 1, 32 rows)"]
 }
@@ -46,7 +49,7 @@ test "a test needs four rows, and one more for each column in its set" {
 }
 
 test "a test is refused if a column never varies on its rows" {
-  (a, b, _) = chain()
+  (a, b, _) = chain_columns()
   table = Table.with_gaps([a, blank(b, 1, 16), indicator("flag", 1, 4)])
   expect test_independence(table, "a", "flag") succeeds
   expect test_independence(table, "a", "b", ["flag"]) fails :cannot_run(

@@ -1,12 +1,10 @@
 // Links that the caller insists on.
 import directlinks { Graph, Options, Ordering, Problem, Table, learn, test_independence }
 import ./assumptions { standing }
-import ./patterns { chain_with_gaps, mix, overlapping }
+import ./patterns { chain, chain_with_gaps, mix, overlapping }
 import ./samples {
   Study, arrows_of, as_names, as_orderings, exact, exact_level, noisy_studies, parse_causes, sketch,
 }
-
-fn chain() -> Table { chain_with_gaps(0) }
 
 fn knowing(table: Table, cause: Str, effect: Str) -> Graph {
   learn(table, 0.01, Options { known_causes: [(cause, effect)] })

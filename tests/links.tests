@@ -1,9 +1,9 @@
 // Which links remain, and the evidence for those that don't.
 import directlinks { Column, Graph, MaskedLink, Options, Table, learn, test_independence }
 import random
+import ./patterns { weak_chain }
 import ./samples {
   Study, exact, exact_level, exact_table, name_of, noisy_columns, noisy_studies, random_causes,
-  weak_chain,
 }
 
 fn pairs(graph: Graph) -> Text { graph.links.map(link => link.first + link.second).join(" ") }

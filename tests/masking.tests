@@ -1,10 +1,9 @@
 // Two columns that explain away each other's link to a third.
 import directlinks { Column, Graph, MaskedLink, Options, Table, Test, learn, test_independence }
 import random
-import ./patterns { blank, mix }
+import ./patterns { blank, mix, two_thermometers }
 import ./samples {
-  Study, blend, has_either_way, noisy_columns, noisy_study, random_causes, sampled_columns, sketch,
-  two_thermometers,
+  Study, has_either_way, noisy_columns, noisy_study, random_causes, sampled_columns, sketch,
 }
 
 fn masked_names(graph: Graph) -> List<Text> {
@@ -12,7 +11,7 @@ fn masked_names(graph: Graph) -> List<Text> {
 }
 
 test "a near copy masks a link, and both removals are given" {
-  graph = learn(Table(two_thermometers()), 0.01)
+  graph = learn(Table.with_gaps(two_thermometers()), 0.01)
   expect sketch(graph) == "celsius-fahrenheit"
   expect masked_names(graph) == ["sales: celsius fahrenheit"]
   masked = graph.masked_links[0]
@@ -21,7 +20,7 @@ test "a near copy masks a link, and both removals are given" {
 }
 
 test "the report has masked links between the links and the removals" {
-  expect "{learn(Table(two_thermometers()), 0.01)}".lines()[..5] == [
+  expect "{learn(Table.with_gaps(two_thermometers()), 0.01)}".lines()[..5] == [
     "Links:",
     "  celsius -- fahrenheit: nothing decides the direction",
     "Masked links:",
@@ -31,12 +30,14 @@ test "the report has masked links between the links and the removals" {
 }
 
 test "two columns can mask several links" {
-  graph = learn(Table(two_thermometers() + [blend("power", [1.0, 0.0, 0.0, 0.5])]), 0.01)
+  power = mix("power", [1.0, 0.0, 0.0, 0.5], 32)
+  graph = learn(Table.with_gaps(two_thermometers() + [power]), 0.01)
   expect masked_names(graph) == ["power: celsius fahrenheit", "sales: celsius fahrenheit"]
 }
 
 test "of three near copies, only the two that remove each other are named" {
-  graph = learn(Table(two_thermometers() + [blend("kelvin", [1.0, 0.0, 0.0, 0.1], 273.0)]), 0.01)
+  kelvin = mix("kelvin", [1.0, 0.0, 0.0, 0.1], 32, offset: 273.0)
+  graph = learn(Table.with_gaps(two_thermometers() + [kelvin]), 0.01)
   expect graph.removal("kelvin", "sales")?.given == ["celsius"]
   expect masked_names(graph) == ["sales: celsius fahrenheit"]
 }
@@ -44,11 +45,11 @@ test "of three near copies, only the two that remove each other are named" {
 // A tax that's named "levy" sorts between the two, so they have different places in their sets.
 test "the two sets can share other columns" {
   tax = each("tax", "levy")
-  table = Table([
-    blend("net", [1.0]),
-    blend(tax, [0.0, 1.0]),
-    blend("gross", [1.0, 1.0, 0.1]),
-    blend("spend", [2.0, 3.0, 0.0, 0.5]),
+  table = Table.with_gaps([
+    mix("net", [1.0], 32),
+    mix(tax, [0.0, 1.0], 32),
+    mix("gross", [1.0, 1.0, 0.1], 32),
+    mix("spend", [2.0, 3.0, 0.0, 0.5], 32),
   ])
 
   graph = learn(table, 0.01)
@@ -91,7 +92,8 @@ test "a total and each of its parts mask a link, though their sets differ" {
 
 test "forbidding a near copy's link doesn't silence the warning, and gives it no removal" {
   (forbidden, removed) = each(("fahrenheit", "celsius"), ("celsius", "fahrenheit"))
-  graph = learn(Table(two_thermometers()), 0.01, Options { forbidden: [(forbidden, "sales")] })
+  graph =
+    learn(Table.with_gaps(two_thermometers()), 0.01, Options { forbidden: [(forbidden, "sales")] })
   expect masked_names(graph) == ["sales: celsius fahrenheit"]
   expect masking_tests(graph) == [
     "celsius and sales given fahrenheit (p = 0.558)",
@@ -114,7 +116,7 @@ test "nor does forbidding the links of a total's parts" {
 
 test "with both pairs forbidden, no link is removed, so none is masked" {
   options = Options { forbidden: [("celsius", "sales"), ("fahrenheit", "sales")] }
-  expect learn(Table(two_thermometers()), 0.01, options).masked_links.is_empty()
+  expect learn(Table.with_gaps(two_thermometers()), 0.01, options).masked_links.is_empty()
 }
 
 test "a forbidden pair masks nothing if the other column doesn't separate it" {

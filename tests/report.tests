@@ -1,6 +1,7 @@
 // How a graph and a refusal read as text.
 import directlinks { Assumption, Options, Problem, TableError, learn }
-import ./samples { as_orderings, exact, exact_level, parse_causes, weak_chain }
+import ./patterns { weak_chain }
+import ./samples { as_orderings, exact, exact_level, parse_causes }
 
 test "a report has the links, the removals and the assumptions" {
   expect "{learn(exact("a>c b>c c>d a>d"), exact_level)}" == """

@@ -37,33 +37,6 @@ fn walsh(column: Int) -> List<F64> {
   List.filled_by(32, row => if u8(row & (column + 1)).count_ones() % 2 == 0 { 1.0 } else { -1.0 })
 }
 
-// a causes b, which causes c, so weakly that at a level of 0.05, a and c seem unrelated.
-pub fn weak_chain() -> Table {
-  a = walsh(0)
-  b = List.filled_by(32, row => 0.5 * a[row] + walsh(1)[row])
-  c = List.filled_by(32, row => 0.5 * b[row] + walsh(2)[row])
-  Table([
-    Column { name: "a", values: a },
-    Column { name: "b", values: b },
-    Column { name: "c", values: c },
-  ])
-}
-
-// A column that adds up Walsh functions, each times its weight.
-pub fn blend(name: Str, weights: [F64], offset: F64 = 0.0) -> Column {
-  var values = List.filled(32, offset)
-  for at, weight in weights {
-    for row, sign in walsh(at) { values[row] += weight * sign }
-  }
-
-  Column { name, values }
-}
-
-// Sales follow the heat, which is measured twice.
-pub fn two_thermometers() -> List<Column> {
-  [blend("celsius", [1.0]), blend("fahrenheit", [1.8, 0.1], 32.0), blend("sales", [1.0, 0.0, 0.5])]
-}
-
 // An exact table for causes that are written as `parse_causes` reads them.
 pub fn exact(text: Str) -> Table {
   causes = parse_causes(text)

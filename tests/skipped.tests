@@ -1,6 +1,6 @@
 // The tests that learning skips, because of the rows that they lose to gaps.
 import directlinks { Graph, Options, Ordering, Problem, Table, learn, test_independence }
-import ./patterns { blank, chain, chain_with_gaps, indicator, mix, overlapping, payslips }
+import ./patterns { blank, chain_columns, chain_with_gaps, indicator, mix, overlapping, payslips }
 import ./samples { sketch }
 
 test "a test that keeps under half of its pair's rows removes no link, but can be asked for" {
@@ -10,7 +10,7 @@ test "a test that keeps under half of its pair's rows removes no link, but can b
 }
 
 test "that half is of the rows that the pair shares, and not of the table's" {
-  (a, b, c) = chain()
+  (a, b, c) = chain_columns()
   graph = learn(Table.with_gaps([blank(a, 1, 16), blank(b, 1, 40), c]), 0.01)
   expect graph.removal("a", "c")?.row_count == 24
 }
@@ -48,7 +48,7 @@ test "a pair that shares too few rows is refused, unless it's forbidden" {
 }
 
 test "every pair that can't be tested is named, sorted" {
-  (a, b, c) = chain()
+  (a, b, c) = chain_columns()
   table = Table.with_gaps([indicator("mark", 5, 6), indicator("flag", 1, 4), a, blank(b, 1, 16), c])
   expect learn(table, 0.01) fails :untestable_pairs([("b", "flag"), ("b", "mark")])
   expect learn(table, 0.01, Options { forbidden: [("flag", "b")] }) fails :untestable_pairs([

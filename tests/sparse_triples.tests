@@ -1,20 +1,8 @@
 // Triples whose middle has too few rows for the tests to say that it's a collider.
 import directlinks { ColumnWithGaps, Graph, Options, Table, learn }
 import random
-import ./patterns { blank, mix }
+import ./patterns { blank, collider_with_sparse_middle, mix, weak_chain }
 import ./samples { arrows_of, as_orderings, sketch }
-
-// a causes b, which causes c, so weakly that a and c seem unrelated. b is blank in its first rows.
-fn weak_chain(gap_count: Size) -> Table {
-  (a, b, c) = (mix("a", [1.0], 256), mix("b", [0.3, 1.0], 256), mix("c", [0.09, 0.3, 1.0], 256))
-  Table.with_gaps([a, blank(b, 1, gap_count), c])
-}
-
-// x and y cause z, which is blank in its first rows.
-fn collider(gap_count: Size, noise: F64 = 1.0) -> Table {
-  z = blank(mix("z", [1.0, 1.0, noise]), 1, gap_count)
-  Table.with_gaps([mix("x", [1.0]), mix("y", [0.0, 1.0]), z])
-}
 
 // The lines of that section of the report.
 fn listed(graph: Graph) -> List<Text> {
@@ -25,33 +13,35 @@ fn listed(graph: Graph) -> List<Text> {
 }
 
 test "a chain whose middle has under half of its ends' rows isn't taken for a collider" {
-  graph = learn(weak_chain(136), 0.01, Options { max_set_size: each(0, 3) })
+  graph = learn(weak_chain(0.3, 256, gap_count: 136), 0.01, Options { max_set_size: each(0, 3) })
   expect sketch(graph) == "a-b b-c" and graph.unclear_triples.is_empty()
   expect graph.removals.map(test => "{test}") == ["a and c alone (p = 0.171)"]
   expect listed(graph) == ["at b: a and c (120 of 256 rows)"]
 }
 
 test "such a triple passes no arrow on, though its links can be pointed" {
-  graph = learn(weak_chain(136), 0.01, Options { orderings: as_orderings([(0, 1)]) })
+  graph =
+    learn(weak_chain(0.3, 256, gap_count: 136), 0.01, Options { orderings: as_orderings([(0, 1)]) })
   expect sketch(graph) == "a>b b-c" and listed(graph) == ["at b: a and c (120 of 256 rows)"]
 }
 
 test "with just half of the rows, the tests judge the triple" {
-  chain = learn(weak_chain(128), 0.01)
+  chain = learn(weak_chain(0.3, 256, gap_count: 128), 0.01)
   expect sketch(chain) == "a-b b-c" and chain.unclear_triples.size == 1
   expect listed(chain).is_empty()
 
-  graph = learn(collider(32), 0.01)
+  graph = learn(collider_with_sparse_middle(32), 0.01)
   expect sketch(graph) == "x>z y>z" and listed(graph).is_empty()
 }
 
 test "a real collider is held back too, even if its ends are a forbidden pair" {
-  graph = learn(collider(33), 0.01, Options { forbidden: each([], [("y", "x")]) })
+  graph =
+    learn(collider_with_sparse_middle(33), 0.01, Options { forbidden: each([], [("y", "x")]) })
   expect sketch(graph) == "x-z y-z" and listed(graph) == ["at z: x and y (31 of 64 rows)"]
 }
 
 test "a collider stands if a test of its ends is skipped for another reason" {
-  graph = learn(collider(16, noise: 0.0), 0.01)
+  graph = learn(collider_with_sparse_middle(16, noise: 0.0), 0.01)
   expect sketch(graph) == "x>z y>z" and listed(graph).is_empty()
 }
 
