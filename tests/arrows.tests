@@ -1,12 +1,8 @@
 // Which way the links point, and why.
 import directlinks { Graph, Options, Ordering, Table, learn }
+import ./answers { sketch }
 import ./patterns { weak_chain }
-import ./samples { as_orderings, exact, exact_columns, exact_level, parse_causes, sketch }
-
-// In the orderings, a>b says that a comes before b.
-fn learned(causes: Str, orderings: Str = "") -> Graph {
-  learn(exact(causes), exact_level, Options { orderings: as_orderings(parse_causes(orderings)) })
-}
+import ./samples { exact, exact_columns, exact_level, learn_exact, parse_causes }
 
 // Learns from the first `shown` columns, while the rest act unseen.
 fn with_hidden(shown: Size, causes: Str) -> Graph {
@@ -14,17 +10,17 @@ fn with_hidden(shown: Size, causes: Str) -> Graph {
 }
 
 test "a chain and a common cause can't be told apart" {
-  expect sketch(learned(each("a>b b>c", "c>b b>a", "b>a b>c"))) == "a-b b-c"
+  expect sketch(learn_exact(each("a>b b>c", "c>b b>a", "b>a b>c"))) == "a-b b-c"
 }
 
 test "two unrelated causes point at their common effect" {
-  graph = learned("a>b c>b")
+  graph = learn_exact("a>b c>b")
   expect sketch(graph) == "a>b c>b" and graph.arrow("b", "a") is none
   expect graph.arrow("a", "b")?.rule is some(:collider(test)) and test == graph.removal("a", "c")
 }
 
 test "arrows carry on where turning back would make a collider" {
-  graph = learned("a>c b>c c>d d>e")
+  graph = learn_exact("a>c b>c c>d d>e")
   expect sketch(graph) == "a>c b>c c>d d>e"
   arrow = graph.arrow("d", "e") else panic("it's drawn")
   expect arrow.rule is :avoids_collider(test) and test.given == ["d"]
@@ -32,14 +28,14 @@ test "arrows carry on where turning back would make a collider" {
 }
 
 test "an arrow is drawn where the opposite one would close a cycle" {
-  graph = learned("a>c b>c c>d a>d")
+  graph = learn_exact("a>c b>c c>d a>d")
   expect sketch(graph) == "a>c a>d b>c c>d"
   arrow = graph.arrow("a", "d") else panic("it's drawn")
   expect arrow.rule == :avoids_cycle and arrow.premises == [:arrow("a", "c"), :arrow("c", "d")]
 }
 
 test "Meek's third rule" {
-  graph = learned("a>b a>c a>d b>d c>d")
+  graph = learn_exact("a>b a>c a>d b>d c>d")
   expect sketch(graph) == "a-b a-c a>d b>d c>d"
   expect graph.arrow("a", "d")?.premises == [:arrow("b", "d"), :arrow("c", "d")]
 }
@@ -55,11 +51,11 @@ test "a link that two colliders claim stays undirected, with both cases" {
 }
 
 test "an ordering points a link, and the rules build on it" {
-  graph = learned("a>b b>c", "a>b")
+  graph = learn_exact("a>b b>c", orderings: "a>b")
   expect sketch(graph) == "a>b b>c"
   expect graph.arrow("a", "b")?.rule == :known_order
   expect graph.arrow("b", "c")?.premises == [:ordering("a", "b")]
-  expect sketch(learned("a>b b>c", "b>c")) == "a-b b>c"
+  expect sketch(learn_exact("a>b b>c", orderings: "b>c")) == "a-b b>c"
 }
 
 test "orderings hold between groups, and chain through a column that's linked to neither" {
@@ -73,40 +69,40 @@ test "orderings hold between groups, and chain through a column that's linked to
 }
 
 test "Meek's fourth rule" {
-  expect sketch(learned("a>b a>c a>d b>c c>d", "b>c")) == "a-b a-c a>d b>c c>d"
+  expect sketch(learn_exact("a>b a>c a>d b>c c>d", orderings: "b>c")) == "a-b a-c a>d b>c c>d"
 }
 
 test "a link that the tests point against an ordering stays undirected" {
-  graph = learned("a>b c>b", "b>a")
+  graph = learn_exact("a>b c>b", orderings: "b>a")
   expect sketch(graph) == "a!b c>b"
   :conflict(one, other) = graph.link("a", "b")?.direction else panic("it's a conflict")
   expect one.rule is :collider(_) and other.rule == :known_order
 }
 
 test "orderings that would make a collider where the tests found none are a conflict" {
-  expect sketch(learned("a>b b>c", "a>b c>b")) == "a!b b!c"
+  expect sketch(learn_exact("a>b b>c", orderings: "a>b c>b")) == "a!b b!c"
 }
 
 test "no chain of arrows runs against an ordering" {
-  expect sketch(learned("a>c b>c c>e d>e")) == "a>c b>c c>e d>e"
+  expect sketch(learn_exact("a>c b>c c>e d>e")) == "a>c b>c c>e d>e"
 
   // If e is before a, then a>c would make c a collider between them, which the tests deny.
-  expect sketch(learned("a>c b>c c>e d>e", "e>a")) == "a!c b>c c>e d>e"
+  expect sketch(learn_exact("a>c b>c c>e d>e", orderings: "e>a")) == "a!c b>c c>e d>e"
 }
 
 // NOTES.md allows this. Here d>c would force c>b and b>a, against the ordering.
 test "an ordering of columns that are three links apart points none of them" {
-  expect sketch(learned("a>b b>c", "a>c")) == "a-b b>c"
-  expect sketch(learned("a>b b>c c>d", "a>d")) == "a-b b-c c-d"
+  expect sketch(learn_exact("a>b b>c", orderings: "a>c")) == "a-b b>c"
+  expect sketch(learn_exact("a>b b>c c>d", orderings: "a>d")) == "a-b b-c c-d"
 }
 
 // NOTES.md allows this too. The first ordering forces c>d, and the second forces d>c.
 test "distant orderings that contradict each other leave a link undecided, and not a conflict" {
-  expect sketch(learned("a>b b>c c>d d>e e>f", "a>d f>c")) == "a-b b-c c-d d-e e-f"
+  expect sketch(learn_exact("a>b b>c c>d d>e e>f", orderings: "a>d f>c")) == "a-b b-c c-d d-e e-f"
 }
 
 test "orderings can't be circular, or name a column that isn't there" {
-  expect learned("a>b b>c", "a>b b>c c>a") fails :circular_orderings(["c", "a", "b"])
-  expect learned("a>b", "a>a") fails :circular_orderings(["a"])
-  expect learned("a>b", each("a>z", "z>a")) fails :unknown_column("z")
+  expect learn_exact("a>b b>c", orderings: "a>b b>c c>a") fails :circular_orderings(["c", "a", "b"])
+  expect learn_exact("a>b", orderings: "a>a") fails :circular_orderings(["a"])
+  expect learn_exact("a>b", orderings: each("a>z", "z>a")) fails :unknown_column("z")
 }

@@ -1,20 +1,12 @@
 // What the graph and its arrows say that they rest on.
 import directlinks { Assumption, Column, Options, Ordering, Table, learn }
 import random
+import ./answers { arrows_of, standing }
 import ./patterns { chain_with_gaps, collider_with_sparse_ends, payslips }
 import ./samples {
-  Study, arrows_of, as_orderings, exact, exact_level, exact_table, noisy_studies, parse_causes,
-  random_causes, sampled_columns,
+  Study, as_orderings, exact, exact_level, exact_table, learn_exact, noisy_studies, random_causes,
+  sampled_columns,
 }
-
-pub const standing: List<Assumption> = [
-  :independent_rows,
-  :linear_and_normal,
-  :no_hidden_causes,
-  :no_feedback,
-  :faithful,
-  :no_chance_relations,
-]
 
 test "an arrow from the tests alone rests on the method's assumptions" {
   graph = learn(exact("a>b c>b"), exact_level)
@@ -31,8 +23,7 @@ test "an arrow between unrelated columns says that it could be chance" {
 }
 
 test "an arrow names the orderings that it was built on, however indirectly, and no others" {
-  orderings = as_orderings(parse_causes("a>b e>f a>h"))
-  graph = learn(exact("a>b b>c c>d e>f g>h"), exact_level, Options { orderings })
+  graph = learn_exact("a>b b>c c>d e>f g>h", orderings: "a>b e>f a>h")
   expect graph.assumptions_behind("c", "d") == standing + [:ordering("a", "b")]
   expect graph.assumptions() == standing + [:ordering("a", "b"), :ordering("e", "f")]
 }

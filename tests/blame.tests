@@ -2,8 +2,9 @@
 // is either true or false of it, and a graph can only be wrong if one that it lists is false.
 import directlinks { Assumption, Column, Options, Table, Test, learn, test_independence }
 import random
+import ./answers { arrows_of }
 import ./samples {
-  Cause, arrows_of, as_names, as_orderings, exact_columns, exact_level, name_of, random_causes,
+  Cause, as_names, as_orderings, exact_columns, exact_level, name_of, random_causes,
   sampled_columns, with_random_gaps,
 }
 

@@ -1,7 +1,8 @@
 // Works out each triple's evidence again through the public calls, on data that often disagrees
 // with itself and with what the caller knows, and checks the directions against it.
 import directlinks { Graph, test_independence }
-import ./samples { Study, arrows_of, noisy_studies, ordered_pairs }
+import ./answers { arrows_of }
+import ./samples { Study, noisy_studies, ordered_pairs }
 
 // Two unlinked columns that are both linked to `middle`, and the sets that separate them.
 pub data Triple { first: Text, middle: Text, second: Text, sets: List<List<Text>> }

@@ -1,8 +1,9 @@
 // Forbidden pairs whose links the data would keep.
 import directlinks { Column, Options, Table, learn }
 import random
+import ./answers { sketch }
 import ./patterns { chain, mix, two_thermometers }
-import ./samples { exact, exact_level, exact_table, name_of, random_causes, sketch }
+import ./samples { exact, exact_level, exact_table, name_of, random_causes }
 
 test "a plain chain has no warning" {
   graph = learn(chain(32), 0.01)

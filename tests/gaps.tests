@@ -1,16 +1,16 @@
 // Each test uses the rows that have values in all of its columns.
 import directlinks { Problem, Table, learn, test_independence }
+import ./answers { as_text, sketch }
 import ./patterns {
   blank, chain_columns, chain_with_gaps, collider_with_sparse_ends, indicator, mix, overlapping,
   payslips,
 }
-import ./samples { sketch }
 
 test "a removal that has lost rows says how many it used" {
   (gap_count, row_count) = each((16, 48), (32, 32))
   graph = learn(chain_with_gaps(gap_count), 0.01)
   expect sketch(graph) == "a-b b-c"
-  expect graph.removals.map(test => "{test}") == ["a and c given b (p = 1, {row_count} rows)"]
+  expect as_text(graph.removals) == ["a and c given b (p = 1, {row_count} rows)"]
 }
 
 test "gaps in other columns cost a test no rows" {
@@ -22,7 +22,7 @@ test "gaps in other columns cost a test no rows" {
 test "a collider is found from the rows that its ends share" {
   graph = learn(collider_with_sparse_ends(), 0.01)
   expect sketch(graph) == "x>z y>z"
-  expect graph.removals.map(test => "{test}") == ["x and y alone (p = 1, 32 rows)"]
+  expect as_text(graph.removals) == ["x and y alone (p = 1, 32 rows)"]
 }
 
 test "a removal has the highest p-value, even if another set leaves less correlation" {
@@ -79,14 +79,14 @@ test "such a refusal gives the columns and the reason" {
 test "CSV is read without both of its columns of ids" {
   text = "id,x,id,y\nr1,1,s1,2\nr2,2,s2,1\nr3,3,s3,4\nr4,4,s4,3\nr5,5,s5,5\n"
   graph = learn(Table.from_csv_with_gaps(text, leave_out: ["id"]), 0.01)
-  expect graph.removals.map(test => "{test}") == ["x and y alone (p = 0.12)"]
+  expect as_text(graph.removals) == ["x and y alone (p = 0.12)"]
 }
 
 test "CSV is read with gaps, and without its ids" {
   text = "id,a,b\nr1,1,2\nr2,2,1\nr3,,3\nr4,3,5\nr5,4,4\nr6,5,9\nr7,7, NA\nr8,,\n"
   table = Table.from_csv_with_gaps(text, leave_out: ["id"])
   expect table.row_count == 7
-  expect learn(table, 0.01).removals.map(test => "{test}") == ["a and b alone (p = 0.0649, 5 rows)"]
+  expect as_text(learn(table, 0.01).removals) == ["a and b alone (p = 0.0649, 5 rows)"]
   expect Table.from_csv_with_gaps(text.replace("NA", "-999"), ',', ["id"], ["-999"]) == table
 
   expect Table.from_csv_with_gaps(text) fails :not_a_number("id", 2)

@@ -1,8 +1,9 @@
 // Checks the arrows against their meaning, with no use of Meek's rules.
 import directlinks { Column, Options, Ordering, Table, learn }
 import random
+import ./answers { arrows_of }
 import ./samples {
-  Cause, Study, arrows_of, as_names, as_orderings, exact_level, exact_table, name_of, noisy_columns,
+  Cause, Study, as_names, as_orderings, exact_level, exact_table, name_of, noisy_columns,
   noisy_studies, random_causes,
 }
 

@@ -1,25 +1,21 @@
 // Links that the caller insists on.
 import directlinks { Graph, Options, Ordering, Problem, Table, learn, test_independence }
-import ./assumptions { standing }
+import ./answers { arrows_of, as_text, sketch, standing }
 import ./patterns { chain, chain_with_gaps, mix, overlapping }
-import ./samples {
-  Study, arrows_of, as_names, as_orderings, exact, exact_level, noisy_studies, parse_causes, sketch,
-}
+import ./samples { Study, exact, exact_level, learn_exact, noisy_studies }
 
 fn knowing(table: Table, cause: Str, effect: Str) -> Graph {
   learn(table, 0.01, Options { known_causes: [(cause, effect)] })
 }
 
-fn links(graph: Graph) -> List<Text> { graph.links.map(link => "{link}") }
-fn removals(graph: Graph) -> List<Text> { graph.removals.map(test => "{test}") }
-
 test "a known cause keeps a weak link that an ordering loses, and is an assumption" {
   table = Table.with_gaps([mix("x", [1.0]), mix("y", [0.2, 1.0])])
   ordered = learn(table, 0.01, Options { orderings: [Ordering { earlier: ["x"], later: ["y"] }] })
-  expect ordered.links.is_empty() and removals(ordered) == ["x and y alone (p = 0.121)"]
+  expect ordered.links.is_empty() and as_text(ordered.removals) == ["x and y alone (p = 0.121)"]
 
   graph = knowing(table, "x", "y")
-  expect links(graph) == ["x -> y: it's known that x causes y"] and graph.removals.is_empty()
+  expect as_text(graph.links) == ["x -> y: it's known that x causes y"]
+    and graph.removals.is_empty()
   expect graph.assumptions() == standing + [:known_cause("x", "y")]
   expect "{graph}".ends_with("\n  x is a direct cause of y")
   expect "{test_independence(table, "x", "y")}" == "x and y alone (p = 0.121)"
@@ -44,12 +40,12 @@ test "a known cause mends a masked link" {
 
   masked = learn(table, 0.01)
   expect masked.links.size == 1
-    and masked.masked_links.map(warning => "{warning}")
+    and as_text(masked.masked_links)
       == ["sales may be linked to celsius or fahrenheit, which explain each other away"]
 
   graph = knowing(table, "celsius", "sales")
   expect sketch(graph) == "celsius-fahrenheit celsius>sales" and graph.masked_links.is_empty()
-  expect removals(graph) == ["fahrenheit and sales given celsius (p = 1)"]
+  expect as_text(graph.removals) == ["fahrenheit and sales given celsius (p = 1)"]
 }
 
 test "known causes are sorted by cause and then by effect, and every arrow assumes them all" {
@@ -75,7 +71,7 @@ test "a known cause can't be forbidden too, in either direction" {
 
 test "other arrows build on a known cause" {
   graph = knowing(chain(), "a", "b")
-  expect sketch(graph) == "a>b b>c" and removals(graph) == ["a and c given b (p = 1)"]
+  expect sketch(graph) == "a>b b>c" and as_text(graph.removals) == ["a and c given b (p = 1)"]
   expect graph.arrow("b", "c")?.premises == [:arrow("a", "b")]
   for (from, to) in [("a", "b"), ("b", "c")] {
     expect graph.assumptions_behind(from, to) == standing + [:known_cause("a", "b")]
@@ -91,62 +87,55 @@ test "a known cause is its arrow's reason, even if an ordering agrees" {
     known_causes: [("b", "c"), ("a", "b"), ("b", "c")],
   })
 
-  expect links(graph)
+  expect as_text(graph.links)
     == ["a -> b: it's known that a causes b", "b -> c: it's known that b causes c"]
   expect graph.assumptions()
     == standing + [:forbidden("a", "c"), :known_cause("a", "b"), :known_cause("b", "c")]
 }
 
-// In the known causes, a>b says that a causes b, and in the orderings, that it comes before b.
-fn learned(causes: Str, known: Str, orderings: Str = "") -> Graph {
-  learn(exact(causes), exact_level, Options {
-    known_causes: as_names(parse_causes(known)),
-    orderings: as_orderings(parse_causes(orderings)),
-  })
-}
-
 test "so it is if a triple agrees" {
-  graph = learned("a>b c>b", "a>b")
+  graph = learn_exact("a>b c>b", known_causes: "a>b")
   expect sketch(graph) == "a>b c>b" and graph.arrow("a", "b")?.rule == :known_cause
   expect graph.arrow("c", "b")?.rule is some(:collider(_))
 }
 
 test "known causes come before orderings in the assumptions" {
-  expect learned("a>b c>d", "c>d", "a>b").assumptions()
+  expect learn_exact("a>b c>d", orderings: "a>b", known_causes: "c>d").assumptions()
     == standing + [:known_cause("c", "d"), :ordering("a", "b")]
 }
 
 test "a known cause that the tests point the other way is a conflict, and is still assumed" {
-  graph = learned("a>b c>b", "b>a")
+  graph = learn_exact("a>b c>b", known_causes: "b>a")
   expect sketch(graph) == "a!b c>b"
-  expect links(graph)[0]
+  expect as_text(graph.links)[0]
     == "a -- b: the evidence conflicts "
       + "[a -> b: b isn't needed to separate a and c alone (p = 1)] "
       + "[b -> a: it's known that b causes a]"
   expect graph.assumptions_behind("c", "b") == standing + [:known_cause("b", "a")]
-  expect sketch(learned("a>b b>c", "a>b c>b")) == "a!b b!c"
+  expect sketch(learn_exact("a>b b>c", known_causes: "a>b c>b")) == "a!b b!c"
 }
 
 test "nothing is built on a known cause that's a conflict, unless it's an ordering too" {
-  expect sketch(learned("a>b c>b a>d", "b>a")) == "a!b a-d c>b"
-  expect sketch(learned("a>b c>b a>d", "b>a", "b>a")) == "a!b a>d c>b"
+  expect sketch(learn_exact("a>b c>b a>d", known_causes: "b>a")) == "a!b a-d c>b"
+  expect sketch(learn_exact("a>b c>b a>d", orderings: "b>a", known_causes: "b>a")) == "a!b a>d c>b"
 }
 
 test "known causes that go round in a circle are conflicts" {
-  expect links(learned("a>b", "a>b b>a")) == [
+  expect as_text(learn_exact("a>b", known_causes: "a>b b>a").links) == [
     "a -- b: the evidence conflicts "
       + "[a -> b: it's known that a causes b] [b -> a: it's known that b causes a]",
   ]
 
-  expect sketch(learned("a>b b>c", "a>b b>c c>a")) == "a!b a!c b!c"
+  expect sketch(learn_exact("a>b b>c", known_causes: "a>b b>c c>a")) == "a!b a!c b!c"
 }
 
 test "so are known causes that lead against an ordering" {
-  expect sketch(learned("a>b", "a>b", "b>a")) == "a!b"
-  expect sketch(learned("a>b b>c a>c", "a>b b>c", "c>a")) == "a!b a!c b!c"
+  expect sketch(learn_exact("a>b", orderings: "b>a", known_causes: "a>b")) == "a!b"
+  expect sketch(learn_exact("a>b b>c a>c", orderings: "c>a", known_causes: "a>b b>c"))
+    == "a!b a!c b!c"
 
   // The ordering and the triple already point b at a, so the chain is broken there.
-  expect sketch(learned("a>b b>c", "a>b b>c", "c>a")) == "a!b b>c"
+  expect sketch(learn_exact("a>b b>c", orderings: "c>a", known_causes: "a>b b>c")) == "a!b b>c"
 }
 
 test "a known cause isn't listed as not fully tested" {

@@ -1,9 +1,10 @@
 // Two columns that explain away each other's link to a third.
 import directlinks { Column, Graph, MaskedLink, Options, Table, Test, learn, test_independence }
 import random
+import ./answers { as_text, sketch }
 import ./patterns { blank, mix, two_thermometers }
 import ./samples {
-  Study, has_either_way, noisy_columns, noisy_study, random_causes, sampled_columns, sketch,
+  Study, has_either_way, noisy_columns, noisy_study, random_causes, sampled_columns,
 }
 
 fn masked_names(graph: Graph) -> List<Text> {
@@ -78,7 +79,7 @@ fn masking_tests(graph: Graph) -> List<Text> {
 test "a total and each of its parts mask a link, though their sets differ" {
   graph = learn(rounded_total(), 0.01)
   expect sketch(graph) == "a>total b>total"
-  expect graph.masked_links.map(masked => "{masked}") == [
+  expect as_text(graph.masked_links) == [
     "y may be linked to a or total, which explain each other away",
     "y may be linked to b or total, which explain each other away",
   ]

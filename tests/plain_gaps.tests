@@ -5,6 +5,7 @@ import directlinks {
   test_independence,
 }
 import random
+import ./answers { cases_of }
 import ./plain { dot, every_set_of, p_value, residual }
 import ./samples { name_of, noisy_columns, random_causes, sampled_columns, with_random_gaps }
 
@@ -190,13 +191,7 @@ test "with gaps, the links and the warnings are those of the plain version" (see
 }
 
 fn cited_tests(graph: Graph) -> List<Test> {
-  arrows = graph.links.flat_map(link => match link.direction {
-    :undecided => List<directlinks.Arrow>()
-    :arrow(arrow) => [arrow]
-    :conflict(one, other) => [one, other]
-  })
-
-  behind_arrows = arrows.filter_map(arrow => match arrow.rule {
+  behind_arrows = cases_of(graph).filter_map(arrow => match arrow.rule {
     :collider(test) | :avoids_collider(test) => some(test)
     :known_cause | :known_order | :avoids_cycle => none
   })

@@ -1,15 +1,8 @@
 // Checks the reason that's given for each arrow, and for each side of a conflict, on noisy tables.
 import directlinks { Arrow, Assumption, Graph, Premise, test_independence }
+import ./answers { arrows_of, cases_of }
 import ./conflicts { Triple, triples_of }
-import ./samples { Study, arrows_of, noisy_studies, ordered_pairs }
-
-fn cases_of(graph: Graph) -> List<Arrow> {
-  graph.links.flat_map(link => match link.direction {
-    :undecided => List<Arrow>()
-    :arrow(arrow) => [arrow]
-    :conflict(one, other) => [one, other]
-  })
-}
+import ./samples { Study, noisy_studies, ordered_pairs }
 
 fn step_of(premise: Premise) -> (Text, Text) {
   match premise {

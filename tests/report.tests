@@ -1,7 +1,7 @@
 // How a graph and a refusal read as text.
 import directlinks { Assumption, Options, Problem, TableError, learn }
 import ./patterns { weak_chain }
-import ./samples { as_orderings, exact, exact_level, parse_causes }
+import ./samples { exact, exact_level, learn_exact }
 
 test "a report has the links, the removals and the assumptions" {
   expect "{learn(exact("a>c b>c c>d a>d"), exact_level)}" == """
@@ -24,8 +24,7 @@ test "a report has the links, the removals and the assumptions" {
 }
 
 test "a conflict gives both sides" {
-  graph =
-    learn(exact("a>b c>b"), exact_level, Options { orderings: as_orderings(parse_causes("b>a")) })
+  graph = learn_exact("a>b c>b", orderings: "b>a")
   expect "{graph.links[0]}"
     == "a -- b: the evidence conflicts "
       + "[a -> b: b isn't needed to separate a and c alone (p = 1)] "

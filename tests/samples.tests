@@ -43,6 +43,14 @@ pub fn exact(text: Str) -> Table {
   exact_table((causes.map(((from, to)) => max(from, to)).max() else 0) + 1, causes)
 }
 
+// Learns from such a table. In the orderings, a>b says that a comes before b.
+pub fn learn_exact(causes: Str, orderings: Str = "", known_causes: Str = "") -> Graph {
+  learn(exact(causes), exact_level, Options {
+    orderings: as_orderings(parse_causes(orderings)),
+    known_causes: as_names(parse_causes(known_causes)),
+  })
+}
+
 // Causes with no loop among them, where each pair of columns has this chance of being linked.
 pub fn random_causes(edit rng: random.Rng, column_count: Size, chance: F64) -> List<Cause> {
   var order = List.filled_by(column_count, column => column), causes = List<Cause>()
@@ -143,14 +151,6 @@ pub fn ordered_pairs(orderings: [Ordering]) -> List<(Text, Text)> {
   )
 }
 
-pub fn arrows_of(graph: Graph) -> List<(Text, Text)> {
-  graph.links.filter_map(link => if link.direction is :arrow(arrow) {
-    (arrow.from, arrow.to)
-  } else {
-    none
-  })
-}
-
 // Adds each cause's values to its effect's. The weights follow no pattern, so no paths cancel.
 fn with_effects(noise: [List<F64>], causes: [Cause]) -> List<Column> {
   var values = copy noise, rng = random.new(0)
@@ -167,15 +167,4 @@ fn with_effects(noise: [List<F64>], causes: [Cause]) -> List<Column> {
   }
 
   List.filled_by(values.size, column => Column { name: name_of(column), values: values[column] })
-}
-
-// Writes an arrow as a>b, an undecided link as a-b and a conflict as a!b.
-pub fn sketch(graph: Graph) -> Text {
-  words = graph.links.map(link => match link.direction {
-    :arrow(arrow) => "{arrow.from}>{arrow.to}"
-    :undecided => "{link.first}-{link.second}"
-    :conflict(_, _) => "{link.first}!{link.second}"
-  })
-
-  words.join(" ")
 }

@@ -1,7 +1,7 @@
 // The tests that learning skips, because of the rows that they lose to gaps.
 import directlinks { Graph, Options, Ordering, Problem, Table, learn, test_independence }
+import ./answers { as_text, sketch }
 import ./patterns { blank, chain_columns, chain_with_gaps, indicator, mix, overlapping, payslips }
-import ./samples { sketch }
 
 test "a test that keeps under half of its pair's rows removes no link, but can be asked for" {
   table = chain_with_gaps(33)
@@ -31,7 +31,7 @@ test "a skipped test doesn't explain a forbidden pair, or judge a triple" {
 test "a total and its parts are only refused by a test that has lost no rows" {
   graph = learn(payslips(16), 0.01)
   expect sketch(graph) == "net>gross tax>gross"
-  expect graph.removals.map(test => "{test}") == ["net and tax alone (p = 1)"]
+  expect as_text(graph.removals) == ["net and tax alone (p = 1)"]
   expect learn(payslips(0), 0.01) fails :redundant_columns(["gross", "net", "tax"])
 
   whole = [mix("net", [1.0]), mix("tax", [0.0, 1.0]), mix("gross", [1.0, 1.0])]
@@ -65,7 +65,7 @@ test "a copy with gaps is such a pair, and is named before a copy with none" {
   expect learn(table, 0.01) fails :untestable_pairs([("a", "c"), ("b", "c")])
 }
 
-fn warnings(graph: Graph) -> List<Text> { graph.not_fully_tested.map(test => "{test}") }
+fn warnings(graph: Graph) -> List<Text> { as_text(graph.not_fully_tested) }
 
 test "a link with a skipped test is listed, and a forbidden pair isn't" {
   expect warnings(learn(chain_with_gaps(33), 0.01)) == ["a and c given b (31 of 64 rows)"]

@@ -1,8 +1,9 @@
 // Triples whose middle has too few rows for the tests to say that it's a collider.
 import directlinks { ColumnWithGaps, Graph, Options, Table, learn }
 import random
+import ./answers { arrows_of, as_text, sketch }
 import ./patterns { blank, collider_with_sparse_middle, mix, weak_chain }
-import ./samples { arrows_of, as_orderings, sketch }
+import ./samples { as_orderings }
 
 // The lines of that section of the report.
 fn listed(graph: Graph) -> List<Text> {
@@ -15,7 +16,7 @@ fn listed(graph: Graph) -> List<Text> {
 test "a chain whose middle has under half of its ends' rows isn't taken for a collider" {
   graph = learn(weak_chain(0.3, 256, gap_count: 136), 0.01, Options { max_set_size: each(0, 3) })
   expect sketch(graph) == "a-b b-c" and graph.unclear_triples.is_empty()
-  expect graph.removals.map(test => "{test}") == ["a and c alone (p = 0.171)"]
+  expect as_text(graph.removals) == ["a and c alone (p = 0.171)"]
   expect listed(graph) == ["at b: a and c (120 of 256 rows)"]
 }
 
