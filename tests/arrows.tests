@@ -1,7 +1,7 @@
 // Which way the links point, and why.
 import directlinks { Graph, Options, Ordering, Table, learn }
-import ./answers { sketch }
-import ./patterns { weak_chain }
+import ./answers { as_text, sketch }
+import ./patterns { mix, weak_chain }
 import ./samples { exact, exact_columns, exact_level, learn_exact, parse_causes }
 
 // Learns from the first `shown` columns, while the rest act unseen.
@@ -105,4 +105,27 @@ test "orderings can't be circular, or name a column that isn't there" {
   expect learn_exact("a>b b>c", orderings: "a>b b>c c>a") fails :circular_orderings(["c", "a", "b"])
   expect learn_exact("a>b", orderings: "a>a") fails :circular_orderings(["a"])
   expect learn_exact("a>b", orderings: each("a>z", "z>a")) fails :unknown_column("z")
+}
+
+// m and the last column separate a and c equally well, so the one that sorts first is the
+// removal's.
+test "names settle an exact tie between sets, even where that changes an arrow" {
+  last = each("n", "k")
+  table = Table.with_gaps([
+    mix("m", [1.0], 256),
+    mix("a", [1.0, 1.0], 256),
+    mix("c", [1.0, 0.0, 1.0], 256),
+    mix("q", [2.0, 1.0, 1.0, 1.0], 256),
+    mix(last, [2.0, 1.0, 1.0, 1.0, 1.0, 1.0], 256),
+  ])
+
+  graph = learn(table, 0.01, Options { orderings: [Ordering { earlier: ["a"], later: ["m"] }] })
+  middles = graph.unclear_triples.map(triple => triple.middle)
+  if last == "n" {
+    expect as_text(graph.removals).has("a and c given m (p = 1)") and middles.is_empty()
+    expect sketch(graph) == "a>m a>q m>c c>q q>n"
+  } else {
+    expect as_text(graph.removals).has("a and c given k (p = 1)") and middles == ["m"]
+    expect sketch(graph) == "a>m a>q c-m c>q q>k"
+  }
 }

@@ -2,7 +2,7 @@
 import directlinks { Graph, Options, Ordering, Problem, Table, learn, test_independence }
 import ./answers { arrows_of, as_text, sketch, standing }
 import ./patterns { chain, chain_with_gaps, mix, overlapping }
-import ./samples { Study, exact, exact_level, learn_exact, noisy_studies }
+import ./samples { Study, exact, exact_level, learn_exact, name_of, noisy_studies }
 
 fn knowing(table: Table, cause: Str, effect: Str) -> Graph {
   learn(table, 0.01, Options { known_causes: [(cause, effect)] })
@@ -118,6 +118,12 @@ test "a known cause that the tests point the other way is a conflict, and is sti
 test "nothing is built on a known cause that's a conflict, unless it's an ordering too" {
   expect sketch(learn_exact("a>b c>b a>d", known_causes: "b>a")) == "a!b a-d c>b"
   expect sketch(learn_exact("a>b c>b a>d", orderings: "b>a", known_causes: "b>a")) == "a!b a>d c>b"
+}
+
+test "known causes that push along a chain from both ends only conflict where they meet" {
+  table = Table.with_gaps(List.filled_by(6, at => mix(name_of(at), List.filled(at + 1, 1.0))))
+  graph = learn(table, 0.01, Options { known_causes: [("a", "b"), ("f", "e")] })
+  expect sketch(graph) == "a>b b>c c!d e>d f>e"
 }
 
 test "known causes that go round in a circle are conflicts" {

@@ -127,14 +127,26 @@ test "a forbidden pair masks nothing if the other column doesn't separate it" {
   expect graph.removal("a", "d")?.given == ["b"] and graph.masked_links.is_empty()
 }
 
+// b is a near copy of a, which causes c and is blank in its first rows.
+fn sparse_original(gap_count: Size) -> Table {
+  (a, b) = (blank(mix("a", [1.0]), 1, gap_count), mix("b", [1.0, 0.05]))
+  Table.with_gaps([a, b, mix("c", [1.0, 0.0, 0.5])])
+}
+
 test "nor if that test is skipped" {
   gap_count = each(32, 33)
-  (a, b) = (blank(mix("a", [1.0]), 1, gap_count), mix("b", [1.0, 0.05]))
-  table = Table.with_gaps([a, b, mix("c", [1.0, 0.0, 0.5])])
+  table = sparse_original(gap_count)
   graph = learn(table, 0.01, Options { forbidden: [("b", "c")] })
   expect graph.removal("a", "c")?.given == ["b"]
   expect test_independence(table, "b", "c", ["a"]).p_value > 0.01
   expect masked_names(graph) == if gap_count == 32 { ["c: a b"] } else { [] }
+}
+
+test "a forbidden pair's test can have lost rows, and still isn't a removal" {
+  graph = learn(sparse_original(32), 0.01, Options { forbidden: [("b", "c")] })
+  tests = masking_tests(graph)
+  expect tests == ["a and c given b (p = 0.598, 32 rows)", "b and c given a (p = 1, 32 rows)"]
+  expect as_text(graph.removals) == tests[..1]
 }
 
 // What `a` explained `b` away from `c` by: its removal, or the test that stands for one.

@@ -2,7 +2,7 @@
 import directlinks { ColumnWithGaps, Graph, Options, Table, learn }
 import random
 import ./answers { arrows_of, as_text, sketch }
-import ./patterns { blank, collider_with_sparse_middle, mix, weak_chain }
+import ./patterns { blank, collider_columns, collider_with_sparse_middle, mix, weak_chain }
 import ./samples { as_orderings }
 
 // The lines of that section of the report.
@@ -33,6 +33,17 @@ test "with just half of the rows, the tests judge the triple" {
 
   graph = learn(collider_with_sparse_middle(32), 0.01)
   expect sketch(graph) == "x>z y>z" and listed(graph).is_empty()
+}
+
+test "that half is of the rows that the ends share, and not of the table's" {
+  (x, y, z) = collider_columns()
+  sparse = learn(Table.with_gaps([blank(x, 1, 16), y, blank(z, 1, 41)]), 0.01)
+  expect sketch(sparse) == "x-z y-z" and listed(sparse) == ["at z: x and y (23 of 48 rows)"]
+
+  judged = learn(Table.with_gaps([blank(x, 1, 16), y, blank(z, 1, 40)]), 0.01)
+  expect sketch(judged) == "x-z y-z" and listed(judged).is_empty()
+  expect as_text(judged.unclear_triples)
+    == ["at z: x and y given z (p = 0.014, 24 rows), but also x and y alone (p = 1, 48 rows)"]
 }
 
 test "a real collider is held back too, even if its ends are a forbidden pair" {
