@@ -9,15 +9,23 @@ import sha256
 
 type Sample { columns: List<Column>, causes: Set<(Text, Text)> }
 
-fn make_sample(column_count: Size, row_count: Size, causes_each: F64) -> Sample {
+// With positive effects, all the columns move together.
+type Signs = mixed | positive
+
+// Each column is noise, plus some earlier ones times their weights.
+fn make_sample(signs: Signs, column_count: Size, row_count: Size, causes_each: Size) -> Sample {
   var rng = random.new(1), columns = List<Column>(), causes = Set<(Text, Text)>()
-  chance = 2.0 * causes_each / F64(column_count)
   for number in 0..column_count {
     var effect = Column { name: "x{number}", values: List.filled_by(row_count, _ => rng.normal()) }
-    for cause in columns {
-      if not rng.chance(chance) { continue }
+    earlier = List.filled_by(number, at => at)
+    weights = match signs {
+      :mixed => mixed_weights(edit rng, earlier, 2.0 * F64(causes_each) / F64(column_count))
+      :positive => rng.sample(earlier, min(causes_each, number)).map(at => (at, 0.4))
+    }
+
+    for (at, weight) in weights {
+      cause = columns[at]
       causes.add((cause.name, effect.name))
-      weight = (0.3 + 0.5 * rng.float()) * if rng.chance(0.5) { 1.0 } else { -1.0 }
       for row, edit value in effect.values { value += weight * cause.values[row] }
     }
 
@@ -27,20 +35,12 @@ fn make_sample(column_count: Size, row_count: Size, causes_each: F64) -> Sample 
   Sample { columns, causes }
 }
 
-// Each column is noise plus 0.4 times the sum of some earlier ones, so that all move together.
-fn make_positive_sample(column_count: Size, row_count: Size, causes_each: Size) -> Sample {
-  var rng = random.new(1), columns = List<Column>(), causes = Set<(Text, Text)>()
-  for number in 0..column_count {
-    var effect = Column { name: "x{number}", values: List.filled_by(row_count, _ => rng.normal()) }
-    for cause in rng.sample(columns, min(causes_each, number)) {
-      causes.add((cause.name, effect.name))
-      for row, edit value in effect.values { value += 0.4 * cause.values[row] }
-    }
-
-    columns.push(effect)
-  }
-
-  Sample { columns, causes }
+// Picks each column with this chance, and gives it a weight of either sign.
+fn mixed_weights(edit rng: random.Rng, columns: [Int], chance: F64) -> List<(Int, F64)> {
+  columns.filter_map(at => {
+    if not rng.chance(chance) { return none }
+    (at, (0.3 + 0.5 * rng.float()) * if rng.chance(0.5) { 1.0 } else { -1.0 })
+  })
 }
 
 // Two builds have the same one if they give the same removals, to the last digit.
@@ -69,12 +69,8 @@ fn main() -> u8 {
   if numbers.size > 4 or numbers.has(none) { return usage() }
   [some(column_count), some(row_count), some(causes_each), ..] = numbers else return usage()
 
-  Sample { columns, causes } = if is_positive {
-    make_positive_sample(column_count, row_count, causes_each)
-  } else {
-    make_sample(column_count, row_count, F64(causes_each))
-  }
-
+  signs: Signs = if is_positive { :positive } else { :mixed }
+  Sample { columns, causes } = make_sample(signs, column_count, row_count, causes_each)
   gappy = if numbers is [_, _, _, some(percent)] {
     blank_some(columns, F64(percent) / 100.0)
   } else {
