@@ -104,7 +104,7 @@ pub fn learn(table: Table, significance: F64, options: Options = Options {}) -> 
           and test.given.size <= result.max_set_size
           and promises.separates(table, significance, test) {
         not promises.is_linked(result.links, test.first, test.second)
-          or knowledge.is_known(options.known_causes, test.first, test.second)
+          or knowledge.is_known_cause(options.known_causes, test.first, test.second)
       }
     }
   }
@@ -207,7 +207,7 @@ pub fn learn(table: Table, significance: F64, options: Options = Options {}) -> 
   claim if succeeds and skeleton.is_monotonic(table, significance) {
     every test: Test {
       if promises.is_linked(result.links, test.first, test.second)
-          and not knowledge.is_known(options.known_causes, test.first, test.second)
+          and not knowledge.is_known_cause(options.known_causes, test.first, test.second)
           and promises.is_candidate(result.links, test)
           and test.given.size <= result.max_set_size
           and promises.is_reproducible(table, test)
@@ -286,7 +286,7 @@ pub fn learn(table: Table, significance: F64, options: Options = Options {}) -> 
   }
 
   if not 0.0 < significance < 1.0 { fail :bad_significance(significance) }
-  known = knowledge.known_order(table, options.orderings)
+  orderings = knowledge.order_from(table, options.orderings)
   forbidden = knowledge.forbidden_pairs(table, options.forbidden)
   causes = knowledge.known_causes(table, options.known_causes, forbidden)
   skipped_tests.check_pairs(table, forbidden, causes)
@@ -295,7 +295,7 @@ pub fn learn(table: Table, significance: F64, options: Options = Options {}) -> 
   search = triples.Search { table, found, significance, max_set_size }
   judged = triples.find(search)
   sparse = triples.sparse(judged)
-  oriented = orientation.orient(found.links, judged, known, causes)
+  oriented = orientation.orient(found.links, judged, orderings, causes)
   named_removals = found.removals.map(test => evidence.name_test(table, test))
   named_forbidden = found.forbidden.map(((a, b)) => (table.names[a], table.names[b]))
   masked_links = masking.find(masking.Absences {
@@ -311,7 +311,7 @@ pub fn learn(table: Table, significance: F64, options: Options = Options {}) -> 
   learned = Graph {
     columns: table.names,
     links: evidence.name_links(
-      table, found.links, oriented.directions, known, causes, max_set_size,
+      table, found.links, oriented.directions, orderings, causes, max_set_size,
     ),
     removals: named_removals,
     forbidden: named_forbidden,
@@ -326,7 +326,7 @@ pub fn learn(table: Table, significance: F64, options: Options = Options {}) -> 
   }
 
   spec study = study_of(table, significance, options, learned)
-  spec facts = orientation.Facts { links: found.links, triples: judged, known, causes }
+  spec facts = orientation.Facts { links: found.links, triples: judged, orderings, causes }
   spec links = learned.links
   spec removals = learned.removals
   proof {
@@ -353,7 +353,7 @@ pub fn learn(table: Table, significance: F64, options: Options = Options {}) -> 
     by_name.skipped_tests_agree(search, study, skipped, learned.not_fully_tested)
     by_name.uncounted_tests_are_listed(study, learned.not_fully_tested)
     by_name.evidence_is_heeded(
-      study, judged, found.links, oriented.directions, known, oriented.order,
+      study, judged, found.links, oriented.directions, orderings, oriented.order,
     )
     by_name.directions_have_reasons(search, study, facts, oriented.directions)
     by_name.explanations_have_every_arrow(search, study, facts, oriented.directions)

@@ -14,7 +14,7 @@ import ./evidence {
 import ./forbidden_links
 import ./independence
 import ./knowledge {
-  Ordering, holds_causes, holds_forbidden, holds_orderings, is_forbidden, is_known,
+  Ordering, holds_causes, holds_forbidden, holds_orderings, is_forbidden, is_known_cause,
 }
 import ./orientation { Direction, Facts, calls_for }
 import ./precedence { Precedence, Step }
@@ -150,7 +150,8 @@ pub proof fn explained_links_are_gone(
         and is_candidate(links, test)
         and test.given.size <= max_set_size
         and separates(table, significance, test) {
-      not is_linked(links, test.first, test.second) or is_known(causes, test.first, test.second)
+      not is_linked(links, test.first, test.second)
+        or is_known_cause(causes, test.first, test.second)
     }
   }
 

@@ -4,7 +4,7 @@ part wording
 import ./independence
 import ./orientation
 import ./precedence { Precedence, Step }
-import ./skeleton { Pair, is_known, neighbors_of }
+import ./skeleton { Pair, is_known_cause, neighbors_of }
 import ./skipped_tests
 import ./tables { Table }
 import ./triples { Triple }
@@ -147,14 +147,14 @@ pub fn name_links(
   table: Table,
   pairs: [Pair],
   directions: [orientation.Direction],
-  known: Precedence,
+  orderings: Precedence,
   causes: Set<Step>,
   max_set_size: Size,
 ) -> List<Link> {
   claim result.size == pairs.size
-  claim every at, link in result { is_named(table, known, pairs[at], directions[at], link) }
+  claim every at, link in result { is_named(table, orderings, pairs[at], directions[at], link) }
   claim every at, (a, b) in pairs {
-    if is_known(causes, a, b) { not result[at].has_untried_sets }
+    if is_known_cause(causes, a, b) { not result[at].has_untried_sets }
   }
 
   neighbors = neighbors_of(table.names.size, pairs)
@@ -163,8 +163,8 @@ pub fn name_links(
     Link {
       first: table.names[a],
       second: table.names[b],
-      direction: name_direction(table, known, directions[at]),
-      has_untried_sets: not is_known(causes, a, b)
+      direction: name_direction(table, orderings, directions[at]),
+      has_untried_sets: not is_known_cause(causes, a, b)
         and max(neighbors[a].size, neighbors[b].size) - 1 > max_set_size,
     }
   })
@@ -214,7 +214,7 @@ pub spec fn is_named_sparse(table: Table, middle: Size, ends: Pair, named: Spars
 // Whether a link has this pair's names and this direction.
 pub spec fn is_named(
   table: Table,
-  known: Precedence,
+  orderings: Precedence,
   pair: Pair,
   direction: orientation.Direction,
   link: Link,
@@ -224,16 +224,16 @@ pub spec fn is_named(
     and match direction {
       :undecided => link.direction is :undecided
       :arrow(arrow) =>
-        link.direction is :arrow(named) and is_named_arrow(table, known, arrow, named)
+        link.direction is :arrow(named) and is_named_arrow(table, orderings, arrow, named)
       :conflict(one, other) => link.direction is :conflict(named_one, named_other)
-        and is_named_arrow(table, known, one, named_one)
-        and is_named_arrow(table, known, other, named_other)
+        and is_named_arrow(table, orderings, one, named_one)
+        and is_named_arrow(table, orderings, other, named_other)
     }
 }
 
 pub spec fn is_named_arrow(
   table: Table,
-  known: Precedence,
+  orderings: Precedence,
   arrow: orientation.Arrow,
   named: Arrow,
 ) -> Bool {
@@ -241,10 +241,10 @@ pub spec fn is_named_arrow(
   table.is_name_of(named.from, arrow.from)
     and table.is_name_of(named.to, arrow.to)
     and (every step in arrow.premises {
-      any premise in named.premises { is_named_premise(table, known, step, premise) }
+      any premise in named.premises { is_named_premise(table, orderings, step, premise) }
     })
     and (every premise in named.premises {
-      any step in arrow.premises { is_named_premise(table, known, step, premise) }
+      any step in arrow.premises { is_named_premise(table, orderings, step, premise) }
     })
     and match arrow.rule {
       :known_cause => named.rule is :known_cause
@@ -258,26 +258,30 @@ pub spec fn is_named_arrow(
 
 pub spec fn is_named_premise(
   table: Table,
-  known: Precedence,
+  orderings: Precedence,
   step: Step,
   premise: Premise,
 ) -> Bool {
-  (premise is :ordering(_, _)) == known.has_path(step.0, step.1) and match premise {
+  (premise is :ordering(_, _)) == orderings.has_path(step.0, step.1) and match premise {
     :arrow(a, b) | :ordering(a, b) => table.is_name_of(a, step.0) and table.is_name_of(b, step.1)
   }
 }
 
-fn name_direction(table: Table, known: Precedence, direction: orientation.Direction) -> Direction {
+fn name_direction(
+  table: Table,
+  orderings: Precedence,
+  direction: orientation.Direction,
+) -> Direction {
   match direction {
     :undecided => :undecided
-    :arrow(arrow) => :arrow(name_arrow(table, known, arrow))
+    :arrow(arrow) => :arrow(name_arrow(table, orderings, arrow))
     :conflict(one, other) =>
-      :conflict(name_arrow(table, known, one), name_arrow(table, known, other))
+      :conflict(name_arrow(table, orderings, one), name_arrow(table, orderings, other))
   }
 }
 
-fn name_arrow(table: Table, known: Precedence, arrow: orientation.Arrow) -> Arrow {
-  claim is_named_arrow(table, known, arrow, result)
+fn name_arrow(table: Table, orderings: Precedence, arrow: orientation.Arrow) -> Arrow {
+  claim is_named_arrow(table, orderings, arrow, result)
 
   rule: Rule = match arrow.rule {
     :known_cause => :known_cause
@@ -291,7 +295,7 @@ fn name_arrow(table: Table, known: Precedence, arrow: orientation.Arrow) -> Arro
   for (a, b) in arrow.premises {
     (earlier, later) = (table.names[a], table.names[b])
     premises.push_unique(
-      if known.leads(a, b) { :ordering(earlier, later) } else { :arrow(earlier, later) }
+      if orderings.leads(a, b) { :ordering(earlier, later) } else { :arrow(earlier, later) }
     )
   }
 

@@ -8,45 +8,45 @@ import ./tables { Table }
 // earlier one, even indirectly. It doesn't say that any of them are linked.
 pub data Ordering { earlier: List<Text>, later: List<Text> }
 
-pub fn known_order(table: Table, orderings: [Ordering]) -> Precedence fails Problem {
+pub fn order_from(table: Table, orderings: [Ordering]) -> Precedence fails Problem {
   claim if succeeds { holds_orderings(table, result, orderings) }
   claim if succeeds {
     has_only_orderings(table, result, orderings) and result.column_count() == table.names.size
   }
 
-  var known = Precedence(table.names.size)
+  var order = Precedence(table.names.size)
   for ordering in orderings {
     later = ordering.later.map(name => table.number_of(name))
-    spec before = known
+    spec before = order
     for name in ordering.earlier {
-      invariant known.extends(before) and has_only_orderings(table, known, orderings)
+      invariant order.extends(before) and has_only_orderings(table, order, orderings)
 
-      put_before(edit known, table, table.number_of(name), later)
+      put_before(edit order, table, table.number_of(name), later)
     }
   }
 
-  known
+  order
 }
 
-fn put_before(edit known: Precedence, table: Table, earlier: Size, later: [Size]) fails Problem {
-  claim known.extends(old known)
+fn put_before(edit order: Precedence, table: Table, earlier: Size, later: [Size]) fails Problem {
+  claim order.extends(old order)
   claim every step: Step {
-    if known.has_step(step) {
-      (old known).has_step(step) or (step.0 == earlier and later.has(step.1))
+    if order.has_step(step) {
+      (old order).has_step(step) or (step.0 == earlier and later.has(step.1))
     }
   }
 
   claim if succeeds {
-    every column in later { known.has_path(earlier, column) }
+    every column in later { order.has_path(earlier, column) }
   }
 
   for column in later {
-    if known.leads(column, earlier) {
-      circle = [earlier] + known.path(column, earlier).map(step => step.0)
+    if order.leads(column, earlier) {
+      circle = [earlier] + order.path(column, earlier).map(step => step.0)
       fail :circular_orderings(table.names_of(circle))
     }
 
-    known.add(earlier, column)
+    order.add(earlier, column)
   }
 }
 
@@ -61,9 +61,9 @@ pub spec fn holds_orderings(table: Table, order: Precedence, orderings: [Orderin
 }
 
 // Whether each step is one that the caller gave.
-pub spec fn has_only_orderings(table: Table, known: Precedence, orderings: [Ordering]) -> Bool {
+pub spec fn has_only_orderings(table: Table, order: Precedence, orderings: [Ordering]) -> Bool {
   every step: Step {
-    if known.has_step(step) {
+    if order.has_step(step) {
       max(step.0, step.1) < table.names.size
         and is_ordered(orderings, table.names[step.0], table.names[step.1])
     }
@@ -136,6 +136,6 @@ pub spec fn holds_causes(table: Table, steps: Set<Step>, causes: [(Text, Text)])
 }
 
 // Whether either of two columns is given as a cause of the other.
-pub spec fn is_known(causes: [(Text, Text)], a: Text, b: Text) -> Bool {
+pub spec fn is_known_cause(causes: [(Text, Text)], a: Text, b: Text) -> Bool {
   causes.has((a, b)) or causes.has((b, a))
 }

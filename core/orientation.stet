@@ -15,11 +15,11 @@ pub type Direction = undecided | arrow(Arrow) | conflict(Arrow, Arrow)
 
 pub data Orientation {
   directions: List<Direction>,
-  order: ProofOnly<Precedence>,  // The known orderings and the arrows together.
+  order: ProofOnly<Precedence>,  // The caller's orderings and the arrows together.
 }
 
-// Returns a direction for each link. `known` holds the caller's orderings, and `causes` their known
-// causes, which are evidence like any other.
+// Returns a direction for each link. The caller's orderings and known causes are evidence like any
+// other.
 //
 // Each round judges every link against the arrows of the rounds before, so no link wins a dispute
 // by coming first. A link with a case for both directions is a conflict for good. Other arrows may
@@ -28,15 +28,15 @@ pub data Orientation {
 pub fn orient(
   links: [Pair],
   triples: [Triple],
-  known: Precedence,
+  orderings: Precedence,
   causes: Set<Step>,
 ) -> Orientation {
-  require every (a, b) in links { a != b and max(a, b) < known.column_count() }
+  require every (a, b) in links { a != b and max(a, b) < orderings.column_count() }
   require every triple in triples {
-    max(triple.first, max(triple.middle, triple.second)) < known.column_count()
+    max(triple.first, max(triple.middle, triple.second)) < orderings.column_count()
   }
 
-  claim result.directions.size == links.size and result.order.extends(known)
+  claim result.directions.size == links.size and result.order.extends(orderings)
   claim every at, link in links { fits(result.directions[at], link) }
 
   // Every arrow goes forward in one order, and nothing leads back, so there's no cycle.
@@ -61,16 +61,16 @@ pub fn orient(
   }
 
   // Each arrow has a reason, as has each side of a conflict, and an arrow's premises are drawn.
-  spec facts = Facts { links, triples, known, causes }
+  spec facts = Facts { links, triples, orderings, causes }
   claim every direction in result.directions { facts.are_behind(direction) }
   claim every direction in result.directions {
     if direction is :arrow(arrow) {
-      every step in arrow.premises { is_in_force(step, known, result.directions) }
+      every step in arrow.premises { is_in_force(step, orderings, result.directions) }
     }
   }
 
-  triples_at = by_middle(triples, known.column_count())
-  var directions = List.filled(links.size, Direction.undecided), drawn = copy known
+  triples_at = by_middle(triples, orderings.column_count())
+  var directions = List.filled(links.size, Direction.undecided), drawn = copy orderings
   loop {
     decreases (directions.count(is_uncontested), directions.count(is_undecided))
 
@@ -80,7 +80,7 @@ pub fn orient(
     }
 
     invariant every step: Step {
-      if drawn.has_step(step) { is_in_force(step, known, directions) }
+      if drawn.has_step(step) { is_in_force(step, orderings, directions) }
     }
 
     invariant every direction in directions {
@@ -88,7 +88,7 @@ pub fn orient(
     }
 
     proof steps_can_be_premises(facts, directions)
-    grounds = Grounds { triples_at, known, causes, drawn, facts: proof_only(facts) }
+    grounds = Grounds { triples_at, orderings, causes, drawn, facts: proof_only(facts) }
     match revise_all(edit directions, links, grounds) {
       :nothing => return Orientation { directions, order: proof_only(drawn) }
       :arrows => draw(edit drawn, directions)
@@ -99,7 +99,7 @@ pub fn orient(
           direction
         })
 
-        drawn = known
+        drawn = orderings
       }
     }
   }
@@ -183,9 +183,9 @@ fn revise_all(edit directions: [Direction], links: [Pair], grounds: Grounds) -> 
 // All that a case for an arrow can draw on.
 type Grounds {
   triples_at: [List<Triple>],  // By their middle column.
-  known: read Precedence,
+  orderings: read Precedence,
   causes: read Set<Step>,
-  drawn: read Precedence,  // The known orderings, and the arrows so far.
+  drawn: read Precedence,  // The caller's orderings, and the arrows so far.
   facts: ProofOnly<Facts>,
 }
 
@@ -228,8 +228,8 @@ fn Grounds.case_for(self, from: Size, to: Size) -> Arrow? {
   }
 
   if @causes.has((from, to)) { return Arrow { from, to, rule: :known_cause, premises: [] } }
-  if @known.leads(from, to) {
-    return Arrow { from, to, rule: :known_order, premises: @known.path(from, to) }
+  if @orderings.leads(from, to) {
+    return Arrow { from, to, rule: :known_order, premises: @orderings.path(from, to) }
   }
 
   for triple in @triples_at[to] {
@@ -289,9 +289,9 @@ pub spec fn fits(direction: Direction, link: Pair) -> Bool {
   }
 }
 
-// Whether a triple is evidence for an arrow. Both ends of a collider point at its middle. If one
-// end of any other triple comes before the middle, the middle points at the other end. It also
-// points at any column that both ends lead to.
+// Whether a triple is evidence for an arrow. Both ends of a collider point at its middle. If the
+// tests say that it's no collider, the middle points at one end when the other comes before it, and
+// at any column that both ends lead to. A triple that's unclear or has too few rows points nothing.
 pub spec fn calls_for(triple: Triple, order: Precedence, from: Size, to: Size) -> Bool {
   match triple.verdict {
     :collider(_) => to == triple.middle and (from == triple.first or from == triple.second)

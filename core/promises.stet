@@ -6,7 +6,7 @@ import ./evidence {
   is_named_test,
 }
 import ./independence
-import ./knowledge { Ordering, is_known, is_ordered }
+import ./knowledge { Ordering, is_known_cause, is_ordered }
 import ./masking { Absences }
 import ./precedence { is_forward }
 import ./skipped_tests { is_no_later }
@@ -250,7 +250,7 @@ pub spec fn Study.skips(self, test: SkippedTest) -> Bool {
   opaque
   test.first < test.second
     and is_linked(@links, test.first, test.second)
-    and not is_known(@causes, test.first, test.second)
+    and not is_known_cause(@causes, test.first, test.second)
     and test.given.size <= @max_set_size
     and is_rising(test.given)
     and not test.given.has(test.first)

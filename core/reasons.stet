@@ -5,7 +5,7 @@ part of orientation
 pub spec data Facts {
   links: List<Pair>,
   triples: List<Triple>,
-  known: Precedence,
+  orderings: Precedence,
   causes: Set<Step>,
 }
 
@@ -13,7 +13,7 @@ pub spec data Facts {
 // verdict.
 pub spec fn Facts.allow(self, ranking: [Int]) -> Bool {
   (every step: Step {
-    if @known.has_step(step) { is_forward(ranking, step.0, step.1) }
+    if @orderings.has_step(step) { is_forward(ranking, step.0, step.1) }
   })
     and (every (from, to) in @causes { is_forward(ranking, from, to) })
     and every triple in @triples { agrees_with(ranking, triple) }
@@ -35,8 +35,8 @@ pub spec fn leaves_middle(ranking: [Int], triple: Triple) -> Bool {
 
 // Whether a step is an ordering, or a link's direction in every ranking that the facts allow.
 pub spec fn Facts.can_build_on(self, step: Step) -> Bool {
-  @known.has_step(step)
-    or (not @known.has_path(step.0, step.1)
+  @orderings.has_step(step)
+    or (not @orderings.has_path(step.0, step.1)
       and skeleton.is_linked(@links, step.0, step.1)
       and @force(step.0, step.1))
 }
@@ -55,7 +55,8 @@ pub spec fn Facts.are_behind_arrow(self, arrow: Arrow) -> Bool {
     and (arrow.rule is :known_cause) == @causes.has((arrow.from, arrow.to))
     and match arrow.rule {
       :known_cause => arrow.premises.is_empty()
-      :known_order => is_implied(arrow) and every step in arrow.premises { @known.has_step(step) }
+      :known_order => is_implied(arrow)
+        and every step in arrow.premises { @orderings.has_step(step) }
       :avoids_cycle => is_implied(arrow)
       :collider(test) => any triple in @triples {
         identical(triple.verdict, :collider(test))
@@ -93,8 +94,9 @@ pub spec fn Facts.are_behind(self, direction: Direction) -> Bool {
 }
 
 // Whether a step is one of the orderings, or else is drawn as an arrow.
-pub spec fn is_in_force(step: Step, known: Precedence, directions: [Direction]) -> Bool {
-  known.has_step(step) or (not known.has_path(step.0, step.1) and has_arrow(directions, step))
+pub spec fn is_in_force(step: Step, orderings: Precedence, directions: [Direction]) -> Bool {
+  orderings.has_step(step)
+    or (not orderings.has_path(step.0, step.1) and has_arrow(directions, step))
 }
 
 pub spec fn has_arrow(directions: [Direction], step: Step) -> Bool {
@@ -112,10 +114,10 @@ spec fn stands_on(direction: Direction, drawn: Precedence) -> Bool {
 }
 
 spec fn Grounds.are_valid(self) -> Bool {
-  identical(@known, @facts.known)
+  identical(@orderings, @facts.orderings)
     and identical(@causes, @facts.causes)
     and (every step: Step {
-      if @known.has_step(step) { @drawn.has_step(step) }
+      if @orderings.has_step(step) { @drawn.has_step(step) }
     })
     and (every step: Step {
       if @drawn.has_step(step) { @facts.can_build_on(step) }

@@ -20,7 +20,7 @@ pub data Skeleton {
 }
 
 // Whether either of two columns is a known cause of the other.
-pub fn is_known(causes: Set<Step>, a: Size, b: Size) -> Bool {
+pub fn is_known_cause(causes: Set<Step>, a: Size, b: Size) -> Bool {
   causes.has((a, b)) or causes.has((b, a))
 }
 
@@ -42,7 +42,7 @@ pub fn find(
   // A known cause is never removed.
   claim if succeeds {
     identical(result.causes, causes)
-      and every test in result.removals { not is_known(causes, test.first, test.second) }
+      and every test in result.removals { not is_known_cause(causes, test.first, test.second) }
   }
 
   // No set that's small enough explains away any other link that remains.
@@ -70,7 +70,7 @@ pub fn find(
 
     invariant every test in removals {
       is_evidence(table, significance, test)
-        and not is_known(causes, test.first, test.second)
+        and not is_known_cause(causes, test.first, test.second)
         and test.given.size < size
         and has_proper_set(test)
         and (not is_monotonic(table, significance) or is_best(table, significance, links, test))
@@ -88,7 +88,7 @@ pub fn find(
 
     // With the neighbors fixed, no link depends on another, so they're tested on all the cores.
     fates = parallel.map(links, ((a, b)) => {
-      if is_known(causes, a, b) {
+      if is_known_cause(causes, a, b) {
         Fate.kept
       } else {
         fate_of(table, significance, neighbors, a, b, size)
@@ -105,7 +105,7 @@ pub fn find(
 
       invariant every test in removals {
         is_evidence(table, significance, test)
-          and not is_known(causes, test.first, test.second)
+          and not is_known_cause(causes, test.first, test.second)
           and test.given.size <= size
           and has_proper_set(test)
           and (not is_monotonic(table, significance) or is_best(table, significance, links, test))
@@ -342,7 +342,7 @@ pub spec fn are_unexplained(
   opaque
   every test: Test {
     if pairs.has(pair_of(test))
-        and not is_known(causes, test.first, test.second)
+        and not is_known_cause(causes, test.first, test.second)
         and is_candidate(links, test)
         and is_evidence(table, significance, test) {
       test.given.size > size

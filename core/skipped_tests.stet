@@ -2,7 +2,7 @@
 import ./independence { is_skipped, should_skip }
 import ./precedence { Step }
 import ./problems { Problem }
-import ./skeleton { Pair, is_known, is_linked, neighbors_of }
+import ./skeleton { Pair, is_known_cause, is_linked, neighbors_of }
 import ./subsets { Candidates, is_near, is_rising }
 import ./tables { Table }
 import ./triples { Search }
@@ -14,13 +14,13 @@ pub data SkippedTest { first: Size, second: Size, given: List<Size> }
 pub fn check_pairs(table: Table, forbidden: Set<Pair>, causes: Set<Step>) fails Problem {
   claim fails == any pair: Pair {
     skeleton.is_allowed(pair, table.names.size, forbidden)
-      and not is_known(causes, pair.0, pair.1)
+      and not is_known_cause(causes, pair.0, pair.1)
       and should_skip(table, pair.0, pair.1, [])
   }
 
   if not table.has_gaps() { return }
   untestable = skeleton.allowed_pairs(table.names.size, forbidden)
-    .filter(((a, b)) => not is_known(causes, a, b) and is_skipped(table, a, b, []))
+    .filter(((a, b)) => not is_known_cause(causes, a, b) and is_skipped(table, a, b, []))
   if untestable.is_empty() { return }
   fail :untestable_pairs(untestable.map(((a, b)) => (table.names[a], table.names[b])))
 }
@@ -46,7 +46,7 @@ pub fn find(search: Search) -> List<SkippedTest> {
       }
     }
 
-    if is_known(search.found.causes, first, second) { continue }
+    if is_known_cause(search.found.causes, first, second) { continue }
     if smallest_skipped_set(search, neighbors, first, second) is some(given) {
       found.push(SkippedTest { first, second, given })
     }
@@ -150,7 +150,7 @@ pub spec fn is_skipped_set(search: Search, a: Size, b: Size, set: [Size]) -> Boo
 // Whether this is a skipped test of a link, with a set that the search would otherwise try.
 pub spec fn is_of_link(search: Search, test: SkippedTest) -> Bool {
   search.found.links.has((test.first, test.second))
-    and not is_known(search.found.causes, test.first, test.second)
+    and not is_known_cause(search.found.causes, test.first, test.second)
     and is_skipped_set(search, test.first, test.second, test.given)
 }
 

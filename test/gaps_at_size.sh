@@ -1,5 +1,6 @@
 #!/bin/sh
-# With 5% of cells blank, 100 columns of 2,000 rows have to take seconds at most.
+# Catches a change that makes tables with gaps much slower. The limits are for these tables alone,
+# since no time is promised in general.
 set -e
 stet build bench/main.stet -o tmp/bench
 timeout 10 tmp/bench 100 2000 2 5

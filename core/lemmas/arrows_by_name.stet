@@ -99,14 +99,14 @@ pub proof fn evidence_is_heeded(
   judged: [Triple],
   pairs: [Pair],
   directions: [Direction],
-  known: Precedence,
+  orderings: Precedence,
   order: Precedence,
 ) {
   require are_named_triples(study, judged) and order.column_count() == study.table.names.size
   require all_go_forward(study.table, order, study.links, study.orderings)
   require pairs.size == study.links.size and directions.size == pairs.size
   require every at, (a, b) in pairs {
-    evidence.is_named(study.table, known, (a, b), directions[at], study.links[at])
+    evidence.is_named(study.table, orderings, (a, b), directions[at], study.links[at])
       and orientation.heeds(directions[at], judged, order, a, b)
       and orientation.heeds(directions[at], judged, order, b, a)
   }

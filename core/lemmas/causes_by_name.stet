@@ -33,7 +33,7 @@ pub proof fn known_causes_are_kept(
   require every at, (a, b) in facts.links {
     (not facts.causes.has((a, b)) or orientation.cites_cause(directions[at], a, b))
       and (not facts.causes.has((b, a)) or orientation.cites_cause(directions[at], b, a))
-      and not (skeleton.is_known(facts.causes, a, b) and links[at].has_untried_sets)
+      and not (skeleton.is_known_cause(facts.causes, a, b) and links[at].has_untried_sets)
   }
 
   claim every (cause, effect) in causes { promises.keeps_cause(links, cause, effect) }

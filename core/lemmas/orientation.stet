@@ -13,6 +13,6 @@ proof fn steps_can_be_premises(facts: Facts, directions: [Direction]) {
   }
 
   claim every step: Step {
-    if is_in_force(step, facts.known, directions) { facts.can_build_on(step) }
+    if is_in_force(step, facts.orderings, directions) { facts.can_build_on(step) }
   }
 }

@@ -8,7 +8,7 @@ pub spec fn are_named_facts(search: Search, study: Study, facts: Facts) -> Bool 
     and are_named_triples(study, facts.triples)
     and facts.links == search.found.links
     and identical(facts.causes, search.found.causes)
-    and knowledge.has_only_orderings(study.table, facts.known, study.orderings)
+    and knowledge.has_only_orderings(study.table, facts.orderings, study.orderings)
 }
 
 // Whether the links have these directions, which have reasons.
@@ -21,7 +21,7 @@ pub spec fn are_named_directions(
   directions.size == facts.links.size
     and links.size == facts.links.size
     and every at, pair in facts.links {
-      evidence.is_named(table, facts.known, pair, directions[at], links[at])
+      evidence.is_named(table, facts.orderings, pair, directions[at], links[at])
         and orientation.fits(directions[at], pair)
         and facts.are_behind(directions[at])
     }
@@ -51,12 +51,12 @@ proof fn citations_are_true(
   named: Arrow,
 ) {
   require are_named_facts(search, study, facts) and facts.are_behind_arrow(arrow)
-  require is_named_arrow(study.table, facts.known, arrow, named)
+  require is_named_arrow(study.table, facts.orderings, arrow, named)
   claim study.has_true_citations(named)
 
   verdicts_are_named(search, study, facts.triples)
   prove every step: Step {
-    if facts.known.has_step(step) { facts.known.has_path(step.0, step.1) }
+    if facts.orderings.has_step(step) { facts.orderings.has_path(step.0, step.1) }
   }
 
   match (arrow.rule, named.rule) {
@@ -75,7 +75,7 @@ proof fn reason_is_named(
   named: Arrow,
 ) {
   require are_named_facts(search, study, facts) and facts.are_behind_arrow(arrow)
-  require is_named_arrow(study.table, facts.known, arrow, named)
+  require is_named_arrow(study.table, facts.orderings, arrow, named)
   claim study.has_reason(named)
 
   citations_are_true(search, study, facts, arrow, named)
@@ -132,7 +132,7 @@ pub proof fn premises_are_drawn(
   require are_named_directions(table, links, facts, directions)
   require every direction in directions {
     if direction is :arrow(arrow) {
-      every step in arrow.premises { orientation.is_in_force(step, facts.known, directions) }
+      every step in arrow.premises { orientation.is_in_force(step, facts.orderings, directions) }
     }
   }
 
@@ -141,7 +141,7 @@ pub proof fn premises_are_drawn(
   }
 
   prove every step: Step {
-    if facts.known.has_step(step) { facts.known.has_path(step.0, step.1) }
+    if facts.orderings.has_step(step) { facts.orderings.has_path(step.0, step.1) }
   }
 }
 

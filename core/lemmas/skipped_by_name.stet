@@ -118,7 +118,7 @@ pub proof fn uncounted_tests_are_listed(study: Study, listed: [SkippedTest]) {
   require study.lists_skipped(listed)
   claim every test: Test {
     if is_linked(study.links, test.first, test.second)
-        and not is_known(study.causes, test.first, test.second)
+        and not is_known_cause(study.causes, test.first, test.second)
         and is_candidate(study.links, test)
         and test.given.size <= study.max_set_size
         and promises.is_reproducible(study.table, test)
@@ -141,7 +141,7 @@ pub proof fn uncounted_tests_are_listed(study: Study, listed: [SkippedTest]) {
 proof fn uncounted_test_is_skipped(study: Study, test: Test, skipped: SkippedTest) {
   require is_linked(study.links, test.first, test.second) and is_candidate(study.links, test)
   require test.given.size <= study.max_set_size
-  require not is_known(study.causes, test.first, test.second)
+  require not is_known_cause(study.causes, test.first, test.second)
   require promises.is_reproducible(study.table, test) and not promises.is_counted(study.table, test)
   require (skipped.first, skipped.second, skipped.given) == (test.first, test.second, test.given)
   claim study.skips(skipped)
