@@ -14,6 +14,7 @@ import ./core/masking
 import ./core/orientation
 import ./core/problems
 import ./core/promises
+import ./core/searches
 import ./core/skeleton
 import ./core/skipped_tests
 import ./core/subsets
@@ -291,8 +292,13 @@ pub fn learn(table: Table, significance: F64, options: Options = Options {}) -> 
   causes = knowledge.known_causes(table, options.known_causes, forbidden)
   skipped_tests.check_pairs(table, forbidden, causes)
   max_set_size = min(options.max_set_size, independence.largest_set(table))
-  found = skeleton.find(table, significance, max_set_size, forbidden, causes)
-  search = triples.Search { table, found, significance, max_set_size }
+  search = searches.Search(
+    table,
+    significance,
+    max_set_size,
+    skeleton.find(table, significance, max_set_size, forbidden, causes),
+  )
+  found = search.found
   judged = triples.find(search)
   sparse = triples.sparse(judged)
   oriented = orientation.orient(found.links, judged, orderings, causes)
@@ -310,9 +316,7 @@ pub fn learn(table: Table, significance: F64, options: Options = Options {}) -> 
   sorted_causes = causes.keys().sorted()
   learned = Graph {
     columns: table.names,
-    links: evidence.name_links(
-      table, found.links, oriented.directions, orderings, causes, max_set_size,
-    ),
+    links: evidence.name_links(search, oriented.directions, orderings),
     removals: named_removals,
     forbidden: named_forbidden,
     known_causes: sorted_causes.map(((a, b)) => (table.names[a], table.names[b])),

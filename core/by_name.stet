@@ -21,11 +21,12 @@ import ./precedence { Precedence, Step }
 import ./promises {
   Study, is_chain, are_links_sorted, are_tests_sorted, is_candidate, is_linked, is_route, separates,
 }
+import ./searches { Search }
 import ./skeleton { Pair, Skeleton, pair_of }
 import ./skipped_tests
 import ./subsets { is_rising }
 import ./tables { Table }
-import ./triples { Search, Triple }
+import ./triples { Triple }
 
 // Whether these are the skeleton's links and removals, by name.
 pub spec fn is_named_skeleton(

@@ -4,7 +4,8 @@ part wording
 import ./independence
 import ./orientation
 import ./precedence { Precedence, Step }
-import ./skeleton { Pair, is_known_cause, neighbors_of }
+import ./searches { Search }
+import ./skeleton { Pair, is_known_cause }
 import ./skipped_tests
 import ./tables { Table }
 import ./triples { Triple }
@@ -144,27 +145,24 @@ pub fn name_sparse(table: Table, middle: Size, ends: Pair) -> SparseTriple {
 }
 
 pub fn name_links(
-  table: Table,
-  pairs: [Pair],
+  search: Search,
   directions: [orientation.Direction],
   orderings: Precedence,
-  causes: Set<Step>,
-  max_set_size: Size,
 ) -> List<Link> {
-  claim result.size == pairs.size
-  claim every at, link in result { is_named(table, orderings, pairs[at], directions[at], link) }
-  claim every at, (a, b) in pairs {
-    if is_known_cause(causes, a, b) { not result[at].has_untried_sets }
+  claim result.size == search.found.links.size
+  claim every at, (a, b) in search.found.links {
+    is_named(search.table, orderings, (a, b), directions[at], result[at])
+      and not (is_known_cause(search.found.causes, a, b) and result[at].has_untried_sets)
   }
 
-  neighbors = neighbors_of(table.names.size, pairs)
-  List.filled_by(pairs.size, at => {
-    (a, b) = pairs[at]
+  Search { table, max_set_size, found, neighbors, .. } = search
+  List.filled_by(found.links.size, at => {
+    (a, b) = found.links[at]
     Link {
       first: table.names[a],
       second: table.names[b],
       direction: name_direction(table, orderings, directions[at]),
-      has_untried_sets: not is_known_cause(causes, a, b)
+      has_untried_sets: not is_known_cause(found.causes, a, b)
         and max(neighbors[a].size, neighbors[b].size) - 1 > max_set_size,
     }
   })

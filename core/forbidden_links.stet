@@ -1,15 +1,13 @@
 // Checks the caller's forbidden pairs against the data.
 import ./independence { Test, run_if_separating }
-import ./skeleton { Pair, neighbors_of }
+import ./searches { Search }
+import ./skeleton { Pair }
 import ./subsets { Candidates, is_near, is_rising }
-import ./triples { Search }
 
 // The forbidden pairs that no small enough set of either column's remaining neighbors separates.
 pub fn unexplained(search: Search) -> List<Pair> {
-  proved require search.is_finished()
   claim lists_unexplained(search, result)
 
-  neighbors = neighbors_of(search.table.names.size, search.found.links)
   forbidden = search.found.forbidden
   var found = List<Pair>()
   for at, (a, b) in forbidden {
@@ -17,18 +15,18 @@ pub fn unexplained(search: Search) -> List<Pair> {
       found.has(pair) == (forbidden[..at].has(pair) and not is_separable(search, pair))
     }
 
-    if not is_explained(search, neighbors, a, b) { found.push((a, b)) }
+    if not is_explained(search, a, b) { found.push((a, b)) }
   }
 
   found
 }
 
 // Small sets come first, since there are few of them and one usually settles it.
-fn is_explained(search: Search, neighbors: [List<Size>], a: Size, b: Size) -> Bool {
-  proved require skeleton.are_neighbors(neighbors, search.found.links)
-  proved require a < b < neighbors.size and neighbors.size == search.table.names.size
+fn is_explained(search: Search, a: Size, b: Size) -> Bool {
+  proved require a < b < search.table.names.size
   claim result == is_separable(search, (a, b))
 
+  neighbors = search.neighbors
   proof skeleton.candidates_are_near(neighbors, search.found.links)
   prove every test: Test {
     if is_near(neighbors, a, b, test.given) {

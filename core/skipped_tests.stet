@@ -2,10 +2,10 @@
 import ./independence { is_skipped, should_skip }
 import ./precedence { Step }
 import ./problems { Problem }
-import ./skeleton { Pair, is_known_cause, is_linked, neighbors_of }
+import ./searches { Search }
+import ./skeleton { Pair, is_known_cause, is_linked }
 import ./subsets { Candidates, is_near, is_rising }
 import ./tables { Table }
-import ./triples { Search }
 
 pub data SkippedTest { first: Size, second: Size, given: List<Size> }
 
@@ -27,12 +27,10 @@ pub fn check_pairs(table: Table, forbidden: Set<Pair>, causes: Set<Step>) fails 
 
 // For each link that isn't fully tested, its skipped test with the smallest set.
 pub fn find(search: Search) -> List<SkippedTest> {
-  proved require search.is_finished()
   claim lists_skipped(search, result)
 
   if not search.table.has_gaps() { return [] }
   links = search.found.links
-  neighbors = neighbors_of(search.table.names.size, links)
   var found = List<SkippedTest>()
   for at, (first, second) in links {
     invariant are_sorted(found)
@@ -47,7 +45,7 @@ pub fn find(search: Search) -> List<SkippedTest> {
     }
 
     if is_known_cause(search.found.causes, first, second) { continue }
-    if smallest_skipped_set(search, neighbors, first, second) is some(given) {
+    if smallest_skipped_set(search, first, second) is some(given) {
       found.push(SkippedTest { first, second, given })
     }
   }
@@ -55,14 +53,14 @@ pub fn find(search: Search) -> List<SkippedTest> {
   found
 }
 
-fn smallest_skipped_set(search: Search, neighbors: [List<Size>], a: Size, b: Size) -> List<Size>? {
-  proved require skeleton.are_neighbors(neighbors, search.found.links)
-  proved require a < b < neighbors.size
+fn smallest_skipped_set(search: Search, a: Size, b: Size) -> List<Size>? {
+  proved require a < b < search.table.names.size
   claim if result is some(set) { is_skipped_set(search, a, b, set) }
   claim every other: List<Size> {
     if is_skipped_set(search, a, b, other) { result is some(set) and is_no_later(set, other) }
   }
 
+  neighbors = search.neighbors
   prove every set: List<Size> {
     if is_near(neighbors, a, b, set) { set.size <= max(neighbors[a].size, neighbors[b].size) }
   } by {

@@ -5,7 +5,8 @@
 // the one that removed their link, so that no arrow rests on which set was tried first.
 import ./independence { Test, keeps_half }
 import ./problems { Problem }
-import ./skeleton { Pair, Skeleton, is_linked, neighbors_of, pair_of }
+import ./searches { Search }
+import ./skeleton { Pair, is_linked, pair_of }
 import ./subsets { Candidates, is_near, is_rising }
 import ./tables { Table }
 
@@ -23,49 +24,44 @@ pub fn Triple.other_end(self, end: Size) -> Size? {
   if end == @first { @second } else if end == @second { @first } else { none }
 }
 
-// The links and removals, and how they were searched for.
-pub data Search { table: read Table, found: read Skeleton, significance: F64, max_set_size: Size }
-
 // Judges every triple whose ends some set separates. The ends of the others are a forbidden pair,
 // about which the tests say nothing.
 pub fn find(search: Search) -> List<Triple> fails Problem {
-  proved require search.is_finished()
-  claim if succeeds { search.has_triples(result) }
+  claim if succeeds { has_triples(search, result) }
 
   found = search.found
-  neighbors = neighbors_of(search.table.names.size, found.links)
   var triples = List<Triple>()
   for at, test in found.removals {
-    invariant every done in found.removals[..at] { search.is_covered(triples, pair_of(done)) }
+    invariant every done in found.removals[..at] { is_covered(search, triples, pair_of(done)) }
 
-    triples.append(judge(search, neighbors, (test.first, test.second), test))
+    triples.append(judge(search, (test.first, test.second), test))
   }
 
   for at, pair in found.forbidden {
-    invariant every triple in triples { search.supports(triple) }
-    invariant every done in found.removals { search.is_covered(triples, pair_of(done)) }
-    invariant every done in found.forbidden[..at] { search.is_covered(triples, done) }
+    invariant every triple in triples { supports(search, triple) }
+    invariant every done in found.removals { is_covered(search, triples, pair_of(done)) }
+    invariant every done in found.forbidden[..at] { is_covered(search, triples, done) }
 
-    triples.append(judge(search, neighbors, pair, none))
+    triples.append(judge(search, pair, none))
   }
 
   triples
 }
 
 // The triples that have these ends.
-fn judge(search: Search, neighbors: [List<Size>], ends: Pair, removal: read Test?) -> List<Triple>
-    fails Problem {
-  proved require search.can_judge(neighbors, ends, removal)
+fn judge(search: Search, ends: Pair, removal: read Test?) -> List<Triple> fails Problem {
+  proved require can_judge(search, ends, removal)
   claim if succeeds {
-    search.is_covered(result, ends) and every triple in result { search.supports(triple) }
+    is_covered(search, result, ends) and every triple in result { supports(search, triple) }
   }
 
   (first, second) = ends
+  neighbors = search.neighbors
   middles = neighbors[first].filter(column => subsets.has_sorted(neighbors[second], column))
   if middles.is_empty() { return [] }
 
   var triples = List<Triple>()
-  witnesses = consult(search, neighbors, ends, removal, middles)
+  witnesses = consult(search, ends, removal, middles)
   for at, seen in witnesses {
     invariant every done in witnesses[..at] {
       (done.with_middle is none and done.without_middle is none) or any triple in triples {
@@ -90,21 +86,17 @@ pub fn sparse(triples: [Triple]) -> List<(Size, Pair)> {
 }
 
 // Runs every test of the ends, and sorts those that separate them by each middle column.
-fn consult(
-  search: Search,
-  neighbors: [List<Size>],
-  ends: Pair,
-  removal: read Test?,
-  middles: [Size],
-) -> List<Witnesses> fails Problem {
-  proved require search.can_judge(neighbors, ends, removal)
+fn consult(search: Search, ends: Pair, removal: read Test?, middles: [Size]) -> List<Witnesses>
+    fails Problem {
+  proved require can_judge(search, ends, removal)
   claim if succeeds {
     are_genuine(result, middles, search, ends) and every test: Test {
-      if search.separates(test, ends) { have_noted(result, test) }
+      if is_witness(search, test, ends) { have_noted(result, test) }
     }
   }
 
   (first, second) = ends
+  neighbors = search.neighbors
   proof skeleton.candidates_are_near(neighbors, search.found.links)
   prove every test: Test {
     if is_near(neighbors, first, second, test.given) {
@@ -122,7 +114,7 @@ fn consult(
   largest = min(search.max_set_size, max(neighbors[first].size, neighbors[second].size))
   for size in 0..largest + 1 {
     invariant every test: Test {
-      if search.separates(test, ends) {
+      if is_witness(search, test, ends) {
         have_noted(witnesses, test)
           or (size <= test.given.size <= largest and is_near(neighbors, first, second, test.given))
       }
@@ -136,7 +128,7 @@ fn consult(
       }
 
       invariant every test: Test {
-        if search.separates(test, ends) {
+        if is_witness(search, test, ends) {
           have_noted(witnesses, test)
             or candidates.is_ahead(test.given)
             or (size < test.given.size <= largest and is_near(neighbors, first, second, test.given))
@@ -198,45 +190,47 @@ fn Witnesses.verdict(self, table: Table, ends: Pair) -> Verdict? {
 // The claims above are written in terms of these definitions.
 
 // Whether this is one of the tests that a triple with these ends is judged by.
-pub spec fn Search.separates(self, test: Test, ends: Pair) -> Bool {
+pub spec fn is_witness(search: Search, test: Test, ends: Pair) -> Bool {
   pair_of(test) == ends
-    and not is_linked(@found.links, test.first, test.second)
-    and skeleton.is_evidence(@table, @significance, test)
-    and ((any removal in @found.removals { identical(removal, test) })
-      or (test.given.size <= @max_set_size and skeleton.is_candidate(@found.links, test)))
+    and not is_linked(search.found.links, test.first, test.second)
+    and skeleton.is_evidence(search.table, search.significance, test)
+    and ((any removal in search.found.removals { identical(removal, test) })
+      or (test.given.size <= search.max_set_size
+        and skeleton.is_candidate(search.found.links, test)))
 }
 
-pub spec fn Search.is_between(self, middle: Int, ends: Pair) -> Bool {
-  is_linked(@found.links, ends.0, middle) and is_linked(@found.links, ends.1, middle)
+pub spec fn is_between(search: Search, middle: Int, ends: Pair) -> Bool {
+  is_linked(search.found.links, ends.0, middle) and is_linked(search.found.links, ends.1, middle)
 }
 
 // Whether a triple is really there, and its verdict is what the tests say.
-pub spec fn Search.supports(self, triple: Triple) -> Bool {
+pub spec fn supports(search: Search, triple: Triple) -> Bool {
   ends = (triple.first, triple.second)
-  has_enough_rows = keeps_half(@table, triple.first, triple.second, [triple.middle])
+  has_enough_rows = keeps_half(search.table, triple.first, triple.second, [triple.middle])
   is_never_needed = every other: Test {
-    if @separates(other, ends) { not other.given.has(triple.middle) }
+    if is_witness(search, other, ends) { not other.given.has(triple.middle) }
   }
 
-  @is_between(triple.middle, ends) and match triple.verdict {
-    :collider(test) => @separates(test, ends) and is_never_needed and has_enough_rows
-    :too_few_rows =>
-      (any test: Test { @separates(test, ends) }) and is_never_needed and not has_enough_rows
-    :not_collider(test) => @separates(test, ends) and every other: Test {
-      if @separates(other, ends) { other.given.has(triple.middle) }
+  is_between(search, triple.middle, ends) and match triple.verdict {
+    :collider(test) => is_witness(search, test, ends) and is_never_needed and has_enough_rows
+    :too_few_rows => (any test: Test { is_witness(search, test, ends) })
+      and is_never_needed
+      and not has_enough_rows
+    :not_collider(test) => is_witness(search, test, ends) and every other: Test {
+      if is_witness(search, other, ends) { other.given.has(triple.middle) }
     }
-    :unclear(one, other) => @separates(one, ends)
+    :unclear(one, other) => is_witness(search, one, ends)
       and one.given.has(triple.middle)
-      and @separates(other, ends)
+      and is_witness(search, other, ends)
       and not other.given.has(triple.middle)
   }
 }
 
 // Whether every triple with these ends is listed, if anything separates them.
-pub spec fn Search.is_covered(self, triples: [Triple], ends: Pair) -> Bool {
+pub spec fn is_covered(search: Search, triples: [Triple], ends: Pair) -> Bool {
   every test: Test {
     every middle: Size {
-      if @separates(test, ends) and @is_between(middle, ends) {
+      if is_witness(search, test, ends) and is_between(search, middle, ends) {
         any triple in triples {
           (triple.first, triple.second) == ends and triple.middle == middle
         }
@@ -245,10 +239,10 @@ pub spec fn Search.is_covered(self, triples: [Triple], ends: Pair) -> Bool {
   }
 }
 
-pub spec fn Search.has_triples(self, triples: [Triple]) -> Bool {
+pub spec fn has_triples(search: Search, triples: [Triple]) -> Bool {
   opaque
-  (every triple in triples { @supports(triple) })
-    and every ends: Pair { @is_covered(triples, ends) }
+  (every triple in triples { supports(search, triple) })
+    and every ends: Pair { is_covered(search, triples, ends) }
 }
 
 pub spec fn lists_sparse(triples: [Triple], listed: [(Size, Pair)]) -> Bool {
@@ -259,23 +253,11 @@ pub spec fn lists_sparse(triples: [Triple], listed: [(Size, Pair)]) -> Bool {
   }
 }
 
-// Whether each pair is just one of linked, removed by a real test, and forbidden.
-pub spec fn Search.is_finished(self) -> Bool {
-  opaque
-  (every test in @found.removals { skeleton.is_evidence(@table, @significance, test) })
-    and any forbidden: Set<Pair> {
-      skeleton.is_partition(@found, @table.names.size, forbidden)
-        and every (a, b) in forbidden { a < b < @table.names.size }
-    }
-}
-
-spec fn Search.can_judge(self, neighbors: [List<Size>], ends: Pair, removal: Test?) -> Bool {
-  skeleton.are_neighbors(neighbors, @found.links)
-    and neighbors.size == @table.names.size
-    and ends.0 < ends.1 < neighbors.size
-    and not is_linked(@found.links, ends.0, ends.1)
-    and (if removal is some(test) { @separates(test, ends) } else { true })
-    and every test in @found.removals {
+spec fn can_judge(search: Search, ends: Pair, removal: Test?) -> Bool {
+  ends.0 < ends.1 < search.table.names.size
+    and not is_linked(search.found.links, ends.0, ends.1)
+    and (if removal is some(test) { is_witness(search, test, ends) } else { true })
+    and every test in search.found.removals {
       if pair_of(test) == ends { identical(removal, some(test)) }
     }
 }
@@ -285,12 +267,12 @@ spec fn are_genuine(witnesses: [Witnesses], middles: [Size], search: Search, end
   witnesses.size == middles.size and every at, seen in witnesses {
     seen.middle == middles[at]
       and (if seen.with_middle is some(test) {
-        search.separates(test, ends) and test.given.has(seen.middle)
+        is_witness(search, test, ends) and test.given.has(seen.middle)
       } else {
         true
       })
       and if seen.without_middle is some(test) {
-        search.separates(test, ends) and not test.given.has(seen.middle)
+        is_witness(search, test, ends) and not test.given.has(seen.middle)
       } else {
         true
       }

@@ -3,7 +3,7 @@ import /tests/samples { exact, exact_level }
 
 fn triples_of(table: Table, level: F64, forbidden: [(Size, Size)] = []) -> List<Triple> {
   found = skeleton.find(table, level, 3, Set.of(forbidden), Set())
-  find(Search { table, found, significance: level, max_set_size: 3 })
+  find(Search(table, level, 3, found))
 }
 
 test "a common effect is a collider" {

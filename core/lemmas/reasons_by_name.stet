@@ -4,7 +4,7 @@ part of by_name
 // Whether these are the facts that the study describes.
 pub spec fn are_named_facts(search: Search, study: Study, facts: Facts) -> Bool {
   is_named_search(search, study)
-    and search.has_triples(facts.triples)
+    and triples.has_triples(search, facts.triples)
     and are_named_triples(study, facts.triples)
     and facts.links == search.found.links
     and identical(facts.causes, search.found.causes)
@@ -28,15 +28,15 @@ pub spec fn are_named_directions(
 }
 
 proof fn verdicts_are_named(search: Search, study: Study, judged: [Triple]) {
-  require is_named_search(search, study) and search.has_triples(judged)
+  require is_named_search(search, study) and triples.has_triples(search, judged)
   require are_named_triples(study, judged)
 
   spec names = study.table.names
   claim every triple in judged {
     max(triple.first, max(triple.middle, triple.second)) < names.size and match triple.verdict {
-      :collider(test) => search.separates(test, (triple.first, triple.second))
+      :collider(test) => triples.is_witness(search, test, (triple.first, triple.second))
         and study.is_collider(names[triple.first], names[triple.middle], names[triple.second])
-      :not_collider(test) => search.separates(test, (triple.first, triple.second))
+      :not_collider(test) => triples.is_witness(search, test, (triple.first, triple.second))
         and study.needs_middle(names[triple.first], names[triple.middle], names[triple.second])
       :unclear(_, _) | :too_few_rows => true
     }

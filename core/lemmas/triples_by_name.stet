@@ -7,13 +7,13 @@ pub spec fn is_named_search(search: Search, study: Study) -> Bool {
     and search.max_set_size == study.max_set_size
     and is_named_skeleton(study.table, search.found, study.links, study.removals)
     and holds_causes(study.table, search.found.causes, study.causes)
-    and search.is_finished()
 }
 
 proof fn witness_has_a_number(search: Search, study: Study, test: Test, a: Text, b: Text) {
   require is_named_search(search, study) and study.is_witness(test, a, b)
   claim any numbered: independence.Test {
-    is_named_test(study.table, numbered, test) and search.separates(numbered, pair_of(numbered))
+    is_named_test(study.table, numbered, test)
+      and triples.is_witness(search, numbered, pair_of(numbered))
   }
 
   prove every numbered: independence.Test {
@@ -31,7 +31,7 @@ proof fn named_test_is_a_witness(
   numbered: independence.Test,
   test: Test,
 ) {
-  require is_named_search(search, study) and search.separates(numbered, pair_of(numbered))
+  require is_named_search(search, study) and triples.is_witness(search, numbered, pair_of(numbered))
   require is_named_test(study.table, numbered, test)
   claim study.is_witness(test, test.first, test.second)
 
@@ -39,7 +39,7 @@ proof fn named_test_is_a_witness(
 }
 
 proof fn witness_has_a_name(search: Search, study: Study, numbered: independence.Test) {
-  require is_named_search(search, study) and search.separates(numbered, pair_of(numbered))
+  require is_named_search(search, study) and triples.is_witness(search, numbered, pair_of(numbered))
   claim any test: Test {
     is_named_test(study.table, numbered, test) and study.is_witness(test, test.first, test.second)
   }
@@ -59,7 +59,7 @@ proof fn witness_has_a_name(search: Search, study: Study, numbered: independence
 // Whether some witness for two columns has the middle one in its set, or lacks it, as `has` says.
 spec fn has_witness(search: Search, ends: Pair, middle: Size, has: Bool) -> Bool {
   any test: independence.Test {
-    search.separates(test, ends) and test.given.has(middle) == has
+    triples.is_witness(search, test, ends) and test.given.has(middle) == has
   }
 }
 
@@ -81,7 +81,7 @@ proof fn witnesses_agree(search: Search, study: Study, a: Size, middle: Size, b:
   }
 
   prove every numbered: independence.Test {
-    if search.separates(numbered, (a, b)) and numbered.given.has(middle) == has {
+    if triples.is_witness(search, numbered, (a, b)) and numbered.given.has(middle) == has {
       any test: Test {
         study.is_witness(test, names[a], names[b]) and test.given.has(names[middle]) == has
       }
@@ -115,9 +115,9 @@ pub spec fn are_named_triples(study: Study, judged: [Triple]) -> Bool {
 }
 
 proof fn listed_as_witnessed(search: Search, judged: [Triple], a: Size, middle: Size, b: Size) {
-  require search.has_triples(judged) and a <= b
+  require triples.has_triples(search, judged) and a <= b
 
-  spec is_between = search.is_between(middle, (a, b))
+  spec is_between = triples.is_between(search, middle, (a, b))
   spec inside = has_witness(search, (a, b), middle, true)
   spec outside = has_witness(search, (a, b), middle, false)
   spec has_enough_rows = independence.keeps_half(search.table, a, b, [middle])
@@ -145,7 +145,7 @@ proof fn verdicts_agree(
   middle: Size,
   b: Size,
 ) {
-  require is_named_search(search, study) and search.has_triples(judged)
+  require is_named_search(search, study) and triples.has_triples(search, judged)
   require a <= b < study.table.names.size and middle < study.table.names.size
 
   spec names = study.table.names
@@ -169,7 +169,7 @@ proof fn verdicts_agree(
 }
 
 pub proof fn triples_agree(search: Search, study: Study, judged: [Triple]) {
-  require is_named_search(search, study) and search.has_triples(judged)
+  require is_named_search(search, study) and triples.has_triples(search, judged)
 
   spec names = study.table.names
   claim are_named_triples(study, judged)
@@ -199,7 +199,7 @@ pub proof fn sparse_triples_agree(
   sparse: [(Size, Pair)],
   listed: [SparseTriple],
 ) {
-  require is_named_search(search, study) and search.has_triples(judged)
+  require is_named_search(search, study) and triples.has_triples(search, judged)
   require triples.lists_sparse(judged, sparse) and listed.size == sparse.size
   require every at, (middle, ends) in sparse {
     evidence.is_named_sparse(study.table, middle, ends, listed[at])
