@@ -2,7 +2,7 @@
 import ./independence { Test, run_if_separating }
 import ./searches { Search }
 import ./skeleton { Pair }
-import ./subsets { Candidates, is_near, is_rising }
+import ./subsets { is_rising }
 
 // The forbidden pairs that no small enough set of either column's remaining neighbors separates.
 pub fn unexplained(search: Search) -> List<Pair> {
@@ -26,39 +26,18 @@ fn is_explained(search: Search, a: Size, b: Size) -> Bool {
   proved require a < b < search.table.names.size
   claim result == is_separable(search, (a, b))
 
-  neighbors = search.neighbors
-  proof skeleton.candidates_are_near(neighbors, search.found.links)
-  prove every test: Test {
-    if is_near(neighbors, a, b, test.given) {
-      test.given.size <= max(neighbors[a].size, neighbors[b].size)
+  var sets = search.neighbor_sets(a, b)
+  while sets.advance() {
+    invariant every set: List<Size> {
+      if sets.is_ahead(set) { search.tries(a, b, set) }
     }
-  } by {
-    // The set may be of either column's neighbors.
-    subsets.is_smaller(test.given, neighbors[a], b)
-    subsets.is_smaller(test.given, neighbors[b], a)
-  }
 
-  largest = min(search.max_set_size, max(neighbors[a].size, neighbors[b].size))
-  for size in 0..largest + 1 {
     invariant every test: Test {
-      if explains(search, test, (a, b)) { size <= test.given.size }
+      if explains(search, test, (a, b)) { sets.is_ahead(test.given) }
     }
 
-    var candidates = Candidates(neighbors, a, b, size)
-    while candidates.advance() {
-      invariant every set: List<Size> {
-        if candidates.is_ahead(set) { set.size == size and is_near(neighbors, a, b, set) }
-      }
-
-      invariant every test: Test {
-        if explains(search, test, (a, b)) {
-          size < test.given.size or candidates.is_ahead(test.given)
-        }
-      }
-
-      test = run_if_separating(search.table, search.significance, a, b, candidates.set())
-      if test is not none { return true }
-    }
+    test = run_if_separating(search.table, search.significance, a, b, sets.set())
+    if test is not none { return true }
   }
 
   false
@@ -68,8 +47,7 @@ fn is_explained(search: Search, a: Size, b: Size) -> Bool {
 
 pub spec fn explains(search: Search, test: Test, pair: Pair) -> Bool {
   skeleton.pair_of(test) == pair
-    and test.given.size <= search.max_set_size
-    and skeleton.is_candidate(search.found.links, test)
+    and search.tries(test.first, test.second, test.given)
     and skeleton.is_evidence(search.table, search.significance, test)
 }
 

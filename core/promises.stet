@@ -40,11 +40,17 @@ pub spec fn has_proper_set(test: Test) -> Bool {
   is_rising(test.given) and not test.given.has(test.first) and not test.given.has(test.second)
 }
 
-// Whether a test's set is all neighbors of one of its two columns.
+// Whether a set is sorted, has neither of two columns, and is all neighbors of one of them.
+pub spec fn is_neighbor_set(links: [Link], a: Text, b: Text, set: [Text]) -> Bool {
+  is_rising(set)
+    and not set.has(a)
+    and not set.has(b)
+    and ((every name in set { is_linked(links, a, name) })
+      or every name in set { is_linked(links, b, name) })
+}
+
 pub spec fn is_candidate(links: [Link], test: Test) -> Bool {
-  has_proper_set(test)
-    and ((every name in test.given { is_linked(links, test.first, name) })
-      or every name in test.given { is_linked(links, test.second, name) })
+  is_neighbor_set(links, test.first, test.second, test.given)
 }
 
 // Whether no smaller set of neighbors separates a test's columns, and none as small does it better.
@@ -252,11 +258,7 @@ pub spec fn Study.skips(self, test: SkippedTest) -> Bool {
     and is_linked(@links, test.first, test.second)
     and not is_known_cause(@causes, test.first, test.second)
     and test.given.size <= @max_set_size
-    and is_rising(test.given)
-    and not test.given.has(test.first)
-    and not test.given.has(test.second)
-    and ((every name in test.given { is_linked(@links, test.first, name) })
-      or every name in test.given { is_linked(@links, test.second, name) })
+    and is_neighbor_set(@links, test.first, test.second, test.given)
     and is_skipped(@table, test)
 }
 

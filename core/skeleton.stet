@@ -303,11 +303,17 @@ pub spec fn has_proper_set(test: Test) -> Bool {
   is_rising(test.given) and not test.given.has(test.first) and not test.given.has(test.second)
 }
 
-// Whether a test's set is all neighbors of one of its two columns.
+// Whether a set is sorted, has neither of two columns, and is all neighbors of one of them.
+pub spec fn is_neighbor_set(links: [Pair], a: Size, b: Size, set: [Size]) -> Bool {
+  is_rising(set)
+    and not set.has(a)
+    and not set.has(b)
+    and ((every column in set { is_linked(links, a, column) })
+      or every column in set { is_linked(links, b, column) })
+}
+
 pub spec fn is_candidate(links: [Pair], test: Test) -> Bool {
-  has_proper_set(test)
-    and ((every column in test.given { is_linked(links, test.first, column) })
-      or every column in test.given { is_linked(links, test.second, column) })
+  is_neighbor_set(links, test.first, test.second, test.given)
 }
 
 // Whether, among the tests of a pair with sets of one size, a weaker correlation passes the level

@@ -3,8 +3,7 @@ import ./independence { is_skipped, should_skip }
 import ./precedence { Step }
 import ./problems { Problem }
 import ./searches { Search }
-import ./skeleton { Pair, is_known_cause, is_linked }
-import ./subsets { Candidates, is_near, is_rising }
+import ./skeleton { Pair, is_known_cause }
 import ./tables { Table }
 
 pub data SkippedTest { first: Size, second: Size, given: List<Size> }
@@ -53,6 +52,8 @@ pub fn find(search: Search) -> List<SkippedTest> {
   found
 }
 
+// Of those that are as small, the first by its names. That needn't be the first that's found, since
+// the sets of one column's neighbors come before the other's.
 fn smallest_skipped_set(search: Search, a: Size, b: Size) -> List<Size>? {
   proved require a < b < search.table.names.size
   claim if result is some(set) { is_skipped_set(search, a, b, set) }
@@ -60,89 +61,39 @@ fn smallest_skipped_set(search: Search, a: Size, b: Size) -> List<Size>? {
     if is_skipped_set(search, a, b, other) { result is some(set) and is_no_later(set, other) }
   }
 
-  neighbors = search.neighbors
-  prove every set: List<Size> {
-    if is_near(neighbors, a, b, set) { set.size <= max(neighbors[a].size, neighbors[b].size) }
-  } by {
-    // The set may be of either column's neighbors.
-    subsets.is_smaller(set, neighbors[a], b)
-    subsets.is_smaller(set, neighbors[b], a)
-  }
-
-  largest = min(search.max_set_size, max(neighbors[a].size, neighbors[b].size))
-  for size in 0..largest + 1 {
-    // No smaller set is skipped, so the first that's found is the smallest.
-    invariant every other: List<Size> {
-      if is_skipped_set(search, a, b, other) { size <= other.size }
-    }
-
-    if first_skipped_set(search.table, neighbors, a, b, size) is some(set) { return set }
-  }
-
-  none
-}
-
-// The first by its names. That needn't be the first that's found, since all the sets of one
-// column's neighbors come before the other's.
-fn first_skipped_set(
-  table: Table,
-  neighbors: [List<Size>],
-  a: Size,
-  b: Size,
-  size: Size,
-) -> List<Size>? {
-  proved require every near in neighbors { is_rising(near) }
-  claim if result is some(set) {
-    set.size == size and is_near(neighbors, a, b, set) and should_skip(table, a, b, set)
-  }
-
-  claim every other: List<Size> {
-    if other.size == size and is_near(neighbors, a, b, other) and should_skip(table, a, b, other) {
-      result is some(set) and set <= other
-    }
-  }
-
-  var first: List<Size>? = none
-  var candidates = Candidates(neighbors, a, b, size)
-  while candidates.advance() {
+  var smallest: List<Size>? = none, sets = search.neighbor_sets(a, b)
+  while sets.advance() {
     invariant every set: List<Size> {
-      if candidates.is_ahead(set) { set.size == size and is_near(neighbors, a, b, set) }
+      if sets.is_ahead(set) { search.tries(a, b, set) }
     }
 
-    invariant if first is some(set) {
-      set.size == size and is_near(neighbors, a, b, set) and should_skip(table, a, b, set)
-    }
-
-    invariant every other: List<Size> {
-      if other.size == size
-          and is_near(neighbors, a, b, other)
-          and should_skip(table, a, b, other) {
-        candidates.is_ahead(other) or (first is some(set) and set <= other)
+    invariant if smallest is some(set) {
+      is_skipped_set(search, a, b, set) and every other: List<Size> {
+        if sets.is_ahead(other) { set.size <= other.size }
       }
     }
 
-    if first is some(set) and set < candidates.set() { continue }
-    if is_skipped(table, a, b, candidates.set()) { first = candidates.set() }
+    invariant every other: List<Size> {
+      if is_skipped_set(search, a, b, other) {
+        sets.is_ahead(other) or (smallest is some(set) and is_no_later(set, other))
+      }
+    }
+
+    if smallest is some(set) {
+      if set.size < sets.set().size { break }
+      if set < sets.set() { continue }
+    }
+
+    if is_skipped(search.table, a, b, sets.set()) { smallest = sets.set() }
   }
 
-  first
+  smallest
 }
 
 // The claims above are written in terms of these definitions.
 
-// Whether a set is sorted, has neither of two columns, and is all neighbors of one of them.
-pub spec fn is_candidate(links: [Pair], a: Size, b: Size, set: [Size]) -> Bool {
-  is_rising(set)
-    and not set.has(a)
-    and not set.has(b)
-    and ((every column in set { is_linked(links, a, column) })
-      or every column in set { is_linked(links, b, column) })
-}
-
 pub spec fn is_skipped_set(search: Search, a: Size, b: Size, set: [Size]) -> Bool {
-  set.size <= search.max_set_size
-    and is_candidate(search.found.links, a, b, set)
-    and should_skip(search.table, a, b, set)
+  search.tries(a, b, set) and should_skip(search.table, a, b, set)
 }
 
 // Whether this is a skipped test of a link, with a set that the search would otherwise try.

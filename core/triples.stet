@@ -7,7 +7,7 @@ import ./independence { Test, keeps_half }
 import ./problems { Problem }
 import ./searches { Search }
 import ./skeleton { Pair, is_linked, pair_of }
-import ./subsets { Candidates, is_near, is_rising }
+import ./subsets { is_rising }
 import ./tables { Table }
 
 pub type Verdict =
@@ -96,49 +96,23 @@ fn consult(search: Search, ends: Pair, removal: read Test?, middles: [Size]) -> 
   }
 
   (first, second) = ends
-  neighbors = search.neighbors
-  proof skeleton.candidates_are_near(neighbors, search.found.links)
-  prove every test: Test {
-    if is_near(neighbors, first, second, test.given) {
-      test.given.size <= max(neighbors[first].size, neighbors[second].size)
-    }
-  } by {
-    // The set may be of either column's neighbors.
-    subsets.is_smaller(test.given, neighbors[first], second)
-    subsets.is_smaller(test.given, neighbors[second], first)
-  }
 
   // The removal's own set counts too, even if its columns are no longer neighbors.
   var witnesses = middles.map(middle => Witnesses { middle })
   if removal is some(test) { record(edit witnesses, test) }
-  largest = min(search.max_set_size, max(neighbors[first].size, neighbors[second].size))
-  for size in 0..largest + 1 {
+  var sets = search.neighbor_sets(first, second)
+  while sets.advance() {
+    invariant are_genuine(witnesses, middles, search, ends)
+    invariant every set: List<Size> {
+      if sets.is_ahead(set) { search.tries(first, second, set) }
+    }
+
     invariant every test: Test {
-      if is_witness(search, test, ends) {
-        have_noted(witnesses, test)
-          or (size <= test.given.size <= largest and is_near(neighbors, first, second, test.given))
-      }
+      if is_witness(search, test, ends) { have_noted(witnesses, test) or sets.is_ahead(test.given) }
     }
 
-    var candidates = Candidates(neighbors, first, second, size)
-    while candidates.advance() {
-      invariant are_genuine(witnesses, middles, search, ends)
-      invariant every set: List<Size> {
-        if candidates.is_ahead(set) { set.size == size and is_near(neighbors, first, second, set) }
-      }
-
-      invariant every test: Test {
-        if is_witness(search, test, ends) {
-          have_noted(witnesses, test)
-            or candidates.is_ahead(test.given)
-            or (size < test.given.size <= largest and is_near(neighbors, first, second, test.given))
-        }
-      }
-
-      test =
-        independence.run_unless_skipped(search.table, first, second, candidates.set()) else continue
-      if test.separates(search.significance) { record(edit witnesses, test) }
-    }
+    test = independence.run_unless_skipped(search.table, first, second, sets.set()) else continue
+    if test.separates(search.significance) { record(edit witnesses, test) }
   }
 
   witnesses
@@ -195,8 +169,7 @@ pub spec fn is_witness(search: Search, test: Test, ends: Pair) -> Bool {
     and not is_linked(search.found.links, test.first, test.second)
     and skeleton.is_evidence(search.table, search.significance, test)
     and ((any removal in search.found.removals { identical(removal, test) })
-      or (test.given.size <= search.max_set_size
-        and skeleton.is_candidate(search.found.links, test)))
+      or search.tries(test.first, test.second, test.given))
 }
 
 pub spec fn is_between(search: Search, middle: Int, ends: Pair) -> Bool {

@@ -1,7 +1,7 @@
 // How the sets that the search tries relate to the links.
 part of skeleton
 
-pub proof fn candidates_are_near(neighbors: [List<Size>], links: [Pair]) {
+proof fn candidates_are_near(neighbors: [List<Size>], links: [Pair]) {
   require are_neighbors(neighbors, links)
   claim every test: Test {
     if max(test.first, test.second) < neighbors.size {
