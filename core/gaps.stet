@@ -30,10 +30,10 @@ fn summarize_with_gaps(columns: [ColumnWithGaps]) -> Table fails TableError {
   }
 
   names = columns.map(column => column.name)
-  length = common_length(names, columns.map(column => column.values.size))
+  check_names_and_lengths(names, columns.map(column => column.values.size))
   for column in columns { check_values(column) }
   rows = List
-    .filled_by(length, row => Size(row))
+    .filled_by(columns[0].values.size, row => Size(row))
     .filter(row => columns.any(column => column.values[row] is not none))
   series = columns.map(column => Series(column, rows))
   has_gaps = series.any(one => not one.gaps.is_empty())
@@ -115,11 +115,9 @@ internal fn Table.correlations_among(self, columns: [Size]) -> List<List<F64>> f
 
   rows = lost.complement(@row_count).list()
   correlate(columns.map(column => {
-    (name, values) = (@names[column], @series[column].values)
-    standardize(Column { name, values: rows.map(row => values[row]) }) catch error {
-      if error is :constant(_) { fail Obstacle.never_varies(name) }
-      panic("a table's values are finite")
-    }
+    values = @series[column].values
+    arithmetic.standardize(rows.map(row => values[row]))
+      else fail Obstacle.never_varies(@names[column])
   }))
 }
 

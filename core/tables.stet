@@ -1,9 +1,10 @@
 // A table of measurements, checked and reduced to what the tests need.
-part gaps, gap_sums
+part csv_reading, gaps, gap_sums
 
 import bitset { BitSet }
 import csv
 import math
+import ./arithmetic { correlate, dot }
 import ./problems { Obstacle, Problem }
 import ./subsets { is_rising }
 
@@ -71,98 +72,6 @@ pub fn Table.with_gaps(take columns: List<ColumnWithGaps>) -> Table fails TableE
   summarize_with_gaps(columns)
 }
 
-// Reads a header of names and then rows of numbers, ignoring spaces around each. A missing value is
-// refused, since dropping its row or filling it in can create links, and is the caller's to choose.
-// The columns in `leave_out`, such as ids and dates, aren't read, even if several have one name.
-pub fn Table.from_csv(text: Str, separator: csv.Separator = ',', leave_out: [Text] = []) -> Table
-    fails TableError {
-  var columns = List<Column>()
-  for (name, values) in take read_columns(text, separator, leave_out, number_in) {
-    columns.push(Column { name, values })
-  }
-
-  Table(columns)
-}
-
-// The same, except that a cell is a gap if it's empty or is one of the markers. A row with no value
-// in any kept column isn't counted.
-pub fn Table.from_csv_with_gaps(
-  text: Str,
-  separator: csv.Separator = ',',
-  leave_out: [Text] = [],
-  markers: [Text] = ["NA"],
-) -> Table fails TableError {
-  cells = read_columns<F64?>(text, separator, leave_out, (cell, name, line) => {
-    is_gap = cell.is_empty() or markers.any(marker => marker.trim() == cell)
-    if is_gap { none } else { number_in(cell, name, line) }
-  })
-
-  var columns = List<ColumnWithGaps>()
-  for (name, values) in take cells { columns.push(ColumnWithGaps { name, values }) }
-  Table.with_gaps(columns)
-}
-
-fn number_in(cell: Str, name: Str, line: Size) -> F64 fails TableError {
-  cell.to_float() else fail :not_a_number(name, line)
-}
-
-// Returns each kept column's name and values. `value_of` gets a cell, its column's name and its
-// line.
-fn read_columns<T: Plain>(
-  text: Str,
-  separator: csv.Separator,
-  leave_out: [Text],
-  value_of: fn(Str, Str, Size) -> T fails TableError,
-) -> List<(Text, List<T>)> fails TableError {
-  // Strict CSV allows no space beside a quote. Repairing that takes longer than reading does.
-  leniency = csv.Leniency { trim_around_quotes: true }
-  strict: Text = if text.has('"') { csv.repair(text, separator, leniency) } else { text }
-
-  // `csv.named_reader` would refuse a repeated name, even one that's to be left out.
-  var reader = csv.reader(strict, separator)
-  has_header = reader.next() catch error { fail :bad_csv(error) }
-  names: List<Text> = if has_header { reader.row.map(name => Text(name.trim())) } else { [] }
-  kept = kept_positions(names, leave_out)
-  var columns = kept.map(at => (names[at], List<T>()))
-  while next_row(edit reader, names.size) {
-    for at, edit (name, values) in columns {
-      values.push(value_of(reader.row[kept[at]].trim(), name, reader.line))
-    }
-  }
-
-  columns
-}
-
-// Where the columns that aren't left out are in a header.
-fn kept_positions(names: [Text], leave_out: [Text]) -> List<Int> fails TableError {
-  kept = List.filled_by(names.size, at => at).filter(at => not leave_out.has(names[at]))
-  sorted = kept.map(at => names[at]).sorted()
-  for at in 1..sorted.size {
-    if sorted[at] == sorted[at - 1] { fail :duplicate_name(sorted[at]) }
-  }
-
-  for name in leave_out {
-    if not names.has(name) { fail :no_such_column(name) }
-  }
-
-  kept
-}
-
-// Reads a row that has to have this many cells, or returns false if there are no more.
-fn next_row(edit reader: csv.Reader, cell_count: Size) -> Bool fails TableError {
-  reader.max_cells = cell_count
-  has_row = reader.next() catch error {
-    kind = if error.kind is :too_many_cells { csv.ErrorKind.wrong_cell_count } else { error.kind }
-    fail :bad_csv(csv.ParseError { line: error.line, kind })
-  }
-
-  if has_row and reader.row.size < cell_count {
-    fail :bad_csv(csv.ParseError { line: reader.line, kind: :wrong_cell_count })
-  }
-
-  has_row
-}
-
 fn summarize(columns: [Column]) -> Table fails TableError {
   proved require every i in 0..columns.size {
     every j in 0..i { columns[j].name <= columns[i].name }
@@ -171,77 +80,43 @@ fn summarize(columns: [Column]) -> Table fails TableError {
   claim if succeeds { result.names == columns.map(column => column.name) }
 
   names = columns.map(column => column.name)
-  row_count = common_length(names, columns.map(column => column.values.size))
+  check_names_and_lengths(names, columns.map(column => column.values.size))
+  row_count = columns[0].values.size
   if row_count < min_rows { fail :too_few_rows(row_count) }
   standardized = columns.map(column => standardize(column))
   Table { names, row_count, correlations: correlate(standardized) }
 }
 
-// Checks that some sorted columns have distinct names and one length, and returns it.
-fn common_length(names: [Text], lengths: [Size]) -> Size fails TableError {
-  proved require every i in 0..names.size {
-    every j in 0..i { names[j] <= names[i] }
-  }
-
+// Checks that there are columns, with distinct names and one length. Of two faults, it names the
+// one at the earlier column.
+fn check_names_and_lengths(names: [Text], lengths: [Size]) fails TableError {
+  proved require names.is_sorted()
   claim if succeeds { is_rising(names) }
 
   length = lengths.first() else fail :too_few_rows(0)
-  for at, name in names {
-    if at > 0 and name == names[at - 1] { fail :duplicate_name(name) }
-    if lengths[at] != length { fail :uneven_columns(names[0], name) }
+  if lengths.find_where(other => other != length) is some(at) {
+    check_distinct(names[..at + 1])
+    fail :uneven_columns(names[0], names[at])
   }
 
-  length
+  check_distinct(names)
 }
 
-// Shifts and scales a column to a mean of 0 and a length of 1.
+fn check_distinct(names: [Text]) fails TableError {
+  proved require names.is_sorted()
+  claim if succeeds { is_rising(names) }
+
+  for at in 1..names.size {
+    if names[at] == names[at - 1] { fail :duplicate_name(names[at]) }
+  }
+}
+
 fn standardize(column: Column) -> List<F64> fails TableError {
-  var largest = 0.0
-  for row, value in column.values {
-    if not value.is_finite() { fail :not_finite(column.name, row) }
-    largest = max(largest, value.abs())
+  if column.values.find_where(value => not value.is_finite()) is some(row) {
+    fail :not_finite(column.name, row)
   }
 
-  if column.values.all(value => value == column.values[0]) { fail :constant(column.name) }
-
-  // Scaling by a power of two is exact, and keeps the squares from overflowing or vanishing.
-  (_, exponent) = largest.frexp()
-  var values = column.values.map(value => value.ldexp(-exponent))
-
-  // The second pass removes the first mean's rounding error, which matters under a large offset.
-  for _ in 0..2 {
-    mean = math.sum(values) / F64(values.size)
-    for edit value in values { value -= mean }
-  }
-
-  length = dot(values, values).sqrt()
-  for edit value in values { value /= length }
-  values
-}
-
-fn correlate(standardized: [List<F64>]) -> List<List<F64>> {
-  var matrix = List.filled(standardized.size, List.filled(standardized.size, 1.0))
-  for a in 0..standardized.size {
-    for b in 0..a {
-      correlation = dot(standardized[a], standardized[b])
-      matrix[a][b] = correlation
-      matrix[b][a] = correlation
-    }
-  }
-
-  matrix
-}
-
-// Adds up in blocks, so that a long table's rounding errors don't pile up in one total.
-fn dot(a: [F64], b: [F64]) -> F64 {
-  block = 1024
-  var total = 0.0
-  for start in 0..a.size by block {
-    end = min(start + block, a.size)
-    total += math.dot(a[start..end], b[start..end])
-  }
-
-  total
+  arithmetic.standardize(column.values) else fail :constant(column.name)
 }
 
 internal fn Table.names_of(self, columns: [Size]) -> List<Text> {

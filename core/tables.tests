@@ -36,6 +36,14 @@ test "a name can't be used twice" {
   expect Table(columns) fails :duplicate_name("a")
 }
 
+test "of a repeated name and an uneven length, the fault at the earlier column is named" {
+  (a, b) = (Column { name: "a", values: xs }, Column { name: "b", values: xs })
+  short = Column { name: "b", values: xs[..4] }
+  expect Table([a, a, short]) fails :duplicate_name("a")
+  expect Table([a, b, short]) fails :duplicate_name("b")
+  expect Table([a, short, b]) fails :uneven_columns("a", "b")
+}
+
 test "any table that's accepted has a correlation from -1 to 1" (rows: List<(F64, F64)>) {
   table = of(rows.map(row => row.0), rows.map(row => row.1)) catch _ { return }
   expect table.correlation(0, 1).abs() <= 1.0 + 1e-14
