@@ -1,4 +1,4 @@
-// A quick way to run a test that has lost rows, from sums that many tests share.
+// Runs a test that has lost rows from sums that many tests share, which is its quickest route.
 //
 // The rows that a test loses are its columns' gaps, so it takes each column's sums off the whole
 // table's. That takes off a row with several gaps too often, and only those few have to be read.
@@ -19,16 +19,16 @@ type GapSums {
 
 fn pair_index(a: Size, b: Size) -> Int { max(a, b) * (max(a, b) + 1) / 2 + min(a, b) }
 
-// Each column's sums, or an empty list if the table is too wide for them, or its gaps coincide so
+// Each column's sums, or none if the table is too wide for them, or its gaps coincide so
 // often that their lists would outgrow its values, and save little.
-fn sum_gaps(series: [Series], row_count: Size) -> List<GapSums> {
-  if series.size > max_summed_columns { return [] }
+fn sum_gaps(series: [Series], row_count: Size) -> List<GapSums>? {
+  if series.size > max_summed_columns { return none }
   var shared_count = 0
   for at, one in series {
     for other in series[..at] { shared_count += one.gaps.count_shared(other.gaps) }
   }
 
-  if shared_count > series.size * row_count { return [] }
+  if shared_count > series.size * row_count { return none }
   series.map(one => GapSums(series, one.gaps.list()))
 }
 
@@ -46,48 +46,57 @@ simd fn GapSums.new(series: [Series], rows: [Size]) -> GapSums {
   }
 }
 
-// The partial correlation of a test that keeps `row_count` rows. Returns none if there's no quick
-// way to it, or if it's anywhere near a test that can't be run.
-internal fn Table.quick_correlation(
+// The partial correlation of a test that keeps `row_count` rows, given the `whole` table's
+// correlations. Returns none if there are no sums, they don't suit the test, or it's anywhere near
+// one that can't be run.
+internal fn Gaps.partial_from_sums(
   self,
+  whole: [List<F64>],
   first: Size,
   second: Size,
   given: [Size],
   row_count: Size,
 ) -> F64? {
-  if @gap_sums.is_empty() or row_count < min_rows + given.size { return none }
+  sums = try @sums
 
   // If its columns' gaps mostly coincide, there are more rows to put back than it has lost.
-  gap_count = @gap_count(first) + @gap_count(second) + given.sum(column => @gap_count(column))
-  if gap_count > 2 * (@row_count - row_count) { return none }
+  gap_total =
+    gap_count(sums, first) + gap_count(sums, second) + given.sum(column => gap_count(sums, column))
+  if gap_total > 2 * (@row_count - row_count) { return none }
 
   // A constant size lets the compiler unroll the loops.
   match given {
-    [a] => partial_from(covariances(self, [first, second, a], row_count))
-    [a, b] => partial_from(covariances(self, [first, second, a, b], row_count))
-    [a, b, c] => partial_from(covariances(self, [first, second, a, b, c], row_count))
+    [a] => partial_from(@covariances(sums, whole, [first, second, a], row_count))
+    [a, b] => partial_from(@covariances(sums, whole, [first, second, a, b], row_count))
+    [a, b, c] => partial_from(@covariances(sums, whole, [first, second, a, b, c], row_count))
     else => none
   }
 }
 
-fn Table.gap_count(self, column: Size) -> Size { @gap_sums[column].shared_gaps[column].size }
+fn gap_count(sums: [GapSums], column: Size) -> Size { sums[column].shared_gaps[column].size }
 
 // The lower half of some columns' covariance matrix, on the rows where they all have values. It's
 // scaled so that a whole column's variance is 1.
-inline fn covariances<n>(table: Table, columns: [Size; n], row_count: Size) -> [[F64; n]; n] {
+inline fn Gaps.covariances<n>(
+  self,
+  sums: [GapSums],
+  whole: [List<F64>],
+  columns: [Size; n],
+  row_count: Size,
+) -> [[F64; n]; n] {
   // A whole column adds up to 0.
   var totals = [0.0; n], products = [[0.0; n]; n]
-  var lost_products = [table.gap_sums[columns[0]].products[..]; n]
-  for gap in 1..n { lost_products[gap] = table.gap_sums[columns[gap]].products }
+  var lost_products = [sums[columns[0]].products[..]; n]
+  for gap in 1..n { lost_products[gap] = sums[columns[gap]].products }
   for x in 0..n {
     for gap in 0..n {
-      if gap != x { totals[x] -= table.gap_sums[columns[gap]].totals[columns[x]] }
+      if gap != x { totals[x] -= sums[columns[gap]].totals[columns[x]] }
     }
 
     for y in 0..n {
       if y > x { continue }
       at = pair_index(columns[x], columns[y])
-      products[x][y] = table.correlations[columns[x]][columns[y]]
+      products[x][y] = whole[columns[x]][columns[y]]
       for gap in 0..n {
         if gap != x and gap != y { products[x][y] -= lost_products[gap][at] }
       }
@@ -96,7 +105,7 @@ inline fn covariances<n>(table: Table, columns: [Size; n], row_count: Size) -> [
 
   for later in 1..n {
     for earlier in 0..later {
-      put_back(table, columns, earlier, later, edit totals, edit products)
+      @put_back(sums, columns, earlier, later, edit totals, edit products)
     }
   }
 
@@ -112,8 +121,9 @@ inline fn covariances<n>(table: Table, columns: [Size; n], row_count: Size) -> [
 
 // Adds the rows that have their first gap in the column at `earlier`, and another in that at
 // `later`. So a row is put back once for each gap but its first.
-inline fn put_back<n>(
-  table: Table,
+inline fn Gaps.put_back<n>(
+  self,
+  sums: [GapSums],
   columns: [Size; n],
   earlier: Size,
   later: Size,
@@ -121,15 +131,15 @@ inline fn put_back<n>(
   edit products: [[F64; n]; n],
 ) {
   // Those two columns are 0 in these rows, so only the other n - 2 count.
-  var others = [Size(0); n], values = [table.series[columns[0]].standardized[..]; n]
+  var others = [Size(0); n], values = [@series[columns[0]].standardized[..]; n]
   for x in 0..n - 2 {
     others[x] = x + Int(x >= earlier) + Int(x >= later - 1)
-    values[x] = table.series[columns[others[x]]].standardized[..table.row_count]
+    values[x] = @series[columns[others[x]]].standardized[..@row_count]
   }
 
   var added_totals = [0.0; n], added_products = [[0.0; n]; n]
-  for row in table.gap_sums[columns[earlier]].shared_gaps[columns[later]] {
-    if columns[..earlier].any(column => table.series[column].gaps.has(row)) { continue }
+  for row in sums[columns[earlier]].shared_gaps[columns[later]] {
+    if columns[..earlier].any(column => @series[column].gaps.has(row)) { continue }
     for x in 0..n - 2 {
       added_totals[x] += values[x][row]
       for y in 0..n - 2 {

@@ -5,6 +5,12 @@ part of tables
 // accurate.
 const least_kept_variance = 0.25
 
+internal type Gaps {
+  row_count: Size,       // The table's.
+  series: List<Series>,  // For each column.
+  sums: List<GapSums>?,  // For each column too, if they're worth keeping.
+}
+
 // A column's values, as given and as standardized. Each list has 0 in the rows that are gaps.
 type Series {
   values: List<F64>,
@@ -36,14 +42,17 @@ fn summarize_with_gaps(columns: [ColumnWithGaps]) -> Table fails TableError {
     .filled_by(columns[0].values.size, row => Size(row))
     .filter(row => columns.any(column => column.values[row] is not none))
   series = columns.map(column => Series(column, rows))
-  has_gaps = series.any(one => not one.gaps.is_empty())
   Table {
     names,
     row_count: rows.size,
     correlations: correlate(series.map(one => one.standardized)),
-    gap_sums: if has_gaps { sum_gaps(series, rows.size) } else { [] },
-    series: if has_gaps { series } else { [] },
+    gaps: gaps_in(series, rows.size),
   }
+}
+
+fn gaps_in(take series: List<Series>, row_count: Size) -> Gaps? {
+  if series.all(one => one.gaps.is_empty()) { return none }
+  Gaps { row_count, sums: sum_gaps(series, row_count), series }
 }
 
 fn without_gaps(column: ColumnWithGaps) -> Column {
@@ -79,16 +88,16 @@ fn Series.new(column: ColumnWithGaps, rows: [Size]) -> Series fails TableError {
   series
 }
 
-pub fn Table.has_gaps(self) -> Bool { not @series.is_empty() }
+pub fn Table.has_gaps(self) -> Bool { @gaps is not none }
 
 // How many rows have values in two columns and in all of a set.
 internal simd fn Table.rows_with(self, first: Size, second: Size, given: [Size]) -> Size {
-  if not @has_gaps() { return @row_count }
+  series = @gaps?.series else return @row_count
   var count = 0
-  for at, filled in @series[first].filled {
+  for at, filled in series[first].filled {
     var kept = filled
-    keep_only(edit kept, @series[second].filled[at])
-    for column in given { keep_only(edit kept, @series[column].filled[at]) }
+    keep_only(edit kept, series[second].filled[at])
+    for column in given { keep_only(edit kept, series[column].filled[at]) }
     for word in kept { count += word.count_ones() }
   }
 
@@ -100,31 +109,24 @@ inline fn keep_only(edit block: RowBlock, other: RowBlock) {
 }
 
 // The rows in which any of these columns has a gap.
-fn Table.lost_rows(self, columns: [Size]) -> BitSet {
+internal fn Gaps.lost_rows(self, columns: [Size]) -> BitSet {
   var lost = BitSet()
   for column in columns { lost.add_all(@series[column].gaps) }
   lost
 }
 
-// The correlations among some columns, in the order given, on the rows where they all have values.
-internal fn Table.correlations_among(self, columns: [Size]) -> List<List<F64>> fails Obstacle {
-  lost = @lost_rows(columns)
-  if 2 * lost.count() <= @row_count and @correlations_without(columns, lost.list()) is some(found) {
-    return found
-  }
-
-  rows = lost.complement(@row_count).list()
-  correlate(columns.map(column => {
-    values = @series[column].values
-    arithmetic.standardize(rows.map(row => values[row]))
-      else fail Obstacle.never_varies(@names[column])
-  }))
-}
-
-// Takes some rows' share out of the whole table's sums, which is quicker than adding up the rest.
-// Returns none if that leaves under a quarter of a column's variance, as when those rows have an
-// outlier or the rest never vary, since the sums' rounding errors could swamp what's left.
-simd fn Table.correlations_without(self, columns: [Size], rows: [Size]) -> List<List<F64>>? {
+// The correlations among some columns, in the order given, by taking the lost rows' share out of
+// the `whole` table's. Returns none if most rows are lost, since adding up the rest is then less
+// work. It also does if that leaves under a quarter of a column's variance, as when the lost rows
+// have an outlier or the rest never vary, since rounding errors could swamp what's left.
+internal simd fn Gaps.correlations_by_subtraction(
+  self,
+  whole: [List<F64>],
+  columns: [Size],
+  lost_rows: BitSet,
+) -> List<List<F64>>? {
+  if 2 * lost_rows.count() > @row_count { return none }
+  rows = lost_rows.list()
   lost = columns.map(column => {
     values = @series[column].standardized
     rows.map(row => values[row])
@@ -139,12 +141,27 @@ simd fn Table.correlations_without(self, columns: [Size], rows: [Size]) -> List<
     if variance < least_kept_variance { return none }
     lengths.push(variance.sqrt())
     for b in 0..a {
-      whole = @correlations[columns[a]][columns[b]]
-      covariance = whole - dot(lost[a], lost[b]) - sums[a] * sums[b] / kept_count
+      covariance =
+        whole[columns[a]][columns[b]] - dot(lost[a], lost[b]) - sums[a] * sums[b] / kept_count
       matrix[a][b] = covariance / (lengths[a] * lengths[b])
       matrix[b][a] = matrix[a][b]
     }
   }
 
   matrix
+}
+
+// The same correlations, from the values in the rows that are left.
+internal fn Gaps.correlations_from_values(
+  self,
+  names: [Text],
+  columns: [Size],
+  lost_rows: BitSet,
+) -> List<List<F64>> fails Obstacle {
+  rows = lost_rows.complement(@row_count).list()
+  correlate(columns.map(column => {
+    values = @series[column].values
+    arithmetic.standardize(rows.map(row => values[row]))
+      else fail Obstacle.never_varies(names[column])
+  }))
 }

@@ -1,14 +1,13 @@
 // Fisher's z test of whether two columns are still related once some others are accounted for.
 import ./problems { Obstacle, Problem }
-import ./tables { Table, min_rows }
+import ./tables { Gaps, Table, min_rows }
 
 // A column is redundant if the others leave less than this share of its variance unexplained. Below
 // that, a test would mostly be measuring rounding errors.
 const least_unexplained = 1e-12
 
-// Most tests of a slow table have a p-value under this, and those keep the quick way's numbers. Any
-// other may come to remove a link, where the last digit can settle a tie between sets. So it's
-// worked out from its rows, and doesn't depend on whether the table has sums for the quick way.
+// Most tests of a slow table have a p-value under this. Any other may come to remove a link, where
+// the last digit can settle a tie between sets, so it mustn't depend on whether the table has sums.
 const plainly_related = 1e-4
 
 pub data Test {
@@ -29,20 +28,44 @@ pub fn largest_set(table: Table) -> Size { table.row_count - min_rows }
 // Runs a test on the rows that have values in all of its columns.
 pub fn run(table: Table, first: Size, second: Size, given: [Size]) -> Test fails Problem {
   row_count = table.rows_with(first, second, given)
-  if row_count < table.row_count
-      and table.quick_correlation(first, second, given, row_count) is some(quick) {
-    test = Test(first, second, given, quick, row_count)
+  if row_count < table.row_count and table.gaps is some(gaps) {
+    return run_on_fewer_rows(table, gaps, first, second, given, row_count) catch obstacle {
+      fail Problem.cannot_run(table.names_of(joined(first, second, given)), obstacle)
+    }
+  }
+
+  if given.size > largest_set(table) { fail :too_few_rows_for_set(given.size) }
+  Test(first, second, given, correlation_on_all_rows(table, first, second, given), row_count)
+}
+
+// A test that has lost rows takes the first of three routes that suits it. They agree up to
+// rounding, and the quickest comes first:
+// 1. From the sums that tests share, which reads just the rows with several gaps.
+// 2. By subtraction from the whole table's correlations, which reads the lost rows.
+// 3. From the values, which reads the rows that are left, and suits any test.
+fn run_on_fewer_rows(
+  table: Table,
+  gaps: Gaps,
+  first: Size,
+  second: Size,
+  given: [Size],
+  row_count: Size,
+) -> Test fails Obstacle {
+  if row_count < min_rows + given.size { fail :too_few_left(row_count) }
+  if gaps.partial_from_sums(table.correlations, first, second, given, row_count) is some(partial) {
+    test = Test(first, second, given, partial, row_count)
     if test.p_value < plainly_related { return test }
   }
 
-  correlation = if row_count < table.row_count {
-    columns = joined(first, second, given)
-    correlation_on_fewer_rows(table, columns, row_count) catch obstacle {
-      fail Problem.cannot_run(table.names_of(columns), obstacle)
-    }
-  } else {
-    if given.size > largest_set(table) { fail :too_few_rows_for_set(given.size) }
-    correlation_on_all_rows(table, first, second, given)
+  columns = joined(first, second, given)
+  lost_rows = gaps.lost_rows(columns)
+  correlations = gaps.correlations_by_subtraction(table.correlations, columns, lost_rows)
+    else gaps.correlations_from_values(table.names, columns, lost_rows)
+
+  positions: List<Size> = List.filled_by(columns.size, at => at)
+  correlation = partial_correlation(correlations, positions) else {
+    involved = redundant(correlations, positions).map(at => columns[at])
+    fail :determine_each_other(table.names_of(involved.sorted()))
   }
 
   Test(first, second, given, correlation, row_count)
@@ -133,16 +156,6 @@ fn correlation_on_all_rows(table: Table, first: Size, second: Size, given: [Size
 // A test's columns. This allocates once, where `+` would twice.
 fn joined(first: Size, second: Size, given: [Size]) -> List<Size> {
   List.filled_by(given.size + 2, at => if at < 2 { [first, second][at] } else { given[at - 2] })
-}
-
-fn correlation_on_fewer_rows(table: Table, columns: [Size], row_count: Size) -> F64 fails Obstacle {
-  if row_count < min_rows + columns.size - 2 { fail :too_few_left(row_count) }
-  correlations = table.correlations_among(columns)
-  positions: List<Size> = List.filled_by(columns.size, at => at)
-  partial_correlation(correlations, positions) else {
-    involved = redundant(correlations, positions).map(at => columns[at])
-    fail :determine_each_other(table.names_of(involved.sorted()))
-  }
 }
 
 // The correlation between what the rest of these columns leave unexplained of the first two, or

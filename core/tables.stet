@@ -53,8 +53,7 @@ pub type Table {
   // The standardized columns' dot products, which are correlations where neither has a gap.
   internal readonly correlations: List<List<F64>>,
   // A test that loses rows has to go back to the values. A table with no gaps keeps none.
-  series: List<Series> = [],
-  gap_sums: List<GapSums> = [],  // For each column, if the table has gaps and these are worth it.
+  internal readonly gaps: Gaps? = none,
 } where row_count >= min_rows
   claim every i in 0..@names.size {
     every j in 0..i { @names[j] < @names[i] }

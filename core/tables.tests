@@ -229,7 +229,7 @@ test "the gaps' sums change no refusal, and no digit of a test that could remove
   var rng = random.new(seed)
   for _ in 0..10 {
     table = Table.with_gaps(awkward_columns(edit rng)) catch _ { continue }
-    plain = Table { ..table, gap_sums: [] }
+    plain = Table { ..table, gaps: table.gaps.map(gaps => Gaps { ..gaps, sums: none }) }
     for size in [3, 3, 4, 4, 5, 5] {
       columns: List<Size> = rng.sample([0, 1, 2, 3, 4], size)
       (a, b, given) = (columns[0], columns[1], columns[2..])
@@ -257,5 +257,5 @@ test "a table has no such sums if it's too wide, or its gaps mostly coincide" {
     }),
   })
 
-  expect Table.with_gaps(columns).gap_sums.is_empty() == not has_sums
+  expect Table.with_gaps(columns).gaps is some(gaps) and (gaps.sums is not none) == has_sums
 }

@@ -280,7 +280,7 @@ test "with gaps too, reordering the columns changes nothing" (seed: u32) {
   expect Table.with_gaps(columns) == table
 }
 
-// Only a plain relation gets the quick way's numbers, so here all the columns move together. They
+// Only a plain relation keeps the shared sums' numbers, so here all the columns move together. They
 // have many rows with several gaps, and sometimes more rows than are counted in one block.
 test "any test, however strong its relation, has the numbers of its complete rows" (seed: u32) {
   var rng = random.new(seed)
