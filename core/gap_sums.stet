@@ -2,6 +2,10 @@
 //
 // The rows that a test loses are its columns' gaps, so it takes each column's sums off the whole
 // table's. That takes off a row with several gaps too often, and only those few have to be read.
+//
+// Only the lower half of each matrix is used. Even so, the loops over one run its full width and
+// skip the other half, since the compiler unrolls a loop best if its length is a constant. Stopping
+// at the diagonal made `bench positive 50 2000 3 5` about 7% slower.
 part of tables
 
 // The sums grow with the cube of the columns, and for this many they take about 32 MB.
@@ -133,7 +137,7 @@ inline fn Gaps.put_back<n>(
   // Those two columns are 0 in these rows, so only the other n - 2 count.
   var others = [Size(0); n], values = [@series[columns[0]].standardized[..]; n]
   for x in 0..n - 2 {
-    others[x] = x + Int(x >= earlier) + Int(x >= later - 1)
+    others[x] = position_skipping(x, earlier, later)
     values[x] = @series[columns[others[x]]].standardized[..@row_count]
   }
 
@@ -154,6 +158,14 @@ inline fn Gaps.put_back<n>(
       if y <= x { products[others[x]][others[y]] += added_products[x][y] }
     }
   }
+}
+
+// The position that's reached by counting to `count`, but stepping over `earlier` and then `later`.
+inline fn position_skipping(count: Size, earlier: Size, later: Size) -> Size {
+  var position = count
+  if position >= earlier { position += 1 }
+  if position >= later { position += 1 }
+  position
 }
 
 // The correlation between what the other columns leave unexplained of the first two, or none if a
