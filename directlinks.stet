@@ -171,15 +171,14 @@ pub fn learn(table: Table, significance: F64, options: Options = Options {}) -> 
 
   // The masked links are just the cases that fit either rule, sorted and once each.
   claim if succeeds {
-    (removals, forbidden) = (result.removals, result.forbidden)
-    absences = masking.Absences { table, significance, removals, forbidden }
-    promises.lists_masked_links(absences, result.masked_links)
+    study = study_of(table, significance, options, result)
+    study.lists_masked_links(result.masked_links)
   }
 
   // The unexplained pairs are just the forbidden ones that no small enough set separates.
   claim if succeeds {
     study = study_of(table, significance, options, result)
-    study.lists_unexplained(result.unexplained_forbidden, result.forbidden)
+    study.lists_unexplained(result.unexplained_forbidden)
   }
 
   // No link is missing without a word unless some test really finds its columns unrelated.
@@ -302,27 +301,19 @@ pub fn learn(table: Table, significance: F64, options: Options = Options {}) -> 
   judged = triples.find(search)
   sparse = triples.sparse(judged)
   oriented = orientation.orient(found.links, judged, orderings, causes)
-  named_removals = found.removals.map(test => evidence.name_test(table, test))
-  named_forbidden = found.forbidden.map(((a, b)) => (table.names[a], table.names[b]))
-  masked_links = masking.find(masking.Absences {
-    table,
-    significance,
-    removals: named_removals,
-    forbidden: named_forbidden,
-  })
-
+  masked = masking.find(search)
   unexplained = forbidden_links.unexplained(search)
   skipped = skipped_tests.find(search)
   sorted_causes = causes.keys().sorted()
   learned = Graph {
     columns: table.names,
     links: evidence.name_links(search, oriented.directions, orderings),
-    removals: named_removals,
-    forbidden: named_forbidden,
+    removals: found.removals.map(test => evidence.name_test(table, test)),
+    forbidden: found.forbidden.map(((a, b)) => (table.names[a], table.names[b])),
     known_causes: sorted_causes.map(((a, b)) => (table.names[a], table.names[b])),
     unclear_triples: judged.filter_map(triple => evidence.name_if_unclear(table, triple)),
     sparse_triples: sparse.map(((middle, ends)) => evidence.name_sparse(table, middle, ends)),
-    masked_links,
+    masked_links: masked.map(one => evidence.name_masked(table, one)),
     unexplained_forbidden: unexplained.map(((a, b)) => (table.names[a], table.names[b])),
     not_fully_tested: skipped.map(test => evidence.name_skipped(table, test)),
     max_set_size,
@@ -351,9 +342,8 @@ pub fn learn(table: Table, significance: F64, options: Options = Options {}) -> 
     by_name.no_route_returns(table, oriented.order, links, options.orderings)
     by_name.triples_agree(search, study, judged)
     by_name.sparse_triples_agree(search, study, judged, sparse, learned.sparse_triples)
-    by_name.unexplained_pairs_agree(
-      search, study, learned.forbidden, unexplained, learned.unexplained_forbidden,
-    )
+    by_name.unexplained_pairs_agree(search, study, unexplained, learned.unexplained_forbidden)
+    by_name.masked_links_agree(search, study, masked, learned.masked_links)
     by_name.skipped_tests_agree(search, study, skipped, learned.not_fully_tested)
     by_name.uncounted_tests_are_listed(study, learned.not_fully_tested)
     by_name.evidence_is_heeded(
@@ -380,6 +370,7 @@ spec fn study_of(
     max_set_size: learned.max_set_size,
     links: learned.links,
     removals: learned.removals,
+    forbidden: learned.forbidden,
   }
 }
 

@@ -3,19 +3,21 @@
 part lemmas/arrows_by_name
 part lemmas/causes_by_name
 part lemmas/forbidden_by_name
+part lemmas/masked_by_name
 part lemmas/reasons_by_name
 part lemmas/skipped_by_name
 part lemmas/triples_by_name
 
 import ./evidence {
-  Arrow, Link, Premise, SkippedTest, SparseTriple, Test, is_named_arrow, is_named_skipped,
-  is_named_test,
+  Arrow, Link, MaskedLink, Premise, SkippedTest, SparseTriple, Test, is_named_arrow,
+  is_named_masked, is_named_skipped, is_named_test,
 }
 import ./forbidden_links
 import ./independence
 import ./knowledge {
   Ordering, holds_causes, holds_forbidden, holds_orderings, is_forbidden, is_known_cause,
 }
+import ./masking
 import ./orientation { Direction, Facts, calls_for }
 import ./precedence { Precedence, Step }
 import ./promises {

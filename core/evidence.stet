@@ -2,6 +2,7 @@
 part wording
 
 import ./independence
+import ./masking
 import ./orientation
 import ./precedence { Precedence, Step }
 import ./searches { Search }
@@ -123,6 +124,18 @@ pub fn name_skipped(table: Table, test: skipped_tests.SkippedTest) -> SkippedTes
   }
 }
 
+pub fn name_masked(table: Table, masked: masking.MaskedLink) -> MaskedLink {
+  claim is_named_masked(table, masked, result)
+
+  MaskedLink {
+    target: table.names[masked.target],
+    first: table.names[masked.first],
+    second: table.names[masked.second],
+    first_removal: name_test(table, masked.first_removal),
+    second_removal: name_test(table, masked.second_removal),
+  }
+}
+
 pub fn name_if_unclear(table: Table, triple: Triple) -> UnclearTriple? {
   :unclear(with_middle, without_middle) = triple.verdict else return none
   UnclearTriple {
@@ -177,6 +190,14 @@ pub spec fn is_named_test(table: Table, test: independence.Test, named: Test) ->
     and identical(named.p_value, test.p_value)
     and named.row_count == test.row_count
     and named.has_lost_rows == (test.row_count < table.row_count)
+}
+
+pub spec fn is_named_masked(table: Table, masked: masking.MaskedLink, named: MaskedLink) -> Bool {
+  table.is_name_of(named.target, masked.target)
+    and table.is_name_of(named.first, masked.first)
+    and table.is_name_of(named.second, masked.second)
+    and is_named_test(table, masked.first_removal, named.first_removal)
+    and is_named_test(table, masked.second_removal, named.second_removal)
 }
 
 pub spec fn is_named_skipped(

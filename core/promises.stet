@@ -7,7 +7,6 @@ import ./evidence {
 }
 import ./independence
 import ./knowledge { Ordering, is_known_cause, is_ordered }
-import ./masking { Absences }
 import ./precedence { is_forward }
 import ./skipped_tests { is_no_later }
 import ./subsets { is_rising }
@@ -105,58 +104,6 @@ pub spec fn is_linked(links: [Link], a: Str, b: Str) -> Bool {
   any link in links { joins(link, a, b) }
 }
 
-// Whether the first set has `b`, and the second is the same set with `a` in its place.
-pub spec fn is_swapped(one: [Text], other: [Text], a: Text, b: Text) -> Bool {
-  one.has(b) and every name: Text {
-    other.has(name) == (name == a or (name != b and one.has(name)))
-  }
-}
-
-pub spec fn is_removal(absences: Absences, test: Test) -> Bool {
-  any removal in absences.removals { identical(removal, test) }
-}
-
-// Whether a test separates a forbidden pair, by the set of `a`'s removal with `a` in `b`'s place.
-pub spec fn stands_in(absences: Absences, test: Test, removal: Test, a: Text, b: Text) -> Bool {
-  absences.forbidden.has((test.first, test.second))
-    and has_proper_set(test)
-    and is_swapped(removal.given, test.given, a, b)
-    and separates(absences.table, absences.significance, test)
-}
-
-// Whether these are two columns' tests with the target, with each in the other's set. One is a real
-// removal, and the other is one too or stands in for one.
-pub spec fn is_masked(absences: Absences, masked: MaskedLink) -> Bool {
-  (one, other) = (masked.first_removal, masked.second_removal)
-  (a, b) = (masked.first, masked.second)
-  a < b
-    and is_about(one, a, masked.target)
-    and is_about(other, b, masked.target)
-    and one.given.has(b)
-    and other.given.has(a)
-    and ((is_removal(absences, one) and is_removal(absences, other))
-      or (is_removal(absences, one) and stands_in(absences, other, one, a, b))
-      or (is_removal(absences, other) and stands_in(absences, one, other, b, a)))
-}
-
-pub spec fn masked_names(masked: MaskedLink) -> (Text, Text, Text) {
-  (masked.target, masked.first, masked.second)
-}
-
-// Whether a list has every masked link and nothing else, sorted by their names, with no repeats.
-pub spec fn lists_masked_links(absences: Absences, listed: [MaskedLink]) -> Bool {
-  opaque
-  (every masked in listed { is_masked(absences, masked) })
-    and (every masked: MaskedLink {
-      if is_masked(absences, masked) {
-        any other in listed { identical(other, masked) }
-      }
-    })
-    and every i in 0..listed.size {
-      every j in 0..i { masked_names(listed[j]) < masked_names(listed[i]) }
-    }
-}
-
 // Whether a link's arrow is between its own two columns, and a conflict has a case for each way.
 pub spec fn is_pointed_along(link: Link) -> Bool {
   match link.direction {
@@ -201,7 +148,7 @@ pub spec fn is_route(links: [Link], orderings: [Ordering], route: [Text]) -> Boo
   is_chain(links, orderings, route) and has_arrow(links, route[0], route[1])
 }
 
-// A graph's links and removals, and what they were learned from.
+// A graph's links, removals and forbidden pairs, and what they were learned from.
 pub spec data Study {
   table: Table,
   significance: F64,
@@ -210,6 +157,7 @@ pub spec data Study {
   max_set_size: Int,
   links: List<Link>,
   removals: List<Test>,
+  forbidden: List<(Text, Text)>,
 }
 
 // Whether a small enough set of either column's neighbors separates them. The empty set counts, and
@@ -225,15 +173,63 @@ pub spec fn Study.is_separable(self, first: Str, second: Str) -> Bool {
 }
 
 // Whether a list has just the forbidden pairs that nothing separates, sorted and with no repeats.
-pub spec fn Study.lists_unexplained(
-  self,
-  listed: [(Text, Text)],
-  forbidden: [(Text, Text)],
-) -> Bool {
+pub spec fn Study.lists_unexplained(self, listed: [(Text, Text)]) -> Bool {
   opaque
   is_rising(listed) and every pair: (Text, Text) {
-    listed.has(pair) == (forbidden.has(pair) and not @is_separable(pair.0, pair.1))
+    listed.has(pair) == (@forbidden.has(pair) and not @is_separable(pair.0, pair.1))
   }
+}
+
+// Whether the first set has `b`, and the second is the same set with `a` in its place.
+pub spec fn is_swapped(one: [Text], other: [Text], a: Text, b: Text) -> Bool {
+  one.has(b) and every name: Text {
+    other.has(name) == (name == a or (name != b and one.has(name)))
+  }
+}
+
+pub spec fn Study.is_removal(self, test: Test) -> Bool {
+  any removal in @removals { identical(removal, test) }
+}
+
+// Whether a test separates a forbidden pair, by the set of `a`'s removal with `a` in `b`'s place.
+pub spec fn Study.stands_in(self, test: Test, removal: Test, a: Text, b: Text) -> Bool {
+  @forbidden.has((test.first, test.second))
+    and has_proper_set(test)
+    and is_swapped(removal.given, test.given, a, b)
+    and separates(@table, @significance, test)
+}
+
+// Whether these are two columns' tests with the target, with each in the other's set. One is a real
+// removal, and the other is one too or stands in for one.
+pub spec fn Study.is_masked(self, masked: MaskedLink) -> Bool {
+  (one, other) = (masked.first_removal, masked.second_removal)
+  (a, b) = (masked.first, masked.second)
+  a < b
+    and is_about(one, a, masked.target)
+    and is_about(other, b, masked.target)
+    and one.given.has(b)
+    and other.given.has(a)
+    and ((@is_removal(one) and @is_removal(other))
+      or (@is_removal(one) and @stands_in(other, one, a, b))
+      or (@is_removal(other) and @stands_in(one, other, b, a)))
+}
+
+pub spec fn masked_names(masked: MaskedLink) -> (Text, Text, Text) {
+  (masked.target, masked.first, masked.second)
+}
+
+// Whether a list has every masked link and nothing else, sorted by their names, with no repeats.
+pub spec fn Study.lists_masked_links(self, listed: [MaskedLink]) -> Bool {
+  opaque
+  (every masked in listed { @is_masked(masked) })
+    and (every masked: MaskedLink {
+      if @is_masked(masked) {
+        any other in listed { identical(other, masked) }
+      }
+    })
+    and every i in 0..listed.size {
+      every j in 0..i { masked_names(listed[j]) < masked_names(listed[i]) }
+    }
 }
 
 // Whether learning skips the test of these columns. This leaves its counts of rows aside.

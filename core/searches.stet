@@ -102,7 +102,9 @@ pub spec fn NeighborSets.is_ahead(self, set: [Size]) -> Bool {
 // Whether each pair is just one of linked, removed by a real test, and forbidden.
 pub spec fn is_finished(table: Table, significance: F64, found: Skeleton) -> Bool {
   opaque
-  (every test in found.removals { skeleton.is_evidence(table, significance, test) })
+  (every test in found.removals {
+    skeleton.is_evidence(table, significance, test) and skeleton.has_proper_set(test)
+  })
     and any forbidden: Set<Pair> {
       skeleton.is_partition(found, table.names.size, forbidden)
         and every (a, b) in forbidden { a < b < table.names.size }

@@ -67,10 +67,10 @@ pub spec fn Candidates.is_ahead(self, set: [Size]) -> Bool {
   }
 }
 
-pub fn has_sorted(columns: [Size], column: Size) -> Bool {
-  claim if is_rising(columns) { result == columns.has(column) }
+pub fn has_sorted<T: Plain + Ordered>(items: [T], item: T) -> Bool {
+  claim if is_rising(items) { result == items.has(item) }
 
-  columns.get(columns.partition_point(other => other < column)) == column
+  items.get(items.partition_point(other => other < item)) == item
 }
 
 // Steps through each choice of `size` items from a pool, in dictionary order.

@@ -1,7 +1,7 @@
 // The forbidden pairs that nothing separates are the same by name as by number.
 part of by_name
 
-spec fn are_named_pairs(table: Table, pairs: [Pair], named: [(Text, Text)]) -> Bool {
+pub spec fn are_named_pairs(table: Table, pairs: [Pair], named: [(Text, Text)]) -> Bool {
   named.size == pairs.size and every at, (a, b) in pairs {
     table.is_name_of(named[at].0, a) and table.is_name_of(named[at].1, b)
   }
@@ -34,18 +34,16 @@ proof fn separable_pairs_agree(search: Search, study: Study, a: Size, b: Size) {
 pub proof fn unexplained_pairs_agree(
   search: Search,
   study: Study,
-  forbidden: [(Text, Text)],
   unexplained: [Pair],
   named: [(Text, Text)],
 ) {
   require is_named_search(search, study) and forbidden_links.lists_unexplained(search, unexplained)
-  require are_named_pairs(study.table, search.found.forbidden, forbidden)
   require are_named_pairs(study.table, unexplained, named)
-  claim study.lists_unexplained(named, forbidden)
+  claim study.lists_unexplained(named)
 
   prove every at, pair in search.found.forbidden {
     forbidden_links.is_separable(search, pair)
-      == study.is_separable(forbidden[at].0, forbidden[at].1)
+      == study.is_separable(study.forbidden[at].0, study.forbidden[at].1)
   } by {
     separable_pairs_agree(search, study, pair.0, pair.1)
   }

@@ -6,6 +6,7 @@ pub spec fn is_named_search(search: Search, study: Study) -> Bool {
     and identical(search.significance, study.significance)
     and search.max_set_size == study.max_set_size
     and is_named_skeleton(study.table, search.found, study.links, study.removals)
+    and are_named_pairs(study.table, search.found.forbidden, study.forbidden)
     and holds_causes(study.table, search.found.causes, study.causes)
 }
 
