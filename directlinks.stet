@@ -83,207 +83,43 @@ pub type Graph {
 // lower level leaves fewer links. The link of a known cause isn't tested.
 pub fn learn(table: Table, significance: F64, options: Options = Options {}) -> Graph
     fails Problem {
-  // Each removal is a real test of just the columns that it names, which isn't one that's skipped,
-  // and passed the level.
+  // core/guarantees.stet defines each of these, and README.md gives them in the same groups.
+  spec study = study_of(table, significance, options, result)
+  spec is_monotonic = skeleton.is_monotonic(table, significance)
+
+  // Links.
   claim if succeeds {
-    every test in result.removals {
-      promises.separates(table, significance, test)
-        and promises.has_proper_set(test)
-        and test.given.size <= result.max_set_size
-    }
+    result.columns == table.names and study.links_only_its_columns()
   }
 
   claim if succeeds {
     result.max_set_size == min(options.max_set_size, table.row_count - 4)
   }
 
-  // Known causes aside, no link remains that a small enough set of either column's neighbors
-  // explains away, and no such set would have been better than a removal's own.
-  claim if succeeds and skeleton.is_monotonic(table, significance) {
-    every test: Test {
-      if promises.is_candidate(result.links, test)
-          and test.given.size <= result.max_set_size
-          and promises.separates(table, significance, test) {
-        not promises.is_linked(result.links, test.first, test.second)
-          or knowledge.is_known_cause(options.known_causes, test.first, test.second)
-      }
-    }
-  }
+  claim if succeeds { study.accounts_for_every_pair(options.forbidden) }
+  claim if succeeds { study.links_no_forbidden_pair(options.forbidden) }
+  claim if succeeds { study.removes_no_linked_or_forbidden_pair(options.forbidden) }
+  claim if succeeds { study.lists_forbidden(options.forbidden) }
+  claim if succeeds { study.has_real_removals() }
+  claim if succeeds { study.lists_causes(result.known_causes) }
+  claim if succeeds { study.keeps_every_cause() }
+  claim if succeeds and is_monotonic { study.keeps_no_explained_link() }
+  claim if succeeds and is_monotonic { study.has_best_removals() }
 
-  claim if succeeds and skeleton.is_monotonic(table, significance) {
-    every test in result.removals { promises.is_best(table, significance, result.links, test) }
-  }
+  // Warnings.
+  claim if succeeds { study.lists_masked_links(result.masked_links) }
+  claim if succeeds { study.lists_unexplained(result.unexplained_forbidden) }
+  claim if succeeds { study.lists_skipped(result.not_fully_tested) }
+  claim if succeeds { study.lists_sparse(result.sparse_triples) }
+  claim if succeeds { study.drops_no_link_silently(result.unexplained_forbidden) }
+  claim if succeeds and is_monotonic { study.keeps_no_link_silently(result.not_fully_tested) }
 
-  // No link vanishes without a reason.
-  claim if succeeds {
-    every a in table.names {
-      every b in table.names {
-        if a < b and not knowledge.is_forbidden(options.forbidden, a, b) {
-          (any link in result.links { link.first == a and link.second == b })
-            or any test in result.removals { test.first == a and test.second == b }
-        }
-      }
-    }
-  }
-
-  // A forbidden link never appears.
-  claim if succeeds {
-    every link in result.links {
-      not knowledge.is_forbidden(options.forbidden, link.first, link.second)
-    }
-  }
-
-  // A pair that was removed isn't also linked or forbidden.
-  claim if succeeds {
-    every test in result.removals {
-      not promises.is_linked(result.links, test.first, test.second)
-        and not knowledge.is_forbidden(options.forbidden, test.first, test.second)
-    }
-  }
-
-  // The graph has just the table's columns and the caller's forbidden pairs, sorted and once each.
-  claim if succeeds {
-    result.columns == table.names and every link in result.links {
-      table.names.has(link.first) and table.names.has(link.second)
-    }
-  }
-
-  claim if succeeds {
-    subsets.is_rising(result.forbidden) and every pair: (Text, Text) {
-      result.forbidden.has(pair)
-        == (pair.0 < pair.1 and knowledge.is_forbidden(options.forbidden, pair.0, pair.1))
-    }
-  }
-
-  // The graph has just the caller's known causes, sorted and once each.
-  claim if succeeds {
-    subsets.is_rising(result.known_causes) and every pair: (Text, Text) {
-      result.known_causes.has(pair) == options.known_causes.has(pair)
-    }
-  }
-
-  // A known cause is never removed, and its link points its way or is a conflict that cites it.
-  claim if succeeds {
-    every (cause, effect) in options.known_causes {
-      promises.keeps_cause(result.links, cause, effect)
-    }
-  }
-
-  // The masked links are just the cases that fit either rule, sorted and once each.
-  claim if succeeds {
-    study = study_of(table, significance, options, result)
-    study.lists_masked_links(result.masked_links)
-  }
-
-  // The unexplained pairs are just the forbidden ones that no small enough set separates.
-  claim if succeeds {
-    study = study_of(table, significance, options, result)
-    study.lists_unexplained(result.unexplained_forbidden)
-  }
-
-  // No link is missing without a word unless some test really finds its columns unrelated.
-  claim if succeeds {
-    every a in table.names {
-      every b in table.names {
-        if a < b
-            and not promises.is_linked(result.links, a, b)
-            and not result.unexplained_forbidden.has((a, b)) {
-          any test: Test {
-            promises.is_about(test, a, b) and promises.separates(table, significance, test)
-          }
-        }
-      }
-    }
-  }
-
-  // The links that aren't fully tested are just those with a skipped test, each with the smallest.
-  claim if succeeds {
-    study = study_of(table, significance, options, result)
-    study.lists_skipped(result.not_fully_tested)
-  }
-
-  // If the caller can explain a link away by asking for a test, it doesn't remain without a word,
-  // unless they gave it as a known cause.
-  claim if succeeds and skeleton.is_monotonic(table, significance) {
-    every test: Test {
-      if promises.is_linked(result.links, test.first, test.second)
-          and not knowledge.is_known_cause(options.known_causes, test.first, test.second)
-          and promises.is_candidate(result.links, test)
-          and test.given.size <= result.max_set_size
-          and promises.is_reproducible(table, test)
-          and test.p_value > significance {
-        any skipped in result.not_fully_tested {
-          skipped.first == test.first and skipped.second == test.second
-        }
-      }
-    }
-  }
-
-  // Arrows never form a cycle, whether alone or with the orderings.
-  claim if succeeds {
-    every route: List<Text> {
-      if promises.is_route(result.links, options.orderings, route) {
-        route[route.size - 1] != route[0]
-      }
-    }
-  }
-
-  // No arrow is drawn against any evidence, so a link with evidence for both directions is a
-  // conflict. Nor is a link left undecided if there's evidence for either.
-  claim if succeeds {
-    study = study_of(table, significance, options, result)
-    every link in result.links {
-      study.heeds(link, link.first, link.second) and study.heeds(link, link.second, link.first)
-    }
-  }
-
-  // Each arrow has a reason that implies it, as has each side of a conflict.
-  claim if succeeds {
-    study = study_of(table, significance, options, result)
-    every link in result.links {
-      match link.direction {
-        :undecided => true
-        :arrow(arrow) => study.has_reason(arrow)
-        :conflict(one, other) => study.has_reason(one) and study.has_reason(other)
-      }
-    }
-  }
-
-  // No collider is drawn, or set against another arrow, if its middle has too few rows for any test
-  // to dispute it.
-  claim if succeeds {
-    every link in result.links {
-      match link.direction {
-        :undecided => true
-        :arrow(arrow) => promises.could_be_disputed(table, arrow)
-        :conflict(one, other) =>
-          promises.could_be_disputed(table, one) and promises.could_be_disputed(table, other)
-      }
-    }
-  }
-
-  // The triples with too few rows are just those that were held back, sorted and once each.
-  claim if succeeds {
-    study = study_of(table, significance, options, result)
-    study.lists_sparse(result.sparse_triples)
-  }
-
-  // Whatever order the causes really run in, if the tests, the orderings and the known causes are
-  // right about it, then no arrow is wrong and no link is called a conflict.
-  claim if succeeds {
-    study = study_of(table, significance, options, result)
-    every ranking: List<Int> {
-      every link in result.links {
-        if study.is_explained_by(ranking) {
-          match link.direction {
-            :undecided => true
-            :arrow(arrow) => study.is_before(ranking, arrow.from, arrow.to)
-            :conflict(_, _) => false
-          }
-        }
-      }
-    }
-  }
+  // Directions.
+  claim if succeeds { study.has_no_cycle() }
+  claim if succeeds { study.heeds_all_evidence() }
+  claim if succeeds { study.cites_no_sparse_collider() }
+  claim if succeeds { study.gives_every_reason() }
+  claim if succeeds { study.fits_every_explanation() }
 
   if not 0.0 < significance < 1.0 { fail :bad_significance(significance) }
   orderings = knowledge.order_from(table, options.orderings)
@@ -320,7 +156,7 @@ pub fn learn(table: Table, significance: F64, options: Options = Options {}) -> 
     has_gaps: table.has_gaps(),
   }
 
-  spec study = study_of(table, significance, options, learned)
+  spec learned_study = study_of(table, significance, options, learned)
   spec facts = orientation.Facts { links: found.links, triples: judged, orderings, causes }
   spec links = learned.links
   spec removals = learned.removals
@@ -340,17 +176,19 @@ pub fn learn(table: Table, significance: F64, options: Options = Options {}) -> 
     )
     by_name.removals_are_the_best(table, significance, found, links, removals)
     by_name.no_route_returns(table, oriented.order, links, options.orderings)
-    by_name.triples_agree(search, study, judged)
-    by_name.sparse_triples_agree(search, study, judged, sparse, learned.sparse_triples)
-    by_name.unexplained_pairs_agree(search, study, unexplained, learned.unexplained_forbidden)
-    by_name.masked_links_agree(search, study, masked, learned.masked_links)
-    by_name.skipped_tests_agree(search, study, skipped, learned.not_fully_tested)
-    by_name.uncounted_tests_are_listed(study, learned.not_fully_tested)
-    by_name.evidence_is_heeded(
-      study, judged, found.links, oriented.directions, orderings, oriented.order,
+    by_name.triples_agree(search, learned_study, judged)
+    by_name.sparse_triples_agree(search, learned_study, judged, sparse, learned.sparse_triples)
+    by_name.unexplained_pairs_agree(
+      search, learned_study, unexplained, learned.unexplained_forbidden,
     )
-    by_name.directions_have_reasons(search, study, facts, oriented.directions)
-    by_name.explanations_have_every_arrow(search, study, facts, oriented.directions)
+    by_name.masked_links_agree(search, learned_study, masked, learned.masked_links)
+    by_name.skipped_tests_agree(search, learned_study, skipped, learned.not_fully_tested)
+    by_name.uncounted_tests_are_listed(learned_study, learned.not_fully_tested)
+    by_name.evidence_is_heeded(
+      learned_study, judged, found.links, oriented.directions, orderings, oriented.order,
+    )
+    by_name.directions_have_reasons(search, learned_study, facts, oriented.directions)
+    by_name.explanations_have_every_arrow(search, learned_study, facts, oriented.directions)
   }
 
   learned

@@ -1,12 +1,14 @@
 // The terms in which `learn` states its claims, by the names that the caller sees. None of this is
 // compiled.
+part guarantees
+
 import ./assumptions { Assumption }
 import ./evidence {
   Arrow, Link, MaskedLink, Premise, SkippedTest, SparseTriple, Test, is_named_skipped,
   is_named_test,
 }
 import ./independence
-import ./knowledge { Ordering, is_known_cause, is_ordered }
+import ./knowledge { Ordering, is_forbidden, is_known_cause, is_ordered }
 import ./precedence { is_forward }
 import ./skipped_tests { is_no_later }
 import ./subsets { is_rising }
@@ -172,14 +174,6 @@ pub spec fn Study.is_separable(self, first: Str, second: Str) -> Bool {
   }
 }
 
-// Whether a list has just the forbidden pairs that nothing separates, sorted and with no repeats.
-pub spec fn Study.lists_unexplained(self, listed: [(Text, Text)]) -> Bool {
-  opaque
-  is_rising(listed) and every pair: (Text, Text) {
-    listed.has(pair) == (@forbidden.has(pair) and not @is_separable(pair.0, pair.1))
-  }
-}
-
 // Whether the first set has `b`, and the second is the same set with `a` in its place.
 pub spec fn is_swapped(one: [Text], other: [Text], a: Text, b: Text) -> Bool {
   one.has(b) and every name: Text {
@@ -218,20 +212,6 @@ pub spec fn masked_names(masked: MaskedLink) -> (Text, Text, Text) {
   (masked.target, masked.first, masked.second)
 }
 
-// Whether a list has every masked link and nothing else, sorted by their names, with no repeats.
-pub spec fn Study.lists_masked_links(self, listed: [MaskedLink]) -> Bool {
-  opaque
-  (every masked in listed { @is_masked(masked) })
-    and (every masked: MaskedLink {
-      if @is_masked(masked) {
-        any other in listed { identical(other, masked) }
-      }
-    })
-    and every i in 0..listed.size {
-      every j in 0..i { masked_names(listed[j]) < masked_names(listed[i]) }
-    }
-}
-
 // Whether learning skips the test of these columns. This leaves its counts of rows aside.
 pub spec fn is_skipped(table: Table, test: SkippedTest) -> Bool {
   any numbered: skipped_tests.SkippedTest {
@@ -256,27 +236,6 @@ pub spec fn Study.skips(self, test: SkippedTest) -> Bool {
     and test.given.size <= @max_set_size
     and is_neighbor_set(@links, test.first, test.second, test.given)
     and is_skipped(@table, test)
-}
-
-// Whether a list has just the links with such a test, sorted and once each, and has the test with
-// the smallest set, and of those the first by its names.
-pub spec fn Study.lists_skipped(self, listed: [SkippedTest]) -> Bool {
-  opaque
-  (every test in listed { @skips(test) and has_true_row_counts(@table, test) })
-    and (every other: SkippedTest {
-      if @skips(other) {
-        any test in listed {
-          test.first == other.first
-            and test.second == other.second
-            and is_no_later(test.given, other.given)
-        }
-      }
-    })
-    and every i, test in listed {
-      every j in 0..i {
-        (listed[j].first, listed[j].second) < (test.first, test.second)
-      }
-    }
 }
 
 // Whether a column has values in at least half of the rows that two others share.
@@ -332,26 +291,6 @@ pub spec fn Study.is_sparse(self, a: Str, middle: Text, b: Str) -> Bool {
 
 pub spec fn sparse_names(triple: SparseTriple) -> (Text, Text, Text) {
   (triple.middle, triple.first, triple.second)
-}
-
-// Whether a list has just those triples, sorted by their names, with no repeats.
-pub spec fn Study.lists_sparse(self, listed: [SparseTriple]) -> Bool {
-  opaque
-  (every triple in listed {
-    triple.first < triple.second and @is_sparse(triple.first, triple.middle, triple.second)
-  })
-    and (every a in @table.names {
-      every middle in @table.names {
-        every b in @table.names {
-          if a < b and @is_sparse(a, middle, b) {
-            any triple in listed { sparse_names(triple) == (middle, a, b) }
-          }
-        }
-      }
-    })
-    and every i in 0..listed.size {
-      every j in 0..i { sparse_names(listed[j]) < sparse_names(listed[i]) }
-    }
 }
 
 // The tests say that they don't both point at it.
