@@ -7,19 +7,13 @@ import graph
 import ./core/assumptions
 import ./core/by_name
 import ./core/evidence
-import ./core/forbidden_links
+import ./core/findings
 import ./core/independence
 import ./core/knowledge
-import ./core/masking
-import ./core/orientation
 import ./core/problems
 import ./core/promises
-import ./core/searches
 import ./core/skeleton
-import ./core/skipped_tests
-import ./core/subsets
 import ./core/tables
-import ./core/triples
 
 pub type Column = tables.Column
 pub type ColumnWithGaps = tables.ColumnWithGaps
@@ -122,76 +116,82 @@ pub fn learn(table: Table, significance: F64, options: Options = Options {}) -> 
   claim if succeeds { study.fits_every_explanation() }
 
   if not 0.0 < significance < 1.0 { fail :bad_significance(significance) }
-  orderings = knowledge.order_from(table, options.orderings)
-  forbidden = knowledge.forbidden_pairs(table, options.forbidden)
-  causes = knowledge.known_causes(table, options.known_causes, forbidden)
-  skipped_tests.check_pairs(table, forbidden, causes)
-  max_set_size = min(options.max_set_size, independence.largest_set(table))
-  search = searches.Search(
-    table,
-    significance,
-    max_set_size,
-    skeleton.find(table, significance, max_set_size, forbidden, causes),
-  )
-  found = search.found
-  judged = triples.find(search)
-  sparse = triples.sparse(judged)
-  oriented = orientation.orient(found.links, judged, orderings, causes)
-  masked = masking.find(search)
-  unexplained = forbidden_links.unexplained(search)
-  skipped = skipped_tests.find(search)
-  sorted_causes = causes.keys().sorted()
-  learned = Graph {
-    columns: table.names,
-    links: evidence.name_links(search, oriented.directions, orderings),
-    removals: found.removals.map(test => evidence.name_test(table, test)),
-    forbidden: found.forbidden.map(((a, b)) => (table.names[a], table.names[b])),
-    known_causes: sorted_causes.map(((a, b)) => (table.names[a], table.names[b])),
-    unclear_triples: judged.filter_map(triple => evidence.name_if_unclear(table, triple)),
-    sparse_triples: sparse.map(((middle, ends)) => evidence.name_sparse(table, middle, ends)),
-    masked_links: masked.map(one => evidence.name_masked(table, one)),
-    unexplained_forbidden: unexplained.map(((a, b)) => (table.names[a], table.names[b])),
-    not_fully_tested: skipped.map(test => evidence.name_skipped(table, test)),
-    max_set_size,
-    has_gaps: table.has_gaps(),
-  }
+  known = knowledge.Knowledge(table, options.orderings, options.forbidden, options.known_causes)
+  found = findings.find(table, significance, options.max_set_size, known)
+  learned = name_findings(found, known)
 
-  spec learned_study = study_of(table, significance, options, learned)
-  spec facts = orientation.Facts { links: found.links, triples: judged, orderings, causes }
-  spec links = learned.links
-  spec removals = learned.removals
+  // Each step is proved of columns' numbers, and these lemmas carry that over to their names.
   proof {
-    by_name.each_pair_is_listed_once(table, found, links, removals, forbidden, options.forbidden)
+    named = study_of(table, significance, options, learned)
+    findings.Findings { search, triples, oriented, .. } = found
+    facts = found.facts(known)
+    (links, removals, directions) = (learned.links, learned.removals, oriented.directions)
+
+    // Links.
+    by_name.each_pair_is_listed_once(
+      table, search.found, links, removals, known.forbidden, options.forbidden,
+    )
     by_name.forbidden_pairs_are_the_callers(
-      table, found, learned.forbidden, forbidden, options.forbidden,
+      table, search.found, learned.forbidden, known.forbidden, options.forbidden,
     )
     by_name.known_causes_are_the_callers(
-      table, causes, sorted_causes, learned.known_causes, options.known_causes,
+      table,
+      known.causes,
+      known.causes.keys().sorted(),
+      learned.known_causes,
+      options.known_causes,
     )
-    by_name.known_causes_are_kept(table, links, facts, oriented.directions, options.known_causes)
-    by_name.links_are_pointed_along(table, links, facts, oriented.directions)
-    by_name.premises_are_drawn(table, links, facts, oriented.directions)
+    by_name.known_causes_are_kept(table, links, facts, directions, options.known_causes)
     by_name.explained_links_are_gone(
-      table, significance, max_set_size, found, links, removals, options.known_causes,
+      table, significance, search.max_set_size, search.found, links, removals, options.known_causes,
     )
-    by_name.removals_are_the_best(table, significance, found, links, removals)
+    by_name.removals_are_the_best(table, significance, search.found, links, removals)
+
+    // Warnings.
+    by_name.masked_links_agree(search, named, found.masked, learned.masked_links)
+    by_name.unexplained_pairs_agree(search, named, found.unexplained, learned.unexplained_forbidden)
+    by_name.skipped_tests_agree(search, named, found.skipped, learned.not_fully_tested)
+    by_name.uncounted_tests_are_listed(named, learned.not_fully_tested)
+    by_name.sparse_triples_agree(search, named, triples, found.sparse, learned.sparse_triples)
+
+    // Directions.
     by_name.no_route_returns(table, oriented.order, links, options.orderings)
-    by_name.triples_agree(search, learned_study, judged)
-    by_name.sparse_triples_agree(search, learned_study, judged, sparse, learned.sparse_triples)
-    by_name.unexplained_pairs_agree(
-      search, learned_study, unexplained, learned.unexplained_forbidden,
-    )
-    by_name.masked_links_agree(search, learned_study, masked, learned.masked_links)
-    by_name.skipped_tests_agree(search, learned_study, skipped, learned.not_fully_tested)
-    by_name.uncounted_tests_are_listed(learned_study, learned.not_fully_tested)
+    by_name.triples_agree(search, named, triples)
     by_name.evidence_is_heeded(
-      learned_study, judged, found.links, oriented.directions, orderings, oriented.order,
+      named, triples, facts.links, directions, known.orderings, oriented.order,
     )
-    by_name.directions_have_reasons(search, learned_study, facts, oriented.directions)
-    by_name.explanations_have_every_arrow(search, learned_study, facts, oriented.directions)
+    by_name.directions_have_reasons(search, named, facts, directions)
+    by_name.cited_colliders_have_rows(named)
+    by_name.explanations_have_every_arrow(search, named, facts, directions)
   }
 
   learned
+}
+
+fn name_findings(found: findings.Findings, known: knowledge.Knowledge) -> Graph {
+  proved require found.is_directed_by(known)
+
+  (search, table) = (found.search, found.search.table)
+  links = evidence.name_links(search, found.oriented.directions, known.orderings)
+  proof {
+    by_name.links_are_pointed_along(table, links, found.facts(known), found.oriented.directions)
+    by_name.premises_are_drawn(table, links, found.facts(known), found.oriented.directions)
+  }
+
+  Graph {
+    columns: table.names,
+    links,
+    removals: search.found.removals.map(test => evidence.name_test(table, test)),
+    forbidden: tables.names_of_pairs(table, search.found.forbidden),
+    known_causes: tables.names_of_pairs(table, known.causes.keys().sorted()),
+    unclear_triples: found.triples.filter_map(triple => evidence.name_if_unclear(table, triple)),
+    sparse_triples: found.sparse.map(((middle, ends)) => evidence.name_sparse(table, middle, ends)),
+    masked_links: found.masked.map(masked => evidence.name_masked(table, masked)),
+    unexplained_forbidden: tables.names_of_pairs(table, found.unexplained),
+    not_fully_tested: found.skipped.map(test => evidence.name_skipped(table, test)),
+    max_set_size: search.max_set_size,
+    has_gaps: table.has_gaps(),
+  }
 }
 
 spec fn study_of(

@@ -8,7 +8,21 @@ import ./tables { Table }
 // earlier one, even indirectly. It doesn't say that any of them are linked.
 pub data Ordering { earlier: List<Text>, later: List<Text> }
 
-pub fn order_from(table: Table, orderings: [Ordering]) -> Precedence fails Problem {
+pub data Knowledge { orderings: Precedence, forbidden: Set<Pair>, causes: Set<Step> }
+
+// If several of these are at fault, the first is the one that's refused.
+pub fn Knowledge.new(
+  table: Table,
+  orderings: [Ordering],
+  forbidden: [(Text, Text)],
+  causes: [(Text, Text)],
+) -> Knowledge fails Problem {
+  order = order_from(table, orderings)
+  pairs = forbidden_pairs(table, forbidden)
+  Knowledge { orderings: order, forbidden: pairs, causes: known_causes(table, causes, pairs) }
+}
+
+fn order_from(table: Table, orderings: [Ordering]) -> Precedence fails Problem {
   claim if succeeds { holds_orderings(table, result, orderings) }
   claim if succeeds {
     has_only_orderings(table, result, orderings) and result.column_count() == table.names.size
@@ -74,7 +88,7 @@ pub spec fn is_ordered(orderings: [Ordering], earlier: Str, later: Str) -> Bool 
   any ordering in orderings { ordering.earlier.has(earlier) and ordering.later.has(later) }
 }
 
-pub fn forbidden_pairs(table: Table, forbidden: [(Text, Text)]) -> Set<Pair> fails Problem {
+fn forbidden_pairs(table: Table, forbidden: [(Text, Text)]) -> Set<Pair> fails Problem {
   claim if succeeds { holds_forbidden(table, result, forbidden) }
 
   var pairs = Set<Pair>()
@@ -104,7 +118,7 @@ pub spec fn is_forbidden(forbidden: [(Text, Text)], a: Text, b: Text) -> Bool {
 }
 
 // A cause can't be forbidden too, since its link would have to be both kept and left out.
-pub fn known_causes(table: Table, causes: [(Text, Text)], forbidden: Set<Pair>) -> Set<Step>
+fn known_causes(table: Table, causes: [(Text, Text)], forbidden: Set<Pair>) -> Set<Step>
     fails Problem {
   claim if succeeds { holds_causes(table, result, causes) }
   claim if succeeds {

@@ -21,7 +21,7 @@ pub fn check_pairs(table: Table, forbidden: Set<Pair>, causes: Set<Step>) fails 
   untestable = skeleton.allowed_pairs(table.names.size, forbidden)
     .filter(((a, b)) => not is_known_cause(causes, a, b) and is_skipped(table, a, b, []))
   if untestable.is_empty() { return }
-  fail :untestable_pairs(untestable.map(((a, b)) => (table.names[a], table.names[b])))
+  fail :untestable_pairs(tables.names_of_pairs(table, untestable))
 }
 
 // For each link that isn't fully tested, its skipped test with the smallest set.

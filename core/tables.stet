@@ -122,6 +122,11 @@ internal fn Table.names_of(self, columns: [Size]) -> List<Text> {
   columns.map(column => @names[column])
 }
 
+// This isn't a method, since a `pub` one would be part of the package's own calls.
+pub fn names_of_pairs(table: Table, pairs: [(Size, Size)]) -> List<(Text, Text)> {
+  pairs.map(((a, b)) => (table.names[a], table.names[b]))
+}
+
 pub fn Table.number_of(self, name: Str) -> Size fails Problem {
   claim fails == not @names.has(name)
   claim if succeeds {
