@@ -312,27 +312,22 @@ fn Graph.premises_of(self, premise: Premise) -> List<Premise> {
   }
 }
 
-// A report for a person to read.
+// A report for a person to read, which core/wording.stet lays out.
 Graph is Shown {
   fn text(self) -> Text {
-    var report = ""
-    add_section(edit report, "Links", @links)
-    add_section(edit report, "Masked links", @masked_links)
-    unexplained = @unexplained_forbidden.map(((a, b)) => "{a} and {b}")
-    add_section(edit report, "Forbidden, but not explained away", unexplained)
-    add_section(edit report, "Not fully tested", @not_fully_tested)
-    add_section(edit report, "Explained away", @removals)
-    add_section(edit report, "Unclear triples", @unclear_triples)
-    add_section(edit report, "Triples with too few rows", @sparse_triples)
-    add_section(edit report, "Assuming that", @assumptions())
-    report.trim_end()
-  }
-}
+    report = evidence.Report {
+      links: @links,
+      masked_links: @masked_links,
+      unexplained_forbidden: @unexplained_forbidden,
+      not_fully_tested: @not_fully_tested,
+      removals: @removals,
+      unclear_triples: @unclear_triples,
+      sparse_triples: @sparse_triples,
+      assumptions: @assumptions(),
+    }
 
-fn add_section<T: Shown>(edit report: Text, title: Str, items: [T]) {
-  if items.is_empty() { return }
-  report.add("{title}:\n")
-  for item in items { report.add("  {item}\n") }
+    report.text()
+  }
 }
 
 // Tests whether columns `a` and `b` are still related once those in `given` are accounted for.

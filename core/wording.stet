@@ -1,7 +1,42 @@
-// How the evidence reads as text.
+// How the report is laid out, and how the evidence in it reads.
 part of evidence
 
 import printf
+import ./assumptions { Assumption }
+
+// The parts of a graph that its report shows.
+pub data Report {
+  links: [Link],
+  masked_links: [MaskedLink],
+  unexplained_forbidden: [(Text, Text)],
+  not_fully_tested: [SkippedTest],
+  removals: [Test],
+  unclear_triples: [UnclearTriple],
+  sparse_triples: [SparseTriple],
+  assumptions: List<Assumption>,
+}
+
+Report is Shown {
+  fn text(self) -> Text {
+    var report = ""
+    add_section(edit report, "Links", @links)
+    add_section(edit report, "Masked links", @masked_links)
+    unexplained = @unexplained_forbidden.map(((a, b)) => "{a} and {b}")
+    add_section(edit report, "Forbidden, but not explained away", unexplained)
+    add_section(edit report, "Not fully tested", @not_fully_tested)
+    add_section(edit report, "Explained away", @removals)
+    add_section(edit report, "Unclear triples", @unclear_triples)
+    add_section(edit report, "Triples with too few rows", @sparse_triples)
+    add_section(edit report, "Assuming that", @assumptions)
+    report.trim_end()
+  }
+}
+
+fn add_section<T: Shown>(edit report: Text, title: Str, items: [T]) {
+  if items.is_empty() { return }
+  report.add("{title}:\n")
+  for item in items { report.add("  {item}\n") }
+}
 
 Test is Shown {
   fn text(self) -> Text {
