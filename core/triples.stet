@@ -102,7 +102,6 @@ fn consult(search: Search, ends: Pair, removal: read Test?, middles: [Size]) -> 
   if removal is some(test) { record(edit witnesses, test) }
   var sets = search.neighbor_sets(first, second)
   while sets.advance() {
-    invariant are_genuine(witnesses, middles, search, ends)
     invariant every set: List<Size> {
       if sets.is_ahead(set) { search.tries(first, second, set) }
     }

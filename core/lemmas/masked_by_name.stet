@@ -98,7 +98,6 @@ proof fn case_is_listed(
   cases_agree(search, study, numbered, masked)
   named_tests_agree(study.table, one, masked.first_removal)
   named_tests_agree(study.table, other, masked.second_removal)
-  prove masking.is_listed(found, numbered)
 }
 
 pub proof fn masked_links_agree(

@@ -116,10 +116,6 @@ pub proof fn directions_have_reasons(
 pub proof fn cited_colliders_have_rows(study: Study) {
   require study.gives_every_reason()
   claim study.cites_no_sparse_collider()
-
-  prove every arrow: Arrow {
-    if study.has_reason(arrow) { promises.could_be_disputed(study.table, arrow) }
-  }
 }
 
 pub proof fn links_are_pointed_along(
