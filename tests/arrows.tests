@@ -90,13 +90,13 @@ test "no chain of arrows runs against an ordering" {
   expect sketch(learn_exact("a>c b>c c>e d>e", orderings: "e>a")) == "a!c b>c c>e d>e"
 }
 
-// NOTES.md allows this. Here d>c would force c>b and b>a, against the ordering.
+// README.md gives this limit. Here d>c would force c>b and b>a, against the ordering.
 test "an ordering of columns that are three links apart points none of them" {
   expect sketch(learn_exact("a>b b>c", orderings: "a>c")) == "a-b b>c"
   expect sketch(learn_exact("a>b b>c c>d", orderings: "a>d")) == "a-b b-c c-d"
 }
 
-// NOTES.md allows this too. The first ordering forces c>d, and the second forces d>c.
+// NOTES.md allows this. The first ordering forces c>d, and the second forces d>c.
 test "distant orderings that contradict each other leave a link undecided, and not a conflict" {
   expect sketch(learn_exact("a>b b>c c>d d>e e>f", orderings: "a>d f>c")) == "a-b b-c c-d d-e e-f"
 }
